@@ -1,7 +1,8 @@
 // The cold, and how much ice it makes. The forecast is never wrong, so captains can plan by it.
 
-// Time is counted in minutes from the start of the winter.
-pub type Minute = Int
+// Time is counted in minutes from the start of the winter. The bound is some two thousand years,
+// and is only there to keep the sums below from overflowing.
+pub type Minute = Int where 0 <= it <= 1_000_000_000
 
 pub const hour = 60
 pub const day = 24 * hour
@@ -19,15 +20,15 @@ const growth_per_degree = 40
 
 // `extra[m]` adds up, for the minutes before m, the degrees by which each was colder than the
 // mildest. Past the end of the forecast, the weather stays at its mildest.
-pub type Weather { extra: List<Int> } where extra.size > 0
+pub type Weather { extra: List<u32> } where extra.size > 0
   claim every later in 0..@extra.size {
     every earlier in 0..later { @extra[earlier] <= @extra[later] }
   }
 
 pub fn Weather.new(hourly: [Cold]) -> Weather {
-  var extra: List<Int> = [0]
+  var extra: List<u32> = [0]
   for minute in 0..hourly.size * hour {
-    extra.push(extra[extra.size - 1] + hourly[minute / hour] - mildest)
+    extra.push(extra[extra.size - 1] + u32(hourly[minute / hour] - mildest))
   }
 
   Weather { extra }

@@ -1,0 +1,109 @@
+import ./ice { land }
+import ./weather { Weather, centimeter }
+
+const breaker = 0
+const light = 1
+const strong = 2
+
+// Along the top row, cells 0 and 6 are shelters with ice between them, and cell 8 is land. A
+// channel gains 6 cm in an hour.
+fn strait() -> Traffic {
+  ice = Ice(Weather(List.filled(48, 25)), cell => match cell {
+    0 | 6 => 0
+    8 => land
+    else => 70 * centimeter
+  })
+
+  var traffic = Traffic(ice, [0, 6])
+  for hull in [Hull.breaker, Hull.light, Hull.strong] { _ = traffic.launch(hull, 0) }
+  traffic
+}
+
+fn eastward(from: Cell, to: Cell, depart: Minute, pace: Int = 10) -> List<Leg> {
+  List.filled_by(to - from, k => Leg {
+    from: from + k,
+    to: from + k + 1,
+    depart: depart + k * pace,
+    arrive: depart + (k + 1) * pace,
+  })
+}
+
+fn opened_strait() -> Traffic {
+  var traffic = strait()
+  expect traffic.extend_lane(breaker, eastward(0, 6, 0))
+  traffic
+}
+
+test "a ship stays in shelter until a lane goes all the way" {
+  var traffic = strait()
+  expect not traffic.sail(strong, eastward(0, 6, 20))
+  expect traffic.extend_lane(breaker, eastward(0, 4, 0))
+  expect not traffic.sail(strong, eastward(0, 6, 20))
+  expect traffic.extend_lane(breaker, eastward(4, 5, 40))
+  expect traffic.sail(strong, eastward(0, 6, 20))
+}
+
+test "a strong hull can follow long after the breaker, and a light one can't" {
+  var traffic = opened_strait()
+  expect not traffic.sail(light, eastward(0, 6, 111))
+  expect traffic.sail(light, eastward(0, 6, 110))
+  expect not traffic.sail(strong, eastward(0, 6, 491))
+  expect traffic.sail(strong, eastward(0, 6, 490))
+}
+
+test "a ship that would fall behind, so that the far end closes, doesn't set out" {
+  var traffic = opened_strait()
+  expect not traffic.sail(light, eastward(0, 6, 10, pace: 30))
+}
+
+test "a quick ship can't pass a slow one, but can come in after it" {
+  var traffic = opened_strait()
+  expect traffic.sail(light, eastward(0, 6, 10, pace: 20))
+  expect not traffic.sail(strong, eastward(0, 6, 79))
+  expect traffic.sail(strong, eastward(0, 6, 80))
+}
+
+test "a passage can't end in the ice, pause, skip a cell or begin elsewhere" {
+  var traffic = opened_strait()
+  expect not traffic.sail(strong, eastward(0, 5, 20))
+  expect not traffic.sail(strong, eastward(0, 3, 20) + eastward(3, 6, 60))
+  expect not traffic.sail(strong, [Leg { from: 0, to: 6, depart: 20, arrive: 30 }])
+  expect not traffic.sail(strong, eastward(1, 6, 40))
+}
+
+test "a passage can't begin in the past" {
+  var traffic = opened_strait()
+  for _ in 0..21 { traffic.tick() }
+  expect not traffic.sail(strong, eastward(0, 6, 20))
+  expect traffic.sail(strong, eastward(0, 6, 21))
+}
+
+test "only a breaker cuts a lane, and not through land" {
+  var traffic = opened_strait()
+  expect not traffic.extend_lane(strong, eastward(0, 6, 20))
+  expect not traffic.extend_lane(breaker, eastward(6, 9, 60))
+}
+
+test "a vessel moors in the minute that its passage ends" {
+  var traffic = opened_strait()
+  for _ in 0..59 { traffic.tick() }
+  expect traffic.vessels[breaker].berth == 0
+  traffic.tick()
+  expect traffic.vessels[breaker] == Vessel { hull: :breaker, berth: 6 }
+}
+
+test "a recalled breaker finishes its stretch, and the rest stays frozen" {
+  var traffic = opened_strait()
+  for _ in 0..15 { traffic.tick() }
+  traffic.recall(breaker)
+  expect traffic.vessels[breaker].end() == 2
+  expect traffic.ice.thickness(3, 30) == 70 * centimeter
+}
+
+test "a breaker can't be recalled from a cut that a ship is counting on" {
+  var traffic = opened_strait()
+  expect traffic.extend_lane(breaker, eastward(6, 7, 60))
+  expect traffic.sail(light, eastward(0, 6, 20))
+  traffic.recall(breaker)
+  expect traffic.vessels[breaker].end() == 5
+}
