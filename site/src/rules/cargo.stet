@@ -1,0 +1,76 @@
+// The winter's crates. None is made or lost after the start, and each is in just one place.
+
+// The dozen ports come first, and then the quay at the ice edge.
+pub const port_count = 12
+pub const ice_edge = 12
+pub type Harbor = Int where 0 <= it <= ice_edge
+
+pub type Place = quay(Harbor) | aboard(ship: Int) | delivered(Harbor)
+pub data Crate { place: Place, bound_for: Harbor }
+
+pub type Cargo { pub readonly crates: List<Crate>, pub readonly total: Int }
+  // Every crate is on a quay, aboard or delivered.
+  claim @total == @crates.count(is_on_quay) + @crates.count(is_aboard) + @crates.count(is_delivered)
+  // No crate is delivered to the wrong harbor.
+  claim every crate in @crates {
+    not is_delivered(crate) or crate.place == :delivered(crate.bound_for)
+  }
+
+fn is_on_quay(crate: Crate) -> Bool { crate.place is :quay(_) }
+fn is_aboard(crate: Crate) -> Bool { crate.place is :aboard(_) }
+fn is_delivered(crate: Crate) -> Bool { crate.place is :delivered(_) }
+
+// Each order is one crate, from a harbor's quay to another harbor.
+pub fn Cargo.new(orders: [(Harbor, Harbor)]) -> Cargo {
+  claim result.total == orders.size
+
+  var crates = List<Crate>()
+  for (from, to) in orders { crates.push(Crate { place: :quay(from), bound_for: to }) }
+  Cargo { crates, total: orders.size }
+}
+
+pub fn Cargo.on_quays(self) -> Int { @crates.count(is_on_quay) }
+pub fn Cargo.aboard(self) -> Int { @crates.count(is_aboard) }
+pub fn Cargo.delivered(self) -> Int { @crates.count(is_delivered) }
+pub fn Cargo.count_at(self, place: Place) -> Int { @crates.count(crate => crate.place == place) }
+
+// Where the first of the crates in a place is going.
+pub fn Cargo.next_stop(self, place: Place) -> Harbor? {
+  @crates.first_where(crate => crate.place == place)?.bound_for
+}
+
+// Fills a ship from a harbor's quay, with crates that are all going to the same place.
+pub fn Cargo.load(edit self, ship: Int, capacity: Int, harbor: Harbor, bound_for: Harbor) {
+  spec waiting = Crate { place: :quay(harbor), bound_for }
+  spec loaded = Crate { place: :aboard(ship), bound_for }
+  claim @total == old @total and @crates.size == old @crates.size
+  claim every k in 0..@crates.size {
+    @crates[k] == (old @crates)[k] or ((old @crates)[k] == waiting and @crates[k] == loaded)
+  }
+
+  claim @count_at(:aboard(ship)) <= max(capacity, old @count_at(:aboard(ship)))
+
+  var held = @count_at(:aboard(ship))
+  for k in 0..@crates.size {
+    if held < capacity and @crates[k] == (Crate { place: :quay(harbor), bound_for }) {
+      @crates[k] = Crate { place: :aboard(ship), bound_for }
+      held += 1
+    }
+  }
+}
+
+// Delivers the crates that a ship has for this harbor, and leaves the others aboard.
+pub fn Cargo.unload(edit self, ship: Int, harbor: Harbor) {
+  spec due = Crate { place: :aboard(ship), bound_for: harbor }
+  spec landed = Crate { place: :delivered(harbor), bound_for: harbor }
+  claim @total == old @total and @crates.size == old @crates.size
+  claim every k in 0..@crates.size {
+    @crates[k] == (if (old @crates)[k] == due { landed } else { (old @crates)[k] })
+  }
+
+  for k in 0..@crates.size {
+    if @crates[k] == (Crate { place: :aboard(ship), bound_for: harbor }) {
+      @crates[k] = Crate { place: :delivered(harbor), bound_for: harbor }
+    }
+  }
+}

@@ -1,0 +1,25 @@
+fn sample() -> Cargo {
+  Cargo([(ice_edge, 3), (ice_edge, 4), (ice_edge, 3), (ice_edge, 3), (5, 3)])
+}
+
+fn tally(cargo: Cargo) -> (Int, Int, Int) { (cargo.on_quays(), cargo.aboard(), cargo.delivered()) }
+
+test "a ship loads what it has room for, and delivers it only at the right port" {
+  var cargo = sample()
+  cargo.load(7, 2, ice_edge, 3)
+  expect tally(cargo) == (3, 2, 0)
+  cargo.unload(7, 4)
+  cargo.unload(8, 3)
+  expect tally(cargo) == (3, 2, 0)
+  cargo.unload(7, 3)
+  expect tally(cargo) == (3, 0, 2)
+}
+
+test "a ship leaves crates that are on another quay or for another port" {
+  var cargo = sample()
+  cargo.load(7, 9, ice_edge, 3)
+  expect cargo.count_at(:aboard(7)) == 3
+  expect cargo.next_stop(:aboard(7)) == 3
+  expect cargo.next_stop(:quay(ice_edge)) == 4
+  expect cargo.next_stop(:quay(3)) is none
+}
