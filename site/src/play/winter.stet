@@ -1,0 +1,60 @@
+// What changes from one winter to the next: the weather, the pack ice and the cargo.
+import random
+import shading { Vec2, noise, vec2 }
+import ../rules/cargo { Cargo, Harbor, ice_edge, port_count }
+import ../rules/grid { Cell }
+import ../rules/ice { Ice }
+import ../rules/weather { Cold, Weather, centimeter, day }
+import ./chart
+import ./terrain
+
+pub const days = 10
+pub const length = days * day
+
+// The hour on the clock at the first minute.
+pub const first_hour = 9
+
+pub data Winter { number: Int }
+
+pub fn Winter.drift(self) -> Vec2 {
+  vec2(shading.random(@number * 2), shading.random(@number * 2 + 1)) * 200
+}
+
+pub fn Winter.ice(self) -> Ice { Ice(@weather(), cell => @pack_at(cell)) }
+
+// Tugs keep a pool of open water in each port.
+fn Winter.pack_at(self, cell: Cell) -> Int {
+  at = grid.center(cell)
+  if terrain.inland(at) > -0.55 { return ice.land }
+  if chart.harbors.any(harbor => grid.steps_between(harbor.cell, cell) <= 1) { return 0 }
+  terrain.pack_centimeters(at, @drift()).to_int_clamped(0, 190) * centimeter
+}
+
+// The forecast runs past the last day, since a passage may too.
+fn Winter.weather(self) -> Weather {
+  Weather(List.filled_by((days + 2) * 24, hour => @cold_in(hour)))
+}
+
+// Nights are colder than days, and cold spells come and go. The first day is always gentle.
+fn Winter.cold_in(self, hour: Int) -> Cold {
+  spell = shading.smoothstep(0.15, 0.85, noise(@drift() + vec2(F32(hour) / 30, 0)))
+  night = (F32(hour + first_hour - 3) / 24 * 6.2832).cos()
+  (14 + spell * 17 * shading.smoothstep(6, 48, F32(hour)) + night * 3).to_int_clamped(
+    weather.mildest, weather.bitterest,
+  )
+}
+
+// Each port wants ten crates, in two lots, and has four to send out. Since it sends fewer than it
+// gets, the ships that call there always have room for them in the end.
+pub fn Winter.cargo(self) -> Cargo {
+  var rng = random.new(@number), orders = List<(Harbor, Harbor)>()
+  for lot in [6, 4] {
+    var ports = List<Harbor>()
+    for port in 0..port_count { ports.push(port) }
+    rng.shuffle(edit ports)
+    for port in ports { orders.grow_by(lot, (ice_edge, port)) }
+  }
+
+  for port in 0..port_count { orders.grow_by(4, (port, ice_edge)) }
+  Cargo(orders)
+}

@@ -1,0 +1,23 @@
+import ../rules/passage { Hull }
+
+test "every shelter is open water, whatever the winter" (number: u8) {
+  frozen = Winter { number }.ice()
+  expect chart.shelters().all(cell => frozen.pack[cell] == 0)
+  expect frozen.pack.all(thickness => thickness == ice.land or thickness <= Hull.breaker.limit)
+}
+
+test "there are a dozen ports and an anchorage for each freighter, all in different cells" {
+  expect Set.of(chart.shelters()).size == 12 + 14
+  expect chart.harbor_at(chart.harbors[5].cell) == 5
+  expect chart.harbor_at(chart.anchorages[5]) == ice_edge
+  expect chart.harbor_at(chart.breaker_berths[0]) is none
+}
+
+test "each winter has its own ice, and the same amount of cargo" {
+  (first, second) = (Winter { number: 1 }, Winter { number: 2 })
+  expect first.ice().pack != second.ice().pack
+  expect first.cargo().crates != second.cargo().crates
+  expect [first, second].all(
+    it => it.cargo().total == 168 and it.cargo().count_at(:quay(ice_edge)) == 120
+  )
+}
