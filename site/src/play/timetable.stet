@@ -1,0 +1,107 @@
+// Works out when a vessel can sail each stretch of a route. This only proposes, and Traffic
+// decides.
+import ../rules/grid { Cell }
+import ../rules/ice { Ice }
+import ../rules/passage { Hull, Leg }
+import ../rules/traffic { Traffic }
+import ../rules/weather { Minute, centimeter }
+
+// A vessel can slow down to this many minutes for a stretch. Any longer wait is spent at its berth.
+const slowest_pace = 28
+
+pub fn breaking_pace(thickness: Int) -> Int { Hull.breaker.pace + thickness / (10 * centimeter) }
+
+// The earliest passage along a route, or none if the ice would close somewhere on the way.
+//
+// `times[k]` is when the vessel is at `route[k]`. Whatever is wrong with a stretch can only be
+// mended by entering it later, so this puts that time off and looks again at the stretches before.
+pub fn along(route: [Cell], traffic: Traffic, id: Int, earliest: Minute) -> List<Leg>? {
+  hull = traffic.vessels[id].hull
+  visits = visits_by_others(traffic, id)
+  var times = List.filled(route.size, earliest), k = 0
+  while k + 1 < route.size {
+    soonest = times[k] + pace_into(route[k + 1], traffic.ice, hull, times[k])
+    if soonest > times[k + 1] {
+      times[k + 1] = soonest
+      k = max(k - 1, 0)
+      continue
+    }
+
+    leg = leg_of(route, times, k)
+    opens = try next_opening(traffic.ice, hull, leg)
+    depart =
+      max(max(opens, leg.arrive - slowest_pace), when_clear(visits, visit_of(route, times, k)))
+    if depart > leg.depart {
+      times[k] = depart
+      k = max(k - 2, 0)
+    } else {
+      k += 1
+    }
+  }
+
+  List.filled_by(max(route.size - 1, 0), at => leg_of(route, times, at))
+}
+
+fn pace_into(cell: Cell, ice: Ice, hull: Hull, time: Minute) -> Int {
+  if hull == :breaker {
+    min(breaking_pace(ice.thickness(cell, time)), slowest_pace)
+  } else {
+    hull.pace
+  }
+}
+
+fn leg_of(route: [Cell], times: [Minute], k: Int) -> Leg {
+  Leg { from: route[k], to: route[k + 1], depart: times[k], arrive: times[k + 1] }
+}
+
+// The leg's own departure if it's open, or else the next cut at an end that's closed.
+fn next_opening(ice: Ice, hull: Hull, leg: Leg) -> Minute? {
+  for cell in [leg.from, leg.to] {
+    if not ice.stays_within(hull.limit, cell, leg.depart, leg.arrive) {
+      return ice.cuts[cell].filter(cut => cut > leg.depart).min()
+    }
+  }
+
+  leg.depart
+}
+
+// A vessel is longer than a cell, so it holds one from when it starts toward it until it reaches
+// the next. That spaces out a convoy, and makes ships give way where channels join or cross.
+data Visit { before: Cell, cell: Cell, after: Cell, from: Minute, until: Minute }
+
+fn visit_of(route: [Cell], times: [Minute], k: Int) -> Visit {
+  next = min(k + 2, route.size - 1)
+  until = max(times[next], times[k + 1] + Hull.breaker.pace)
+  Visit { before: route[k], cell: route[k + 1], after: route[next], from: times[k], until }
+}
+
+fn visits_by_others(traffic: Traffic, id: Int) -> Map<Cell, List<Visit>> {
+  var visits = Map<Cell, List<Visit>>()
+  for other, vessel in traffic.vessels {
+    if other == id { continue }
+    for k, leg in vessel.passage {
+      next = vessel.passage.get(k + 1) else leg
+      visits.get_or_insert(leg.to, []).push(Visit {
+        before: leg.from,
+        cell: leg.to,
+        after: next.to,
+        from: leg.depart,
+        until: next.arrive,
+      })
+    }
+  }
+
+  visits
+}
+
+fn when_clear(visits: Map<Cell, List<Visit>>, ours: Visit) -> Minute {
+  var clear = ours.from
+  others = visits.get(ours.cell) else return clear
+  for theirs in others {
+    is_oncoming = theirs.before == ours.after or theirs.after == ours.before
+    is_in_the_way = theirs.before == ours.before or not is_oncoming
+    if is_in_the_way and theirs.from < ours.until { clear = max(clear, theirs.until) }
+  }
+
+  clear
+}
