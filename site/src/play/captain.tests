@@ -1,0 +1,59 @@
+import ../rules/weather { hour }
+import ./route
+import ./winter { Winter }
+
+const ship = 1
+const alnes = chart.harbors[0].cell
+const calf_isle = chart.harbors[2].cell
+const kvalnes = chart.harbors[10].cell
+
+fn breaker_and(hull: Hull) -> Traffic {
+  var traffic = Traffic(Winter { number: 1 }.ice(), chart.shelters())
+  _ = traffic.launch(:breaker, chart.breaker_berths[0])
+  _ = traffic.launch(hull, chart.anchorages[7])
+  traffic
+}
+
+fn cut(edit traffic: Traffic, to: Cell, start: Minute) {
+  cells = route.quickest(traffic.ice, start, traffic.vessels[0].end(), to) else []
+  expect traffic.extend_lane(0, timetable.along(cells, traffic, 0, start) else [])
+}
+
+test "hours after the breaker has gone, only stronger hulls will follow" {
+  for (hull, hours, follows) in [
+    (Hull.light, 1, true),
+    (Hull.light, 5, false),
+    (Hull.medium, 5, true),
+    (Hull.medium, 10, false),
+    (Hull.strong, 10, true),
+    (Hull.strong, 20, false),
+  ] {
+    var traffic = breaker_and(hull)
+    cut(edit traffic, calf_isle, 0)
+    expect set_sail(edit traffic, ship, calf_isle, hours * hour) == follows
+  }
+}
+
+test "a captain moves up to a port that's on the way, but not to one that isn't" {
+  var toward = breaker_and(:medium), aside = breaker_and(:medium)
+  cut(edit toward, calf_isle, 0)
+  cut(edit aside, alnes, 0)
+  expect set_sail(edit toward, ship, kvalnes, 0)
+  expect toward.vessels[ship].end() == calf_isle
+  expect not set_sail(edit aside, ship, kvalnes, 0)
+}
+
+test "a captain waits in shelter for a lane that's promised for tomorrow" {
+  var traffic = breaker_and(:light)
+  cut(edit traffic, calf_isle, 24 * hour)
+  expect set_sail(edit traffic, ship, calf_isle, 0)
+  expect traffic.vessels[ship].passage[0].depart > 21 * hour
+}
+
+test "a dead end doesn't hide the lane that will reopen it" {
+  var traffic = breaker_and(:light)
+  cut(edit traffic, grid.cell_at(21, 22) else 0, 0)
+  cut(edit traffic, chart.breaker_berths[0], 3 * hour)
+  cut(edit traffic, calf_isle, 12 * hour)
+  expect set_sail(edit traffic, ship, calf_isle, 0)
+}

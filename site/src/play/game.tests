@@ -1,0 +1,56 @@
+import ../rules/weather { hour }
+import ./route
+
+const tern = 3
+
+fn send(edit game: Game, breaker: Int, to: Cell) {
+  from = game.traffic.vessels[breaker].end()
+  expect game.order(breaker, route.quickest(game.traffic.ice, game.traffic.now, from, to) else [])
+}
+
+fn run_for(edit game: Game, minutes: Int) {
+  for _ in 0..minutes { game.tick() }
+}
+
+test "the freighters load at the ice edge, and wait there until a lane is cut" {
+  var game = Game(1)
+  run_for(edit game, 24 * hour)
+  for id in breaker_count..roster.size {
+    expect game.is_waiting(id) and game.traffic.vessels[id].berth == fleet.home(id)
+  }
+
+  expect game.cargo.count_at(:aboard(tern)) == 3
+  expect game.cargo.delivered() == 0
+}
+
+test "a lane to a port brings the ships that are bound there, and they load for home" {
+  var game = Game(1)
+  port = game.bound_for(tern) else panic("Tern has cargo")
+  send(edit game, 1, chart.harbors[port].cell)
+  expect game.traffic.vessels[tern].end() == chart.harbors[port].cell
+  while not game.landings.any(landing => landing.ship == tern) { game.tick() }
+  expect game.cargo.count_at(:delivered(port)) == 3
+  expect game.bound_for(tern) == ice_edge
+  expect game.cargo.count_at(:quay(port)) == 1
+}
+
+test "a lane that stops short of every port brings nobody" {
+  var game = Game(1)
+  send(edit game, 0, grid.cell_at(22, 23) else 0)
+  for id in breaker_count..roster.size { expect game.is_waiting(id) }
+}
+
+test "a lane has to begin where the breaker's last one ends" {
+  var game = Game(1)
+  expect not game.order(0, [fleet.home(1), fleet.home(1) + 1])
+  expect not game.order(0, [fleet.home(0)])
+  expect not game.order(0, [])
+}
+
+test "the winter ends after ten days" {
+  var game = Game(1)
+  run_for(edit game, 240 * hour - 1)
+  expect not game.is_over()
+  game.tick()
+  expect game.is_over()
+}
