@@ -31,7 +31,7 @@ test "a lane to a port brings the ships that are bound there, and they load for 
   while not game.landings.any(landing => landing.ship == tern) { game.tick() }
   expect game.cargo.count_at(:delivered(port)) == 3
   expect game.bound_for(tern) == ice_edge
-  expect game.cargo.count_at(:quay(port)) == 1
+  expect game.cargo.count_at(:quay(port)) == 5
 }
 
 test "a lane that stops short of every port brings nobody" {
@@ -47,9 +47,9 @@ test "a lane has to begin where the breaker's last one ends" {
   expect not game.order(0, [])
 }
 
-test "the winter ends after ten days" {
+test "the winter ends after eight days" {
   var game = Game(1)
-  run_for(edit game, 240 * hour - 1)
+  run_for(edit game, 192 * hour - 1)
   expect not game.is_over()
   game.tick()
   expect game.is_over()

@@ -8,7 +8,7 @@ import ../rules/weather { Cold, Weather, centimeter, day }
 import ./chart
 import ./terrain
 
-pub const days = 10
+pub const days = 8
 pub const length = days * day
 
 // The hour on the clock at the first minute.
@@ -44,17 +44,17 @@ fn Winter.cold_in(self, hour: Int) -> Cold {
   )
 }
 
-// Each port wants ten crates, in two lots, and has four to send out. Since it sends fewer than it
-// gets, the ships that call there always have room for them in the end.
+// Each port wants sixteen crates, in three lots, and has eight to send out. Since it sends fewer
+// than it gets, the ships that call there always have room for them in the end.
 pub fn Winter.cargo(self) -> Cargo {
   var rng = random.new(@number), orders = List<(Harbor, Harbor)>()
-  for lot in [6, 4] {
+  for lot in [6, 4, 6] {
     var ports = List<Harbor>()
     for port in 0..port_count { ports.push(port) }
     rng.shuffle(edit ports)
     for port in ports { orders.grow_by(lot, (ice_edge, port)) }
   }
 
-  for port in 0..port_count { orders.grow_by(4, (port, ice_edge)) }
+  for port in 0..port_count { orders.grow_by(8, (port, ice_edge)) }
   Cargo(orders)
 }

@@ -18,6 +18,6 @@ test "each winter has its own ice, and the same amount of cargo" {
   expect first.ice().pack != second.ice().pack
   expect first.cargo().crates != second.cargo().crates
   expect [first, second].all(
-    it => it.cargo().total == 168 and it.cargo().count_at(:quay(ice_edge)) == 120
+    it => it.cargo().total == 288 and it.cargo().count_at(:quay(ice_edge)) == 192
   )
 }

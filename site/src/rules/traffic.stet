@@ -40,8 +40,7 @@ pub fn Traffic.new(take ice: Ice, take shelters: List<Cell>) -> Traffic {
 
 // Returns the new vessel's id.
 pub fn Traffic.launch(edit self, hull: Hull, berth: Cell) -> Int {
-  require hull == :breaker or @shelters.has(berth)
-
+  if hull != :breaker and not @shelters.has(berth) { panic("a freighter starts in shelter") }
   @vessels.push(Vessel { hull, berth })
   @vessels.size - 1
 }
