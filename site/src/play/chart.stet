@@ -31,7 +31,7 @@ pub const harbors: [Site; 13] = [
 // A harbor is a little way off the first land that lies in this direction from a point at sea.
 fn site(name: Str, offing: Vec2, shoreward: Vec2) -> Site {
   var at = offing
-  while terrain.inland(at + shoreward * 2) < 0 { at += shoreward * 0.1 }
+  while terrain.inland(at + shoreward * 1.7) < 0 { at += shoreward * 0.1 }
   Site { name, cell: grid.cell_under(at), shoreward }
 }
 

@@ -1,0 +1,30 @@
+// Which part of the sea the window shows.
+import shading { Camera2d, Vec2, vec2 }
+import extra/zoomable/zoom { Extent, Zoom, point_at }
+
+// The whole chart, with a margin for the towns and the panels.
+const corner = vec2(-2, -1.5)
+const span = vec2(68, 44.5)
+
+// `width` and `height` are the window's, in CSS pixels.
+pub data Viewport { width: F64 = 1280.0, height: F64 = 800.0, zoom: Zoom = Zoom() }
+
+fn Viewport.extents(self) -> (Extent, Extent) {
+  fit = min(@width / F64(span.x), @height / F64(span.y))
+  (Extent(@width, F64(span.x) * fit), Extent(@height, F64(span.y) * fit))
+}
+
+// The point of the sea that's under a pixel of the window.
+pub fn Viewport.point_under(self, x: F64, y: F64) -> Vec2 {
+  (across, down) = @extents()
+  corner
+    + span * vec2(
+      F32(point_at(x, @zoom.x, @zoom.scale, across)),
+      F32(point_at(y, @zoom.y, @zoom.scale, down)),
+    )
+}
+
+pub fn Viewport.camera(self) -> Camera2d {
+  top_left = @point_under(0.0, 0.0)
+  Camera2d { top_left, size: @point_under(max(@width, 1.0), max(@height, 1.0)) - top_left }
+}
