@@ -2,12 +2,11 @@
 import browser
 import gpu
 import graphics
-import ./play/game { Game }
+
 import ./scene/scene { Scene }
 import ./scene/sky { Sky }
+import ./session
 import ./viewport { Viewport }
-
-const minutes_a_second = 20.0
 
 var screen: HTMLCanvasElement? = none
 var has_gpu: Bool? = none
@@ -28,20 +27,22 @@ task find_gpu {
 task play {
   run while @has_gpu == true and @screen is some(canvas)
 
-  var picture = Scene(), game = Game(1), seconds = 0.0
+  var picture = Scene(), seconds = 0.0
   var last_frame = await Window.next_frame()
   loop {
     now = await Window.next_frame()
 
     // A hidden tab gets no frames, so the gap is limited.
-    seconds += min((now - last_frame) / 1000.0, 0.25)
+    elapsed = min((now - last_frame) / 1000.0, 0.25)
+    seconds += elapsed
+    session.advance(elapsed)
     last_frame = now
 
     graphics.resize_to_display(canvas, most_pixels: 3_000_000)
     camera =
       Viewport { width: F64(canvas.client_width), height: F64(canvas.client_height) }.camera()
     pixel = camera.size.y / F32(max(canvas.height, 1))
-    picture.draw(canvas, game, Sky(camera, pixel, F32(seconds), F32(seconds * minutes_a_second)))
+    picture.draw(canvas, session.game, Sky(camera, pixel, F32(seconds), F32(session.minutes)))
   }
 }
 

@@ -39,10 +39,11 @@ fn from_harbor(at: Vec2) -> F32 {
 
 // Snowy hills above a rocky shore.
 fn land_at(at: Vec2, inland: F32) -> Ground {
-  hills = smoothstep(0, 0.5, inland) * 0.07 + smoothstep(0, 2, inland) * lumps(at * 0.3) * 0.7
+  hills = smoothstep(0, 0.5, inland) * 0.07
+    + smoothstep(0, 2, inland) * noise(at.rotate(vec2(0.3, 0.2))) * 0.6
   crags = lumps(at * 1.7)
   bare = smoothstep(0.05, -0.05, inland - 0.1 - (crags - 0.45) * 1.4)
-  Ground { color: snow.mix(rock * (0.7 + crags), bare), height: hills + crags * 0.03, land: 1 }
+  Ground { color: snow.mix(rock * (0.7 + crags), bare), height: hills + crags * 0.02, land: 1 }
 }
 
 // Toward open water, the pack gets thin and gray, and comes apart into loose floes.

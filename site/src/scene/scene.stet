@@ -1,8 +1,11 @@
 // Draws a frame, from the sea up.
 import browser
+import gpu
 import graphics as g
 import shading { Camera2d, Vec2, black, rgba, transparent }
 import ../play/game { Game }
+import ../play/fleet { breaker_count }
+import ./channels { Stroke }
 import ./ground
 import ./sky { Sky }
 import ./surface
@@ -11,21 +14,58 @@ import ./surface
 // height in red and the land in green.
 data Backdrop { camera: Camera2d, drift: Vec2, colors: g.Texture, relief: g.Texture }
 
-// What's kept on the GPU from frame to frame. All of it can be made again from the game.
-pub type Scene { backdrop: Backdrop? = none }
+// The strokes of the first `count` lanes that were finished in a winter.
+data Seams { winter: Int, count: Int, strokes: gpu.Buffer<Stroke> }
 
-pub fn Scene.new() -> Scene { Scene {} }
+// What's kept on the GPU from frame to frame. All of it can be made again from the game.
+pub type Scene { backdrop: Backdrop? = none, seams: Seams }
+
+pub fn Scene.new() -> Scene {
+  Scene { seams: Seams { winter: 0, count: 0, strokes: gpu.Buffer.of(List<Stroke>()) } }
+}
 
 pub fn Scene.draw(edit self, canvas: HTMLCanvasElement, game: Game, sky: Sky) {
   var frame = g.Frame.new(canvas)
   Backdrop { colors, relief, .. } = @backdrop_for(frame, game.winter.drift(), sky)
+  traces = @trace_channels(edit frame, game, sky)
   frame.render_to_screen(black, (edit pass) => {
     pass.camera = sky.camera
     pass.fill(pixel => {
-      (at, color) = (pixel.position_2d(), colors.sample(pixel.uv))
-      color.rgb().mix(surface.water_at(at, sky), color.a) * surface.daylight_at(at, relief, sky)
+      at = pixel.position_2d()
+      surface.color_at(at, colors, relief, traces, sky) * surface.daylight_at(at, relief, sky)
     })
   })
+}
+
+fn Scene.trace_channels(edit self, edit frame: g.Frame, game: Game, sky: Sky) -> g.Texture {
+  weather = game.traffic.ice.weather.value
+  if (@seams.winter, @seams.count) != (game.winter.number, game.old_lanes.size) {
+    strokes = game.old_lanes.flat_map(lane => channels.strokes_along(lane.value, weather))
+    @seams = Seams {
+      winter: game.winter.number,
+      count: game.old_lanes.size,
+      strokes: gpu.Buffer.of(strokes),
+    }
+  }
+
+  fresh = game.traffic.vessels[..breaker_count].flat_map(
+    breaker => channels.strokes_along(breaker.passage, weather)
+  )
+  frost = channels.frost_by(weather, sky.minutes)
+  frame.render_to_texture(frame.width, frame.height, transparent, (edit pass) => {
+    pass.camera = sky.camera
+    trace_strokes(edit pass, @seams.strokes, sky.minutes, frost)
+    trace_strokes(edit pass, gpu.Buffer.of(fresh), sky.minutes, frost)
+  })
+}
+
+fn trace_strokes(edit pass: g.RenderPass, strokes: gpu.Buffer<Stroke>, minutes: F32, frost: F32) {
+  pass.draw_quads(
+    strokes,
+    :max,
+    stroke => stroke.quad(),
+    (pixel, stroke) => stroke.trace(pixel.position_2d(), minutes, frost),
+  )
 }
 
 fn Scene.backdrop_for(edit self, frame: g.Frame, drift: Vec2, sky: Sky) -> Backdrop {

@@ -4,11 +4,13 @@ import shading { Camera2d, Rgb, Vec2, cos, direction, noise, rgb, sin, smoothste
 import ../play/winter
 
 // `sunward` points to the sun, or to the moon, and `shadow_length` is for something 1.0 high.
-// `seconds` moves the waves and the snow, and `pixel` is the size of one in the world's units.
+// `seconds` moves the waves and the snow even while the game's `minutes` are paused, and `pixel` is
+// the size of one in the world's units.
 pub data Sky {
   camera: Camera2d,
   pixel: F32,
   seconds: F32,
+  minutes: F32,
   night: F32,
   ambient: Rgb,
   sunlight: Rgb,
@@ -24,6 +26,7 @@ pub fn Sky.new(camera: Camera2d, pixel: F32, seconds: F32, minutes: F32) -> Sky 
     camera,
     pixel,
     seconds,
+    minutes,
     night,
     ambient: rgb(0.3, 0.29, 0.52)
       .mix(rgb(0.46, 0.57, 0.74), day)

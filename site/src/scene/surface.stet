@@ -1,9 +1,18 @@
 // Lights the ground, and moves the water.
 import graphics { Texture }
 import shading { Rgb, Vec2, clamp, noise, rgb, smoothstep, vec2 }
+import ./channels
 import ./sky { Sky }
 
 const deep_water = rgb(0.008, 0.045, 0.085)
+
+pub fn color_at(at: Vec2, colors: Texture, relief: Texture, traces: Texture, sky: Sky) -> Rgb {
+  (ground, land) = (colors.sample(sky.uv(at)), relief.sample(sky.uv(at)).g)
+  water = water_at(at, sky)
+  channels.cut_into(ground.rgb(), water, at, traces, sky)
+    .mix(ground.rgb(), land)
+    .mix(water, ground.a)
+}
 
 // `relief` has the ground's height in its red channel.
 pub fn daylight_at(at: Vec2, relief: Texture, sky: Sky) -> Rgb {
@@ -20,7 +29,7 @@ pub fn daylight_at(at: Vec2, relief: Texture, sky: Sky) -> Rgb {
   sky.ambient + sky.sunlight * sunlit
 }
 
-pub fn water_at(at: Vec2, sky: Sky) -> Rgb {
+fn water_at(at: Vec2, sky: Sky) -> Rgb {
   swell = noise(at * vec2(0.35, 0.2) - vec2(sky.seconds * 0.1, 0))
   slant = at.rotate(vec2(0.94, 0.34))
   ripples = noise(slant * vec2(1.6, 5) + vec2(swell * 2, sky.seconds * 0.5))
