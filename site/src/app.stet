@@ -42,7 +42,12 @@ task play {
     camera =
       Viewport { width: F64(canvas.client_width), height: F64(canvas.client_height) }.camera()
     pixel = camera.size.y / F32(max(canvas.height, 1))
-    picture.draw(canvas, session.game, Sky(camera, pixel, F32(seconds), F32(session.minutes)))
+    picture.draw(
+      canvas,
+      session.game,
+      session.poses,
+      Sky(camera, pixel, F32(seconds), F32(session.minutes)),
+    )
   }
 }
 

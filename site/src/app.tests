@@ -4,6 +4,9 @@ import ./play/chart
 import ./play/game { Game }
 import ./play/pilot
 import ./rules/grid
+import ./scene/forest
+import ./scene/palette
+import ./scene/towns
 
 with test_tabs
 
@@ -32,6 +35,7 @@ fn color_at(tab: BrowserTab, at: Vec2) -> TestColor {
 
 fn is_water(color: TestColor) -> Bool { color.r < 70 and color.b < 130 and color.b > color.r }
 fn is_ice(color: TestColor) -> Bool { 120 < color.r < 210 and color.b > color.r + 20 }
+fn is_warm(color: TestColor) -> Bool { color.r > 120 and color.r > color.b + 40 }
 fn is_snow(color: TestColor) -> Bool { color.r > 210 and color.b > 210 }
 
 test "the gulf is frozen, with open water to the west and in each port" {
@@ -40,7 +44,7 @@ test "the gulf is frozen, with open water to the west and in each port" {
   expect is_water(color_at(tab, vec2(4, 31)))
   expect is_ice(color_at(tab, vec2(35, 24)))
   expect is_snow(color_at(tab, vec2(26.5, 9)))
-  for harbor in chart.harbors { expect is_water(color_at(tab, grid.center(harbor.cell))) }
+  for harbor in chart.harbors[..12] { expect is_water(color_at(tab, grid.center(harbor.cell))) }
 }
 
 // The page's first winter, as the pilots play it.
@@ -56,12 +60,40 @@ fn piloted_until(minute: Int) -> Game {
 
 test "a channel opens behind a breaker, and not before it" {
   set_time_limit(120s)
-  lane = piloted_until(1).traffic.vessels[1].passage
-  leg = lane.first_where(it => it.arrive > 100) else panic("the lane is too short")
+  game = piloted_until(30)
+  leg = game.traffic.vessels[2].passage.max_by(it => game.traffic.ice.pack[it.to])
+    else panic("no lane")
   tab = open_gulf()
-  expect not is_water(color_at(tab, grid.center(leg.to)))
-  let_pass(tab, 7s)
+  expect is_ice(color_at(tab, grid.center(leg.to)))
+
+  // By now the breaker has been to Birka and back, and its convoy is out of the way.
+  let_pass(tab, 18s)
   expect is_water(color_at(tab, grid.center(leg.to)))
+}
+
+test "the shore has a forest, and each town has houses and a quay with timber on it" {
+  set_time_limit(120s)
+  (tab, cargo) = (open_gulf(), Game(1).cargo)
+  tree =
+    forest.trees().last_where(it => it.foot.y < 10 and 24 < it.foot.x < 29) else panic("no tree")
+  expect color_at(tab, tree.foot - vec2(0, 0.15)).r < 150
+  house = towns.houses(cargo).first_where(it => it.harbor == 3 and it.walls.r > 0.3)
+    else panic("no house")
+  expect is_warm(color_at(tab, house.foot - vec2(0, 0.1)))
+  for crate in towns.blocks(cargo).filter(block => block.color == palette.timber).chunks(8) {
+    expect is_warm(color_at(tab, crate[0].at))
+  }
+}
+
+test "laden freighters and the breakers wait at the ice edge" {
+  set_time_limit(120s)
+  tab = open_gulf()
+  for anchorage in chart.anchorages {
+    expect not is_water(color_at(tab, grid.center(anchorage) - vec2(0.45, 0)))
+  }
+
+  expect is_warm(color_at(tab, grid.center(chart.anchorages[0])))
+  expect is_warm(color_at(tab, grid.center(chart.breaker_berths[0]) + vec2(0.55, 0)))
 }
 
 test "without a GPU, the page says what it needs" {

@@ -35,6 +35,9 @@ fn site(name: Str, offing: Vec2, shoreward: Vec2) -> Site {
   Site { name, cell: grid.cell_under(at), shoreward }
 }
 
+// The open water in a port reaches this far from its cell.
+pub const pool_radius: F32 = 1.85
+
 pub const anchorage_count = 14
 
 // Each freighter has its own anchorage, in one of two ranks off the Outer Quay.

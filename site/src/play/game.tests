@@ -28,10 +28,12 @@ test "a lane to a port brings the ships that are bound there, and they load for 
   port = game.bound_for(tern) else panic("Tern has cargo")
   send(edit game, 1, chart.harbors[port].cell)
   expect game.traffic.vessels[tern].end() == chart.harbors[port].cell
-  while not game.landings.any(landing => landing.ship == tern) { game.tick() }
-  expect game.cargo.count_at(:delivered(port)) == 3
+
+  // Tern and Dunlin share the first lot, of six crates.
+  while game.landings.count(landing => landing.harbor == port) < 2 { game.tick() }
+  expect game.cargo.count_at(:delivered(port)) == 6
   expect game.bound_for(tern) == ice_edge
-  expect game.cargo.count_at(:quay(port)) == 5
+  expect game.cargo.count_at(:quay(port)) == 2
 }
 
 test "a lane that stops short of every port brings nobody" {

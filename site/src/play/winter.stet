@@ -26,7 +26,10 @@ pub fn Winter.ice(self) -> Ice { Ice(@weather(), cell => @pack_at(cell)) }
 fn Winter.pack_at(self, cell: Cell) -> Int {
   at = grid.center(cell)
   if terrain.inland(at) > -0.55 { return ice.land }
-  if chart.harbors.any(harbor => grid.steps_between(harbor.cell, cell) <= 1) { return 0 }
+  if chart.harbors.any(harbor => (grid.center(harbor.cell) - at).length() < chart.pool_radius) {
+    return 0
+  }
+
   terrain.pack_centimeters(at, @drift()).to_int_clamped(0, 190) * centimeter
 }
 

@@ -15,8 +15,7 @@ const dusted_ice = rgb(0.53, 0.68, 0.77)
 const young_ice = rgb(0.1, 0.22, 0.3)
 const rock = rgb(0.11, 0.125, 0.16)
 
-const pools: List<Vec2> =
-  chart.harbors.map(harbor => grid.center(harbor.cell) + harbor.shoreward * 0.35)
+const pools: List<Vec2> = chart.harbors.map(harbor => grid.center(harbor.cell))
 
 pub fn ground_at(at: Vec2, drift: Vec2, pixel: F32) -> Ground {
   inland = terrain.inland(at) + (noise(at * 4) - 0.5) * 0.22
@@ -53,8 +52,8 @@ fn sea_at(at: Vec2, inland: F32, drift: Vec2, pixel: F32) -> Ground {
   depth = terrain.inside_pack(floe.center / 1.15, drift)
   gap = mix(0.3, -0.03, smoothstep(-2.6, 2.2, depth)) + smoothstep(0.5, -3.5, depth) * floe.luck.x
   from_pool = from_harbor(shard_at(at * 3.5).center / 3.5)
-    - 1.6
-    - smoothstep(-2.4, 0, inland) * 0.75
+    - chart.pool_radius
+    - smoothstep(-3, 0, inland) * 0.7
     + wobble.x * 0.5
   frozen = coverage((gap - floe.margin) / 1.15, pixel) * smoothstep(-3.6, -3.4, depth)
     * saturate(from_pool * 9)

@@ -6,9 +6,13 @@ import shading { Camera2d, Vec2, black, rgba, transparent }
 import ../play/game { Game }
 import ../play/fleet { breaker_count }
 import ./channels { Stroke }
+import ./forest { Tree }
 import ./ground
+import ./poses { Pose }
+import ./ships
 import ./sky { Sky }
 import ./surface
+import ./towns
 
 // The ground as one camera sees it. `colors` has the open water in its alpha, and `relief` has the
 // height in red and the land in green.
@@ -18,13 +22,16 @@ data Backdrop { camera: Camera2d, drift: Vec2, colors: g.Texture, relief: g.Text
 data Seams { winter: Int, count: Int, strokes: gpu.Buffer<Stroke> }
 
 // What's kept on the GPU from frame to frame. All of it can be made again from the game.
-pub type Scene { backdrop: Backdrop? = none, seams: Seams }
+pub type Scene { backdrop: Backdrop? = none, seams: Seams, trees: gpu.Buffer<Tree> }
 
 pub fn Scene.new() -> Scene {
-  Scene { seams: Seams { winter: 0, count: 0, strokes: gpu.Buffer.of(List<Stroke>()) } }
+  Scene {
+    seams: Seams { winter: 0, count: 0, strokes: gpu.Buffer.of(List<Stroke>()) },
+    trees: gpu.Buffer.of(forest.trees()),
+  }
 }
 
-pub fn Scene.draw(edit self, canvas: HTMLCanvasElement, game: Game, sky: Sky) {
+pub fn Scene.draw(edit self, canvas: HTMLCanvasElement, game: Game, poses: [Pose], sky: Sky) {
   var frame = g.Frame.new(canvas)
   Backdrop { colors, relief, .. } = @backdrop_for(frame, game.winter.drift(), sky)
   traces = @trace_channels(edit frame, game, sky)
@@ -34,7 +41,36 @@ pub fn Scene.draw(edit self, canvas: HTMLCanvasElement, game: Game, sky: Sky) {
       at = pixel.position_2d()
       surface.color_at(at, colors, relief, traces, sky) * surface.daylight_at(at, relief, sky)
     })
+
+    @draw_shore(edit pass, game, sky)
+    pass.draw_quads(
+      gpu.Buffer.of(ships.sprites(game, poses)),
+      :premultiplied,
+      ship => ship.quad(),
+      (pixel, ship) => ship.color_at(pixel.position_2d(), sky),
+    )
   })
+}
+
+fn Scene.draw_shore(self, edit pass: g.RenderPass, game: Game, sky: Sky) {
+  pass.draw_quads(
+    @trees,
+    :premultiplied,
+    tree => tree.quad(),
+    (pixel, tree) => tree.color_at(pixel.position_2d(), sky),
+  )
+  pass.draw_quads(
+    gpu.Buffer.of(towns.blocks(game.cargo)),
+    :premultiplied,
+    block => block.quad(),
+    (pixel, block) => block.color_at(pixel.position_2d(), sky),
+  )
+  pass.draw_quads(
+    gpu.Buffer.of(towns.houses(game.cargo)),
+    :premultiplied,
+    house => house.quad(),
+    (pixel, house) => house.color_at(pixel.position_2d(), sky),
+  )
 }
 
 fn Scene.trace_channels(edit self, edit frame: g.Frame, game: Game, sky: Sky) -> g.Texture {

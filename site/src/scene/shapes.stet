@@ -1,5 +1,5 @@
 // Patterns and outlines that several shaders use. A distance is negative inside its shape.
-import shading { Vec2, floor, fract, saturate, vec2 }
+import shading { Rgb, Rgba, Vec2, floor, fract, saturate, transparent, vec2 }
 
 // Two numbers from 0.0 to 1.0, which look random and are fixed for each whole point.
 pub fn scatter(point: Vec2) -> Vec2 {
@@ -31,3 +31,17 @@ pub fn along_line(at: Vec2, from: Vec2, to: Vec2) -> F32 {
 
 // How much of a pixel of this size a shape covers.
 pub fn coverage(distance: F32, pixel: F32) -> F32 { saturate(0.5 - distance / pixel) }
+
+pub fn box(at: Vec2, half_size: Vec2, rounding: F32 = 0) -> F32 {
+  outside = at.abs() - half_size + rounding
+  outside.max(Vec2.zero()).length() + min(max(outside.x, outside.y), 0) - rounding
+}
+
+// A picture that's built up from shapes, with the later ones on top. Its color is premultiplied.
+pub data Paint { pixel: F32, color: Rgba = transparent }
+
+pub fn Paint.add(edit self, distance: F32, color: Rgb, opacity: F32 = 1) {
+  @color = @color.mix(color.opaque(), coverage(distance, @pixel) * opacity)
+}
+
+pub fn Paint.light(edit self, light: Rgb) { @color = @color * light.opaque() }

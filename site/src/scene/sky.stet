@@ -31,9 +31,7 @@ pub fn Sky.new(camera: Camera2d, pixel: F32, seconds: F32, minutes: F32) -> Sky 
     ambient: rgb(0.3, 0.29, 0.52)
       .mix(rgb(0.46, 0.57, 0.74), day)
       .mix(rgb(0.045, 0.08, 0.19), night),
-    sunlight: rgb(0.62, 0.27, 0.1)
-      .mix(rgb(0.54, 0.42, 0.26), day)
-      .mix(rgb(0.06, 0.09, 0.12), night),
+    sunlight: rgb(0.62, 0.27, 0.1).mix(rgb(0.5, 0.39, 0.24), day).mix(rgb(0.06, 0.09, 0.12), night),
     sunward: direction(-2.2 + sin(from_noon) * 0.9),
     shadow_length: 3.2 - day * 1.2,
   }
@@ -49,4 +47,12 @@ pub fn Sky.aurora(self, at: Vec2) -> Rgb {
   green = smoothstep(2.5, -0.5, fold) * smoothstep(-11, 0, fold)
   violet = smoothstep(-2, -9, fold) * smoothstep(-20, -8, fold)
   (rgb(0.005, 0.16, 0.07) * green + rgb(0.06, 0.005, 0.08) * violet) * (rays * @night)
+}
+
+// The light on something that stands in the open. It's kept up at night, so that ships stay plain.
+pub fn Sky.on_deck(self) -> Rgb { @ambient + @sunlight + rgb(0.3, 0.24, 0.13) * @night }
+
+// Windows are dark by day, and glow after dusk.
+pub fn Sky.window(self) -> Rgb {
+  rgb(0.02, 0.04, 0.07).mix(rgb(1.6, 1.0, 0.3), smoothstep(0, 0.5, @night))
 }

@@ -19,7 +19,7 @@ pub fn daylight_at(at: Vec2, relief: Texture, sky: Sky) -> Rgb {
   height = relief.sample(sky.uv(at)).r
   near = max(sky.pixel, 0.04)
   slope = (height - relief.sample(sky.uv(at + sky.sunward * near)).r) / near
-  var sunlit = clamp(1 + slope * sky.shadow_length * 0.8, 0, 1.35)
+  var sunlit = clamp(1 + slope * sky.shadow_length * 0.8, 0, 1.25)
   for k in 1..=4 {
     reach = F32(k) * 0.13
     rise = relief.sample(sky.uv(at + sky.sunward * reach)).r - height
