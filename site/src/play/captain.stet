@@ -8,18 +8,25 @@ import ../rules/weather { Minute }
 import ./chart
 import ./timetable
 
-// Sails for the goal if that's safe, or else for the furthest port on the way. Returns false if the
-// ship has to stay where it is.
+// Sails for the goal if that's safe, or else for the furthest port on the way. Returns false if
+// there's nothing better than the plan that the ship already has.
 pub fn set_sail(edit traffic: Traffic, id: Int, goal: Cell, earliest: Minute) -> Bool {
   (hull, berth) = (traffic.vessels[id].hull, traffic.vessels[id].berth)
   reached = explore(traffic.ice, hull, berth, earliest)
   for shelter in [goal] + ports_on_the_way(berth, goal) {
     arrival = reached.find_where(reach => reach.cell == shelter) else continue
     legs = timetable.along(trace_back(reached, arrival), traffic, id, earliest) else continue
-    if traffic.sail(id, legs) { return true }
+    if is_better(legs, traffic.vessels[id].passage, goal) and traffic.sail(id, legs) { return true }
   }
 
   false
+}
+
+// A better passage ends nearer the goal, or as near and sooner.
+fn is_better(legs: [Leg], planned: [Leg], goal: Cell) -> Bool {
+  new = legs.last() else return false
+  current = planned.last() else return true
+  (steps_between(new.to, goal), new.arrive) < (steps_between(current.to, goal), current.arrive)
 }
 
 // The ports that are well on toward the goal for only a small detour, with the furthest first.

@@ -57,3 +57,16 @@ test "a dead end doesn't hide the lane that will reopen it" {
   cut(edit traffic, calf_isle, 12 * hour)
   expect set_sail(edit traffic, ship, calf_isle, 0)
 }
+
+test "a captain who hasn't left will change to a lane that comes sooner" {
+  var traffic = breaker_and(:medium)
+  cut(edit traffic, calf_isle, 24 * hour)
+  expect set_sail(edit traffic, ship, calf_isle, 0)
+  expect not set_sail(edit traffic, ship, calf_isle, 0)
+
+  second = traffic.launch(:breaker, chart.breaker_berths[1])
+  cells = route.quickest(traffic.ice, 0, chart.breaker_berths[1], calf_isle) else []
+  expect traffic.extend_lane(second, timetable.along(cells, traffic, second, 0) else [])
+  expect set_sail(edit traffic, ship, calf_isle, 0)
+  expect traffic.vessels[ship].passage[0].depart < 3 * hour
+}

@@ -109,7 +109,7 @@ fn Game.load(edit self, id: Int, harbor: Harbor) {
 }
 
 fn Game.look_for_passage(edit self, id: Int) {
-  if not @traffic.vessels[id].passage.is_empty() { return }
+  if @traffic.vessels[id].is_under_way(@traffic.now) { return }
   goal = @goal(id) else return
   unloaded = @landings
     .last_where(landing => landing.ship == id)

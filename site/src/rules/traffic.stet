@@ -60,16 +60,17 @@ fn Traffic.moor_if_arrived(edit self, id: Int) {
   }
 }
 
-// Sends a freighter that's lying in shelter on a passage. Returns false if that isn't safe.
+// Gives a passage to a freighter that hasn't left shelter, in place of any that it had planned.
+// Returns false if that isn't safe.
 pub fn Traffic.sail(edit self, id: Int, legs: [Leg]) -> Bool {
   claim if result { @vessels[id].passage == legs } else { identical(self, old self) }
   claim if result {
-    (old @vessels)[id].passage.is_empty() and legs.all(leg => leg.depart >= @now)
+    not (old @vessels)[id].is_under_way(@now) and legs.all(leg => leg.depart >= @now)
   }
 
   claim identical(@ice, old @ice)
 
-  if not @vessels[id].passage.is_empty() { return false }
+  if @vessels[id].is_under_way(@now) { return false }
   planned = Vessel { ..@vessels[id], passage: legs }
   if not (is_nonstop(legs) and @shelters.has(planned.end())) { return false }
   if not (@lies_ahead(legs) and @allows(id, planned)) { return false }

@@ -107,3 +107,11 @@ test "a breaker can't be recalled from a cut that a ship is counting on" {
   traffic.recall(breaker)
   expect traffic.vessels[breaker].end() == 5
 }
+
+test "a ship can change its passage until it leaves, and not after" {
+  var traffic = opened_strait()
+  expect traffic.sail(strong, eastward(0, 6, 90))
+  expect traffic.sail(strong, eastward(0, 6, 20))
+  for _ in 0..20 { traffic.tick() }
+  expect not traffic.sail(strong, eastward(0, 6, 90))
+}
