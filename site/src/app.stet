@@ -3,10 +3,12 @@ import browser
 import gpu
 import graphics
 
+import extra/gestures
+import ./helm
+import ./scene/marks { Ring }
 import ./scene/scene { Scene }
 import ./scene/sky { Sky }
 import ./session
-import ./viewport { Viewport }
 
 var screen: HTMLCanvasElement? = none
 var has_gpu: Bool? = none
@@ -39,24 +41,41 @@ task play {
     last_frame = now
 
     graphics.resize_to_display(canvas, most_pixels: 3_000_000)
-    camera =
-      Viewport { width: F64(canvas.client_width), height: F64(canvas.client_height) }.camera()
-    pixel = camera.size.y / F32(max(canvas.height, 1))
-    picture.draw(
-      canvas,
-      session.game,
-      session.poses,
-      Sky(camera, pixel, F32(seconds), F32(session.minutes)),
+    helm.resize(F64(canvas.client_width), F64(canvas.client_height))
+    camera = helm.viewport.camera()
+    sky = Sky(
+      camera,
+      camera.size.y / F32(max(canvas.height, 1)),
+      F32(seconds),
+      F32(session.minutes),
     )
+    picture.draw(canvas, session.game, session.poses, rings(sky), sky)
   }
+}
+
+fn rings(sky: Sky) -> List<Ring> {
+  if session.draft is some(draft) {
+    return marks.of_lanes(draft.outcome, session.poses, session.chosen, sky)
+      + marks.of_followers(draft, session.poses)
+  }
+
+  lanes = marks.of_lanes(session.game, session.poses, session.chosen, sky)
+  id = helm.hailed else return lanes
+  lanes + marks.of_freighter(session.game, id, session.poses[id], sky)
 }
 
 view Page() {
   <main>
     <canvas
       role="img"
-      aria-label="A frozen gulf with twelve ports."
+      aria-label="A frozen gulf with twelve ports. Drag from an icebreaker to draw its lane."
+      class.can-grab={helm.can_grab}
       on.mount={@screen = element}
+      on.pointerdown={helm.press(event)}
+      on.pointermove={helm.move(event)}
+      on.pointerup={helm.lift(event)}
+      on.pointercancel={helm.cancel(event)}
+      on.wheel.prevent={helm.move_view(gestures.wheel(event, always_zooms: true))}
     ></canvas>
     if @has_gpu == false { <p>"This page needs WebGPU."</p> }
   </main>

@@ -2,7 +2,7 @@ import shading { Vec2, vec2 }
 import test_tabs { BrowserTab, TestColor, css, open_blank_tab, open_tab, wait }
 import ./play/chart
 import ./play/game { Game }
-import ./play/pilot
+
 import ./rules/grid
 import ./scene/forest
 import ./scene/palette
@@ -33,6 +33,14 @@ fn color_at(tab: BrowserTab, at: Vec2) -> TestColor {
   tab.color_at(css("canvas"), F64(at.x + 2) * 10.0, F64(at.y + 1.5) * 10.0)
 }
 
+fn point_at(tab: BrowserTab, at: Vec2) {
+  tab.point_at(css("canvas"), F64(at.x + 2) * 10.0, F64(at.y + 1.5) * 10.0)
+}
+
+const sisu = grid.center(chart.breaker_berths[0])
+
+const in_the_lane = sisu + vec2(7, 0)
+
 fn is_water(color: TestColor) -> Bool { color.r < 70 and color.b < 130 and color.b > color.r }
 fn is_ice(color: TestColor) -> Bool { 120 < color.r < 210 and color.b > color.r + 20 }
 fn is_warm(color: TestColor) -> Bool { color.r > 120 and color.r > color.b + 40 }
@@ -47,28 +55,28 @@ test "the gulf is frozen, with open water to the west and in each port" {
   for harbor in chart.harbors[..12] { expect is_water(color_at(tab, grid.center(harbor.cell))) }
 }
 
-// The page's first winter, as the pilots play it.
-fn piloted_until(minute: Int) -> Game {
-  var game = Game(1)
-  for _ in 0..minute {
-    pilot.steer(edit game, _ => true)
-    game.tick()
-  }
-
-  game
-}
-
-test "a channel opens behind a breaker, and not before it" {
-  set_time_limit(120s)
-  game = piloted_until(30)
-  leg = game.traffic.vessels[2].passage.max_by(it => game.traffic.ice.pack[it.to])
-    else panic("no lane")
+test "a lane is drawn in dots, and the breaker then cuts it, and it heals to a pale seam" {
+  set_time_limit(240s)
   tab = open_gulf()
-  expect is_ice(color_at(tab, grid.center(leg.to)))
+  untouched = color_at(tab, in_the_lane)
+  expect is_ice(untouched)
 
-  // By now the breaker has been to Birka and back, and its convoy is out of the way.
-  let_pass(tab, 18s)
-  expect is_water(color_at(tab, grid.center(leg.to)))
+  tab.set_gpu_drawing(false)
+  point_at(tab, sisu)
+  tab.pointer_down()
+  for step in 1..=9 { point_at(tab, sisu + vec2(F32(step), 0)) }
+  tab.pointer_up()
+  let_pass(tab, 400ms)
+  expect is_warm(color_at(tab, in_the_lane))
+
+  // A little brash floats in even a new channel.
+  let_pass(tab, 7s)
+  channel = List.filled_by(10, k => color_at(tab, in_the_lane - vec2(F32(k) * 0.2, 0)))
+  expect channel.count(is_water) >= 7
+
+  // After a whole day, the light is as it was at first.
+  let_pass(tab, 64600ms)
+  expect color_at(tab, in_the_lane).r > untouched.r + 12
 }
 
 test "the shore has a forest, and each town has houses and a quay with timber on it" {

@@ -1,23 +1,73 @@
-// The game that's being played, and its clock.
+// The game that's being played, its clock, and the player's orders.
+import shading { Vec2 }
+import ./play/chart
+import ./play/draft { Draft }
 import ./play/game { Game }
 import ./play/pilot
+import ./rules/grid
+import ./rules/weather { hour }
 import ./scene/poses { at_rest, follow }
 
 const minutes_a_second = 20.0
 
-pub var game = Game(1)
+// If the player has done nothing by now, they're taken to be watching.
+const pilots_step_in = 8 * hour
+
+pub var game = opening()
 
 // The rules move a minute at a time. This runs smoothly in between, for the picture.
 pub var minutes = 0.0
 pub var poses = at_rest(@game.traffic.vessels)
+pub var chosen = 0
+pub var draft: Draft? = none
+pub var is_piloted = [false, false, false]
+pub var has_played = false
 
+// One breaker is already on its way to Birka, to show how it's done.
+fn opening() -> Game {
+  var lane = Draft(Game(1), 2, false)
+  lane.reach(grid.center(chart.harbors[1].cell))
+  lane.outcome
+}
+
+// The clock waits while a lane is being drawn, so that what the draft foretells is what happens.
 pub fn advance(seconds: F64) {
-  if @game.is_over() { return }
+  if @game.is_over() or @draft is not none { return }
   @minutes += seconds * minutes_a_second
-  while F64(@game.traffic.now + 1) <= @minutes and not @game.is_over() {
-    pilot.steer(edit @game, _ => true)
-    @game.tick()
-  }
-
+  while F64(@game.traffic.now + 1) <= @minutes and not @game.is_over() { tick() }
   follow(edit @poses, @game.traffic.vessels, F32(@minutes), F32(seconds * minutes_a_second))
+}
+
+fn tick() {
+  if @game.traffic.now == pilots_step_in and not @has_played { @is_piloted = [true, true, true] }
+  piloted = @is_piloted
+  pilot.steer(edit @game, breaker => piloted[breaker])
+  @game.tick()
+}
+
+pub fn begin_lane(breaker: Int, replaces: Bool) {
+  @chosen = breaker
+  @draft = Draft(@game, breaker, replaces)
+}
+
+pub fn draw_lane_to(point: Vec2) {
+  if edit @draft is some(lane) { lane.reach(point) }
+}
+
+pub fn drop_lane() { @draft = none }
+
+// Giving a breaker a lane relieves its pilot.
+pub fn finish_lane() {
+  lane = @draft.take() else return
+  if lane.cells.size < 2 { return }
+  @is_piloted[lane.breaker] = false
+  @has_played = true
+  @game = lane.outcome
+}
+
+// Sends the chosen breaker on from the end of its lane, by the quickest way.
+pub fn send_to(point: Vec2) {
+  begin_lane(@chosen, false)
+  draw_lane_to(point)
+  finish_lane()
 }

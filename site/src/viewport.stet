@@ -1,10 +1,13 @@
 // Which part of the sea the window shows.
 import shading { Camera2d, Vec2, vec2 }
+import extra/gestures { Motion }
 import extra/zoomable/zoom { Extent, Zoom, point_at }
 
 // The whole chart, with a margin for the towns and the panels.
 const corner = vec2(-2, -1.5)
 const span = vec2(68, 44.5)
+
+pub const most_zoom = 4.0
 
 // `width` and `height` are the window's, in CSS pixels.
 pub data Viewport { width: F64 = 1280.0, height: F64 = 800.0, zoom: Zoom = Zoom() }
@@ -27,4 +30,12 @@ pub fn Viewport.point_under(self, x: F64, y: F64) -> Vec2 {
 pub fn Viewport.camera(self) -> Camera2d {
   top_left = @point_under(0.0, 0.0)
   Camera2d { top_left, size: @point_under(max(@width, 1.0), max(@height, 1.0)) - top_left }
+}
+
+// A length on the screen, in the sea's units.
+pub fn Viewport.pixels(self, count: F32) -> F32 { count * @camera().size.x / F32(max(@width, 1.0)) }
+
+pub fn Viewport.follow(edit self, motion: Motion) {
+  (across, down) = @extents()
+  @zoom.follow(motion, across, down, most_zoom)
 }

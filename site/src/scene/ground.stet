@@ -53,7 +53,8 @@ fn sea_at(at: Vec2, inland: F32, drift: Vec2, pixel: F32) -> Ground {
   gap = mix(0.3, -0.03, smoothstep(-2.6, 2.2, depth)) + smoothstep(0.5, -3.5, depth) * floe.luck.x
   from_pool = from_harbor(shard_at(at * 3.5).center / 3.5)
     - chart.pool_radius
-    - smoothstep(-3, 0, inland) * 0.7
+    - 0.25
+    - smoothstep(-3, 0, inland) * 0.45
     + wobble.x * 0.5
   frozen = coverage((gap - floe.margin) / 1.15, pixel) * smoothstep(-3.6, -3.4, depth)
     * saturate(from_pool * 9)

@@ -8,6 +8,7 @@ import ../play/fleet { breaker_count }
 import ./channels { Stroke }
 import ./forest { Tree }
 import ./ground
+import ./marks { Ring }
 import ./poses { Pose }
 import ./ships
 import ./sky { Sky }
@@ -31,7 +32,14 @@ pub fn Scene.new() -> Scene {
   }
 }
 
-pub fn Scene.draw(edit self, canvas: HTMLCanvasElement, game: Game, poses: [Pose], sky: Sky) {
+pub fn Scene.draw(
+  edit self,
+  canvas: HTMLCanvasElement,
+  game: Game,
+  poses: [Pose],
+  rings: [Ring],
+  sky: Sky,
+) {
   var frame = g.Frame.new(canvas)
   Backdrop { colors, relief, .. } = @backdrop_for(frame, game.winter.drift(), sky)
   traces = @trace_channels(edit frame, game, sky)
@@ -43,6 +51,12 @@ pub fn Scene.draw(edit self, canvas: HTMLCanvasElement, game: Game, poses: [Pose
     })
 
     @draw_shore(edit pass, game, sky)
+    pass.draw_quads(
+      gpu.Buffer.of(rings),
+      :premultiplied,
+      ring => ring.quad(),
+      (pixel, ring) => ring.color_at(pixel.position_2d(), sky),
+    )
     pass.draw_quads(
       gpu.Buffer.of(ships.sprites(game, poses)),
       :premultiplied,

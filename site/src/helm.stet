@@ -1,0 +1,90 @@
+// What the pointer does on the sea. A drag from a breaker draws a lane, and any other moves the
+// view.
+import shading { Vec2 }
+import extra/gestures { Motion, Pointers }
+import ./play/fleet { breaker_count }
+import ./rules/grid
+import ./session
+import ./viewport { Viewport }
+
+pub var viewport = Viewport {}
+
+// The freighter that's under the pointer, or that was last tapped.
+pub var hailed: Int? = none
+pub var can_grab = false
+
+var pointers = Pointers()
+
+pub fn resize(width: F64, height: F64) {
+  if (@viewport.width, @viewport.height) != (width, height) {
+    @viewport = Viewport { ..@viewport, width, height }
+  }
+}
+
+pub fn move_view(motion: Motion) { @viewport.follow(motion) }
+
+pub fn press(event: PointerEvent) {
+  if event.button != 0 { return }
+  @pointers.press(event)
+
+  // A second finger means a pinch.
+  if @pointers.count() > 1 {
+    session.drop_lane()
+  } else if grip_at(point_of(event)) is some(grip) {
+    session.begin_lane(grip.breaker, grip.is_hull)
+  }
+}
+
+pub fn move(event: PointerEvent) {
+  point = point_of(event)
+  if @pointers.count() == 0 {
+    @can_grab = grip_at(point) is not none
+    @hailed = if @can_grab { none } else { freighter_at(point) }
+  }
+
+  motion = @pointers.move(event) else return
+  if session.draft is none { move_view(motion) } else { session.draw_lane_to(point) }
+}
+
+pub fn lift(event: PointerEvent) {
+  is_tap = @pointers.lift(event)
+  if session.draft is not none {
+    session.finish_lane()
+  } else if is_tap {
+    @hailed = freighter_at(point_of(event))
+    if @hailed is none { session.send_to(point_of(event)) }
+  }
+}
+
+pub fn cancel(event: PointerEvent) {
+  @pointers.cancel(event)
+  session.drop_lane()
+}
+
+fn point_of(event: PointerEvent) -> Vec2 { @viewport.point_under(event.x, event.y) }
+
+// A breaker can be taken by its hull, or by the ring at the end of its lane.
+data Grip { breaker: Int, is_hull: Bool }
+
+fn grip_at(point: Vec2) -> Grip? {
+  hulls = session.poses[..breaker_count].map(pose => pose.at)
+  ends = List.filled_by(breaker_count, id => {
+    session.game.traffic.vessels[id].passage.last().map(leg => grid.center(leg.to)) else hulls[id]
+  })
+
+  found = try nearest(hulls + ends, point, max(1.25, @viewport.pixels(20)))
+  Grip { breaker: found % breaker_count, is_hull: found < breaker_count }
+}
+
+fn freighter_at(point: Vec2) -> Int? {
+  breaker_count + try nearest(session.poses[breaker_count..].map(pose => pose.at), point, 1)
+}
+
+fn nearest(places: [Vec2], point: Vec2, within: F32) -> Int? {
+  var found: Int? = none, least = within
+  for k, place in places {
+    if (place - point).length() < least { (found, least) = (k, (place - point).length()) }
+  }
+
+  found
+}

@@ -1,0 +1,65 @@
+// A lane that the player is drawing, and what would come of it.
+import shading { Vec2 }
+import ../rules/cargo { port_count }
+import ../rules/grid { Cell }
+import ./chart
+import ./fleet { breaker_count, roster }
+import ./game { Game }
+import ./route
+
+// Going back over this many of the latest cells rubs them out. Crossing an earlier one makes a
+// loop.
+const cells_rubbed_out = 5
+
+// `outcome` is the game as it would be if the lane were ordered in `before`.
+pub type Draft {
+  pub readonly breaker: Int,
+  pub readonly cells: List<Cell>,
+  before: Game,
+  pub readonly outcome: Game,
+}
+
+// A draft goes on from the end of the breaker's lane. If it `replaces` that, the breaker is first
+// recalled as far as it can be.
+pub fn Draft.new(take game: Game, breaker: Int, replaces: Bool) -> Draft {
+  if replaces { game.recall(breaker) }
+  Draft { breaker, cells: [game.traffic.vessels[breaker].end()], before: game, outcome: game }
+}
+
+// Draws on to a point. Nothing changes if no breaker could get there.
+pub fn Draft.reach(edit self, point: Vec2) {
+  (cell, end) = (cell_meant(point), @cells[@cells.size - 1])
+  if cell == end { return }
+  if @cells.find_last_where(drawn => drawn == cell) is some(back) and @can_rub_out_after(back) {
+    @cells.truncate(back + 1)
+  } else {
+    onward = route.quickest(@before.traffic.ice, @before.traffic.now, end, cell) else return
+    @cells.extend(onward[1..])
+  }
+
+  @outcome = @before
+  _ = @outcome.order(@breaker, @cells)
+}
+
+// A call at a port is kept, so that a lane can leave by the way that it came in.
+fn Draft.can_rub_out_after(self, position: Int) -> Bool {
+  rest = @cells[position + 1..]
+  rest.size <= cells_rubbed_out and rest.all(cell => chart.harbor_at(cell) is none)
+}
+
+// A point in a port's pool or its town means the port.
+fn cell_meant(point: Vec2) -> Cell {
+  chart.harbors[..port_count].first_where(
+    port => (grid.center(port.cell) + port.shoreward * 1.4 - point).length() < 2.8
+  )?.cell else grid.cell_under(point)
+}
+
+// The freighters that would take a new passage because of this lane.
+pub fn Draft.followers(self) -> List<Int> {
+  var ids = List<Int>()
+  for id in breaker_count..roster.size {
+    if @outcome.traffic.vessels[id] != @before.traffic.vessels[id] { ids.push(id) }
+  }
+
+  ids
+}

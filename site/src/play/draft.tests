@@ -1,0 +1,42 @@
+import shading { vec2 }
+
+const start = fleet.home(0)
+const calf_isle = chart.harbors[2].cell
+
+test "a lane follows the pointer, and going back rubs it out" {
+  var lane = Draft(Game(1), 0, true)
+  for step in [1, 2, 3, 4, 3, 2] { lane.reach(grid.center(start + step)) }
+  expect lane.cells == [start, start + 1, start + 2]
+  expect lane.outcome.traffic.vessels[0].end() == start + 2
+}
+
+test "a lane can't be drawn onto land, but a town counts as its port" {
+  var lane = Draft(Game(1), 0, true)
+  lane.reach(vec2(28, 1))
+  expect lane.cells == [start]
+  lane.reach(grid.center(calf_isle) + vec2(0, 3))
+  expect lane.cells.last() == calf_isle
+}
+
+test "a lane can leave a port by the way that it came" {
+  var lane = Draft(Game(1), 0, true)
+  lane.reach(grid.center(calf_isle))
+  lane.reach(grid.center(lane.cells[lane.cells.size - 5]))
+  expect lane.cells.has(calf_isle) and lane.cells.last() != calf_isle
+}
+
+test "nobody will follow until the lane reaches a port" {
+  var lane = Draft(Game(1), 0, true)
+  lane.reach(vec2(20, 20))
+  expect lane.followers().is_empty()
+  lane.reach(grid.center(calf_isle))
+  expect lane.followers().size > 3
+  expect lane.followers().all(id => lane.outcome.traffic.vessels[id].end() == calf_isle)
+}
+
+test "a draft replaces a lane that nobody needs, or else goes on from its end" {
+  var game = Game(1)
+  expect game.order(0, [start, start + 1, start + 2])
+  expect Draft(game, 0, true).cells == [start]
+  expect Draft(game, 0, false).cells == [start + 2]
+}
