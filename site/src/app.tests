@@ -5,6 +5,7 @@ import ./play/game { Game }
 
 import ./rules/grid
 import ./scene/forest
+import ./scene/lamps
 import ./scene/palette
 import ./scene/towns
 
@@ -102,6 +103,20 @@ test "laden freighters and the breakers wait at the ice edge" {
 
   expect is_warm(color_at(tab, grid.center(chart.anchorages[0])))
   expect is_warm(color_at(tab, grid.center(chart.breaker_berths[0]) + vec2(0.55, 0)))
+}
+
+test "at night the ice is dark blue, and a lit house warms the snow around it" {
+  set_time_limit(240s)
+  tab = open_gulf()
+  expect is_warm(color_at(tab, lamps.lighthouses[1].foot - vec2(0, 0.12)))
+  let_pass(tab, 36s)
+  ice = color_at(tab, vec2(46, 29))
+  expect ice.r < 90 and ice.b > ice.r + 40
+
+  // No crate has reached Lysvik yet, so it has just one lit house.
+  house = towns.houses(Game(1).cargo).first_where(it => it.harbor == 11 and it.is_lit)
+    else panic("no house")
+  expect color_at(tab, house.foot + vec2(0, 0.1)).r > ice.r + 50
 }
 
 test "without a GPU, the page says what it needs" {

@@ -3,7 +3,7 @@ import shading { Quad, Rgba, Vec2, abs, fract, rgb, smoothstep, vec2 }
 import ../play/terrain
 import ./ground { snow }
 import ./palette
-import ./shapes { Paint, scatter }
+import ./shapes { Figure, Paint, scatter }
 import ./sky { Sky }
 import ./towns
 
@@ -35,27 +35,29 @@ fn density(at: Vec2) -> F32 {
   smoothstep(0.34, 0.62, terrain.lumps(at * 0.23 + 40)) * smoothstep(15, 8, inland)
 }
 
-pub fn Tree.quad(self) -> Quad {
-  Quad.rectangle(@foot - vec2(0, 0.22) * @height, vec2(1.3, 1.7) * @height, 0)
-}
+pub Tree is Figure {
+  fn quad(self) -> Quad {
+    Quad.rectangle(@foot - vec2(0, 0.22) * @height, vec2(1.3, 1.7) * @height, 0)
+  }
 
-pub fn Tree.color_at(self, at: Vec2, sky: Sky) -> Rgba {
-  offset = (at - @foot) / @height
-  var paint = Paint { pixel: sky.pixel / @height }
-  shade = vec2(offset.cross(sky.sunward), -offset.dot(sky.sunward) * 5 / sky.shadow_length)
-  paint.add(outline(shade), palette.shadow, opacity: 0.26)
+  fn color_at(self, at: Vec2, sky: Sky) -> Rgba {
+    offset = (at - @foot) / @height
+    var paint = Paint { pixel: sky.pixel / @height }
+    shade = vec2(offset.cross(sky.sunward), -offset.dot(sky.sunward) * 5 / sky.shadow_length)
+    paint.add(outline(shade), palette.shadow, opacity: 0.26)
 
-  // Snow lies along the top of each tier of branches.
-  up = -offset.y
-  tier = fract(up * 3.2 + abs(offset.x) * 1.5)
-  sunny = smoothstep(-0.08, 0.08, offset.x * sky.sunward.x)
-  color = (needles * (0.7 + sunny)).mix(
-    snow,
-    smoothstep(0.5, 0.9, tier) * (0.08 + @frost * 0.4) * (0.5 + sunny * 0.5),
-  )
-  paint.add(outline(vec2(offset.x, up)), color)
-  paint.light(sky.ambient + sky.sunlight)
-  paint.color
+    // Snow lies along the top of each tier of branches.
+    up = -offset.y
+    tier = fract(up * 3.2 + abs(offset.x) * 1.5)
+    sunny = smoothstep(-0.08, 0.08, offset.x * sky.sunward.x)
+    color = (needles * (0.7 + sunny)).mix(
+      snow,
+      smoothstep(0.5, 0.9, tier) * (0.08 + @frost * 0.4) * (0.5 + sunny * 0.5),
+    )
+    paint.add(outline(vec2(offset.x, up)), color)
+    paint.light(sky.ambient + sky.sunlight)
+    paint.color
+  }
 }
 
 // The tree is 1.0 high, with y running up from its foot.

@@ -7,7 +7,7 @@ import ../rules/grid
 import ../rules/passage { Leg }
 import ./palette
 import ./poses { Pose }
-import ./shapes { Paint }
+import ./shapes { Figure, Paint }
 import ./sky { Sky }
 import ./track
 
@@ -74,13 +74,15 @@ fn dots_along(legs: [Leg], color: Rgb, half_width: F32, sky: Sky) -> List<Ring> 
   })
 }
 
-pub fn Ring.quad(self) -> Quad { Quad.square(@at, @radius + @half_width + 0.15) }
+pub Ring is Figure {
+  fn quad(self) -> Quad { Quad.square(@at, @radius + @half_width + 0.15) }
 
-// A dark edge keeps a pale ring plain on the ice.
-pub fn Ring.color_at(self, at: Vec2, sky: Sky) -> Rgba {
-  distance = abs((at - @at).length() - @radius) - @half_width
-  var paint = Paint { pixel: sky.pixel }
-  paint.add(distance - 0.035, palette.shadow, opacity: 0.5)
-  paint.add(distance, @color)
-  paint.color * @opacity
+  // A dark edge keeps a pale ring plain on the ice.
+  fn color_at(self, at: Vec2, sky: Sky) -> Rgba {
+    distance = abs((at - @at).length() - @radius) - @half_width
+    var paint = Paint { pixel: sky.pixel }
+    paint.add(distance - 0.035, palette.shadow, opacity: 0.5)
+    paint.add(distance, @color)
+    paint.color * @opacity
+  }
 }

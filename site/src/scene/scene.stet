@@ -4,16 +4,20 @@ import gpu
 import graphics as g
 import shading { Camera2d, Vec2, black, rgba, transparent }
 import ../play/game { Game }
+
 import ../play/fleet { breaker_count }
+import ./air
 import ./channels { Stroke }
 import ./forest { Tree }
 import ./ground
+import ./lamps { Lamp }
 import ./marks { Ring }
 import ./poses { Pose }
+import ./shapes { Figure }
 import ./ships
 import ./sky { Sky }
 import ./surface
-import ./towns
+import ./towns { House }
 
 // The ground as one camera sees it. `colors` has the open water in its alpha, and `relief` has the
 // height in red and the land in green.
@@ -43,48 +47,47 @@ pub fn Scene.draw(
   var frame = g.Frame.new(canvas)
   Backdrop { colors, relief, .. } = @backdrop_for(frame, game.winter.drift(), sky)
   traces = @trace_channels(edit frame, game, sky)
+  houses = towns.houses(game.cargo)
+  lamplight = gather_lamplight(edit frame, lamps.lit(poses, houses, sky), sky)
+  puffs = air.smoke(poses, houses, sky)
+    + air.snowfall(game.traffic.ice.weather.value, game.traffic.now, sky)
   frame.render_to_screen(black, (edit pass) => {
     pass.camera = sky.camera
     pass.fill(pixel => {
       at = pixel.position_2d()
-      surface.color_at(at, colors, relief, traces, sky) * surface.daylight_at(at, relief, sky)
+      surface.light(surface.color_at(at, colors, relief, traces, sky), at, relief, lamplight, sky)
     })
 
-    @draw_shore(edit pass, game, sky)
-    pass.draw_quads(
-      gpu.Buffer.of(rings),
-      :premultiplied,
-      ring => ring.quad(),
-      (pixel, ring) => ring.color_at(pixel.position_2d(), sky),
-    )
-    pass.draw_quads(
-      gpu.Buffer.of(ships.sprites(game, poses)),
-      :premultiplied,
-      ship => ship.quad(),
-      (pixel, ship) => ship.color_at(pixel.position_2d(), sky),
-    )
+    draw_all(edit pass, @trees, sky)
+    draw_all(edit pass, gpu.Buffer.of(towns.blocks(game.cargo)), sky)
+    draw_all(edit pass, gpu.Buffer.of(lamps.lighthouses), sky)
+    draw_all(edit pass, gpu.Buffer.of(houses), sky)
+    draw_all(edit pass, gpu.Buffer.of(rings), sky)
+    draw_all(edit pass, gpu.Buffer.of(ships.sprites(game, poses)), sky)
+    draw_all(edit pass, gpu.Buffer.of(puffs), sky)
   })
 }
 
-fn Scene.draw_shore(self, edit pass: g.RenderPass, game: Game, sky: Sky) {
+fn draw_all<T: Figure + Plain>(edit pass: g.RenderPass, figures: gpu.Buffer<T>, sky: Sky) {
   pass.draw_quads(
-    @trees,
+    figures,
     :premultiplied,
-    tree => tree.quad(),
-    (pixel, tree) => tree.color_at(pixel.position_2d(), sky),
+    figure => figure.quad(),
+    (pixel, figure) => figure.color_at(pixel.position_2d(), sky),
   )
-  pass.draw_quads(
-    gpu.Buffer.of(towns.blocks(game.cargo)),
-    :premultiplied,
-    block => block.quad(),
-    (pixel, block) => block.color_at(pixel.position_2d(), sky),
-  )
-  pass.draw_quads(
-    gpu.Buffer.of(towns.houses(game.cargo)),
-    :premultiplied,
-    house => house.quad(),
-    (pixel, house) => house.color_at(pixel.position_2d(), sky),
-  )
+}
+
+// Lamplight is soft, so half the pixels each way are enough.
+fn gather_lamplight(edit frame: g.Frame, lit: [Lamp], sky: Sky) -> g.Texture {
+  frame.render_to_texture(frame.width / 2 + 1, frame.height / 2 + 1, transparent, (edit pass) => {
+    pass.camera = sky.camera
+    pass.draw_quads(
+      gpu.Buffer.of(lit),
+      :add,
+      lamp => lamp.quad(),
+      (pixel, lamp) => lamp.light_at(pixel.position_2d(), sky),
+    )
+  })
 }
 
 fn Scene.trace_channels(edit self, edit frame: g.Frame, game: Game, sky: Sky) -> g.Texture {

@@ -1,5 +1,12 @@
 // Patterns and outlines that several shaders use. A distance is negative inside its shape.
-import shading { Rgb, Rgba, Vec2, floor, fract, saturate, transparent, vec2 }
+import shading { Quad, Rgb, Rgba, Vec2, floor, fract, saturate, transparent, vec2 }
+import ./sky { Sky }
+
+// Something that's cut out of a quad. Its color is premultiplied.
+pub trait Figure {
+  quad(self) -> Quad
+  color_at(self, at: Vec2, sky: Sky) -> Rgba
+}
 
 // Two numbers from 0.0 to 1.0, which look random and are fixed for each whole point.
 pub fn scatter(point: Vec2) -> Vec2 {

@@ -5,7 +5,7 @@ import ../play/game { Game }
 import ../rules/passage { Hull }
 import ./palette
 import ./poses { Pose }
-import ./shapes { Paint, box }
+import ./shapes { Figure, Paint, box }
 import ./sky { Sky }
 
 const white_paint = rgb(0.92, 0.92, 0.88)
@@ -48,33 +48,35 @@ pub fn sprites(game: Game, poses: [Pose]) -> List<Sprite> {
   })
 }
 
-// The quad reaches well astern, to have room for the wake.
-pub fn Sprite.quad(self) -> Quad {
-  Quad {
-    center: @at - @heading * 0.6,
-    across: @heading * 1.9,
-    down: @heading.perpendicular() * 0.8,
-  }
-}
-
-pub fn Sprite.color_at(self, at: Vec2, sky: Sky) -> Rgba {
-  aboard = @aboard(at)
-  var paint = Paint { pixel: sky.pixel }
-  paint.add(-1, foam, opacity: @wake(aboard, at))
-  paint.add(@outline(@aboard(at + sky.sunward * 0.14)), palette.shadow, opacity: 0.45)
-  paint.add(@outline(aboard) - 0.025, @color * 0.15)
-  paint.add(@outline(aboard), @color)
-  if @holds == 0 {
-    @paint_breaker(edit paint, aboard)
-  } else {
-    @paint_freighter(edit paint, aboard)
+pub Sprite is Figure {
+  // The quad reaches well astern, to have room for the wake.
+  fn quad(self) -> Quad {
+    Quad {
+      center: @at - @heading * 0.6,
+      across: @heading * 1.9,
+      down: @heading.perpendicular() * 0.8,
+    }
   }
 
-  paint.light(sky.on_deck())
+  fn color_at(self, at: Vec2, sky: Sky) -> Rgba {
+    aboard = @aboard(at)
+    var paint = Paint { pixel: sky.pixel }
+    paint.add(-1, foam, opacity: @wake(aboard, at))
+    paint.add(@outline(@aboard(at + sky.sunward * 0.14)), palette.shadow, opacity: 0.45)
+    paint.add(@outline(aboard) - 0.025, @color * 0.15)
+    paint.add(@outline(aboard), @color)
+    if @holds == 0 {
+      @paint_breaker(edit paint, aboard)
+    } else {
+      @paint_freighter(edit paint, aboard)
+    }
 
-  bridge: F32 = if @holds == 0 { 0.3 } else { 0.38 - @half_size.x }
-  paint.add(box(aboard - vec2(bridge, 0), vec2(0.022, @half_size.y * 0.6)), sky.window())
-  paint.color
+    paint.light(sky.on_deck())
+
+    bridge: F32 = if @holds == 0 { 0.3 } else { 0.38 - @half_size.x }
+    paint.add(box(aboard - vec2(bridge, 0), vec2(0.022, @half_size.y * 0.6)), sky.window())
+    paint.color
+  }
 }
 
 fn Sprite.aboard(self, at: Vec2) -> Vec2 {

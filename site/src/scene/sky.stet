@@ -50,7 +50,7 @@ pub fn Sky.aurora(self, at: Vec2) -> Rgb {
 }
 
 // The light on something that stands in the open. It's kept up at night, so that ships stay plain.
-pub fn Sky.on_deck(self) -> Rgb { @ambient + @sunlight + rgb(0.3, 0.24, 0.13) * @night }
+pub fn Sky.on_deck(self) -> Rgb { @ambient + @sunlight + rgb(0.52, 0.42, 0.28) * @night }
 
 // Windows are dark by day, and glow after dusk.
 pub fn Sky.window(self) -> Rgb {

@@ -14,8 +14,16 @@ pub fn color_at(at: Vec2, colors: Texture, relief: Texture, traces: Texture, sky
     .mix(water, ground.a)
 }
 
+// Some of the night's lights are scattered by the air, so they show over dark water too.
+pub fn light(color: Rgb, at: Vec2, relief: Texture, lamplight: Texture, sky: Sky) -> Rgb {
+  (lamps, aurora) = (lamplight.sample(sky.uv(at)).rgb(), sky.aurora(at))
+  color * (daylight_at(at, relief, sky) + lamps / (1 + lamps.r * 0.8) + aurora)
+    + lamps * 0.025
+    + aurora * 0.12
+}
+
 // `relief` has the ground's height in its red channel.
-pub fn daylight_at(at: Vec2, relief: Texture, sky: Sky) -> Rgb {
+fn daylight_at(at: Vec2, relief: Texture, sky: Sky) -> Rgb {
   height = relief.sample(sky.uv(at)).r
   near = max(sky.pixel, 0.04)
   slope = (height - relief.sample(sky.uv(at + sky.sunward * near)).r) / near

@@ -6,7 +6,7 @@ import ../rules/cargo { Cargo, Harbor, ice_edge }
 import ../rules/grid
 import ./ground { snow }
 import ./palette
-import ./shapes { Paint, box, scatter }
+import ./shapes { Figure, Paint, box, scatter }
 import ./sky { Sky }
 
 const most_houses = 9
@@ -61,25 +61,27 @@ pub fn houses(cargo: Cargo) -> List<House> {
   all_houses.map(house => House { ..house, is_lit: delivered[house.harbor] >= house.needs })
 }
 
-pub fn House.quad(self) -> Quad { Quad.square(@foot - vec2(0, 0.2), 0.65) }
+pub House is Figure {
+  fn quad(self) -> Quad { Quad.square(@foot - vec2(0, 0.2), 0.65) }
 
-pub fn House.color_at(self, at: Vec2, sky: Sky) -> Rgba {
-  offset = at - @foot
-  gable = (abs(offset.x) * 0.85 - offset.y - 0.58) * 0.76
-  var paint = Paint { pixel: sky.pixel }
-  paint.add(
-    box(offset + sky.sunward * 0.18, vec2(0.34, 0.17), rounding: 0.1),
-    palette.shadow,
-    opacity: 0.3,
-  )
-  paint.add(max(box(offset + vec2(0, 0.3), vec2(0.29, 0.3)), gable), @walls)
-  paint.add(max(abs(gable) - 0.06, abs(offset.x) - 0.37), planks)
-  paint.add(max(abs(gable - 0.055) - 0.04, abs(offset.x) - 0.38), snow * 1.05)
-  paint.light(if @is_lit { sky.on_deck() } else { sky.ambient + sky.sunlight })
+  fn color_at(self, at: Vec2, sky: Sky) -> Rgba {
+    offset = at - @foot
+    gable = (abs(offset.x) * 0.85 - offset.y - 0.58) * 0.76
+    var paint = Paint { pixel: sky.pixel }
+    paint.add(
+      box(offset + sky.sunward * 0.18, vec2(0.34, 0.17), rounding: 0.1),
+      palette.shadow,
+      opacity: 0.3,
+    )
+    paint.add(max(box(offset + vec2(0, 0.3), vec2(0.29, 0.3)), gable), @walls)
+    paint.add(max(abs(gable) - 0.06, abs(offset.x) - 0.37), planks)
+    paint.add(max(abs(gable - 0.055) - 0.04, abs(offset.x) - 0.38), snow * 1.05)
+    paint.light(if @is_lit { sky.on_deck() } else { sky.ambient + sky.sunlight })
 
-  glass = if @is_lit { sky.window().max(rgb(1, 0.75, 0.25)) } else { planks * 0.3 }
-  paint.add(box(vec2(abs(offset.x) - 0.125, offset.y + 0.19), vec2(0.06, 0.07)), glass)
-  paint.color
+    glass = if @is_lit { sky.window().max(rgb(1, 0.75, 0.25)) } else { planks * 0.3 }
+    paint.add(box(vec2(abs(offset.x) - 0.125, offset.y + 0.19), vec2(0.06, 0.07)), glass)
+    paint.color
+  }
 }
 
 // A quay or a crate. `along` is the direction of the shore.
@@ -140,22 +142,24 @@ fn crate_block(harbor: Harbor, position: Int, side: F32, color: Rgb) -> Block {
   }
 }
 
-pub fn Block.quad(self) -> Quad {
-  Quad {
-    center: @at,
-    across: @along * (@half_size.x + 0.1),
-    down: @along.perpendicular() * (@half_size.y + 0.1),
-  }
-}
-
 fn Block.outline(self, at: Vec2) -> F32 {
   box(vec2((at - @at).dot(@along), @along.cross(at - @at)), @half_size, rounding: 0.03)
 }
 
-pub fn Block.color_at(self, at: Vec2, sky: Sky) -> Rgba {
-  var paint = Paint { pixel: sky.pixel }
-  paint.add(@outline(at), @color * 0.7)
-  paint.add(@outline(at) + 0.03, @color)
-  paint.light(sky.on_deck())
-  paint.color
+pub Block is Figure {
+  fn quad(self) -> Quad {
+    Quad {
+      center: @at,
+      across: @along * (@half_size.x + 0.1),
+      down: @along.perpendicular() * (@half_size.y + 0.1),
+    }
+  }
+
+  fn color_at(self, at: Vec2, sky: Sky) -> Rgba {
+    var paint = Paint { pixel: sky.pixel }
+    paint.add(@outline(at), @color * 0.7)
+    paint.add(@outline(at) + 0.03, @color)
+    paint.light(sky.on_deck())
+    paint.color
+  }
 }
