@@ -1,4 +1,83 @@
-html, body { margin: 0; height: 100%; overflow: hidden; font: 16px/1.5 system-ui, sans-serif; color: white; background: black; }
-canvas { position: fixed; inset: 0; width: 100%; height: 100%; touch-action: none; }
-p { position: fixed; margin: 1rem; }
+@import "stet/look";
+@palette { color: #5aa9d6; gray: cool }
+
+:root {
+  --font-heading: "Iowan Old Style", Palatino, "Palatino Linotype", Georgia, serif;
+  --glass: rgb(8 22 38 / 0.8);
+  --ink: #eaf4fa;
+  --faint-ink: #a3bdce;
+  --supplies: #f26b3a;
+}
+
+html, body { margin: 0; height: 100%; overflow: hidden; color: var(--ink); background: #0c2638; }
+main { position: fixed; inset: 0; user-select: none; }
+canvas { position: absolute; inset: 0; width: 100%; height: 100%; touch-action: none; }
 canvas.can-grab { cursor: crosshair; }
+
+/* scene/palette.stet has the same colors, for the ships themselves. */
+.breaker-0 { --tint: #e5392d; }
+.breaker-1 { --tint: #f08114; }
+.breaker-2 { --tint: #c23fb4; }
+.hull-light { --tint: #f7dc6a; }
+.hull-medium { --tint: #5fd3a0; }
+.hull-strong { --tint: #8aa8ff; }
+
+.panel {
+  position: absolute; left: 10px; width: 212px; padding: 10px 12px; border-radius: 10px;
+  background: var(--glass); font-size: 12px; line-height: 1.35; font-variant-numeric: tabular-nums;
+}
+.panel :is(h1, h2, p, ul, dl, dd) { margin: 0; padding: 0; }
+.panel :is(small, dt, h2) { color: var(--faint-ink); font: 11px/1.35 var(--font-sans); }
+
+.log { top: 10px; display: grid; gap: 6px; pointer-events: none; }
+.log h1 { font: italic 16px/1.2 var(--font-heading); white-space: nowrap; }
+.clock, .crates { display: flex; justify-content: space-between; }
+.crates div { display: flex; flex-direction: column-reverse; }
+.crates dd { font-size: 16px; font-weight: 600; }
+.meter { display: flex; height: 4px; border-radius: 2px; overflow: hidden; background: #ffffff26; }
+.meter .delivered { background: var(--supplies); }
+.meter .aboard { background: #ffffff80; }
+.hulls li { display: flex; align-items: center; gap: 6px; margin: 0; white-space: nowrap; }
+.hulls b { margin-left: auto; font-weight: 400; }
+.swatch { flex: none; width: 12px; height: 6px; border-radius: 1px 6px 6px 1px; background: var(--tint); }
+
+.bridge { bottom: 10px; display: grid; gap: 3px; padding: 6px; }
+.bridge footer, .breaker { display: flex; gap: 3px; min-width: 0; }
+.bridge button {
+  min-width: 30px; min-height: 30px; height: auto; padding: 0; border: 0; border-radius: 6px;
+  color: var(--faint-ink); background: none; box-shadow: none; font-size: 14px;
+}
+.bridge button:hover:enabled { background: #ffffff14; }
+.bridge button[aria-pressed="true"]:enabled { color: white; background: #ffffff2b; }
+.bridge button:disabled { opacity: 0.3; }
+.bridge footer button { flex: 1; }
+.bridge .choose {
+  flex: 1; display: grid; gap: 0; justify-content: start; padding: 3px 7px; overflow: hidden;
+  border-left: 4px solid var(--tint); color: var(--ink); font-size: 12px; line-height: 1.3;
+  text-align: left; white-space: nowrap;
+}
+
+.advice {
+  position: absolute; inset: auto 70px 10px 232px; width: fit-content; max-width: none; margin: 0 auto;
+  padding: 5px 14px; border-radius: 15px; background: var(--glass); font-size: 14px;
+  text-align: center; pointer-events: none;
+}
+.advice:empty { opacity: 0; }
+
+/* In a small window, the panels become strips along the top and the bottom. */
+@media (max-width: 800px), (max-height: 560px) {
+  .panel { left: 4px; width: auto; max-width: calc(100% - 8px); }
+  .log { top: 4px; display: flex; flex-wrap: wrap; gap: 0 16px; padding: 3px 10px; }
+  .log :is(h1, h2, .meter, .hulls) { display: none; }
+  .clock, .crates { gap: 10px; }
+  .crates div { flex-direction: row-reverse; align-items: baseline; gap: 3px; }
+  .crates dd { font-size: 12px; }
+  .bridge { bottom: 4px; display: flex; flex-wrap: wrap; padding: 2px; }
+  .bridge small { display: none; }
+  .advice { inset: auto 8px 44px; padding: 2px 10px; font-size: 12px; }
+}
+
+@media (max-width: 640px) {
+  .bridge { bottom: 52px; }
+  .advice { inset: 48px 8px auto; }
+}

@@ -4,11 +4,15 @@ import gpu
 import graphics
 
 import extra/gestures
+import extra/zoomable/buttons
+import widgets/tooltips
 import ./helm
+import ./panels
 import ./scene/marks { Ring }
 import ./scene/scene { Scene }
 import ./scene/sky { Sky }
 import ./session
+import ./viewport { most_zoom }
 
 var screen: HTMLCanvasElement? = none
 var has_gpu: Bool? = none
@@ -65,7 +69,7 @@ fn rings(sky: Sky) -> List<Ring> {
 }
 
 view Page() {
-  <main>
+  <main class="dark">
     <canvas
       role="img"
       aria-label="A frozen gulf with twelve ports. Drag from an icebreaker to draw its lane."
@@ -77,6 +81,18 @@ view Page() {
       on.pointercancel={helm.cancel(event)}
       on.wheel.prevent={helm.move_view(gestures.wheel(event, always_zooms: true))}
     ></canvas>
-    if @has_gpu == false { <p>"This page needs WebGPU."</p> }
+    <panels.Log/>
+    <panels.Bridge/>
+    <buttons.Buttons
+      can_zoom_in={helm.viewport.zoom.scale < most_zoom}
+      can_zoom_out={helm.viewport.zoom.scale > 1.0}
+      on.zoom={helm.zoom_by(value)}
+    />
+    if @has_gpu == false {
+      <p class="advice">"This page needs WebGPU."</p>
+    } else {
+      <panels.Advice/>
+    }
+    <tooltips.Tooltips/>
   </main>
 }

@@ -1,5 +1,6 @@
 import shading { Vec2, vec2 }
 import test_tabs { BrowserTab, TestColor, css, open_blank_tab, open_tab, wait }
+import ./gulf { color_at, in_the_lane, let_pass, open_gulf, point_at, sisu }
 import ./play/chart
 import ./play/game { Game }
 
@@ -10,37 +11,6 @@ import ./scene/palette
 import ./scene/towns
 
 with test_tabs
-
-// In a window of this size, a cell is ten pixels across.
-fn open_gulf() -> BrowserTab {
-  tab = open_blank_tab()
-  tab.add_gpu()
-  tab.resize(680, 445)
-  tab.visit("/")
-  wait(50ms)
-  tab
-}
-
-// The GPU is drawn in software, so this draws only the last frames.
-fn let_pass(tab: BrowserTab, time: Duration) {
-  tab.set_frame_rate(5)
-  tab.set_gpu_drawing(false)
-  wait(time - 400ms)
-  tab.set_gpu_drawing(true)
-  wait(400ms)
-}
-
-fn color_at(tab: BrowserTab, at: Vec2) -> TestColor {
-  tab.color_at(css("canvas"), F64(at.x + 2) * 10.0, F64(at.y + 1.5) * 10.0)
-}
-
-fn point_at(tab: BrowserTab, at: Vec2) {
-  tab.point_at(css("canvas"), F64(at.x + 2) * 10.0, F64(at.y + 1.5) * 10.0)
-}
-
-const sisu = grid.center(chart.breaker_berths[0])
-
-const in_the_lane = sisu + vec2(7, 0)
 
 fn is_water(color: TestColor) -> Bool { color.r < 70 and color.b < 130 and color.b > color.r }
 fn is_ice(color: TestColor) -> Bool { 120 < color.r < 210 and color.b > color.r + 20 }

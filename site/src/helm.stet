@@ -23,6 +23,10 @@ pub fn resize(width: F64, height: F64) {
 
 pub fn move_view(motion: Motion) { @viewport.follow(motion) }
 
+pub fn zoom_by(scale: F64) {
+  move_view(Motion { x: @viewport.width / 2.0, y: @viewport.height / 2.0, scale })
+}
+
 pub fn press(event: PointerEvent) {
   if event.button != 0 { return }
   @pointers.press(event)

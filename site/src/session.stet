@@ -8,7 +8,11 @@ import ./rules/grid
 import ./rules/weather { hour }
 import ./scene/poses { at_rest, follow }
 
-const minutes_a_second = 20.0
+pub table Speed | label: Str     | minutes_a_second: F64 {
+  paused        | "Pause"        | 0.0
+  steady        | "Play"         | 20.0
+  fast          | "Fast forward" | 70.0
+}
 
 // If the player has done nothing by now, they're taken to be watching.
 const pilots_step_in = 8 * hour
@@ -18,6 +22,7 @@ pub var game = opening()
 // The rules move a minute at a time. This runs smoothly in between, for the picture.
 pub var minutes = 0.0
 pub var poses = at_rest(@game.traffic.vessels)
+pub var speed = Speed.steady
 pub var chosen = 0
 pub var draft: Draft? = none
 pub var is_piloted = [false, false, false]
@@ -33,9 +38,10 @@ fn opening() -> Game {
 // The clock waits while a lane is being drawn, so that what the draft foretells is what happens.
 pub fn advance(seconds: F64) {
   if @game.is_over() or @draft is not none { return }
-  @minutes += seconds * minutes_a_second
+  elapsed = seconds * @speed.minutes_a_second
+  @minutes += elapsed
   while F64(@game.traffic.now + 1) <= @minutes and not @game.is_over() { tick() }
-  follow(edit @poses, @game.traffic.vessels, F32(@minutes), F32(seconds * minutes_a_second))
+  follow(edit @poses, @game.traffic.vessels, F32(@minutes), F32(elapsed))
 }
 
 fn tick() {
@@ -43,6 +49,27 @@ fn tick() {
   piloted = @is_piloted
   pilot.steer(edit @game, breaker => piloted[breaker])
   @game.tick()
+}
+
+pub fn set_speed(wanted: Speed) { @speed = wanted }
+
+pub fn choose(breaker: Int) { @chosen = breaker }
+
+pub fn toggle_pilot(breaker: Int) {
+  @is_piloted[breaker] = not @is_piloted[breaker]
+  @has_played = true
+}
+
+// Giving a breaker an order relieves its pilot.
+fn take_over(breaker: Int) {
+  @is_piloted[breaker] = false
+  @has_played = true
+}
+
+pub fn recall(breaker: Int) {
+  drop_lane()
+  take_over(breaker)
+  @game.recall(breaker)
 }
 
 pub fn begin_lane(breaker: Int, replaces: Bool) {
@@ -56,12 +83,10 @@ pub fn draw_lane_to(point: Vec2) {
 
 pub fn drop_lane() { @draft = none }
 
-// Giving a breaker a lane relieves its pilot.
 pub fn finish_lane() {
   lane = @draft.take() else return
   if lane.cells.size < 2 { return }
-  @is_piloted[lane.breaker] = false
-  @has_played = true
+  take_over(lane.breaker)
   @game = lane.outcome
 }
 

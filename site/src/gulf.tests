@@ -1,0 +1,37 @@
+// Helpers for the tests that open the page.
+import shading { Vec2, vec2 }
+import test_tabs { BrowserTab, TestColor, css, open_blank_tab, wait }
+import ./play/chart
+import ./rules/grid
+
+// In a window of this size, a cell is ten pixels across.
+pub fn open_gulf(is_drawn: Bool = true) -> BrowserTab {
+  tab = open_blank_tab()
+  tab.add_gpu()
+  tab.resize(680, 445)
+  tab.visit("/")
+  tab.set_gpu_drawing(is_drawn)
+  wait(50ms)
+  tab.set_frame_rate(5)
+  tab
+}
+
+// The GPU is drawn in software, so this draws only the last frames.
+pub fn let_pass(tab: BrowserTab, time: Duration) {
+  tab.set_gpu_drawing(false)
+  wait(time - 400ms)
+  tab.set_gpu_drawing(true)
+  wait(400ms)
+}
+
+pub fn color_at(tab: BrowserTab, at: Vec2) -> TestColor {
+  tab.color_at(css("canvas"), F64(at.x + 2) * 10.0, F64(at.y + 1.5) * 10.0)
+}
+
+pub fn point_at(tab: BrowserTab, at: Vec2) {
+  tab.point_at(css("canvas"), F64(at.x + 2) * 10.0, F64(at.y + 1.5) * 10.0)
+}
+
+pub const sisu = grid.center(chart.breaker_berths[0])
+
+pub const in_the_lane = sisu + vec2(7, 0)

@@ -1,0 +1,83 @@
+import shading
+import test_tabs { BrowserTab, becomes_true, css, wait }
+import ./gulf { in_the_lane, open_gulf, point_at, sisu }
+import ./play/chart
+import ./rules/grid
+
+with test_tabs
+
+fn advised(tab: BrowserTab) -> Text { tab.texts(css(".advice")).join("") }
+
+fn click_at(tab: BrowserTab, at: shading.Vec2) {
+  point_at(tab, at)
+  tab.pointer_down()
+  tab.pointer_up()
+}
+
+test "the log tells the time, counts the crates and forecasts the channels" {
+  tab = open_gulf(is_drawn: false)
+  tab.resize(1360, 890)
+  expect tab.texts(css(".clock span")) == ["Day 1 of 8", "09:00", "−13 °C"]
+  expect tab.texts(css(".crates dt")) == ["delivered", "aboard", "on quays"]
+  expect tab.texts(css(".crates dd")) == ["0", "56", "232"]
+  expect tab.texts(css(".choose small")) == ["Waiting", "Waiting", "Birka at 11:06"]
+
+  wait(3200ms)
+  expect tab.texts(css(".hulls b")) == ["4 h 10", "9 h 10", "16 h 20"]
+
+  // The first ship into Birka lands six crates, and takes on six more.
+  expect becomes_true(9s, () => tab.texts(css(".crates dd")) == ["6", "56", "226"])
+}
+
+test "the clock can be paused and hurried" {
+  tab = open_gulf(is_drawn: false)
+  tab.click("Pause")
+  wait(3s)
+  expect tab.is_visible("09:00")
+  tab.click("Fast forward")
+  wait(3s)
+  expect tab.is_visible("12:30")
+}
+
+test "while a lane is drawn, the clock waits and the captains say who will follow" {
+  tab = open_gulf(is_drawn: false)
+  expect advised(tab) == "Drag from the red icebreaker to a port, and see who follows."
+  point_at(tab, sisu)
+  tab.pointer_down()
+  point_at(tab, in_the_lane)
+  wait(3s)
+  expect tab.is_visible("09:00")
+  expect advised(tab) == "No ship can use this lane yet."
+  point_at(tab, grid.center(chart.harbors[2].cell))
+  expect advised(tab).contains("ships will follow: Tern, Dunlin")
+  tab.pointer_up()
+  wait(3s)
+  expect tab.is_visible("10:00")
+}
+
+test "a click on the ice sends the chosen breaker there, and it can be recalled" {
+  tab = open_gulf(is_drawn: false)
+  tab.click("Pause")
+  tab.click("Ymer")
+  click_at(tab, in_the_lane)
+  expect tab.is_disabled("Recall Sisu")
+  tab.click("Recall Ymer")
+  expect tab.is_disabled("Recall Ymer")
+}
+
+test "a freighter under the pointer says what it's waiting for" {
+  tab = open_gulf(is_drawn: false)
+  point_at(tab, grid.center(chart.anchorages[0]))
+  expect advised(tab).starts_with("Tern, light hull, 3 crates for")
+}
+
+test "the pilots step in if nobody plays, and an order relieves one" {
+  tab = open_gulf(is_drawn: false)
+  wait(23s)
+  expect tab.attribute("Pilot for Sisu", "aria-pressed") == "false"
+  wait(2s)
+  expect tab.attribute("Pilot for Sisu", "aria-pressed") == "true"
+  click_at(tab, shading.vec2(46, 20))
+  expect tab.attribute("Pilot for Sisu", "aria-pressed") == "false"
+  expect tab.attribute("Pilot for Ymer", "aria-pressed") == "true"
+}

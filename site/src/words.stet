@@ -1,0 +1,76 @@
+// What the page says about the game.
+import ./play/chart
+import ./play/draft { Draft }
+import ./play/fleet { roster }
+import ./play/game { Game }
+import ./play/winter
+import ./rules/cargo { Harbor, ice_edge }
+import ./rules/grid { Cell }
+import ./rules/passage { Hull }
+import ./rules/weather { Minute, Weather, centimeter, day, hour }
+
+pub fn clock(time: Minute) -> Text {
+  "{((time / hour + winter.first_hour) % 24).zero_pad(2)}:{(time % hour).zero_pad(2)}"
+}
+
+// A day runs from morning to morning, and the winter's last minute belongs to its last day.
+pub fn day_number(time: Minute) -> Int { min(time / day + 1, winter.days) }
+
+pub fn span(minutes: Int) -> Text { "{minutes / hour} h {(minutes % hour).zero_pad(2)}" }
+
+// How long a channel that's cut now will stay thin enough for a hull, to the ten minutes below.
+pub fn stays_open(weather: Weather, now: Minute, hull: Hull) -> Text {
+  var minutes = 0
+  while weather.growth(now, now + minutes + 10) <= hull.limit { minutes += 10 }
+  span(minutes)
+}
+
+pub fn of_breaker(game: Game, id: Int) -> Text {
+  breaker = game.traffic.vessels[id]
+  last = breaker.passage.last() else return "Waiting"
+  "{place_name(game, last.to)} at {clock(last.arrive)}"
+}
+
+// What the captain would say if hailed.
+pub fn of_freighter(game: Game, id: Int) -> Text {
+  (ship, crates) = (roster[id], game.cargo.count_at(:aboard(id)))
+  goal = game.bound_for(id) else return "{ship.name} has nothing left to carry."
+  load = if crates == 0 { "empty" } else { crates.with_noun("crate", "crates") }
+  "{ship.name}, {ship.hull.name} hull, {load} for {harbor_name(goal)}. {plan_of(game, id)}"
+}
+
+fn plan_of(game: Game, id: Int) -> Text {
+  vessel = game.traffic.vessels[id]
+  last = vessel.passage.last()
+    else return "Waiting for a passage that stays within {vessel.hull.limit / centimeter} cm."
+  arrival = "{place_name(game, last.to)} at {clock(last.arrive)}"
+  if vessel.is_under_way(game.traffic.now) { return "Will reach {arrival}." }
+  "Sails at {clock(vessel.passage[0].depart)}, and will reach {arrival}."
+}
+
+pub fn of_draft(draft: Draft) -> Text {
+  if draft.cells.size < 2 {
+    return "Draw {roster[draft.breaker].name}'s lane. The clock waits for you."
+  }
+
+  names = draft.followers().map(id => roster[id].name)
+  match names {
+    [] => "No ship can use this lane yet."
+    [only] => "{only} will follow."
+    else => "{names.size} ships will follow: {names.join(", ")}."
+  }
+}
+
+// The last delivery, while it's still news.
+pub fn news(game: Game) -> Text? {
+  landing = try game.landings.last()
+  if game.traffic.now > landing.time + 2 * hour { return none }
+  "{roster[landing.ship].name} landed {landing.crates.with_noun("crate", "crates")} at {harbor_name(landing.harbor)}."
+}
+
+fn harbor_name(harbor: Harbor) -> Text { chart.harbors[harbor].name }
+
+fn place_name(game: Game, cell: Cell) -> Text {
+  if chart.harbor_at(cell) is some(harbor) { return harbor_name(harbor) }
+  if game.traffic.ice.pack[cell] == 0 { "Open water" } else { "Lane's end" }
+}
