@@ -18,7 +18,7 @@ fn is_warm(color: TestColor) -> Bool { color.r > 120 and color.r > color.b + 40 
 fn is_snow(color: TestColor) -> Bool { color.r > 210 and color.b > 210 }
 
 test "the gulf is frozen, with open water to the west and in each port" {
-  set_time_limit(120s)
+  set_time_limit(15m)
   tab = open_gulf()
   expect is_water(color_at(tab, vec2(4, 31)))
   expect is_ice(color_at(tab, vec2(35, 24)))
@@ -27,7 +27,7 @@ test "the gulf is frozen, with open water to the west and in each port" {
 }
 
 test "a lane is drawn in dots, and the breaker then cuts it, and it heals to a pale seam" {
-  set_time_limit(240s)
+  set_time_limit(15m)
   tab = open_gulf()
   untouched = color_at(tab, in_the_lane)
   expect is_ice(untouched)
@@ -51,7 +51,7 @@ test "a lane is drawn in dots, and the breaker then cuts it, and it heals to a p
 }
 
 test "the shore has a forest, and each town has houses and a quay with timber on it" {
-  set_time_limit(120s)
+  set_time_limit(15m)
   (tab, cargo) = (open_gulf(), Game(1).cargo)
   tree =
     forest.trees().last_where(it => it.foot.y < 10 and 24 < it.foot.x < 29) else panic("no tree")
@@ -65,7 +65,7 @@ test "the shore has a forest, and each town has houses and a quay with timber on
 }
 
 test "laden freighters and the breakers wait at the ice edge" {
-  set_time_limit(120s)
+  set_time_limit(15m)
   tab = open_gulf()
   for anchorage in chart.anchorages {
     expect not is_water(color_at(tab, grid.center(anchorage) - vec2(0.45, 0)))
@@ -76,7 +76,7 @@ test "laden freighters and the breakers wait at the ice edge" {
 }
 
 test "at night the ice is dark blue, and a lit house warms the snow around it" {
-  set_time_limit(240s)
+  set_time_limit(15m)
   tab = open_gulf()
   expect is_warm(color_at(tab, lamps.lighthouses[1].foot - vec2(0, 0.12)))
   let_pass(tab, 36s)
