@@ -22,6 +22,25 @@ canvas.can-grab { cursor: crosshair; }
 .hull-medium { --tint: #5fd3a0; }
 .hull-strong { --tint: #8aa8ff; }
 
+.labels { position: absolute; inset: 0; overflow: clip; pointer-events: none; font-size: clamp(8px, 1.5vmin, 17px); }
+.pin { position: absolute; translate: -50% -50%; }
+.board button {
+  display: block; min-height: 0; height: auto; padding: 0.1em 0.55em; border: 0; border-radius: 0.3em;
+  color: var(--ink); background: var(--glass); font: 600 1.05em/1.3 var(--font-heading);
+  white-space: nowrap; pointer-events: auto; transition: background 0.4s, color 0.4s;
+}
+.board button.awaited { color: #241505; background: #ffe2a8; box-shadow: 0 0 0 1px #6b4a1c; }
+.board button:hover { outline: 2px solid white; }
+.in-port {
+  position: absolute; top: 100%; left: 50%; translate: -50% 2px; width: 9em;
+  display: flex; flex-wrap: wrap; justify-content: center; gap: 2px;
+}
+.flag {
+  display: block; width: 1.35em; border-radius: 50%; color: var(--tint); background: var(--glass);
+  font: 700 0.82em/1.35 var(--font-sans); text-align: center;
+}
+.flag.waiting { color: #08141f; background: var(--tint); box-shadow: 0 0 0 1px #08141f; }
+
 .panel {
   position: absolute; left: 10px; width: 212px; padding: 10px 12px; border-radius: 10px;
   background: var(--glass); font-size: 12px; line-height: 1.35; font-variant-numeric: tabular-nums;

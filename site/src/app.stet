@@ -7,6 +7,7 @@ import extra/gestures
 import extra/zoomable/buttons
 import widgets/tooltips
 import ./helm
+import ./labels
 import ./panels
 import ./scene/marks { Ring }
 import ./scene/scene { Scene }
@@ -81,6 +82,7 @@ view Page() {
       on.pointercancel={helm.cancel(event)}
       on.wheel.prevent={helm.move_view(gestures.wheel(event, always_zooms: true))}
     ></canvas>
+    <labels.Labels/>
     <panels.Log/>
     <panels.Bridge/>
     <buttons.Buttons

@@ -1,7 +1,7 @@
 // Which part of the sea the window shows.
 import shading { Camera2d, Vec2, vec2 }
 import extra/gestures { Motion }
-import extra/zoomable/zoom { Extent, Zoom, point_at }
+import extra/zoomable/zoom { Extent, Zoom, drawn_at, point_at }
 
 // The whole chart, with a margin for the towns and the panels.
 const corner = vec2(-2, -1.5)
@@ -25,6 +25,12 @@ pub fn Viewport.point_under(self, x: F64, y: F64) -> Vec2 {
       F32(point_at(x, @zoom.x, @zoom.scale, across)),
       F32(point_at(y, @zoom.y, @zoom.scale, down)),
     )
+}
+
+pub fn Viewport.pixel_of(self, point: Vec2) -> (F64, F64) {
+  (across, down) = @extents()
+  part = ((point - corner) / span).to_f64()
+  (drawn_at(part.x, @zoom.x, @zoom.scale, across), drawn_at(part.y, @zoom.y, @zoom.scale, down))
 }
 
 pub fn Viewport.camera(self) -> Camera2d {

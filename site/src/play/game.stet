@@ -61,6 +61,15 @@ pub fn Game.is_waiting(self, id: Int) -> Bool {
   @traffic.vessels[id].passage.is_empty() and @bound_for(id) is not none
 }
 
+// Whether any freighter is waiting for a way to this harbor.
+pub fn Game.is_awaited(self, harbor: Harbor) -> Bool {
+  for id in breaker_count..roster.size {
+    if @is_waiting(id) and @bound_for(id) == harbor { return true }
+  }
+
+  false
+}
+
 // Sends a breaker along these cells, from the end of the lane that it already has. Every captain
 // who is waiting then thinks again. Returns false if the breaker can't go that way.
 pub fn Game.order(edit self, breaker: Int, cells: [Cell]) -> Bool {

@@ -1,0 +1,72 @@
+// The ports' names and the freighters' flags, which lie over the picture.
+import shading { Vec2, vec2 }
+import ./helm
+import ./play/chart
+import ./play/fleet { breaker_count, roster }
+import ./rules/cargo { Harbor, ice_edge }
+import ./rules/grid
+import ./scene/towns
+import ./session
+
+pub view Labels() {
+  <div class="labels">
+    for harbor in 0..=ice_edge { <Nameboard harbor={harbor}/> }
+    for id in breaker_count..roster.size {
+      if session.poses[id].mooring is none {
+        (x, y) = helm.viewport.pixel_of(masthead(id))
+        <span class="pin" style.left="{x}px" style.top="{y}px"><Flag id={id}/></span>
+      }
+    }
+  </div>
+}
+
+// A flag is astern of a ship at anchor, and off to one side in a convoy.
+fn masthead(id: Int) -> Vec2 {
+  pose = session.poses[id]
+  pose.at + (pose.heading * -1.35).mix(vec2(pose.heading.y, -pose.heading.x) * 0.95, pose.way)
+}
+
+// A board lists the ships in its port, since they lie too close together to fly their own flags.
+view Nameboard(harbor: Harbor) {
+  live place = helm.viewport.pixel_of(board_place(harbor))
+  live name = chart.harbors[harbor].name
+  live is_awaited = session.game.is_awaited(harbor)
+
+  <div class="pin board" style.left="{@place.0}px" style.top="{@place.1}px">
+    <button
+      class.awaited={@is_awaited}
+      aria-label="Send {roster[session.chosen].name} to {@name}"
+      on.click={session.send_to(landing_place(harbor))}
+    >
+      {@name}
+    </button>
+    <div class="in-port">
+      for id in breaker_count..roster.size {
+        if session.poses[id].mooring?.port == harbor { <Flag id={id}/> }
+      }
+    </div>
+  </div>
+}
+
+// Boards stand behind their towns, or above them on the narrow east and west shores.
+fn board_place(harbor: Harbor) -> Vec2 {
+  (quay, shoreward) = (towns.quays[harbor], chart.harbors[harbor].shoreward)
+  if harbor == ice_edge { return quay + vec2(0, -4.6) }
+  quay + (if shoreward.y == 0 { vec2(2.2, -2.8) } else { shoreward * 3 })
+}
+
+// A breaker that's sent home need only go as far as open water.
+fn landing_place(harbor: Harbor) -> Vec2 {
+  grid.center(
+    if harbor == ice_edge { fleet.home(session.chosen) } else { chart.harbors[harbor].cell }
+  )
+}
+
+// The first letter of the harbor that a freighter is bound for. It's filled in while she waits.
+view Flag(id: Int) {
+  harbor = session.game.bound_for(id) else return
+
+  <span class="flag hull-{roster[id].hull.name}" class.waiting={session.game.is_waiting(id)}>
+    {chart.harbors[harbor].name.first_bytes(1)}
+  </span>
+}
