@@ -6,7 +6,9 @@ import graphics
 import extra/gestures
 import extra/zoomable/buttons
 import widgets/tooltips
+import ./dialogs
 import ./helm
+import ./keys
 import ./labels
 import ./panels
 import ./scene/marks { Ring }
@@ -70,7 +72,7 @@ fn rings(sky: Sky) -> List<Ring> {
 }
 
 view Page() {
-  <main class="dark">
+  <main class="dark" on.keydown={keys.press(event)}>
     <canvas
       role="img"
       aria-label="A frozen gulf with twelve ports. Drag from an icebreaker to draw its lane."
@@ -95,6 +97,7 @@ view Page() {
     } else {
       <panels.Advice/>
     }
+    <dialogs.Dialogs/>
     <tooltips.Tooltips/>
   </main>
 }

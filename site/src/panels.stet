@@ -55,6 +55,9 @@ pub view Bridge() {
       <SpeedButton speed={:paused}><Icon name={icons.pause}/></SpeedButton>
       <SpeedButton speed={:steady}><Icon name={icons.play}/></SpeedButton>
       <SpeedButton speed={:fast}><Icon name={icons.fast_forward}/></SpeedButton>
+      <button aria-label="How to play" data-tip="How to play" on.click={session.set_reading(true)}>
+        <Icon name={icons.circle_question_mark}/>
+      </button>
     </footer>
   </section>
 }

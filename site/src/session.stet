@@ -27,6 +27,7 @@ pub var chosen = 0
 pub var draft: Draft? = none
 pub var is_piloted = [false, false, false]
 pub var has_played = false
+pub var is_reading = false
 
 // One breaker is already on its way to Birka, to show how it's done.
 fn opening() -> Game {
@@ -37,7 +38,7 @@ fn opening() -> Game {
 
 // The clock waits while a lane is being drawn, so that what the draft foretells is what happens.
 pub fn advance(seconds: F64) {
-  if @game.is_over() or @draft is not none { return }
+  if @game.is_over() or @is_reading or @draft is not none { return }
   elapsed = seconds * @speed.minutes_a_second
   @minutes += elapsed
   while F64(@game.traffic.now + 1) <= @minutes and not @game.is_over() { tick() }
@@ -49,6 +50,26 @@ fn tick() {
   piloted = @is_piloted
   pilot.steer(edit @game, breaker => piloted[breaker])
   @game.tick()
+}
+
+pub fn begin_next_winter() {
+  @game = Game(@game.winter.number + 1)
+  @minutes = 0.0
+  @poses = at_rest(@game.traffic.vessels)
+  @draft = none
+}
+
+// Someone who's only watching shouldn't have to press anything.
+task roll_on {
+  run while @game.is_over() and @is_piloted == [true, true, true]
+
+  await sleep(15s)
+  begin_next_winter()
+}
+
+pub fn set_reading(is_open: Bool) {
+  drop_lane()
+  @is_reading = is_open
 }
 
 pub fn set_speed(wanted: Speed) { @speed = wanted }

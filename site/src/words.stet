@@ -68,6 +68,12 @@ pub fn news(game: Game) -> Text? {
   "{roster[landing.ship].name} landed {landing.crates.with_noun("crate", "crates")} at {harbor_name(landing.harbor)}."
 }
 
+pub fn reckoning(game: Game) -> Text {
+  (delivered, total, now) = (game.cargo.delivered(), game.cargo.total, game.traffic.now)
+  if delivered < total { return "{delivered} of the {total} crates got through." }
+  "All {total} crates got through, in {(now / day).with_noun("day", "days")} and {(now % day / hour).with_noun("hour", "hours")}."
+}
+
 fn harbor_name(harbor: Harbor) -> Text { chart.harbors[harbor].name }
 
 fn place_name(game: Game, cell: Cell) -> Text {

@@ -1,0 +1,42 @@
+// How to play, and how the winter went.
+import widgets/dialog { AlertDialog, Dialog }
+import widgets/shortcuts
+import ./keys
+import ./session
+import ./words
+
+pub view Dialogs() {
+  if session.game.is_over() { <Reckoning/> } else if session.is_reading { <Help/> }
+}
+
+view Reckoning() {
+  <AlertDialog aria-label="The winter is over" on.close={session.begin_next_winter()}>
+    <h2>"Winter {session.game.winter.number} is over"</h2>
+    <p class="reckoning">{words.reckoning(session.game)}</p>
+    <button class="primary" on.click={session.begin_next_winter()}>"Begin the next winter"</button>
+  </AlertDialog>
+}
+
+view Help() {
+  <Dialog aria-label="How to play" on.close={session.set_reading(false)}>
+    <h2 tabindex="-1" autofocus>"Get every crate through in eight days"</h2>
+    <p>
+      <b>"Drag from an icebreaker"</b>
+      " to draw its lane, or from the ring at a lane's end to draw on. A click on a port or on the ice sends the chosen breaker there. Rubble ridges slow it down."
+    </p>
+    <p>
+      <b>"Captains decide for themselves."</b>
+      " A freighter flies the first letter of her port, and sails only if the whole way there, or to a port along it, will stay open. A port's name is lit while a ship is waiting to get there."
+    </p>
+    <p>
+      <b>"Gather the weak hulls."</b>
+      " Yellow ships have to keep close behind, so sweep past them before you enter the ice. Blue ones can use a channel for hours. In a cold spell, convoys get short."
+    </p>
+    <p>
+      <b>"A lane is a promise."</b>
+      " Once a captain is counting on it, it can't be taken back. To sit and watch, press a breaker's wheel, and a pilot will steer it."
+    </p>
+    <shortcuts.Sheet commands={keys.commands}/>
+    <button class="primary" on.click={session.set_reading(false)}>"Back to the ice"</button>
+  </Dialog>
+}

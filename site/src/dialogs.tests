@@ -1,0 +1,44 @@
+import test_tabs { becomes_true, css, wait }
+import ./gulf { in_the_lane, open_gulf, point_at, sisu }
+
+with test_tabs
+
+test "the clock waits while the help is open" {
+  set_time_limit(5m)
+  tab = open_gulf(is_drawn: false)
+  tab.click("How to play")
+  expect tab.is_visible("Get every crate through in eight days")
+  wait(3s)
+  tab.click("Back to the ice")
+  expect tab.is_visible("09:00")
+}
+
+test "keys choose a breaker, hand it to a pilot, pause and drop a lane" {
+  set_time_limit(5m)
+  tab = open_gulf(is_drawn: false)
+  for key in ["p", "2", "a"] { tab.press(key) }
+  for button in ["Pause", "Ymer", "Pilot for Ymer"] {
+    expect tab.attribute(button, "aria-pressed") == "true"
+  }
+
+  point_at(tab, sisu)
+  tab.pointer_down()
+  point_at(tab, in_the_lane)
+  tab.press("escape")
+  tab.pointer_up()
+  expect tab.is_disabled("Recall Sisu")
+}
+
+test "left alone, the pilots finish the winter, and the next one begins" {
+  set_time_limit(15m)
+  tab = open_gulf(is_drawn: false)
+  tab.click("Fast forward")
+  for _ in 0..20 {
+    if tab.count(css(".reckoning")) == 0 { wait(10s) }
+  }
+
+  expect tab.is_visible("Winter 1 is over")
+  expect tab.texts(css(".reckoning"))[0].starts_with("All 288 crates got through, in")
+  expect becomes_true(16s, () => tab.is_visible("Day 1 of 8"))
+  expect tab.texts(css(".crates dd"))[0] == "0"
+}

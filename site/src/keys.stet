@@ -1,0 +1,40 @@
+// The keyboard's shortcuts.
+import extra/gestures
+import widgets/shortcuts { Command, Listener }
+import ./helm
+import ./session { Speed }
+
+pub type Action = choose(breaker: Int) | recall | pilot | toggle(Speed) | drop_lane | help
+
+pub const commands: List<Command<Action>> = [
+  Command { id: Action.choose(0), label: "Choose Sisu", keys: "1" },
+  Command { id: Action.choose(1), label: "Choose Ymer", keys: "2" },
+  Command { id: Action.choose(2), label: "Choose Tarmo", keys: "3" },
+  Command { id: Action.recall, label: "Recall the chosen breaker", keys: "r" },
+  Command { id: Action.pilot, label: "Hand it to a pilot, or take it back", keys: "a" },
+  Command { id: Action.toggle(:paused), label: "Pause", keys: "p" },
+  Command { id: Action.toggle(:fast), label: "Fast forward", keys: "f" },
+  Command { id: Action.drop_lane, label: "Drop the lane that you're drawing", keys: "escape" },
+  Command { id: Action.help, label: "How to play", keys: "?" },
+]
+
+var listener = Listener()
+
+pub fn press(event: KeyEvent) {
+  if @listener.press(event, commands) is some(wanted) {
+    perform(wanted)
+  } else if gestures.key(event, helm.viewport.width, helm.viewport.height) is some(motion) {
+    helm.move_view(motion)
+  }
+}
+
+fn perform(wanted: Action) {
+  match wanted {
+    :choose(breaker) => session.choose(breaker)
+    :recall => session.recall(session.chosen)
+    :pilot => session.toggle_pilot(session.chosen)
+    :toggle(speed) => session.set_speed(if session.speed == speed { :steady } else { speed })
+    :drop_lane => session.drop_lane()
+    :help => session.set_reading(true)
+  }
+}
