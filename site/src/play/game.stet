@@ -73,7 +73,7 @@ pub fn Game.is_awaited(self, harbor: Harbor) -> Bool {
 // Sends a breaker along these cells, from the end of the lane that it already has. Every captain
 // who is waiting then thinks again. Returns false if the breaker can't go that way.
 pub fn Game.order(edit self, breaker: Int, cells: [Cell]) -> Bool {
-  free_at = @traffic.vessels[breaker].passage.last()?.arrive else @traffic.now
+  free_at = max(@traffic.vessels[breaker].passage.last()?.arrive else 0, @traffic.now)
   legs = timetable.along(cells, @traffic, breaker, free_at) else return false
   if legs.is_empty() or not @traffic.extend_lane(breaker, legs) { return false }
   for id in breaker_count..roster.size { @look_for_passage(id) }

@@ -56,3 +56,18 @@ test "the winter ends after eight days" {
   game.tick()
   expect game.is_over()
 }
+
+test "a breaker that's recalled while it gives way can be sent on at once" {
+  var game = Game(1)
+  start = fleet.home(0)
+  send(edit game, 1, start + 1)
+  run_for(edit game, 2 * hour)
+  expect game.order(1, [start + 1, start + 2, start + 3])
+  expect game.order(0, [start, start + 1]) and game.order(0, [start + 1, start + 2])
+  run_for(edit game, 12)
+  lane = copy game.traffic.vessels[0].passage
+  expect lane[0].arrive < game.traffic.now < lane[1].depart
+
+  game.recall(0)
+  expect game.order(0, [start + 1, start])
+}
