@@ -44,9 +44,8 @@ pub fn Ice.stays_within(self, limit: Int, cell: Cell, from: Minute, until: Minut
 
 pub fn Ice.add_cut(edit self, cell: Cell, time: Minute) { @cuts[cell].push(time) }
 
-// Two breakers may reach a cell in the same minute, so this takes back just one cut.
 pub fn Ice.remove_cut(edit self, cell: Cell, time: Minute) {
-  if @cuts[cell].find(time) is some(at) { _ = @cuts[cell].remove(at) }
+  @cuts[cell].retain(cut => cut != time)
 }
 
 // The quick test that captains use agrees with the ice at every minute in between.

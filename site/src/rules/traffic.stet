@@ -1,6 +1,6 @@
 // Every vessel's passage, and the ice that they sail through. Other modules propose passages, but
 // only this one can accept them, so its rules hold whatever the captains or the player try.
-import ./grid { Cell }
+import ./grid { Cell, cell_count }
 import ./ice { Ice }
 import ./passage { Hull, Leg, Vessel, is_nonstop, is_unbroken }
 import ./weather { Minute }
@@ -29,12 +29,24 @@ pub type Traffic {
         and @shelters.has(vessel.end())
         and is_nonstop(vessel.passage))
   }
+  // The ice never counts on a cut that no breaker is coming to make.
+  claim every cell in 0..cell_count {
+    every cut in @ice.cuts[cell] { cut <= @now or is_promised(@vessels, cell, cut) }
+  }
+
+fn is_promised(vessels: [Vessel], cell: Cell, cut: Minute) -> Bool {
+  vessels.any(
+    vessel => vessel.hull == :breaker
+      and vessel.passage.any(leg => leg.to == cell and leg.arrive == cut)
+  )
+}
 
 fn are_clear(ours: [Leg], theirs: [Leg]) -> Bool {
   ours.all(leg => theirs.all(other => leg.is_clear_of(other)))
 }
 
 pub fn Traffic.new(take ice: Ice, take shelters: List<Cell>) -> Traffic {
+  if ice.cuts.any(cuts => not cuts.is_empty()) { panic("a winter starts with uncut ice") }
   Traffic { ice, shelters }
 }
 
@@ -55,7 +67,7 @@ pub fn Traffic.tick(edit self) {
 
 fn Traffic.moor_if_arrived(edit self, id: Int) {
   vessel = @vessels[id]
-  if vessel.passage.last() is some(last) and last.arrive <= @now {
+  if vessel.passage.last() is some(last) and vessel.passage.all(leg => leg.arrive <= @now) {
     @vessels[id] = Vessel { hull: vessel.hull, berth: last.to }
   }
 }
@@ -70,7 +82,7 @@ pub fn Traffic.sail(edit self, id: Int, legs: [Leg]) -> Bool {
 
   claim identical(@ice, old @ice)
 
-  if @vessels[id].is_under_way(@now) { return false }
+  if @vessels[id].hull == :breaker or @vessels[id].is_under_way(@now) { return false }
   planned = Vessel { ..@vessels[id], passage: legs }
   if not (is_nonstop(legs) and @shelters.has(planned.end())) { return false }
   if not (@lies_ahead(legs) and @allows(id, planned)) { return false }
@@ -82,6 +94,7 @@ pub fn Traffic.sail(edit self, id: Int, legs: [Leg]) -> Bool {
 // the lane crosses land or is in another vessel's way.
 pub fn Traffic.extend_lane(edit self, id: Int, legs: [Leg]) -> Bool {
   claim result or identical(self, old self)
+  claim every other in 0..@vessels.size { other == id or @vessels[other] == (old @vessels)[other] }
 
   if @vessels[id].hull != :breaker { return false }
   planned = Vessel { ..@vessels[id], passage: @vessels[id].passage + legs }
@@ -91,7 +104,11 @@ pub fn Traffic.extend_lane(edit self, id: Int, legs: [Leg]) -> Bool {
   true
 }
 
-fn Traffic.promise_cut(edit self, leg: Leg) { @ice.add_cut(leg.to, leg.arrive) }
+fn Traffic.promise_cut(edit self, leg: Leg) {
+  proved require is_promised(@vessels, leg.to, leg.arrive)
+
+  @ice.add_cut(leg.to, leg.arrive)
+}
 
 fn Traffic.lies_ahead(self, legs: [Leg]) -> Bool { legs.all(leg => leg.depart >= @now) }
 
@@ -106,6 +123,8 @@ fn Traffic.allows(self, id: Int, planned: Vessel) -> Bool {
 
 // Takes back the end of a breaker's lane, as far as the last cut that a captain is counting on.
 pub fn Traffic.recall(edit self, id: Int) {
+  claim every other in 0..@vessels.size { other == id or @vessels[other] == (old @vessels)[other] }
+
   while @can_recall(id) { @drop_last_leg(id) }
 }
 
@@ -128,5 +147,7 @@ fn Traffic.drop_last_leg(edit self, id: Int) {
   proved require 0 <= id < @vessels.size and @can_recall(id)
 
   last = @vessels[id].passage.pop() else panic("a lane that can be recalled has a leg")
-  @ice.remove_cut(last.to, last.arrive)
+
+  // Another breaker may be due in the same cell at the same minute.
+  if not is_promised(@vessels, last.to, last.arrive) { @ice.remove_cut(last.to, last.arrive) }
 }

@@ -115,3 +115,9 @@ test "a ship can change its passage until it leaves, and not after" {
   for _ in 0..20 { traffic.tick() }
   expect not traffic.sail(strong, eastward(0, 6, 90))
 }
+
+test "a breaker can't swap its lane for a passage, and leave the cuts unmade" {
+  var traffic = strait()
+  expect traffic.extend_lane(breaker, eastward(0, 6, 10))
+  expect not traffic.sail(breaker, eastward(0, 6, 500))
+}
