@@ -16,9 +16,7 @@ pub var can_grab = false
 var pointers = Pointers()
 
 pub fn resize(width: F64, height: F64) {
-  if (@viewport.width, @viewport.height) != (width, height) {
-    @viewport = Viewport { ..@viewport, width, height }
-  }
+  if (@viewport.width, @viewport.height) != (width, height) { @viewport.resize(width, height) }
 }
 
 pub fn move_view(motion: Motion) { @viewport.follow(motion) }

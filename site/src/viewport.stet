@@ -45,3 +45,9 @@ pub fn Viewport.follow(edit self, motion: Motion) {
   (across, down) = @extents()
   @zoom.follow(motion, across, down, most_zoom)
 }
+
+// The whole gulf would be tiny in an upright window, so that starts close in on the ice edge.
+pub fn Viewport.resize(edit self, width: F64, height: F64) {
+  if height > width and @height <= @width { @zoom = Zoom(scale: 1.1 * height / width, x: 0.28) }
+  (@width, @height) = (width, height)
+}

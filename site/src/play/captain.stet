@@ -42,11 +42,16 @@ fn ports_on_the_way(from: Cell, goal: Cell) -> List<Cell> {
 }
 
 // The ship can be in `cell` at `time`, by way of the cut that was made there at `opened`. `before`
-// is the position of the Reach that it came from.
-data Reach { cell: Cell, opened: Minute, time: Minute, steps: Int = 0, before: Int? = none }
+// is the position of the Reach that it came from. `bother` decides between ways that are as quick.
+data Reach { cell: Cell, opened: Minute, time: Minute, bother: Int = 0, before: Int? = none }
+
+// Every stretch is some bother, and one that squeezes past a ship at anchor is more.
+const bother_of: List<u8> = List.filled_by(cell_count, cell => {
+  if chart.anchorages.any(anchorage => steps_between(anchorage, cell) == 1) { 5 } else { 1 }
+})
 
 fn is_sooner(a: Reach, b: Reach) -> Bool {
-  a.time < b.time or (a.time == b.time and a.steps < b.steps)
+  a.time < b.time or (a.time == b.time and a.bother < b.bother)
 }
 
 // Everywhere that the ice would let a ship go, soonest first, if there were no other ships. A cell
@@ -71,7 +76,7 @@ fn explore(ice: Ice, hull: Hull, start: Cell, earliest: Minute) -> List<Reach> {
               cell: next,
               opened,
               time: arrive,
-              steps: here.steps + 1,
+              bother: here.bother + bother_of[next],
               before: reached.size - 1,
             },
             is_sooner,

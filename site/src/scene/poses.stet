@@ -7,7 +7,9 @@ import ../rules/grid
 import ../rules/passage { Vessel }
 import ./track
 
-// Vessels in a port lie side by side, and `slot` counts outward from the middle.
+// Vessels in a port lie side by side. The middle is filled last, since that's the way in.
+const berths_aside: [F32; 7] = [1.24, -1.24, 1.86, -1.86, 0.62, -0.62, 0]
+
 pub data Mooring { port: Int, slot: Int }
 
 // `way` goes from 0.0 at rest to 1.0 when the vessel is under way.
@@ -82,7 +84,7 @@ fn at_berth(pose: Pose, vessel: Vessel) -> Goal {
   if pose.mooring is some(mooring) {
     site = chart.harbors[mooring.port]
     (rank, place) = (mooring.slot / 7, mooring.slot % 7)
-    aside = F32((place + 1) / 2 * (place % 2 * 2 - 1)) * 0.62
+    aside = berths_aside[place]
     at = grid.center(site.cell)
       + site.shoreward * (0.35 - F32(rank).sqrt() * 1.4)
       + starboard(site.shoreward) * aside

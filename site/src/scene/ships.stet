@@ -7,6 +7,7 @@ import ./palette
 import ./poses { Pose }
 import ./shapes { Figure, Paint, box }
 import ./sky { Sky }
+import ./surface { deep_water }
 
 const white_paint = rgb(0.92, 0.92, 0.88)
 const deck = rgb(0.05, 0.06, 0.075)
@@ -61,6 +62,9 @@ pub Sprite is Figure {
   fn color_at(self, at: Vec2, sky: Sky) -> Rgba {
     aboard = @aboard(at)
     var paint = Paint { pixel: sky.pixel }
+    
+    // A hull shoulders aside whatever thin ice it's in, so there's always a little water around it.
+    paint.add(@outline(aboard) - 0.05 - noise(at * 7) * 0.11, deep_water * 0.9)
     paint.add(-1, foam, opacity: @wake(aboard, at))
     paint.add(@outline(@aboard(at + sky.sunward * 0.14)), palette.shadow, opacity: 0.45)
     paint.add(@outline(aboard) - 0.025, @color * 0.15)

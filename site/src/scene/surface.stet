@@ -4,7 +4,7 @@ import shading { Rgb, Vec2, clamp, noise, rgb, smoothstep, vec2 }
 import ./channels
 import ./sky { Sky }
 
-const deep_water = rgb(0.008, 0.045, 0.085)
+pub const deep_water = rgb(0.008, 0.045, 0.085)
 
 pub fn color_at(at: Vec2, colors: Texture, relief: Texture, traces: Texture, sky: Sky) -> Rgb {
   (ground, land) = (colors.sample(sky.uv(at)), relief.sample(sky.uv(at)).g)

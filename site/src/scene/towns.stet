@@ -69,7 +69,7 @@ pub House is Figure {
     gable = (abs(offset.x) * 0.85 - offset.y - 0.58) * 0.76
     var paint = Paint { pixel: sky.pixel }
     paint.add(
-      box(offset + sky.sunward * 0.18, vec2(0.34, 0.17), rounding: 0.1),
+      box(offset + sky.sunward * 0.08, vec2(0.35, 0.12), rounding: 0.1),
       palette.shadow,
       opacity: 0.3,
     )

@@ -1,0 +1,14 @@
+test "a label stays on its place in the sea as the view zooms" {
+  var window = Viewport { width: 1360.0, height: 890.0 }
+  expect (window.point_under(440.0, 230.0) - vec2(20, 10)).length() < 0.001
+  window.follow(Motion { x: 440.0, y: 230.0, scale: 2.0 })
+  (x, y) = window.pixel_of(vec2(21, 12))
+  expect (x - 480.0).abs() < 0.1 and (y - 310.0).abs() < 0.1
+}
+
+test "an upright window starts close in, with the anchorage and Calf Isle in view" {
+  var window = Viewport {}
+  window.resize(390.0, 800.0)
+  camera = window.camera()
+  expect camera.top_left.x < 5 and 29 < camera.top_left.x + camera.size.x < 40
+}
