@@ -1,7 +1,8 @@
 import shading { Vec2, vec2 }
-import test_tabs { BrowserTab, TestColor, css, open_blank_tab, open_tab, wait }
+import test_tabs { TestColor, css, open_tab, wait }
 import ./gulf { color_at, in_the_lane, let_pass, open_gulf, point_at, sisu }
 import ./play/chart
+import ./play/draft { Draft }
 import ./play/game { Game }
 
 import ./rules/grid
@@ -9,6 +10,7 @@ import ./scene/forest
 import ./scene/lamps
 import ./scene/palette
 import ./scene/towns
+import ./scene/track
 
 with test_tabs
 
@@ -87,6 +89,49 @@ test "at night the ice is dark blue, and a lit house warms the snow around it" {
   house = towns.houses(Game(1).cargo).first_where(it => it.harbor == 11 and it.is_lit)
     else panic("no house")
   expect color_at(tab, house.foot + vec2(0, 0.1)).r > ice.r + 50
+}
+
+test "a ship that will follow is ringed, and is then seen behind the breaker with her cargo" {
+  set_time_limit(15m)
+  (tern, calf_isle) = (grid.center(chart.anchorages[0]), grid.center(chart.harbors[2].cell))
+  tab = open_gulf()
+  expect is_water(color_at(tab, tern - vec2(0, 1)))
+  tab.set_gpu_drawing(false)
+  point_at(tab, sisu)
+  tab.pointer_down()
+  point_at(tab, calf_isle)
+  let_pass(tab, 400ms)
+  expect color_at(tab, tern - vec2(0, 1)).r > 150
+
+  tab.pointer_up()
+  let_pass(tab, 6s)
+  var lane = Draft(Game(1), 0, true)
+  lane.reach(calf_isle)
+  (breaker, follower) =
+    (lane.outcome.traffic.vessels[0].passage, lane.outcome.traffic.vessels[3].passage)
+  expect is_warm(color_at(tab, track.point(breaker, track.progress(breaker, 120) + 0.55)))
+  expect is_warm(color_at(tab, track.point(follower, track.progress(follower, 120))))
+  expect is_water(color_at(tab, tern))
+}
+
+test "zooming in draws the coast again, twice as large" {
+  set_time_limit(15m)
+  (tab, middle) = (open_gulf(), vec2(32, 20.75))
+  fugley = middle + (grid.center(chart.harbors[5].cell) - middle) * 2
+  expect not is_water(color_at(tab, fugley))
+  tab.click("Zoom in")
+  let_pass(tab, 400ms)
+  expect is_water(color_at(tab, fugley))
+}
+
+test "the game goes on where it was after the GPU is lost" {
+  set_time_limit(15m)
+  tab = open_gulf(is_drawn: false)
+  let_pass(tab, 3200ms)
+  tab.lose_gpu(missing_for: 1s)
+  wait(2600ms)
+  expect tab.texts(css(".clock span"))[1].starts_with("10:")
+  expect is_ice(color_at(tab, vec2(35, 24)))
 }
 
 test "without a GPU, the page says what it needs" {
