@@ -48,11 +48,13 @@ view Nameboard(harbor: Harbor) {
   </div>
 }
 
-// Boards stand behind their towns, or above them on the narrow east and west shores.
+// A board stands behind its town, unless that's at the edge of the window or under the advice.
 fn board_place(harbor: Harbor) -> Vec2 {
   (quay, shoreward) = (towns.quays[harbor], chart.harbors[harbor].shoreward)
   if harbor == ice_edge { return quay + vec2(0, -4.6) }
-  quay + (if shoreward.y == 0 { vec2(2.2, -2.8) } else { shoreward * 3 })
+  if shoreward.x > 0 { return quay + vec2(2.2, -2.8) }
+  is_on_the_south_shore = quay.y > 33
+  quay + (if is_on_the_south_shore { vec2(4.4, 0.8) } else { shoreward * 3 })
 }
 
 // A breaker that's sent home need only go as far as open water.
