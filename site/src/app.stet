@@ -2,7 +2,6 @@
 import browser
 import gpu
 import graphics
-
 import extra/gestures
 import extra/zoomable/buttons
 import widgets/tooltips

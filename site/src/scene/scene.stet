@@ -3,9 +3,8 @@ import browser
 import gpu
 import graphics as g
 import shading { Camera2d, Vec2, black, rgba, transparent }
-import ../play/game { Game }
-
 import ../play/fleet { breaker_count }
+import ../play/game { Game }
 import ./air
 import ./channels { Stroke }
 import ./forest { Tree }

@@ -62,7 +62,7 @@ pub Sprite is Figure {
   fn color_at(self, at: Vec2, sky: Sky) -> Rgba {
     aboard = @aboard(at)
     var paint = Paint { pixel: sky.pixel }
-    
+
     // A hull shoulders aside whatever thin ice it's in, so there's always a little water around it.
     paint.add(@outline(aboard) - 0.05 - noise(at * 7) * 0.11, deep_water * 0.9)
     paint.add(-1, foam, opacity: @wake(aboard, at))
