@@ -24,7 +24,7 @@ The sea is a honeycomb of cells, and a *stretch* leads from one cell to the next
 - **A freighter's passage goes from shelter to shelter,** a cell at a time and without stopping. She can't be given another once she has left.
 - **Nobody overtakes.** No two vessels, including breakers, are due on one stretch in the same direction at once, so the first one in is the first one out. Vessels can meet, and can pass a breaker that has stopped.
 - **Every crate is on a quay, aboard or delivered.** Loading and unloading never make or lose one, or change where it's going. No crate is delivered to the wrong harbor, and loading stops at the capacity that it's given.
-- **Channels close.** Until it's cut again, a cell gets thicker every minute, up to the thickness that it had before.
+- **Channels close.** Until it's cut again, a cell gets thicker every minute, up to the thickness of its untouched ice.
 
 The proofs would also hold if no ship ever sailed. So these are **only tested**:
 

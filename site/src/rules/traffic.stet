@@ -60,6 +60,9 @@ pub fn Traffic.launch(edit self, hull: Hull, berth: Cell) -> Int {
 // Moves on by a minute. A vessel whose passage is over then lies where that ended.
 pub fn Traffic.tick(edit self) {
   claim identical(@ice, old @ice)
+  claim every k in 0..@vessels.size {
+    @vessels[k] == (old @vessels)[k] or (old @vessels)[k].passage.all(leg => leg.arrive <= @now)
+  }
 
   @now += 1
   for id in 0..@vessels.size { @moor_if_arrived(id) }
@@ -80,6 +83,7 @@ pub fn Traffic.sail(edit self, id: Int, legs: [Leg]) -> Bool {
     not (old @vessels)[id].is_under_way(@now) and legs.all(leg => leg.depart >= @now)
   }
 
+  claim every other in 0..@vessels.size { other == id or @vessels[other] == (old @vessels)[other] }
   claim identical(@ice, old @ice)
 
   if @vessels[id].hull == :breaker or @vessels[id].is_under_way(@now) { return false }
@@ -93,7 +97,7 @@ pub fn Traffic.sail(edit self, id: Int, legs: [Leg]) -> Bool {
 // Adds to the end of a breaker's lane, and promises a cut at each cell on the way. Returns false if
 // the lane crosses land or is in another vessel's way.
 pub fn Traffic.extend_lane(edit self, id: Int, legs: [Leg]) -> Bool {
-  claim result or identical(self, old self)
+  claim if result { (old @vessels)[id].hull == :breaker } else { identical(self, old self) }
   claim every other in 0..@vessels.size { other == id or @vessels[other] == (old @vessels)[other] }
 
   if @vessels[id].hull != :breaker { return false }
@@ -123,6 +127,7 @@ fn Traffic.allows(self, id: Int, planned: Vessel) -> Bool {
 
 // Takes back the end of a breaker's lane, as far as the last cut that a captain is counting on.
 pub fn Traffic.recall(edit self, id: Int) {
+  claim (old @vessels)[id].hull == :breaker or identical(self, old self)
   claim every other in 0..@vessels.size { other == id or @vessels[other] == (old @vessels)[other] }
 
   while @can_recall(id) { @drop_last_leg(id) }
