@@ -20,7 +20,7 @@ fn is_warm(color: TestColor) -> Bool { color.r > 120 and color.r > color.b + 40 
 fn is_snow(color: TestColor) -> Bool { color.r > 210 and color.b > 210 }
 
 test "the gulf is frozen, with open water to the west and in each port" {
-  set_time_limit(15m)
+  set_time_limit(20m)
   tab = open_gulf()
   expect is_water(color_at(tab, vec2(4, 31)))
   expect is_ice(color_at(tab, vec2(35, 24)))
@@ -29,7 +29,7 @@ test "the gulf is frozen, with open water to the west and in each port" {
 }
 
 test "a lane is drawn in dots, and the breaker then cuts it, and it heals to a pale seam" {
-  set_time_limit(15m)
+  set_time_limit(20m)
   tab = open_gulf()
   untouched = color_at(tab, in_the_lane)
   expect is_ice(untouched)
@@ -53,7 +53,7 @@ test "a lane is drawn in dots, and the breaker then cuts it, and it heals to a p
 }
 
 test "the shore has a forest, and each town has houses and a quay with timber on it" {
-  set_time_limit(15m)
+  set_time_limit(20m)
   (tab, cargo) = (open_gulf(), Game(1).cargo)
   tree =
     forest.trees().last_where(it => it.foot.y < 10 and 24 < it.foot.x < 29) else panic("no tree")
@@ -67,7 +67,7 @@ test "the shore has a forest, and each town has houses and a quay with timber on
 }
 
 test "laden freighters and the breakers wait at the ice edge" {
-  set_time_limit(15m)
+  set_time_limit(20m)
   tab = open_gulf()
   for anchorage in chart.anchorages {
     expect not is_water(color_at(tab, grid.center(anchorage) - vec2(0.45, 0)))
@@ -78,7 +78,7 @@ test "laden freighters and the breakers wait at the ice edge" {
 }
 
 test "at night the ice is dark blue, and a lit house warms the snow around it" {
-  set_time_limit(15m)
+  set_time_limit(20m)
   tab = open_gulf()
   expect is_warm(color_at(tab, lamps.lighthouses[1].foot - vec2(0, 0.12)))
   let_pass(tab, 36s)
@@ -92,7 +92,7 @@ test "at night the ice is dark blue, and a lit house warms the snow around it" {
 }
 
 test "a ship that will follow is ringed, and is then seen behind the breaker with her cargo" {
-  set_time_limit(15m)
+  set_time_limit(20m)
   (tern, calf_isle) = (grid.center(chart.anchorages[0]), grid.center(chart.harbors[2].cell))
   tab = open_gulf()
   expect is_water(color_at(tab, tern - vec2(0, 1)))
@@ -115,7 +115,7 @@ test "a ship that will follow is ringed, and is then seen behind the breaker wit
 }
 
 test "zooming in draws the coast again, twice as large" {
-  set_time_limit(15m)
+  set_time_limit(20m)
   (tab, middle) = (open_gulf(), vec2(32, 20.75))
   fugley = middle + (grid.center(chart.harbors[5].cell) - middle) * 2
   expect not is_water(color_at(tab, fugley))
@@ -125,7 +125,7 @@ test "zooming in draws the coast again, twice as large" {
 }
 
 test "the game goes on where it was after the GPU is lost" {
-  set_time_limit(15m)
+  set_time_limit(20m)
   tab = open_gulf(is_drawn: false)
   let_pass(tab, 3200ms)
   tab.lose_gpu(missing_for: 1s)

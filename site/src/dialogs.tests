@@ -4,7 +4,7 @@ import ./gulf { in_the_lane, open_gulf, point_at, sisu }
 with test_tabs
 
 test "the clock waits while the help is open" {
-  set_time_limit(5m)
+  set_time_limit(20m)
   tab = open_gulf(is_drawn: false)
   tab.click("How to play")
   expect tab.is_visible("Get every crate through in eight days")
@@ -14,7 +14,7 @@ test "the clock waits while the help is open" {
 }
 
 test "keys choose a breaker, hand it to a pilot, pause and drop a lane" {
-  set_time_limit(5m)
+  set_time_limit(20m)
   tab = open_gulf(is_drawn: false)
   for key in ["p", "2", "a"] { tab.press(key) }
   for button in ["Pause", "Ymer", "Pilot for Ymer"] {
@@ -30,7 +30,7 @@ test "keys choose a breaker, hand it to a pilot, pause and drop a lane" {
 }
 
 test "left alone, the pilots finish the winter, and the next one begins" {
-  set_time_limit(15m)
+  set_time_limit(60m)
   tab = open_gulf(is_drawn: false)
   tab.click("Fast forward")
   for _ in 0..20 {

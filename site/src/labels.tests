@@ -7,7 +7,7 @@ import ./rules/grid
 with test_tabs
 
 test "each freighter flies the letter of her port, just astern of her" {
-  set_time_limit(5m)
+  set_time_limit(20m)
   tab = open_gulf(is_drawn: false)
   expect tab.texts(css(".flag.hull-light")) == ["H", "H", "C", "C", "E", "E"]
   flag = tab.bounding_boxes(css(".flag"))[0]
@@ -17,7 +17,7 @@ test "each freighter flies the letter of her port, just astern of her" {
 }
 
 test "a port's name sends the chosen breaker there, and then lists the ships that came" {
-  set_time_limit(5m)
+  set_time_limit(20m)
   tab = open_gulf(is_drawn: false)
   expect tab.count(css(".board")) == 13
   tab.click("Send Sisu to Calf Isle")

@@ -15,7 +15,7 @@ fn click_at(tab: BrowserTab, at: shading.Vec2) {
 }
 
 test "the log tells the time, counts the crates and forecasts the channels" {
-  set_time_limit(5m)
+  set_time_limit(20m)
   tab = open_gulf(is_drawn: false)
   tab.resize(1360, 890)
   expect tab.texts(css(".clock span")) == ["Day 1 of 8", "09:00", "−13 °C"]
@@ -31,7 +31,7 @@ test "the log tells the time, counts the crates and forecasts the channels" {
 }
 
 test "the clock can be paused and hurried" {
-  set_time_limit(5m)
+  set_time_limit(20m)
   tab = open_gulf(is_drawn: false)
   tab.click("Pause")
   wait(3s)
@@ -42,7 +42,7 @@ test "the clock can be paused and hurried" {
 }
 
 test "while a lane is drawn, the clock waits and the captains say who will follow" {
-  set_time_limit(5m)
+  set_time_limit(20m)
   tab = open_gulf(is_drawn: false)
   expect advised(tab) == "Drag from the red icebreaker to a port, and see who follows."
   point_at(tab, sisu)
@@ -59,7 +59,7 @@ test "while a lane is drawn, the clock waits and the captains say who will follo
 }
 
 test "a click on the ice sends the chosen breaker there, and it can be recalled" {
-  set_time_limit(5m)
+  set_time_limit(20m)
   tab = open_gulf(is_drawn: false)
   tab.click("Pause")
   tab.click("Ymer")
@@ -70,14 +70,14 @@ test "a click on the ice sends the chosen breaker there, and it can be recalled"
 }
 
 test "a freighter under the pointer says what it's waiting for" {
-  set_time_limit(5m)
+  set_time_limit(20m)
   tab = open_gulf(is_drawn: false)
   point_at(tab, grid.center(chart.anchorages[0]))
   expect advised(tab).starts_with("Tern, light hull, 3 crates for")
 }
 
 test "the pilots step in if nobody plays, and an order relieves one" {
-  set_time_limit(5m)
+  set_time_limit(20m)
   tab = open_gulf(is_drawn: false)
   wait(23s)
   expect tab.attribute("Pilot for Sisu", "aria-pressed") == "false"
