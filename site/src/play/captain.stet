@@ -12,7 +12,7 @@ import ./timetable
 // there's nothing better than the plan that the ship already has.
 pub fn set_sail(edit traffic: Traffic, id: Int, goal: Cell, earliest: Minute) -> Bool {
   (hull, berth) = (traffic.vessels[id].hull, traffic.vessels[id].berth)
-  reached = explore(traffic.ice, hull, berth, earliest)
+  reached = explore(traffic.ice, hull, berth, goal, earliest)
   for shelter in [goal] + ports_on_the_way(berth, goal) {
     arrival = reached.find_where(reach => reach.cell == shelter) else continue
     legs = timetable.along(trace_back(reached, arrival), traffic, id, earliest) else continue
@@ -54,17 +54,27 @@ fn is_sooner(a: Reach, b: Reach) -> Bool {
   a.time < b.time or (a.time == b.time and a.bother < b.bother)
 }
 
-// Everywhere that the ice would let a ship go, soonest first, if there were no other ships. A cell
-// is reached afresh for each later cut, since an old channel may be a dead end until it's reopened.
-fn explore(ice: Ice, hull: Hull, start: Cell, earliest: Minute) -> List<Reach> {
+// The cells that a ship can go on to from each one. She leaves an anchorage only if she lies there.
+const ways_on: List<List<Cell>> = List.filled_by(cell_count, cell => {
+  if chart.anchorages.has(cell) { [] } else { grid.neighbors(cell) }
+})
+
+// Everywhere that the ice would let a ship go if there were no other ships, soonest first and as
+// far as `end`. A cell is reached afresh for each later cut, since an old channel may be a dead end
+// until it's reopened.
+fn explore(ice: Ice, hull: Hull, start: Cell, end: Cell, earliest: Minute) -> List<Reach> {
   var reached = List<Reach>(), frontier = Heap<Reach>(), last_opened = List.filled(cell_count, -1)
+  ways_out = grid.neighbors(start)
   frontier.push(Reach { cell: start, opened: 0, time: earliest }, is_sooner)
   while frontier.pop(is_sooner) is some(here) {
     if here.opened <= last_opened[here.cell] { continue }
     last_opened[here.cell] = here.opened
     reached.push(here)
-    if here.cell != start and chart.anchorages.has(here.cell) { continue }
-    for next in grid.neighbors(here.cell) {
+    if here.cell == end { break }
+    for next in if here.cell == start { ways_out } else { ways_on[here.cell] } {
+      // Most cells are open water that she has reached already, or pack that nobody has cut.
+      is_thin = ice.pack[next] <= hull.limit
+      if (if is_thin { last_opened[next] == 0 } else { ice.cuts[next].is_empty() }) { continue }
       for opened in openings(ice, hull, next, here.time) {
         if opened <= last_opened[next] { continue }
         depart = max(here.time, opened)

@@ -17,7 +17,7 @@ pub fn breaking_pace(thickness: Int) -> Int { Hull.breaker.pace + thickness / (1
 // mended by entering it later, so this puts that time off and looks again at the stretches before.
 pub fn along(route: [Cell], traffic: Traffic, id: Int, earliest: Minute) -> List<Leg>? {
   hull = traffic.vessels[id].hull
-  visits = visits_by_others(traffic, id)
+  visits = visits_by_others(route, traffic, id)
   var times = List.filled(route.size, earliest), k = 0
   while k + 1 < route.size {
     soonest = times[k] + pace_into(route[k + 1], traffic.ice, hull, times[k])
@@ -75,13 +75,14 @@ fn visit_of(route: [Cell], times: [Minute], k: Int) -> Visit {
   Visit { before: route[k], cell: route[k + 1], after: route[next], from: times[k], until }
 }
 
-fn visits_by_others(traffic: Traffic, id: Int) -> Map<Cell, List<Visit>> {
-  var visits = Map<Cell, List<Visit>>()
+fn visits_by_others(route: [Cell], traffic: Traffic, id: Int) -> Map<Cell, List<Visit>> {
+  var visits = Map.of(route, cell => (cell, List<Visit>()))
   for other, vessel in traffic.vessels {
     if other == id { continue }
     for k, leg in vessel.passage {
+      edit here = visits.get(leg.to) else continue
       next = vessel.passage.get(k + 1) else leg
-      visits.get_or_insert(leg.to, []).push(Visit {
+      here.push(Visit {
         before: leg.from,
         cell: leg.to,
         after: next.to,
