@@ -1,5 +1,8 @@
-import ../rules/weather { hour }
+import ../rules/ice { Ice }
+import ../rules/passage { Hull }
+import ../rules/weather { Weather, centimeter, hour }
 import ./route
+import ./second_opinion { open_passage }
 import ./winter { Winter }
 
 const ship = 1
@@ -30,6 +33,7 @@ test "hours after the breaker has gone, only stronger hulls will follow" {
   ] {
     var traffic = breaker_and(hull)
     cut(edit traffic, calf_isle, 0)
+    expect (open_passage(traffic, ship, calf_isle, hours * hour) is not none) == follows
     expect set_sail(edit traffic, ship, calf_isle, hours * hour) == follows
   }
 }
@@ -69,4 +73,23 @@ test "a captain who hasn't left will change to a lane that comes sooner" {
   expect traffic.extend_lane(second, timetable.along(cells, traffic, second, 0) else [])
   expect set_sail(edit traffic, ship, calf_isle, 0)
   expect traffic.vessels[ship].passage[0].depart < 3 * hour
+}
+
+test "a captain who'd be too far back in one convoy takes another channel" {
+  frozen =
+    Ice(Weather(List.filled(48, 25)), cell => if cell is 0 | 6 { 0 } else { 70 * centimeter })
+  var traffic = Traffic(frozen, [0, 6])
+  straight: List<Cell> = [0, 1, 2, 3, 4, 5, 6]
+  roundabout: List<Cell> = [0, 64, 129, 130, 131, 132, 133, 134, 70, 6]
+  for (cells, start) in [(straight, 100), (roundabout, 400)] {
+    breaker = traffic.launch(:breaker, 0)
+    expect traffic.extend_lane(breaker, timetable.along(cells, traffic, breaker, start) else [])
+  }
+
+  // The straight channel closes behind the fourth light ship.
+  for cells in [straight, straight, straight, straight, roundabout] {
+    id = traffic.launch(:light, 0)
+    expect set_sail(edit traffic, id, 6, 0)
+    expect traffic.vessels[id].passage.map(leg => leg.to) == cells[1..]
+  }
 }

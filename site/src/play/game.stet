@@ -37,6 +37,7 @@ pub fn Game.new(number: Int) -> Game {
     game.load(id, ice_edge)
   }
 
+  game.rouse_the_waiting()
   game
 }
 
@@ -76,11 +77,28 @@ pub fn Game.order(edit self, breaker: Int, cells: [Cell]) -> Bool {
   free_at = max(@traffic.vessels[breaker].passage.last()?.arrive else 0, @traffic.now)
   legs = timetable.along(cells, @traffic, breaker, free_at) else return false
   if legs.is_empty() or not @traffic.extend_lane(breaker, legs) { return false }
-  for id in breaker_count..roster.size { @look_for_passage(id) }
+  var has_made_room = false
+  for id in breaker_count..roster.size {
+    had_passage = not @traffic.vessels[id].passage.is_empty()
+    if @look_for_passage(id) and had_passage { has_made_room = true }
+  }
+
+  if has_made_room { @rouse_the_waiting() }
   true
 }
 
-pub fn Game.recall(edit self, breaker: Int) { @traffic.recall(breaker) }
+pub fn Game.recall(edit self, breaker: Int) {
+  if not @traffic.can_recall(breaker) { return }
+  @traffic.recall(breaker)
+  @rouse_the_waiting()
+}
+
+// A passage or a lane that has been given up may have been all that was in a captain's way.
+fn Game.rouse_the_waiting(edit self) {
+  for id in breaker_count..roster.size {
+    if @is_waiting(id) { _ = @look_for_passage(id) }
+  }
+}
 
 // Moves the game on by a minute.
 pub fn Game.tick(edit self) {
@@ -109,7 +127,7 @@ fn Game.call_at_harbor(edit self, id: Int) {
   }
 
   @load(id, harbor)
-  @look_for_passage(id)
+  _ = @look_for_passage(id)
 }
 
 fn Game.load(edit self, id: Int, harbor: Harbor) {
@@ -117,11 +135,12 @@ fn Game.load(edit self, id: Int, harbor: Harbor) {
   @cargo.load(id, fleet.capacity(roster[id].hull), harbor, bound_for)
 }
 
-fn Game.look_for_passage(edit self, id: Int) {
-  if @traffic.vessels[id].is_under_way(@traffic.now) { return }
-  goal = @goal(id) else return
+// Returns true if she takes a new one.
+fn Game.look_for_passage(edit self, id: Int) -> Bool {
+  if @traffic.vessels[id].is_under_way(@traffic.now) { return false }
+  goal = @goal(id) else return false
   unloaded = @landings
     .last_where(landing => landing.ship == id)
     .map(landing => landing.time + minutes_to_unload)
-  _ = captain.set_sail(edit @traffic, id, goal, max(@traffic.now, unloaded else 0))
+  captain.set_sail(edit @traffic, id, goal, max(@traffic.now, unloaded else 0))
 }

@@ -1,3 +1,4 @@
+import ../rules/passage { Hull }
 import ../rules/weather { hour }
 import ./route
 
@@ -70,4 +71,21 @@ test "a breaker that's recalled while it gives way can be sent on at once" {
 
   game.recall(0)
   expect game.order(0, [start + 1, start])
+}
+
+test "if a winter's ice is thin enough for a strong hull, she sails without any lane" {
+  game = Game(248)
+  expect game.traffic.vessels.filter(ship => not ship.passage.is_empty()).map(ship => ship.hull)
+    == [Hull.strong]
+}
+
+test "when a breaker that's blocking a port is recalled, the ships that it kept out set sail" {
+  var game = Game(1)
+  port = chart.harbors[2].cell
+  var cells = route.quickest(game.traffic.ice, 0, fleet.home(0), port) else []
+  for _ in 0..24 { cells.extend([port + 1, port]) }
+  expect game.order(0, cells)
+  expect game.is_waiting(tern)
+  game.recall(0)
+  expect game.traffic.vessels[tern].end() == port
 }

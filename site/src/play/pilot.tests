@@ -1,9 +1,11 @@
 import random
 import ../rules/grid { cell_count }
+import ../rules/passage { Vessel }
+import ./second_opinion { missed_passages }
 
 // Watches a game as a lookout would. It keeps its own ice, which it grows a minute at a time and
 // clears only where it sees a breaker arrive, so it takes no promise on trust.
-data Lookout { ice: List<Int>, channels: Set<Cell> = Set() }
+data Lookout { ice: List<Int>, channels: Set<Cell> = Set(), plans: List<Vessel> = [] }
 
 fn Lookout.new(game: Game) -> Lookout { Lookout { ice: game.traffic.ice.pack } }
 
@@ -28,7 +30,15 @@ fn Lookout.watch_a_minute(edit self, edit game: Game) {
     @channels.add(cell)
   }
 
+  @hail_the_waiting(game)
   game.tick()
+}
+
+// Time alone opens nothing, so it's enough to ask whenever some vessel's plans have changed.
+fn Lookout.hail_the_waiting(edit self, game: Game) {
+  if @plans == game.traffic.vessels { return }
+  @plans = game.traffic.vessels
+  expect missed_passages(game) == []
 }
 
 fn Lookout.agrees_with(self, game: Game) {
@@ -66,13 +76,34 @@ test "a pilot leaves the player's breakers alone" {
   expect game.traffic.vessels[..3].map(breaker => breaker.passage.is_empty()) == [true, true, false]
 }
 
+test "Narwhal goes the long way to Dalvik when the short one is too crowded" {
+  var game = Game(1)
+  while game.traffic.now < 1350 {
+    steer(edit game, _ => true)
+    game.tick()
+  }
+
+  narwhal = roster.find_where(ship => ship.name == "Narwhal") else panic("she's on the roster")
+  expect game.traffic.vessels[narwhal].end() == chart.harbors[3].cell
+}
+
 test "no ship comes to harm however the breakers are sent and recalled" (seed: u8) {
   set_time_limit(120s)
+  give_random_orders(seed)
+}
+
+test "the random orders that once left a captain waiting beside an open passage" {
+  set_time_limit(120s)
+  give_random_orders(each(26, 38, 48, 64, 105, 189, 205, 216, 248))
+}
+
+fn give_random_orders(seed: u8) {
   var game = Game(seed), rng = random.new(seed)
   var lookout = Lookout(game)
   for _ in 0..16 {
     breaker = rng.below(breaker_count)
     if rng.chance(0.5) { game.recall(breaker) }
+    lookout.hail_the_waiting(game)
     to = if rng.chance(0.7) { chart.harbors[rng.below(13)].cell } else { rng.below(cell_count) }
     from = game.traffic.vessels[breaker].end()
     if route.quickest(game.traffic.ice, game.traffic.now, from, to) is some(cells) and from != to {

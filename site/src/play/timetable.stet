@@ -7,18 +7,26 @@ import ../rules/traffic { Traffic }
 import ../rules/weather { Minute, centimeter }
 
 // A vessel can slow down to this many minutes for a stretch. Any longer wait is spent at its berth.
-const slowest_pace = 28
+pub const slowest_pace = 28
 
 pub fn breaking_pace(thickness: Int) -> Int { Hull.breaker.pace + thickness / (10 * centimeter) }
 
 // The earliest passage along a route, or none if the ice would close somewhere on the way.
+pub fn along(route: [Cell], traffic: Traffic, id: Int, earliest: Minute) -> List<Leg>? {
+  attempt(route, traffic, id, earliest) catch _ { return none }
+}
+
+// Why a route won't do: the cells where other vessels held this one up, and those that then closed.
+pub data Snags { cells: Set<Cell> = Set() }
+
+// The same as `along`, but it fails with the Snags.
 //
 // `times[k]` is when the vessel is at `route[k]`. Whatever is wrong with a stretch can only be
 // mended by entering it later, so this puts that time off and looks again at the stretches before.
-pub fn along(route: [Cell], traffic: Traffic, id: Int, earliest: Minute) -> List<Leg>? {
+pub fn attempt(route: [Cell], traffic: Traffic, id: Int, earliest: Minute) -> List<Leg> {
   hull = traffic.vessels[id].hull
   visits = visits_by_others(route, traffic, id)
-  var times = List.filled(route.size, earliest), k = 0
+  var times = List.filled(route.size, earliest), k = 0, snags = Snags {}
   while k + 1 < route.size {
     soonest = times[k] + pace_into(route[k + 1], traffic.ice, hull, times[k])
     if soonest > times[k + 1] {
@@ -28,9 +36,14 @@ pub fn along(route: [Cell], traffic: Traffic, id: Int, earliest: Minute) -> List
     }
 
     leg = leg_of(route, times, k)
-    opens = try next_opening(traffic.ice, hull, leg)
-    depart =
-      max(max(opens, leg.arrive - slowest_pace), when_clear(visits, visit_of(route, times, k)))
+    opens = next_opening(traffic.ice, hull, leg) else {
+      for cell in [leg.from, leg.to] { snags.cells.add(cell) }
+      fail snags
+    }
+
+    clear = when_clear(visits, visit_of(route, times, k))
+    if clear > leg.depart { snags.cells.add(leg.to) }
+    depart = max(max(opens, clear), leg.arrive - slowest_pace)
     if depart > leg.depart {
       times[k] = depart
       k = max(k - 2, 0)

@@ -39,6 +39,20 @@ pub fn Weather.growth(self, from: Minute, to: Minute) -> Int {
   (@degree_minutes(to) - @degree_minutes(from)) * growth_per_degree
 }
 
+// The last minute at which water that was broken at `from` has no more ice than `limit`.
+pub fn Weather.last_minute_within(self, limit: Int, from: Minute) -> Minute {
+  require limit >= 0
+  claim every time: Minute { (@growth(from, time) <= limit) == (time <= result) }
+
+  var within = from, beyond = from + limit / (mildest * growth_per_degree) + 1
+  while within + 1 < beyond {
+    middle = (within + beyond) / 2
+    if @growth(from, middle) <= limit { within = middle } else { beyond = middle }
+  }
+
+  within
+}
+
 pub fn Weather.cold_at(self, time: Minute) -> Int {
   @degree_minutes(time + 1) - @degree_minutes(time)
 }
