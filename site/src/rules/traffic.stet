@@ -33,6 +33,73 @@ pub type Traffic {
   claim every cell in 0..cell_count {
     every cut in @ice.cuts[cell] { cut <= @now or is_promised(@vessels, cell, cut) }
   }
+  // And a breaker cuts each cell of its lane, in the minute that it gets there.
+  claim every vessel in @vessels {
+    vessel.hull != :breaker or every leg in vessel.passage { @ice.cuts[leg.to].has(leg.arrive) }
+  }
+  // The past isn't rewritten. A cut that has been made stays, and one is only added to those as
+  // the clock comes to a breaker's arrival.
+  claim every pub method {
+    every cell: Cell {
+      every cut in (old @ice).cuts[cell] { cut > old @now or @ice.cuts[cell].has(cut) }
+    }
+  }
+  claim every pub method {
+    every cell: Cell {
+      every cut in @ice.cuts[cell] {
+        if cut <= old @now {
+          (old @ice).cuts[cell].has(cut)
+        } else {
+          cut > @now or is_promised(old @vessels, cell, cut)
+        }
+      }
+    }
+  }
+  // Only `tick` moves the clock, and nothing changes the pack, the forecast or the shelters.
+  claim every pub method except [tick] { @now == old @now }
+  claim every pub method {
+    @ice.pack == old @ice.pack
+      and identical(@ice.weather, old @ice.weather)
+      and @shelters == old @shelters
+  }
+  // No vessel is lost, or gets anywhere but by sailing there.
+  claim every pub method {
+    @vessels.size >= old @vessels.size and every id in 0..old @vessels.size {
+      carries_on((old @vessels)[id], @vessels[id], @now)
+        or has_moored((old @vessels)[id], @vessels[id], @now)
+    }
+  }
+
+// Only legs that are still to begin have changed, so the vessel keeps the stretch that it's on.
+pub spec fn carries_on(was: Vessel, vessel: Vessel, now: Minute) -> Bool {
+  vessel.hull == was.hull
+    and vessel.berth == was.berth
+    and every k in 0..was.passage.size {
+      was.passage[k].depart >= now or vessel.passage.get(k) == was.passage[k]
+    }
+    and every k in 0..vessel.passage.size {
+      vessel.passage[k].depart >= now or was.passage.get(k) == vessel.passage[k]
+    }
+}
+
+// The vessel has sailed all of its passage, and lies at the end of it.
+pub spec fn has_moored(was: Vessel, vessel: Vessel, now: Minute) -> Bool {
+  vessel.hull == was.hull
+    and vessel.berth == was.end()
+    and vessel.passage.is_empty()
+    and every leg in was.passage { leg.arrive <= now }
+}
+
+// The vessel could sail this passage without a jump, a closed stretch or another in its way.
+spec fn is_safe(traffic: Traffic, id: Int, legs: [Leg]) -> Bool {
+  require 0 <= id < traffic.vessels.size
+
+  is_unbroken(traffic.vessels[id].berth, legs)
+    and every leg in legs { leg.is_open(traffic.ice, traffic.vessels[id].hull) }
+    and every other in 0..traffic.vessels.size {
+      other == id or are_clear(legs, traffic.vessels[other].passage)
+    }
+}
 
 fn is_promised(vessels: [Vessel], cell: Cell, cut: Minute) -> Bool {
   vessels.any(
@@ -46,12 +113,17 @@ fn are_clear(ours: [Leg], theirs: [Leg]) -> Bool {
 }
 
 pub fn Traffic.new(take ice: Ice, take shelters: List<Cell>) -> Traffic {
+  claim result.now == 0 and result.vessels.is_empty() and result.shelters == shelters
+  claim every cuts in result.ice.cuts { cuts.is_empty() }
+
   if ice.cuts.any(cuts => not cuts.is_empty()) { panic("a winter starts with uncut ice") }
   Traffic { ice, shelters }
 }
 
 // Returns the new vessel's id.
 pub fn Traffic.launch(edit self, hull: Hull, berth: Cell) -> Int {
+  claim @vessels == old @vessels + [Vessel { hull, berth }] and result == old @vessels.size
+
   if hull != :breaker and not @shelters.has(berth) { panic("a freighter starts in shelter") }
   @vessels.push(Vessel { hull, berth })
   @vessels.size - 1
@@ -59,9 +131,13 @@ pub fn Traffic.launch(edit self, hull: Hull, berth: Cell) -> Int {
 
 // Moves on by a minute. A vessel whose passage is over then lies where that ended.
 pub fn Traffic.tick(edit self) {
-  claim identical(@ice, old @ice)
+  claim identical(@ice, old @ice) and @now == old @now + 1 and @vessels.size == old @vessels.size
   claim every k in 0..@vessels.size {
-    @vessels[k] == (old @vessels)[k] or (old @vessels)[k].passage.all(leg => leg.arrive <= @now)
+    if (old @vessels)[k].passage.all(leg => leg.arrive <= @now) {
+      has_moored((old @vessels)[k], @vessels[k], @now)
+    } else {
+      @vessels[k] == (old @vessels)[k]
+    }
   }
 
   @now += 1
@@ -78,6 +154,15 @@ fn Traffic.moor_if_arrived(edit self, id: Int) {
 // Gives a passage to a freighter that hasn't left shelter, in place of any that it had planned.
 // Returns false if that isn't safe.
 pub fn Traffic.sail(edit self, id: Int, legs: [Leg]) -> Bool {
+  spec ship = (old @vessels)[id]
+  claim result
+    == (ship.hull != :breaker
+      and not ship.is_under_way(@now)
+      and is_nonstop(legs)
+      and @shelters.has(legs.last()?.to else ship.berth)
+      and legs.all(leg => leg.depart >= @now)
+      and is_safe(old self, id, legs))
+
   claim if result { @vessels[id].passage == legs } else { identical(self, old self) }
   claim if result {
     not (old @vessels)[id].is_under_way(@now) and legs.all(leg => leg.depart >= @now)
@@ -97,6 +182,13 @@ pub fn Traffic.sail(edit self, id: Int, legs: [Leg]) -> Bool {
 // Adds to the end of a breaker's lane, and promises a cut at each cell on the way. Returns false if
 // the lane crosses land or is in another vessel's way.
 pub fn Traffic.extend_lane(edit self, id: Int, legs: [Leg]) -> Bool {
+  spec breaker = (old @vessels)[id]
+  claim result
+    == (breaker.hull == :breaker
+      and legs.all(leg => leg.depart >= @now)
+      and is_safe(old self, id, breaker.passage + legs))
+
+  claim if result { @vessels[id].passage == breaker.passage + legs }
   claim if result { (old @vessels)[id].hull == :breaker } else { identical(self, old self) }
   claim every other in 0..@vessels.size { other == id or @vessels[other] == (old @vessels)[other] }
 
@@ -104,14 +196,24 @@ pub fn Traffic.extend_lane(edit self, id: Int, legs: [Leg]) -> Bool {
   planned = Vessel { ..@vessels[id], passage: @vessels[id].passage + legs }
   if not (@lies_ahead(legs) and @allows(id, planned)) { return false }
   @vessels[id] = planned
-  for leg in legs { @promise_cut(leg) }
+  promise_cuts(edit @ice, legs)
   true
 }
 
-fn Traffic.promise_cut(edit self, leg: Leg) {
-  proved require is_promised(@vessels, leg.to, leg.arrive)
+fn promise_cuts(edit ice: Ice, legs: [Leg]) {
+  claim ice.pack == old ice.pack and identical(ice.weather, old ice.weather)
+  claim every leg in legs { ice.cuts[leg.to].has(leg.arrive) }
+  claim every cell: Cell {
+    every cut in (old ice).cuts[cell] { ice.cuts[cell].has(cut) }
+  }
 
-  @ice.add_cut(leg.to, leg.arrive)
+  claim every cell: Cell {
+    every cut in ice.cuts[cell] {
+      (old ice).cuts[cell].has(cut) or legs.any(leg => leg.to == cell and leg.arrive == cut)
+    }
+  }
+
+  for leg in legs { ice.add_cut(leg.to, leg.arrive) }
 }
 
 fn Traffic.lies_ahead(self, legs: [Leg]) -> Bool { legs.all(leg => leg.depart >= @now) }
@@ -127,6 +229,7 @@ fn Traffic.allows(self, id: Int, planned: Vessel) -> Bool {
 
 // Takes back the end of a breaker's lane, as far as the last cut that a captain is counting on.
 pub fn Traffic.recall(edit self, id: Int) {
+  claim @vessels[id].passage.is_prefix_of((old @vessels)[id].passage) and not @can_recall(id)
   claim (old @vessels)[id].hull == :breaker or identical(self, old self)
   claim every other in 0..@vessels.size { other == id or @vessels[other] == (old @vessels)[other] }
 

@@ -98,6 +98,8 @@ test "a recalled breaker finishes its stretch, and the rest stays frozen" {
   traffic.recall(breaker)
   expect traffic.vessels[breaker].end() == 2
   expect traffic.ice.thickness(3, 30) == 70 * centimeter
+  expect traffic.vessels[breaker].passage == eastward(0, 2, 0)
+  expect traffic.ice.cuts[..4] == [[], [10], [20], []]
 }
 
 test "a breaker can't be recalled from a cut that a ship is counting on" {
