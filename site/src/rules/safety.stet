@@ -25,3 +25,60 @@ pub proof fn nobody_overtakes(
   require leader != follower and ahead.from == behind.from and ahead.to == behind.to
   claim if ahead.depart <= behind.depart { ahead.arrive < behind.arrive }
 }
+
+// Two vessels that go on together into the next stretch enter it in the same order, unless the
+// leader is a breaker that stopped in between.
+pub proof fn only_a_stopped_breaker_is_passed(
+  traffic: Traffic,
+  leader: Int,
+  follower: Int,
+  i: Int,
+  j: Int,
+) {
+  require 0 <= leader < traffic.vessels.size and 0 <= follower < traffic.vessels.size
+
+  spec ahead = traffic.vessels[leader].passage
+  spec behind = traffic.vessels[follower].passage
+
+  require leader != follower and share_a_channel(ahead, i, behind, j, 2)
+  require ahead[i].depart <= behind[j].depart
+
+  claim ahead[i + 1].arrive <= behind[j + 1].depart
+    or (traffic.vessels[leader].hull == :breaker
+      and ahead[i].arrive <= behind[j].depart
+      and behind[j + 1].arrive <= ahead[i + 1].depart)
+}
+
+// So however long a channel is, whoever enters it behind a freighter, or behind a breaker that
+// keeps going, is still behind on every stretch of it.
+pub proof fn convoys_keep_their_order(
+  traffic: Traffic,
+  leader: Int,
+  follower: Int,
+  i: Int,
+  j: Int,
+  length: Int,
+) {
+  require 0 <= leader < traffic.vessels.size and 0 <= follower < traffic.vessels.size
+
+  spec ahead = traffic.vessels[leader].passage
+  spec behind = traffic.vessels[follower].passage
+
+  require leader != follower and share_a_channel(ahead, i, behind, j, length)
+  require ahead[i].depart <= behind[j].depart
+  require traffic.vessels[leader].hull != :breaker
+    or every k in i + 1..i + length { ahead[k - 1].arrive == ahead[k].depart }
+
+  claim every k in 0..length { ahead[i + k].arrive <= behind[j + k].depart }
+
+  if length > 1 {
+    convoys_keep_their_order(traffic, leader, follower, i, j, length - 1)
+  }
+}
+
+// From their legs `i` and `j` on, two passages take the same `length` stretches.
+pub spec fn share_a_channel(ours: [Leg], i: Int, theirs: [Leg], j: Int, length: Int) -> Bool {
+  0 <= i < i + length <= ours.size and 0 <= j < j + length <= theirs.size and every k in 0..length {
+    ours[i + k].from == theirs[j + k].from and ours[i + k].to == theirs[j + k].to
+  }
+}

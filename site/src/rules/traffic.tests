@@ -63,6 +63,14 @@ test "a quick ship can't pass a slow one, but can come in after it" {
   expect traffic.sail(strong, eastward(0, 6, 80))
 }
 
+test "a ship can pass a breaker that has stopped, but not one that's only slow" {
+  var stopped = opened_strait(), slow = opened_strait()
+  expect stopped.extend_lane(stopped.launch(:breaker, 0), eastward(0, 3, 10) + eastward(3, 6, 160))
+  expect slow.extend_lane(slow.launch(:breaker, 0), eastward(0, 6, 10, pace: 30))
+  expect stopped.sail(strong, eastward(0, 6, 60))
+  expect not slow.sail(strong, eastward(0, 6, 60))
+}
+
 test "a passage can't end in the ice, pause, skip a cell or begin elsewhere" {
   var traffic = opened_strait()
   expect not traffic.sail(strong, eastward(0, 5, 20))
