@@ -14,6 +14,18 @@ const routes_tried = 8
 // Sails for the goal if that's safe, or else for the furthest port on the way. Returns false if
 // there's nothing better than the plan that the ship already has.
 pub fn set_sail(edit traffic: Traffic, id: Int, goal: Cell, earliest: Minute) -> Bool {
+  // All that can change is her own passage, and no part of a new one is in the past.
+  spec was = (old traffic).vessels
+  claim traffic.now == old traffic.now and traffic.vessels.size == was.size
+  claim every k in 0..was.size {
+    traffic.vessels[k] == was[k]
+      or (k == id
+        and was[k].hull != :breaker
+        and traffic.vessels[k].hull == was[k].hull
+        and traffic.vessels[k].berth == was[k].berth
+        and traffic.vessels[k].passage.all(leg => leg.depart >= traffic.now))
+  }
+
   (hull, berth) = (traffic.vessels[id].hull, traffic.vessels[id].berth)
   reached = explore(traffic.ice, hull, berth, goal, earliest, Map())
   for shelter in [goal] + ports_on_the_way(berth, goal) {

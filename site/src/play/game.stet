@@ -1,7 +1,7 @@
 // One winter's play: orders for the breakers, and the freighters' comings and goings.
-import ../rules/cargo { Cargo, Harbor, ice_edge }
+import ../rules/cargo { Cargo, Crate, Harbor, ice_edge }
 import ../rules/grid { Cell }
-import ../rules/passage { Leg }
+import ../rules/passage { Leg, Vessel }
 import ../rules/traffic { Traffic }
 import ../rules/weather { Minute }
 import ./captain
@@ -23,21 +23,47 @@ pub type Game {
   pub readonly old_lanes: List<Frozen<List<Leg>>> = [],
   pub readonly landings: List<Landing> = [],
 }
+  claim @traffic.vessels.size == roster.size
+  claim every id in 0..roster.size { @traffic.vessels[id].hull == roster[id].hull }
+  // A crate that's aboard is on a freighter of the fleet, and none has more than her hull holds.
+  claim every crate in @cargo.crates {
+    if crate.place is :aboard(id) { 0 <= id < roster.size and roster[id].hull != :breaker }
+  }
+  claim every id in 0..roster.size {
+    @cargo.count_at(:aboard(id)) <= fleet.capacity(roster[id].hull)
+  }
+  // No crate is made or lost, and one only moves between a ship and the harbor where she lies.
+  claim every pub method { are_fair_moves(old @cargo, @cargo, @traffic) }
+
+spec fn are_fair_moves(was: Cargo, cargo: Cargo, traffic: Traffic) -> Bool {
+  cargo.crates.size == was.crates.size
+    and every k in 0..cargo.crates.size { is_fair_move(was.crates[k], cargo.crates[k], traffic) }
+}
+
+spec fn is_fair_move(was: Crate, crate: Crate, traffic: Traffic) -> Bool {
+  crate.bound_for == was.bound_for and match (was.place, crate.place) {
+    (:quay(harbor), :aboard(id)) => lies_in(harbor, traffic, id)
+    (:aboard(id), :delivered(harbor)) => lies_in(harbor, traffic, id)
+    else => crate.place == was.place
+  }
+}
+
+// She has a berth in the harbor, and hasn't sailed a minute of any passage from there.
+spec fn lies_in(harbor: Harbor, traffic: Traffic, id: Int) -> Bool {
+  0 <= id < traffic.vessels.size
+    and chart.harbor_at(traffic.vessels[id].berth) == harbor
+    and every leg in traffic.vessels[id].passage { leg.depart >= traffic.now }
+}
 
 pub fn Game.new(number: Int) -> Game {
+  claim are_fair_moves(Winter { number }.cargo(), result.cargo, result.traffic)
+
   season = Winter { number }
-  var game = Game {
-    winter: season,
-    traffic: Traffic(season.ice(), chart.shelters()),
-    cargo: season.cargo(),
-  }
+  var traffic = Traffic(season.ice(), chart.shelters())
+  for id, ship in roster { _ = traffic.launch(ship.hull, fleet.home(id)) }
 
-  for id, ship in roster {
-    _ = game.traffic.launch(ship.hull, fleet.home(id))
-    game.load(id, ice_edge)
-  }
-
-  game.rouse_the_waiting()
+  var game = Game { winter: season, traffic, cargo: season.cargo() }
+  game.serve_arrivals(List.filled(roster.size, true))
   game
 }
 
@@ -102,22 +128,47 @@ fn Game.rouse_the_waiting(edit self) {
 
 // Moves the game on by a minute.
 pub fn Game.tick(edit self) {
-  var arriving = List<Int>()
-  for id, vessel in @traffic.vessels {
-    if vessel.passage.last() is some(last) and last.arrive <= @traffic.now + 1 {
-      if id < breaker_count {
-        @old_lanes.push(Frozen.of(vessel.passage))
-      } else {
-        arriving.push(id)
-      }
+  for breaker in @traffic.vessels[..breaker_count] {
+    if breaker.passage.last() is some(last) and last.arrive <= @traffic.now + 1 {
+      @old_lanes.push(Frozen.of(breaker.passage))
     }
   }
 
+  is_expected = @traffic.vessels.map(vessel => not vessel.passage.is_empty())
   @traffic.tick()
-  for id in arriving { @call_at_harbor(id) }
+  @serve_arrivals(is_expected)
+}
+
+// Unloads and loads each freighter that was expected and has now moored.
+fn Game.serve_arrivals(edit self, is_expected: [Bool]) {
+  claim are_fair_moves(old @cargo, @cargo, @traffic)
+
+  for id in breaker_count..roster.size {
+    invariant are_fair_moves(old @cargo, @cargo, @traffic)
+    invariant are_moved_by(0, id, old @cargo, @cargo)
+
+    if is_expected[id] and @traffic.vessels[id].passage.is_empty() { @call_at_harbor(id) }
+  }
+}
+
+// Every crate that has moved was put on or taken off a ship whose id is in `from..until`.
+spec fn are_moved_by(from: Int, until: Int, was: Cargo, cargo: Cargo) -> Bool {
+  cargo.crates.size == was.crates.size and every k in 0..cargo.crates.size {
+    cargo.crates[k] == was.crates[k]
+      or (cargo.crates[k].place is :aboard(id) and from <= id < until)
+      or (was.crates[k].place is :aboard(id) and from <= id < until)
+  }
 }
 
 fn Game.call_at_harbor(edit self, id: Int) {
+  proved require 0 <= id < roster.size and @traffic.vessels[id].passage.is_empty()
+  claim are_fair_moves(old @cargo, @cargo, @traffic)
+    and are_moved_by(id, id + 1, old @cargo, @cargo)
+  claim @traffic.now == old @traffic.now
+  claim every other in 0..roster.size {
+    other == id or @traffic.vessels[other] == (old @traffic).vessels[other]
+  }
+
   harbor = chart.harbor_at(@traffic.vessels[id].berth) else panic("every shelter is in a harbor")
   before = @cargo.delivered()
   @cargo.unload(id, harbor)

@@ -13,6 +13,14 @@ test "there are a dozen ports and an anchorage for each freighter, all in differ
   expect chart.harbor_at(chart.breaker_berths[0]) is none
 }
 
+// Game's claims about where crates move go by `harbor_at`, as its code does.
+test "each port's cell is in that harbor, the anchorages are at the ice edge, and that's all" {
+  for port in 0..port_count { expect chart.harbor_at(chart.harbors[port].cell) == port }
+  expect chart.anchorages.all(cell => chart.harbor_at(cell) == ice_edge)
+  expect List.filled_by(grid.cell_count, cell => chart.harbor_at(cell)).count(it => it is not none)
+    == 12 + 14
+}
+
 test "each winter has its own ice, and the same amount of cargo" {
   (first, second) = (Winter { number: 1 }, Winter { number: 2 })
   expect first.ice().pack != second.ice().pack

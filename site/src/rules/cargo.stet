@@ -23,6 +23,7 @@ fn is_delivered(crate: Crate) -> Bool { crate.place is :delivered(_) }
 // Each order is one crate, from a harbor's quay to another harbor.
 pub fn Cargo.new(orders: [(Harbor, Harbor)]) -> Cargo {
   claim result.total == orders.size
+  claim result.crates == orders.map(((from, to)) => Crate { place: :quay(from), bound_for: to })
 
   var crates = List<Crate>()
   for (from, to) in orders { crates.push(Crate { place: :quay(from), bound_for: to }) }
@@ -49,9 +50,16 @@ pub fn Cargo.load(edit self, ship: Int, capacity: Int, harbor: Harbor, bound_for
   }
 
   claim @count_at(:aboard(ship)) <= max(capacity, old @count_at(:aboard(ship)))
+  claim @count_at(:aboard(ship)) >= capacity or not @crates.has(waiting)
+  claim every other: Int {
+    other == ship or @count_at(:aboard(other)) == (old self).count_at(:aboard(other))
+  }
 
   var held = @count_at(:aboard(ship))
   for k in 0..@crates.size {
+    invariant held == @count_at(:aboard(ship))
+    invariant held >= capacity or every done in 0..k { @crates[done] != waiting }
+
     if held < capacity and @crates[k] == (Crate { place: :quay(harbor), bound_for }) {
       @crates[k] = Crate { place: :aboard(ship), bound_for }
       held += 1
@@ -67,6 +75,8 @@ pub fn Cargo.unload(edit self, ship: Int, harbor: Harbor) {
   claim every k in 0..@crates.size {
     @crates[k] == (if (old @crates)[k] == due { landed } else { (old @crates)[k] })
   }
+
+  claim every id: Int { @count_at(:aboard(id)) <= (old self).count_at(:aboard(id)) }
 
   for k in 0..@crates.size {
     if @crates[k] == (Crate { place: :aboard(ship), bound_for: harbor }) {
