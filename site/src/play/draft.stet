@@ -4,7 +4,7 @@ import ../rules/cargo { port_count }
 import ../rules/grid { Cell }
 import ./chart
 import ./fleet { breaker_count, roster }
-import ./game { Game }
+import ./game { Game, goes_on_along }
 import ./route
 
 // Going back over this many of the latest cells rubs them out. Crossing an earlier one makes a
@@ -18,6 +18,11 @@ pub type Draft {
   before: Game,
   pub readonly outcome: Game,
 }
+  // What's drawn is what's ordered, cell for cell.
+  claim 0 <= @breaker < roster.size and @cells.size > 0
+  claim goes_on_along(@cells, @before.traffic.vessels[@breaker], @outcome.traffic.vessels[@breaker])
+  // Drawing takes no time, and moves no crate.
+  claim @outcome.traffic.now == @before.traffic.now and identical(@outcome.cargo, @before.cargo)
 
 // A draft goes on from the end of the breaker's lane. If it `replaces` that, the breaker is first
 // recalled as far as it can be.
@@ -26,19 +31,22 @@ pub fn Draft.new(take game: Game, breaker: Int, replaces: Bool) -> Draft {
   Draft { breaker, cells: [game.traffic.vessels[breaker].end()], before: game, outcome: game }
 }
 
-// Draws on to a point. Nothing changes if no breaker could get there.
+// Draws on to a point. Nothing changes if there's no way there, or if the lane would be refused.
 pub fn Draft.reach(edit self, point: Vec2) {
   (cell, end) = (cell_meant(point), @cells[@cells.size - 1])
   if cell == end { return }
-  if @cells.find_last_where(drawn => drawn == cell) is some(back) and @can_rub_out_after(back) {
-    @cells.truncate(back + 1)
+  var cells = copy @cells
+  if cells.find_last_where(drawn => drawn == cell) is some(back) and @can_rub_out_after(back) {
+    cells.truncate(back + 1)
   } else {
     onward = route.quickest(@before.traffic.ice, @before.traffic.now, end, cell) else return
-    @cells.extend(onward[1..])
+    cells.extend(onward[1..])
   }
 
-  @outcome = @before
-  _ = @outcome.order(@breaker, @cells)
+  // A lane that's rubbed out to its start has nothing to order.
+  var outcome = copy @before
+  if cells.size > 1 and not outcome.order(@breaker, cells) { return }
+  (@cells, @outcome) = (cells, outcome)
 }
 
 // A call at a port is kept, so that a lane can leave by the way that it came in.

@@ -1,4 +1,6 @@
+import random
 import shading { vec2 }
+import ../rules/ice { land }
 
 const start = fleet.home(0)
 const calf_isle = chart.harbors[2].cell
@@ -39,4 +41,38 @@ test "a draft replaces a lane that nobody needs, or else goes on from its end" {
   expect game.order(0, [start, start + 1, start + 2])
   expect Draft(game, 0, true).cells == [start]
   expect Draft(game, 0, false).cells == [start + 2]
+}
+
+test "a lane that's rubbed out to its start leaves the game as it was" {
+  var lane = Draft(Game(1), 0, true)
+  for step in [2, 0] { lane.reach(grid.center(start + step)) }
+  expect lane.cells == [start]
+  expect lane.outcome.traffic.vessels == Game(1).traffic.vessels
+}
+
+// No lane that a player can draw is known to be refused, so this draws one for a freighter.
+test "a lane that's refused isn't drawn" {
+  var lane = Draft(Game(1), breaker_count, false)
+  lane.reach(grid.center(start))
+  expect lane.cells == [fleet.home(breaker_count)]
+}
+
+test "wherever on the sea a lane is dragged, the breaker is sent there" {
+  set_time_limit(120s)
+  seed = each(1..=8)
+  var game = Game(seed), rng = random.new(u64(seed))
+  for _ in 0..8 {
+    var lane = Draft(game, rng.below(breaker_count), rng.chance(0.5))
+    for _ in 0..4 {
+      // The lanes are kept near the ice edge, so that they get in each other's way.
+      point = vec2(F32(5 + rng.below(25)), F32(8 + rng.below(26)))
+      (meant, end) = (cell_meant(point), lane.cells[lane.cells.size - 1])
+      lane.reach(point)
+      expect lane.outcome.traffic.vessels[lane.breaker].end()
+        == (if game.traffic.ice.pack[meant] == land { end } else { meant })
+    }
+
+    game = lane.outcome
+    for _ in 0..rng.below(90) { game.tick() }
+  }
 }

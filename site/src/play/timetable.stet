@@ -24,6 +24,11 @@ pub data Snags { cells: Set<Cell> = Set() }
 // `times[k]` is when the vessel is at `route[k]`. Whatever is wrong with a stretch can only be
 // mended by entering it later, so this puts that time off and looks again at the stretches before.
 pub fn attempt(route: [Cell], traffic: Traffic, id: Int, earliest: Minute) -> List<Leg> {
+  claim if succeeds {
+    result.size == max(route.size - 1, 0)
+      and every k in 0..result.size { result[k].to == route[k + 1] }
+  }
+
   hull = traffic.vessels[id].hull
   visits = visits_by_others(route, traffic, id)
   var times = List.filled(route.size, earliest), k = 0, snags = Snags {}
