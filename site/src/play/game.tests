@@ -37,6 +37,14 @@ test "a lane to a port brings the ships that are bound there, and they load for 
   expect game.cargo.count_at(:quay(port)) == 2
 }
 
+test "a ship that has landed crates stays forty minutes, even if her way home is open" {
+  var game = Game(1)
+  send(edit game, 2, chart.harbors[1].cell)
+  while game.landings.is_empty() { game.tick() }
+  landing = game.landings[0]
+  expect game.traffic.vessels[landing.ship].passage.first()?.depart == landing.time + 40
+}
+
 test "a lane that stops short of every port brings nobody" {
   var game = Game(1)
   send(edit game, 0, grid.cell_at(22, 23) else 0)

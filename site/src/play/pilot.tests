@@ -1,57 +1,6 @@
 import random
 import ../rules/grid { cell_count }
-import ../rules/passage { Vessel }
-import ./second_opinion { missed_passages }
-
-// Watches a game as a lookout would. It keeps its own ice, which it grows a minute at a time and
-// clears only where it sees a breaker arrive, so it takes no promise on trust.
-data Lookout { ice: List<Int>, channels: Set<Cell> = Set(), plans: List<Vessel> = [] }
-
-fn Lookout.new(game: Game) -> Lookout { Lookout { ice: game.traffic.ice.pack } }
-
-fn Lookout.watch_a_minute(edit self, edit game: Game) {
-  now = game.traffic.now
-  growth = game.traffic.ice.weather.cold_at(now) * 40
-  for cell in @channels {
-    @ice[cell] = min(@ice[cell] + growth, game.traffic.ice.pack[cell])
-  }
-
-  var taken = Set<(Cell, Cell)>(), broken = List<Cell>()
-  for id, vessel in game.traffic.vessels {
-    leg = vessel.passage.first_where(it => it.depart <= now < it.arrive) else continue
-    expect max(@ice[leg.from], @ice[leg.to]) <= vessel.hull.limit
-    expect not taken.has((leg.from, leg.to))
-    taken.add((leg.from, leg.to))
-    if id < breaker_count and leg.arrive == now + 1 { broken.push(leg.to) }
-  }
-
-  for cell in broken {
-    @ice[cell] = 0
-    @channels.add(cell)
-  }
-
-  @hail_the_waiting(game)
-  game.tick()
-}
-
-// Time alone opens nothing, so it's enough to ask whenever some vessel's plans have changed.
-fn Lookout.hail_the_waiting(edit self, game: Game) {
-  if @plans == game.traffic.vessels { return }
-  @plans = game.traffic.vessels
-  expect missed_passages(game) == []
-}
-
-fn Lookout.agrees_with(self, game: Game) {
-  for cell in 0..cell_count {
-    expect @ice[cell] == game.traffic.ice.thickness(cell, game.traffic.now)
-  }
-
-  for id, ship in roster {
-    expect game.cargo.count_at(:aboard(id)) <= fleet.capacity(ship.hull)
-  }
-
-  expect game.landings.sum(landing => landing.crates) == game.cargo.delivered()
-}
+import ./lookout { Lookout }
 
 test "the pilots deliver every crate within the winter, and no ship comes to harm" {
   set_time_limit(120s)
