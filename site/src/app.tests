@@ -28,8 +28,8 @@ test "the gulf is frozen, with open water to the west and in each port" {
   for harbor in chart.harbors[..12] { expect is_water(color_at(tab, grid.center(harbor.cell))) }
 }
 
-test "a lane is drawn in dots, and the breaker then cuts it, and it heals to a pale seam" {
-  set_time_limit(20m)
+test "a lane is drawn in dots, and the breaker then cuts it, and it heals to a lasting seam" {
+  set_time_limit(40m)
   tab = open_gulf()
   untouched = color_at(tab, in_the_lane)
   expect is_ice(untouched)
@@ -49,7 +49,15 @@ test "a lane is drawn in dots, and the breaker then cuts it, and it heals to a p
 
   // After a whole day, the light is as it was at first.
   let_pass(tab, 64600ms)
-  expect color_at(tab, in_the_lane).r > untouched.r + 12
+  day_old = color_at(tab, in_the_lane)
+  expect day_old.r > untouched.r + 12
+
+  // And so it is on the last morning, when the seam has to be just as plain.
+  tab.set_gpu_drawing(false)
+  tab.click("Fast forward")
+  let_pass(tab, 123600ms)
+  expect tab.is_visible("Day 8 of 8") and tab.texts(css(".clock span"))[1].starts_with("09:")
+  expect color_at(tab, in_the_lane).r >= day_old.r - 2
 }
 
 test "the shore has a forest, and each town has houses and a quay with timber on it" {

@@ -15,6 +15,9 @@ const crushed_ice = rgb(0.82, 0.93, 0.99)
 // Ice this thick looks the same as any that's thicker.
 const healed_centimeters: F32 = 80
 
+// Snow dulls a seam while it heals, and it then stays this plain for the rest of the winter.
+const faintest_seam: F32 = 0.8
+
 // A point of a lane. `frost` is the centimeters that the winter has frozen by the time it's cut.
 pub data Mark { at: Vec2, minutes: F32, frost: F32 }
 pub data Stroke { from: Mark, to: Mark }
@@ -42,7 +45,7 @@ fn mark(legs: [Leg], k: Int, part: F32, weather: Weather) -> Mark {
 pub fn Stroke.quad(self) -> Quad { Quad.stroke(@from.at, @to.at, reach) }
 
 // Strokes are blended by keeping the greatest of each channel. Red is nearness to the middle of a
-// lane, green is how thin its ice is, and blue fades over the days as snow covers the seam.
+// lane, green is how thin its ice is, and blue is how plain its seam is.
 pub fn Stroke.trace(self, at: Vec2, minutes: F32, frost: F32) -> Rgba? {
   if minutes <= @from.minutes { return none }
   cut_so_far = (minutes - @from.minutes) / (@to.minutes - @from.minutes)
@@ -54,7 +57,7 @@ pub fn Stroke.trace(self, at: Vec2, minutes: F32, frost: F32) -> Rgba? {
   rgba(
     saturate(1 - distance / reach),
     thinness,
-    smoothstep(0.8, 0.6, distance) / (1 + grown / 260),
+    smoothstep(0.8, 0.6, distance) * max(1 / (1 + grown / 260), faintest_seam),
     1,
   )
 }
