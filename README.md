@@ -18,22 +18,44 @@ A winter takes up to ten minutes, and each has its own ridges, weather and order
 
 ## The rules
 
-The sea is a honeycomb of cells, and a *stretch* leads from one cell to the next. A *shelter* is a port or an anchorage. These rules are **proved**, in site/src/rules:
+The sea is a honeycomb of cells, and a *stretch* leads from one cell to the next. A *shelter* is a port or an anchorage.
 
-- **No ship is caught by the ice.** At every minute that a ship is due on a stretch, both of its ends are thin enough for her hull. That stays true when lanes are added or recalled, and each cut that's still to come is on some breaker's lane.
+### Proved
+
+The claims are in site/src/rules, and on `Game` and `Draft` in site/src/play.
+
+- **No ship is caught by the ice.** At every minute that a ship is due on a stretch, both of its ends are thin enough for her hull. That stays true when lanes are added or recalled.
+- **Ice is cut just where and when a breaker comes.** A winter starts uncut, and each cut that's still to come is on some breaker's lane. It's made only as the clock reaches that breaker's arrival, and is never changed afterward.
+- **No vessel jumps.** It keeps every stretch that it has begun, and moors where its passage ends. An order only adds to the end of a lane, and a recall only takes from there.
 - **A freighter's passage goes from shelter to shelter,** a cell at a time and without stopping. She can't be given another once she has left.
-- **Nobody overtakes.** No two vessels, including breakers, are due on one stretch in the same direction at once, so the first one in is the first one out. Vessels can meet, and can pass a breaker that has stopped.
-- **Every crate is on a quay, aboard or delivered.** Loading and unloading never make or lose one, or change where it's going. No crate is delivered to the wrong harbor, and loading stops at the capacity that it's given.
+- **Nobody overtakes in a channel.** No two vessels, including breakers, are due on one stretch in the same direction at once. Two that take the same stretches keep their order through all of them, unless the leader is a breaker that stops. Vessels can meet, a ship can pass one that's moored, and two that part and join again may change places.
+- **A passage or a lane that keeps those rules is accepted,** if it doesn't begin in the past. A stretch counts as open only if each end is thin already, or one cut keeps it so from start to finish.
+- **Every crate is on a quay, aboard or delivered.** None is made or lost, changes where it's going, or is delivered to the wrong harbor.
+- **A crate moves only between a ship and the harbor where she lies.** One that's aboard is on a freighter of the fleet, and she never has more than her hull holds.
+- **A lane is ordered just as it's drawn,** cell for cell. If it would be refused, the drawing stays as it was.
 - **Channels close.** Until it's cut again, a cell gets thicker every minute, up to the thickness of its untouched ice.
 
-The proofs would also hold if no ship ever sailed. So these are **only tested**:
+### Only tested
 
-- that captains find the passages that are open, and that a safe passage is accepted. Their search tries one route to each shelter, so it can miss one;
-- that the game loads and unloads a ship in the harbor where she lies, with her own capacity;
-- that the pilots deliver everything within the winter;
-- that the picture and the text match the game. Page tests look for the sea, the ice, channels, seams, lanes, ships, crates, houses, trees and lamplight.
+The proofs take some things as given. These are tested: which cells are neighbors, which harbor a cell is in, that shelters are open water, and how much ice the forecast makes.
 
-Some tests play whole winters, and others give random orders, while a lookout keeps separate ice by what the breakers really do. No test looks in the picture for smoke, snow, searchlights or the northern lights. Ships are drawn on a smoothed track, and may overlap for a moment in a harbor or in open water.
+The proofs would also hold if nobody ever proposed a passage, and they don't reach the page. So these are tested too:
+
+- **A captain doesn't wait while a passage is open to her,** either to her goal or to a port that's ten cells nearer to it for a detour of up to three. She looks when the winter starts, when she moors, after each order or recall, and when another ship gives up a passage. Her search isn't exhaustive, since she tries eight routes to each shelter, and doesn't seek out a loop just to kill time. The test's second opinion isn't either, since it tries three steady speeds and a departure every seven minutes. Neither says that she takes the best passage.
+- A ship unloads and loads when she moors, and stays forty minutes if she has landed crates.
+- No vessel goes faster than its hull can.
+- A lane can be drawn to anywhere on the sea, and letting go of it gives the order.
+- The pilots deliver everything within the winter.
+- **Old channels remain as pale seams.** One from the first morning is as plain on the last as on the second.
+- The picture and the text match the game. Page tests look for the sea, the ice, channels, lanes, ships, crates, houses, trees and lamplight.
+
+Some tests play whole winters, and others give random orders. Meanwhile a lookout keeps separate ice by what the breakers really do, follows every vessel and crate each minute, and gets the second opinion on each waiting ship whenever any plan changes.
+
+### Checked as it runs, or not at all
+
+The game panics if a winter starts with cut ice, if a freighter starts outside a shelter, or if she moors outside a harbor. It isn't proved never to panic, or that its searches end.
+
+No test looks in the picture for smoke, snow, searchlights or the northern lights. Ships are drawn on a smoothed track, and may overlap for a moment in a harbor or in open water.
 
 ## The code
 
