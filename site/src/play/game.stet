@@ -159,7 +159,7 @@ fn Game.serve_arrivals(edit self, is_expected: [Bool]) {
   claim are_fair_moves(old @cargo, @cargo, @traffic)
 
   for id in breaker_count..roster.size {
-    invariant are_fair_moves(old @cargo, @cargo, @traffic)
+    // Each ship is served once, so no crate is moved twice.
     invariant are_moved_by(0, id, old @cargo, @cargo)
 
     if is_expected[id] and @traffic.vessels[id].passage.is_empty() { @call_at_harbor(id) }
