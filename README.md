@@ -25,19 +25,19 @@ The sea is a honeycomb of cells, and a *stretch* leads from one cell to the next
 The claims are in site/src/rules, and on `Game` and `Draft` in site/src/play.
 
 - **No ship is caught by the ice.** At every minute that a ship is due on a stretch, both of its ends are thin enough for her hull. That stays true when lanes are added or recalled.
-- **Ice is cut just where and when a breaker comes.** A winter starts uncut, and each cut that's still to come is on some breaker's lane. It's made only as the clock reaches that breaker's arrival, and is never changed afterward.
+- **Ice is cut just where and when a breaker comes.** Each cut that's still to come is on some breaker's lane. It's made only as the clock reaches that breaker's arrival, and is never changed afterward.
 - **No vessel jumps.** It keeps every stretch that it has begun, and moors where its passage ends. An order only adds to the end of a lane, and a recall only takes from there.
 - **A freighter's passage goes from shelter to shelter,** a cell at a time and without stopping. She can't be given another once she has left.
 - **Nobody overtakes in a channel.** No two vessels, including breakers, are due on one stretch in the same direction at once. Two that take the same stretches keep their order through all of them, unless the leader is a breaker that stops. Vessels can meet, a ship can pass one that's moored, and two that part and join again may change places.
 - **A passage or a lane that keeps those rules is accepted,** if it doesn't begin in the past. A stretch counts as open only if each end is thin already, or one cut keeps it so from start to finish.
 - **Every crate is on a quay, aboard or delivered.** None is made or lost, changes where it's going, or is delivered to the wrong harbor.
 - **A crate moves only between a ship and the harbor where she lies.** One that's aboard is on a freighter of the fleet, and she never has more than her hull holds.
-- **A lane is ordered just as it's drawn,** cell for cell. If it would be refused, the drawing stays as it was.
+- **A lane is ordered just as it's drawn,** cell for cell, so one that would be refused can't be drawn.
 - **Channels close.** Until it's cut again, a cell gets thicker every minute, up to the thickness of its untouched ice.
 
 ### Only tested
 
-The proofs take some things as given. These are tested: which cells are neighbors, which harbor a cell is in, that shelters are open water, and how much ice the forecast makes.
+The proofs take some things as given. These are tested: which cells are neighbors, which harbor a cell is in, that shelters are open water, and how much ice the forecast makes. They cover each step that the traffic takes, and not code that swaps it for another whole, as the page does when a lane is let go.
 
 The proofs would also hold if nobody ever proposed a passage, and they don't reach the page. So these are tested too:
 
@@ -45,6 +45,7 @@ The proofs would also hold if nobody ever proposed a passage, and they don't rea
 - A ship unloads and loads when she moors, and stays forty minutes if she has landed crates.
 - No vessel goes faster than its hull can.
 - A lane can be drawn to anywhere on the sea, and letting go of it gives the order.
+- A recall takes a lane back as far as the last cell that a ship will need.
 - The pilots deliver everything within the winter.
 - **Old channels remain as pale seams.** One from the first morning is as plain on the last as on the second.
 - The picture and the text match the game. Page tests look for the sea, the ice, channels, lanes, ships, crates, houses, trees and lamplight.
