@@ -97,3 +97,14 @@ test "when a breaker that's blocking a port is recalled, the ships that it kept 
   game.recall(0)
   expect game.traffic.vessels[tern].end() == port
 }
+
+test "a lane that ends in another breaker's channel can be recalled, if no ship needs it" {
+  var game = Game(1)
+  send(edit game, 2, chart.harbors[10].cell)
+  plans = copy game.traffic.vessels
+  send(edit game, 1, plans[2].passage[22].to)
+  expect game.traffic.vessels[breaker_count..] == plans[breaker_count..]
+
+  game.recall(1)
+  expect game.traffic.vessels[1].passage.size == 0
+}
