@@ -1,5 +1,5 @@
 // The harms that Traffic's rules are there to prevent, as a crew would put them.
-import ./ice
+import ./ice { Ice }
 import ./passage { Leg }
 import ./traffic { Traffic }
 import ./weather { Minute }
@@ -80,5 +80,29 @@ pub proof fn convoys_keep_their_order(
 pub spec fn share_a_channel(ours: [Leg], i: Int, theirs: [Leg], j: Int, length: Int) -> Bool {
   0 <= i < i + length <= ours.size and 0 <= j < j + length <= theirs.size and every k in 0..length {
     ours[i + k].from == theirs[j + k].from and ours[i + k].to == theirs[j + k].to
+  }
+}
+
+// No breaker is held to a lane for nothing. If it can't be recalled from a last stretch that it
+// hasn't begun, no other breaker will make that cut, and some vessel would be beset without it.
+pub proof fn only_a_needed_cut_is_kept(traffic: Traffic, id: Int, last: Leg, uncut: Ice) {
+  require 0 <= id < traffic.vessels.size and traffic.vessels[id].hull == :breaker
+  require traffic.vessels[id].passage.last() == last and last.depart >= traffic.now
+  require not traffic.can_recall(id)
+  require uncut.pack == traffic.ice.pack and identical(uncut.weather, traffic.ice.weather)
+  require every cut in uncut.cuts[last.to] {
+    cut != last.arrive and traffic.ice.cuts[last.to].has(cut)
+  }
+
+  claim every other in 0..traffic.vessels.size {
+    other == id
+      or traffic.vessels[other].hull != :breaker
+      or every leg in traffic.vessels[other].passage {
+        leg.to != last.to or leg.arrive != last.arrive
+      }
+  }
+
+  claim any vessel in traffic.vessels {
+    any leg in vessel.passage { not leg.is_open(uncut, vessel.hull) }
   }
 }
