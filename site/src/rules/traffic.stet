@@ -102,10 +102,11 @@ spec fn is_safe(traffic: Traffic, id: Int, legs: [Leg]) -> Bool {
 }
 
 fn is_promised(vessels: [Vessel], cell: Cell, cut: Minute) -> Bool {
-  vessels.any(
-    vessel => vessel.hull == :breaker
-      and vessel.passage.any(leg => leg.to == cell and leg.arrive == cut)
-  )
+  vessels.any(vessel => will_cut(vessel, cell, cut))
+}
+
+fn will_cut(vessel: Vessel, cell: Cell, cut: Minute) -> Bool {
+  vessel.hull == :breaker and vessel.passage.any(leg => leg.to == cell and leg.arrive == cut)
 }
 
 fn are_clear(ours: [Leg], theirs: [Leg]) -> Bool {
@@ -240,15 +241,20 @@ pub fn Traffic.can_recall(self, id: Int) -> Bool {
   @vessels[id].hull == :breaker
     and @vessels[id].passage.last() is some(last)
     and last.depart >= @now
-    and not @is_counted_on(last.to, last.arrive)
+    and (@is_shared(id, last.to, last.arrive) or not @is_counted_on(last.to, last.arrive))
 }
 
-// Whether any vessel will need the cell after a cut at this time, and couldn't force it alone.
+// Whether another breaker is due in the same cell at the same minute.
+fn Traffic.is_shared(self, id: Int, cell: Cell, cut: Minute) -> Bool {
+  any other in 0..@vessels.size { other != id and will_cut(@vessels[other], cell, cut) }
+}
+
+// Whether a cell would be too thick for some vessel's passage, but for the cut at this time.
 fn Traffic.is_counted_on(self, cell: Cell, cut: Minute) -> Bool {
-  @vessels.any(
-    vessel => @ice.pack[cell] > vessel.hull.limit
-      and vessel.passage.any(leg => (leg.from == cell or leg.to == cell) and leg.depart >= cut)
-  )
+  @vessels.any(vessel => vessel.passage.any(leg => {
+    (leg.from == cell or leg.to == cell)
+      and not @ice.stays_within(vessel.hull.limit, cell, leg.depart, leg.arrive, without: cut)
+  }))
 }
 
 fn Traffic.drop_last_leg(edit self, id: Int) {

@@ -118,6 +118,26 @@ test "a breaker can't be recalled from a cut that a ship is counting on" {
   expect traffic.vessels[breaker].end() == 5
 }
 
+test "of two breakers that each open the way for a ship, either can be recalled, but not both" {
+  var traffic = opened_strait()
+  second = traffic.launch(:breaker, 0)
+  expect traffic.extend_lane(second, eastward(0, 6, 20))
+  expect traffic.sail(light, eastward(0, 6, 40))
+
+  (freed, held) = each((breaker, second), (second, breaker))
+  for id in [freed, held] { traffic.recall(id) }
+  expect traffic.vessels[freed].end() == 0 and traffic.vessels[held].end() == 5
+}
+
+test "a breaker can be recalled from a cut that another makes in the same minute" {
+  var traffic = opened_strait()
+  second = traffic.launch(:breaker, 6)
+  expect traffic.extend_lane(second, [Leg { from: 6, to: 5, depart: 40, arrive: 50 }])
+  expect traffic.sail(light, eastward(0, 6, 20))
+  traffic.recall(second)
+  expect traffic.vessels[second].end() == 6 and traffic.ice.thickness(5, 50) == 0
+}
+
 test "a ship can change its passage until it leaves, and not after" {
   var traffic = opened_strait()
   expect traffic.sail(strong, eastward(0, 6, 90))
