@@ -93,3 +93,28 @@ test "a captain who'd be too far back in one convoy takes another channel" {
     expect traffic.vessels[id].passage.map(leg => leg.to) == cells[1..]
   }
 }
+
+// One breaker goes to the goal today, by way of `via`, and another goes to `stop` tomorrow.
+fn two_lanes(via: Cell, goal: Cell, stop: Cell) -> Traffic {
+  var traffic = Traffic(Winter { number: 1 }.ice(), chart.shelters())
+  for berth in chart.breaker_berths[..2] { _ = traffic.launch(:breaker, berth) }
+  for (id, to, start) in [(0, via, 0), (0, goal, 0), (1, stop, 36 * hour)] {
+    breaker = traffic.vessels[id]
+    cells = route.quickest(traffic.ice, 0, breaker.end(), to) else []
+    legs = timetable.along(cells, traffic, id, breaker.passage.last()?.arrive else start) else []
+    expect traffic.extend_lane(id, legs)
+  }
+
+  traffic
+}
+
+test "a captain who's crowded out of today's convoy takes tomorrow's to a port on the way" {
+  (birka, holm) = (chart.harbors[1].cell, chart.harbors[7].cell)
+  var traffic = two_lanes(birka, holm, calf_isle)
+  for anchorage in chart.anchorages[..8] {
+    id = traffic.launch(:light, anchorage)
+    expect set_sail(edit traffic, id, holm, 0)
+  }
+
+  expect Set.of(traffic.vessels[2..].map(vessel => vessel.end())) == Set.of([holm, calf_isle])
+}
