@@ -118,3 +118,17 @@ test "a captain who's crowded out of today's convoy takes tomorrow's to a port o
 
   expect Set.of(traffic.vessels[2..].map(vessel => vessel.end())) == Set.of([holm, calf_isle])
 }
+
+test "whatever her goal and however she's crowded out, a captain misses no port on the way" {
+  set_time_limit(120s)
+  goal = chart.harbors[each(0..port_count)].cell
+  for stop in ports_on_the_way(chart.anchorages[7], goal) {
+    for via in chart.harbors[..3] {
+      var traffic = two_lanes(via.cell, goal, stop)
+      for anchorage in chart.anchorages {
+        id = traffic.launch(:light, anchorage)
+        expect set_sail(edit traffic, id, goal, 0) or open_passage(traffic, id, goal, 0) is none
+      }
+    }
+  }
+}
