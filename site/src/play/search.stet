@@ -64,13 +64,14 @@ const ways_on: List<List<Cell>> = List.filled_by(cell_count, cell => {
   if chart.anchorages.has(cell) { [] } else { grid.neighbors(cell) }
 })
 
-// Everywhere that the ice would let a ship go if there were no other ships, easiest first and as
-// far as `end`. `snags_at` says how much to shun the cells where earlier routes went wrong.
+// Everywhere that the ice would let a ship go if there were no other ships, easiest first, until
+// she has reached all of `ends`. `snags_at` says how much to shun the cells where earlier routes
+// went wrong.
 pub fn explore(
   ice: Ice,
   hull: Hull,
   start: Cell,
-  end: Cell,
+  take ends: List<Cell>,
   earliest: Minute,
   snags_at: Map<Cell, Int>,
 ) -> List<Reach> {
@@ -83,7 +84,8 @@ pub fn explore(
     if here.opening.from <= seen.opened[here.cell] and has_circled(reached, here) { continue }
     seen.note(here)
     reached.push(here)
-    if here.cell == end { break }
+    ends.retain(end => end != here.cell)
+    if ends.is_empty() { break }
     for next in if here.cell == start { ways_out } else { ways_on[here.cell] } {
       // Most cells are open water that she has reached already, or pack that nobody has cut.
       if seen.latest[next] == always_open.until { continue }
