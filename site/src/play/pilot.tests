@@ -43,7 +43,7 @@ test "no ship comes to harm however the breakers are sent and recalled" (seed: u
 
 test "the random orders that once left a captain waiting beside an open passage" {
   set_time_limit(120s)
-  give_random_orders(each(26, 38, 48, 64, 105, 189, 205, 216, 248))
+  give_random_orders(each(26, 38, 48, 64, 89, 105, 189, 205, 216, 248))
 }
 
 fn give_random_orders(seed: u8) {
