@@ -132,3 +132,27 @@ test "whatever her goal and however she's crowded out, a captain misses no port 
     }
   }
 }
+
+test "a captain goes a cell out of her way, wherever there's room, if that gives her a passage" {
+  // She has to pass cell 1 before it closes, and cell 5 after it's cut. For some of these times,
+  // that takes one more stretch in between, and the only room for one is at `aside`.
+  (aside, last_cut) = (each(65..=67), each(200..=280))
+  frozen = Ice(Weather(List.filled(48, 25)), cell => if cell is 0 | 2..=4 | 6 or cell == aside {
+    0
+  } else {
+    70 * centimeter
+  })
+
+  var traffic = Traffic(frozen, [0, 6])
+  for (from, to, arrive) in [(0, 1, 60), (6, 5, last_cut)] {
+    expect traffic.extend_lane(traffic.launch(:breaker, from), [
+      Leg { from, to, depart: arrive - 10, arrive },
+    ])
+  }
+
+  id = traffic.launch(:light, 0)
+  var cells: List<Cell> = [0, 1, 2, 3, 4, 5, 6]
+  cells.insert(aside - 63, aside)
+  is_open = timetable.along(cells, traffic, id, 0) is not none
+  expect set_sail(edit traffic, id, 6, 0) == is_open
+}
