@@ -5,7 +5,7 @@ import ../rules/passage { Leg }
 import ../rules/traffic { Traffic }
 import ../rules/weather { Minute }
 import ./chart
-import ./search { explore, route_to }
+import ./search { explore, route_to, sidesteps }
 import ./timetable
 
 // How many routes to one shelter a waiting captain tries.
@@ -31,7 +31,9 @@ pub fn set_sail(edit traffic: Traffic, id: Int, goal: Cell, earliest: Minute) ->
   reached = explore(traffic.ice, hull, berth, shelters, earliest, Map())
   for shelter in shelters {
     route = route_to(shelter, reached) else continue
-    legs = by_any_route(route, traffic, id, earliest) else continue
+    legs = (by_any_route(route, traffic, id, earliest)
+        else by_a_sidestep(route, traffic, id, earliest))
+      else continue
     if is_better(legs, traffic.vessels[id].passage, goal) and traffic.sail(id, legs) { return true }
   }
 
@@ -52,6 +54,18 @@ fn by_any_route(take route: List<Cell>, traffic: Traffic, id: Int, earliest: Min
       route = try route_to(shelter, reached)
       continue
     }
+  }
+
+  none
+}
+
+// A waiting captain's last resort is to go a cell out of her way. She can't stop, so that may be
+// the only way to come late enough for a cut, or for a gap in the traffic.
+fn by_a_sidestep(route: [Cell], traffic: Traffic, id: Int, earliest: Minute) -> List<Leg>? {
+  ship = traffic.vessels[id]
+  if not ship.passage.is_empty() { return none }
+  for longer in sidesteps(route, traffic.ice, ship.hull, earliest) {
+    if timetable.along(longer, traffic, id, earliest) is some(legs) { return legs }
   }
 
   none

@@ -129,6 +129,20 @@ fn openings(ice: Ice, hull: Hull, cell: Cell, time: Minute) -> List<Opening> {
     .map(cut => Opening { from: cut, until: ice.weather.last_minute_within(hull.limit, cut) })
 }
 
+// Each way to make a route one cell longer, through a cell that hasn't closed for good.
+pub fn sidesteps(route: [Cell], ice: Ice, hull: Hull, earliest: Minute) -> List<List<Cell>> {
+  var routes = List<List<Cell>>()
+  for k in 1..route.size {
+    for aside in grid.neighbors(route[k - 1]) {
+      if not ways_on[aside].has(route[k]) or route.has(aside) { continue }
+      if openings(ice, hull, aside, earliest).is_empty() { continue }
+      routes.push(route[..k] + [aside] + route[k..])
+    }
+  }
+
+  routes
+}
+
 // The easiest route to a cell, if it was reached.
 pub fn route_to(cell: Cell, reached: [Reach]) -> List<Cell>? {
   trace_back(reached, try reached.find_where(reach => reach.cell == cell))
