@@ -1,5 +1,6 @@
+import shading { vec2 }
 import test_tabs { BrowserTab, css, wait }
-import ./gulf { open_gulf, point_at }
+import ./gulf { open_gulf, point_at, sisu }
 import ./play/chart
 
 with test_tabs
@@ -33,4 +34,39 @@ test "a double click that begins the next winter gives no order" {
   tab.double_click("Begin the next winter")
   expect tab.is_visible("Day 1 of 8")
   expect orders(tab) == ["Waiting", "Waiting", "Waiting"]
+}
+
+test "of all that a pointer can do, only a lane that's let go or a click on the sea is an order" {
+  set_time_limit(20m)
+  tab = open_gulf(is_drawn: false)
+  tab.press("p")
+  (ice, ring) = (vec2(45, 22), grid.center(chart.harbors[1].cell))
+  for start in [sisu, grid.center(chart.breaker_berths[2]), ring, ice] {
+    for is_dragged in [false, true] {
+      for keys in ["", "escape", "? escape"] {
+        is_an_order = if start == ice { not is_dragged } else { is_dragged and keys == "" }
+        if is_an_order { continue }
+        point_at(tab, start)
+        tab.pointer_down()
+        if is_dragged { point_at(tab, vec2(33, 28)) }
+        for key in keys.words() { tab.press(key) }
+        tab.pointer_up()
+        expect orders(tab) == first_orders
+      }
+    }
+  }
+
+  tab.press("?")
+  tab.double_click("Back to the ice")
+  expect orders(tab) == first_orders
+
+  for finger in [1, 2] {
+    tab.finger_down(css("canvas"), 400.0 + F64(finger) * 40.0, 235.0, finger: finger)
+  }
+
+  for finger in [1, 2] { tab.finger_up(finger: finger) }
+  expect orders(tab) == first_orders
+
+  tab.tap(css("canvas"))
+  expect orders(tab)[2].starts_with("Lane's end")
 }
