@@ -80,6 +80,7 @@ view Page() {
       on.pointerdown={helm.press(event)}
       on.pointermove={helm.move(event)}
       on.pointerup={helm.lift(event)}
+      on.click={helm.click(event)}
       on.pointercancel={helm.cancel(event)}
       on.wheel.prevent={helm.move_view(gestures.wheel(event, always_zooms: true))}
     ></canvas>

@@ -15,6 +15,9 @@ pub var can_grab = false
 
 var pointers = Pointers()
 
+// Whether the latest press took hold of no breaker, and hasn't turned out to be a drag.
+var is_tap_on_the_sea = false
+
 pub fn resize(width: F64, height: F64) {
   if (@viewport.width, @viewport.height) != (width, height) { @viewport.resize(width, height) }
 }
@@ -35,6 +38,8 @@ pub fn press(event: PointerEvent) {
   } else if grip_at(point_of(event)) is some(grip) {
     session.begin_lane(grip.breaker, grip.is_hull)
   }
+
+  @is_tap_on_the_sea = session.draft is none
 }
 
 pub fn move(event: PointerEvent) {
@@ -49,13 +54,16 @@ pub fn move(event: PointerEvent) {
 }
 
 pub fn lift(event: PointerEvent) {
-  is_tap = @pointers.lift(event)
-  if session.draft is not none {
-    session.finish_lane()
-  } else if is_tap {
-    @hailed = freighter_at(point_of(event))
-    if @hailed is none { session.send_to(point_of(event)) }
-  }
+  if not @pointers.lift(event) { @is_tap_on_the_sea = false }
+  session.finish_lane()
+}
+
+// A tap is heard here and not in `lift`, because Stet drops the second click of two if the first
+// was on something else, such as a dialog's button.
+pub fn click(event: PointerEvent) {
+  if not replace(edit @is_tap_on_the_sea, false) { return }
+  @hailed = freighter_at(point_of(event))
+  if @hailed is none { session.send_to(point_of(event)) }
 }
 
 pub fn cancel(event: PointerEvent) {
