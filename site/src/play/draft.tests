@@ -76,3 +76,16 @@ test "wherever on the sea a lane is dragged, the breaker is sent there" {
     for _ in 0..rng.below(90) { game.tick() }
   }
 }
+
+test "a ship that only changes her plan for another channel isn't said to follow" {
+  var game = Game(1)
+  for (breaker, port) in [(0, 3), (1, 4)] {
+    var lane = Draft(game, breaker, false)
+    lane.reach(grid.center(chart.harbors[port].cell))
+    game = lane.outcome
+  }
+
+  var out_to_sea = Draft(game, 2, false)
+  out_to_sea.reach(vec2(9, 31))
+  expect out_to_sea.followers() == []
+}
