@@ -89,3 +89,41 @@ test "a ship that only changes her plan for another channel isn't said to follow
   out_to_sea.reach(vec2(9, 31))
   expect out_to_sea.followers() == []
 }
+
+test "a ringed ship comes behind the breaker, and a lane with none can be taken back" {
+  set_time_limit(120s)
+  seed = each(1..=24)
+  var game = Game(seed), rng = random.new(u64(seed))
+  for _ in 0..12 {
+    var lane = Draft(game, rng.below(breaker_count), rng.chance(0.5))
+    lane.reach(
+      grid.center(
+        if rng.chance(0.7) {
+          chart.harbors[rng.below(port_count)].cell
+        } else {
+          rng.below(grid.cell_count)
+        }
+      )
+    )
+    game = lane.outcome
+    kept = lane.before.traffic.vessels[lane.breaker].passage.size
+    drawn = game.traffic.vessels[lane.breaker].passage[kept..]
+    for id, ship in game.traffic.vessels {
+      if lane.followers().has(id) {
+        expect ship.passage.any(
+          leg => drawn.any(cut => cut.to == leg.to and cut.arrive <= leg.arrive)
+        )
+      } else {
+        expect ship.passage.all(
+          leg => lane.before.traffic.ice.thickness(leg.to, leg.arrive) <= ship.hull.limit
+        )
+      }
+    }
+
+    var undone = copy game
+    undone.recall(lane.breaker)
+    expect (undone.traffic.vessels[lane.breaker].passage.size <= kept)
+      == lane.followers().is_empty()
+    for _ in 0..rng.below(120) { game.tick() }
+  }
+}
