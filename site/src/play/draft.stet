@@ -62,11 +62,12 @@ fn cell_meant(point: Vec2) -> Cell {
   )?.cell else grid.cell_under(point)
 }
 
-// The freighters that would take a new passage because of this lane.
+// The freighters that would take a passage which only this lane opens.
 pub fn Draft.followers(self) -> List<Int> {
   var ids = List<Int>()
   for id in breaker_count..roster.size {
-    if @outcome.traffic.vessels[id] != @before.traffic.vessels[id] { ids.push(id) }
+    ship = @outcome.traffic.vessels[id]
+    if ship.passage.any(leg => not leg.is_open(@before.traffic.ice, ship.hull)) { ids.push(id) }
   }
 
   ids
