@@ -25,3 +25,9 @@ test "a captain says why the ship waits, when it will arrive, and what it landed
   for _ in depart..arrive { game.tick() }
   expect news(game) == "Tern landed 3 crates at {name}."
 }
+
+test "a breaker that's due in two days doesn't seem to be due in an hour" {
+  var lane = Draft(Game(1), 0, true)
+  for port in [8, 0, 11, 1, 7] { lane.reach(grid.center(chart.harbors[port].cell)) }
+  expect of_breaker(lane.outcome, 0) == "Holm at 10:08 on day 3"
+}
