@@ -1,3 +1,4 @@
+import random
 import ./rules/grid
 
 expect [0, 65, 15 * hour].map(time => clock(time)) == ["09:00", "10:05", "00:00"]
@@ -30,4 +31,40 @@ test "a breaker that's due in two days doesn't seem to be due in an hour" {
   var lane = Draft(Game(1), 0, true)
   for port in [8, 0, 11, 1, 7] { lane.reach(grid.center(chart.harbors[port].cell)) }
   expect of_breaker(lane.outcome, 0) == "Holm at 10:08 on day 3"
+}
+
+// The minutes that a player would take the times in these words to mean. One with no day means the
+// next time that the log's clock, which shows tens of minutes, comes around to it.
+fn times_in(words: Str, now: Minute) -> List<Int> {
+  words.split_text(" at ").list()[1..].map(said => {
+    var time: Int = now / 10 * 10
+    if said[5..].strip_prefix(" on day ") is some(rest) {
+      time = ((rest.cut(',').0.cut('.').0.to_int() else panic("no day")) - 1) * day
+    }
+
+    while not said.starts_with(clock(time)) { time += 1 }
+    time
+  })
+}
+
+test "every time that a breaker or a captain gives can only be read as the right one" {
+  set_time_limit(120s)
+  seed = each(1..=4)
+  var game = Game(seed), rng = random.new(u64(seed))
+  for _ in 0..40 {
+    var lane = Draft(game, 0, false)
+    lane.reach(grid.center(chart.harbors[rng.below(13)].cell))
+    game = lane.outcome
+    for _ in 0..rng.below(60) { game.tick() }
+    for id, vessel in game.traffic.vessels {
+      last = vessel.passage.last() else continue
+      var due: List<Int> = [last.arrive]
+      if id > 0 and vessel.passage[0].depart > game.traffic.now {
+        due.insert(0, vessel.passage[0].depart)
+      }
+
+      said = if id == 0 { of_breaker(game, id) } else { of_freighter(game, id) }
+      expect times_in(said, game.traffic.now) == due
+    }
+  }
 }
