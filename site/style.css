@@ -73,7 +73,7 @@ canvas.can-grab { cursor: crosshair; }
 .bridge .choose {
   flex: 1; display: grid; gap: 0; justify-content: start; padding: 3px 7px; overflow: hidden;
   border-left: 4px solid var(--tint); color: var(--ink); font-size: 12px; line-height: 1.3;
-  text-align: left; white-space: nowrap;
+  text-align: left; white-space: normal;
 }
 
 .advice {

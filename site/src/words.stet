@@ -16,6 +16,12 @@ pub fn clock(time: Minute) -> Text {
 // A day runs from morning to morning, and the winter's last minute belongs to its last day.
 pub fn day_number(time: Minute) -> Int { min(time / day + 1, winter.days) }
 
+// A time that's still to come. It names the day if the clock alone could mislead.
+fn due(game: Game, time: Minute) -> Text {
+  if time < game.traffic.now + 23 * hour { return clock(time) }
+  "{clock(time)} on day {time / day + 1}"
+}
+
 pub fn span(minutes: Int) -> Text { "{minutes / hour} h {(minutes % hour).zero_pad(2)}" }
 
 // How long a channel that's cut now will stay thin enough for a hull, to the ten minutes below.
@@ -28,7 +34,7 @@ pub fn stays_open(weather: Weather, now: Minute, hull: Hull) -> Text {
 pub fn of_breaker(game: Game, id: Int) -> Text {
   breaker = game.traffic.vessels[id]
   last = breaker.passage.last() else return "Waiting"
-  "{place_name(game, last.to)} at {clock(last.arrive)}"
+  "{place_name(game, last.to)} at {due(game, last.arrive)}"
 }
 
 // What the captain would say if hailed.
@@ -43,9 +49,9 @@ fn plan_of(game: Game, id: Int) -> Text {
   vessel = game.traffic.vessels[id]
   last = vessel.passage.last()
     else return "Waiting for a passage that stays within {vessel.hull.limit / centimeter} cm."
-  arrival = "{place_name(game, last.to)} at {clock(last.arrive)}"
+  arrival = "{place_name(game, last.to)} at {due(game, last.arrive)}"
   if vessel.is_under_way(game.traffic.now) { return "Will reach {arrival}." }
-  "Sails at {clock(vessel.passage[0].depart)}, and will reach {arrival}."
+  "Sails at {due(game, vessel.passage[0].depart)}, and will reach {arrival}."
 }
 
 pub fn of_draft(draft: Draft) -> Text {
