@@ -1,4 +1,4 @@
-import test_tabs
+import test_tabs { BrowserTab, css }
 import ./gulf { open_gulf }
 
 with test_tabs
@@ -16,4 +16,32 @@ test "the keys that move the view still work after a button has been pressed" {
   tab.click("Zoom in")
   tab.press("0")
   expect tab.is_disabled("Zoom out")
+}
+
+fn all_that_shows(tab: BrowserTab) -> (Text, F64, F64) {
+  board = tab.bounding_boxes(css(".board"))[0]
+  (tab.screen(), board.x, board.y)
+}
+
+test "each key does just what its button does, wherever the focus is" {
+  set_time_limit(20m)
+  (typed, clicked) = (open_gulf(is_drawn: false), open_gulf(is_drawn: false))
+  for tab in [typed, clicked] { tab.click("Send Sisu to Isvik") }
+  var steps: List<(Text, Text)> = [
+    ("f", "Fast forward"), ("p", "Pause"), ("+", "Zoom in"), ("+", "Zoom in"), ("-", "Zoom out"),
+    ("0", "Show all"),
+  ]
+  for k, name in ["Sisu", "Ymer", "Tarmo"] {
+    steps.push(("{k + 1}", name))
+    for _ in 0..2 {
+      steps.extend([("a", "Pilot for {name}"), ("r", "Recall {name}")])
+    }
+  }
+
+  for k, (key, button) in steps {
+    typed.focus(["Sisu", "Ymer", "Tarmo"][k % 3])
+    typed.press(key)
+    if not clicked.is_disabled(button) { clicked.click(button) }
+    expect all_that_shows(typed) == all_that_shows(clicked)
+  }
 }
