@@ -37,6 +37,7 @@ view Help() {
       " Once a captain is counting on it, it can't be taken back. To sit and watch, press a breaker's wheel, and a pilot will steer it."
     </p>
     <shortcuts.Sheet commands={keys.commands}/>
+    <p>"The arrow keys move the view, + and − zoom it, and 0 shows the whole gulf."</p>
     <button class="primary" on.click={session.set_reading(false)}>"Back to the ice"</button>
   </Dialog>
 }

@@ -21,9 +21,11 @@ pub const commands: List<Command<Action>> = [
 var listener = Listener()
 
 pub fn press(event: KeyEvent) {
+  // No button has a use for the keys that move the view, so they work wherever the focus is.
+  for_the_view = KeyEvent { ..event, target_is_self: true }
   if @listener.press(event, commands) is some(wanted) {
     perform(wanted)
-  } else if gestures.key(event, helm.viewport.width, helm.viewport.height) is some(motion) {
+  } else if gestures.key(for_the_view, helm.viewport.width, helm.viewport.height) is some(motion) {
     helm.move_view(motion)
   }
 }

@@ -88,6 +88,7 @@ fn take_over(breaker: Int) {
 }
 
 pub fn recall(breaker: Int) {
+  if not @game.traffic.can_recall(breaker) { return }
   drop_lane()
   take_over(breaker)
   @game.recall(breaker)
