@@ -38,9 +38,18 @@ pub fn Ice.thickness(self, cell: Cell, time: Minute) -> Int {
 
 // Whether a cell is sure to be no thicker than `limit` from one time until another, even
 // `without` the cut at a given minute.
-pub fn Ice.stays_within(self, limit: Int, cell: Cell, from: Minute, until: Minute, without: Minute? = none) -> Bool {
+pub fn Ice.stays_within(
+  self,
+  limit: Int,
+  cell: Cell,
+  from: Minute,
+  until: Minute,
+  without: Minute? = none,
+) -> Bool {
   @pack[cell] <= limit
-    or @cuts[cell].any(cut => cut <= from and cut != without and @weather.growth(cut, until) <= limit)
+    or @cuts[cell].any(
+      cut => cut <= from and cut != without and @weather.growth(cut, until) <= limit
+    )
 }
 
 pub fn Ice.add_cut(edit self, cell: Cell, time: Minute) { @cuts[cell].push(time) }
