@@ -230,11 +230,25 @@ fn Traffic.allows(self, id: Int, planned: Vessel) -> Bool {
 
 // Takes back the end of a breaker's lane, as far as the last cut that a captain is counting on.
 pub fn Traffic.recall(edit self, id: Int) {
+  require 0 <= id < @vessels.size
   claim @vessels[id].passage.is_prefix_of((old @vessels)[id].passage) and not @can_recall(id)
   claim (old @vessels)[id].hull == :breaker or identical(self, old self)
   claim every other in 0..@vessels.size { other == id or @vessels[other] == (old @vessels)[other] }
 
-  while @can_recall(id) { @drop_last_leg(id) }
+  while @can_recall(id) {
+    // Without these, the proof needs the prover's longer search.
+    invariant @vessels[id].passage.is_prefix_of((old @vessels)[id].passage)
+    invariant carries_on((old @vessels)[id], @vessels[id], @now)
+    invariant every cell: Cell {
+      every cut in (old @ice).cuts[cell] { cut > @now or @ice.cuts[cell].has(cut) }
+    }
+
+    invariant every cell: Cell {
+      every cut in @ice.cuts[cell] { (old @ice).cuts[cell].has(cut) }
+    }
+
+    @drop_last_leg(id)
+  }
 }
 
 pub fn Traffic.can_recall(self, id: Int) -> Bool {
