@@ -10,7 +10,7 @@ A quiet winter game, drawn in the browser by WebGPU. Fourteen freighters wait at
 
 - **May a convoy pass a breaker that has stopped in its channel?** The spec says that ships never overtake there. If you send Sisu to Calf Isle and recall it, it stops at the channel's mouth, and its convoy sails by, partly over its hull. A ship also gets ahead of a breaker that calls at a port or makes a loop. The alternative is that a stopped breaker blocks its channel, and a recall leaves it a lane to open water.
 - **Must a captain find every passage?** In about one random game in a hundred, some captain misses one, mostly a long way around. Finding more takes a slower search, and would send ships on day-long detours.
-- **Should a keyboard be able to do everything?** It can send a breaker to any harbor, but it can't draw a lane or hear a captain's plan. When the view is zoomed in, Tab also reaches ports that are off the screen.
+- **Should a keyboard be able to do everything?** It can send a breaker to any harbor, but it can't draw a lane or hear a captain's plan, which is why `stet check` warns of the canvas's click. When the view is zoomed in, Tab also reaches ports that are off the screen.
 - **What should a drag do to a breaker that ships are counting on?** Its new lane starts where the promised one ends, and first comes all the way back to the pointer. It could go straight to where the drag ends.
 - **What should a click do where a port has a vessel or a lane's ring in it?** It hails that ship or chooses that breaker, and sends nobody. The port's name always sends the chosen breaker.
 
