@@ -108,3 +108,17 @@ test "a lane that ends in another breaker's channel can be recalled, if no ship 
   game.recall(1)
   expect game.traffic.vessels[1].passage.size == 0
 }
+
+test "a breaker that's recalled ahead of its convoy goes on into the port's pool" {
+  var game = Game(1)
+  port = chart.harbors[2].cell
+  send(edit game, 0, port)
+  plans = copy game.traffic.vessels
+  game.recall(0)
+  stop = game.traffic.vessels[0].end()
+  expect game.traffic.ice.pack[stop] == 0 and grid.steps_between(stop, port) == 2
+
+  convoy = plans[breaker_count..].filter(ship => not ship.passage.is_empty())
+  expect convoy.size == 9
+  expect game.traffic.vessels[breaker_count..] == plans[breaker_count..]
+}
