@@ -62,6 +62,14 @@ fn Lookout.watch_the_vessels(edit self, game: Game) {
     if id < breaker_count and leg.arrive == now + 1 { broken.push(leg.to) }
   }
 
+  // A breaker that lies in the ice has its cell to itself.
+  for id, lying in @sightings[..breaker_count] {
+    if lying.leg is not none or game.traffic.ice.pack[lying.cell] == 0 { continue }
+    for other, seen in @sightings {
+      expect other == id or (seen.cell != lying.cell and seen.leg?.to != lying.cell)
+    }
+  }
+
   for cell in broken {
     @ice[cell] = 0
     @channels.add(cell)

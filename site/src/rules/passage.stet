@@ -68,3 +68,24 @@ pub fn Vessel.end(self) -> Cell { @passage.last()?.to else @berth }
 pub fn Vessel.is_under_way(self, now: Minute) -> Bool {
   @passage.first() is some(first) and first.depart <= now
 }
+
+// A vessel lies in a cell from one time until another, which is `for_good` if it has no leg to
+// leave by.
+pub data Stop { cell: Cell, from: Minute, until: Minute }
+
+pub const for_good: Minute = 1_000_000_000
+
+// Where it lies once it has sailed this many legs. If it goes straight on, that takes no time.
+pub fn Vessel.stop_after(self, legs: Int, now: Minute) -> Stop {
+  until = @passage.get(legs)?.depart else for_good
+  if legs == 0 { return Stop { cell: @berth, from: now, until } }
+  Stop { cell: @passage[legs - 1].to, from: @passage[legs - 1].arrive, until }
+}
+
+// A breaker holds its cell if it stops in the ice. Open sea and the ports' pools have room to pass.
+pub fn Stop.is_held(self, ice: Ice) -> Bool { @from < @until and ice.pack[@cell] > 0 }
+
+// A stretch to or from a stop's cell has to be over before the stop begins, or wait until it ends.
+pub fn Leg.keeps_out_of(self, stop: Stop) -> Bool {
+  (@from != stop.cell and @to != stop.cell) or @arrive < stop.from or stop.until <= @depart
+}

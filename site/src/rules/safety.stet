@@ -1,6 +1,6 @@
 // The harms that Traffic's rules are there to prevent, as a crew would put them.
 import ./ice { Ice }
-import ./passage { Leg }
+import ./passage { Leg, for_good }
 import ./traffic { Traffic }
 import ./weather { Minute }
 
@@ -26,31 +26,35 @@ pub proof fn nobody_overtakes(
   claim if ahead.depart <= behind.depart { ahead.arrive < behind.arrive }
 }
 
-// Two vessels that go on together into the next stretch enter it in the same order, unless the
-// leader is a breaker that stopped in between.
-pub proof fn only_a_stopped_breaker_is_passed(
+// Nobody sails into a cell of ice where a breaker is lying, whether that's before its lane, between
+// two legs of it or after it.
+pub proof fn nobody_sails_over_a_breaker(
   traffic: Traffic,
-  leader: Int,
-  follower: Int,
-  i: Int,
-  j: Int,
+  id: Int,
+  other: Int,
+  leg: Leg,
+  time: Minute,
 ) {
-  require 0 <= leader < traffic.vessels.size and 0 <= follower < traffic.vessels.size
+  require 0 <= id < traffic.vessels.size and traffic.vessels[id].hull == :breaker
+  require 0 <= other < traffic.vessels.size and other != id
+  require traffic.vessels[other].passage.has(leg) and traffic.ice.pack[leg.to] > 0
+  require traffic.now <= time < for_good and leg.depart <= time <= leg.arrive
 
-  spec ahead = traffic.vessels[leader].passage
-  spec behind = traffic.vessels[follower].passage
+  spec lane = traffic.vessels[id].passage
 
-  require leader != follower and share_a_channel(ahead, i, behind, j, 2)
-  require ahead[i].depart <= behind[j].depart
+  claim every k in 0..=lane.size {
+    spec has_come = if k == 0 {
+      traffic.vessels[id].berth == leg.to
+    } else {
+      lane[k - 1].to == leg.to and lane[k - 1].arrive <= time
+    }
 
-  claim ahead[i + 1].arrive <= behind[j + 1].depart
-    or (traffic.vessels[leader].hull == :breaker
-      and ahead[i].arrive <= behind[j].depart
-      and behind[j + 1].arrive <= ahead[i + 1].depart)
+    not has_come or (k < lane.size and lane[k].depart <= time)
+  }
 }
 
-// So however long a channel is, whoever enters it behind a freighter, or behind a breaker that
-// keeps going, is still behind on every stretch of it.
+// However long a channel is, whoever enters it behind another vessel is still behind on every
+// stretch of it. A breaker can only be passed where it stops in open water.
 pub proof fn convoys_keep_their_order(
   traffic: Traffic,
   leader: Int,
@@ -66,8 +70,9 @@ pub proof fn convoys_keep_their_order(
 
   require leader != follower and share_a_channel(ahead, i, behind, j, length)
   require ahead[i].depart <= behind[j].depart
-  require traffic.vessels[leader].hull != :breaker
-    or every k in i + 1..i + length { ahead[k - 1].arrive == ahead[k].depart }
+  require traffic.vessels[leader].hull != :breaker or every k in i + 1..i + length {
+    traffic.ice.pack[ahead[k].from] > 0 or ahead[k - 1].arrive == ahead[k].depart
+  }
 
   claim every k in 0..length { ahead[i + k].arrive <= behind[j + k].depart }
 

@@ -21,6 +21,12 @@ pub type Traffic {
       a == b or are_clear(@vessels[a].passage, @vessels[b].passage)
     }
   }
+  // No other vessel is in a cell while a breaker holds it.
+  claim every a in 0..@vessels.size {
+    every b in 0..@vessels.size {
+      a == b or keep_out(@vessels[a].passage, @vessels[b], @ice, @now)
+    }
+  }
   claim every vessel in @vessels { is_unbroken(vessel.berth, vessel.passage) }
   // A freighter goes from shelter to shelter, and never stops in between.
   claim every vessel in @vessels {
@@ -111,6 +117,14 @@ fn will_cut(vessel: Vessel, cell: Cell, cut: Minute) -> Bool {
 
 fn are_clear(ours: [Leg], theirs: [Leg]) -> Bool {
   ours.all(leg => theirs.all(other => leg.is_clear_of(other)))
+}
+
+// Whether these legs keep out of every cell that another vessel holds, for as long as it does.
+fn keep_out(legs: [Leg], other: Vessel, ice: Ice, now: Minute) -> Bool {
+  other.hull != :breaker or every k in 0..=other.passage.size {
+    not other.stop_after(k, now).is_held(ice)
+      or legs.all(leg => leg.keeps_out_of(other.stop_after(k, now)))
+  }
 }
 
 pub fn Traffic.new(take ice: Ice, take shelters: List<Cell>) -> Traffic {
