@@ -28,7 +28,7 @@ pub fn set_sail(edit traffic: Traffic, id: Int, goal: Cell, earliest: Minute) ->
 
   (hull, berth) = (traffic.vessels[id].hull, traffic.vessels[id].berth)
   shelters = [goal] + ports_on_the_way(berth, goal)
-  reached = explore(traffic.ice, hull, berth, shelters, earliest, Map())
+  reached = explore(traffic.ice, traffic.held_against(id), hull, berth, shelters, earliest, Map())
   for shelter in shelters {
     route = route_to(shelter, reached) else continue
     legs = (by_any_route(route, traffic, id, earliest)
@@ -50,7 +50,8 @@ fn by_any_route(take route: List<Cell>, traffic: Traffic, id: Int, earliest: Min
     return timetable.attempt(route, traffic, id, earliest) catch snags {
       if tries == routes_tried or not ship.passage.is_empty() { break }
       for cell in snags.cells { snags_at[cell] = (snags_at.get(cell) else 0) * 2 + 1 }
-      reached = explore(traffic.ice, ship.hull, ship.berth, [shelter], earliest, snags_at)
+      held = traffic.held_against(id)
+      reached = explore(traffic.ice, held, ship.hull, ship.berth, [shelter], earliest, snags_at)
       route = try route_to(shelter, reached)
       continue
     }

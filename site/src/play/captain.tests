@@ -156,3 +156,27 @@ test "a captain goes a cell out of her way, wherever there's room, if that gives
   is_open = timetable.along(cells, traffic, id, 0) is not none
   expect set_sail(edit traffic, id, 6, 0) == is_open
 }
+
+test "a captain goes around a breaker that has stopped, or waits in shelter until it leaves" {
+  frozen = Ice(Weather(List.filled(48, 8)), cell => if cell is 0 | 6 { 0 } else { 70 * centimeter })
+  var traffic = Traffic(frozen, [0, 6])
+  straight: List<Cell> = [0, 1, 2, 3, 4, 5, 6]
+  roundabout: List<Cell> = [0, 64, 129, 130, 131, 132, 133, 134, 70, 6]
+  (leader, blocker, id) =
+    (traffic.launch(:breaker, 0), traffic.launch(:breaker, 0), traffic.launch(:strong, 0))
+  for (breaker, cells) in [(leader, straight), (blocker, straight[..4].list())] {
+    expect traffic.extend_lane(breaker, timetable.along(cells, traffic, breaker, 0) else [])
+  }
+
+  expect not set_sail(edit traffic, id, 6, 100)
+
+  var waiting = copy traffic
+  expect waiting.extend_lane(blocker, timetable.along(straight[3..], waiting, blocker, 600) else [])
+  expect set_sail(edit waiting, id, 6, 100)
+  expect waiting.vessels[id].passage[2].depart >= 600
+
+  third = traffic.launch(:breaker, 0)
+  expect traffic.extend_lane(third, timetable.along(roundabout, traffic, third, 0) else [])
+  expect set_sail(edit traffic, id, 6, 100)
+  expect traffic.vessels[id].passage.map(leg => leg.to) == roundabout[1..]
+}

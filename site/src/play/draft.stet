@@ -5,7 +5,6 @@ import ../rules/grid { Cell }
 import ./chart
 import ./fleet { breaker_count, roster }
 import ./game { Game, goes_on_along }
-import ./route
 
 // Going back over this many of the latest cells rubs them out. Crossing an earlier one makes a
 // loop.
@@ -39,7 +38,7 @@ pub fn Draft.reach(edit self, point: Vec2) {
   if cells.find_last_where(drawn => drawn == cell) is some(back) and @can_rub_out_after(back) {
     cells.truncate(back + 1)
   } else {
-    onward = route.quickest(@before.traffic.ice, @before.traffic.now, end, cell) else return
+    onward = @before.quickest_way(@breaker, end, cell) else return
     cells.extend(onward[1..])
   }
 

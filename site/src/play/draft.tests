@@ -50,14 +50,19 @@ test "a lane that's rubbed out to its start leaves the game as it was" {
   expect lane.outcome.traffic.vessels == Game(1).traffic.vessels
 }
 
-// No lane that a player can draw is known to be refused, so this draws one for a freighter.
 test "a lane that's refused isn't drawn" {
   var lane = Draft(Game(1), breaker_count, false)
   lane.reach(grid.center(start))
   expect lane.cells == [fleet.home(breaker_count)]
+
+  var first = Draft(Game(1), 0, true)
+  first.reach(grid.center(start + 8))
+  var second = Draft(first.outcome, 1, true)
+  second.reach(grid.center(start + 8))
+  expect second.cells == [fleet.home(1)]
 }
 
-test "wherever on the sea a lane is dragged, the breaker is sent there" {
+test "wherever on the sea a lane is dragged, the breaker is sent there, unless another will lie there" {
   set_time_limit(120s)
   seed = each(1..=8)
   var game = Game(seed), rng = random.new(u64(seed))
@@ -68,8 +73,12 @@ test "wherever on the sea a lane is dragged, the breaker is sent there" {
       point = vec2(F32(5 + rng.below(25)), F32(8 + rng.below(26)))
       (meant, end) = (cell_meant(point), lane.cells[lane.cells.size - 1])
       lane.reach(point)
+      is_taken = game.traffic.ice.pack[meant] > 0 and any other in 0..breaker_count {
+        other != lane.breaker and game.traffic.vessels[other].end() == meant
+      }
+
       expect lane.outcome.traffic.vessels[lane.breaker].end()
-        == (if game.traffic.ice.pack[meant] == land { end } else { meant })
+        == (if game.traffic.ice.pack[meant] == land or is_taken { end } else { meant })
     }
 
     game = lane.outcome

@@ -7,6 +7,7 @@ import ../rules/weather { Minute }
 import ./captain
 import ./chart
 import ./fleet { breaker_count, roster }
+import ./route
 import ./timetable
 import ./winter { Winter }
 
@@ -95,6 +96,11 @@ pub fn Game.is_awaited(self, harbor: Harbor) -> Bool {
   }
 
   false
+}
+
+// A breaker's quickest way between two cells, past the others that have stopped in the ice.
+pub fn Game.quickest_way(self, breaker: Int, from: Cell, to: Cell) -> List<Cell>? {
+  route.quickest(@traffic.ice, @traffic.now, from, to, held: @traffic.held_against(breaker))
 }
 
 // Sends a breaker along these cells, from the end of the lane that it already has. Every captain

@@ -1,12 +1,11 @@
 import ../rules/passage { Hull }
 import ../rules/weather { hour }
-import ./route
 
 const tern = 3
 
 fn send(edit game: Game, breaker: Int, to: Cell) {
   from = game.traffic.vessels[breaker].end()
-  expect game.order(breaker, route.quickest(game.traffic.ice, game.traffic.now, from, to) else [])
+  expect game.order(breaker, game.quickest_way(breaker, from, to) else [])
 }
 
 fn run_for(edit game: Game, minutes: Int) {
@@ -109,16 +108,58 @@ test "a lane that ends in another breaker's channel can be recalled, if no ship 
   expect game.traffic.vessels[1].passage.size == 0
 }
 
-test "a breaker that's recalled ahead of its convoy goes on into the port's pool" {
+// The page opens with Tarmo on its way to Birka.
+fn opening() -> Game {
   var game = Game(1)
+  send(edit game, 2, chart.harbors[1].cell)
+  game
+}
+
+test "a breaker that's recalled ahead of its convoy goes on into the port's pool" {
+  var game = opening()
   port = chart.harbors[2].cell
   send(edit game, 0, port)
   plans = copy game.traffic.vessels
   game.recall(0)
   stop = game.traffic.vessels[0].end()
   expect game.traffic.ice.pack[stop] == 0 and grid.steps_between(stop, port) == 2
-
-  convoy = plans[breaker_count..].filter(ship => not ship.passage.is_empty())
-  expect convoy.size == 9
+  expect plans[breaker_count..].count(ship => ship.end() == port) == 8
   expect game.traffic.vessels[breaker_count..] == plans[breaker_count..]
+}
+
+// Sisu leads a convoy to Calf Isle, and Ymer is sent to the middle of that channel.
+fn ymer_in_the_channel() -> (Game, Cell) {
+  var game = opening()
+  send(edit game, 0, chart.harbors[2].cell)
+  plans = copy game.traffic.vessels
+  halfway = plans[0].passage[plans[0].passage.size / 2].to
+  send(edit game, 1, halfway)
+  for id, vessel in plans {
+    expect id == 1 or vessel.passage.is_empty() or game.traffic.vessels[id] == vessel
+  }
+
+  (game, halfway)
+}
+
+test "a lane that ends in a convoy's channel gets there after they've all gone by" {
+  (game, halfway) = ymer_in_the_channel()
+  arrival = game.traffic.vessels[1].passage.last()?.arrive else panic("Ymer has a lane")
+  leaving = game.traffic.vessels.flat_map(it => it.passage).filter(leg => leg.from == halfway)
+  expect leaving.size == 9 and leaving.all(leg => leg.arrive < arrival)
+}
+
+test "nobody enters the cell where a breaker lies for a day, and another's lane goes around it" {
+  (blocked, halfway) = ymer_in_the_channel()
+  var game = copy blocked
+  while not game.traffic.vessels[1].passage.is_empty() { game.tick() }
+  sent_home = each(0, 2 * hour, 20 * hour)
+  for minute in 0..24 * hour {
+    if minute == sent_home { send(edit game, 0, fleet.home(0)) }
+    expect game.traffic.vessels.all(
+      vessel => vessel.passage.all(leg => leg.to != halfway or leg.arrive < game.traffic.now)
+    )
+    game.tick()
+  }
+
+  expect game.traffic.vessels[0].berth == fleet.home(0) and game.traffic.vessels[1].berth == halfway
 }

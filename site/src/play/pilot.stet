@@ -6,7 +6,6 @@ import ../rules/weather { hour }
 import ./chart
 import ./fleet { breaker_count, roster }
 import ./game { Game }
-import ./route
 
 const errands_tried = 3
 const minutes_between_turns = 20
@@ -36,8 +35,8 @@ fn best_lane(game: Game, breaker: Int) -> List<Cell>? {
   errands.truncate(errands_tried)
   var best: List<Cell>? = none, best_worth = 0
   for (from, to) in errands {
-    fetch = route.quickest(game.traffic.ice, game.traffic.now, berth, from) else continue
-    escort = route.quickest(game.traffic.ice, game.traffic.now, from, to) else continue
+    fetch = game.quickest_way(breaker, berth, from) else continue
+    escort = game.quickest_way(breaker, from, to) else continue
     cells = fetch + escort[1..]
     worth = worth_of(game, breaker, cells)
     if worth > best_worth { (best, best_worth) = (cells, worth) }

@@ -55,8 +55,9 @@ fn give_random_orders(seed: u8) {
     lookout.hail_the_waiting(game)
     to = if rng.chance(0.7) { chart.harbors[rng.below(13)].cell } else { rng.below(cell_count) }
     from = game.traffic.vessels[breaker].end()
-    if route.quickest(game.traffic.ice, game.traffic.now, from, to) is some(cells) and from != to {
-      expect game.order(breaker, cells)
+    if game.quickest_way(breaker, from, to) is some(cells) and from != to {
+      is_taken = game.traffic.ice.pack[to] > 0 and game.traffic.vessels.any(it => it.end() == to)
+      expect game.order(breaker, cells) == not is_taken
     }
 
     for _ in 0..rng.below(3 * hour) { lookout.watch_a_minute(edit game) }

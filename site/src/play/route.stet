@@ -1,7 +1,7 @@
 // Finds a breaker's quickest way from one cell to another.
 import ../rules/grid { Cell, cell_count }
 import ../rules/ice { Ice, land }
-import ../rules/passage { Hull }
+import ../rules/passage { Hull, Stop }
 import ../rules/weather { Minute }
 import ./chart
 import ./timetable { breaking_pace }
@@ -10,8 +10,9 @@ data Step { cell: Cell, before: Cell, minutes: F32, estimate: F32 }
 
 fn looks_quicker(a: Step, b: Step) -> Bool { a.estimate < b.estimate }
 
-// The route includes both ends. It goes by the ice as it is at `time`.
-pub fn quickest(ice: Ice, time: Minute, from: Cell, to: Cell) -> List<Cell>? {
+// The route includes both ends. It goes by the ice as it is at `time`, and around the cells that
+// other breakers hold, if there's any way around.
+pub fn quickest(ice: Ice, time: Minute, from: Cell, to: Cell, held: [Stop] = []) -> List<Cell>? {
   if ice.pack[to] == land { return none }
   bearing = (grid.center(to) - grid.center(from)).normalize_or_zero()
   var came_from = Map<Cell, Cell>(), frontier = Heap<Step>()
@@ -21,7 +22,7 @@ pub fn quickest(ice: Ice, time: Minute, from: Cell, to: Cell) -> List<Cell>? {
     came_from[step.cell] = step.before
     if step.cell == to { return trace_back(came_from, to) }
     around = grid.neighbors(step.cell)
-    caution = caution_at(ice, step.cell, around)
+    caution = caution_at(ice, step.cell, around, held)
     for next in around {
       if ice.pack[next] == land or came_from.has(next) { continue }
 
@@ -37,9 +38,12 @@ pub fn quickest(ice: Ice, time: Minute, from: Cell, to: Cell) -> List<Cell>? {
   none
 }
 
-// The minutes that it's worth spending to stay clear of an anchorage or of the shore.
-fn caution_at(ice: Ice, cell: Cell, around: [Cell]) -> F32 {
-  if chart.anchorages.has(cell) {
+// The minutes that it's worth spending to stay clear of a stopped breaker, an anchorage or the
+// shore.
+fn caution_at(ice: Ice, cell: Cell, around: [Cell], held: [Stop]) -> F32 {
+  if held.any(stop => stop.cell == cell) {
+    100_000
+  } else if chart.anchorages.has(cell) {
     60
   } else {
     F32(around.count(near => ice.pack[near] == land)) * 3

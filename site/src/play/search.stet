@@ -1,8 +1,8 @@
-// Finds a freighter's routes through the ice. It knows nothing of the other ships, so a route still
-// has to be given a timetable.
+// Finds a freighter's routes through the ice, and past the breakers that have stopped in it. It
+// knows nothing of the vessels that are moving, so a route still has to be given a timetable.
 import ../rules/grid { Cell, cell_count, steps_between }
 import ../rules/ice { Ice }
-import ../rules/passage { Hull }
+import ../rules/passage { Hull, Stop }
 import ../rules/weather { Minute }
 import ./chart
 import ./timetable { slowest_pace }
@@ -64,11 +64,12 @@ const ways_on: List<List<Cell>> = List.filled_by(cell_count, cell => {
   if chart.anchorages.has(cell) { [] } else { grid.neighbors(cell) }
 })
 
-// Everywhere that the ice would let a ship go if there were no other ships, easiest first, until
-// she has reached all of `ends`. `snags_at` says how much to shun the cells where earlier routes
-// went wrong.
+// Everywhere that the ice would let a ship go if only the `held` cells were in her way, easiest
+// first, until she has reached all of `ends`. `snags_at` says how much to shun the cells where
+// earlier routes went wrong.
 pub fn explore(
   ice: Ice,
+  held: [Stop],
   hull: Hull,
   start: Cell,
   take ends: List<Cell>,
@@ -90,7 +91,7 @@ pub fn explore(
       // Most cells are open water that she has reached already, or pack that nobody has cut.
       if seen.latest[next] == always_open.until { continue }
       if ice.pack[next] > hull.limit and ice.cuts[next].is_empty() { continue }
-      for opening in openings(ice, hull, next, here.time) {
+      for opening in unless_held(openings(ice, hull, next, here.time), next, held) {
         depart = max(here.time, opening.from)
         (arrive, closes) = (depart + hull.pace, min(here.opening.until, opening.until))
         latest = min(max(here.latest, depart) + slowest_pace, closes)
@@ -127,6 +128,21 @@ fn openings(ice: Ice, hull: Hull, cell: Cell, time: Minute) -> List<Opening> {
   ice.cuts[cell]
     .filter(cut => ice.weather.growth(cut, time) <= hull.limit)
     .map(cut => Opening { from: cut, until: ice.weather.last_minute_within(hull.limit, cut) })
+}
+
+// A breaker that stops in a cell parts each of its openings into one before and one after.
+fn unless_held(take open: List<Opening>, cell: Cell, held: [Stop]) -> List<Opening> {
+  for stop in held {
+    if stop.cell != cell { continue }
+    open = open
+      .flat_map(whole => [
+        Opening { ..whole, until: min(whole.until, stop.from) },
+        Opening { ..whole, from: max(whole.from, stop.until) },
+      ])
+      .filter(part => part.from < part.until)
+  }
+
+  open
 }
 
 // Each way to make a route one cell longer, through a cell that hasn't closed for good.

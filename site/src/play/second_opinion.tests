@@ -1,7 +1,7 @@
 // A second opinion on whether a waiting freighter could sail. It shares no code with the captains'
 // search or their timetables. It just tries one departure after another, at a few steady speeds.
 import ../rules/grid { Cell, cell_count, steps_between }
-import ../rules/passage { Leg }
+import ../rules/passage { Leg, for_good }
 import ../rules/traffic { Traffic }
 import ../rules/weather { Minute }
 import ./chart
@@ -40,7 +40,7 @@ pub fn open_passage(traffic: Traffic, id: Int, goal: Cell, earliest: Minute) -> 
   for depart in earliest..=max(earliest, all_moored) by minutes_between_departures {
     for pace in [ship.hull.pace, 16, 28] {
       legs = steadily(traffic, id, ends, held, depart, pace) else continue
-      if not circles(legs) { return legs }
+      if not circles(legs) and not goes_a_long_way_around(legs) { return legs }
     }
   }
 
@@ -50,6 +50,11 @@ pub fn open_passage(traffic: Traffic, id: Int, goal: Cell, earliest: Minute) -> 
 // A captain needn't kill time by sailing around to a cell that she was beside three stretches ago.
 fn circles(legs: [Leg]) -> Bool {
   any k in 2..legs.size { steps_between(legs[k - 2].from, legs[k].to) <= 1 }
+}
+
+// Nor need she sail more than twice as far as a gull would fly.
+fn goes_a_long_way_around(legs: [Leg]) -> Bool {
+  legs.size > 2 * steps_between(legs[0].from, legs[legs.size - 1].to)
 }
 
 // Whether there's a way through cells that haven't closed for good. This only saves time.
@@ -70,7 +75,8 @@ fn is_joined(traffic: Traffic, id: Int, ends: [Cell]) -> Bool {
   false
 }
 
-// A vessel holds a cell from when it starts toward it until it reaches the next.
+// A vessel holds a cell from when it starts toward it until it reaches the next. So a breaker that
+// lies in the ice with no lane to leave by holds its cell for good.
 data Hold { from: Minute, until: Minute }
 
 fn holds(traffic: Traffic) -> List<List<Hold>> {
@@ -79,6 +85,14 @@ fn holds(traffic: Traffic) -> List<List<Hold>> {
     for k, leg in vessel.passage {
       next = vessel.passage.get(k + 1) else leg
       held[leg.to].push(Hold { from: leg.depart, until: next.arrive })
+    }
+
+    if vessel.passage.first() is some(first) and traffic.ice.pack[vessel.berth] > 0 {
+      held[vessel.berth].push(Hold { from: 0, until: first.arrive })
+    }
+
+    if traffic.ice.pack[vessel.end()] > 0 {
+      held[vessel.end()].push(Hold { from: vessel.passage.last()?.depart else 0, until: for_good })
     }
   }
 

@@ -2,7 +2,7 @@
 // decides.
 import ../rules/grid { Cell }
 import ../rules/ice { Ice }
-import ../rules/passage { Hull, Leg }
+import ../rules/passage { Hull, Leg, for_good }
 import ../rules/traffic { Traffic }
 import ../rules/weather { Minute, centimeter }
 
@@ -11,7 +11,7 @@ pub const slowest_pace = 28
 
 pub fn breaking_pace(thickness: Int) -> Int { Hull.breaker.pace + thickness / (10 * centimeter) }
 
-// The earliest passage along a route, or none if the ice would close somewhere on the way.
+// The earliest passage along a route, or none if the ice would close or a breaker blocks the way.
 pub fn along(route: [Cell], traffic: Traffic, id: Int, earliest: Minute) -> List<Leg>? {
   attempt(route, traffic, id, earliest) catch _ { return none }
 }
@@ -31,6 +31,7 @@ pub fn attempt(route: [Cell], traffic: Traffic, id: Int, earliest: Minute) -> Li
 
   hull = traffic.vessels[id].hull
   visits = visits_by_others(route, traffic, id)
+  ends_in_the_ice = route.last() is some(end) and traffic.ice.pack[end] > 0
   var times = List.filled(route.size, earliest), k = 0, snags = Snags {}
   while k + 1 < route.size {
     soonest = times[k] + pace_into(route[k + 1], traffic.ice, hull, times[k])
@@ -46,8 +47,9 @@ pub fn attempt(route: [Cell], traffic: Traffic, id: Int, earliest: Minute) -> Li
       fail snags
     }
 
-    clear = when_clear(visits, visit_of(route, times, k))
+    clear = when_clear(visits, visit_of(route, times, k, ends_in_the_ice))
     if clear > leg.depart { snags.cells.add(leg.to) }
+    if clear == for_good { fail snags }
     depart = max(max(opens, clear), leg.arrive - slowest_pace)
     if depart > leg.depart {
       times[k] = depart
@@ -85,27 +87,40 @@ fn next_opening(ice: Ice, hull: Hull, leg: Leg) -> Minute? {
 
 // A vessel is longer than a cell, so it holds one from when it starts toward it until it reaches
 // the next. That spaces out a convoy, and makes ships give way where channels join or cross.
-data Visit { before: Cell, cell: Cell, after: Cell, from: Minute, until: Minute }
+// Vessels that meet can share a cell, unless one `is_stopped` there in the ice.
+data Visit { before: Cell, cell: Cell, after: Cell, from: Minute, until: Minute, is_stopped: Bool }
 
-fn visit_of(route: [Cell], times: [Minute], k: Int) -> Visit {
+fn visit_of(route: [Cell], times: [Minute], k: Int, ends_in_the_ice: Bool) -> Visit {
   next = min(k + 2, route.size - 1)
-  until = max(times[next], times[k + 1] + Hull.breaker.pace)
-  Visit { before: route[k], cell: route[k + 1], after: route[next], from: times[k], until }
+  is_stopped = ends_in_the_ice and next == k + 1
+  until = if is_stopped { for_good } else { max(times[next], times[k + 1] + Hull.breaker.pace) }
+  Visit {
+    before: route[k],
+    cell: route[k + 1],
+    after: route[next],
+    from: times[k],
+    until,
+    is_stopped,
+  }
 }
 
 fn visits_by_others(route: [Cell], traffic: Traffic, id: Int) -> Map<Cell, List<Visit>> {
   var visits = Map.of(route, cell => (cell, List<Visit>()))
   for other, vessel in traffic.vessels {
     if other == id { continue }
-    for k, leg in vessel.passage {
-      edit here = visits.get(leg.to) else continue
-      next = vessel.passage.get(k + 1) else leg
+    for k in 0..=vessel.passage.size {
+      stop = vessel.stop_after(k, traffic.now)
+      edit here = visits.get(stop.cell) else continue
+      (last, next, is_stopped) =
+        (vessel.passage.get(k - 1), vessel.passage.get(k), stop.is_held(traffic.ice))
+      if last is none and not is_stopped { continue }
       here.push(Visit {
-        before: leg.from,
-        cell: leg.to,
-        after: next.to,
-        from: leg.depart,
-        until: next.arrive,
+        before: last?.from else stop.cell,
+        cell: stop.cell,
+        after: next?.to else stop.cell,
+        from: last?.depart else stop.from,
+        until: next?.arrive else (if is_stopped { for_good } else { stop.from }),
+        is_stopped,
       })
     }
   }
@@ -118,7 +133,8 @@ fn when_clear(visits: Map<Cell, List<Visit>>, ours: Visit) -> Minute {
   others = visits.get(ours.cell) else return clear
   for theirs in others {
     is_oncoming = theirs.before == ours.after or theirs.after == ours.before
-    is_in_the_way = theirs.before == ours.before or not is_oncoming
+    is_in_the_way =
+      ours.is_stopped or theirs.is_stopped or theirs.before == ours.before or not is_oncoming
     if is_in_the_way and theirs.from < ours.until { clear = max(clear, theirs.until) }
   }
 

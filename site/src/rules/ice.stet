@@ -37,18 +37,18 @@ pub fn Ice.thickness(self, cell: Cell, time: Minute) -> Int {
 }
 
 // Whether a cell is sure to be no thicker than `limit` from one time until another, even
-// `without` the cut at a given minute.
+// `without` the cuts at some given minutes.
 pub fn Ice.stays_within(
   self,
   limit: Int,
   cell: Cell,
   from: Minute,
   until: Minute,
-  without: Minute? = none,
+  without: [Minute] = [],
 ) -> Bool {
   @pack[cell] <= limit
     or @cuts[cell].any(
-      cut => cut <= from and cut != without and @weather.growth(cut, until) <= limit
+      cut => cut <= from and not without.has(cut) and @weather.growth(cut, until) <= limit
     )
 }
 

@@ -2,7 +2,7 @@
 // only this one can accept them, so its rules hold whatever the captains or the player try.
 import ./grid { Cell, cell_count }
 import ./ice { Ice }
-import ./passage { Hull, Leg, Vessel, is_nonstop, is_unbroken }
+import ./passage { Hull, Leg, Stop, Vessel, for_good, is_nonstop, is_unbroken }
 import ./weather { Minute }
 
 pub type Traffic {
@@ -96,14 +96,22 @@ pub spec fn has_moored(was: Vessel, vessel: Vessel, now: Minute) -> Bool {
     and every leg in was.passage { leg.arrive <= now }
 }
 
-// The vessel could sail this passage without a jump, a closed stretch or another in its way.
+// The vessel could sail this passage without a jump or a closed stretch, and in nobody's way.
 spec fn is_safe(traffic: Traffic, id: Int, legs: [Leg]) -> Bool {
   require 0 <= id < traffic.vessels.size
 
   is_unbroken(traffic.vessels[id].berth, legs)
     and every leg in legs { leg.is_open(traffic.ice, traffic.vessels[id].hull) }
     and every other in 0..traffic.vessels.size {
-      other == id or are_clear(legs, traffic.vessels[other].passage)
+      other == id
+        or (are_clear(legs, traffic.vessels[other].passage)
+          and keep_out(legs, traffic.vessels[other], traffic.ice, traffic.now)
+          and keep_out(
+            traffic.vessels[other].passage,
+            Vessel { ..traffic.vessels[id], passage: legs },
+            traffic.ice,
+            traffic.now,
+          ))
     }
 }
 
@@ -127,6 +135,20 @@ fn keep_out(legs: [Leg], other: Vessel, ice: Ice, now: Minute) -> Bool {
   }
 }
 
+// The stops at which any breaker but vessel `id` holds a cell, now or later.
+pub fn Traffic.held_against(self, id: Int) -> List<Stop> {
+  var stops = List<Stop>()
+  for other, vessel in @vessels {
+    if other == id or vessel.hull != :breaker { continue }
+    for k in 0..=vessel.passage.size {
+      stop = vessel.stop_after(k, @now)
+      if stop.is_held(@ice) and stop.until > @now { stops.push(stop) }
+    }
+  }
+
+  stops
+}
+
 pub fn Traffic.new(take ice: Ice, take shelters: List<Cell>) -> Traffic {
   claim result.now == 0 and result.vessels.is_empty() and result.shelters == shelters
   claim every cuts in result.ice.cuts { cuts.is_empty() }
@@ -140,6 +162,7 @@ pub fn Traffic.launch(edit self, hull: Hull, berth: Cell) -> Int {
   claim @vessels == old @vessels + [Vessel { hull, berth }] and result == old @vessels.size
 
   if hull != :breaker and not @shelters.has(berth) { panic("a freighter starts in shelter") }
+  if hull == :breaker and @ice.pack[berth] > 0 { panic("a breaker starts in open water") }
   @vessels.push(Vessel { hull, berth })
   @vessels.size - 1
 }
@@ -195,7 +218,7 @@ pub fn Traffic.sail(edit self, id: Int, legs: [Leg]) -> Bool {
 }
 
 // Adds to the end of a breaker's lane, and promises a cut at each cell on the way. Returns false if
-// the lane crosses land or is in another vessel's way.
+// the lane crosses land or a cell that's held, or is in another vessel's way.
 pub fn Traffic.extend_lane(edit self, id: Int, legs: [Leg]) -> Bool {
   spec breaker = (old @vessels)[id]
   claim result
@@ -235,21 +258,25 @@ fn Traffic.lies_ahead(self, legs: [Leg]) -> Bool { legs.all(leg => leg.depart >=
 
 fn Traffic.allows(self, id: Int, planned: Vessel) -> Bool {
   for other_id, other in @vessels {
-    if other_id != id and not are_clear(planned.passage, other.passage) { return false }
+    if other_id == id { continue }
+    if not are_clear(planned.passage, other.passage) { return false }
+    if not keep_out(planned.passage, other, @ice, @now) { return false }
+    if not keep_out(other.passage, planned, @ice, @now) { return false }
   }
 
   is_unbroken(planned.berth, planned.passage)
     and planned.passage.all(leg => leg.is_open(@ice, planned.hull))
 }
 
-// Takes back the end of a breaker's lane, as far as the last cut that a captain is counting on.
+// Takes back the end of a breaker's lane. That leaves the shortest lane which keeps every cut that
+// a captain is counting on, and stops in nobody's way.
 pub fn Traffic.recall(edit self, id: Int) {
   require 0 <= id < @vessels.size
   claim @vessels[id].passage.is_prefix_of((old @vessels)[id].passage) and not @can_recall(id)
   claim (old @vessels)[id].hull == :breaker or identical(self, old self)
   claim every other in 0..@vessels.size { other == id or @vessels[other] == (old @vessels)[other] }
 
-  while @can_recall(id) {
+  while @shorter_lane(id) is some(kept) {
     // Without these, the proof needs the prover's longer search.
     invariant @vessels[id].passage.is_prefix_of((old @vessels)[id].passage)
     invariant carries_on((old @vessels)[id], @vessels[id], @now)
@@ -261,35 +288,77 @@ pub fn Traffic.recall(edit self, id: Int) {
       every cut in @ice.cuts[cell] { (old @ice).cuts[cell].has(cut) }
     }
 
-    @drop_last_leg(id)
+    @shorten_lane(id, kept)
   }
 }
 
-pub fn Traffic.can_recall(self, id: Int) -> Bool {
-  @vessels[id].hull == :breaker
-    and @vessels[id].passage.last() is some(last)
-    and last.depart >= @now
-    and (@is_shared(id, last.to, last.arrive) or not @is_counted_on(last.to, last.arrive))
+pub fn Traffic.can_recall(self, id: Int) -> Bool { @shorter_lane(id) is not none }
+
+// How many legs the breaker would keep at the next place back along its lane where it could stop.
+fn Traffic.shorter_lane(self, id: Int) -> Int? {
+  claim if result is some(kept) {
+    can_stop_after(self, id, kept)
+  } else {
+    every kept in 0..@vessels[id].passage.size { not can_stop_after(self, id, kept) }
+  }
+
+  if @vessels[id].hull != :breaker { return none }
+  for kept, leg in reverse @vessels[id].passage {
+    if leg.depart < @now or @is_counted_on(leg.to, id, kept) { return none }
+    if not @would_block(id, kept) { return kept }
+  }
+
+  none
 }
 
-// Whether another breaker is due in the same cell at the same minute.
-fn Traffic.is_shared(self, id: Int, cell: Cell, cut: Minute) -> Bool {
-  any other in 0..@vessels.size { other != id and will_cut(@vessels[other], cell, cut) }
+// The breaker could give up all but its first `kept` legs, and do no harm.
+spec fn can_stop_after(traffic: Traffic, id: Int, kept: Int) -> Bool {
+  require 0 <= id < traffic.vessels.size
+
+  spec lane = traffic.vessels[id].passage
+  traffic.vessels[id].hull == :breaker
+    and 0 <= kept < lane.size
+    and not traffic.would_block(id, kept)
+    and every k in kept..lane.size {
+      lane[k].depart >= traffic.now and not traffic.is_counted_on(lane[k].to, id, kept)
+    }
 }
 
-// Whether a cell would be too thick for some vessel's passage, but for the cut at this time.
-fn Traffic.is_counted_on(self, cell: Cell, cut: Minute) -> Bool {
+// Whether some vessel would come to the cell that a breaker held, if it kept only so many legs.
+fn Traffic.would_block(self, id: Int, kept: Int) -> Bool {
+  stop = Stop { ..@vessels[id].stop_after(kept, @now), until: for_good }
+  stop.is_held(@ice) and any other in 0..@vessels.size {
+    other != id and not @vessels[other].passage.all(leg => leg.keeps_out_of(stop))
+  }
+}
+
+// Whether a cell would be too thick for some vessel's passage, if a breaker kept only so many legs.
+fn Traffic.is_counted_on(self, cell: Cell, id: Int, kept: Int) -> Bool {
+  lost = @ice.cuts[cell].filter(cut => @is_lost(cell, cut, id, kept))
   @vessels.any(vessel => vessel.passage.any(leg => {
     (leg.from == cell or leg.to == cell)
-      and not @ice.stays_within(vessel.hull.limit, cell, leg.depart, leg.arrive, without: cut)
+      and not @ice.stays_within(vessel.hull.limit, cell, leg.depart, leg.arrive, without: lost)
   }))
 }
 
-fn Traffic.drop_last_leg(edit self, id: Int) {
-  proved require 0 <= id < @vessels.size and @can_recall(id)
+// A cut goes with the leg that makes it, unless another breaker is due there in the same minute.
+fn Traffic.is_lost(self, cell: Cell, cut: Minute, id: Int, kept: Int) -> Bool {
+  lane = @vessels[id].passage
+  (any k in kept..lane.size { lane[k].to == cell and lane[k].arrive == cut })
+    and every other in 0..@vessels.size { other == id or not will_cut(@vessels[other], cell, cut) }
+}
 
-  last = @vessels[id].passage.pop() else panic("a lane that can be recalled has a leg")
+fn Traffic.shorten_lane(edit self, id: Int, kept: Int) {
+  proved require 0 <= id < @vessels.size and can_stop_after(self, id, kept)
 
-  // Another breaker may be due in the same cell at the same minute.
-  if not is_promised(@vessels, last.to, last.arrive) { @ice.remove_cut(last.to, last.arrive) }
+  given_up = copy @vessels[id].passage
+  @vessels[id].passage.truncate(kept)
+  withdraw_cuts(edit @ice, given_up[kept..], @vessels)
+}
+
+// Another breaker may be due in the same cell at the same minute, and then the cut stays.
+fn withdraw_cuts(edit ice: Ice, legs: [Leg], vessels: [Vessel]) {
+  for leg in legs {
+    if not is_promised(vessels, leg.to, leg.arrive) { ice.remove_cut(leg.to, leg.arrive) }
+  }
 }
