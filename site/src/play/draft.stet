@@ -61,12 +61,17 @@ fn cell_meant(point: Vec2) -> Cell {
   )?.cell else grid.cell_under(point)
 }
 
-// The freighters that would take a passage which only this lane opens.
+// The freighters that would take a passage which only this lane opens, by its cuts or by moving the
+// breaker out of their way.
 pub fn Draft.followers(self) -> List<Int> {
   var ids = List<Int>()
   for id in breaker_count..roster.size {
-    ship = @outcome.traffic.vessels[id]
-    if ship.passage.any(leg => not leg.is_open(@before.traffic.ice, ship.hull)) { ids.push(id) }
+    (ship, held) = (@outcome.traffic.vessels[id], @before.traffic.held_against(id))
+    was_open = ship.passage.all(leg => {
+      leg.is_open(@before.traffic.ice, ship.hull) and held.all(stop => leg.keeps_out_of(stop))
+    })
+
+    if not was_open { ids.push(id) }
   }
 
   ids

@@ -1,6 +1,7 @@
 import random
 import shading { vec2 }
 import ../rules/ice { land }
+import ./lookout { somewhere }
 
 const start = fleet.home(0)
 const calf_isle = chart.harbors[2].cell
@@ -101,27 +102,20 @@ test "a ship that only changes her plan for another channel isn't said to follow
 
 test "a ringed ship comes behind the breaker, and a lane with none can be taken back" {
   set_time_limit(120s)
-  seed = each(1..=24)
+  (seed, stops_in_channels) = (each(List.filled_by(24, k => k + 1) + [230, 441]), each(false, true))
   var game = Game(seed), rng = random.new(u64(seed))
   for _ in 0..12 {
     var lane = Draft(game, rng.below(breaker_count), rng.chance(0.5))
-    lane.reach(
-      grid.center(
-        if rng.chance(0.7) {
-          chart.harbors[rng.below(port_count)].cell
-        } else {
-          rng.below(grid.cell_count)
-        }
-      )
-    )
+    lane.reach(grid.center(somewhere(game, edit rng, stops_in_channels, port_count)))
     game = lane.outcome
     kept = lane.before.traffic.vessels[lane.breaker].passage.size
     drawn = game.traffic.vessels[lane.breaker].passage[kept..]
     for id, ship in game.traffic.vessels {
       if lane.followers().has(id) {
-        expect ship.passage.any(
-          leg => drawn.any(cut => cut.to == leg.to and cut.arrive <= leg.arrive)
-        )
+        expect ship.passage.any(leg => {
+          drawn.any(cut => cut.to == leg.to and cut.arrive <= leg.arrive)
+            or (leg.to == drawn[0].from and drawn[0].depart <= leg.arrive)
+        })
       } else {
         expect ship.passage.all(
           leg => lane.before.traffic.ice.thickness(leg.to, leg.arrive) <= ship.hull.limit
@@ -131,8 +125,36 @@ test "a ringed ship comes behind the breaker, and a lane with none can be taken 
 
     var undone = copy game
     undone.recall(lane.breaker)
-    expect (undone.traffic.vessels[lane.breaker].passage.size <= kept)
-      == lane.followers().is_empty()
+    left = undone.traffic.vessels[lane.breaker].passage.size
+    needs_a_cut = game.traffic.vessels.any(
+      ship => ship.passage.any(leg => not leg.is_open(lane.before.traffic.ice, ship.hull))
+    )
+
+    // Ships that only need the breaker out of their way don't mind if it stops further back.
+    if lane.followers().is_empty() {
+      expect left <= kept
+    } else {
+      expect left > kept or (left < kept and not needs_a_cut)
+    }
+
     for _ in 0..rng.below(120) { game.tick() }
   }
+}
+
+test "a ship that only needs a breaker to move off is ringed" {
+  // Ymer stops in the channel before Sisu has cut the rest of it.
+  var game = Game(1)
+  channel = game.quickest_way(0, start, calf_isle) else panic("no route")
+  (near, far) = (channel[..8], channel[7..])
+  expect game.order(0, near + far[1..3])
+  expect game.order(1, (game.quickest_way(1, fleet.home(1), start) else []) + near[1..])
+  expect game.order(0, far[2..])
+  expect game.traffic.vessels[breaker_count..].all(ship => ship.passage.is_empty())
+
+  var lane = Draft(game, 1, false)
+  lane.reach(grid.center(near[7] + grid.columns * 3))
+  sailing =
+    lane.outcome.traffic.vessels[breaker_count..].filter(ship => not ship.passage.is_empty())
+  expect sailing.any(ship => ship.passage.all(leg => leg.is_open(game.traffic.ice, ship.hull)))
+  expect lane.followers().size == sailing.size
 }

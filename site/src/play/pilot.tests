@@ -1,6 +1,5 @@
 import random
-import ../rules/grid { cell_count }
-import ./lookout { Lookout }
+import ./lookout { Lookout, somewhere }
 
 test "the pilots deliver every crate within the winter, and no ship comes to harm" {
   set_time_limit(120s)
@@ -46,14 +45,19 @@ test "the random orders that once left a captain waiting beside an open passage"
   give_random_orders(each(26, 38, 48, 64, 89, 105, 189, 205, 216, 248))
 }
 
-fn give_random_orders(seed: u8) {
+test "no ship comes to harm when breakers are sent to stop in the way" {
+  set_time_limit(120s)
+  give_random_orders(u8(each(0..24)), stops_in_channels: true)
+}
+
+fn give_random_orders(seed: u8, stops_in_channels: Bool = false) {
   var game = Game(seed), rng = random.new(seed)
   var lookout = Lookout(game)
   for _ in 0..16 {
     breaker = rng.below(breaker_count)
     if rng.chance(0.5) { game.recall(breaker) }
     lookout.hail_the_waiting(game)
-    to = if rng.chance(0.7) { chart.harbors[rng.below(13)].cell } else { rng.below(cell_count) }
+    to = somewhere(game, edit rng, stops_in_channels, 13)
     from = game.traffic.vessels[breaker].end()
     if game.quickest_way(breaker, from, to) is some(cells) and from != to {
       is_taken = game.traffic.ice.pack[to] > 0 and game.traffic.vessels.any(it => it.end() == to)
