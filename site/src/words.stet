@@ -33,7 +33,13 @@ pub fn stays_open(weather: Weather, now: Minute, hull: Hull) -> Text {
 
 pub fn of_breaker(game: Game, id: Int) -> Text {
   breaker = game.traffic.vessels[id]
-  last = breaker.passage.last() else return "Waiting"
+  last = breaker.passage.last()
+    else return if game.traffic.ice.pack[breaker.berth] > 0 {
+      "Blocking its channel"
+    } else {
+      "Waiting"
+    }
+
   "{place_name(game, last.to)} at {due(game, last.arrive)}"
 }
 

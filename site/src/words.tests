@@ -68,3 +68,20 @@ test "every time that a breaker or a captain gives can only be read as the right
     }
   }
 }
+
+test "a breaker with no lane is blocking its channel in the ice, and just waiting in open water" {
+  (point, words) = each(
+    (grid.center(chart.breaker_berths[0] + 7), "Blocking its channel"),
+    (grid.center(chart.breaker_berths[0] - 1), "Waiting"),
+    (grid.center(chart.harbors[2].cell), "Waiting"),
+  )
+  var lane = Draft(Game(1), 0, true)
+  lane.reach(point)
+  var game = copy lane.outcome
+  while not game.traffic.vessels[0].passage.is_empty() {
+    expect of_breaker(game, 0).contains(" at ")
+    game.tick()
+  }
+
+  expect of_breaker(game, 0) == words
+}
