@@ -42,7 +42,7 @@ pub fn advance(seconds: F64) {
   elapsed = seconds * @speed.minutes_a_second
   @minutes += elapsed
   while F64(@game.traffic.now + 1) <= @minutes and not @game.is_over() { tick() }
-  follow(edit @poses, @game.traffic.vessels, F32(@minutes), F32(elapsed))
+  follow(edit @poses, @game.traffic.vessels, @game.traffic.ice, F32(@minutes), F32(elapsed))
 }
 
 fn tick() {

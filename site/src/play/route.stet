@@ -45,6 +45,8 @@ fn caution_at(ice: Ice, cell: Cell, around: [Cell], held: [Stop]) -> F32 {
     100_000
   } else if chart.anchorages.has(cell) {
     60
+  } else if held.any(stop => around.has(stop.cell)) {
+    40  // A channel that's cut this close would be drawn over its hull.
   } else {
     F32(around.count(near => ice.pack[near] == land)) * 3
   }

@@ -4,6 +4,7 @@ import shading { Vec2, direction, exp, mix, saturate, smoothstep, vec2 }
 import ../play/chart
 import ../rules/cargo { port_count }
 import ../rules/grid
+import ../rules/ice { Ice }
 import ../rules/passage { Vessel }
 import ./track
 
@@ -26,21 +27,19 @@ pub fn at_rest(vessels: [Vessel]) -> List<Pose> {
 }
 
 // Moves the poses on by `elapsed` minutes, to the time `minutes`.
-pub fn follow(edit poses: List<Pose>, vessels: [Vessel], minutes: F32, elapsed: F32) {
+pub fn follow(edit poses: List<Pose>, vessels: [Vessel], ice: Ice, minutes: F32, elapsed: F32) {
   for id, vessel in vessels {
-    is_under_way = vessel.passage.first() is some(first) and F32(first.depart) <= minutes
-    poses[id].mooring = if is_under_way {
-      none
-    } else if poses[id].mooring is some(held) {
-      held
-    } else {
-      free_mooring(poses, vessel)
+    port = port_of(vessel, minutes)
+    if poses[id].mooring?.port != port {
+      poses[id].mooring = port.map(it => free_mooring(poses, vessels, id, it))
     }
 
+    is_under_way =
+      port is none and vessel.passage.first() is some(first) and F32(first.depart) <= minutes
     goal = if is_under_way {
       on_track(poses, id, vessel, minutes)
     } else {
-      at_berth(poses[id], vessel)
+      at_berth(poses[id], vessel, ice)
     }
 
     edit pose = poses[id]
@@ -52,13 +51,40 @@ pub fn follow(edit poses: List<Pose>, vessels: [Vessel], minutes: F32, elapsed: 
   }
 }
 
-fn free_mooring(poses: [Pose], vessel: Vessel) -> Mooring? {
-  port = try chart.harbors[..port_count].find_where(
-    site => grid.steps_between(site.cell, vessel.berth) <= 1
+// The port in whose pool a vessel is lying. A breaker may stop there partway along its lane.
+fn port_of(vessel: Vessel, minutes: F32) -> Int? {
+  begun = vessel.passage.last_where(leg => F32(leg.depart) <= minutes)
+  if begun is some(leg) and minutes < F32(leg.arrive) { return none }
+  at = grid.center(begun?.to else vessel.berth)
+  chart.harbors[..port_count].find_where(
+    site => (grid.center(site.cell) - at).length() < chart.pool_radius
   )
-  var mooring = Mooring { port, slot: 0 }
-  while poses.any(pose => pose.mooring == mooring) { mooring.slot += 1 }
-  mooring
+}
+
+// A freighter takes the first berth that's free. A breaker has ships coming in behind it, so it
+// takes the one that's furthest from their way and from its own, and by the quay if it can.
+fn free_mooring(poses: [Pose], vessels: [Vessel], id: Int, port: Int) -> Mooring {
+  free = List
+    .filled_by(poses.size, slot => Mooring { port, slot })
+    .filter(mooring => poses.all(pose => pose.mooring != mooring))
+  if vessels[id].hull != :breaker { return free[0] }
+  ways = vessels.flat_map(vessel => vessel.passage).map(leg => grid.center(leg.to))
+  astern = poses[id].at - poses[id].heading
+  roomiest = free.max_by(mooring => {
+    var room = (astern - mooring.place()).length()
+    for way in ways { room = min(room, (way - mooring.place()).length()) }
+    room - F32(mooring.slot / berths_aside.size) * 0.9
+  })
+
+  roomiest else panic("there are as many berths as vessels")
+}
+
+fn Mooring.place(self) -> Vec2 {
+  site = chart.harbors[@port]
+  (rank, aside) = (@slot / berths_aside.size, berths_aside[@slot % berths_aside.size])
+  grid.center(site.cell)
+    + site.shoreward * (0.35 - F32(rank).sqrt() * 1.4)
+    + starboard(site.shoreward) * aside
 }
 
 // A vessel keeps to the middle of its channel, unless it's meeting another.
@@ -79,21 +105,17 @@ fn on_track(poses: [Pose], id: Int, vessel: Vessel, minutes: F32) -> Goal {
   }
 }
 
-// A breaker that has stopped outside a port pulls over, to leave its channel clear.
-fn at_berth(pose: Pose, vessel: Vessel) -> Goal {
+// A breaker that has stopped in the open sea pulls over. In the ice, it blocks its channel.
+fn at_berth(pose: Pose, vessel: Vessel, ice: Ice) -> Goal {
   if pose.mooring is some(mooring) {
-    site = chart.harbors[mooring.port]
-    (rank, place) = (mooring.slot / 7, mooring.slot % 7)
-    aside = berths_aside[place]
-    at = grid.center(site.cell)
-      + site.shoreward * (0.35 - F32(rank).sqrt() * 1.4)
-      + starboard(site.shoreward) * aside
-    return Goal { at, heading: site.shoreward * -1, lag: berthing_lag }
+    heading = chart.harbors[mooring.port].shoreward * -1
+    return Goal { at: mooring.place(), heading, lag: berthing_lag }
   }
 
   if vessel.hull == :breaker {
+    aside: F32 = if ice.pack[vessel.berth] > 0 { 0 } else { 0.45 }
     return Goal {
-      at: grid.center(vessel.berth) + starboard(pose.heading) * 0.45,
+      at: grid.center(vessel.berth) + starboard(pose.heading) * aside,
       heading: pose.heading,
       lag: berthing_lag,
     }

@@ -1,8 +1,14 @@
+import ../play/draft { Draft }
+import ../play/fleet { breaker_count }
+import ../play/game { Game }
+import ../rules/cargo
+import ../rules/grid { Cell }
 import ../rules/passage { Leg }
 
 fn settled(vessels: [Vessel], minutes: Int) -> List<Pose> {
   var poses = at_rest(vessels)
-  for minute in 1..=minutes { follow(edit poses, vessels, F32(minute), 1) }
+  frozen = Game(1).traffic.ice
+  for minute in 1..=minutes { follow(edit poses, vessels, frozen, F32(minute), 1) }
   poses
 }
 
@@ -28,4 +34,96 @@ test "ships that meet each keep to starboard" {
   expect (poses[0].at - vec2(5, 0.3)).length() < 0.1
   expect (poses[1].at - vec2(5, -0.3)).length() < 0.1
   expect poses[1].heading.x < -0.99
+}
+
+// Whether two hulls are drawn apart. A breaker and the broadest freighter touch when their keels
+// are 0.66 from each other, and two breakers at 0.74.
+fn are_apart(a: Pose, b: Pose) -> Bool {
+  keel: [F32; 5] = [-0.5, -0.25, 0, 0.25, 0.5]
+  keel.all(x => keel.all(y => (a.at + a.heading * x - b.at - b.heading * y).length() > 0.74))
+}
+
+fn send(edit game: Game, breaker: Int, to: Cell) {
+  var lane = Draft(game, breaker, false)
+  lane.reach(grid.center(to))
+  game = lane.outcome
+}
+
+fn opening() -> Game {
+  var game = Game(1)
+  send(edit game, 2, chart.harbors[1].cell)
+  game
+}
+
+fn pass_a_minute(edit game: Game, edit poses: List<Pose>) {
+  game.tick()
+  follow(edit poses, game.traffic.vessels, game.traffic.ice, F32(game.traffic.now), 1)
+}
+
+test "a breaker that's recalled ahead of its convoy ends at a berth, and none is drawn over it" {
+  var game = opening(), poses = at_rest(game.traffic.vessels)
+  send(edit game, 0, chart.harbors[2].cell)
+  convoy = game.traffic.vessels.map(ship => ship.end() == chart.harbors[2].cell)
+  game.recall(0)
+  var has_come = List.filled(poses.size, false)
+
+  // The last of them is due at 15:06.
+  for _ in 0..6 * 60 + 6 {
+    pass_a_minute(edit game, edit poses)
+    for id in breaker_count..poses.size {
+      if not convoy[id] or has_come[id] { continue }
+      expect are_apart(poses[0], poses[id])
+      has_come[id] = game.traffic.vessels[id].berth == chart.harbors[2].cell
+    }
+  }
+
+  expect poses[0].mooring?.port == 2 and has_come.count(it => it) == 8
+}
+
+test "in every port, a breaker's berth is clear of the ships that are coming in" {
+  set_time_limit(120s)
+  (port, is_recalled) = (each(0..port_count), each(false, true))
+  var game = Game(1), poses = at_rest(game.traffic.vessels)
+  send(edit game, 0, chart.harbors[port].cell)
+  is_followed =
+    game.traffic.vessels[breaker_count..].any(it => it.end() == chart.harbors[port].cell)
+  if is_recalled and is_followed { game.recall(0) }
+  while not game.traffic.vessels[0].passage.is_empty() { pass_a_minute(edit game, edit poses) }
+  for _ in 0..5 * 60 {
+    pass_a_minute(edit game, edit poses)
+    expect poses[0].mooring?.port == port
+    for id in breaker_count..poses.size {
+      is_coming_in =
+        poses[id].mooring is none and game.traffic.vessels[id].end() == chart.harbors[port].cell
+      expect not is_coming_in or are_apart(poses[0], poses[id])
+    }
+  }
+}
+
+test "a breaker that waits in a port partway along its lane lies at a berth until it goes on" {
+  port = chart.harbors[3].cell
+  lane = [
+    Leg { from: port + 1, to: port, depart: 0, arrive: 10 },
+    Leg { from: port, to: port + 1, depart: 200, arrive: 230 },
+  ]
+  vessels = [Vessel { hull: :breaker, berth: port + 1, passage: lane }]
+  expect (settled(vessels, 190)[0].at - grid.center(port)).length() > 1.2
+  expect settled(vessels, 220)[0].mooring is none
+}
+
+test "a breaker that blocks its channel lies in the middle, and whoever goes around keeps off it" {
+  var game = opening(), poses = at_rest(game.traffic.vessels)
+  send(edit game, 0, chart.harbors[2].cell)
+  lane = copy game.traffic.vessels[0].passage
+  halfway = lane[lane.size / 2].to
+  send(edit game, 1, halfway)
+  while not game.traffic.vessels[1].passage.is_empty() { pass_a_minute(edit game, edit poses) }
+  send(edit game, 0, chart.breaker_berths[0])
+  for _ in 0..12 * 60 {
+    pass_a_minute(edit game, edit poses)
+    for id, pose in poses { expect id == 1 or are_apart(poses[1], pose) }
+  }
+
+  expect (poses[1].at - grid.center(halfway)).length() < 0.01
+  expect game.cargo.count_at(:delivered(cargo.ice_edge)) > 0
 }
