@@ -158,3 +158,29 @@ test "a ship that only needs a breaker to move off is ringed" {
   expect sailing.any(ship => ship.passage.all(leg => leg.is_open(game.traffic.ice, ship.hull)))
   expect lane.followers().size == sailing.size
 }
+
+const holm = grid.center(chart.harbors[7].cell)
+const lysvik = grid.center(chart.harbors[11].cell)
+
+fn clicked(game: Game, breaker: Int, point: Vec2) -> Game {
+  var lane = Draft(game, breaker, false)
+  lane.reach(point)
+  lane.outcome
+}
+
+test "a drag from the hull of a breaker that's leading a convoy doesn't double back" {
+  game = clicked(clicked(Game(1), 2, grid.center(chart.harbors[1].cell)), 0, holm)
+  var recalled = copy game
+  recalled.recall(0)
+
+  (hull, dalvik) = (grid.center(start), grid.center(chart.harbors[3].cell))
+  via = each(hull.mix(lysvik, 0.5), dalvik)
+  var lane = Draft(game, 0, true)
+  for (from, to) in [(hull, via), (via, lysvik)] {
+    for step in 1..=15 { lane.reach(from.mix(to, F32(step) / 15)) }
+  }
+
+  // That's 19:50.
+  expect lane.outcome.traffic.vessels[0].passage.last()?.arrive == 650
+  expect lane.outcome.traffic.vessels == clicked(recalled, 0, lysvik).traffic.vessels
+}
