@@ -184,3 +184,28 @@ test "a drag from the hull of a breaker that's leading a convoy doesn't double b
   expect lane.outcome.traffic.vessels[0].passage.last()?.arrive == 650
   expect lane.outcome.traffic.vessels == clicked(recalled, 0, lysvik).traffic.vessels
 }
+
+test "a drag from a hull goes straight on if others hold it to its lane, and else as it's drawn" {
+  set_time_limit(120s)
+  seed = each(1..=12)
+  var game = Game(seed), rng = random.new(u64(seed))
+  for _ in 0..8 {
+    breaker = rng.below(breaker_count)
+    var recalled = copy game
+    recalled.recall(breaker)
+    is_held_to_it =
+      recalled.traffic.vessels[breaker].passage.any(leg => leg.depart >= game.traffic.now)
+
+    var dragged = Draft(game, breaker, true), drawn_on = Draft(recalled, breaker, false)
+    for _ in 0..3 {
+      point = grid.center(chart.harbors[rng.below(port_count)].cell)
+      dragged.reach(point)
+      drawn_on.reach(point)
+      expected = if is_held_to_it { clicked(recalled, breaker, point) } else { drawn_on.outcome }
+      expect dragged.outcome.traffic.vessels == expected.traffic.vessels
+    }
+
+    game = clicked(game, breaker, grid.center(somewhere(game, edit rng, true, port_count)))
+    for _ in 0..rng.below(120) { game.tick() }
+  }
+}
