@@ -5,16 +5,20 @@ import ./play/chart
 import ./rules/grid
 
 // In a window of this size, a cell is ten pixels across.
-pub fn open_gulf(is_drawn: Bool = true) -> BrowserTab {
+pub fn open_gulf(is_drawn: Bool = true, is_paused: Bool = false) -> BrowserTab {
   tab = open_blank_tab()
   tab.add_gpu()
   tab.resize(680, 445)
   tab.visit("/")
   tab.set_gpu_drawing(is_drawn)
+  if is_paused { tab.press("p") }
   wait(50ms)
   tab.set_frame_rate(5)
   tab
 }
+
+// A fresh page, with the clock stopped before its first minute.
+pub fn open_paused() -> BrowserTab { open_gulf(is_drawn: false, is_paused: true) }
 
 // The GPU is drawn in software, so this draws only the last frames.
 pub fn let_pass(tab: BrowserTab, time: Duration) {

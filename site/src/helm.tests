@@ -1,6 +1,6 @@
-import shading { vec2 }
+import shading { Vec2, vec2 }
 import test_tabs { BrowserTab, css, wait }
-import ./gulf { open_gulf, point_at, sisu }
+import ./gulf { open_gulf, open_paused, point_at, sisu }
 import ./play/chart
 
 with test_tabs
@@ -69,4 +69,17 @@ test "of all that a pointer can do, only a lane that's let go or a click on the 
 
   tab.tap(css("canvas"))
   expect orders(tab)[2].starts_with("Lane's end")
+}
+
+fn middle_of(port: Int) -> Vec2 { grid.center(chart.harbors[port].cell) }
+
+test "a drag from the hull of a convoy's breaker takes it on by the quickest way" {
+  set_time_limit(20m)
+  tab = open_paused()
+  tab.click("Send Sisu to Holm")
+  point_at(tab, sisu)
+  tab.pointer_down()
+  for step in 1..=30 { point_at(tab, sisu.mix(middle_of(11), F32(step) / 30)) }
+  tab.pointer_up()
+  expect orders(tab)[0] == "Lysvik at 19:50"
 }

@@ -107,7 +107,7 @@ pub fn drop_lane() { @draft = none }
 
 pub fn finish_lane() {
   lane = @draft.take() else return
-  if lane.cells.size < 2 { return }
+  if not lane.is_an_order() { return }
   take_over(lane.breaker)
   @game = lane.outcome
 }

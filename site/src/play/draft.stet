@@ -10,12 +10,15 @@ import ./game { Game, goes_on_along }
 // loop.
 const cells_rubbed_out = 5
 
-// `outcome` is the game as it would be if the lane were ordered in `before`.
+// `outcome` is the game as it would be if the lane were ordered in `before`. A lane that `is_aimed`
+// goes by the quickest way to the latest point, and any other goes through each point in turn.
 pub type Draft {
   pub readonly breaker: Int,
   pub readonly cells: List<Cell>,
   before: Game,
   pub readonly outcome: Game,
+  is_aimed: Bool,
+  has_moved: Bool = false,
 }
   // What's drawn is what's ordered, cell for cell.
   claim 0 <= @breaker < roster.size and @cells.size > 0
@@ -24,18 +27,25 @@ pub type Draft {
   claim @outcome.traffic.now == @before.traffic.now and identical(@outcome.cargo, @before.cargo)
 
 // A draft goes on from the end of the breaker's lane. If it `replaces` that, the breaker is first
-// recalled as far as it can be.
+// recalled as far as it can be. Other vessels may oblige it to keep more than the stretch that it's
+// on, and then the lane starts far from the pointer, and can't sensibly follow it.
 pub fn Draft.new(take game: Game, breaker: Int, replaces: Bool) -> Draft {
   if replaces { game.recall(breaker) }
-  Draft { breaker, cells: [game.traffic.vessels[breaker].end()], before: game, outcome: game }
+  vessel = game.traffic.vessels[breaker]
+  is_aimed = replaces and vessel.passage.any(leg => leg.depart >= game.traffic.now)
+  Draft { breaker, cells: [vessel.end()], before: game, outcome: game, is_aimed }
 }
 
 // Draws on to a point. Nothing changes if there's no way there, or if the lane would be refused.
 pub fn Draft.reach(edit self, point: Vec2) {
+  @has_moved = true
   (cell, end) = (cell_meant(point), @cells[@cells.size - 1])
   if cell == end { return }
   var cells = copy @cells
-  if cells.find_last_where(drawn => drawn == cell) is some(back) and @can_rub_out_after(back) {
+  if @is_aimed {
+    cells = @before.quickest_way(@breaker, cells[0], cell) else return
+  } else if cells.find_last_where(drawn => drawn == cell) is some(back)
+      and @can_rub_out_after(back) {
     cells.truncate(back + 1)
   } else {
     onward = @before.quickest_way(@breaker, end, cell) else return
@@ -47,6 +57,9 @@ pub fn Draft.reach(edit self, point: Vec2) {
   if cells.size > 1 and not outcome.order(@breaker, cells) { return }
   (@cells, @outcome) = (cells, outcome)
 }
+
+// A lane that's aimed at its own start still shows the breaker as recalled, so that's an order too.
+pub fn Draft.is_an_order(self) -> Bool { @cells.size > 1 or (@is_aimed and @has_moved) }
 
 // A call at a port is kept, so that a lane can leave by the way that it came in.
 fn Draft.can_rub_out_after(self, position: Int) -> Bool {

@@ -209,3 +209,15 @@ test "a drag from a hull goes straight on if others hold it to its lane, and els
     for _ in 0..rng.below(120) { game.tick() }
   }
 }
+
+test "a drag to the very end of the lane that's kept orders the recall, and a mere press doesn't" {
+  // Sisu has to lead the ships in Holm out to sea, but not to go on from there.
+  var game = clicked(Game(1), 0, holm)
+  for _ in 0..12 * 60 { game.tick() }
+  game = clicked(game, 0, vec2(3, 30))
+  var lane = Draft(game, 0, true)
+  expect not lane.is_an_order()
+  lane.reach(grid.center(lane.cells[0]))
+  expect lane.is_an_order() and lane.cells.size == 1
+  expect 0 < lane.outcome.traffic.vessels[0].passage.size < game.traffic.vessels[0].passage.size
+}
