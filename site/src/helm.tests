@@ -83,3 +83,31 @@ test "a drag from the hull of a convoy's breaker takes it on by the quickest way
   tab.pointer_up()
   expect orders(tab)[0] == "Lysvik at 19:50"
 }
+
+fn click_at(tab: BrowserTab, at: Vec2) {
+  point_at(tab, at)
+  tab.pointer_down()
+  tab.pointer_up()
+}
+
+test "a click on Tarmo's ring at Birka sends the chosen breaker to Birka" {
+  set_time_limit(20m)
+  (tab, by_name) = (open_paused(), open_paused())
+  click_at(tab, middle_of(1))
+  by_name.click("Send Sisu to Birka")
+  expect tab.attribute("Sisu", "aria-pressed") == "true"
+  expect orders(tab) == orders(by_name)
+  expect orders(tab)[0].starts_with("Birka at") and orders(tab)[2] == "Birka at 11:06"
+}
+
+test "a drag from Tarmo's ring at Birka lengthens Tarmo's lane" {
+  set_time_limit(20m)
+  (tab, by_name) = (open_paused(), open_paused())
+  point_at(tab, middle_of(1))
+  tab.pointer_down()
+  point_at(tab, middle_of(4))
+  tab.pointer_up()
+  for button in ["Tarmo", "Send Tarmo to Eidsund"] { by_name.click(button) }
+  expect tab.attribute("Tarmo", "aria-pressed") == "true"
+  expect orders(tab) == orders(by_name) and orders(tab)[2].starts_with("Eidsund at")
+}
