@@ -2,6 +2,10 @@ import shading { Vec2, vec2 }
 import test_tabs { BrowserTab, css, wait }
 import ./gulf { open_gulf, open_paused, point_at, sisu }
 import ./play/chart
+import ./play/draft { clicked }
+import ./play/fleet { roster }
+import ./play/game { Game }
+import ./words
 
 with test_tabs
 
@@ -44,7 +48,12 @@ test "of all that a pointer can do, only a lane that's let go or a click on the 
   for start in [sisu, grid.center(chart.breaker_berths[2]), ring, ice] {
     for is_dragged in [false, true] {
       for keys in ["", "escape", "? escape"] {
-        is_an_order = if start == ice { not is_dragged } else { is_dragged and keys == "" }
+        is_an_order = if start == ice {
+          not is_dragged
+        } else {
+          (is_dragged or start == ring) and keys == ""
+        }
+
         if is_an_order { continue }
         point_at(tab, start)
         tab.pointer_down()
@@ -110,4 +119,47 @@ test "a drag from Tarmo's ring at Birka lengthens Tarmo's lane" {
   for button in ["Tarmo", "Send Tarmo to Eidsund"] { by_name.click(button) }
   expect tab.attribute("Tarmo", "aria-pressed") == "true"
   expect orders(tab) == orders(by_name) and orders(tab)[2].starts_with("Eidsund at")
+}
+
+fn all_that_is_ordered(tab: BrowserTab) -> (List<Text>, List<Text>) {
+  (orders(tab), tab.texts(css(".choose[aria-pressed=true] b")))
+}
+
+test "a click on any part of a ring, whoever's it is, sends the chosen breaker to what's under it" {
+  set_time_limit(20m)
+  (tab, ice) = (open_paused(), vec2(46, 20.8))
+  var game = clicked(Game(1), 2, middle_of(1))
+  for (chosen, point) in [
+    (1, ice),
+    (0, ice + vec2(1, 0)),
+    (2, ice + vec2(-0.8, 0)),
+    (1, middle_of(3)),
+    (0, middle_of(3) + vec2(0.5, 0)),
+    (0, vec2(8, 30)),
+    (1, vec2(8, 30)),
+    (1, vec2(9, 30)),
+  ] {
+    tab.press("{chosen + 1}")
+    click_at(tab, point)
+    before = copy game.traffic.vessels[chosen]
+    game = clicked(game, chosen, point)
+    expect game.traffic.vessels[chosen] != before
+    expect all_that_is_ordered(tab)
+      == (List.filled_by(3, id => words.of_breaker(game, id)), [roster[chosen].name])
+  }
+}
+
+test "a click on a vessel that's in a ring chooses or hails it, and sends nobody" {
+  set_time_limit(20m)
+  tab = open_paused()
+  (tern, ymer) = (grid.center(chart.anchorages[0]), grid.center(chart.breaker_berths[1]))
+
+  // Sisu's lane ends right ahead of each, and the click is on her bow.
+  for (vessel, chosen, advice) in [(tern, "Sisu", "Tern, light hull"), (ymer, "Ymer", "")] {
+    click_at(tab, vessel + vec2(1.45, 0))
+    (before, _) = all_that_is_ordered(tab)
+    click_at(tab, vessel + vec2(0.6, 0))
+    expect tab.texts(css(".advice")).join("").starts_with(advice)
+    expect all_that_is_ordered(tab) == (before, [chosen])
+  }
 }

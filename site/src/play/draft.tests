@@ -162,7 +162,7 @@ test "a ship that only needs a breaker to move off is ringed" {
 const holm = grid.center(chart.harbors[7].cell)
 const lysvik = grid.center(chart.harbors[11].cell)
 
-fn clicked(game: Game, breaker: Int, point: Vec2) -> Game {
+pub fn clicked(game: Game, breaker: Int, point: Vec2) -> Game {
   var lane = Draft(game, breaker, false)
   lane.reach(point)
   lane.outcome
