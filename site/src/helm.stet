@@ -15,8 +15,9 @@ pub var can_grab = false
 
 var pointers = Pointers()
 
-// Whether the latest press took hold of no breaker, and hasn't turned out to be a drag.
-var is_tap_on_the_sea = false
+// What the latest press was on, if that's no hull and it hasn't turned out to be a drag.
+type Tap = sea | ring
+var tap: Tap? = none
 
 pub fn resize(width: F64, height: F64) {
   if (@viewport.width, @viewport.height) != (width, height) { @viewport.resize(width, height) }
@@ -35,11 +36,13 @@ pub fn press(event: PointerEvent) {
   // A second finger means a pinch.
   if @pointers.count() > 1 {
     session.drop_lane()
+    @tap = none
   } else if grip_at(point_of(event)) is some(grip) {
     session.begin_lane(grip.breaker, grip.is_hull)
+    @tap = if grip.is_hull { none } else { :ring }
+  } else {
+    @tap = :sea
   }
-
-  @is_tap_on_the_sea = session.draft is none
 }
 
 pub fn move(event: PointerEvent) {
@@ -54,16 +57,21 @@ pub fn move(event: PointerEvent) {
 }
 
 pub fn lift(event: PointerEvent) {
-  if not @pointers.lift(event) { @is_tap_on_the_sea = false }
+  was_dropped = @tap == :ring and session.draft is none
+  if not @pointers.lift(event) or was_dropped { @tap = none }
   session.finish_lane()
 }
 
 // A tap is heard here and not in `lift`, because Stet drops the second click of two if the first
 // was on something else, such as a dialog's button.
 pub fn click(event: PointerEvent) {
-  if not replace(edit @is_tap_on_the_sea, false) { return }
-  @hailed = freighter_at(point_of(event))
-  if @hailed is none { session.send_to(point_of(event)) }
+  if @tap.take() is none { return }
+  @hailed = none
+  match nearest(session.poses.map(pose => pose.at), point_of(event), 1) {
+    some(id) if id < breaker_count => session.choose(id)
+    some(id) => @hailed = id
+    none => session.send_to(point_of(event))
+  }
 }
 
 pub fn cancel(event: PointerEvent) {

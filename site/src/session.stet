@@ -94,13 +94,16 @@ pub fn recall(breaker: Int) {
   @game.recall(breaker)
 }
 
+// A press on a lane's ring may only be a click on the sea, so it doesn't choose the breaker yet.
 pub fn begin_lane(breaker: Int, replaces: Bool) {
-  @chosen = breaker
+  if replaces { @chosen = breaker }
   @draft = Draft(@game, breaker, replaces)
 }
 
 pub fn draw_lane_to(point: Vec2) {
-  if edit @draft is some(lane) { lane.reach(point) }
+  edit lane = @draft else return
+  lane.reach(point)
+  @chosen = lane.breaker
 }
 
 pub fn drop_lane() { @draft = none }
