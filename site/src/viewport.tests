@@ -12,3 +12,12 @@ test "an upright window starts close in, with the anchorage and Calf Isle in vie
   camera = window.camera()
   expect camera.top_left.x < 5 and 29 < camera.top_left.x + camera.size.x < 40
 }
+
+test "a window that's made narrow and then wide again shows the whole gulf" {
+  var window = Viewport {}
+  window.resize(1020.0, 668.0)
+  first = window.camera()
+  window.resize(390.0, 800.0)
+  window.resize(1020.0, 668.0)
+  expect window.camera() == first
+}
