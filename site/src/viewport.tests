@@ -21,3 +21,25 @@ test "a window that's made narrow and then wide again shows the whole gulf" {
   window.resize(1020.0, 668.0)
   expect window.camera() == first
 }
+
+type Change = resize(width: u8, height: u8) | zoom_in | pan
+
+test "a wide window shows what the player last chose to see, whatever shapes it had in between" (
+  changes: List<Change>,
+) {
+  var window = Viewport {}, chosen = Zoom()
+  for change in changes {
+    before = window.camera()
+    match change {
+      :resize(width, height) => window.resize(300.0 + F64(width) * 5.0, 300.0 + F64(height) * 5.0)
+      :zoom_in => window.follow(Motion { x: 100.0, y: 100.0, scale: 1.5 })
+      :pan => window.follow(Motion { x: 100.0, y: 100.0, dy: 40.0 })
+    }
+
+    if change is not :resize(_, _) and window.camera() != before { chosen = window.zoom }
+    if window.width >= window.height {
+      expect window.camera()
+        == Viewport { width: window.width, height: window.height, zoom: chosen }.camera()
+    }
+  }
+}
