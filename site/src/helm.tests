@@ -1,5 +1,5 @@
 import shading { Vec2, vec2 }
-import test_tabs { BrowserTab, css, wait }
+import test_tabs { BoundingBox, BrowserTab, css, wait }
 import ./gulf { open_gulf, open_paused, point_at, sisu }
 import ./play/chart
 import ./play/draft { clicked }
@@ -162,4 +162,18 @@ test "a click on a vessel that's in a ring chooses or hails it, and sends nobody
     expect tab.texts(css(".advice")).join("").starts_with(advice)
     expect all_that_is_ordered(tab) == (before, [chosen])
   }
+}
+
+test "the page shows the whole gulf again after its window has been narrow" {
+  set_time_limit(20m)
+  tab = open_paused()
+  var boards = List<List<BoundingBox>>()
+  for (width, height) in [(1020, 668), (390, 800), (1020, 668)] {
+    tab.resize(width, height)
+    wait(400ms)
+    boards.push(tab.bounding_boxes(css(".board")))
+    expect tab.is_disabled("Zoom out") == (width > height)
+  }
+
+  expect boards[2] == boards[0]
 }

@@ -9,8 +9,14 @@ const span = vec2(68, 44.5)
 
 pub const most_zoom = 4.0
 
-// `width` and `height` are the window's, in CSS pixels.
-pub data Viewport { width: F64 = 1280.0, height: F64 = 800.0, zoom: Zoom = Zoom() }
+// `width` and `height` are the window's, in CSS pixels. `chosen` is the view that the player last
+// moved to, which `zoom` may differ from until they move it again.
+pub data Viewport {
+  width: F64 = 1280.0,
+  height: F64 = 800.0,
+  zoom: Zoom = Zoom(),
+  chosen: Zoom = Zoom(),
+}
 
 fn Viewport.extents(self) -> (Extent, Extent) {
   fit = min(@width / F64(span.x), @height / F64(span.y))
@@ -43,11 +49,14 @@ pub fn Viewport.pixels(self, count: F32) -> F32 { count * @camera().size.x / F32
 
 pub fn Viewport.follow(edit self, motion: Motion) {
   (across, down) = @extents()
+  before = @camera()
   @zoom.follow(motion, across, down, most_zoom)
+  if @camera() != before { @chosen = @zoom }
 }
 
 // The whole gulf would be tiny in an upright window, so that starts close in on the ice edge.
 pub fn Viewport.resize(edit self, width: F64, height: F64) {
   if height > width and @height <= @width { @zoom = Zoom(scale: 1.1 * height / width, x: 0.28) }
+  if height <= width and @height > @width { @zoom = @chosen }
   (@width, @height) = (width, height)
 }
