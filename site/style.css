@@ -76,6 +76,9 @@ canvas.can-grab { cursor: crosshair; }
   text-align: left; white-space: normal;
 }
 
+/* These lie over forest, snow or ice, so only the sign fades when one is disabled. */
+.zoomable-buttons [aria-disabled="true"] { opacity: 1; color: #8b9299; background: #25282c; }
+
 .advice {
   position: absolute; inset: auto 70px 10px 232px; width: fit-content; max-width: none; margin: 0 auto;
   padding: 5px 14px; border-radius: 15px; background: var(--glass); font-size: 14px;
