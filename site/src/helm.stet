@@ -2,14 +2,14 @@
 // view.
 import shading { Vec2 }
 import extra/gestures { Motion, Pointers }
-import ./play/fleet { breaker_count }
+import ./play/fleet { breaker_count, roster }
 import ./rules/grid
 import ./session
 import ./viewport { Viewport }
 
 pub var viewport = Viewport {}
 
-// The freighter that's under the pointer, or that was last tapped.
+// The freighter that's under the pointer, or that was last tapped or stepped to by a key.
 pub var hailed: Int? = none
 pub var can_grab = false
 
@@ -28,6 +28,14 @@ pub fn move_view(motion: Motion) { @viewport.follow(motion) }
 pub fn zoom_by(scale: F64) {
   move_view(Motion { x: @viewport.width / 2.0, y: @viewport.height / 2.0, scale })
 }
+
+// Steps forward or back through the freighters, and around from the last to the first.
+pub fn hail_another(step: Int) {
+  from = @hailed else (if step > 0 { roster.size - 1 } else { breaker_count })
+  @hailed = breaker_count + (from - breaker_count + step).floor_mod(roster.size - breaker_count)
+}
+
+pub fn end_hail() { @hailed = none }
 
 pub fn press(event: PointerEvent) {
   if event.button != 0 { return }

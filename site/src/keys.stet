@@ -4,7 +4,15 @@ import widgets/shortcuts { Command, Listener }
 import ./helm
 import ./session { Speed }
 
-pub type Action = choose(breaker: Int) | recall | pilot | toggle(Speed) | drop_lane | help
+pub type Action =
+  | choose(breaker: Int)
+  | recall
+  | pilot
+  | toggle(Speed)
+  | hail_next
+  | hail_previous
+  | escape
+  | help
 
 pub const commands: List<Command<Action>> = [
   Command { id: Action.choose(0), label: "Choose Sisu", keys: "1" },
@@ -14,7 +22,13 @@ pub const commands: List<Command<Action>> = [
   Command { id: Action.pilot, label: "Hand it to a pilot, or take it back", keys: "a" },
   Command { id: Action.toggle(:paused), label: "Pause", keys: "p" },
   Command { id: Action.toggle(:fast), label: "Fast forward", keys: "f" },
-  Command { id: Action.drop_lane, label: "Drop the lane that you're drawing", keys: "escape" },
+  Command { id: Action.hail_next, label: "Hail the next freighter", keys: "n" },
+  Command { id: Action.hail_previous, label: "Hail the freighter before", keys: "b" },
+  Command {
+    id: Action.escape,
+    label: "End a hail, or drop the lane you're drawing",
+    keys: "escape",
+  },
   Command { id: Action.help, label: "How to play", keys: "?" },
 ]
 
@@ -36,7 +50,12 @@ fn perform(wanted: Action) {
     :recall => session.recall(session.chosen)
     :pilot => session.toggle_pilot(session.chosen)
     :toggle(speed) => session.set_speed(if session.speed == speed { :steady } else { speed })
-    :drop_lane => session.drop_lane()
+    :hail_next => helm.hail_another(1)
+    :hail_previous => helm.hail_another(-1)
+    :escape => {
+      session.drop_lane()
+      helm.end_hail()
+    }
     :help => session.set_reading(true)
   }
 }

@@ -1,5 +1,7 @@
 import test_tabs { BrowserTab, css }
-import ./gulf { open_gulf }
+import ./gulf { open_gulf, open_paused, point_at }
+import ./play/chart
+import ./rules/grid
 
 with test_tabs
 
@@ -44,4 +46,31 @@ test "each key does just what its button does, wherever the focus is" {
     if not clicked.is_disabled(button) { clicked.click(button) }
     expect all_that_shows(typed) == all_that_shows(clicked)
   }
+}
+
+fn advised(tab: BrowserTab) -> Text { tab.texts(css(".advice")).join("") }
+
+test "keys step through the freighters, who answer as they do to the pointer, and order nothing" {
+  set_time_limit(20m)
+  (typed, pointed) = (open_paused(), open_paused())
+  answers = chart.anchorages.map(anchorage => {
+    point_at(pointed, grid.center(anchorage))
+    advised(pointed)
+  })
+
+  expect Set.of(answers).size == 14 and answers[0].starts_with("Tern, light hull")
+  at_first = all_that_shows(typed)
+  for (key, in_turn) in [("n", answers), ("b", answers.reversed())] {
+    for answer in in_turn + [in_turn[0]] {
+      typed.press(key)
+      expect advised(typed) == answer
+    }
+
+    typed.press("escape")
+    expect all_that_shows(typed) == at_first
+  }
+
+  typed.press("?")
+  expect typed.is_visible("Hail the next freighter")
+    and typed.is_visible("Hail the freighter before")
 }
