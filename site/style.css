@@ -31,6 +31,8 @@ canvas.can-grab { cursor: crosshair; }
 }
 .board button.awaited { color: #241505; background: #ffe2a8; box-shadow: 0 0 0 1px #6b4a1c; }
 .board button:hover { outline: 2px solid white; }
+/* In a small window, the chart's edge may keep a name that Tab has reached level with a panel. */
+.board:has(:focus-visible) { z-index: 1; }
 .in-port {
   position: absolute; top: 100%; left: 50%; translate: -50% 2px; width: 9em;
   display: flex; flex-wrap: wrap; justify-content: center; gap: 2px;

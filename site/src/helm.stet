@@ -29,10 +29,14 @@ pub fn zoom_by(scale: F64) {
   move_view(Motion { x: @viewport.width / 2.0, y: @viewport.height / 2.0, scale })
 }
 
+pub fn bring_into_view(point: Vec2) { @viewport.bring_into_view(point) }
+
 // Steps forward or back through the freighters, and around from the last to the first.
 pub fn hail_another(step: Int) {
   from = @hailed else (if step > 0 { roster.size - 1 } else { breaker_count })
-  @hailed = breaker_count + (from - breaker_count + step).floor_mod(roster.size - breaker_count)
+  id = breaker_count + (from - breaker_count + step).floor_mod(roster.size - breaker_count)
+  @hailed = id
+  bring_into_view(session.poses[id].at)
 }
 
 pub fn end_hail() { @hailed = none }

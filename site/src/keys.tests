@@ -1,4 +1,4 @@
-import test_tabs { BrowserTab, css }
+import test_tabs { BoundingBox, BrowserTab, css, wait }
 import ./gulf { open_gulf, open_paused, point_at }
 import ./play/chart
 import ./rules/grid
@@ -73,4 +73,58 @@ test "keys step through the freighters, who answer as they do to the pointer, an
   typed.press("?")
   expect typed.is_visible("Hail the next freighter")
     and typed.is_visible("Hail the freighter before")
+}
+
+fn is_in_plain_view(tab: BrowserTab, box: BoundingBox) -> Bool {
+  window = tab.bounding_box(css("canvas"))
+  covers = tab.bounding_boxes(css(".panel, .advice, .zoomable-buttons"))
+  0.0 <= box.x <= window.width - box.width
+    and 0.0 <= box.y <= window.height - box.height
+    and not covers.any(cover => cover.overlaps(box))
+}
+
+test "in a view that's zoomed in, each port that Tab reaches comes into plain view" {
+  set_time_limit(20m)
+  tab = open_paused()
+  for (width, height, zooms) in [(1020, 668, 2), (1020, 668, 1), (680, 445, 2), (390, 800, 0)] {
+    tab.resize(width, height)
+    wait(400ms)
+    if width > height { tab.press("0") }
+    for _ in 0..zooms { tab.click("Zoom in") }
+    for _ in 0..20 { tab.press("left") }
+    tab.focus("Send Sisu to Outer Quay")
+    names = chart.harbors.map(harbor => "Send Sisu to {harbor.name}")
+    for (key, in_turn) in [("shift+tab", names.reversed()), ("tab", names)] {
+      for name in in_turn[1..] {
+        tab.press(key)
+        expect tab.is_focused(name) and is_in_plain_view(tab, tab.bounding_box(name))
+      }
+    }
+  }
+}
+
+test "where the chart's edge leaves a port level with a panel, Tab brings its name to the front" {
+  set_time_limit(20m)
+  tab = open_paused()
+  tab.resize(390, 800)
+  wait(400ms)
+  tab.click("Zoom in")
+  tab.focus("Send Sisu to Dalvik")
+  tab.press("tab")
+  expect tab.bounding_box("Send Sisu to Eidsund").overlaps(tab.bounding_box(css(".bridge")))
+  tab.click("Send Sisu to Eidsund")
+  tab.resize(1020, 668)
+  expect tab.texts(css(".choose small"))[0].starts_with("Eidsund at")
+}
+
+test "a freighter that a key hails comes into plain view" {
+  set_time_limit(20m)
+  tab = open_paused()
+  tab.resize(1020, 668)
+  wait(400ms)
+  for _ in 0..2 { tab.click("Zoom in") }
+  for k in 0..14 {
+    tab.press("n")
+    expect is_in_plain_view(tab, tab.bounding_boxes(css(".pin > .flag"))[k])
+  }
 }

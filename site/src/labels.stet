@@ -27,6 +27,7 @@ fn masthead(id: Int) -> Vec2 {
 }
 
 // A board lists the ships in its port, since they lie too close together to fly their own flags.
+// It comes into view on Tab, and not on any focus, which would move it from under a click.
 view Nameboard(harbor: Harbor) {
   live place = helm.viewport.pixel_of(board_place(harbor))
   live name = chart.harbors[harbor].name
@@ -37,6 +38,7 @@ view Nameboard(harbor: Harbor) {
       class.awaited={@is_awaited}
       aria-label="Send {roster[session.chosen].name} to {@name}"
       on.click={session.send_to(landing_place(harbor))}
+      on.keyup={if event.key == "Tab" { helm.bring_into_view(board_place(harbor)) }}
     >
       {@name}
     </button>

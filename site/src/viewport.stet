@@ -60,3 +60,13 @@ pub fn Viewport.resize(edit self, width: F64, height: F64) {
   if height <= width and @height > @width { @zoom = @chosen }
   (@width, @height) = (width, height)
 }
+
+// Moves the view to put a point in the middle, as far as the chart's edges allow, unless it's
+// already well clear of the panels. The widest of those are on the left.
+pub fn Viewport.bring_into_view(edit self, point: Vec2) {
+  (x, y) = @pixel_of(point)
+  if 280.0 < x < @width - 80.0 and 100.0 < y < @height - 140.0 { return }
+  (across, down) = @extents()
+  to_the_middle = Motion { x, y, dx: @width / 2.0 - x, dy: @height / 2.0 - y }
+  @zoom.follow(to_the_middle, across, down, most_zoom)
+}

@@ -43,3 +43,15 @@ test "a wide window shows what the player last chose to see, whatever shapes it 
     }
   }
 }
+
+test "a point that's in plain view, or in a view of the whole gulf, moves nothing" {
+  var window = Viewport { width: 1360.0, height: 890.0 }
+  whole = window.camera()
+  window.bring_into_view(vec2(1, 1))
+  expect window.camera() == whole
+
+  window.follow(Motion { x: 680.0, y: 445.0, scale: 2.0 })
+  close = window.camera()
+  window.bring_into_view(vec2(36, 24))
+  expect window.camera() == close
+}
