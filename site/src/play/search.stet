@@ -91,7 +91,9 @@ pub fn explore(
       // Most cells are open water that she has reached already, or pack that nobody has cut.
       if seen.latest[next] == always_open.until { continue }
       if ice.pack[next] > hull.limit and ice.cuts[next].is_empty() { continue }
-      for opening in unless_held(openings(ice, hull, next, here.time), next, held) {
+      var open = openings(ice, hull, next, here.time)
+      if not held.is_empty() { open = unless_held(open, next, held) }
+      for opening in open {
         depart = max(here.time, opening.from)
         (arrive, closes) = (depart + hull.pace, min(here.opening.until, opening.until))
         latest = min(max(here.latest, depart) + slowest_pace, closes)
