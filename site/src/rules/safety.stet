@@ -1,7 +1,8 @@
 // The harms that Traffic's rules are there to prevent, as a crew would put them.
+import ./grid { Cell }
 import ./ice { Ice }
 import ./passage { Leg, for_good }
-import ./traffic { Traffic }
+import ./traffic { Traffic, can_stop_after, stays_open }
 import ./weather { Minute }
 
 // At no minute of a passage is there ice around a vessel that's too thick for its hull.
@@ -88,26 +89,46 @@ pub spec fn share_a_channel(ours: [Leg], i: Int, theirs: [Leg], j: Int, length: 
   }
 }
 
-// No breaker is held to a lane for nothing. If it can't be recalled from a last stretch that it
-// hasn't begun, no other breaker will make that cut, and some vessel would be beset without it.
-pub proof fn only_a_needed_cut_is_kept(traffic: Traffic, id: Int, last: Leg, uncut: Ice) {
+// No breaker is held to a lane for nothing. Suppose that it can't be recalled, but gave up all but
+// its first `kept` legs anyway, and the ice was left `uncut` by the rest. Then some vessel would be
+// beset, or would find the breaker lying in the ice in her way.
+pub proof fn no_shorter_lane_would_do(traffic: Traffic, id: Int, kept: Int, uncut: Ice) {
   require 0 <= id < traffic.vessels.size and traffic.vessels[id].hull == :breaker
-  require traffic.vessels[id].passage.last() == last and last.depart >= traffic.now
+
+  spec lane = traffic.vessels[id].passage
+
+  require 0 <= kept < lane.size and every k in kept..lane.size { lane[k].depart >= traffic.now }
   require not traffic.can_recall(id)
   require uncut.pack == traffic.ice.pack and identical(uncut.weather, traffic.ice.weather)
-  require every cut in uncut.cuts[last.to] {
-    cut != last.arrive and traffic.ice.cuts[last.to].has(cut)
+  require every cell: Cell {
+    every cut in uncut.cuts[cell] {
+      traffic.ice.cuts[cell].has(cut)
+        and ((every k in kept..lane.size { lane[k].to != cell or lane[k].arrive != cut })
+          or any other in 0..traffic.vessels.size {
+            other != id
+              and traffic.vessels[other].hull == :breaker
+              and traffic.vessels[other].passage.any(leg => leg.to == cell and leg.arrive == cut)
+          })
+    }
   }
 
-  claim every other in 0..traffic.vessels.size {
-    other == id
-      or traffic.vessels[other].hull != :breaker
-      or every leg in traffic.vessels[other].passage {
-        leg.to != last.to or leg.arrive != last.arrive
-      }
-  }
+  spec end = lane[kept].from
+  spec stops_at = if kept == 0 { traffic.now } else { lane[kept - 1].arrive }
 
-  claim any vessel in traffic.vessels {
+  claim (any vessel in traffic.vessels {
     any leg in vessel.passage { not leg.is_open(uncut, vessel.hull) }
+  })
+    or (traffic.ice.pack[end] > 0 and any other in 0..traffic.vessels.size {
+      other != id and any leg in traffic.vessels[other].passage {
+        (leg.from == end or leg.to == end) and leg.arrive >= stops_at
+      }
+    })
+
+  prove not can_stop_after(traffic, id, kept)
+  if every vessel in traffic.vessels {
+    every leg in vessel.passage { leg.is_open(uncut, vessel.hull) }
+  } {
+    prove every cell: Cell { stays_open(traffic, cell, id, kept) }
+    prove end == traffic.vessels[id].stop_after(kept, traffic.now).cell
   }
 }

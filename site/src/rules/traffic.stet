@@ -304,7 +304,13 @@ fn Traffic.shorter_lane(self, id: Int) -> Int? {
 
   if @vessels[id].hull != :breaker { return none }
   for kept, leg in reverse @vessels[id].passage {
+    invariant every cell: Cell { stays_open(self, cell, id, kept + 1) }
+
     if leg.depart < @now or @is_counted_on(leg.to, id, kept) { return none }
+    prove every cell: Cell { stays_open(self, cell, id, kept) } by {
+      only_its_own_cell_loses_a_cut(self, cell, id, kept)
+    }
+
     if not @would_block(id, kept) { return kept }
   }
 
@@ -312,16 +318,38 @@ fn Traffic.shorter_lane(self, id: Int) -> Int? {
 }
 
 // The breaker could give up all but its first `kept` legs, and do no harm.
-spec fn can_stop_after(traffic: Traffic, id: Int, kept: Int) -> Bool {
+pub spec fn can_stop_after(traffic: Traffic, id: Int, kept: Int) -> Bool {
   require 0 <= id < traffic.vessels.size
 
   spec lane = traffic.vessels[id].passage
   traffic.vessels[id].hull == :breaker
     and 0 <= kept < lane.size
     and not traffic.would_block(id, kept)
-    and every k in kept..lane.size {
-      lane[k].depart >= traffic.now and not traffic.is_counted_on(lane[k].to, id, kept)
+    and (every k in kept..lane.size { lane[k].depart >= traffic.now })
+    and every cell: Cell { stays_open(traffic, cell, id, kept) }
+}
+
+// Whoever is due in this cell has a cut to rely on, if she needs one, that the breaker won't lose.
+pub spec fn stays_open(traffic: Traffic, cell: Cell, id: Int, kept: Int) -> Bool {
+  require 0 <= id < traffic.vessels.size and 0 <= kept
+
+  every vessel in traffic.vessels {
+    every leg in vessel.passage {
+      (leg.from != cell and leg.to != cell)
+        or traffic.ice.pack[cell] <= vessel.hull.limit
+        or any cut in traffic.ice.cuts[cell] {
+          cut <= leg.depart
+            and traffic.ice.weather.growth(cut, leg.arrive) <= vessel.hull.limit
+            and not traffic.is_lost(cell, cut, id, kept)
+        }
     }
+  }
+}
+
+proof fn only_its_own_cell_loses_a_cut(traffic: Traffic, cell: Cell, id: Int, kept: Int) {
+  require 0 <= id < traffic.vessels.size and 0 <= kept < traffic.vessels[id].passage.size
+  require stays_open(traffic, cell, id, kept + 1)
+  claim cell == traffic.vessels[id].passage[kept].to or stays_open(traffic, cell, id, kept)
 }
 
 // Whether some vessel would come to the cell that a breaker held, if it kept only so many legs.
@@ -334,6 +362,9 @@ fn Traffic.would_block(self, id: Int, kept: Int) -> Bool {
 
 // Whether a cell would be too thick for some vessel's passage, if a breaker kept only so many legs.
 fn Traffic.is_counted_on(self, cell: Cell, id: Int, kept: Int) -> Bool {
+  proved require 0 <= id < @vessels.size and 0 <= kept
+  claim result == not stays_open(self, cell, id, kept)
+
   lost = @ice.cuts[cell].filter(cut => @is_lost(cell, cut, id, kept))
   @vessels.any(vessel => vessel.passage.any(leg => {
     (leg.from == cell or leg.to == cell)
@@ -354,10 +385,42 @@ fn Traffic.shorten_lane(edit self, id: Int, kept: Int) {
   given_up = copy @vessels[id].passage
   @vessels[id].passage.truncate(kept)
   withdraw_cuts(edit @ice, given_up[kept..], @vessels)
+  prove every cell: Cell {
+    every cut in (old @ice).cuts[cell] {
+      (old self).is_lost(cell, cut, id, kept) or @ice.cuts[cell].has(cut)
+    }
+  }
+
+  prove every vessel in old @vessels {
+    every leg in vessel.passage {
+      stays_open(old self, leg.from, id, kept) and stays_open(old self, leg.to, id, kept)
+    }
+  }
+
+  prove every vessel in old @vessels {
+    every leg in vessel.passage { leg.is_open(@ice, vessel.hull) }
+  }
 }
 
 // Another breaker may be due in the same cell at the same minute, and then the cut stays.
 fn withdraw_cuts(edit ice: Ice, legs: [Leg], vessels: [Vessel]) {
+  claim ice.pack == old ice.pack and identical(ice.weather, old ice.weather)
+  claim every cell: Cell {
+    every cut in ice.cuts[cell] {
+      (old ice).cuts[cell].has(cut)
+        and (is_promised(vessels, cell, cut)
+          or not legs.any(leg => leg.to == cell and leg.arrive == cut))
+    }
+  }
+
+  claim every cell: Cell {
+    every cut in (old ice).cuts[cell] {
+      ice.cuts[cell].has(cut)
+        or (legs.any(leg => leg.to == cell and leg.arrive == cut)
+          and not is_promised(vessels, cell, cut))
+    }
+  }
+
   for leg in legs {
     if not is_promised(vessels, leg.to, leg.arrive) { ice.remove_cut(leg.to, leg.arrive) }
   }
