@@ -276,20 +276,7 @@ pub fn Traffic.recall(edit self, id: Int) {
   claim (old @vessels)[id].hull == :breaker or identical(self, old self)
   claim every other in 0..@vessels.size { other == id or @vessels[other] == (old @vessels)[other] }
 
-  while @shorter_lane(id) is some(kept) {
-    // Without these, the proof needs the prover's longer search.
-    invariant @vessels[id].passage.is_prefix_of((old @vessels)[id].passage)
-    invariant carries_on((old @vessels)[id], @vessels[id], @now)
-    invariant every cell: Cell {
-      every cut in (old @ice).cuts[cell] { cut > @now or @ice.cuts[cell].has(cut) }
-    }
-
-    invariant every cell: Cell {
-      every cut in @ice.cuts[cell] { (old @ice).cuts[cell].has(cut) }
-    }
-
-    @shorten_lane(id, kept)
-  }
+  while @shorter_lane(id) is some(kept) { @shorten_lane(id, kept) }
 }
 
 pub fn Traffic.can_recall(self, id: Int) -> Bool { @shorter_lane(id) is not none }
