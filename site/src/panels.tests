@@ -87,3 +87,15 @@ test "the pilots step in if nobody plays, and an order relieves one" {
   expect tab.attribute("Pilot for Sisu", "aria-pressed") == "false"
   expect tab.attribute("Pilot for Ymer", "aria-pressed") == "true"
 }
+
+test "a breaker that's sent into a convoy's channel is then said to be blocking it" {
+  set_time_limit(20m)
+  tab = open_gulf(is_drawn: false, is_paused: true)
+  for button in ["Send Sisu to Calf Isle", "Ymer"] { tab.click(button) }
+  click_at(tab, shading.vec2(20, 19.9))
+  tab.resize(1360, 890)
+  expect tab.texts(css(".choose small"))[1].starts_with("Lane's end at")
+  tab.click("Fast forward")
+  wait(6s)
+  expect tab.texts(css(".choose small")) == ["Waiting", "Blocking its channel", "Waiting"]
+}

@@ -50,11 +50,43 @@ test "no ship comes to harm when breakers are sent to stop in the way" {
   give_random_orders(u8(each(0..24)), stops_in_channels: true)
 }
 
+test "the pilots deliver everything after a player has left the breakers in the channels" {
+  set_time_limit(120s)
+  var game = Game(1)
+  for (breaker, port) in [(0, 2), (1, 1), (2, 0)] {
+    cells = game.quickest_way(breaker, fleet.home(breaker), chart.harbors[port].cell) else []
+    expect game.order(breaker, cells + cells[cells.size - 5..cells.size - 1].reversed())
+  }
+
+  for _ in 0..12 * hour { game.tick() }
+  expect game.traffic.held_against(breaker_count).size == 3
+  while not game.is_over() {
+    steer(edit game, _ => true)
+    game.tick()
+  }
+
+  expect game.cargo.delivered() == 288
+}
+
+// A ship that had a passage keeps it, unless she has chosen one that ends nearer her goal, or
+// sooner.
+fn nobody_is_set_back(before: Game, game: Game) {
+  for id in breaker_count..roster.size {
+    (had, has) = (before.traffic.vessels[id].passage, game.traffic.vessels[id].passage)
+    if had.is_empty() or has == had { continue }
+    goal = game.goal(id) else panic("a ship with a passage has a goal")
+    (old_end, end) = (had[had.size - 1], has.last() else panic("she has lost her passage"))
+    expect (steps_between(end.to, goal), end.arrive)
+      < (steps_between(old_end.to, goal), old_end.arrive)
+  }
+}
+
 fn give_random_orders(seed: u8, stops_in_channels: Bool = false) {
   var game = Game(seed), rng = random.new(seed)
   var lookout = Lookout(game)
   for _ in 0..16 {
     breaker = rng.below(breaker_count)
+    before = copy game
     if rng.chance(0.5) { game.recall(breaker) }
     lookout.hail_the_waiting(game)
     to = somewhere(game, edit rng, stops_in_channels, 13)
@@ -64,6 +96,7 @@ fn give_random_orders(seed: u8, stops_in_channels: Bool = false) {
       expect game.order(breaker, cells) == not is_taken
     }
 
+    nobody_is_set_back(before, game)
     for _ in 0..rng.below(3 * hour) { lookout.watch_a_minute(edit game) }
   }
 
