@@ -6,27 +6,23 @@ A quiet winter game, drawn in the browser by WebGPU. Fourteen freighters wait at
     stet prove   # proves the rules
     stet test    # runs the tests, which need Chromium for the page
 
-## Open questions
-
-- **May a convoy pass a breaker that has stopped in its channel?** The spec says that ships never overtake there. If you send Sisu to Calf Isle and recall it, it stops at the channel's mouth, and its convoy sails by, partly over its hull. A ship also gets ahead of a breaker that calls at a port or makes a loop. The alternative is that a stopped breaker blocks its channel, and a recall leaves it a lane to open water.
-- **Must a captain find every passage?** In about one random game in a hundred, some captain misses one, mostly a long way around. Finding more takes a slower search, and would send ships on day-long detours.
-- **Should a keyboard be able to do everything?** It can send a breaker to any harbor, but it can't draw a lane or hear a captain's plan, which is why `stet check` warns of the canvas's click. When the view is zoomed in, Tab also reaches ports that are off the screen.
-- **What should a drag do to a breaker that ships are counting on?** Its new lane starts where the promised one ends, and first comes all the way back to the pointer. It could go straight to where the drag ends.
-- **What should a click do where a port has a vessel or a lane's ring in it?** It hails that ship or chooses that breaker, and sends nobody. The port's name always sends the chosen breaker.
-
 ## Playing
 
-- **Drag from an icebreaker** to draw its lane, or from the ring at a lane's end to draw on. The clock waits while you draw, and the ships that will follow are ringed, unless they could have gone without it. A click on a port or on the ice sends the chosen breaker there.
-- **Captains decide for themselves.** Each flies the first letter of her port, and may stop in another that's on the way. Point at a ship to hear her plan. A time that's 23 hours off or more names its day, and a day runs from 09:00 to 09:00.
-- **Recall** a breaker to take back the part of its lane that no ship is counting on.
+- **Drag from an icebreaker** to draw its lane, or from the ring at a lane's end to draw on. The clock waits while you draw, and a ship is ringed if she needs the lane's cuts, or needs the breaker to move off. If other vessels oblige a breaker to keep some of its lane, a drag from its hull goes on from there by the quickest way to the pointer, whatever that has crossed.
+- **Click** on a port or on the ice to send the chosen breaker there, even if a ring lies over it. A click on a breaker chooses it, and one on a freighter hails her.
+- **Captains decide for themselves.** Each flies the first letter of her port, and may stop in another that's on the way. Point at a ship to hear her plan, or step through them with `N` and `B`, until Escape. A time that's 23 hours off or more names its day, and a day runs from 09:00 to 09:00.
+- **A breaker that stops in the ice holds its cell** until it leaves, and reads "Blocking its channel" once it has no lane. Captains wait in shelter or go another way, and other breakers' lanes go around, a cell clear of it where there's room. Open sea and the ports' pools aren't held.
+- **A lane that ends in the ice** gets there after every vessel that's due has gone by. It can't end where another breaker will be lying, so a click there does nothing.
+- **Recall** a breaker to leave it the shortest lane that keeps every needed cut and stops in nobody's way.
 - **Or just watch.** A breaker's wheel hands it to a pilot. If you give no order and touch no wheel in the first winter's first eight hours, the pilots take all three, and go on from winter to winter.
-- Drag the ice to pan, scroll or pinch to zoom, and press `?` for the keys.
+- Drag the ice to pan, scroll or pinch to zoom, and press `?` for the keys. When the view is zoomed in, a ship that a key hails, or a port that Tab reaches, comes into view. A keyboard can't draw freehand, which is why `stet check` warns of the canvas's click.
+- An upright window starts close in on the ice edge. When it's wide again, it goes back to the whole gulf, or to wherever you last moved the view.
 
 A winter takes up to ten minutes, and each has its own ridges, weather and order of cargo. Nothing is saved when the page is closed.
 
 ## The rules
 
-The sea is a honeycomb of cells, and a *stretch* leads from one cell to the next. A *shelter* is a port or an anchorage.
+The sea is a honeycomb of cells, and a *stretch* leads from one cell to the next. A *shelter* is a port or an anchorage. A cell is *in the ice* if it has any when it's left alone, so a channel counts however fresh it is.
 
 ### Proved
 
@@ -35,9 +31,11 @@ The claims are in site/src/rules, and on `Game` and `Draft` in site/src/play.
 - **No ship is caught by the ice.** At every minute that a ship is due on a stretch, both of its ends are thin enough for her hull. That stays true when lanes are added or recalled.
 - **Ice is cut just where and when a breaker comes.** Each cut that's still to come is on some breaker's lane. It's made only as the clock reaches that breaker's arrival, and is never changed afterward.
 - **No vessel jumps.** It keeps every stretch that it has begun, and moors where its passage ends. An order only adds to the end of a lane, and a recall only takes from there.
-- **A recall takes back all that it safely can.** It stops only at a stretch that the breaker has begun, or at a cut without which some ship's passage wouldn't be open.
+- **No lane takes away a passage.** Adding to a lane or recalling it changes no other vessel's plan. What the captains then choose is only tested.
+- **A recall takes back all that it safely can.** Any shorter lane would drop a stretch that the breaker has begun, lose a cut that some passage needs, or stop in the ice where another vessel is still due.
 - **A freighter's passage goes from shelter to shelter,** a cell at a time and without stopping. She can't be given another once she has left.
-- **Nobody overtakes in a channel.** No two vessels, including breakers, are due on one stretch in the same direction at once. Two that take the same stretches keep their order through all of them, unless the leader is a breaker that stops. Vessels can meet, a ship can pass one that's moored, and two that part and join again may change places.
+- **Nobody sails over a stopped breaker.** While one lies in the ice, briefly or for good, no other vessel is on a stretch to or from its cell.
+- **Nobody overtakes in a channel.** No two vessels, including breakers, are due on one stretch in the same direction at once. Two that take the same stretches keep their order through all of them, unless the leader is a breaker that stops in open sea or a pool. Vessels can meet, a ship can pass one that's moored in shelter, and two that part and join again may change places.
 - **A passage or a lane that keeps those rules is accepted,** if it doesn't begin in the past. A stretch counts as open only if each end is thin already, or one cut keeps it so from start to finish.
 - **Every crate is on a quay, aboard or delivered.** None is made or lost, changes where it's going, or is delivered to the wrong harbor.
 - **A crate moves only between a ship and the harbor where she lies.** One that's aboard is on a freighter of the fleet, and she never has more than her hull holds.
@@ -50,12 +48,17 @@ The proofs take some things as given. These are tested: which cells are neighbor
 
 The proofs would also hold if nobody ever proposed a passage, and they don't reach the page. So these are tested too:
 
-- **A captain seldom waits while a passage is open to her,** either to her goal or to a port that's ten cells nearer to it for a detour of up to three. She looks when the winter starts, when she moors, after each order or recall, and when another ship gives up a passage. She tries eight routes to each shelter, and then the first with one more cell, so she can miss a passage and needn't take the best. She misses none in the games that the tests play, by a second opinion that tries three steady speeds and a departure every seven minutes, and leaves out loops that only kill time.
+- **A captain seldom waits while a passage is open to her,** either to her goal or to a port that's ten cells nearer to it for a detour of up to three. She looks when the winter starts, when she moors, after each order or recall, and when another ship gives up a passage.
+- **She needn't find every passage.** She tries up to eight routes to each shelter, and then the first with one more cell. She won't sail a loop to kill time, may miss a long way around, and needn't take the best. She misses none in the games that the tests play, by a second opinion that tries three steady speeds and a departure every seven minutes. That leaves out loops, and passages that are over twice as long as the direct way. In other random games, it finds a miss in about one of 500.
+- After an order or a recall, a ship keeps her passage unless she takes one that ends nearer her goal, or as near and sooner.
 - A ship unloads and loads when she moors, and stays forty minutes if she has landed crates.
 - No vessel goes faster than its hull can.
-- A lane can be drawn to anywhere on the sea, and letting go of it gives the order. A lane that's dropped gives none, and nor does a double click that closes a dialog.
-- A ringed ship comes behind the breaker, and a lane that rings nobody can be recalled at once.
+- A lane can be drawn to anywhere on the sea but ice where another breaker will lie, and letting go of it gives the order. A lane that's dropped gives none, and nor does a double click that closes a dialog.
+- A drag from a breaker that has to keep some of its lane gives just what a recall and a click would.
+- A ringed ship comes behind the breaker or through the cell that it has left, and a lane that rings nobody can be recalled at once.
+- A breaker that stops in a port's pool is drawn at a berth, clear of the ships that are then due to come in.
 - The pilots deliver everything within the winter.
+- Clicks, keys and the view do as "Playing" says.
 - **Old channels remain as pale seams.** One from the first morning is as plain on the last as on the second.
 - The picture and the text match the game. Page tests look for the sea, the ice, channels, lanes, ships, crates, houses, trees and lamplight.
 
@@ -63,9 +66,9 @@ Some tests play whole winters, and others give random orders. Meanwhile a lookou
 
 ### Checked as it runs, or not at all
 
-The game panics if a winter starts with cut ice, if a freighter starts outside a shelter, or if she moors outside a harbor. It isn't proved never to panic, or that its searches end.
+The game panics if a winter starts with cut ice, if a breaker starts in the ice or a freighter outside a shelter, or if she moors outside a harbor. It isn't proved never to panic, or that its searches end.
 
-No test looks in the picture for smoke, snow, searchlights or the northern lights. Ships are drawn on a smoothed track, and may overlap for a moment, even in a channel.
+No test looks in the picture for smoke, snow, searchlights or the northern lights, or at the zoom buttons' colors. Ships are drawn on a smoothed track, and may overlap for a moment in a pool or a channel, or as one passes through the cell beside a stopped breaker.
 
 ## The code
 

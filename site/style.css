@@ -90,7 +90,7 @@ canvas.can-grab { cursor: crosshair; }
 
 dialog { color: var(--ink); background: #0d2134; font-size: 14px; }
 dialog p { color: inherit; }
-dialog:has(.shortcuts) { width: 42rem; max-width: calc(100% - 16px); }
+dialog:has(.shortcuts) { width: 58rem; max-width: calc(100% - 16px); }
 dl.shortcuts { display: grid; grid-template-columns: repeat(auto-fit, minmax(17rem, 1fr)); gap: 0 24px; }
 dialog::backdrop { background: rgb(4 12 24 / 0.25); backdrop-filter: none; }
 dialog h2 { font: italic 22px/1.2 var(--font-heading); outline: none; }

@@ -22,7 +22,7 @@ view Help() {
     <h2 tabindex="-1" autofocus>"Get every crate through in eight days"</h2>
     <p>
       <b>"Drag from an icebreaker"</b>
-      " to draw its lane, or from the ring at a lane's end to draw on. A click on a port or on the ice sends the chosen breaker there. Rubble ridges slow it down."
+      " to draw its lane, or from the ring at a lane's end to draw on. A click on a port or on the ice sends the chosen breaker there, even through a ring. Rubble ridges slow it down."
     </p>
     <p>
       <b>"Captains decide for themselves."</b>
@@ -34,10 +34,16 @@ view Help() {
     </p>
     <p>
       <b>"A lane is a promise."</b>
-      " Once a captain is counting on it, it can't be taken back. To sit and watch, press a breaker's wheel, and a pilot will steer it."
+      " Once a captain is counting on it, it can't be taken back, and a drag from the breaker goes straight on from the part that it keeps. To sit and watch, press a breaker's wheel, and a pilot will steer it."
+    </p>
+    <p>
+      <b>"A breaker that stops in the ice blocks its channel."</b>
+      " Others wait or go around until you move it. So it only stops there once the ships that are due have gone by, even if it's recalled, and never where another breaker will lie."
     </p>
     <shortcuts.Sheet commands={keys.commands}/>
-    <p>"The arrow keys move the view, + and − zoom it, and 0 shows the whole gulf."</p>
+    <p>
+      "The arrow keys move the view, + and − zoom it, and 0 shows the whole gulf. Tab goes from port to port."
+    </p>
     <button class="primary" on.click={session.set_reading(false)}>"Back to the ice"</button>
   </Dialog>
 }

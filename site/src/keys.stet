@@ -24,11 +24,7 @@ pub const commands: List<Command<Action>> = [
   Command { id: Action.toggle(:fast), label: "Fast forward", keys: "f" },
   Command { id: Action.hail_next, label: "Hail the next freighter", keys: "n" },
   Command { id: Action.hail_previous, label: "Hail the freighter before", keys: "b" },
-  Command {
-    id: Action.escape,
-    label: "End a hail, or drop the lane you're drawing",
-    keys: "escape",
-  },
+  Command { id: Action.escape, label: "End a hail, or drop a lane", keys: "escape" },
   Command { id: Action.help, label: "How to play", keys: "?" },
 ]
 
