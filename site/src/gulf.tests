@@ -36,6 +36,14 @@ pub fn point_at(tab: BrowserTab, at: Vec2) {
   tab.point_at(css("canvas"), F64(at.x + 2) * 10.0, F64(at.y + 1.5) * 10.0)
 }
 
+pub fn click_at(tab: BrowserTab, at: Vec2) {
+  point_at(tab, at)
+  tab.pointer_down()
+  tab.pointer_up()
+}
+
+pub fn advised(tab: BrowserTab) -> Text { tab.texts(css(".advice")).join("") }
+
 pub const sisu = grid.center(chart.breaker_berths[0])
 
 pub const in_the_lane = sisu + vec2(7, 0)

@@ -1,6 +1,6 @@
 import shading { Vec2, vec2 }
 import test_tabs { BoundingBox, BrowserTab, css, wait }
-import ./gulf { open_gulf, open_paused, point_at, sisu }
+import ./gulf { advised, click_at, open_gulf, open_paused, point_at, sisu }
 import ./play/chart
 import ./play/draft { clicked }
 import ./play/fleet { roster }
@@ -93,12 +93,6 @@ test "a drag from the hull of a convoy's breaker takes it on by the quickest way
   expect orders(tab)[0] == "Lysvik at 19:50"
 }
 
-fn click_at(tab: BrowserTab, at: Vec2) {
-  point_at(tab, at)
-  tab.pointer_down()
-  tab.pointer_up()
-}
-
 test "a click on Tarmo's ring at Birka sends the chosen breaker to Birka" {
   set_time_limit(20m)
   (tab, by_name) = (open_paused(), open_paused())
@@ -159,7 +153,7 @@ test "a click on a vessel that's in a ring chooses or hails it, and sends nobody
     click_at(tab, vessel + vec2(1.45, 0))
     (before, _) = all_that_is_ordered(tab)
     click_at(tab, vessel + vec2(0.6, 0))
-    expect tab.texts(css(".advice")).join("").starts_with(advice)
+    expect advised(tab).starts_with(advice)
     expect all_that_is_ordered(tab) == (before, [chosen])
   }
 }

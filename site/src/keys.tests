@@ -1,5 +1,5 @@
 import test_tabs { BoundingBox, BrowserTab, css, wait }
-import ./gulf { open_gulf, open_paused, point_at }
+import ./gulf { advised, open_gulf, open_paused, point_at }
 import ./play/chart
 import ./rules/grid
 
@@ -47,8 +47,6 @@ test "each key does just what its button does, wherever the focus is" {
     expect all_that_shows(typed) == all_that_shows(clicked)
   }
 }
-
-fn advised(tab: BrowserTab) -> Text { tab.texts(css(".advice")).join("") }
 
 test "keys step through the freighters, who answer as they do to the pointer, and order nothing" {
   set_time_limit(20m)

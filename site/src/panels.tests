@@ -1,18 +1,10 @@
 import shading
 import test_tabs { BrowserTab, becomes_true, css, wait }
-import ./gulf { in_the_lane, open_gulf, point_at, sisu }
+import ./gulf { advised, click_at, in_the_lane, open_gulf, point_at, sisu }
 import ./play/chart
 import ./rules/grid
 
 with test_tabs
-
-fn advised(tab: BrowserTab) -> Text { tab.texts(css(".advice")).join("") }
-
-fn click_at(tab: BrowserTab, at: shading.Vec2) {
-  point_at(tab, at)
-  tab.pointer_down()
-  tab.pointer_up()
-}
 
 test "the log tells the time, counts the crates and forecasts the channels" {
   set_time_limit(20m)

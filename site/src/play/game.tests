@@ -3,7 +3,7 @@ import ../rules/weather { hour }
 
 const tern = 3
 
-fn send(edit game: Game, breaker: Int, to: Cell) {
+pub fn send(edit game: Game, breaker: Int, to: Cell) {
   from = game.traffic.vessels[breaker].end()
   expect game.order(breaker, game.quickest_way(breaker, from, to) else [])
 }
@@ -109,7 +109,7 @@ test "a lane that ends in another breaker's channel can be recalled, if no ship 
 }
 
 // The page opens with Tarmo on its way to Birka.
-fn opening() -> Game {
+pub fn opening() -> Game {
   var game = Game(1)
   send(edit game, 2, chart.harbors[1].cell)
   game

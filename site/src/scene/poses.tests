@@ -1,8 +1,6 @@
-import ../play/draft { Draft }
 import ../play/fleet { breaker_count }
-import ../play/game { Game }
+import ../play/game { Game, opening, send }
 import ../rules/cargo
-import ../rules/grid { Cell }
 import ../rules/passage { Leg }
 
 fn settled(vessels: [Vessel], minutes: Int) -> List<Pose> {
@@ -41,18 +39,6 @@ test "ships that meet each keep to starboard" {
 fn are_apart(a: Pose, b: Pose) -> Bool {
   keel: [F32; 5] = [-0.5, -0.25, 0, 0.25, 0.5]
   keel.all(x => keel.all(y => (a.at + a.heading * x - b.at - b.heading * y).length() > 0.74))
-}
-
-fn send(edit game: Game, breaker: Int, to: Cell) {
-  var lane = Draft(game, breaker, false)
-  lane.reach(grid.center(to))
-  game = lane.outcome
-}
-
-fn opening() -> Game {
-  var game = Game(1)
-  send(edit game, 2, chart.harbors[1].cell)
-  game
 }
 
 fn pass_a_minute(edit game: Game, edit poses: List<Pose>) {
