@@ -1,6 +1,6 @@
 # Follow the Icebreaker
 
-A quiet winter game, drawn in the browser by WebGPU. Fourteen freighters wait at the ice edge with supplies for a dozen ports, which have timber to send back. You have three icebreakers, and eight days to move 288 crates. A channel is black water at first, thickens by the minute, and ends as a pale seam. Light hulls can take 12 cm of ice, medium ones 25 and strong ones 50, so a cold spell makes for short convoys. A town's windows light up as its crates come in.
+A quiet winter game, drawn in the browser by WebGPU. Fourteen freighters wait at the ice edge with supplies for a dozen ports, which have timber to send back. You have three icebreakers, and eight days to move 288 crates and keep the towns' lamps burning. A channel is black water at first, thickens by the minute, and ends as a pale seam. Light hulls can take 12 cm of ice, medium ones 25 and strong ones 50, so a cold spell makes for short convoys. A town's windows light up as its crates come in, and go out when its stores do.
 
     stet run     # builds it, and serves it at http://127.0.0.1:8080
     stet prove   # proves the rules
@@ -18,7 +18,23 @@ A quiet winter game, drawn in the browser by WebGPU. Fourteen freighters wait at
 - Drag the ice to pan, scroll or pinch to zoom, and press `?` for the keys. When the view is zoomed in, a ship that a key hails, or a port that Tab reaches, comes into view. A keyboard can't draw freehand, which is why `stet check` warns of the canvas's click.
 - An upright window starts close in on the ice edge. When it's wide again, it goes back to the whole gulf, or to wherever you last moved the view.
 
-A winter takes up to ten minutes, and each has its own ridges, weather and order of cargo. Nothing is saved when the page is closed.
+A winter takes up to ten minutes, and each has its own ridges, weather, order of cargo and stores.
+
+### The towns
+
+- **Stores burn with the clock.** In winter 1, Alnes starts with 24 hours, Birka with 28, and so on by fours to Lysvik with 68. Each later winter deals those amounts in its own order, two hours lower than the one before, until they settle in winter 7. The Outer Quay needs none.
+- **Each crate that's landed adds 12 hours.** A town with none left is dark, with no windows lit or smoke, until crates land. Dark time is counted to the minute, and isn't taken from later crates. The news says when a town goes dark.
+- **A port's name shows its hours,** rounded up, or "Dark", or "Stocked" if they'll last the winter. A town is *in danger*, and has a warning sign, when it has 12 hours or less, isn't stocked, and no planned passage lands its crates in time.
+- **Point at a name,** reach it by Tab or tap its hours, to hear when its stores run out, how many crates are still to come, and its next planned landing.
+- **A lane that's being drawn** gives the breaker's arrival, the ships that would reach their ports or go part way, and the towns that it would relight or take out of danger.
+- **Put one port first,** and empty freighters at the Outer Quay load its crates before any others. Crates that are aboard stay there. The mark ends when the Outer Quay has no more for that port, and such a port can't be marked. Marking counts as an order, but relieves no pilot.
+- **Pilots favor towns that are dark or in danger,** and never touch the mark.
+
+### The reckoning
+
+- It lists each town's dark time, the total, the crates delivered and that winter's best. Less dark time is better, then more crates, then an earlier finish.
+- It offers this winter again, or the next. A winter always starts the same way.
+- The browser keeps each winter's best, unless a pilot gave a lane in it. The page opens at the first winter that has no best, and the help lists those that have one, to start again. If storage is refused or unreadable, the game plays from winter 1.
 
 ## The rules
 
