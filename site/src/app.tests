@@ -66,7 +66,7 @@ test "the shore has a forest, and each town has houses and a quay with timber on
   tree =
     forest.trees().last_where(it => it.foot.y < 10 and 24 < it.foot.x < 29) else panic("no tree")
   expect color_at(tab, tree.foot - vec2(0, 0.15)).r < 150
-  house = towns.houses(cargo).first_where(it => it.harbor == 3 and it.walls.r > 0.3)
+  house = towns.houses(cargo, _ => false).first_where(it => it.harbor == 3 and it.walls.r > 0.3)
     else panic("no house")
   expect is_warm(color_at(tab, house.foot - vec2(0, 0.1)))
   for crate in towns.blocks(cargo).filter(block => block.color == palette.timber).chunks(8) {
@@ -94,7 +94,7 @@ test "at night the ice is dark blue, and a lit house warms the snow around it" {
   expect ice.r < 90 and ice.b > ice.r + 40
 
   // No crate has reached Lysvik yet, so it has just one lit house.
-  house = towns.houses(Game(1).cargo).first_where(it => it.harbor == 11 and it.is_lit)
+  house = towns.houses(Game(1).cargo, _ => false).first_where(it => it.harbor == 11 and it.is_lit)
     else panic("no house")
   expect color_at(tab, house.foot + vec2(0, 0.1)).r > ice.r + 50
 }
@@ -144,4 +144,18 @@ test "the game goes on where it was after the GPU is lost" {
 
 test "without a GPU, the page says what it needs" {
   expect open_tab("/").is_visible("This page needs WebGPU.")
+}
+
+test "on the second night, Alnes is dark, and Lysvik still has a light" {
+  set_time_limit(40m)
+  tab = open_gulf(is_drawn: false)
+  for key in ["a", "a", "f"] { tab.press(key) }
+  let_pass(tab, 31s)
+  lit_at_first = towns.houses(Game(1).cargo, _ => false).filter(house => house.is_lit)
+  glows = [0, 11].map(port => {
+    house = lit_at_first.first_where(it => it.harbor == port) else panic("no house")
+    color_at(tab, house.foot + vec2(0, 0.1)).r
+  })
+
+  expect glows[0] + 40 < glows[1]
 }

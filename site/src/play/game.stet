@@ -1,7 +1,8 @@
 // One winter's play: orders for the breakers, and the freighters' comings and goings.
-import ../rules/cargo { Cargo, Crate, Harbor, ice_edge }
+import ../rules/cargo { Cargo, Crate, Harbor, ice_edge, port_count }
 import ../rules/grid { Cell }
 import ../rules/passage { Leg, Vessel }
+import ../rules/store { Store }
 import ../rules/traffic { Traffic }
 import ../rules/weather { Minute }
 import ./captain
@@ -16,11 +17,13 @@ const minutes_to_unload = 40
 // A freighter has delivered this many crates.
 pub data Landing { ship: Int, harbor: Harbor, crates: Int, time: Minute }
 
-// `old_lanes` are the passages that breakers have finished, which still show in the ice.
+// `old_lanes` are the passages that breakers have finished, which still show in the ice. Each port
+// has its `stores`, and the Outer Quay has none.
 pub type Game {
   pub readonly winter: Winter,
   pub readonly traffic: Traffic,
   pub readonly cargo: Cargo,
+  pub readonly stores: List<Store>,
   pub readonly old_lanes: List<Frozen<List<Leg>>> = [],
   pub readonly landings: List<Landing> = [],
 }
@@ -63,13 +66,17 @@ pub fn Game.new(number: Int) -> Game {
   var traffic = Traffic(season.ice(), chart.shelters())
   for id, ship in roster { _ = traffic.launch(ship.hull, fleet.home(id)) }
 
-  var game = Game { winter: season, traffic, cargo: season.cargo() }
+  var game = Game { winter: season, traffic, cargo: season.cargo(), stores: season.stores() }
   game.serve_arrivals(List.filled(roster.size, true))
   game
 }
 
 pub fn Game.is_over(self) -> Bool {
   @traffic.now >= winter.length or @cargo.delivered() == @cargo.total
+}
+
+pub fn Game.is_dark(self, harbor: Harbor) -> Bool {
+  harbor != ice_edge and @stores[harbor].is_dark()
 }
 
 // A freighter goes where its crates are going, or home if it's empty. It's none once it's there.
@@ -157,6 +164,7 @@ pub fn Game.tick(edit self) {
 
   is_expected = @traffic.vessels.map(vessel => not vessel.passage.is_empty())
   @traffic.tick()
+  for edit store in @stores { store.burn_a_minute() }
   @serve_arrivals(is_expected)
 }
 
@@ -196,6 +204,7 @@ fn Game.call_at_harbor(edit self, id: Int) {
   crates = @cargo.delivered() - before
   if crates > 0 {
     @landings.push(Landing { ship: id, harbor, crates, time: @traffic.now })
+    if harbor != ice_edge { @stores[harbor].take_in(crates) }
   }
 
   @load(id, harbor)

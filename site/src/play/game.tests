@@ -8,7 +8,7 @@ pub fn send(edit game: Game, breaker: Int, to: Cell) {
   expect game.order(breaker, game.quickest_way(breaker, from, to) else [])
 }
 
-fn run_for(edit game: Game, minutes: Int) {
+pub fn run_for(edit game: Game, minutes: Int) {
   for _ in 0..minutes { game.tick() }
 }
 
@@ -162,4 +162,32 @@ test "nobody enters the cell where a breaker lies for a day, and another's lane 
   }
 
   expect game.traffic.vessels[0].berth == fleet.home(0) and game.traffic.vessels[1].berth == halfway
+}
+
+test "with no orders, Birka gets six crates, and the towns are dark for 1,680 hours in all" {
+  var game = opening()
+  run_for(edit game, 171)
+  expect game.stores[1].left == 97 * hour + 9
+  while not game.is_over() { game.tick() }
+  expect game.stores.map(store => store.dark)
+    == [168, 92, 160, 156, 152, 148, 144, 140, 136, 132, 128, 124].map(hours => hours * hour)
+  expect game.cargo.delivered() == 12
+}
+
+// Narwhal lands at Birka in minute 171.
+pub fn opening_with(minutes_at_birka: Int) -> Game {
+  var game = opening()
+  game.stores[1] = Store(minutes_at_birka)
+  game
+}
+
+test "a town whose crates land in the very minute that its stores run out has no dark time" {
+  (minutes, dark) = each((172, 0), (171, 0), (170, 1))
+  var game = opening_with(minutes)
+  for _ in 0..200 {
+    game.tick()
+    expect game.is_dark(1) == (minutes <= game.traffic.now < 171)
+  }
+
+  expect game.stores[1].dark == dark
 }

@@ -23,6 +23,9 @@ pub type Lookout {
   last_through: Map<(Cell, Cell, Cell), Minute> = Map(),
   crates: List<Crate>,
   plans: List<Vessel> = [],
+  // When each town's lamps will go out, and the minutes for which it has seen them out.
+  lamps_out: List<Int>,
+  dark: List<Int> = List.filled(12, 0),
 }
 
 pub fn Lookout.new(game: Game) -> Lookout {
@@ -30,6 +33,7 @@ pub fn Lookout.new(game: Game) -> Lookout {
     ice: game.traffic.ice.pack,
     sightings: List.filled_by(roster.size, id => Sighting { cell: fleet.home(id) }),
     crates: game.winter.cargo().crates,
+    lamps_out: game.winter.stores().map(store => store.left),
   }
 
   lookout.watch_the_crates(game)
@@ -45,7 +49,15 @@ pub fn Lookout.watch_a_minute(edit self, edit game: Game) {
 
   @watch_the_vessels(game)
   game.tick()
+  for port, out in @lamps_out {
+    if out < game.traffic.now { @dark[port] += 1 }
+  }
+
   @watch_the_crates(game)
+  for port, out in @lamps_out {
+    expect game.stores[port].left == max(out - game.traffic.now, 0)
+    expect game.is_dark(port) == (out <= game.traffic.now) and game.stores[port].dark == @dark[port]
+  }
 }
 
 fn Lookout.watch_the_vessels(edit self, game: Game) {
@@ -113,6 +125,9 @@ fn Lookout.watch_the_crates(edit self, game: Game) {
       (:quay(harbor), :aboard(id)) => expect @lies_in(harbor, id, game.traffic.now)
       (:aboard(id), :delivered(harbor)) => {
         expect harbor == crate.bound_for and @lies_in(harbor, id, game.traffic.now)
+        if harbor != ice_edge {
+          @lamps_out[harbor] = max(@lamps_out[harbor], game.traffic.now) + 12 * 60
+        }
       }
       else => expect crate == @crates[k]
     }

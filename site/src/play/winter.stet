@@ -1,10 +1,11 @@
-// What changes from one winter to the next: the weather, the pack ice and the cargo.
+// What changes from one winter to the next: the weather, the pack ice, the cargo and the stores.
 import random
 import shading { Vec2, noise, vec2 }
 import ../rules/cargo { Cargo, Harbor, ice_edge, port_count }
 import ../rules/grid { Cell }
 import ../rules/ice { Ice }
-import ../rules/weather { Cold, Weather, centimeter, day }
+import ../rules/store { Store }
+import ../rules/weather { Cold, Weather, centimeter, day, hour }
 import ./chart
 import ./terrain
 
@@ -13,6 +14,9 @@ pub const length = days * day
 
 // The hour on the clock at the first minute.
 pub const first_hour = 9
+
+// From this winter on, the towns start with no less.
+const leanest = 7
 
 pub data Winter { number: Int }
 
@@ -35,14 +39,14 @@ fn Winter.pack_at(self, cell: Cell) -> Int {
 
 // The forecast runs past the last day, since a passage may too.
 fn Winter.weather(self) -> Weather {
-  Weather(List.filled_by((days + 2) * 24, hour => @cold_in(hour)))
+  Weather(List.filled_by((days + 2) * 24, hours => @cold_in(hours)))
 }
 
 // Nights are colder than days, and cold spells come and go. The first day is always gentle.
-fn Winter.cold_in(self, hour: Int) -> Cold {
-  spell = shading.smoothstep(0.15, 0.85, noise(@drift() + vec2(F32(hour) / 30, 0)))
-  night = (F32(hour + first_hour - 3) / 24 * 6.2832).cos()
-  (14 + spell * 17 * shading.smoothstep(6, 48, F32(hour)) + night * 3).to_int_clamped(
+fn Winter.cold_in(self, hours: Int) -> Cold {
+  spell = shading.smoothstep(0.15, 0.85, noise(@drift() + vec2(F32(hours) / 30, 0)))
+  night = (F32(hours + first_hour - 3) / 24 * 6.2832).cos()
+  (14 + spell * 17 * shading.smoothstep(6, 48, F32(hours)) + night * 3).to_int_clamped(
     weather.mildest, weather.bitterest,
   )
 }
@@ -60,4 +64,12 @@ pub fn Winter.cargo(self) -> Cargo {
 
   for port in 0..port_count { orders.grow_by(8, (port, ice_edge)) }
   Cargo(orders)
+}
+
+// What each port starts with. The first winter favors the far ones, and the others deal by chance.
+pub fn Winter.stores(self) -> List<Store> {
+  least = 24 - 2 * (min(@number, leanest) - 1)
+  var hours = List.filled_by(port_count, port => least + 4 * port), rng = random.stream(@number, 1)
+  if @number > 1 { rng.shuffle(edit hours) }
+  hours.map(it => Store(it * hour))
 }

@@ -29,3 +29,17 @@ test "each winter has its own ice, and the same amount of cargo" {
     it => it.cargo().total == 288 and it.cargo().count_at(:quay(ice_edge)) == 192
   )
 }
+
+fn hours_in(number: Int) -> List<Int> { Winter { number }.stores().map(store => store.left / 60) }
+
+expect hours_in(1) == [24, 28, 32, 36, 40, 44, 48, 52, 56, 60, 64, 68]
+
+test "each later winter deals two hours less, until the seventh" {
+  (number, least) = each((2, 22), (3, 20), (6, 14), (7, 12), (8, 12), (500, 12))
+  expect hours_in(number).sorted() == List.filled_by(12, k => least + 4 * k)
+}
+
+test "each winter deals its stores in an order of its own" {
+  orders = List.filled_by(50, k => hours_in(k + 1)).map(hours => hours.map(it => it - hours[0]))
+  expect Set.of(orders).size == 50
+}

@@ -46,7 +46,7 @@ pub fn Scene.draw(
   var frame = g.Frame.new(canvas)
   Backdrop { colors, relief, .. } = @backdrop_for(frame, game.winter.drift(), sky)
   traces = @trace_channels(edit frame, game, sky)
-  houses = towns.houses(game.cargo)
+  houses = towns.houses(game.cargo, harbor => game.is_dark(harbor))
   lamplight = gather_lamplight(edit frame, lamps.lit(poses, houses, sky), sky)
   puffs = air.smoke(poses, houses, sky)
     + air.snowfall(game.traffic.ice.weather.value, game.traffic.now, sky)

@@ -1,4 +1,5 @@
-// The towns and their quays. A town's windows light up as its supplies come in.
+// The towns and their quays. A town's windows light up as its supplies come in, and go out when
+// its stores do.
 import shading { Quad, Rgb, Rgba, Vec2, abs, rgb, srgb, vec2 }
 import ../play/chart { Site }
 import ../play/terrain
@@ -26,7 +27,7 @@ fn landfall(site: Site) -> Vec2 {
   at
 }
 
-// A house is lit once its town has had `needs` crates.
+// A house is lit once its town has had `needs` crates, unless the town is dark.
 pub data House { foot: Vec2, walls: Rgb, harbor: u8, needs: u8, is_lit: Bool = false }
 
 const all_houses: List<House> = List
@@ -56,9 +57,12 @@ fn build_town(harbor: Int) -> List<House> {
   town
 }
 
-pub fn houses(cargo: Cargo) -> List<House> {
+pub fn houses(cargo: Cargo, is_dark: fn(Harbor) -> Bool) -> List<House> {
   delivered = List.filled_by(chart.harbors.size, harbor => cargo.count_at(:delivered(harbor)))
-  all_houses.map(house => House { ..house, is_lit: delivered[house.harbor] >= house.needs })
+  all_houses.map(house => House {
+    ..house,
+    is_lit: delivered[house.harbor] >= house.needs and not is_dark(house.harbor),
+  })
 }
 
 pub House is Figure {

@@ -1,3 +1,6 @@
+import shading { Camera2d }
+import ./air
+
 test "every crate that isn't aboard is drawn once, on its own quay" {
   var stock = Cargo(List.filled(5, (ice_edge, 3)) + List.filled(2, (3, ice_edge)))
   stock.load(7, 3, ice_edge, 3)
@@ -14,6 +17,17 @@ test "a town starts with one lit house, and lights another for every two crates"
   var stock = Cargo(List.filled(16, (ice_edge, 3)))
   stock.load(7, 5, ice_edge, 3)
   stock.unload(7, 3)
-  expect houses(stock).count(house => house.harbor == 3 and house.is_lit) == 3
-  expect houses(stock).count(house => house.harbor == 4 and house.is_lit) == 1
+  expect houses(stock, _ => false).count(house => house.harbor == 3 and house.is_lit) == 3
+  expect houses(stock, _ => false).count(house => house.harbor == 4 and house.is_lit) == 1
+}
+
+test "a dark town has no window lit and no smoke, however many crates it has had" {
+  var stock = Cargo(List.filled(16, (ice_edge, 3)))
+  stock.load(7, 6, ice_edge, 3)
+  stock.unload(7, 3)
+  noon = Sky(Camera2d { top_left: vec2(0, 0), size: vec2(60, 40) }, 0.05, 0, 0)
+  all = houses(stock, harbor => harbor == 3)
+  (dark, others) = (all.filter(house => house.harbor == 3), all.filter(house => house.harbor != 3))
+  expect not dark.any(house => house.is_lit) and air.smoke([], dark, noon).is_empty()
+  expect others.count(house => house.is_lit) == 12 and not air.smoke([], others, noon).is_empty()
 }
