@@ -14,7 +14,7 @@ import ./winter { Winter }
 
 const minutes_to_unload = 40
 
-// A freighter has delivered this many crates.
+// A freighter has delivered this many crates, or is due to.
 pub data Landing { ship: Int, harbor: Harbor, crates: Int, time: Minute }
 
 // `old_lanes` are the passages that breakers have finished, which still show in the ice. Each port
@@ -89,6 +89,14 @@ pub fn Game.bound_for(self, id: Int) -> Harbor? {
 pub fn Game.goal(self, id: Int) -> Cell? {
   harbor = try @bound_for(id)
   if harbor == ice_edge { fleet.home(id) } else { chart.harbors[harbor].cell }
+}
+
+// What a freighter will land, if her passage goes all the way before the winter ends.
+pub fn Game.planned_landing(self, id: Int) -> Landing? {
+  last = try @traffic.vessels[id].passage.last()
+  harbor = try @cargo.next_stop(:aboard(id))
+  if @goal(id) != last.to or last.arrive > winter.length { return none }
+  Landing { ship: id, harbor, crates: @cargo.count_for(harbor, :aboard(id)), time: last.arrive }
 }
 
 // Whether a freighter has somewhere to go, and no way to get there.

@@ -7,7 +7,8 @@ import ../rules/passage { Leg, Vessel }
 import ../rules/weather { Minute }
 import ./chart
 import ./fleet { breaker_count, roster }
-import ./game { Game }
+import ./game { Game, Landing }
+import ./outlook
 import ./second_opinion { missed_passages }
 
 // The last cell that a vessel reached, and the leg that it's on or has just finished. That's none
@@ -26,6 +27,8 @@ pub type Lookout {
   // When each town's lamps will go out, and the minutes for which it has seen them out.
   lamps_out: List<Int>,
   dark: List<Int> = List.filled(12, 0),
+  // The landings that a port has shown as planned, each with the time when that was.
+  promises: List<(Landing, Minute)> = [],
 }
 
 pub fn Lookout.new(game: Game) -> Lookout {
@@ -54,6 +57,13 @@ pub fn Lookout.watch_a_minute(edit self, edit game: Game) {
   }
 
   @watch_the_crates(game)
+  for (promise, made) in @promises {
+    if promise.time != game.traffic.now { continue }
+    expect game.landings.any(
+      it => made < it.time and Landing { ..it, time: promise.time } == promise
+    )
+  }
+
   for port, out in @lamps_out {
     expect game.stores[port].left == max(out - game.traffic.now, 0)
     expect game.is_dark(port) == (out <= game.traffic.now) and game.stores[port].dark == @dark[port]
@@ -151,6 +161,12 @@ pub fn Lookout.hail_the_waiting(edit self, game: Game) {
   if @plans == game.traffic.vessels { return }
   @plans = game.traffic.vessels
   expect missed_passages(game) == []
+  @promises.retain(((promise, _)) => promise.time > game.traffic.now)
+  for port in 0..12 {
+    promise = outlook.next_landing(game, port) else continue
+    expect game.traffic.now < promise.time
+    @promises.push((promise, game.traffic.now))
+  }
 }
 
 pub fn Lookout.agrees_with(self, game: Game) {

@@ -4,6 +4,7 @@
 pub const port_count = 12
 pub const ice_edge = 12
 pub type Harbor = Int where 0 <= it <= ice_edge
+pub type Port = Int where 0 <= it < port_count
 
 pub type Place = quay(Harbor) | aboard(ship: Int) | delivered(Harbor)
 pub data Crate { place: Place, bound_for: Harbor }
@@ -34,6 +35,10 @@ pub fn Cargo.on_quays(self) -> Int { @crates.count(is_on_quay) }
 pub fn Cargo.aboard(self) -> Int { @crates.count(is_aboard) }
 pub fn Cargo.delivered(self) -> Int { @crates.count(is_delivered) }
 pub fn Cargo.count_at(self, place: Place) -> Int { @crates.count(crate => crate.place == place) }
+
+pub fn Cargo.count_for(self, bound_for: Harbor, place: Place) -> Int {
+  @crates.count(crate => crate == Crate { place, bound_for })
+}
 
 // Where the first of the crates in a place is going.
 pub fn Cargo.next_stop(self, place: Place) -> Harbor? {

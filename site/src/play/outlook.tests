@@ -1,0 +1,103 @@
+import ../rules/grid
+import ./draft { clicked }
+import ./game { opening, opening_with, run_for, send }
+
+const alnes = 0
+const birka = 1
+const calf_isle = 2
+const lysvik = 11
+
+fn ship(name: Str) -> Int {
+  roster.find_where(it => it.name == name) else panic("no such ship")
+}
+
+test "at the opening nobody is in danger, and Narwhal is to land 6 crates at Birka at 11:51" {
+  var game = opening()
+  for port in 0..port_count { expect of_town(game, port) == :lit }
+  planned = Landing { ship: ship("Narwhal"), harbor: birka, crates: 6, time: 171 }
+  expect next_landing(game, birka) == planned and crates_to_come(game, birka) == 16
+
+  run_for(edit game, 171)
+  expect game.landings == [planned]
+  expect next_landing(game, birka) is none and crates_to_come(game, birka) == 10
+}
+
+test "left alone, Alnes is in danger from 21:00, and dark from 09:00 on day 2" {
+  var game = opening()
+  for minute in 0..26 * hour {
+    expect of_town(game, alnes)
+      == (if minute < 720 { :lit } else if minute < 1440 { :in_danger } else { :dark })
+    game.tick()
+  }
+}
+
+test "a landing keeps a town out of danger only if it's in time" {
+  (minutes, expected) = each((172, Outlook.lit), (171, Outlook.lit), (170, Outlook.in_danger))
+  expect of_town(opening_with(minutes), birka) == expected
+}
+
+test "a town is stocked if its stores will just last the winter, and is then never in danger" {
+  // Narwhal's crates add 72 hours.
+  (minutes, at_first, at_last) = each(
+    (120 * hour, Outlook.stocked, Outlook.stocked),
+    (120 * hour - 1, Outlook.lit, Outlook.dark),
+  )
+  var game = opening_with(minutes)
+  run_for(edit game, 171)
+  expect of_town(game, birka) == at_first
+  run_for(edit game, winter.length - 172)
+  expect of_town(game, birka) == at_last
+}
+
+test "only a ship that goes all the way has a landing planned, and a recall doesn't change it" {
+  var game = opening()
+  send(edit game, 0, chart.harbors[7].cell)
+  expect game.traffic.vessels[ship("Eider")].end() == chart.harbors[7].cell
+  for _ in 0..2 {
+    expect next_landing(game, calf_isle)
+      == Landing { ship: ship("Pipit"), harbor: calf_isle, crates: 3, time: 242 }
+    expect next_landing(game, lysvik) is none
+    game.recall(0)
+  }
+}
+
+test "a ship that's due after the winter has ended has no landing planned" {
+  var game = Game(1)
+  run_for(edit game, winter.length - hour)
+  send(edit game, 2, chart.harbors[birka].cell)
+  expect game.traffic.vessels[ship("Narwhal")].end() == chart.harbors[birka].cell
+  expect next_landing(game, birka) is none
+}
+
+test "a lane to Alnes takes it out of danger, or comes too late for that, or relights it" {
+  (hours, expected) = each(
+    (11, none),
+    (12, some(Relief.out_of_danger)),
+    (23, some(Relief.relit_later)),
+    (27, some(Relief.relit)),
+  )
+  var game = opening()
+  run_for(edit game, hours * hour)
+  outcome = clicked(game, 0, grid.center(chart.harbors[alnes].cell))
+  for relief in Relief.all {
+    expect relieved(game, outcome, relief) == (if expected == relief { [alnes] } else { [] })
+
+    // Another lane gets no credit for it.
+    expect relieved(outcome, clicked(outcome, 1, grid.center(fleet.home(0))), relief) == []
+  }
+}
+
+test "a dark town stays so until crates land, and then has just 12 hours for each" {
+  var game = opening()
+  run_for(edit game, 27 * hour)
+  send(edit game, 0, chart.harbors[alnes].cell)
+  landing = next_landing(game, alnes) else panic("no landing")
+  while game.traffic.now < landing.time {
+    expect of_town(game, alnes) == :dark
+    game.tick()
+  }
+
+  expect game.stores[alnes].left == landing.crates * 12 * hour
+  run_for(edit game, 10 * hour)
+  expect game.stores[alnes].dark == landing.time - 24 * hour
+}
