@@ -1,5 +1,5 @@
 // One winter's play: orders for the breakers, and the freighters' comings and goings.
-import ../rules/cargo { Cargo, Crate, Harbor, ice_edge, port_count }
+import ../rules/cargo { Cargo, Crate, Harbor, Port, ice_edge, port_count }
 import ../rules/grid { Cell }
 import ../rules/passage { Leg, Vessel }
 import ../rules/store { Store }
@@ -18,12 +18,13 @@ const minutes_to_unload = 40
 pub data Landing { ship: Int, harbor: Harbor, crates: Int, time: Minute }
 
 // `old_lanes` are the passages that breakers have finished, which still show in the ice. Each port
-// has its `stores`, and the Outer Quay has none.
+// has its `stores`, and the Outer Quay has none. `first` is the port that the player has put first.
 pub type Game {
   pub readonly winter: Winter,
   pub readonly traffic: Traffic,
   pub readonly cargo: Cargo,
   pub readonly stores: List<Store>,
+  pub readonly first: Port? = none,
   pub readonly old_lanes: List<Frozen<List<Leg>>> = [],
   pub readonly landings: List<Landing> = [],
 }
@@ -155,6 +156,17 @@ pub fn Game.recall(edit self, breaker: Int) {
   @rouse_the_waiting()
 }
 
+pub fn Game.can_put_first(self, port: Port) -> Bool {
+  @cargo.crates.has(Crate { place: :quay(ice_edge), bound_for: port })
+}
+
+// Moves the mark, or clears it. Returns false if the Outer Quay has nothing for that port.
+pub fn Game.put_first(edit self, port: Port?) -> Bool {
+  if port is some(wanted) and not @can_put_first(wanted) { return false }
+  @first = port
+  true
+}
+
 // A passage or a lane that has been given up may have been all that was in a captain's way.
 fn Game.rouse_the_waiting(edit self) {
   for id in breaker_count..roster.size {
@@ -220,8 +232,15 @@ fn Game.call_at_harbor(edit self, id: Int) {
 }
 
 fn Game.load(edit self, id: Int, harbor: Harbor) {
-  bound_for = (@cargo.next_stop(:aboard(id)) else @cargo.next_stop(:quay(harbor))) else return
+  bound_for = (@cargo.next_stop(:aboard(id)) else @next_to_load(harbor)) else return
   @cargo.load(id, fleet.capacity(roster[id].hull), harbor, bound_for)
+  if @first is some(port) and not @can_put_first(port) { @first = none }
+}
+
+// Whose crates an empty freighter takes on in a harbor.
+fn Game.next_to_load(self, harbor: Harbor) -> Harbor? {
+  if harbor == ice_edge and @first is some(port) { return port }
+  @cargo.next_stop(:quay(harbor))
 }
 
 // Returns true if she takes a new one.

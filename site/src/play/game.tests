@@ -191,3 +191,20 @@ test "a town whose crates land in the very minute that its stores run out has no
 
   expect game.stores[1].dark == dark
 }
+
+const narwhal = 15
+const dalvik = 3
+const isvik = 8
+
+test "back at her anchorage at 15:22, Narwhal loads for the port that's first, or else Dalvik" {
+  (first, loaded) = each((some(isvik), isvik), (none, dalvik))
+  var game = opening()
+  expect game.put_first(10) and game.put_first(first) and game.first == first
+  expect game.traffic.vessels == opening().traffic.vessels
+  expect game.cargo.crates == opening().cargo.crates
+
+  run_for(edit game, 381)
+  expect game.bound_for(narwhal) == ice_edge
+  game.tick()
+  expect game.cargo.count_for(loaded, :aboard(narwhal)) == 6 and game.first == first
+}

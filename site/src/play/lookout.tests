@@ -1,7 +1,7 @@
 // Watches a game as a lookout would, a minute at a time. It goes by what it sees the vessels do,
 // and so takes no promise on trust.
 import random
-import ../rules/cargo { Crate, Harbor, ice_edge }
+import ../rules/cargo { Crate, Harbor, Port, ice_edge }
 import ../rules/grid { Cell, cell_count }
 import ../rules/passage { Leg, Vessel }
 import ../rules/weather { Minute }
@@ -39,7 +39,7 @@ pub fn Lookout.new(game: Game) -> Lookout {
     lamps_out: game.winter.stores().map(store => store.left),
   }
 
-  lookout.watch_the_crates(game)
+  lookout.watch_the_crates(game, none)
   lookout
 }
 
@@ -51,12 +51,13 @@ pub fn Lookout.watch_a_minute(edit self, edit game: Game) {
   }
 
   @watch_the_vessels(game)
+  first = game.first
   game.tick()
   for port, out in @lamps_out {
     if out < game.traffic.now { @dark[port] += 1 }
   }
 
-  @watch_the_crates(game)
+  @watch_the_crates(game, first)
   for (promise, made) in @promises {
     if promise.time != game.traffic.now { continue }
     expect game.landings.any(
@@ -126,13 +127,20 @@ fn Lookout.see_sailing(edit self, id: Int, leg: Leg, now: Minute) {
   seen = Sighting { cell: if leg.arrive == now + 1 { leg.to } else { leg.from }, leg }
 }
 
-fn Lookout.watch_the_crates(edit self, game: Game) {
+fn Lookout.watch_the_crates(edit self, game: Game, first: Port?) {
   if @crates == game.cargo.crates { return }
   expect game.cargo.crates.size == @crates.size
   for k, crate in game.cargo.crates {
     expect crate.bound_for == @crates[k].bound_for
     match (@crates[k].place, crate.place) {
-      (:quay(harbor), :aboard(id)) => expect @lies_in(harbor, id, game.traffic.now)
+      (:quay(harbor), :aboard(id)) => {
+        expect @lies_in(harbor, id, game.traffic.now)
+
+        // Nothing leaves the Outer Quay ahead of the crates for the port that's first.
+        if harbor == ice_edge and first is some(port) and crate.bound_for != port {
+          expect game.cargo.count_for(port, :quay(ice_edge)) == 0
+        }
+      }
       (:aboard(id), :delivered(harbor)) => {
         expect harbor == crate.bound_for and @lies_in(harbor, id, game.traffic.now)
         if harbor != ice_edge {

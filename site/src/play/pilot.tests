@@ -1,4 +1,5 @@
 import random
+import ../rules/cargo { ice_edge }
 import ./lookout { Lookout, somewhere }
 
 test "the pilots deliver every crate within the winter, and no ship comes to harm" {
@@ -68,6 +69,28 @@ test "the pilots deliver everything after a player has left the breakers in the 
   expect game.cargo.delivered() == 288
 }
 
+test "the mark stays until the Outer Quay has no more for its port, and pilots still deliver all" {
+  set_time_limit(120s)
+  var game = Game(1), lookout = Lookout(game)
+  for port in [8, 0, 11] {
+    expect game.put_first(port)
+    while game.cargo.count_for(port, :quay(ice_edge)) > 0 {
+      expect game.first == port and not game.is_over()
+      steer(edit game, _ => true)
+      lookout.watch_a_minute(edit game)
+    }
+
+    expect game.first is none and not game.put_first(port) and game.first is none
+  }
+
+  while not game.is_over() {
+    steer(edit game, _ => true)
+    game.tick()
+  }
+
+  expect game.cargo.delivered() == 288
+}
+
 // A ship that had a passage keeps it, unless she has chosen one that ends nearer her goal, or
 // sooner.
 fn nobody_is_set_back(before: Game, game: Game) {
@@ -82,7 +105,7 @@ fn nobody_is_set_back(before: Game, game: Game) {
 }
 
 fn give_random_orders(seed: u8, stops_in_channels: Bool = false) {
-  var game = Game(seed), rng = random.new(seed)
+  var game = Game(seed), rng = random.new(seed), marks = random.stream(seed, 2)
   var lookout = Lookout(game)
   for _ in 0..16 {
     breaker = rng.below(breaker_count)
@@ -97,6 +120,7 @@ fn give_random_orders(seed: u8, stops_in_channels: Bool = false) {
     }
 
     nobody_is_set_back(before, game)
+    if marks.chance(0.3) { _ = game.put_first(marks.below(12)) }
     for _ in 0..rng.below(3 * hour) { lookout.watch_a_minute(edit game) }
   }
 
