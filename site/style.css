@@ -24,12 +24,22 @@ canvas.can-grab { cursor: crosshair; }
 
 .labels { position: absolute; inset: 0; overflow: clip; pointer-events: none; font-size: clamp(8px, 1.5vmin, 17px); }
 .pin { position: absolute; translate: -50% -50%; }
+.board { display: flex; }
 .board button {
-  display: block; min-height: 0; height: auto; padding: 0.1em 0.55em; border: 0; border-radius: 0.3em;
+  display: flex; align-items: center; gap: 0.25em; min-height: 0; height: auto; padding: 0.1em 0.55em; border: 0; border-radius: 0.3em;
   color: var(--ink); background: var(--glass); font: 600 1.05em/1.3 var(--font-heading);
   white-space: nowrap; pointer-events: auto; transition: background 0.4s, color 0.4s;
 }
 .board button.awaited { color: #241505; background: #ffe2a8; box-shadow: 0 0 0 1px #6b4a1c; }
+.board .name:has(+ .hours) { border-radius: 0.3em 0 0 0.3em; }
+.board .hours {
+  padding: 0.1em 0.45em; border-radius: 0 0.3em 0.3em 0; color: #d5e6f0; background: rgb(30 58 82 / 0.92);
+  font: 500 0.95em/1.3 var(--font-sans); font-variant-numeric: tabular-nums;
+}
+.board .hours svg { width: 1.1em; height: 1.1em; }
+/* Each has a sign and an edge of its own, which show on snow by day and by night. */
+.board .hours.in_danger { color: white; background: #b3261e; box-shadow: 0 0 0 1.5px white; font-weight: 700; }
+.board .hours.dark { color: white; background: black; box-shadow: 0 0 0 1.5px white, 0 0 0 3px black; font-weight: 700; }
 .board button:hover { outline: 2px solid white; }
 /* In a small window, the chart's edge may keep a name that Tab has reached level with a panel. */
 .board:has(:focus-visible) { z-index: 1; }

@@ -3,6 +3,7 @@
 import shading { Vec2 }
 import extra/gestures { Motion, Pointers }
 import ./play/fleet { breaker_count, roster }
+import ./rules/cargo { Harbor }
 import ./rules/grid
 import ./session
 import ./viewport { Viewport }
@@ -11,6 +12,9 @@ pub var viewport = Viewport {}
 
 // The freighter that's under the pointer, or that was last tapped or stepped to by a key.
 pub var hailed: Int? = none
+
+// The harbor whose name is under the pointer or was reached by Tab, or whose hours were tapped.
+pub var hailed_harbor: Harbor? = none
 pub var can_grab = false
 
 var pointers = Pointers()
@@ -36,14 +40,28 @@ pub fn hail_another(step: Int) {
   from = @hailed else (if step > 0 { roster.size - 1 } else { breaker_count })
   id = breaker_count + (from - breaker_count + step).floor_mod(roster.size - breaker_count)
   @hailed = id
+  @hailed_harbor = none
   bring_into_view(session.poses[id].at)
 }
 
-pub fn end_hail() { @hailed = none }
+pub fn hail_harbor(harbor: Harbor) {
+  @hailed = none
+  @hailed_harbor = harbor
+}
+
+pub fn leave_harbor(harbor: Harbor) {
+  if @hailed_harbor == harbor { @hailed_harbor = none }
+}
+
+pub fn end_hail() {
+  @hailed = none
+  @hailed_harbor = none
+}
 
 pub fn press(event: PointerEvent) {
   if event.button != 0 { return }
   @pointers.press(event)
+  @hailed_harbor = none
 
   // A second finger means a pinch.
   if @pointers.count() > 1 {

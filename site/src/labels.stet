@@ -1,12 +1,15 @@
 // The ports' names and the freighters' flags, which lie over the picture.
+import icons { Icon }
 import shading { Vec2, vec2 }
 import ./helm
 import ./play/chart
 import ./play/fleet { breaker_count, roster }
-import ./rules/cargo { Harbor, ice_edge }
+import ./play/outlook
+import ./rules/cargo { Harbor, Port, ice_edge }
 import ./rules/grid
 import ./scene/towns
 import ./session
+import ./words
 
 pub view Labels() {
   <div class="labels">
@@ -33,15 +36,29 @@ view Nameboard(harbor: Harbor) {
   live name = chart.harbors[harbor].name
   live is_awaited = session.game.is_awaited(harbor)
 
-  <div class="pin board" style.left="{@place.0}px" style.top="{@place.1}px">
+  fn tab_to() {
+    helm.hail_harbor(harbor)
+    helm.bring_into_view(board_place(harbor))
+  }
+
+  <div
+    class="pin board"
+    style.left="{@place.0}px"
+    style.top="{@place.1}px"
+    on.pointermove={if can_hover(event) { helm.hail_harbor(harbor) }}
+    on.pointerleave={if can_hover(event) { helm.leave_harbor(harbor) }}
+  >
     <button
+      class="name"
       class.awaited={@is_awaited}
       aria-label="Send {roster[session.chosen].name} to {@name}"
       on.click={session.send_to(landing_place(harbor))}
-      on.keyup={if event.key == "Tab" { helm.bring_into_view(board_place(harbor)) }}
+      on.keyup={if event.key == "Tab" { tab_to() }}
+      on.blur={helm.leave_harbor(harbor)}
     >
       {@name}
     </button>
+    if Port.of(harbor) is some(port) { <Hours port={port}/> }
     <div class="in-port">
       for id in breaker_count..roster.size {
         if session.poses[id].mooring?.port == harbor { <Flag id={id}/> }
@@ -50,13 +67,35 @@ view Nameboard(harbor: Harbor) {
   </div>
 }
 
+fn can_hover(event: PointerEvent) -> Bool { not (event.touch or event.pen) }
+
+// A finger can't point at a name without sending a breaker, so it taps the hours instead.
+view Hours(port: Port) {
+  live state = outlook.of_town(session.game, port)
+  live left = words.stores_left(session.game, port)
+
+  <button
+    class="hours {@state.name}"
+    tabindex="-1"
+    aria-label="{chart.harbors[port].name}: {@left}{if @state == :in_danger { ", in danger" } else { "" }}"
+    on.click={helm.hail_harbor(port)}
+  >
+    match @state {
+      :in_danger => <Icon name={icons.triangle_alert}/>
+      :dark => <Icon name={icons.lightbulb_off}/>
+      :lit | :stocked => {}
+    }
+    {@left}
+  </button>
+}
+
 // A board stands behind its town, unless that's at the edge of the window or under the advice.
 fn board_place(harbor: Harbor) -> Vec2 {
   (quay, shoreward) = (towns.quays[harbor], chart.harbors[harbor].shoreward)
   if harbor == ice_edge { return quay + vec2(0, -4.6) }
   if shoreward.x > 0 { return quay + vec2(2.2, -2.8) }
   is_on_the_south_shore = quay.y > 33
-  quay + (if is_on_the_south_shore { vec2(4.4, 0.8) } else { shoreward * 3 })
+  quay + (if is_on_the_south_shore { vec2(5.4, 0.8) } else { shoreward * 3 })
 }
 
 // A breaker that's sent home need only go as far as open water.

@@ -112,7 +112,9 @@ pub view Advice() {
 fn advice() -> Text {
   if session.draft is some(draft) { return words.of_draft(draft) }
   if helm.hailed is some(id) { return words.of_freighter(session.game, id) }
-  if session.has_played { return words.news(session.game) else "" }
+  if helm.hailed_harbor is some(harbor) { return words.of_harbor(session.game, harbor) }
+  if session.has_played { return words.news(session.game) }
+  if words.gone_dark(session.game) is some(news) { return news }
   if session.is_piloted[0] {
     return "The pilots are steering. Drag from any icebreaker to take it over."
   }

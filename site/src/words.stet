@@ -3,8 +3,9 @@ import ./play/chart
 import ./play/draft { Draft }
 import ./play/fleet { roster }
 import ./play/game { Game }
+import ./play/outlook
 import ./play/winter
-import ./rules/cargo { Harbor, ice_edge }
+import ./rules/cargo { Harbor, Port, ice_edge, port_count }
 import ./rules/grid { Cell }
 import ./rules/passage { Hull }
 import ./rules/weather { Minute, Weather, centimeter, day, hour }
@@ -19,8 +20,10 @@ pub fn day_number(time: Minute) -> Int { min(time / day + 1, winter.days) }
 // A time that's still to come. It names the day if the clock alone could mislead.
 fn due(game: Game, time: Minute) -> Text {
   if time < game.traffic.now + 23 * hour { return clock(time) }
-  "{clock(time)} on day {time / day + 1}"
+  dated(time)
 }
+
+fn dated(time: Minute) -> Text { "{clock(time)} on day {time / day + 1}" }
 
 pub fn span(minutes: Int) -> Text { "{minutes / hour} h {(minutes % hour).zero_pad(2)}" }
 
@@ -60,6 +63,39 @@ fn plan_of(game: Game, id: Int) -> Text {
   "Sails at {due(game, vessel.passage[0].depart)}, and will reach {arrival}."
 }
 
+// What a port's name shows of its stores.
+pub fn stores_left(game: Game, port: Port) -> Text {
+  match outlook.of_town(game, port) {
+    :stocked => "Stocked"
+    :lit | :in_danger => "{game.stores[port].left.ceil_div(hour)} h"
+    :dark => "Dark"
+  }
+}
+
+// What the harbor master would say if hailed.
+pub fn of_harbor(game: Game, harbor: Harbor) -> Text {
+  port = Port.of(harbor) else return "The Outer Quay needs no stores."
+  "{stores_of(game, port)} {supplies_for(game, port)}"
+}
+
+fn stores_of(game: Game, port: Port) -> Text {
+  (name, store) = (harbor_name(port), game.stores[port])
+  match outlook.of_town(game, port) {
+    :stocked => "{name}'s stores will last the winter."
+    :lit => "{name}'s stores run out at {due(game, store.lasts_until())}."
+    :in_danger => "{name} is in danger. Its stores run out at {due(game, store.lasts_until())}."
+    :dark => "{name} has been dark since {dated(store.went_dark)}."
+  }
+}
+
+fn supplies_for(game: Game, port: Port) -> Text {
+  crates = outlook.crates_to_come(game, port)
+  if crates == 0 { return "All its crates have come." }
+  to_come = "{crates.with_noun("crate is", "crates are")} to come"
+  landing = outlook.next_landing(game, port) else return "{to_come}, and no landing is planned."
+  "{to_come}, and {roster[landing.ship].name} lands {landing.crates} at {due(game, landing.time)}."
+}
+
 pub fn of_draft(draft: Draft) -> Text {
   if draft.cells.size < 2 {
     return "Draw {roster[draft.breaker].name}'s lane. The clock waits for you."
@@ -73,10 +109,28 @@ pub fn of_draft(draft: Draft) -> Text {
   }
 }
 
-// The last delivery, while it's still news.
-pub fn news(game: Game) -> Text? {
+const news_lasts = 2 * hour
+
+// Deliveries come often, so they follow the news of a dark town, and don't replace it.
+pub fn news(game: Game) -> Text {
+  [gone_dark(game), last_landing(game)].filter_map(it => it).join(" ")
+}
+
+// The towns that have lately gone dark, and still are.
+pub fn gone_dark(game: Game) -> Text? {
+  var said = List<Text>()
+  for port, store in game.stores {
+    if store.is_dark() and game.traffic.now <= store.went_dark + news_lasts {
+      said.push("{harbor_name(port)} went dark at {clock(store.went_dark)}.")
+    }
+  }
+
+  if said.is_empty() { none } else { said.join(" ") }
+}
+
+fn last_landing(game: Game) -> Text? {
   landing = try game.landings.last()
-  if game.traffic.now > landing.time + 2 * hour { return none }
+  if game.traffic.now > landing.time + news_lasts { return none }
   "{roster[landing.ship].name} landed {landing.crates.with_noun("crate", "crates")} at {harbor_name(landing.harbor)}."
 }
 

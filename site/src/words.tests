@@ -1,4 +1,6 @@
 import random
+import ./play/game { opening, opening_with, run_for, send }
+import ./play/pilot
 import ./rules/grid
 
 expect [0, 65, 15 * hour].map(time => clock(time)) == ["09:00", "10:05", "00:00"]
@@ -84,4 +86,62 @@ test "a breaker with no lane is blocking its channel in the ice, and just waitin
   }
 
   expect of_breaker(game, 0) == words
+}
+
+test "a port gives its hours rounded up, when they run out, and what's on its way" {
+  var game = opening()
+  expect stores_left(game, 1) == "28 h"
+  expect of_harbor(game, 1)
+    == "Birka's stores run out at 13:00 on day 2. 16 crates are to come, and Narwhal lands 6 at 11:51."
+  run_for(edit game, 171)
+  expect stores_left(game, 1) == "98 h"
+  expect of_harbor(game, 1)
+    == "Birka's stores run out at 13:00 on day 5. 10 crates are to come, and no landing is planned."
+
+  run_for(edit game, day - 172)
+  expect stores_left(game, 0) == "1 h"
+  expect of_harbor(game, 0)
+    .starts_with("Alnes is in danger. Its stores run out at 09:00. 16 crates")
+  run_for(edit game, 2 * day)
+  expect stores_left(game, 0) == "Dark"
+  expect of_harbor(game, 0).starts_with("Alnes has been dark since 09:00 on day 2. 16 crates")
+  expect of_harbor(game, ice_edge) == "The Outer Quay needs no stores."
+}
+
+test "a town that has had all sixteen of its crates is stocked" {
+  set_time_limit(120s)
+  var game = Game(7)
+  while not game.is_over() {
+    pilot.steer(edit game, _ => true)
+    game.tick()
+    port = game.stores.find_where(store => store.crates == 16) else continue
+    expect stores_left(game, port) == "Stocked"
+    expect of_harbor(game, port)
+      == "{harbor_name(port)}'s stores will last the winter. All its crates have come."
+    return
+  }
+
+  panic("no town had all its crates")
+}
+
+test "the news says for two hours that a town has gone dark, even if a ship comes in meanwhile" {
+  var game = opening()
+  run_for(edit game, day - 3 * hour)
+  send(edit game, 0, chart.harbors[2].cell)
+  run_for(edit game, 3 * hour - 1)
+  expect news(game) == ""
+  game.tick()
+  expect news(game) == "Alnes went dark at 09:00."
+  run_for(edit game, 2 * hour)
+  expect news(game).starts_with("Alnes went dark at 09:00. ") and news(game).ends_with("Calf Isle.")
+  game.tick()
+  expect not news(game).contains("Alnes")
+}
+
+test "there's no news of darkness if crates land in the minute that the stores run out" {
+  var game = opening_with(171)
+  for _ in 0..200 {
+    game.tick()
+    expect gone_dark(game) is none
+  }
 }
