@@ -36,13 +36,19 @@ canvas.can-grab { cursor: crosshair; }
   padding: 0.1em 0.45em; border-radius: 0 0.3em 0.3em 0; color: #d5e6f0; background: rgb(30 58 82 / 0.92);
   font: 500 0.95em/1.3 var(--font-sans); font-variant-numeric: tabular-nums;
 }
-.board .hours svg { width: 1.1em; height: 1.1em; }
+.board svg { width: 1.1em; height: 1.1em; }
 /* Each has a sign and an edge of its own, which show on snow by day and by night. */
 .board .hours.in_danger { color: white; background: #b3261e; box-shadow: 0 0 0 1.5px white; font-weight: 700; }
 .board .hours.dark { color: white; background: black; box-shadow: 0 0 0 1.5px white, 0 0 0 3px black; font-weight: 700; }
-.board button:hover { outline: 2px solid white; }
+.board button:hover:enabled { outline: 2px solid white; }
 /* In a small window, the chart's edge may keep a name that Tab has reached level with a panel. */
-.board:has(:focus-visible) { z-index: 1; }
+.board:has(:focus-visible), .board.hailed { z-index: 1; }
+.board .first { display: flex; align-items: center; padding: 0 0.25em; margin-left: -0.35em; border-radius: 0.2em; color: #08141f; background: white; font: 700 0.85em/1.3 var(--font-sans); }
+/* This bridges the gap to the name, so that the pointer can get here without ending the hail. */
+.in-port p { flex: 0 0 100%; display: flex; justify-content: center; margin: -3px 0 0; padding-top: 4px; pointer-events: auto; }
+.board .mark { flex: none; padding: 0.3em 0.6em; background: #0d2134; box-shadow: 0 0 0 1px var(--faint-ink); font: 500 max(0.95em, 11px)/1.3 var(--font-sans); }
+.board .mark:disabled { opacity: 1; color: var(--faint-ink); box-shadow: none; }
+.board .mark:enabled::after { content: "M" / ""; padding: 0 0.3em; border-radius: 0.2em; background: #ffffff26; }
 .in-port {
   position: absolute; top: 100%; left: 50%; translate: -50% 2px; width: 9em;
   display: flex; flex-wrap: wrap; justify-content: center; gap: 2px;

@@ -2,6 +2,7 @@
 import extra/gestures
 import widgets/shortcuts { Command, Listener }
 import ./helm
+import ./rules/cargo { Port }
 import ./session { Speed }
 
 pub type Action =
@@ -11,6 +12,7 @@ pub type Action =
   | toggle(Speed)
   | hail_next
   | hail_previous
+  | put_first
   | escape
   | help
 
@@ -24,6 +26,7 @@ pub const commands: List<Command<Action>> = [
   Command { id: Action.toggle(:fast), label: "Fast forward", keys: "f" },
   Command { id: Action.hail_next, label: "Hail the next freighter", keys: "n" },
   Command { id: Action.hail_previous, label: "Hail the freighter before", keys: "b" },
+  Command { id: Action.put_first, label: "Put the hailed port first, or clear it", keys: "m" },
   Command { id: Action.escape, label: "End a hail, or drop a lane", keys: "escape" },
   Command { id: Action.help, label: "How to play", keys: "?" },
 ]
@@ -48,6 +51,11 @@ fn perform(wanted: Action) {
     :toggle(speed) => session.set_speed(if session.speed == speed { :steady } else { speed })
     :hail_next => helm.hail_another(1)
     :hail_previous => helm.hail_another(-1)
+    :put_first => {
+      if helm.hailed_harbor is some(harbor) and Port.of(harbor) is some(port) {
+        session.toggle_first(port)
+      }
+    }
     :escape => {
       session.drop_lane()
       helm.end_hail()

@@ -35,6 +35,7 @@ view Nameboard(harbor: Harbor) {
   live place = helm.viewport.pixel_of(board_place(harbor))
   live name = chart.harbors[harbor].name
   live is_awaited = session.game.is_awaited(harbor)
+  live is_hailed = helm.hailed_harbor == harbor
 
   fn tab_to() {
     helm.hail_harbor(harbor)
@@ -43,6 +44,7 @@ view Nameboard(harbor: Harbor) {
 
   <div
     class="pin board"
+    class.hailed={@is_hailed}
     style.left="{@place.0}px"
     style.top="{@place.1}px"
     on.pointermove={if can_hover(event) { helm.hail_harbor(harbor) }}
@@ -56,10 +58,12 @@ view Nameboard(harbor: Harbor) {
       on.keyup={if event.key == "Tab" { tab_to() }}
       on.blur={helm.leave_harbor(harbor)}
     >
+      if session.game.first == harbor { <span class="first"><Icon name={icons.flag}/>"1st"</span> }
       {@name}
     </button>
     if Port.of(harbor) is some(port) { <Hours port={port}/> }
     <div class="in-port">
+      if @is_hailed and Port.of(harbor) is some(port) { <Mark port={port}/> }
       for id in breaker_count..roster.size {
         if session.poses[id].mooring?.port == harbor { <Flag id={id}/> }
       }
@@ -87,6 +91,30 @@ view Hours(port: Port) {
     }
     {@left}
   </button>
+}
+
+// It never takes the focus, since that would end the hail. A keyboard has M for it.
+view Mark(port: Port) {
+  live name = chart.harbors[port].name
+
+  <p>
+    <button
+      class="mark"
+      tabindex="-1"
+      aria-keyshortcuts="M"
+      disabled={not session.game.can_put_first(port)}
+      on.mousedown={event.prevent_default()}
+      on.click={session.toggle_first(port)}
+    >
+      if session.game.first == port {
+        "Clear the mark"
+      } else if session.game.can_put_first(port) {
+        "Put {@name} first"
+      } else {
+        "None left to load"
+      }
+    </button>
+  </p>
 }
 
 // A board stands behind its town, unless that's at the edge of the window or under the advice.

@@ -1,6 +1,6 @@
 import shading { vec2 }
-import test_tabs { css, wait }
-import ./gulf { advised, open_gulf, open_paused, point_at }
+import test_tabs { BrowserTab, css, wait }
+import ./gulf { advised, open_gulf, open_paused, point_at, sisu }
 import ./play/chart
 import ./rules/grid
 
@@ -61,4 +61,56 @@ test "danger and darkness each have a sign, and the news tells of the darkness" 
   wait(10400ms)
   expect tab.texts(css(".hours:has(svg)")) == ["Dark", "8 h", "12 h"]
   expect advised(tab) == "Alnes went dark at 09:00."
+}
+
+fn marked(tab: BrowserTab) -> List<Text> { tab.texts(css(".name:has(.first)")) }
+
+test "the mark moves from Kvalnes to Isvik, sends nobody, and decides Narwhal's next cargo" {
+  set_time_limit(20m)
+  tab = open_paused()
+  flags = tab.texts(css(".flag"))
+  for name in ["Kvalnes", "Isvik"] {
+    tab.hover("Send Sisu to {name}")
+    tab.click("Put {name} first")
+    expect marked(tab) == ["1st {name}"] and advised(tab).ends_with("Its crates are loaded first.")
+  }
+
+  expect tab.is_disabled("Recall Sisu") and tab.is_disabled("Recall Ymer")
+  expect tab.texts(css(".flag")) == flags
+
+  // That's until after 17:00, when the pilots would have stepped in.
+  tab.press("f")
+  wait(7400ms)
+  for key in ["b", "b"] { tab.press(key) }
+  expect advised(tab).starts_with("Narwhal, strong hull, 6 crates for Isvik.")
+  expect marked(tab) == ["1st Isvik"] and tab.attribute("Pilot for Sisu", "aria-pressed") == "false"
+}
+
+test "M marks the port that Tab has reached, or clears it, and relieves no pilot" {
+  set_time_limit(20m)
+  tab = open_paused()
+  for key in ["a", "m"] { tab.press(key) }
+  expect marked(tab) == []
+  tab.focus("Send Sisu to Alnes")
+  for (keys, expected) in [
+    ("tab m", "1st Birka"), ("tab", "1st Birka"), ("m", "1st Calf Isle"), ("m", ""),
+  ] {
+    for key in keys.words() { tab.press(key) }
+    expect marked(tab).join("") == expected
+  }
+
+  expect tab.attribute("Pilot for Sisu", "aria-pressed") == "true"
+  expect tab.is_disabled("Recall Sisu")
+}
+
+test "a mark that's made while a lane is being drawn isn't lost when that's let go" {
+  set_time_limit(20m)
+  tab = open_paused()
+  point_at(tab, sisu)
+  tab.pointer_down()
+  point_at(tab, vec2(20, 20))
+  tab.focus("Send Sisu to Alnes")
+  for key in ["tab", "m"] { tab.press(key) }
+  tab.pointer_up()
+  expect marked(tab) == ["1st Birka"]
 }

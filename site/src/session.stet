@@ -4,6 +4,7 @@ import ./play/chart
 import ./play/draft { Draft }
 import ./play/game { Game }
 import ./play/pilot
+import ./rules/cargo { Port }
 import ./rules/grid
 import ./rules/weather { hour }
 import ./scene/poses { at_rest, follow }
@@ -92,6 +93,14 @@ pub fn recall(breaker: Int) {
   drop_lane()
   take_over(breaker)
   @game.recall(breaker)
+}
+
+// Puts a port first, or clears its mark. A draft has its own copy of the game, which would undo
+// that if it were let go.
+pub fn toggle_first(port: Port) {
+  if not @game.put_first(if @game.first == port { none } else { port }) { return }
+  drop_lane()
+  @has_played = true
 }
 
 // A press on a lane's ring may only be a click on the sea, so it doesn't choose the breaker yet.

@@ -75,7 +75,8 @@ pub fn stores_left(game: Game, port: Port) -> Text {
 // What the harbor master would say if hailed.
 pub fn of_harbor(game: Game, harbor: Harbor) -> Text {
   port = Port.of(harbor) else return "The Outer Quay needs no stores."
-  "{stores_of(game, port)} {supplies_for(game, port)}"
+  said = "{stores_of(game, port)} {supplies_for(game, port)}"
+  if game.first == port { "{said} Its crates are loaded first." } else { said }
 }
 
 fn stores_of(game: Game, port: Port) -> Text {
