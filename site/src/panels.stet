@@ -110,7 +110,7 @@ pub view Advice() {
 }
 
 fn advice() -> Text {
-  if session.draft is some(draft) { return words.of_draft(draft) }
+  if session.draft is some(draft) { return words.of_draft(session.game, draft) }
   if helm.hailed is some(id) { return words.of_freighter(session.game, id) }
   if helm.hailed_harbor is some(harbor) { return words.of_harbor(session.game, harbor) }
   if session.has_played { return words.news(session.game) }

@@ -1,6 +1,6 @@
 import shading
 import test_tabs { BrowserTab, becomes_true, css, wait }
-import ./gulf { advised, click_at, in_the_lane, open_gulf, point_at, sisu }
+import ./gulf { advised, click_at, in_the_lane, open_gulf, open_paused, point_at, sisu }
 import ./play/chart
 import ./rules/grid
 
@@ -42,9 +42,9 @@ test "while a lane is drawn, the clock waits and the captains say who will follo
   point_at(tab, in_the_lane)
   wait(3s)
   expect tab.is_visible("09:00")
-  expect advised(tab) == "No ship can use this lane yet."
+  expect advised(tab).ends_with(". No ship can use this lane yet.")
   point_at(tab, grid.center(chart.harbors[2].cell))
-  expect advised(tab).contains("ships will follow: Tern, Dunlin")
+  expect advised(tab).contains("Plover and Pipit would reach their ports. Tern, Dunlin")
   tab.pointer_up()
   wait(3s)
   expect tab.is_visible("10:00")
@@ -90,4 +90,46 @@ test "a breaker that's sent into a convoy's channel is then said to be blocking 
   tab.click("Fast forward")
   wait(6s)
   expect tab.texts(css(".choose small")) == ["Waiting", "Blocking its channel", "Waiting"]
+}
+
+test "a lane to Holm tells who would reach port, and Calf Isle's landing then outlasts a recall" {
+  set_time_limit(20m)
+  tab = open_paused()
+  point_at(tab, sisu)
+  tab.pointer_down()
+  point_at(tab, grid.center(chart.harbors[7].cell))
+  expect advised(tab)
+    == "Sisu would arrive at 15:18. Tern, Dunlin, Plover and Pipit would reach their ports. Eider, Fulmar, Skua and Gannet would go part way."
+  tab.pointer_up()
+  for _ in 0..2 {
+    tab.hover("Send Sisu to Calf Isle")
+    expect advised(tab).ends_with("and Pipit lands 3 at 13:02.")
+    tab.hover("Send Sisu to Lysvik")
+    expect advised(tab).ends_with("and no landing is planned.")
+    tab.press("r")
+  }
+}
+
+test "a lane to a dark town names it as relit, and changes no port's name until it's ordered" {
+  set_time_limit(20m)
+  tab = open_paused()
+  tab.hover("Send Sisu to Isvik")
+  for key in ["m", "f"] { tab.press(key) }
+  wait(23200ms)
+  tab.press("p")
+  point_at(tab, sisu)
+  boards = tab.texts(css(".board"))
+  for is_dropped in [true, false] {
+    point_at(tab, sisu)
+    tab.pointer_down()
+    point_at(tab, grid.center(chart.harbors[0].cell))
+    expect advised(tab).ends_with(" Alnes would be relit.")
+    if is_dropped { tab.press("escape") }
+    tab.pointer_up()
+    if is_dropped { expect tab.texts(css(".board")) == boards }
+  }
+
+  expect tab.is_visible("Alnes: Dark")
+  tab.press("f")
+  expect becomes_true(4s, () => not tab.is_visible("Alnes: Dark"))
 }

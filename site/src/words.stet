@@ -3,7 +3,7 @@ import ./play/chart
 import ./play/draft { Draft }
 import ./play/fleet { roster }
 import ./play/game { Game }
-import ./play/outlook
+import ./play/outlook { Relief }
 import ./play/winter
 import ./rules/cargo { Harbor, Port, ice_edge, port_count }
 import ./rules/grid { Cell }
@@ -97,17 +97,46 @@ fn supplies_for(game: Game, port: Port) -> Text {
   "{to_come}, and {roster[landing.ship].name} lands {landing.crates} at {due(game, landing.time)}."
 }
 
-pub fn of_draft(draft: Draft) -> Text {
+// What would come of a lane that's being drawn in `game`.
+pub fn of_draft(game: Game, draft: Draft) -> Text {
   if draft.cells.size < 2 {
     return "Draw {roster[draft.breaker].name}'s lane. The clock waits for you."
   }
 
-  names = draft.followers().map(id => roster[id].name)
-  match names {
-    [] => "No ship can use this lane yet."
-    [only] => "{only} will follow."
-    else => "{names.size} ships will follow: {names.join(", ")}."
+  last = draft.outcome.traffic.vessels[draft.breaker].passage.last() else panic("it has a lane")
+  arrival = "{roster[draft.breaker].name} would arrive at {due(game, last.arrive)}."
+  ([arrival] + followers_of(draft) + reliefs(game, draft.outcome)).join(" ")
+}
+
+fn followers_of(draft: Draft) -> List<Text> {
+  var reaching = List<Text>(), stopping = List<Text>(), said = List<Text>()
+  for id in draft.followers() {
+    goes_all_the_way = draft.outcome.goal(id) == draft.outcome.traffic.vessels[id].end()
+    if goes_all_the_way { reaching.push(roster[id].name) } else { stopping.push(roster[id].name) }
   }
+
+  if reaching.size == 1 { said.push("{reaching[0]} would reach her port.") }
+  if reaching.size > 1 { said.push("{listed(reaching)} would reach their ports.") }
+  if not stopping.is_empty() { said.push("{listed(stopping)} would go part way.") }
+  if said.is_empty() { ["No ship can use this lane yet."] } else { said }
+}
+
+table told(relief: Relief) -> Str {
+  :relit         => "would be relit"
+  :out_of_danger => "would be out of danger"
+  :relit_later   => "would still go dark, and then be relit"
+}
+
+fn reliefs(game: Game, outcome: Game) -> List<Text> {
+  Relief.all.filter_map(relief => {
+    towns = outlook.relieved(game, outcome, relief).map(port => harbor_name(port))
+    if towns.is_empty() { none } else { "{listed(towns)} {told(relief)}." }
+  })
+}
+
+fn listed(names: [Text]) -> Text {
+  if names.size < 2 { return names.join("") }
+  "{names[..names.size - 1].join(", ")} and {names[names.size - 1]}"
 }
 
 const news_lasts = 2 * hour

@@ -145,3 +145,16 @@ test "there's no news of darkness if crates land in the minute that the stores r
     expect gone_dark(game) is none
   }
 }
+
+test "a draft says what it would do for a town that's in danger" {
+  (hours, ending) = each(
+    (11, "would go part way."),
+    (12, "would go part way. Alnes would be out of danger."),
+    (23, "would go part way. Alnes would still go dark, and then be relit."),
+  )
+  var game = opening()
+  run_for(edit game, hours * hour)
+  var lane = Draft(game, 0, true)
+  lane.reach(grid.center(chart.harbors[0].cell))
+  expect of_draft(game, lane).ends_with(ending)
+}
