@@ -208,3 +208,5 @@ test "back at her anchorage at 15:22, Narwhal loads for the port that's first, o
   game.tick()
   expect game.cargo.count_for(loaded, :aboard(narwhal)) == 6 and game.first == first
 }
+
+pub fn set_stores(edit game: Game, port: Port, minutes: Int) { game.stores[port] = Store(minutes) }

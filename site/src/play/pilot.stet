@@ -1,14 +1,19 @@
 // The pilots, who steer the breakers when the player would rather watch. They only plan one errand
 // at a time, so a player who strings ports together can do better.
 import shading { vec2 }
+import ../rules/cargo { Port }
 import ../rules/grid { Cell, steps_between }
 import ../rules/weather { hour }
 import ./chart
 import ./fleet { breaker_count, roster }
 import ./game { Game }
+import ./outlook
 
 const errands_tried = 3
 const minutes_between_turns = 20
+
+// A passage that lands crates at a town that's dark or in danger is worth this many of any other.
+const urgency = 20
 
 // Call this each minute. The breakers take turns, which spreads the thinking over several frames.
 pub fn steer(edit game: Game, is_piloted: fn(Int) -> Bool) {
@@ -28,13 +33,18 @@ fn is_free(game: Game, breaker: Int) -> Bool {
   })
 }
 
-// Tries a lane for each of the nearest errands, and keeps the one that does the most good.
+// Tries a lane for each of the nearest errands, and for the nearest that are urgent, and keeps the
+// one that does the most good.
 fn best_lane(game: Game, breaker: Int) -> List<Cell>? {
   berth = game.traffic.vessels[breaker].berth
-  var errands = errands_waiting(game).sorted_by(((from, _)) => steps_between(berth, from))
-  errands.truncate(errands_tried)
+  var errands = List<Errand>(), urgent = 0
+  for k, errand in errands_waiting(game).sorted_by(it => steps_between(berth, it.from)) {
+    if errand.is_urgent { urgent += 1 }
+    if k < errands_tried or (errand.is_urgent and urgent <= errands_tried) { errands.push(errand) }
+  }
+
   var best: List<Cell>? = none, best_worth = 0
-  for (from, to) in errands {
+  for Errand { from, to, .. } in errands {
     fetch = game.quickest_way(breaker, berth, from) else continue
     escort = game.quickest_way(breaker, from, to) else continue
     cells = fetch + escort[1..]
@@ -45,16 +55,29 @@ fn best_lane(game: Game, breaker: Int) -> List<Cell>? {
   best
 }
 
-// Where each waiting freighter has to be met, and where it can be left.
-fn errands_waiting(game: Game) -> List<(Cell, Cell)> {
-  var errands = List<(Cell, Cell)>()
+// Where a waiting freighter has to be met, and where it can be left.
+data Errand { from: Cell, to: Cell, is_urgent: Bool }
+
+fn errands_waiting(game: Game) -> List<Errand> {
+  var errands = List<Errand>()
   for id in breaker_count..roster.size {
     if game.is_waiting(id) and game.goal(id) is some(goal) {
-      errands.push((meeting_place(game.traffic.vessels[id].berth), meeting_place(goal)))
+      errands.push(Errand {
+        from: meeting_place(game.traffic.vessels[id].berth),
+        to: meeting_place(goal),
+        is_urgent: is_needed(game, id),
+      })
     }
   }
 
   errands
+}
+
+// Whether a freighter is bound for a town that's dark or in danger.
+fn is_needed(game: Game, id: Int) -> Bool {
+  game.bound_for(id) is some(harbor)
+    and Port.of(harbor) is some(port)
+    and outlook.of_town(game, port) is :dark | :in_danger
 }
 
 // A ship at anchor is met where the ice begins.
@@ -70,14 +93,13 @@ fn meeting_place(shelter: Cell) -> Cell {
 fn worth_of(game: Game, breaker: Int, cells: [Cell]) -> Int {
   var trial = copy game
   if not trial.order(breaker, cells) { return 0 }
-  (steps_left(game) - steps_left(trial)) * 1000 / cells.size
-}
-
-fn steps_left(game: Game) -> Int {
   var steps = 0
   for id, vessel in game.traffic.vessels {
-    if game.goal(id) is some(goal) { steps += steps_between(vessel.end(), goal) }
+    goal = game.goal(id) else continue
+    end = trial.traffic.vessels[id].end()
+    nearer = steps_between(vessel.end(), goal) - steps_between(end, goal)
+    steps += if end == goal and is_needed(game, id) { nearer * urgency } else { nearer }
   }
 
-  steps
+  steps * 1000 / cells.size
 }

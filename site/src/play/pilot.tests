@@ -1,5 +1,6 @@
 import random
 import ../rules/cargo { ice_edge }
+import ./game { run_for, set_stores }
 import ./lookout { Lookout, somewhere }
 
 test "the pilots deliver every crate within the winter, and no ship comes to harm" {
@@ -13,6 +14,15 @@ test "the pilots deliver every crate within the winter, and no ship comes to har
 
   lookout.agrees_with(game)
   expect game.cargo.delivered() == 288
+}
+
+test "a pilot's first lane serves a town that's dark or in danger, which otherwise has to wait" {
+  (port, minutes) = (each(0, 6, 9, 11), each(1, 12 * hour, 60 * hour))
+  var game = Game(1)
+  set_stores(edit game, port, minutes)
+  run_for(edit game, hour)
+  steer(edit game, _ => true)
+  expect (outlook.next_landing(game, port) is not none) == (minutes < 60 * hour)
 }
 
 test "a pilot leaves the player's breakers alone" {
