@@ -68,6 +68,8 @@ canvas.can-grab { cursor: crosshair; }
 
 .log { top: 10px; display: grid; gap: 6px; pointer-events: none; }
 .log h1 { font: italic 16px/1.2 var(--font-heading); white-space: nowrap; }
+.winter { color: var(--faint-ink); }
+.log .winter { margin-bottom: -5px; }
 .clock, .crates { display: flex; justify-content: space-between; }
 .crates div { display: flex; flex-direction: column-reverse; }
 .crates dd { font-size: 16px; font-weight: 600; }

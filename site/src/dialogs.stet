@@ -10,10 +10,15 @@ pub view Dialogs() {
 }
 
 view Reckoning() {
-  <AlertDialog aria-label="The winter is over" on.close={session.begin_next_winter()}>
+  <AlertDialog
+    aria-label="The winter is over"
+    on.close={session.begin_winter(session.game.winter.number + 1)}
+  >
     <h2>"Winter {session.game.winter.number} is over"</h2>
     <p class="reckoning">{words.reckoning(session.game)}</p>
-    <button class="primary" on.click={session.begin_next_winter()}>"Begin the next winter"</button>
+    <button class="primary" on.click={session.begin_winter(session.game.winter.number + 1)}>
+      "Begin the next winter"
+    </button>
   </AlertDialog>
 }
 

@@ -14,6 +14,7 @@ pub view Log() {
 
   <section class="panel log" aria-label="Harbor log">
     <h1>"Follow the Icebreaker"</h1>
+    <p class="winter">"Winter {session.game.winter.number}"</p>
     <p class="clock">
       <span>"Day {words.day_number(@now)} of {winter.days}"</span>
       <span>{words.clock(@now)}</span>

@@ -1,9 +1,11 @@
 // The game that's being played, its clock, and the player's orders.
 import shading { Vec2 }
+import storage
 import ./play/chart
 import ./play/draft { Draft }
 import ./play/game { Game }
 import ./play/pilot
+import ./rules/bests { Bests }
 import ./rules/cargo { Port }
 import ./rules/grid
 import ./rules/weather { hour }
@@ -18,7 +20,12 @@ pub table Speed | label: Str     | minutes_a_second: F64 {
 // If the player has done nothing by now, they're taken to be watching.
 const pilots_step_in = 8 * hour
 
-pub var game = opening()
+// The reckoning says if a save has failed, which is quieter than Stet's notice.
+live saved = storage.slot("bests", Bests(), shows_notice: false)
+pub live bests = @saved.value
+pub live has_failed_to_save = @saved.has_failed
+
+pub var game = opening(@bests.first_without_one())
 
 // The rules move a minute at a time. This runs smoothly in between, for the picture.
 pub var minutes = 0.0
@@ -28,10 +35,14 @@ pub var chosen = 0
 pub var draft: Draft? = none
 pub var is_piloted = [false, false, false]
 pub var has_played = false
+
+// Whether a pilot has given a lane in this winter, which then can't be a best.
+pub var was_piloted = false
 pub var is_reading = false
 
-// One breaker is already on its way to Birka, to show how it's done.
-fn opening() -> Game {
+// In the first winter, one breaker is already on its way to Birka, to show how it's done.
+fn opening(winter: Int) -> Game {
+  if winter > 1 { return Game(winter) }
   var lane = Draft(Game(1), 2, false)
   lane.reach(grid.center(chart.harbors[1].cell))
   lane.outcome
@@ -49,12 +60,24 @@ pub fn advance(seconds: F64) {
 fn tick() {
   if @game.traffic.now == pilots_step_in and not @has_played { @is_piloted = [true, true, true] }
   piloted = @is_piloted
-  pilot.steer(edit @game, breaker => piloted[breaker])
+  if pilot.steer(edit @game, breaker => piloted[breaker]) { @was_piloted = true }
   @game.tick()
+  if @game.is_over() and not @was_piloted {
+    (winter, score) = (@game.winter.number, @game.score())
+    @saved.change(it => it.record(winter, score))
+  }
 }
 
-pub fn begin_next_winter() {
-  @game = Game(@game.winter.number + 1)
+// The player gets every wheel back, or a pilot would give a lane before they could stop it.
+pub fn begin_winter(number: Int) {
+  @is_piloted = [false, false, false]
+  @is_reading = false
+  reset_to(number)
+}
+
+fn reset_to(winter: Int) {
+  @game = opening(winter)
+  @was_piloted = false
   @minutes = 0.0
   @poses = at_rest(@game.traffic.vessels)
   @draft = none
@@ -65,7 +88,7 @@ task roll_on {
   run while @game.is_over() and @is_piloted == [true, true, true]
 
   await sleep(15s)
-  begin_next_winter()
+  reset_to(@game.winter.number + 1)
 }
 
 pub fn set_reading(is_open: Bool) {

@@ -1,4 +1,5 @@
 // One winter's play: orders for the breakers, and the freighters' comings and goings.
+import ../rules/bests { Score }
 import ../rules/cargo { Cargo, Crate, Harbor, Port, ice_edge, port_count }
 import ../rules/grid { Cell }
 import ../rules/passage { Leg, Vessel }
@@ -74,6 +75,10 @@ pub fn Game.new(number: Int) -> Game {
 
 pub fn Game.is_over(self) -> Bool {
   @traffic.now >= winter.length or @cargo.delivered() == @cargo.total
+}
+
+pub fn Game.score(self) -> Score {
+  Score { dark: @stores.sum(store => store.dark), crates: @cargo.delivered(), finish: @traffic.now }
 }
 
 pub fn Game.is_dark(self, harbor: Harbor) -> Bool {

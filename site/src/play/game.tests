@@ -171,7 +171,7 @@ test "with no orders, Birka gets six crates, and the towns are dark for 1,680 ho
   while not game.is_over() { game.tick() }
   expect game.stores.map(store => store.dark)
     == [168, 92, 160, 156, 152, 148, 144, 140, 136, 132, 128, 124].map(hours => hours * hour)
-  expect game.cargo.delivered() == 12
+  expect game.score() == Score { dark: 1680 * hour, crates: 12, finish: 192 * hour }
 }
 
 // Narwhal lands at Birka in minute 171.

@@ -16,11 +16,13 @@ const minutes_between_turns = 20
 const urgency = 20
 
 // Call this each minute. The breakers take turns, which spreads the thinking over several frames.
-pub fn steer(edit game: Game, is_piloted: fn(Int) -> Bool) {
-  if game.traffic.now % minutes_between_turns != 0 { return }
+// Returns true if a pilot gave a lane.
+pub fn steer(edit game: Game, is_piloted: fn(Int) -> Bool) -> ignorable Bool {
+  if game.traffic.now % minutes_between_turns != 0 { return false }
   breaker = (game.traffic.now / minutes_between_turns + 1) % breaker_count
-  if not is_piloted(breaker) or not is_free(game, breaker) { return }
-  if best_lane(game, breaker) is some(cells) { _ = game.order(breaker, cells) }
+  if not is_piloted(breaker) or not is_free(game, breaker) { return false }
+  cells = best_lane(game, breaker) else return false
+  game.order(breaker, cells)
 }
 
 // A breaker waits for its convoy to come in, so that it can lead it out again.
