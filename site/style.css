@@ -111,6 +111,11 @@ dialog p { color: inherit; }
 dialog:has(.shortcuts) { width: 58rem; max-width: calc(100% - 16px); }
 dl.shortcuts { display: grid; grid-template-columns: repeat(auto-fit, minmax(17rem, 1fr)); gap: 0 24px; }
 dialog::backdrop { background: rgb(4 12 24 / 0.25); backdrop-filter: none; }
+dialog h3 { font: 600 14px/1.3 var(--font-sans); }
+dialog :is(.dark-times, .bests), dialog :is(table, thead, tbody, tr, th, td) { background: #0d2134; }
+dialog :is(th, td) { height: auto; padding: 2px 0; }
+dialog .bests { max-width: 30rem; max-height: 12rem; font-size: 13px; }
+dialog footer button { flex: 1; }
 dialog h2 { font: italic 22px/1.2 var(--font-heading); outline: none; }
 
 /* In a small window, the panels become strips along the top and the bottom. */

@@ -1,5 +1,5 @@
 import test_tabs { becomes_true, css, wait }
-import ./gulf { in_the_lane, open_gulf, point_at, sisu }
+import ./gulf { in_the_lane, open_gulf, play_to_the_end, point_at, sisu }
 
 with test_tabs
 
@@ -7,7 +7,7 @@ test "the clock waits while the help is open" {
   set_time_limit(20m)
   tab = open_gulf(is_drawn: false)
   tab.click("How to play")
-  expect tab.is_visible("Get every crate through in eight days")
+  expect tab.is_visible("Keep the towns' lamps burning for eight days")
   wait(3s)
   tab.click("Back to the ice")
   expect tab.is_visible("09:00")
@@ -33,12 +33,14 @@ test "left alone, the pilots finish the winter, and the next one begins" {
   set_time_limit(60m)
   tab = open_gulf(is_drawn: false)
   tab.click("Fast forward")
-  for _ in 0..20 {
-    if tab.count(css(".reckoning")) == 0 { wait(10s) }
-  }
-
+  play_to_the_end(tab)
   expect tab.is_visible("Winter 1 is over")
   expect tab.texts(css(".reckoning"))[0].starts_with("All 288 crates got through, in")
+  expect tab.is_visible(
+    "This winter has no best yet. A pilot gave a lane, so this one doesn't count."
+  )
   expect becomes_true(16s, () => tab.is_visible("Day 1 of 8"))
+  expect tab.is_visible("Winter 2") and tab.stored(:local, "bests") is none
+  expect tab.attribute("Pilot for Sisu", "aria-pressed") == "true"
   expect tab.texts(css(".crates dd"))[0] == "0"
 }

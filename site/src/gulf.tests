@@ -28,6 +28,13 @@ pub fn let_pass(tab: BrowserTab, time: Duration) {
   wait(400ms)
 }
 
+// The clock has to be on fast forward.
+pub fn play_to_the_end(tab: BrowserTab) {
+  for _ in 0..20 {
+    if tab.count(css(".reckoning")) == 0 { wait(10s) }
+  }
+}
+
 pub fn color_at(tab: BrowserTab, at: Vec2) -> TestColor {
   tab.color_at(css("canvas"), F64(at.x + 2) * 10.0, F64(at.y + 1.5) * 10.0)
 }

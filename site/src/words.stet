@@ -5,6 +5,7 @@ import ./play/fleet { roster }
 import ./play/game { Game }
 import ./play/outlook { Relief }
 import ./play/winter
+import ./rules/bests { Score }
 import ./rules/cargo { Harbor, Port, ice_edge, port_count }
 import ./rules/grid { Cell }
 import ./rules/passage { Hull }
@@ -25,7 +26,9 @@ fn due(game: Game, time: Minute) -> Text {
 
 fn dated(time: Minute) -> Text { "{clock(time)} on day {time / day + 1}" }
 
-pub fn span(minutes: Int) -> Text { "{minutes / hour} h {(minutes % hour).zero_pad(2)}" }
+pub fn span(minutes: Int) -> Text {
+  "{(minutes / hour).with_commas()} h {(minutes % hour).zero_pad(2)}"
+}
 
 // How long a channel that's cut now will stay thin enough for a hull, to the ten minutes below.
 pub fn stays_open(weather: Weather, now: Minute, hull: Hull) -> Text {
@@ -165,9 +168,32 @@ fn last_landing(game: Game) -> Text? {
 }
 
 pub fn reckoning(game: Game) -> Text {
-  (delivered, total, now) = (game.cargo.delivered(), game.cargo.total, game.traffic.now)
-  if delivered < total { return "{delivered} of the {total} crates got through." }
-  "All {total} crates got through, in {(now / day).with_noun("day", "days")} and {(now % day / hour).with_noun("hour", "hours")}."
+  (score, total) = (game.score(), game.cargo.total)
+  lamps = if score.dark == 0 {
+    "No town was ever dark."
+  } else {
+    "The towns were dark for {hours_of(score.dark)} in all."
+  }
+
+  if score.crates < total {
+    return "{score.crates} of the {total} crates got through. {lamps}"
+  }
+
+  "All {total} crates got through, in {(score.finish / day).with_noun("day", "days")} and {(score.finish % day / hour).with_noun("hour", "hours")}. {lamps}"
+}
+
+pub fn of_best(best: Score?) -> Text {
+  score = best else return "This winter has no best yet."
+  "This winter's best is {hours_of(score.dark)} dark, with {score.crates.with_noun("crate", "crates")} in {hours_of(score.finish)}."
+}
+
+fn hours_of(minutes: Int) -> Text {
+  hours = "{(minutes / hour).with_commas()} {if minutes / hour == 1 { "hour" } else { "hours" }}"
+  if minutes % hour == 0 {
+    hours
+  } else {
+    "{hours} {(minutes % hour).with_noun("minute", "minutes")}"
+  }
 }
 
 fn harbor_name(harbor: Harbor) -> Text { chart.harbors[harbor].name }
