@@ -3,9 +3,10 @@
 import shading { Vec2, direction, exp, mix, saturate, smoothstep, vec2 }
 import ../play/chart
 import ../rules/cargo { port_count }
-import ../rules/grid
+import ../rules/grid { Cell }
 import ../rules/ice { Ice }
 import ../rules/passage { Vessel }
+import ./sea_room
 import ./track
 
 // Vessels in a port lie side by side. The middle is filled last, since that's the way in.
@@ -34,12 +35,17 @@ pub fn follow(edit poses: List<Pose>, vessels: [Vessel], ice: Ice, minutes: F32,
       poses[id].mooring = port.map(it => free_mooring(poses, vessels, id, it))
     }
 
-    is_under_way =
-      port is none and vessel.passage.first() is some(first) and F32(first.depart) <= minutes
+    waits_in = waiting_cell(vessel, ice, minutes)
+    is_under_way = port is none
+      and waits_in is none
+      and vessel.passage.first() is some(first)
+      and F32(first.depart) <= minutes
     goal = if is_under_way {
       on_track(poses, id, vessel, minutes)
+    } else if waits_in is some(cell) {
+      pulled_over(cell, id, poses, vessels, ice, minutes)
     } else {
-      at_berth(poses[id], vessel, ice)
+      at_berth(poses[id], vessel)
     }
 
     edit pose = poses[id]
@@ -49,13 +55,28 @@ pub fn follow(edit poses: List<Pose>, vessels: [Vessel], ice: Ice, minutes: F32,
       .normalize_or_zero()
     pose.way = saturate(pose.way + (if is_under_way { elapsed } else { -elapsed }) / 20)
   }
+
+  for id, vessel in vessels {
+    if waiting_cell(vessel, ice, minutes) is not none { sea_room.fend_off(edit poses, id) }
+  }
 }
 
-// The port in whose pool a vessel is lying. A breaker may stop there partway along its lane.
+// The cell in which a vessel is lying still. A breaker may stop partway along its lane.
+fn lying_in(vessel: Vessel, minutes: F32) -> Cell? {
+  leg = vessel.passage.last_where(it => F32(it.depart) <= minutes) else return vessel.berth
+  if minutes < F32(leg.arrive) { none } else { leg.to }
+}
+
+// The cell in which a breaker is waiting, if that's outside the pack and the ports.
+fn waiting_cell(vessel: Vessel, ice: Ice, minutes: F32) -> Cell? {
+  if vessel.hull != :breaker or port_of(vessel, minutes) is not none { return none }
+  cell = try lying_in(vessel, minutes)
+  if sea_room.has_room(ice, cell) { cell } else { none }
+}
+
+// The port in whose pool a vessel is lying.
 fn port_of(vessel: Vessel, minutes: F32) -> Int? {
-  begun = vessel.passage.last_where(leg => F32(leg.depart) <= minutes)
-  if begun is some(leg) and minutes < F32(leg.arrive) { return none }
-  at = grid.center(begun?.to else vessel.berth)
+  at = grid.center(try lying_in(vessel, minutes))
   chart.harbors[..port_count].find_where(
     site => (grid.center(site.cell) - at).length() < chart.pool_radius
   )
@@ -101,27 +122,37 @@ fn on_track(poses: [Pose], id: Int, vessel: Vessel, minutes: F32) -> Goal {
   Goal {
     at: track.point(vessel.passage, done) + starboard(heading) * sheer,
     heading,
-    lag: mix(berthing_lag, sailing_lag, saturate(done / 2)),
+    lag: mix(berthing_lag, sailing_lag, min(done / 2, poses[id].way)),
   }
 }
 
-// A breaker that has stopped in the open sea pulls over. In the ice, it blocks its channel.
-fn at_berth(pose: Pose, vessel: Vessel, ice: Ice) -> Goal {
+// A breaker that has stopped in the open sea pulls over, and further if it's in someone's way.
+fn pulled_over(
+  cell: Cell,
+  id: Int,
+  poses: [Pose],
+  vessels: [Vessel],
+  ice: Ice,
+  minutes: F32,
+) -> Goal {
+  aside: F32 = if ice.pack[cell] > 0 { 0 } else { 0.45 }
+  usual = grid.center(cell) + starboard(poses[id].heading) * aside
+  Goal {
+    at: sea_room.lay_by(usual, id, poses, vessels, ice, minutes),
+    heading: poses[id].heading,
+    lag: berthing_lag,
+  }
+}
+
+// A breaker that has stopped in the pack blocks its channel.
+fn at_berth(pose: Pose, vessel: Vessel) -> Goal {
   if pose.mooring is some(mooring) {
     heading = chart.harbors[mooring.port].shoreward * -1
     return Goal { at: mooring.place(), heading, lag: berthing_lag }
   }
 
-  if vessel.hull == :breaker {
-    aside: F32 = if ice.pack[vessel.berth] > 0 { 0 } else { 0.45 }
-    return Goal {
-      at: grid.center(vessel.berth) + starboard(pose.heading) * aside,
-      heading: pose.heading,
-      lag: berthing_lag,
-    }
-  }
-
-  Goal { at: grid.center(vessel.berth), heading: vec2(1, 0), lag: berthing_lag }
+  heading = if vessel.hull == :breaker { pose.heading } else { vec2(1, 0) }
+  Goal { at: grid.center(vessel.berth), heading, lag: berthing_lag }
 }
 
 fn starboard(heading: Vec2) -> Vec2 { vec2(-heading.y, heading.x) }

@@ -1,5 +1,6 @@
 import ../play/fleet { breaker_count }
 import ../play/game { Game, opening, send }
+import ../play/pilot
 import ../rules/cargo
 import ../rules/passage { Leg }
 
@@ -112,4 +113,48 @@ test "a breaker that blocks its channel lies in the middle, and whoever goes aro
 
   expect (poses[1].at - grid.center(halfway)).length() < 0.01
   expect game.cargo.count_at(:delivered(cargo.ice_edge)) > 0
+}
+
+test "all through a piloted winter, a breaker that waits at the ice edge is drawn clear of others" {
+  set_time_limit(120s)
+  var game = Game(each(1, 2, 7)), poses = at_rest(game.traffic.vessels), close_calls = 0
+  while not game.is_over() {
+    pilot.steer(edit game, _ => true)
+    before = copy poses
+    pass_a_minute(edit game, edit poses)
+    for id, breaker in game.traffic.vessels[..breaker_count] {
+      now = game.traffic.now
+      is_moving = breaker.passage.any(leg => leg.depart <= now < leg.arrive)
+      cell =
+        grid.center(breaker.passage.last_where(leg => leg.arrive <= now)?.to else breaker.berth)
+      if is_moving or cell.x > 15 { continue }
+
+      // It neither strays nor jumps to keep clear.
+      expect (poses[id].at - cell).length() < 2.5 and (poses[id].at - before[id].at).length() < 0.4
+      for other, pose in poses {
+        expect other == id or are_apart(poses[id], pose)
+        if other != id and (pose.at - cell).length() < 0.7 { close_calls += 1 }
+      }
+    }
+  }
+
+  expect close_calls > 0
+}
+
+test "a breaker pulls over for a ship that's coming straight through, and then goes back" {
+  start = chart.breaker_berths[0]
+  through = List.filled_by(8, k => Leg {
+    from: start + 4 - k,
+    to: start + 3 - k,
+    depart: 100 + k * 10,
+    arrive: 110 + k * 10,
+  })
+
+  vessels = [
+    Vessel { hull: :breaker, berth: start },
+    Vessel { hull: :strong, berth: start + 4, passage: through },
+  ]
+  (at_first, meeting, after) = (settled(vessels, 60), settled(vessels, 140), settled(vessels, 300))
+  expect (meeting[1].at - grid.center(start)).length() < 0.1 and are_apart(meeting[0], meeting[1])
+  expect (after[0].at - at_first[0].at).length() < 0.05
 }
