@@ -22,9 +22,15 @@ canvas.can-grab { cursor: crosshair; }
 .hull-medium { --tint: #5fd3a0; }
 .hull-strong { --tint: #8aa8ff; }
 
-.labels { position: absolute; inset: 0; overflow: clip; pointer-events: none; font-size: clamp(8px, 1.5vmin, 17px); }
+.labels { position: absolute; inset: 0; overflow: clip; pointer-events: none; font-size: clamp(8px, max(1.5vmin, min(var(--cell) * 0.8, 11px)), 17px); }
 .pin { position: absolute; translate: -50% -50%; }
 .board { display: flex; }
+/* These grow to the left, since they're at the chart's edge. */
+.board.east { translate: -100% -50%; }
+.board.east .in-port { left: auto; right: 0; translate: 0 2px; }
+.board.east :is(.in-port, .in-port p) { justify-content: flex-end; }
+/* From far off, the names would run into each other with their hours beside them. */
+.distant .board { flex-direction: column; align-items: center; }
 .board button {
   display: flex; align-items: center; gap: 0.25em; min-height: 0; height: auto; padding: 0.1em 0.55em; border: 0; border-radius: 0.3em;
   color: var(--ink); background: var(--glass); font: 600 1.05em/1.3 var(--font-heading);
@@ -40,12 +46,15 @@ canvas.can-grab { cursor: crosshair; }
 /* Each has a sign and an edge of its own, which show on snow by day and by night. */
 .board .hours.in_danger { color: white; background: #b3261e; box-shadow: 0 0 0 1.5px white; font-weight: 700; }
 .board .hours.dark { color: white; background: black; box-shadow: 0 0 0 1.5px white, 0 0 0 3px black; font-weight: 700; }
-.board button:hover:enabled { outline: 2px solid white; }
+@media (hover: hover) {
+  .board button:hover:enabled { outline: 2px solid white; }
+}
 /* In a small window, the chart's edge may keep a name that Tab has reached level with a panel. */
 .board:has(:focus-visible), .board.hailed { z-index: 1; }
 .board .first { display: flex; align-items: center; padding: 0 0.25em; margin-left: -0.35em; border-radius: 0.2em; color: #08141f; background: white; font: 700 0.85em/1.3 var(--font-sans); }
 /* This bridges the gap to the name, so that the pointer can get here without ending the hail. */
-.in-port p { flex: 0 0 100%; display: flex; justify-content: center; margin: -3px 0 0; padding-top: 4px; pointer-events: auto; }
+.in-port p { flex: 0 0 100%; min-width: 0; display: flex; justify-content: center; margin: -3px 0 0; padding-top: 4px; pointer-events: auto; }
+.board.south .in-port p { position: absolute; bottom: calc(100% + 1.5em); margin: 0; padding: 0 0 6px; }
 .board .mark { flex: none; padding: 0.3em 0.6em; background: #0d2134; box-shadow: 0 0 0 1px var(--faint-ink); font: 500 max(0.95em, 11px)/1.3 var(--font-sans); }
 .board .mark:disabled { opacity: 1; color: var(--faint-ink); box-shadow: none; }
 .board .mark:enabled::after { content: "M" / ""; padding: 0 0.3em; border-radius: 0.2em; background: #ffffff26; }
@@ -118,20 +127,45 @@ dialog .bests { max-width: 30rem; max-height: 12rem; font-size: 13px; }
 dialog footer button { flex: 1; }
 dialog h2 { font: italic 22px/1.2 var(--font-heading); outline: none; }
 
-/* In a small window, the panels become strips along the top and the bottom. */
-@media (max-width: 800px), (max-height: 560px) {
-  .panel { left: 4px; width: auto; max-width: calc(100% - 8px); }
-  .log { top: 4px; display: flex; flex-wrap: wrap; gap: 0 16px; padding: 3px 10px; }
-  .log :is(h1, h2, .meter, .hulls) { display: none; }
-  .clock, .crates { gap: 10px; }
-  .crates div { flex-direction: row-reverse; align-items: baseline; gap: 3px; }
-  .crates dd { font-size: 12px; }
-  .bridge { bottom: 4px; display: flex; flex-wrap: wrap; padding: 2px; }
-  .bridge small { display: none; }
-  .advice { inset: auto 8px 44px; padding: 2px 10px; font-size: 12px; }
+/* A finger needs more room than a pointer, and a near miss on the name would send a breaker. */
+@media (pointer: coarse) {
+  .board .hours { position: relative; }
+  .board .hours::after { content: ""; position: absolute; inset: -12px -14px -12px 0; }
+  .distant .board .hours::after { inset: 0 -12px -12px; }
+  .in-port p { position: relative; padding-top: 10px; }
+  .board.south .in-port p { padding-bottom: 10px; }
+  .board .mark { min-height: 32px; font-size: 12px; }
+  .board .mark:enabled::after { display: none; }
 }
 
-@media (max-width: 640px) {
-  .bridge { bottom: 52px; }
-  .advice { inset: 48px 8px auto; }
+/* In a small window the panels shrink, and the clock's buttons move to a free corner. */
+@media (max-width: 800px), (max-height: 560px) {
+  .panel { left: 4px; width: 172px; font-size: 11px; line-height: 1.25; }
+  .panel :is(small, dt, h2) { font-size: 10px; line-height: 1.25; }
+  .log { top: 4px; gap: 2px; padding: 4px 7px; }
+  .log :is(h1, .meter) { display: none; }
+  .log .winter { margin: 0; }
+  .crates dd { font-size: 12px; }
+  .hulls li { gap: 4px; }
+  .bridge { bottom: 4px; gap: 1px; padding: 2px; }
+  .breaker { gap: 0; }
+  .bridge .choose { padding: 1px 0 1px 5px; }
+  .bridge footer { position: fixed; top: 4px; right: 4px; gap: 0; padding: 2px; border-radius: 10px; background: var(--glass); }
+  .advice { inset: auto 120px 4px 180px; padding: 2px 10px; border-radius: 10px; font-size: 11px; line-height: 1.3; }
+}
+
+/* On an upright phone, they become strips along the top and the bottom. */
+@media (max-width: 640px) and (orientation: portrait) {
+  .panel { right: 4px; width: auto; }
+  .log { grid-template: auto auto 1fr / 1fr auto; grid-auto-flow: column; gap: 0 14px; }
+  .log .hulls { grid-row: span 2; }
+  .bridge { bottom: 48px; grid-template-columns: repeat(3, minmax(0, 1fr)); }
+  .breaker { display: grid; grid-template: 30px auto / 1fr auto auto; }
+  .breaker > * { grid-row: 1; }
+  .bridge .choose { grid-area: 1 / 1 / 3 / 4; grid-template-rows: 28px 1fr; align-items: center; }
+  .breaker > :nth-child(2) { grid-column: 2; }
+  .breaker > :nth-child(3) { grid-column: 3; }
+  .bridge footer { inset: auto auto 6px 4px; }
+  .bridge footer button { min-width: 40px; min-height: 34px; }
+  .advice { inset: 76px 4px auto; font-size: 12px; }
 }

@@ -1,6 +1,6 @@
 // Helpers for the tests that open the page.
 import shading { Vec2, vec2 }
-import test_tabs { BrowserTab, TestColor, css, open_blank_tab, wait }
+import test_tabs { BoundingBox, BrowserTab, TestColor, css, open_blank_tab, wait }
 import ./play/chart
 import ./rules/grid
 
@@ -50,6 +50,14 @@ pub fn click_at(tab: BrowserTab, at: Vec2) {
 }
 
 pub fn advised(tab: BrowserTab) -> Text { tab.texts(css(".advice")).join("") }
+
+pub fn is_in_plain_view(tab: BrowserTab, box: BoundingBox) -> Bool {
+  window = tab.bounding_box(css("canvas"))
+  covers = tab.bounding_boxes(css(".panel, .bridge footer, .advice, .zoomable-buttons"))
+  0.0 <= box.x <= window.width - box.width
+    and 0.0 <= box.y <= window.height - box.height
+    and not covers.any(cover => cover.overlaps(box))
+}
 
 pub const sisu = grid.center(chart.breaker_berths[0])
 

@@ -61,7 +61,9 @@ pub fn end_hail() {
 pub fn press(event: PointerEvent) {
   if event.button != 0 { return }
   @pointers.press(event)
-  @hailed_harbor = none
+
+  // A finger that only ends a harbor's hail shouldn't send a breaker too.
+  ends_a_hail = @hailed_harbor.take() is not none and event.touch
 
   // A second finger means a pinch.
   if @pointers.count() > 1 {
@@ -73,6 +75,8 @@ pub fn press(event: PointerEvent) {
   } else {
     @tap = :sea
   }
+
+  if ends_a_hail { @tap = none }
 }
 
 pub fn move(event: PointerEvent) {

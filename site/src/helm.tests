@@ -9,13 +9,10 @@ import ./words
 
 with test_tabs
 
-// Where each breaker is going. The panel only says so in a large window.
+// Where each breaker is going.
 fn orders(tab: BrowserTab) -> List<Text> {
-  tab.resize(1360, 890)
-  found = tab.texts(css(".choose small"))
-  tab.resize(680, 445)
   wait(400ms)
-  found
+  tab.texts(css(".choose small"))
 }
 
 const first_orders: List<Text> = ["Waiting", "Waiting", "Birka at 11:06"]

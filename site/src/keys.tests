@@ -1,5 +1,5 @@
-import test_tabs { BoundingBox, BrowserTab, css, wait }
-import ./gulf { advised, open_gulf, open_paused, point_at }
+import test_tabs { BrowserTab, css, wait }
+import ./gulf { advised, is_in_plain_view, open_gulf, open_paused, point_at }
 import ./play/chart
 import ./rules/grid
 
@@ -73,14 +73,6 @@ test "keys step through the freighters, who answer as they do to the pointer, an
     and typed.is_visible("Hail the freighter before")
 }
 
-fn is_in_plain_view(tab: BrowserTab, box: BoundingBox) -> Bool {
-  window = tab.bounding_box(css("canvas"))
-  covers = tab.bounding_boxes(css(".panel, .advice, .zoomable-buttons"))
-  0.0 <= box.x <= window.width - box.width
-    and 0.0 <= box.y <= window.height - box.height
-    and not covers.any(cover => cover.overlaps(box))
-}
-
 test "in a view that's zoomed in, each port that Tab reaches comes into plain view" {
   set_time_limit(20m)
   tab = open_paused()
@@ -104,7 +96,7 @@ test "in a view that's zoomed in, each port that Tab reaches comes into plain vi
 test "where the chart's edge leaves a port level with a panel, Tab brings its name to the front" {
   set_time_limit(20m)
   tab = open_paused()
-  tab.resize(390, 800)
+  tab.resize(390, 640)
   wait(400ms)
   tab.click("Zoom in")
   tab.focus("Send Sisu to Dalvik")

@@ -12,7 +12,9 @@ import ./session
 import ./words
 
 pub view Labels() {
-  <div class="labels">
+  live cell = 1 / helm.viewport.pixels(1)
+
+  <div class="labels" class.distant={@cell < 7} style.--cell="{@cell}px">
     for harbor in 0..=ice_edge { <Nameboard harbor={harbor}/> }
     for id in breaker_count..roster.size {
       if session.poses[id].mooring is none {
@@ -45,6 +47,8 @@ view Nameboard(harbor: Harbor) {
   <div
     class="pin board"
     class.hailed={@is_hailed}
+    class.east={is_on_the_east_shore(harbor)}
+    class.south={is_on_the_south_shore(harbor)}
     style.left="{@place.0}px"
     style.top="{@place.1}px"
     on.pointermove={if can_hover(event) { helm.hail_harbor(harbor) }}
@@ -121,10 +125,13 @@ view Mark(port: Port) {
 fn board_place(harbor: Harbor) -> Vec2 {
   (quay, shoreward) = (towns.quays[harbor], chart.harbors[harbor].shoreward)
   if harbor == ice_edge { return quay + vec2(0, -4.6) }
+  if is_on_the_east_shore(harbor) { return quay + vec2(4.2, -2.8) }
   if shoreward.x > 0 { return quay + vec2(2.2, -2.8) }
-  is_on_the_south_shore = quay.y > 33
-  quay + (if is_on_the_south_shore { vec2(5.4, 0.8) } else { shoreward * 3 })
+  quay + (if is_on_the_south_shore(harbor) { vec2(5.4, 0.8) } else { shoreward * 3 })
 }
+
+fn is_on_the_east_shore(harbor: Harbor) -> Bool { towns.quays[harbor].x > 58 }
+fn is_on_the_south_shore(harbor: Harbor) -> Bool { towns.quays[harbor].y > 33 }
 
 // A breaker that's sent home need only go as far as open water.
 fn landing_place(harbor: Harbor) -> Vec2 {

@@ -1,6 +1,6 @@
 import shading { vec2 }
-import test_tabs { BrowserTab, css, wait }
-import ./gulf { advised, open_gulf, open_paused, point_at, sisu }
+import test_tabs { BrowserTab, css, open_blank_tab, wait }
+import ./gulf { advised, is_in_plain_view, open_gulf, open_paused, point_at, sisu }
 import ./play/chart
 import ./rules/grid
 
@@ -113,4 +113,64 @@ test "a mark that's made while a lane is being drawn isn't lost when that's let 
   for key in ["tab", "m"] { tab.press(key) }
   tab.pointer_up()
   expect marked(tab) == ["1st Birka"]
+}
+
+fn open_phone(width: Int, height: Int) -> BrowserTab {
+  tab = open_blank_tab()
+  tab.add_gpu()
+  tab.add_touch_screen()
+  tab.resize(width, height)
+  tab.visit("/")
+  tab.set_gpu_drawing(false)
+  tab.tap("Pause")
+  tab.set_frame_rate(5)
+  wait(400ms)
+  tab
+}
+
+test "on a phone, a finger reads a port, puts another first and clears that, and sends nobody" {
+  set_time_limit(20m)
+  tab = open_phone(390, 800)
+  tab.tap("Calf Isle: 32 h")
+  expect advised(tab)
+    == "Calf Isle's stores run out at 17:00 on day 2. 16 crates are to come, and no landing is planned."
+
+  // Dalvik is off to the east.
+  tab.finger_down(css("canvas"), 370.0, 300.0)
+  for x in [300.0, 200.0] { tab.finger_move(css("canvas"), x, 300.0) }
+  tab.finger_up()
+  for (button, expected) in [
+    ("Dalvik: 36 h", ""), ("Put Dalvik first", "1st Dalvik"), ("Clear the mark", ""),
+  ] {
+    wait(1s)
+    expect is_in_plain_view(tab, tab.bounding_box(button))
+    tab.tap(button)
+    expect marked(tab).join("") == expected
+  }
+
+  // The first tap on the ice only ends the hail.
+  for sisu_has_a_lane in [false, true] {
+    wait(1s)
+    tab.tap(css("canvas"))
+    expect tab.count(css(".mark")) == 0 and tab.is_enabled("Recall Sisu") == sisu_has_a_lane
+  }
+}
+
+test "a small window shows the key to the hulls, each breaker's status and every town's hours" {
+  set_time_limit(20m)
+  (width, height) = each((390, 800), (844, 390), (680, 445))
+  tab = open_phone(width, height)
+  expect tab.texts(css(".choose small")) == ["Waiting", "Waiting", "Birka at 11:06"]
+  expect tab.texts(css(".hulls small")) == ["12 cm", "25 cm", "50 cm"]
+  expect tab.texts(css(".hulls b")) == ["4 h 00", "9 h 00", "16 h 30"]
+  parts =
+    tab.bounding_boxes(css(".hulls li, .choose small, .bridge footer, .advice, .zoomable-buttons"))
+  for k, box in parts {
+    expect 0.0 <= box.x <= F64(width) - box.width and 0.0 <= box.y <= F64(height) - box.height
+    expect not parts[..k].any(other => other.overlaps(box))
+  }
+
+  if height > width { tab.tap("Show all") }
+  hours = tab.bounding_boxes(css(".hours"))
+  expect hours.size == 12 and hours.all(box => is_in_plain_view(tab, box))
 }
