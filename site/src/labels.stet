@@ -106,13 +106,13 @@ view Mark(port: Port) {
       class="mark"
       tabindex="-1"
       aria-keyshortcuts="M"
-      disabled={not session.game.can_put_first(port)}
+      disabled={not session.game.cargo.has_more_for(port)}
       on.mousedown={event.prevent_default()}
       on.click={session.toggle_first(port)}
     >
       if session.game.first == port {
         "Clear the mark"
-      } else if session.game.can_put_first(port) {
+      } else if session.game.cargo.has_more_for(port) {
         "Put {@name} first"
       } else {
         "None left to load"

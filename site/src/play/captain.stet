@@ -26,6 +26,11 @@ pub fn set_sail(edit traffic: Traffic, id: Int, goal: Cell, earliest: Minute) ->
         and traffic.vessels[k].passage.all(leg => leg.depart >= traffic.now))
   }
 
+  // A ship that was going all the way still is, and gets there no later.
+  claim if was[id].passage.last() is some(had) and had.to == goal {
+    traffic.vessels[id].passage.last() is some(has) and has.to == goal and has.arrive <= had.arrive
+  }
+
   (hull, berth) = (traffic.vessels[id].hull, traffic.vessels[id].berth)
   shelters = [goal] + ports_on_the_way(berth, goal)
   reached = explore(traffic.ice, traffic.held_against(id), hull, berth, shelters, earliest, Map())

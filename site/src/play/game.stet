@@ -3,7 +3,7 @@ import ../rules/bests { Score }
 import ../rules/cargo { Cargo, Crate, Harbor, Port, ice_edge, port_count }
 import ../rules/grid { Cell }
 import ../rules/passage { Leg, Vessel }
-import ../rules/store { Store }
+import ../rules/store { Store, has_burned_a_minute }
 import ../rules/traffic { Traffic }
 import ../rules/weather { Minute }
 import ./captain
@@ -40,6 +40,32 @@ pub type Game {
   }
   // No crate is made or lost, and one only moves between a ship and the harbor where she lies.
   claim every pub method { are_fair_moves(old @cargo, @cargo, @traffic) }
+  // A town's stores have had each crate that was landed there, and each minute of the winter.
+  claim @stores.size == port_count and every port: Port {
+    @stores[port].crates == @cargo.count_at(:delivered(port))
+      and @stores[port].lit + @stores[port].dark == @traffic.now
+  }
+  claim every pub method except [tick] { @stores == old @stores }
+  // The Outer Quay has crates for the port that's first, and only the player moves the mark.
+  claim if @first is some(port) { @cargo.has_more_for(port) }
+  claim every pub method except [put_first] {
+    @first == old @first
+      or (@first is none and old @first is some(port) and not @cargo.has_more_for(port))
+  }
+  // No order puts off a landing that's planned, or loses it.
+  claim every pub method except [tick] { keeps_its_landings(old self, self) }
+
+// Each ship is still due to land the same crates in the same harbor, and no later.
+spec fn keeps_its_landings(was: Game, game: Game) -> Bool {
+  every id in 0..roster.size {
+    if was.planned_landing(id) is some(promise) {
+      game.planned_landing(id) is some(plan)
+        and plan.harbor == promise.harbor
+        and plan.crates == promise.crates
+        and plan.time <= promise.time
+    }
+  }
+}
 
 spec fn are_fair_moves(was: Cargo, cargo: Cargo, traffic: Traffic) -> Bool {
   cargo.crates.size == was.crates.size
@@ -63,6 +89,7 @@ spec fn lies_in(harbor: Harbor, traffic: Traffic, id: Int) -> Bool {
 
 pub fn Game.new(number: Int) -> Game {
   claim are_fair_moves(Winter { number }.cargo(), result.cargo, result.traffic)
+  claim result.stores == Winter { number }.stores()
 
   season = Winter { number }
   var traffic = Traffic(season.ice(), chart.shelters())
@@ -140,6 +167,8 @@ pub fn Game.order(edit self, breaker: Int, cells: [Cell]) -> Bool {
   if legs.is_empty() or not @traffic.extend_lane(breaker, legs) { return false }
   var has_made_room = false
   for id in breaker_count..roster.size {
+    invariant keeps_its_landings(old self, self)
+
     had_passage = not @traffic.vessels[id].passage.is_empty()
     if @look_for_passage(id) and had_passage { has_made_room = true }
   }
@@ -161,26 +190,28 @@ pub fn Game.recall(edit self, breaker: Int) {
   @rouse_the_waiting()
 }
 
-pub fn Game.can_put_first(self, port: Port) -> Bool {
-  @cargo.crates.has(Crate { place: :quay(ice_edge), bound_for: port })
-}
-
 // Moves the mark, or clears it. Returns false if the Outer Quay has nothing for that port.
 pub fn Game.put_first(edit self, port: Port?) -> Bool {
-  if port is some(wanted) and not @can_put_first(wanted) { return false }
+  if port is some(wanted) and not @cargo.has_more_for(wanted) { return false }
   @first = port
   true
 }
 
 // A passage or a lane that has been given up may have been all that was in a captain's way.
 fn Game.rouse_the_waiting(edit self) {
+  claim keeps_its_landings(old self, self)
+
   for id in breaker_count..roster.size {
+    invariant keeps_its_landings(old self, self)
+
     if @is_waiting(id) { _ = @look_for_passage(id) }
   }
 }
 
 // Moves the game on by a minute.
 pub fn Game.tick(edit self) {
+  claim every port: Port { has_burned_a_minute((old @stores)[port], @stores[port]) }
+
   for breaker in @traffic.vessels[..breaker_count] {
     if breaker.passage.last() is some(last) and last.arrive <= @traffic.now + 1 {
       @old_lanes.push(Frozen.of(breaker.passage))
@@ -224,9 +255,8 @@ fn Game.call_at_harbor(edit self, id: Int) {
   }
 
   harbor = chart.harbor_at(@traffic.vessels[id].berth) else panic("every shelter is in a harbor")
-  before = @cargo.delivered()
+  crates = @cargo.count_for(harbor, :aboard(id))
   @cargo.unload(id, harbor)
-  crates = @cargo.delivered() - before
   if crates > 0 {
     @landings.push(Landing { ship: id, harbor, crates, time: @traffic.now })
     if harbor != ice_edge { @stores[harbor].take_in(crates) }
@@ -239,7 +269,7 @@ fn Game.call_at_harbor(edit self, id: Int) {
 fn Game.load(edit self, id: Int, harbor: Harbor) {
   bound_for = (@cargo.next_stop(:aboard(id)) else @next_to_load(harbor)) else return
   @cargo.load(id, fleet.capacity(roster[id].hull), harbor, bound_for)
-  if @first is some(port) and not @can_put_first(port) { @first = none }
+  if @first is some(port) and not @cargo.has_more_for(port) { @first = none }
 }
 
 // Whose crates an empty freighter takes on in a harbor.
@@ -250,6 +280,8 @@ fn Game.next_to_load(self, harbor: Harbor) -> Harbor? {
 
 // Returns true if she takes a new one.
 fn Game.look_for_passage(edit self, id: Int) -> Bool {
+  claim keeps_its_landings(old self, self)
+
   if @traffic.vessels[id].is_under_way(@traffic.now) { return false }
   goal = @goal(id) else return false
   unloaded = @landings

@@ -24,6 +24,16 @@ fn is_landing_in_time(game: Game, port: Port) -> Bool {
 }
 
 pub fn next_landing(game: Game, port: Port) -> Landing? {
+  claim if result is some(next) {
+    next.harbor == port and game.planned_landing(next.ship) == next
+  }
+
+  claim every id in breaker_count..roster.size {
+    if game.planned_landing(id) is some(plan) and plan.harbor == port {
+      result is some(next) and next.time <= plan.time
+    }
+  }
+
   var next: Landing? = none
   for id in breaker_count..roster.size {
     // This is only to save looking through the cargo of every ship.

@@ -40,6 +40,11 @@ pub fn Cargo.count_for(self, bound_for: Harbor, place: Place) -> Int {
   @crates.count(crate => crate == Crate { place, bound_for })
 }
 
+// Whether the quay at the ice edge has any crates for a port.
+pub fn Cargo.has_more_for(self, port: Port) -> Bool {
+  @crates.has(Crate { place: :quay(ice_edge), bound_for: port })
+}
+
 // Where the first of the crates in a place is going.
 pub fn Cargo.next_stop(self, place: Place) -> Harbor? {
   @crates.first_where(crate => crate.place == place)?.bound_for
@@ -58,6 +63,10 @@ pub fn Cargo.load(edit self, ship: Int, capacity: Int, harbor: Harbor, bound_for
   claim @count_at(:aboard(ship)) >= capacity or not @crates.has(waiting)
   claim every other: Int {
     other == ship or @count_at(:aboard(other)) == (old self).count_at(:aboard(other))
+  }
+
+  claim every quay: Harbor {
+    @count_at(:delivered(quay)) == (old self).count_at(:delivered(quay))
   }
 
   var held = @count_at(:aboard(ship))
@@ -82,6 +91,11 @@ pub fn Cargo.unload(edit self, ship: Int, harbor: Harbor) {
   }
 
   claim every id: Int { @count_at(:aboard(id)) <= (old self).count_at(:aboard(id)) }
+  claim @count_at(:delivered(harbor))
+    == (old self).count_at(:delivered(harbor)) + (old self).count_for(harbor, :aboard(ship))
+  claim every other: Harbor {
+    other == harbor or @count_at(:delivered(other)) == (old self).count_at(:delivered(other))
+  }
 
   for k in 0..@crates.size {
     if @crates[k] == (Crate { place: :aboard(ship), bound_for: harbor }) {

@@ -29,6 +29,8 @@ pub fn Store.is_dark(self) -> Bool { @left == 0 }
 pub fn Store.lasts_until(self) -> Int { @lit + @dark + @left }
 
 pub fn Store.burn_a_minute(edit self) {
+  claim has_burned_a_minute(old self, self)
+
   if @is_dark() {
     @dark += 1
     return
@@ -37,6 +39,16 @@ pub fn Store.burn_a_minute(edit self) {
   @left -= 1
   @lit += 1
   if @is_dark() { @went_dark = @lit + @dark }
+}
+
+// The minute counts once: as dark if the stores were empty, and otherwise as lit.
+pub spec fn has_burned_a_minute(was: Store, store: Store) -> Bool {
+  store.began_with == was.began_with
+    and if was.left == 0 {
+      store.dark == was.dark + 1 and store.lit == was.lit
+    } else {
+      store.dark == was.dark and store.lit == was.lit + 1
+    }
 }
 
 pub fn Store.take_in(edit self, crates: Int) {
