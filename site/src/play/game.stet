@@ -1,6 +1,6 @@
 // One winter's play: orders for the breakers, and the freighters' comings and goings.
 import ../rules/bests { Score }
-import ../rules/cargo { Cargo, Crate, Harbor, Port, ice_edge, port_count }
+import ../rules/cargo { Cargo, Crate, Harbor, Port, carries_the_same, ice_edge, port_count }
 import ../rules/grid { Cell }
 import ../rules/passage { Leg, Vessel }
 import ../rules/store { Store, has_burned_a_minute }
@@ -212,6 +212,13 @@ fn Game.rouse_the_waiting(edit self) {
 pub fn Game.tick(edit self) {
   claim every port: Port { has_burned_a_minute((old @stores)[port], @stores[port]) }
 
+  // A landing that's planned stays just as it is until its minute comes.
+  claim every id in 0..roster.size {
+    if (old self).planned_landing(id) is some(promise) and @traffic.now < promise.time {
+      @planned_landing(id) == promise
+    }
+  }
+
   for breaker in @traffic.vessels[..breaker_count] {
     if breaker.passage.last() is some(last) and last.arrive <= @traffic.now + 1 {
       @old_lanes.push(Frozen.of(breaker.passage))
@@ -227,13 +234,28 @@ pub fn Game.tick(edit self) {
 // Unloads and loads each freighter that was expected and has now moored.
 fn Game.serve_arrivals(edit self, is_expected: [Bool]) {
   claim are_fair_moves(old @cargo, @cargo, @traffic)
+  claim every id in 0..roster.size {
+    (old @traffic).vessels[id].passage.is_empty() or is_left_alone(id, old self, self)
+  }
 
   for id in breaker_count..roster.size {
     // Each ship is served once, so no crate is moved twice.
     invariant are_moved_by(0, id, old @cargo, @cargo)
+    invariant every other in 0..roster.size {
+      (other < id and (old @traffic).vessels[other].passage.is_empty())
+        or is_left_alone(other, old self, self)
+    }
 
     if is_expected[id] and @traffic.vessels[id].passage.is_empty() { @call_at_harbor(id) }
   }
+}
+
+// A ship has the same passage and the same cargo.
+spec fn is_left_alone(id: Int, was: Game, game: Game) -> Bool {
+  require 0 <= id < roster.size
+
+  game.traffic.vessels[id] == was.traffic.vessels[id]
+    and carries_the_same(id, was.cargo, game.cargo)
 }
 
 // Every crate that has moved was put on or taken off a ship whose id is in `from..until`.
@@ -250,9 +272,7 @@ fn Game.call_at_harbor(edit self, id: Int) {
   claim are_fair_moves(old @cargo, @cargo, @traffic)
     and are_moved_by(id, id + 1, old @cargo, @cargo)
   claim @traffic.now == old @traffic.now
-  claim every other in 0..roster.size {
-    other == id or @traffic.vessels[other] == (old @traffic).vessels[other]
-  }
+  claim every other in 0..roster.size { other == id or is_left_alone(other, old self, self) }
 
   harbor = chart.harbor_at(@traffic.vessels[id].berth) else panic("every shelter is in a harbor")
   crates = @cargo.count_for(harbor, :aboard(id))

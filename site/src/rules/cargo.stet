@@ -50,6 +50,12 @@ pub fn Cargo.next_stop(self, place: Place) -> Harbor? {
   @crates.first_where(crate => crate.place == place)?.bound_for
 }
 
+pub spec fn carries_the_same(ship: Int, was: Cargo, cargo: Cargo) -> Bool {
+  cargo.next_stop(:aboard(ship)) == was.next_stop(:aboard(ship)) and every harbor: Harbor {
+    cargo.count_for(harbor, :aboard(ship)) == was.count_for(harbor, :aboard(ship))
+  }
+}
+
 // Fills a ship from a harbor's quay, with crates that are all going to the same place.
 pub fn Cargo.load(edit self, ship: Int, capacity: Int, harbor: Harbor, bound_for: Harbor) {
   spec waiting = Crate { place: :quay(harbor), bound_for }
@@ -68,6 +74,8 @@ pub fn Cargo.load(edit self, ship: Int, capacity: Int, harbor: Harbor, bound_for
   claim every quay: Harbor {
     @count_at(:delivered(quay)) == (old self).count_at(:delivered(quay))
   }
+
+  claim every other: Int { other == ship or carries_the_same(other, old self, self) }
 
   var held = @count_at(:aboard(ship))
   for k in 0..@crates.size {
@@ -91,6 +99,7 @@ pub fn Cargo.unload(edit self, ship: Int, harbor: Harbor) {
   }
 
   claim every id: Int { @count_at(:aboard(id)) <= (old self).count_at(:aboard(id)) }
+  claim every other: Int { other == ship or carries_the_same(other, old self, self) }
   claim @count_at(:delivered(harbor))
     == (old self).count_at(:delivered(harbor)) + (old self).count_for(harbor, :aboard(ship))
   claim every other: Harbor {
