@@ -55,6 +55,7 @@ canvas.can-grab { cursor: crosshair; }
 /* This bridges the gap to the name, so that the pointer can get here without ending the hail. */
 .in-port p { flex: 0 0 100%; min-width: 0; display: flex; justify-content: center; margin: -3px 0 0; padding-top: 4px; pointer-events: auto; }
 .board.south .in-port p { position: absolute; bottom: calc(100% + 1.5em); margin: 0; padding: 0 0 6px; }
+.distant .board.south .in-port p { bottom: calc(100% + 2.9em); }
 .board .mark { flex: none; padding: 0.3em 0.6em; background: #0d2134; box-shadow: 0 0 0 1px var(--faint-ink); font: 500 max(0.95em, 11px)/1.3 var(--font-sans); }
 .board .mark:disabled { opacity: 1; color: var(--faint-ink); box-shadow: none; }
 .board .mark:enabled::after { content: "M" / ""; padding: 0 0.3em; border-radius: 0.2em; background: #ffffff26; }
@@ -109,7 +110,7 @@ canvas.can-grab { cursor: crosshair; }
 .zoomable-buttons [aria-disabled="true"] { opacity: 1; color: #8b9299; background: #25282c; }
 
 .advice {
-  position: absolute; inset: auto 70px 10px 232px; width: fit-content; max-width: none; margin: 0 auto;
+  position: absolute; inset: auto 124px 10px 232px; width: fit-content; max-width: none; margin: 0 auto;
   padding: 5px 14px; border-radius: 15px; background: var(--glass); font-size: 14px;
   text-align: center; pointer-events: none;
 }
@@ -121,8 +122,8 @@ dialog:has(.shortcuts) { width: 58rem; max-width: calc(100% - 16px); }
 dl.shortcuts { display: grid; grid-template-columns: repeat(auto-fit, minmax(17rem, 1fr)); gap: 0 24px; }
 dialog::backdrop { background: rgb(4 12 24 / 0.25); backdrop-filter: none; }
 dialog h3 { font: 600 14px/1.3 var(--font-sans); }
-dialog :is(.dark-times, .bests), dialog :is(table, thead, tbody, tr, th, td) { background: #0d2134; }
-dialog :is(th, td) { height: auto; padding: 2px 0; }
+dialog :is(.dark-times, .bests) :is(tr, th, td) { --row-background: #0d2134; background: #0d2134; }
+dialog :is(.dark-times, .bests) :is(th, td) { height: auto; padding: 3px 0; }
 dialog .bests { max-width: 30rem; max-height: 12rem; font-size: 13px; }
 dialog footer button { flex: 1; }
 dialog h2 { font: italic 22px/1.2 var(--font-heading); outline: none; }

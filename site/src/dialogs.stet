@@ -67,10 +67,10 @@ view Bests() {
     .map((winter, score) => Best { winter, score })
     .sorted_by(row => row.winter)
   live columns = [
-    column("winter", "Winter", width: 116),
-    column("score.dark", "Dark for", width: 88),
-    column("score.crates", "Crates", width: 56),
-    column("score.finish", "Took", width: 68),
+    column("winter", "Winter", sortable: false, width: 116),
+    column("score.dark", "Dark for", sortable: false, width: 88),
+    column("score.crates", "Crates", sortable: false, width: 56),
+    column("score.finish", "Took", sortable: false, width: 68),
   ]
   live table = data_table.table(@rows, row => "{row.winter}", @columns, is_paged: false)
 
