@@ -14,27 +14,27 @@ A quiet winter game, drawn in the browser by WebGPU. Fourteen freighters wait at
 - **A breaker that stops in the ice holds its cell** until it leaves, and reads "Blocking its channel" once it has no lane. Captains wait in shelter or go another way, and other breakers' lanes go around, a cell clear of it where there's room. Open sea and the ports' pools aren't held.
 - **A lane that ends in the ice** gets there after every vessel that's due has gone by. It can't end where another breaker will be lying, so a click there does nothing.
 - **Recall** a breaker to leave it the shortest lane that keeps every needed cut and stops in nobody's way.
-- **Or just watch.** A breaker's wheel hands it to a pilot. If you give no order and touch no wheel in the first winter's first eight hours, the pilots take all three, and go on from winter to winter.
+- **Or just watch.** A breaker's wheel hands it to a pilot. If you've given no order and touched no wheel by 17:00 on a winter's first day, the pilots take all three, and go on from winter to winter.
 - Drag the ice to pan, scroll or pinch to zoom, and press `?` for the keys. When the view is zoomed in, a ship that a key hails, or a port that Tab reaches, comes into view. A keyboard can't draw freehand, which is why `stet check` warns of the canvas's click.
-- An upright window starts close in on the ice edge. When it's wide again, it goes back to the whole gulf, or to wherever you last moved the view.
+- An upright window starts close in on the ice edge. When it's wide again, it goes back to the whole gulf, or to wherever you last moved the view. A small window has all that a large one has but the title and the cargo's meter.
 
 A winter takes up to ten minutes, and each has its own ridges, weather, order of cargo and stores.
 
 ### The towns
 
 - **Stores burn with the clock.** In winter 1, Alnes starts with 24 hours, Birka with 28, and so on by fours to Lysvik with 68. Each later winter deals those amounts in its own order, two hours lower than the one before, until they settle in winter 7. The Outer Quay needs none.
-- **Each crate that's landed adds 12 hours.** A town with none left is dark, with no windows lit or smoke, until crates land. Dark time is counted to the minute, and isn't taken from later crates. The news says when a town goes dark.
-- **A port's name shows its hours,** rounded up, or "Dark", or "Stocked" if they'll last the winter. A town is *in danger*, and has a warning sign, when it has 12 hours or less, isn't stocked, and no planned passage lands its crates in time.
-- **Point at a name,** reach it by Tab or tap its hours, to hear when its stores run out, how many crates are still to come, and its next planned landing.
-- **A lane that's being drawn** gives the breaker's arrival, the ships that would reach their ports or go part way, and the towns that it would relight or take out of danger.
-- **Put one port first,** and empty freighters at the Outer Quay load its crates before any others. Crates that are aboard stay there. The mark ends when the Outer Quay has no more for that port, and such a port can't be marked. Marking counts as an order, but relieves no pilot.
+- **Each crate that's landed adds 12 hours.** A town with none left is dark, with no windows lit or smoke, until crates land. Dark time is counted to the minute, and isn't taken from later crates. The news says when a town goes dark, even to someone who's only watching.
+- **A port's name shows its hours,** rounded up, or "Dark", or "Stocked" if they'll last the winter. A town is *in danger*, and has a warning sign, when it has 12 hours or less, isn't stocked, and no planned passage lands its crates in time. The minute that its stores run out is in time.
+- **Point at a name,** reach it by Tab or tap its hours, to hear when its stores run out, how many crates are still to come, and its next planned landing. One that's due after the winter's end isn't shown. After a tap, the next tap on the chart only ends that, and sends nobody.
+- **A lane that's being drawn** gives the breaker's arrival, the ships that would reach their ports or go part way, and the towns that it would relight or take out of danger. It also says if it would reach a town that's in danger too late.
+- **Put one port first,** or clear its mark, by the button that then shows at its name, or by `M`. Empty freighters at the Outer Quay load its crates before any others. Crates that are aboard stay there. The mark ends when the Outer Quay has no more for that port, and such a port can't be marked. Marking counts as an order, but relieves no pilot, and drops a lane that's being drawn.
 - **Pilots favor towns that are dark or in danger,** and never touch the mark.
 
 ### The reckoning
 
 - It lists each town's dark time, the total, the crates delivered and that winter's best. Less dark time is better, then more crates, then an earlier finish.
-- It offers this winter again, or the next. A winter always starts the same way.
-- The browser keeps each winter's best, unless a pilot gave a lane in it. The page opens at the first winter that has no best, and the help lists those that have one, to start again. If storage is refused or unreadable, the game plays from winter 1.
+- It offers this winter again, or the next. A winter always starts the same way: one that you start has no pilot at any wheel, and winter 1 has Tarmo on its way to Birka.
+- The browser keeps each winter's best, unless a pilot gave a lane in it. The page opens at the first winter that has no best, and the help lists those that have one, to start again. If storage is refused or unreadable, the game plays from winter 1, and the next best that's saved starts a new list.
 
 ## The rules
 
@@ -42,7 +42,7 @@ The sea is a honeycomb of cells, and a *stretch* leads from one cell to the next
 
 ### Proved
 
-The claims are in site/src/rules, and on `Game` and `Draft` in site/src/play.
+The claims are in site/src/rules, and on `Game`, `Draft` and `next_landing` in site/src/play.
 
 - **No ship is caught by the ice.** At every minute that a ship is due on a stretch, both of its ends are thin enough for her hull. That stays true when lanes are added or recalled.
 - **Ice is cut just where and when a breaker comes.** Each cut that's still to come is on some breaker's lane. It's made only as the clock reaches that breaker's arrival, and is never changed afterward.
@@ -55,6 +55,10 @@ The claims are in site/src/rules, and on `Game` and `Draft` in site/src/play.
 - **A passage or a lane that keeps those rules is accepted,** if it doesn't begin in the past. A stretch counts as open only if each end is thin already, or one cut keeps it so from start to finish.
 - **Every crate is on a quay, aboard or delivered.** None is made or lost, changes where it's going, or is delivered to the wrong harbor.
 - **A crate moves only between a ship and the harbor where she lies.** One that's aboard is on a freighter of the fleet, and she never has more than her hull holds.
+- **A town's stores are what it began with, plus 12 hours for each crate that was delivered there, less the time that it's been lit.** They never go below nothing. Each minute counts once, as dark if they were empty when it began, and otherwise as lit.
+- **A planned landing is never put off or lost.** After any lane, recall or mark, the same ship is due with the same crates, and no later. The clock doesn't change it until its minute comes. That she then lands them is only tested. A port's next landing is the earliest that's planned there.
+- **Nothing but marking moves the mark,** except that it ends when the Outer Quay has no more for that port, and it's never on such a port. What the ships then load is only tested.
+- **A best is only ever replaced by a better one,** and always is when a better one is recorded. That covers the list of bests. Keeping it in the browser, and leaving out piloted winters, are only tested.
 - **A lane is ordered just as it's drawn,** cell for cell, so one that would be refused can't be drawn.
 - **Channels close.** Until it's cut again, a cell gets thicker every minute, up to the thickness of its untouched ice.
 
@@ -73,12 +77,15 @@ The proofs would also hold if nobody ever proposed a passage, and they don't rea
 - A drag from a breaker that has to keep some of its lane gives just what a recall and a click would.
 - A ringed ship comes behind the breaker or through the cell that it has left, and a lane that rings nobody can be recalled at once.
 - A breaker that stops in a port's pool is drawn at a berth, clear of the ships that are then due to come in.
-- The pilots deliver everything within the winter.
+- A breaker that's waiting at the ice edge pulls over, so that no vessel is drawn across it.
+- The pilots deliver everything within the winter, whether or not a port is first, and favor a town that's dark or in danger.
+- What each winter's towns start with, which are in danger or stocked, and which a lane would relieve.
+- The reckoning, and a best that outlasts a reload or that another tab has saved.
 - Clicks, keys and the view do as "Playing" says.
 - **Old channels remain as pale seams.** One from the first morning is as plain on the last as on the second.
 - The picture and the text match the game. Page tests look for the sea, the ice, channels, lanes, ships, crates, houses, trees and lamplight.
 
-Some tests play whole winters, and others give random orders. Meanwhile a lookout keeps separate ice by what the breakers really do, follows every vessel and crate each minute, and gets the second opinion on each waiting ship whenever any plan changes.
+Some tests play whole winters, and others give random orders. Meanwhile a lookout keeps separate ice by what the breakers really do, follows every vessel, crate and town's lamps each minute, waits for each landing that was shown as planned, and gets the second opinion on each waiting ship whenever any plan changes.
 
 ### Checked as it runs, or not at all
 
@@ -88,9 +95,9 @@ No test looks in the picture for smoke, snow, searchlights or the northern light
 
 ## The code
 
-- **site/src/rules** has the ice, the traffic and the cargo. Start with traffic.stet. Other modules can only propose a passage, and it decides.
-- **site/src/play** has the chart, the captains' search, the timetables, the pilots and the game.
+- **site/src/rules** has the ice, the traffic, the cargo, the stores and the bests. Start with traffic.stet. Other modules can only propose a passage, and it decides.
+- **site/src/play** has the chart, the captains' search, the timetables, the pilots, each town's outlook and the game.
 - **site/src/scene** draws it. There are no images, since every shape comes from a shader.
 - **site/src** has the page, beginning with app.stet.
 
-The page uses Stet's look, icons, dialogs, tooltips, shortcuts and gestures, and extra/zoomable's rules and buttons. It leaves out the `Zoomable` view, which would take the drags that draw lanes, and enlarge the canvas without drawing it again. It also leaves out toasts, since a delivery comes every few seconds, and one line of news is quieter.
+The page uses Stet's look, icons, dialogs, tooltips, shortcuts and gestures, extra/data_table, and extra/zoomable's rules and buttons. It leaves out the `Zoomable` view, which would take the drags that draw lanes, and enlarge the canvas without drawing it again. It also leaves out toasts, since a delivery comes every few seconds, and one line of news is quieter. A port answers in that line too, and not in a tooltip or a hover card, which would cover the chart and isn't made for a finger.
