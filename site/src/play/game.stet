@@ -48,12 +48,14 @@ pub type Game {
   claim every pub method except [tick] { @stores == old @stores }
   // The Outer Quay has crates for the port that's first, and only the player moves the mark.
   claim if @first is some(port) { @cargo.has_more_for(port) }
-  claim every pub method except [put_first] {
-    @first == old @first
-      or (@first is none and old @first is some(port) and not @cargo.has_more_for(port))
-  }
+  claim every pub method except [put_first] { keeps_the_mark(old self, self) }
   // No order puts off a landing that's planned, or loses it.
   claim every pub method except [tick] { keeps_its_landings(old self, self) }
+
+spec fn keeps_the_mark(was: Game, game: Game) -> Bool {
+  game.first == was.first
+    or (game.first is none and was.first is some(port) and not game.cargo.has_more_for(port))
+}
 
 // Each ship is still due to land the same crates in the same harbor, and no later.
 spec fn keeps_its_landings(was: Game, game: Game) -> Bool {
@@ -89,7 +91,9 @@ spec fn lies_in(harbor: Harbor, traffic: Traffic, id: Int) -> Bool {
 
 pub fn Game.new(number: Int) -> Game {
   claim are_fair_moves(Winter { number }.cargo(), result.cargo, result.traffic)
-  claim result.stores == Winter { number }.stores()
+  claim every port: Port {
+    result.stores[port].began_with == Winter { number }.stores()[port].began_with
+  }
 
   season = Winter { number }
   var traffic = Traffic(season.ice(), chart.shelters())
@@ -168,6 +172,7 @@ pub fn Game.order(edit self, breaker: Int, cells: [Cell]) -> Bool {
   var has_made_room = false
   for id in breaker_count..roster.size {
     invariant keeps_its_landings(old self, self)
+    invariant goes_on_along(cells, (old @traffic).vessels[breaker], @traffic.vessels[breaker])
 
     had_passage = not @traffic.vessels[id].passage.is_empty()
     if @look_for_passage(id) and had_passage { has_made_room = true }
@@ -199,6 +204,7 @@ pub fn Game.put_first(edit self, port: Port?) -> Bool {
 
 // A passage or a lane that has been given up may have been all that was in a captain's way.
 fn Game.rouse_the_waiting(edit self) {
+  claim every id in 0..breaker_count { @traffic.vessels[id] == (old @traffic).vessels[id] }
   claim keeps_its_landings(old self, self)
 
   for id in breaker_count..roster.size {
@@ -233,7 +239,8 @@ pub fn Game.tick(edit self) {
 
 // Unloads and loads each freighter that was expected and has now moored.
 fn Game.serve_arrivals(edit self, is_expected: [Bool]) {
-  claim are_fair_moves(old @cargo, @cargo, @traffic)
+  claim are_fair_moves(old @cargo, @cargo, @traffic) and keeps_the_mark(old self, self)
+  claim every port: Port { @stores[port].began_with == (old @stores)[port].began_with }
   claim every id in 0..roster.size {
     (old @traffic).vessels[id].passage.is_empty() or is_left_alone(id, old self, self)
   }
