@@ -208,8 +208,6 @@ fn Game.rouse_the_waiting(edit self) {
   claim keeps_its_landings(old self, self)
 
   for id in breaker_count..roster.size {
-    invariant keeps_its_landings(old self, self)
-
     if @is_waiting(id) { _ = @look_for_passage(id) }
   }
 }
@@ -248,10 +246,6 @@ fn Game.serve_arrivals(edit self, is_expected: [Bool]) {
   for id in breaker_count..roster.size {
     // Each ship is served once, so no crate is moved twice.
     invariant are_moved_by(0, id, old @cargo, @cargo)
-    invariant every other in 0..roster.size {
-      (other < id and (old @traffic).vessels[other].passage.is_empty())
-        or is_left_alone(other, old self, self)
-    }
 
     if is_expected[id] and @traffic.vessels[id].passage.is_empty() { @call_at_harbor(id) }
   }
