@@ -27,7 +27,7 @@ fn all_that_shows(tab: BrowserTab) -> (Text, F64, F64) {
 
 test "each key does just what its button does, wherever the focus is" {
   set_time_limit(20m)
-  (typed, clicked) = (open_gulf(is_drawn: false), open_gulf(is_drawn: false))
+  (typed, clicked) = (open_paused(), open_paused())
   for tab in [typed, clicked] { tab.click("Send Sisu to Isvik") }
   var steps: List<(Text, Text)> = [
     ("f", "Fast forward"), ("p", "Pause"), ("+", "Zoom in"), ("+", "Zoom in"), ("-", "Zoom out"),
