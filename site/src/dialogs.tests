@@ -1,5 +1,7 @@
 import test_tabs { becomes_true, css, wait }
-import ./gulf { in_the_lane, open_gulf, play_to_the_end, point_at, sisu }
+import ./gulf {
+  first_best, first_best_in_words, in_the_lane, open_gulf, play_to_the_end, point_at, sisu,
+}
 
 with test_tabs
 
@@ -29,18 +31,17 @@ test "keys choose a breaker, hand it to a pilot, pause and drop a lane" {
   expect tab.is_disabled("Recall Sisu")
 }
 
-test "left alone, the pilots finish the winter, and the next one begins" {
+test "left alone, the pilots finish the winter, its best stays, and the next one begins" {
   set_time_limit(60m)
   tab = open_gulf(is_drawn: false)
+  tab.store(:local, "bests", first_best)
   tab.click("Fast forward")
   play_to_the_end(tab)
   expect tab.is_visible("Winter 1 is over")
   expect tab.texts(css(".reckoning"))[0].starts_with("All 288 crates got through, in")
-  expect tab.is_visible(
-    "This winter has no best yet. A pilot gave a lane, so this one doesn't count."
-  )
+  expect tab.is_visible("{first_best_in_words} A pilot gave a lane, so this one doesn't count.")
   expect becomes_true(16s, () => tab.is_visible("Day 1 of 8"))
-  expect tab.is_visible("Winter 2") and tab.stored(:local, "bests") is none
+  expect tab.is_visible("Winter 2") and tab.stored(:local, "bests") == first_best
   expect tab.attribute("Pilot for Sisu", "aria-pressed") == "true"
   expect tab.texts(css(".crates dd"))[0] == "0"
 }

@@ -30,10 +30,17 @@ pub fn let_pass(tab: BrowserTab, time: Duration) {
 
 // The clock has to be on fast forward.
 pub fn play_to_the_end(tab: BrowserTab) {
-  for _ in 0..20 {
-    if tab.count(css(".reckoning")) == 0 { wait(10s) }
+  tab.set_frame_rate(4)
+  for _ in 0..100 {
+    if tab.count(css(".reckoning")) == 0 { wait(2s) }
   }
 }
+
+// What's saved after winter 1 is played with no lanes.
+pub const first_best = `{"by_winter":[[1,{"dark":100800,"crates":12,"finish":11520}]]}`
+
+pub const first_best_in_words =
+  "This winter's best is 1,680 hours dark, with 12 crates in 192 hours."
 
 pub fn color_at(tab: BrowserTab, at: Vec2) -> TestColor {
   tab.color_at(css("canvas"), F64(at.x + 2) * 10.0, F64(at.y + 1.5) * 10.0)

@@ -1,6 +1,6 @@
 import shading { Vec2, vec2 }
 import test_tabs { BoundingBox, BrowserTab, css, wait }
-import ./gulf { advised, click_at, open_gulf, open_paused, point_at, sisu }
+import ./gulf { advised, click_at, open_gulf, open_paused, play_to_the_end, point_at, sisu }
 import ./play/chart
 import ./play/draft { clicked }
 import ./play/fleet { roster }
@@ -27,11 +27,14 @@ test "a breaker that's pressed, dropped with Escape and let go gets no order" {
   expect orders(tab) == first_orders
 }
 
+// A whole winter is slow to play, so this one also has a browser that won't save its best.
 test "a double click that begins the next winter gives no order" {
   set_time_limit(60m)
   tab = open_gulf(is_drawn: false)
   for key in ["a", "a", "f"] { tab.press(key) }
-  wait(166s)
+  tab.set_storage_full(true)
+  play_to_the_end(tab)
+  expect tab.texts(css(".best"))[0].ends_with("This browser wouldn't save it.")
   tab.double_click("Begin the next winter")
   expect tab.is_visible("Day 1 of 8")
   expect orders(tab) == ["Waiting", "Waiting", "Waiting"]

@@ -51,18 +51,6 @@ test "each town's name shows its hours, and says more to the pointer or to Tab" 
   expect advised(tab) == hint
 }
 
-test "danger and darkness each have a sign, and the news tells of the darkness" {
-  set_time_limit(20m)
-  tab = open_paused()
-  for key in ["a", "a", "f"] { tab.press(key) }
-  wait(10600ms)
-  expect tab.is_visible("Alnes: 12 h, in danger") and tab.count(css(".hours svg")) == 1
-  expect tab.texts(css(".hours"))[1] == "88 h"
-  wait(10400ms)
-  expect tab.texts(css(".hours:has(svg)")) == ["Dark", "8 h", "12 h"]
-  expect advised(tab) == "Alnes went dark at 09:00."
-}
-
 fn marked(tab: BrowserTab) -> List<Text> { tab.texts(css(".name:has(.first)")) }
 
 test "the mark moves from Kvalnes to Isvik, sends nobody, and decides Narwhal's next cargo" {

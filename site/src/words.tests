@@ -8,6 +8,7 @@ expect [0, 65, 15 * hour].map(time => clock(time)) == ["09:00", "10:05", "00:00"
 expect [0, 61, 1680 * hour].map(time => hours_of(time))
   == ["0 hours", "1 hour 1 minute", "1,680 hours"]
 
+expect of_best(none) == "This winter has no best yet."
 expect [0, day - 1, day, 8 * day].map(time => day_number(time)) == [1, 1, 2, 8]
 
 test "at 6 cm an hour, a channel takes a light hull for two hours and a strong one for eight" {
