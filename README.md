@@ -23,7 +23,7 @@ A winter takes up to ten minutes, and each has its own ridges, weather, order of
 ### The towns
 
 - **Stores burn with the clock.** In winter 1, Alnes starts with 24 hours, Birka with 28, and so on by fours to Lysvik with 68. Each later winter deals those amounts in its own order, two hours lower than the one before, until they settle in winter 7. The Outer Quay needs none.
-- **Each crate that's landed adds 12 hours.** A town with none left is dark, with no windows lit or smoke, until crates land. Dark time is counted to the minute, and isn't taken from later crates. The news says when a town goes dark, even to someone who's only watching.
+- **Each crate that's landed adds 12 hours.** A town with none left is dark, with no windows lit or smoke, until crates land. Dark time is counted to the minute, and isn't taken from later crates. The news says when a town goes dark, even to someone who's only watching, or is pointing at a port.
 - **A port's name shows its hours,** rounded up, or "Dark", or "Stocked" if they'll last the winter. A town is *in danger*, and has a warning sign, when it has 12 hours or less, isn't stocked, and no planned passage lands its crates in time. The minute that its stores run out is in time.
 - **Point at a name,** reach it by Tab or tap its hours, to hear when its stores run out, how many crates are still to come, and its next planned landing. One that's due after the winter's end isn't shown. After a tap, the next tap on the chart only ends that, and sends nobody.
 - **A lane that's being drawn** gives the breaker's arrival, the ships that would reach their ports or go part way, and the towns that it would relight or take out of danger. It also says if it would reach a town that's in danger too late.

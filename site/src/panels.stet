@@ -113,7 +113,13 @@ pub view Advice() {
 fn advice() -> Text {
   if session.draft is some(draft) { return words.of_draft(session.game, draft) }
   if helm.hailed is some(id) { return words.of_freighter(session.game, id) }
-  if helm.hailed_harbor is some(harbor) { return words.of_harbor(session.game, harbor) }
+
+  // A harbor stays hailed for as long as its name has the focus, so that can't hide a dark town.
+  if helm.hailed_harbor is some(harbor) {
+    said = words.of_harbor(session.game, harbor)
+    return words.gone_dark(session.game).map(news => "{said} {news}") else said
+  }
+
   if session.has_played { return words.news(session.game) }
   if words.gone_dark(session.game) is some(news) { return news }
   if session.is_piloted[0] {

@@ -49,6 +49,8 @@ test "a winter with no lanes is 1,680 hours dark, which is kept, and the page th
   expect tab.texts(css(".hours"))[1] == "88 h"
   wait(10400ms)
   expect tab.texts(css(".hours:has(svg)")) == ["Dark", "8 h", "12 h"]
+  expect advised(tab).starts_with("Isvik") and advised(tab).ends_with(" Alnes went dark at 09:00.")
+  tab.press("escape")
   expect advised(tab) == "Alnes went dark at 09:00."
 
   // A best that another tab saves meanwhile mustn't be lost.
