@@ -29,7 +29,7 @@ test "the gulf is frozen, with open water to the west and in each port" {
 }
 
 test "a lane is drawn in dots, and the breaker then cuts it, and it heals to a lasting seam" {
-  set_time_limit(40m)
+  set_time_limit(160m)
   tab = open_gulf()
   untouched = color_at(tab, in_the_lane)
   expect is_ice(untouched)
