@@ -89,6 +89,13 @@ pub fn Cargo.load(edit self, ship: Int, capacity: Int, harbor: Harbor, bound_for
   }
 }
 
+// Puts all of a ship's crates on a harbor's quay. Each has kept its place in the order of loading.
+pub fn Cargo.put_back(edit self, ship: Int, harbor: Harbor) {
+  for k in 0..@crates.size {
+    if @crates[k].place == :aboard(ship) { @crates[k].place = :quay(harbor) }
+  }
+}
+
 // Delivers the crates that a ship has for this harbor, and leaves the others aboard.
 pub fn Cargo.unload(edit self, ship: Int, harbor: Harbor) {
   spec due = Crate { place: :aboard(ship), bound_for: harbor }

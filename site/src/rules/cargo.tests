@@ -23,3 +23,13 @@ test "a ship leaves crates that are on another quay or for another port" {
   expect cargo.next_stop(:quay(ice_edge)) == 4
   expect cargo.next_stop(:quay(3)) is none
 }
+
+test "crates that are put back are next in line again, and another ship keeps hers" {
+  var cargo = sample()
+  cargo.load(7, 2, ice_edge, 3)
+  cargo.load(8, 2, ice_edge, 4)
+  cargo.put_back(7, ice_edge)
+  expect tally(cargo) == (4, 1, 0) and cargo.next_stop(:quay(ice_edge)) == 3
+  cargo.put_back(8, ice_edge)
+  expect cargo.crates == sample().crates
+}
