@@ -51,20 +51,24 @@ test "each town's name shows its hours, and says more to the pointer or to Tab" 
   expect advised(tab) == hint
 }
 
+// Her place among the flags, while no ship is in a port.
+const walrus = 11
+
 fn marked(tab: BrowserTab) -> List<Text> { tab.texts(css(".name:has(.first)")) }
 
 test "the mark moves from Kvalnes to Isvik, sends nobody, and decides Narwhal's next cargo" {
   set_time_limit(20m)
   tab = open_paused()
-  flags = tab.texts(css(".flag"))
+  var flags = tab.texts(css(".flag"))
   for name in ["Kvalnes", "Isvik"] {
     tab.hover("Send Sisu to {name}")
     tab.click("Put {name} first")
     expect marked(tab) == ["1st {name}"] and advised(tab).ends_with("Its crates are loaded first.")
+    flags[walrus] = name.first_bytes(1)
+    expect tab.texts(css(".flag")) == flags
   }
 
   expect tab.is_disabled("Recall Sisu") and tab.is_disabled("Recall Ymer")
-  expect tab.texts(css(".flag")) == flags
 
   // That's until after 17:00, when the pilots would have stepped in.
   tab.press("f")

@@ -9,6 +9,7 @@ import ../rules/weather { Minute }
 import ./captain
 import ./chart
 import ./fleet { breaker_count, roster }
+import ./outlook
 import ./route
 import ./timetable
 import ./winter { Winter }
@@ -18,14 +19,20 @@ const minutes_to_unload = 40
 // A freighter has delivered this many crates, or is due to.
 pub data Landing { ship: Int, harbor: Harbor, crates: Int, time: Minute }
 
+// A freighter has put back her crates for one harbor, and loaded some for the port that's first.
+pub data CargoChange { ship: Int, put_back: Lot, loaded: Lot, time: Minute }
+pub data Lot { bound_for: Harbor, crates: Int }
+
 // `old_lanes` are the passages that breakers have finished, which still show in the ice. Each port
-// has its `stores`, and the Outer Quay has none. `first` is the port that the player has put first.
+// has its `stores`, and the Outer Quay has none. `first` is the port that the player has put first,
+// and `change` is the one that came of their latest marking, if any did.
 pub type Game {
   pub readonly winter: Winter,
   pub readonly traffic: Traffic,
   pub readonly cargo: Cargo,
   pub readonly stores: List<Store>,
   pub readonly first: Port? = none,
+  pub readonly change: CargoChange? = none,
   pub readonly old_lanes: List<Frozen<List<Leg>>> = [],
   pub readonly landings: List<Landing> = [],
 }
@@ -195,11 +202,55 @@ pub fn Game.recall(edit self, breaker: Int) {
   @rouse_the_waiting()
 }
 
-// Moves the mark, or clears it. Returns false if the Outer Quay has nothing for that port.
+// Moves the mark, or clears it. If no ship has crates for that port, one may change her cargo.
+// Returns false if the Outer Quay has nothing for it.
 pub fn Game.put_first(edit self, port: Port?) -> Bool {
   if port is some(wanted) and not @cargo.has_more_for(wanted) { return false }
   @first = port
+  @change = none
+  if port is some(wanted) and not @cargo.has_aboard_for(wanted) and @ship_to_change() is some(id) {
+    @change_cargo(id)
+  }
+
   true
+}
+
+// The strongest hull that can change her cargo, and among equals the first in the roster.
+fn Game.ship_to_change(self) -> Int? {
+  var found: Int? = none
+  for id in breaker_count..roster.size {
+    if found is some(best) and roster[best].hull.limit >= roster[id].hull.limit { continue }
+    if @can_change_cargo(id) { found = id }
+  }
+
+  found
+}
+
+// A town may be counting on a landing that's planned, even if the ship hasn't sailed yet.
+fn Game.can_change_cargo(self, id: Int) -> Bool {
+  ship = @traffic.vessels[id]
+  chart.harbor_at(ship.berth) == ice_edge
+    and not ship.is_under_way(@traffic.now)
+    and @lot_aboard(id) is not none
+    and @planned_landing(id) is none
+    and not outlook.is_needed(self, id)
+}
+
+// She gives up any passage that she had, since it was toward her old port.
+fn Game.change_cargo(edit self, id: Int) {
+  put_back = @lot_aboard(id) else panic("only a loaded ship changes her cargo")
+  had_passage = not @traffic.vessels[id].passage.is_empty()
+  if not @traffic.sail(id, []) { panic("a ship that hasn't left can stay where she is") }
+  @cargo.put_back(id, ice_edge)
+  @load(id, ice_edge)
+  loaded = @lot_aboard(id) else panic("the Outer Quay had crates for the port that's first")
+  @change = CargoChange { ship: id, put_back, loaded, time: @traffic.now }
+  _ = @look_for_passage(id)
+  if had_passage { @rouse_the_waiting() }
+}
+
+fn Game.lot_aboard(self, id: Int) -> Lot? {
+  Lot { bound_for: try @cargo.next_stop(:aboard(id)), crates: @cargo.count_at(:aboard(id)) }
 }
 
 // A passage or a lane that has been given up may have been all that was in a captain's way.

@@ -3,7 +3,7 @@
 import random
 import ../rules/cargo { Crate, Harbor, Port, ice_edge }
 import ../rules/grid { Cell, cell_count }
-import ../rules/passage { Leg, Vessel }
+import ../rules/passage { Hull, Leg, Vessel }
 import ../rules/weather { Minute }
 import ./chart
 import ./fleet { breaker_count, roster }
@@ -157,6 +157,49 @@ fn Lookout.watch_the_crates(edit self, game: Game, first: Port?) {
 
   expect game.landings.sum(landing => landing.crates) == game.cargo.delivered()
   @crates = game.cargo.crates
+}
+
+// Puts a port first, and works out for itself which crates that should move, and whose plans.
+pub fn Lookout.watch_a_marking(edit self, edit game: Game, port: Port) {
+  before = copy game
+  is_accepted = @crates.has(Crate { place: :quay(ice_edge), bound_for: port })
+  expect game.put_first(port) == is_accepted
+  changer = if is_accepted { @due_to_change(before, port) } else { none }
+  if changer is some(id) {
+    for edit crate in @crates {
+      if crate.place == :aboard(id) { crate.place = :quay(ice_edge) }
+    }
+
+    for _ in 0..fleet.capacity(roster[id].hull) {
+      k = @crates.find(Crate { place: :quay(ice_edge), bound_for: port }) else break
+      @crates[k].place = :aboard(id)
+    }
+  }
+
+  expect game.cargo.crates == @crates
+  for id, vessel in before.traffic.vessels {
+    is_free_to_replan = changer == id or (changer is not none and before.is_waiting(id))
+    expect is_free_to_replan or game.traffic.vessels[id] == vessel
+  }
+
+  @hail_the_waiting(game)
+}
+
+fn Lookout.due_to_change(self, game: Game, port: Port) -> Int? {
+  if @crates.any(crate => crate.bound_for == port and crate.place is :aboard(_)) { return none }
+  now = game.traffic.now
+  for hull in [Hull.strong, Hull.medium, Hull.light] {
+    for id, ship in game.traffic.vessels {
+      has_left = not @lies_in(ice_edge, id, now) or ship.passage.any(leg => leg.depart <= now)
+      if ship.hull != hull or has_left { continue }
+      town = @crates.first_where(crate => crate.place == :aboard(id))?.bound_for else continue
+      is_promised = ship.end() == chart.harbors[town].cell
+        and ship.passage.all(leg => leg.arrive <= 192 * 60)
+      if not is_promised and outlook.of_town(game, town) is :lit | :stocked { return id }
+    }
+  }
+
+  none
 }
 
 fn Lookout.lies_in(self, harbor: Harbor, id: Int, now: Minute) -> Bool {

@@ -18,6 +18,13 @@ pub fn of_town(game: Game, port: Port) -> Outlook {
   :in_danger
 }
 
+// Whether a freighter is bound for a town that's dark or in danger.
+pub fn is_needed(game: Game, id: Int) -> Bool {
+  game.bound_for(id) is some(harbor)
+    and Port.of(harbor) is some(port)
+    and of_town(game, port) is :dark | :in_danger
+}
+
 // Crates that land in the very minute that the stores run out are in time.
 fn is_landing_in_time(game: Game, port: Port) -> Bool {
   next_landing(game, port) is some(landing) and landing.time <= game.stores[port].lasts_until()

@@ -1,13 +1,12 @@
 // The pilots, who steer the breakers when the player would rather watch. They only plan one errand
 // at a time, so a player who strings ports together can do better.
 import shading { vec2 }
-import ../rules/cargo { Port }
 import ../rules/grid { Cell, steps_between }
 import ../rules/weather { hour }
 import ./chart
 import ./fleet { breaker_count, roster }
 import ./game { Game }
-import ./outlook
+import ./outlook { is_needed }
 
 const errands_tried = 3
 const minutes_between_turns = 20
@@ -73,13 +72,6 @@ fn errands_waiting(game: Game) -> List<Errand> {
   }
 
   errands
-}
-
-// Whether a freighter is bound for a town that's dark or in danger.
-fn is_needed(game: Game, id: Int) -> Bool {
-  game.bound_for(id) is some(harbor)
-    and Port.of(harbor) is some(port)
-    and outlook.of_town(game, port) is :dark | :in_danger
 }
 
 // A ship at anchor is met where the ice begins.

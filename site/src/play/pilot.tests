@@ -83,7 +83,8 @@ test "the mark stays until the Outer Quay has no more for its port, and pilots s
   set_time_limit(120s)
   var game = Game(1), lookout = Lookout(game)
   for port in [8, 0, 11] {
-    expect game.put_first(port)
+    expect game.cargo.has_more_for(port)
+    lookout.watch_a_marking(edit game, port)
     while game.cargo.count_for(port, :quay(ice_edge)) > 0 {
       expect game.first == port and not game.is_over()
       steer(edit game, _ => true)
@@ -99,6 +100,23 @@ test "the mark stays until the Outer Quay has no more for its port, and pilots s
   }
 
   expect game.cargo.delivered() == 288
+}
+
+test "the pilots deliver everything, though the mark keeps moving and cargoes keep changing" {
+  set_time_limit(120s)
+  var game = Game(each(2, 7)), rng = random.new(1), changes = 0
+  var lookout = Lookout(game)
+  while not game.is_over() {
+    has_a_new_lane = steer(edit game, _ => true)
+    if has_a_new_lane or rng.chance(0.02) {
+      lookout.watch_a_marking(edit game, rng.below(12))
+      if game.change?.time == game.traffic.now { changes += 1 }
+    }
+
+    lookout.watch_a_minute(edit game)
+  }
+
+  expect game.cargo.delivered() == 288 and changes >= 10
 }
 
 // A ship that had a passage keeps it, unless she has chosen one that ends nearer her goal, or
@@ -130,7 +148,7 @@ fn give_random_orders(seed: u8, stops_in_channels: Bool = false) {
     }
 
     nobody_is_set_back(before, game)
-    if marks.chance(0.3) { _ = game.put_first(marks.below(12)) }
+    if marks.chance(0.3) { lookout.watch_a_marking(edit game, marks.below(12)) }
     for _ in 0..rng.below(3 * hour) { lookout.watch_a_minute(edit game) }
   }
 

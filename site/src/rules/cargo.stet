@@ -45,6 +45,11 @@ pub fn Cargo.has_more_for(self, port: Port) -> Bool {
   @crates.has(Crate { place: :quay(ice_edge), bound_for: port })
 }
 
+// Whether any ship has crates for a port.
+pub fn Cargo.has_aboard_for(self, port: Port) -> Bool {
+  @crates.any(crate => is_aboard(crate) and crate.bound_for == port)
+}
+
 // Where the first of the crates in a place is going.
 pub fn Cargo.next_stop(self, place: Place) -> Harbor? {
   @crates.first_where(crate => crate.place == place)?.bound_for
