@@ -102,6 +102,10 @@ view Help() {
       " by the button that then shows under its name. Empty freighters at the Outer Quay load its crates before any others, until there are no more."
     </p>
     <p>
+      <b>"One freighter changes her cargo"</b>
+      " if no ship has that port's crates when you put it first. The strongest that's loaded at the Outer Quay puts hers back and takes those, but never one whose town is dark or in danger, or whose landing is planned. Clearing the mark changes nothing back."
+    </p>
+    <p>
       <b>"Drag from an icebreaker"</b>
       " to draw its lane, or from the ring at a lane's end to draw on. A click on a port or on the ice sends the chosen breaker there, even through a ring. Rubble ridges slow it down."
     </p>

@@ -10,6 +10,7 @@ test "the clock waits while the help is open" {
   tab = open_gulf(is_drawn: false)
   tab.click("How to play")
   expect tab.is_visible("Keep the towns' lamps burning for eight days")
+  expect tab.is_visible("One freighter changes her cargo")
   wait(3s)
   tab.click("Back to the ice")
   expect tab.is_visible("09:00")

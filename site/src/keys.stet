@@ -53,6 +53,8 @@ fn perform(wanted: Action) {
     :hail_previous => helm.hail_another(-1)
     :put_first => {
       if helm.hailed_harbor is some(harbor) and Port.of(harbor) is some(port) {
+        // A freighter under the pointer would otherwise keep the advice from telling of a change.
+        helm.hail_harbor(harbor)
         session.toggle_first(port)
       }
     }

@@ -78,6 +78,29 @@ test "the mark moves from Kvalnes to Isvik, sends nobody, and decides Narwhal's 
   expect marked(tab) == ["1st Isvik"] and tab.attribute("Pilot for Sisu", "aria-pressed") == "false"
 }
 
+const changed_for_dalvik = "Walrus put back 6 crates for Alnes and loaded 6 for Dalvik."
+
+test "by mouse or by key, Walrus changes her cargo for Dalvik, and the advice says so" {
+  set_time_limit(20m)
+  tab = open_paused()
+  if each("mouse", "key") == "mouse" {
+    tab.hover("Send Sisu to Dalvik")
+    tab.click("Put Dalvik first")
+  } else {
+    tab.focus("Send Sisu to Calf Isle")
+    tab.press("tab")
+    point_at(tab, grid.center(chart.anchorages[0]))
+    tab.press("m")
+  }
+
+  expect advised(tab).starts_with("{changed_for_dalvik} Dalvik's stores run out")
+  expect marked(tab) == ["1st Dalvik"] and tab.texts(css(".crates dd")) == ["0", "56", "232"]
+  expect tab.texts(css(".hull-strong.flag.waiting")) == ["D"]
+  expect tab.texts(css(".hull-medium.flag")) == ["L", "L", "G", "G", "A"]
+  tab.press("escape")
+  expect advised(tab) == changed_for_dalvik
+}
+
 test "M marks the port that Tab has reached, or clears it, and relieves no pilot" {
   set_time_limit(20m)
   tab = open_paused()
@@ -138,6 +161,7 @@ test "on a phone, a finger reads a port, puts another first and clears that, and
     expect is_in_plain_view(tab, tab.bounding_box(button))
     tab.tap(button)
     expect marked(tab).join("") == expected
+    expect advised(tab).starts_with(changed_for_dalvik) == (expected != "")
   }
 
   // The first tap on the ice only ends the hail.

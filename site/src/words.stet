@@ -2,7 +2,7 @@
 import ./play/chart
 import ./play/draft { Draft }
 import ./play/fleet { roster }
-import ./play/game { Game }
+import ./play/game { CargoChange, Game }
 import ./play/outlook { Relief }
 import ./play/winter
 import ./rules/bests { Score }
@@ -78,8 +78,13 @@ pub fn stores_left(game: Game, port: Port) -> Text {
 // What the harbor master would say if hailed.
 pub fn of_harbor(game: Game, harbor: Harbor) -> Text {
   port = Port.of(harbor) else return "The Outer Quay needs no stores."
-  said = "{stores_of(game, port)} {supplies_for(game, port)}"
-  if game.first == port { "{said} Its crates are loaded first." } else { said }
+  var said = "{stores_of(game, port)} {supplies_for(game, port)}"
+  if game.first == port { said.add(" Its crates are loaded first.") }
+  if game.change?.loaded.bound_for == port and cargo_change(game) is some(change) {
+    return "{change} {said}"
+  }
+
+  said
 }
 
 fn stores_of(game: Game, port: Port) -> Text {
@@ -146,7 +151,13 @@ const news_lasts = 2 * hour
 
 // Deliveries come often, so they follow the news of a dark town, and don't replace it.
 pub fn news(game: Game) -> Text {
-  [gone_dark(game), last_landing(game)].filter_map(it => it).join(" ")
+  [cargo_change(game), gone_dark(game), last_landing(game)].filter_map(it => it).join(" ")
+}
+
+fn cargo_change(game: Game) -> Text? {
+  CargoChange { ship, put_back, loaded, time } = try game.change
+  if game.traffic.now > time + news_lasts { return none }
+  "{roster[ship].name} put back {put_back.crates.with_noun("crate", "crates")} for {harbor_name(put_back.bound_for)} and loaded {loaded.crates} for {harbor_name(loaded.bound_for)}."
 }
 
 // The towns that have lately gone dark, and still are.

@@ -151,6 +151,25 @@ test "there's no news of darkness if crates land in the minute that the stores r
   }
 }
 
+test "the news and the port that was put first tell of a changed cargo for two hours" {
+  var game = opening()
+  for port in [3, 0] { send(edit game, 0, chart.harbors[port].cell) }
+  expect game.put_first(8)
+  said = "Eider put back 4 crates for Lysvik and loaded 4 for Isvik."
+  run_for(edit game, 2 * hour)
+  expect news(game) == said and of_harbor(game, 8).starts_with("{said} Isvik's stores")
+  expect of_harbor(game, 11).starts_with("Lysvik's stores")
+  game.tick()
+  expect news(game) == "" and of_harbor(game, 8).starts_with("Isvik's stores")
+}
+
+test "a marking that changes no cargo doesn't take the credit for an earlier one" {
+  var game = opening()
+  expect game.put_first(3) and news(game).starts_with("Walrus put back")
+  expect game.put_first(each(none, some(11))) and news(game) == ""
+  expect game.put_first(3) and of_harbor(game, 3).starts_with("Dalvik's stores")
+}
+
 test "a draft says what it would do for a town that's in danger" {
   (hours, ending) = each(
     (11, "would go part way."),

@@ -193,8 +193,8 @@ fn Lookout.due_to_change(self, game: Game, port: Port) -> Int? {
       has_left = not @lies_in(ice_edge, id, now) or ship.passage.any(leg => leg.depart <= now)
       if ship.hull != hull or has_left { continue }
       town = @crates.first_where(crate => crate.place == :aboard(id))?.bound_for else continue
-      is_promised = ship.end() == chart.harbors[town].cell
-        and ship.passage.all(leg => leg.arrive <= 192 * 60)
+      is_promised =
+        ship.end() == chart.harbors[town].cell and ship.passage.all(leg => leg.arrive <= 192 * 60)
       if not is_promised and outlook.of_town(game, town) is :lit | :stocked { return id }
     }
   }
