@@ -45,8 +45,15 @@ pub type Game {
   claim every id in 0..roster.size {
     @cargo.count_at(:aboard(id)) <= fleet.capacity(roster[id].hull)
   }
+  // All of a ship's crates are for one harbor.
+  claim every crate in @cargo.crates {
+    every other in @cargo.crates {
+      crate.place is not :aboard(_) or other.place != crate.place or other == crate
+    }
+  }
   // No crate is made or lost, and one only moves between a ship and the harbor where she lies.
-  claim every pub method { are_fair_moves(old @cargo, @cargo, @traffic) }
+  // Only the player's marking puts any back.
+  claim every pub method except [put_first] { are_fair_moves(old @cargo, @cargo, @traffic) }
   // A town's stores have had each crate that was landed there, and each minute of the winter.
   claim @stores.size == port_count and every port: Port {
     @stores[port].crates == @cargo.count_at(:delivered(port))
@@ -87,6 +94,18 @@ spec fn is_fair_move(was: Crate, crate: Crate, traffic: Traffic) -> Bool {
     (:aboard(id), :delivered(harbor)) => lies_in(harbor, traffic, id)
     else => crate.place == was.place
   }
+}
+
+// Each crate that has moved has gone between the Outer Quay and this ship, which lies there.
+spec fn is_fair_change(id: Int, was: Cargo, cargo: Cargo, traffic: Traffic) -> Bool {
+  lies_in(ice_edge, traffic, id)
+    and cargo.crates.size == was.crates.size
+    and every k in 0..cargo.crates.size {
+      cargo.crates[k].bound_for == was.crates[k].bound_for
+        and (cargo.crates[k].place == was.crates[k].place
+          or (was.crates[k].place == :aboard(id) and cargo.crates[k].place == :quay(ice_edge))
+          or (was.crates[k].place == :quay(ice_edge) and cargo.crates[k].place == :aboard(id)))
+    }
 }
 
 // She has a berth in the harbor, and hasn't sailed a minute of any passage from there.
@@ -205,6 +224,44 @@ pub fn Game.recall(edit self, breaker: Int) {
 // Moves the mark, or clears it. If no ship has crates for that port, one may change her cargo.
 // Returns false if the Outer Quay has nothing for it.
 pub fn Game.put_first(edit self, port: Port?) -> Bool {
+  spec was = old self
+  claim result == (port is none or (port is some(wanted) and was.cargo.has_more_for(wanted)))
+  claim result or identical(self, was)
+  claim if result {
+    @first == port or (@first is none and port is some(wanted) and not @cargo.has_more_for(wanted))
+  }
+
+  // It takes no time, changes one freighter's cargo at most, and delivers nothing.
+  claim @traffic.now == was.traffic.now
+  claim if result and @change is some(change) {
+    is_fair_change(change.ship, was.cargo, @cargo, @traffic)
+  } else {
+    identical(@cargo, was.cargo) and identical(@traffic, was.traffic)
+  }
+
+  // No crate for a town that's dark or in danger is taken off a ship.
+  claim every k in 0..@cargo.crates.size {
+    was.cargo.crates[k].place is not :aboard(_)
+      or @cargo.crates[k] == was.cargo.crates[k]
+      or can_wait(was, was.cargo.crates[k].bound_for)
+  }
+
+  // Somebody changes just when none of the port's crates are aboard, and there's a ship that may.
+  claim if result {
+    (@change is not none)
+      == (port is some(wanted)
+        and (every crate in was.cargo.crates {
+          crate.bound_for != wanted or crate.place is not :aboard(_)
+        })
+        and any id in breaker_count..roster.size { may_change(was, id) })
+  }
+
+  claim if result and @change is some(change) {
+    is_first_choice(was, change.ship)
+      and port is some(wanted)
+      and is_loaded_for(wanted, change.ship, @cargo)
+  }
+
   if port is some(wanted) and not @cargo.has_more_for(wanted) { return false }
   @first = port
   @change = none
@@ -215,8 +272,48 @@ pub fn Game.put_first(edit self, port: Port?) -> Bool {
   true
 }
 
+// She lies loaded at the Outer Quay, with no landing planned, for no town that's dark or in danger.
+spec fn may_change(game: Game, id: Int) -> Bool {
+  breaker_count <= id < roster.size
+    and chart.harbor_at(game.traffic.vessels[id].berth) == ice_edge
+    and not game.traffic.vessels[id].is_under_way(game.traffic.now)
+    and game.planned_landing(id) is none
+    and game.cargo.next_stop(:aboard(id)) is some(harbor)
+    and can_wait(game, harbor)
+}
+
+spec fn can_wait(game: Game, harbor: Harbor) -> Bool {
+  every port: Port {
+    port != harbor or outlook.of_town(game, port) is :lit | :stocked
+  }
+}
+
+// No other ship that may change has a stronger hull, or as strong a one and an earlier place.
+spec fn is_first_choice(game: Game, id: Int) -> Bool {
+  may_change(game, id) and every other in breaker_count..roster.size {
+    not may_change(game, other)
+      or roster[other].hull.limit < roster[id].hull.limit
+      or (roster[other].hull == roster[id].hull and id <= other)
+  }
+}
+
+// She has no crates but that port's, and is full unless the Outer Quay has no more of them.
+spec fn is_loaded_for(port: Port, id: Int, cargo: Cargo) -> Bool {
+  require 0 <= id < roster.size
+
+  (every crate in cargo.crates { crate.place != :aboard(id) or crate.bound_for == port })
+    and (cargo.count_at(:aboard(id)) == fleet.capacity(roster[id].hull)
+      or not cargo.has_more_for(port))
+}
+
 // The strongest hull that can change her cargo, and among equals the first in the roster.
 fn Game.ship_to_change(self) -> Int? {
+  claim if result is some(id) {
+    is_first_choice(self, id)
+  } else {
+    every id in breaker_count..roster.size { not may_change(self, id) }
+  }
+
   var found: Int? = none
   for id in breaker_count..roster.size {
     if found is some(best) and roster[best].hull.limit >= roster[id].hull.limit { continue }
@@ -228,6 +325,9 @@ fn Game.ship_to_change(self) -> Int? {
 
 // A town may be counting on a landing that's planned, even if the ship hasn't sailed yet.
 fn Game.can_change_cargo(self, id: Int) -> Bool {
+  proved require breaker_count <= id < roster.size
+  claim result == may_change(self, id)
+
   ship = @traffic.vessels[id]
   chart.harbor_at(ship.berth) == ice_edge
     and not ship.is_under_way(@traffic.now)
@@ -238,6 +338,12 @@ fn Game.can_change_cargo(self, id: Int) -> Bool {
 
 // She gives up any passage that she had, since it was toward her old port.
 fn Game.change_cargo(edit self, id: Int) {
+  proved require may_change(self, id) and @first is not none
+  claim is_fair_change(id, old @cargo, @cargo, @traffic) and @change?.ship == id
+  claim old @first is some(port) and is_loaded_for(port, id, @cargo)
+  claim keeps_the_mark(old self, self) and keeps_its_landings(old self, self)
+  claim @traffic.now == old @traffic.now
+
   put_back = @lot_aboard(id) else panic("only a loaded ship changes her cargo")
   had_passage = not @traffic.vessels[id].passage.is_empty()
   if not @traffic.sail(id, []) { panic("a ship that hasn't left can stay where she is") }
@@ -246,6 +352,7 @@ fn Game.change_cargo(edit self, id: Int) {
   loaded = @lot_aboard(id) else panic("the Outer Quay had crates for the port that's first")
   @change = CargoChange { ship: id, put_back, loaded, time: @traffic.now }
   _ = @look_for_passage(id)
+  prove lies_in(ice_edge, @traffic, id)
   if had_passage { @rouse_the_waiting() }
 }
 
@@ -257,10 +364,24 @@ fn Game.lot_aboard(self, id: Int) -> Lot? {
 fn Game.rouse_the_waiting(edit self) {
   claim every id in 0..breaker_count { @traffic.vessels[id] == (old @traffic).vessels[id] }
   claim keeps_its_landings(old self, self)
+  claim has_moved_nobody(old @traffic, @traffic)
 
   for id in breaker_count..roster.size {
+    invariant has_moved_nobody(old @traffic, @traffic)
+
     if @is_waiting(id) { _ = @look_for_passage(id) }
   }
+}
+
+// No time has passed, and any vessel that has a new passage has yet to sail a minute of it.
+spec fn has_moved_nobody(was: Traffic, traffic: Traffic) -> Bool {
+  traffic.now == was.now
+    and traffic.vessels.size == was.vessels.size
+    and every id in 0..was.vessels.size {
+      traffic.vessels[id].berth == was.vessels[id].berth
+        and (traffic.vessels[id] == was.vessels[id]
+          or every leg in traffic.vessels[id].passage { leg.depart >= traffic.now })
+    }
 }
 
 // Moves the game on by a minute.

@@ -96,6 +96,27 @@ pub fn Cargo.load(edit self, ship: Int, capacity: Int, harbor: Harbor, bound_for
 
 // Puts all of a ship's crates on a harbor's quay. Each has kept its place in the order of loading.
 pub fn Cargo.put_back(edit self, ship: Int, harbor: Harbor) {
+  claim @total == old @total and @crates.size == old @crates.size
+  claim every k in 0..@crates.size {
+    @crates[k]
+      == if (old @crates)[k].place == :aboard(ship) {
+        Crate { place: :quay(harbor), bound_for: (old @crates)[k].bound_for }
+      } else {
+        (old @crates)[k]
+      }
+  }
+
+  claim @count_at(:aboard(ship)) == 0
+  claim every other: Int {
+    other == ship or @count_at(:aboard(other)) == (old self).count_at(:aboard(other))
+  }
+
+  claim every quay: Harbor {
+    @count_at(:delivered(quay)) == (old self).count_at(:delivered(quay))
+  }
+
+  claim every other: Int { other == ship or carries_the_same(other, old self, self) }
+
   for k in 0..@crates.size {
     if @crates[k].place == :aboard(ship) { @crates[k].place = :quay(harbor) }
   }
