@@ -57,10 +57,12 @@ The claims are in site/src/rules, and on `Game`, `Draft` and `next_landing` in s
 - **Nobody overtakes in a channel.** No two vessels, including breakers, are due on one stretch in the same direction at once. Two that take the same stretches keep their order through all of them, unless the leader is a breaker that stops in open sea or a pool. Vessels can meet, a ship can pass one that's moored in shelter, and two that part and join again may change places.
 - **A passage or a lane that keeps those rules is accepted,** if it doesn't begin in the past. A stretch counts as open only if each end is thin already, or one cut keeps it so from start to finish.
 - **Every crate is on a quay, aboard or delivered.** None is made or lost, changes where it's going, or is delivered to the wrong harbor.
-- **A crate moves only between a ship and the harbor where she lies.** One that's aboard is on a freighter of the fleet, and she never has more than her hull holds.
+- **A crate moves only between a ship and the harbor where she lies.** One that's aboard is on a freighter of the fleet, and she never has more than her hull holds, or crates for two harbors. Nothing but putting a port first takes one back to a quay.
+- **Putting a port first changes one freighter's cargo at most,** takes no time and delivers nothing. A ship changes just when none of that port's crates are aboard and some ship may, and she's the strongest of those, or the first among equals. She then has only that port's crates, and is full unless the Outer Quay has no more. Clearing the mark moves no crate.
+- **No crate for a town that's dark or in danger is put back.** Which towns those are is only tested.
 - **A town's stores are what it began with, plus 12 hours for each crate that was delivered there, less the time that it's been lit.** They never go below nothing. Each minute counts once, as dark if they were empty when it began, and otherwise as lit.
 - **A planned landing is never put off or lost.** After any lane, recall or mark, the same ship is due with the same crates, and no later. The clock doesn't change it until its minute comes. That she then lands them is only tested. A port's next landing is the earliest that's planned there.
-- **Nothing but marking moves the mark,** except that it ends when the Outer Quay has no more for that port, and it's never on such a port. What the ships then load is only tested.
+- **Nothing but marking moves the mark,** except that it ends when the Outer Quay has no more for that port, and it's never on such a port. What empty ships then load is only tested.
 - **A best is only ever replaced by a better one,** and always is when a better one is recorded. That covers the list of bests. Keeping it in the browser, and leaving out piloted winters, are only tested.
 - **A lane is ordered just as it's drawn,** cell for cell, so one that would be refused can't be drawn.
 - **Channels close.** Until it's cut again, a cell gets thicker every minute, up to the thickness of its untouched ice.
@@ -71,9 +73,10 @@ The proofs take some things as given. These are tested: which cells are neighbor
 
 The proofs would also hold if nobody ever proposed a passage, and they don't reach the page. So these are tested too:
 
-- **A captain seldom waits while a passage is open to her,** either to her goal or to a port that's ten cells nearer to it for a detour of up to three. She looks when the winter starts, when she moors, after each order or recall, and when another ship gives up a passage.
+- **A captain seldom waits while a passage is open to her,** either to her goal or to a port that's ten cells nearer to it for a detour of up to three. She looks when the winter starts, when she moors or changes her cargo, after each order or recall, and when another ship gives up a passage.
 - **She needn't find every passage.** She tries up to eight routes to each shelter, and then the first with one more cell. She won't sail a loop to kill time, may miss a long way around, and needn't take the best. She misses none in the games that the tests play, by a second opinion that tries three steady speeds and a departure every seven minutes. That leaves out loops, and passages that are over twice as long as the direct way. In other random games, it finds a miss in about one of 500.
-- After an order or a recall, a ship keeps her passage unless she takes one that ends nearer her goal, or as near and sooner.
+- After a lane or a recall, a ship keeps her passage unless she takes one that ends nearer her goal, or as near and sooner. A marking takes away no passage but that of the ship that changes her cargo.
+- Crates that are put back regain their place in the order of loading, and the advice tells of the change, by mouse, touch or keyboard.
 - A ship unloads and loads when she moors, and stays forty minutes if she has landed crates.
 - No vessel goes faster than its hull can.
 - A lane can be drawn to anywhere on the sea but ice where another breaker will lie, and letting go of it gives the order. A lane that's dropped gives none, and nor does a double click that closes a dialog.
@@ -81,14 +84,14 @@ The proofs would also hold if nobody ever proposed a passage, and they don't rea
 - A ringed ship comes behind the breaker or through the cell that it has left, and a lane that rings nobody can be recalled at once.
 - A breaker that stops in a port's pool is drawn at a berth, clear of the ships that are then due to come in.
 - A breaker that's waiting at the ice edge pulls over, so that no vessel is drawn across it.
-- The pilots deliver everything within the winter, whether or not a port is first, and favor a town that's dark or in danger.
+- The pilots deliver everything within the winter, whether or not a port is first or cargoes are changed, and favor a town that's dark or in danger.
 - What each winter's towns start with, which are in danger or stocked, and which a lane would relieve.
 - The reckoning, and a best that outlasts a reload or that another tab has saved.
 - Clicks, keys and the view do as "Playing" says.
 - **Old channels remain as pale seams.** One from the first morning is as plain on the last as on the second.
 - The picture and the text match the game. Page tests look for the sea, the ice, channels, lanes, ships, crates, houses, trees and lamplight.
 
-Some tests play whole winters, and others give random orders. Meanwhile a lookout keeps separate ice by what the breakers really do, follows every vessel, crate and town's lamps each minute, waits for each landing that was shown as planned, and gets the second opinion on each waiting ship whenever any plan changes.
+Some tests play whole winters, and others give random orders. Meanwhile a lookout keeps separate ice by what the breakers really do, follows every vessel, crate and town's lamps each minute, waits for each landing that was shown as planned, works out which crates each marking should move, and gets the second opinion on each waiting ship whenever any plan changes.
 
 ### Checked as it runs, or not at all
 
