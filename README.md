@@ -45,33 +45,48 @@ The sea is a honeycomb of cells, and a *stretch* leads from one cell to the next
 
 ### Proved
 
-The claims are in site/src/rules, and on `Game`, `Draft` and `next_landing` in site/src/play.
+These rules are proved of each order and each minute of the game. The claims are in site/src/rules, and on `Game`, `Draft` and `next_landing` in site/src/play. The proofs don't reach the page, so it's only tested that it shows the game truly, and that letting go of a lane gives the order that was drawn and changes nothing else.
 
-- **No ship is caught by the ice.** At every minute that a ship is due on a stretch, both of its ends are thin enough for her hull. That stays true when lanes are added or recalled.
-- **Ice is cut just where and when a breaker comes.** Each cut that's still to come is on some breaker's lane. It's made only as the clock reaches that breaker's arrival, and is never changed afterward.
-- **No vessel jumps.** It keeps every stretch that it has begun, and moors where its passage ends. An order only adds to the end of a lane, and a recall only takes from there.
-- **No lane takes away a passage.** Adding to a lane or recalling it changes no other vessel's plan. What the captains then choose is only tested.
-- **A recall takes back all that it safely can.** Any shorter lane would drop a stretch that the breaker has begun, lose a cut that some passage needs, or stop in the ice where another vessel is still due.
-- **A freighter's passage goes from shelter to shelter,** a cell at a time and without stopping. She can't be given another once she has left.
-- **Nobody sails over a stopped breaker.** While one lies in the ice, briefly or for good, no other vessel is on a stretch to or from its cell.
-- **Nobody overtakes in a channel.** No two vessels, including breakers, are due on one stretch in the same direction at once. Two that take the same stretches keep their order through all of them, unless the leader is a breaker that stops in open sea or a pool. Vessels can meet, a ship can pass one that's moored in shelter, and two that part and join again may change places.
-- **A passage or a lane that keeps those rules is accepted,** if it doesn't begin in the past. A stretch counts as open only if each end is thin already, or one cut keeps it so from start to finish.
-- **Every crate is on a quay, aboard or delivered.** None is made or lost, changes where it's going, or is delivered to the wrong harbor.
-- **A crate moves only between a ship and the harbor where she lies.** One that's aboard is on a freighter of the fleet, and she never has more than her hull holds, or crates for two harbors. Nothing but putting a port first takes one back to a quay.
-- **Putting a port first changes one freighter's cargo at most,** takes no time and delivers nothing. A ship changes just when none of that port's crates are aboard and some ship may, and she's the strongest of those, or the first among equals. She then has only that port's crates, and is full unless the Outer Quay has no more. Clearing the mark moves no crate.
-- **No crate for a town that's dark or in danger is put back.** Which towns those are is only tested.
-- **A town's stores are what it began with, plus 12 hours for each crate that was delivered there, less the time that it's been lit.** They never go below nothing. Each minute counts once, as dark if they were empty when it began, and otherwise as lit.
-- **A planned landing is never put off or lost.** After any lane, recall or mark, the same ship is due with the same crates, and no later. The clock doesn't change it until its minute comes. That she then lands them is only tested. A port's next landing is the earliest that's planned there.
-- **Nothing but marking moves the mark,** except that it ends when the Outer Quay has no more for that port, and it's never on such a port. What empty ships then load is only tested.
-- **A best is only ever replaced by a better one,** and always is when a better one is recorded. That covers the list of bests. Keeping it in the browser, and leaving out piloted winters, are only tested.
-- **A lane is ordered just as it's drawn,** cell for cell, so one that would be refused can't be drawn.
+**Ice and ships**
+
+- **No ship is caught by the ice.** For as long as she's on a stretch, both of its ends are thin enough for her hull, whatever lanes are added or recalled.
+- **Ice is cut just where and when a breaker comes.** Every cut that's planned is on some breaker's lane, and one that has been made is never changed.
 - **Channels close.** Until it's cut again, a cell gets thicker every minute, up to the thickness of its untouched ice.
+- **No vessel jumps.** It finishes every stretch that it has begun, and moors where its passage ends.
+- **A freighter goes from shelter to shelter,** a cell at a time and without stopping. Her passage can't change once she has left.
+- **Nobody sails over a stopped breaker.** While one lies in the ice, briefly or for good, no other vessel is on a stretch to or from its cell.
+- **Nobody overtakes in a channel.** A stretch takes one vessel at a time in each direction, so vessels that go the same way keep their order, breakers included. One can still pass another that has stopped in open sea or a port's pool, or get ahead by another route.
+
+**Lanes**
+
+- **A lane is ordered just as it's drawn,** cell for cell, so one that would be refused can't be drawn. An order only adds to the end of a lane, and a recall only takes from there.
+- **No lane takes away a passage.** Adding to a lane or recalling it changes no other vessel's plan, though a captain may then choose another.
+- **A recall takes back all that it safely can.** Any shorter lane would drop a stretch that the breaker has begun, lose a cut that some passage needs, or stop in the ice where another vessel is still due.
+- **A safe timetable is never refused.** That's one for a lane or a passage that keeps the rules above and doesn't begin in the past, where each cell is thin already, or one cut keeps it thin for the whole stretch. Finding such a timetable is only tested, so it isn't proved that a lane you draw is accepted, or that a ship sails when she could.
+
+**Cargo**
+
+- **Every crate is on a quay, aboard or delivered.** None is made or lost, changes where it's going, or is delivered to the wrong harbor.
+- **A crate moves only between a freighter and the harbor where she lies.** She never has more than her hull holds, or crates for two harbors. Only putting a port first takes a crate back to a quay.
+- **Putting a port first changes one freighter's cargo at most,** takes no time and delivers nothing. Clearing the mark moves no crate.
+- **The right ship changes.** If none of that port's crates are aboard any ship, the strongest that's free to change does so, or the first among equals. Otherwise none does. She's free if she lies loaded at the Outer Quay with no landing planned. Afterward she has only that port's crates, and is full unless the Outer Quay has no more.
+- **No crate for a town that's dark or in danger is put back,** so a ship that carries one isn't free to change.
+- **Only marking moves the mark.** It also ends when the Outer Quay has no more for that port, and is never on such a port. That empty ships load its crates first is only tested.
+
+**Towns and bests**
+
+- **A town's stores are what it began with, plus 12 hours for each crate that was delivered there, less the time that it's been lit.** They never go below nothing. Each minute counts once, as dark if they were empty when it began, and otherwise as lit.
+- **A planned landing is never put off or lost.** After any lane, recall or mark, the same ship is due with the same crates, and no later. It stays planned until its minute comes. That she then lands them is only tested.
+- **A port's next landing is the earliest that's planned there.**
+- **A best is only ever replaced by a better one,** and a better score that's recorded always replaces it. Working out a winter's score, leaving out piloted winters and keeping the list in the browser are only tested.
+
+Several of these rules go by which landings are planned, and which towns are dark or in danger. Working those out is only tested.
 
 ### Only tested
 
-The proofs take some things as given. These are tested: which cells are neighbors, which harbor a cell is in, that shelters are open water, and how much ice the forecast makes. They cover each step that the traffic takes, and not code that swaps it for another whole, as the page does when a lane is let go.
+The proofs take some things as given. These are tested: which cells are neighbors, which harbor a cell is in, that shelters are open water, and how much ice the forecast makes.
 
-The proofs would also hold if nobody ever proposed a passage, and they don't reach the page. So these are tested too:
+The proofs would also hold if no vessel ever sailed. So these are tested too, along with the page:
 
 - **A captain seldom waits while a passage is open to her,** either to her goal or to a port that's ten cells nearer to it for a detour of up to three. She looks when the winter starts, when she moors or changes her cargo, after each order or recall, and when another ship gives up a passage.
 - **She needn't find every passage.** She tries up to eight routes to each shelter, and then the first with one more cell. She won't sail a loop to kill time, may miss a long way around, and needn't take the best. She misses none in the games that the tests play, by a second opinion that tries three steady speeds and a departure every seven minutes. That leaves out loops, and passages that are over twice as long as the direct way. In other random games, it finds a miss in about one of 500.
