@@ -42,3 +42,51 @@ README.md allows each of these, but a player could be hurt by it.
 - **Marking.** Every port can be put first by mouse in five sizes of window, and marked and cleared by touch in six, with no breaker sent. In winter 7, Walrus changes for Isvik and is then due there in time.
 - **Bests.** A better score, a worse one, full storage, a damaged list, a double click on "Play this winter again", and keys while a dialog is open.
 - **Size.** With 72 orders queued for days ahead, the slowest click took about 2 seconds and the slowest frame 0.8. One freehand lane three times around the gulf took up to a second a move. Those times are from a busy machine with drawing turned off, and I had no real GPU or phone.
+
+## 2027-01-08, a second review, at 4ec69f7
+
+I looked where the first review didn't, and found four more bugs. The first can darken a town. I saw no proved rule broken, no panic and no lost best. The code hasn't changed, so the three bugs above are still open.
+
+### Bugs
+
+Each starts from a fresh page with nothing saved, paused at 09:00 in winter 1. All were seen in the built page, in Chromium. Points are pixels in a window of 1360 by 890, unless another is given.
+
+**1. A breaker that's waiting in a port for the rest of its lane shuts that port.**
+
+- *Input.* Send Sisu to Dalvik. Send Tarmo to Lysvik, the Outer Quay, Lysvik and the Outer Quay. Choose Sisu, and click the ice at (400, 480), on Tarmo's last way home. Sisu is now to lie in Dalvik's pool from 15:15 until 12:57 on day 2. Put Dalvik first, and play on to 21:10 on day 2.
+- *Right answer.* Walrus lands 6 crates at about 17:12 on day 1, and Dalvik stays lit, as happens without the click on the ice. `Traffic.sail` accepts that same passage after the click. README.md says "Open sea and the ports' pools aren't held."
+- *What it did.* Walrus's landing was planned for 21:53 on day 2, over 28 hours later, and Dalvik went dark at 21:00. Nothing said that Sisu was in her way.
+- *Breakers are kept out too.* Send Sisu to Lysvik and the Outer Quay, and Tarmo to the ice at (380, 430), so that it waits in Birka until 19:19. Send Ymer to Birka. It read "Birka at 19:55". Without Tarmo's order it's 12:59, though Tarmo lies in Birka then as well.
+
+**2. A pinch with one finger on a port's name doesn't zoom, and can give an order.**
+
+- *Input.* In a touch window of 390 by 800, put one finger on Calf Isle's name and another on Sisu, in either order. Draw them 60 pixels closer, and lift them.
+- *Right answer.* The view zooms out and nobody is sent, as when the first finger is 40 pixels higher, on the chart. README.md says "scroll or pinch to zoom".
+- *What it did.* The view didn't zoom. Sisu was sent, and read "Lane's end at 09:25". With the second finger on bare ice, nobody was sent, but it still didn't zoom. Nor does a mouse's wheel over a name.
+
+**3. A click on a freighter that's berthed beside a breaker chooses the breaker.**
+
+- *Input.* Play on to 12:10, and pause. Point at the middle of Narwhal, the blue ship next to Tarmo in Birka, at (479, 728), and click. Then click Holm's pool.
+- *Right answer.* Narwhal is hailed, Sisu stays chosen, and Sisu goes to Holm. README.md says "A click on a breaker chooses it, and one on a freighter hails her."
+- *What it did.* Neither pointing nor clicking hailed her. Tarmo was chosen, and the next click sent Tarmo to Holm. It's a common berth: in piloted winters 1 to 3, a freighter lay that close for 27% to 44% of the time that she shared a port with a breaker.
+
+**4. A breaker that's recalled while it waits reads as due at a time that has passed.**
+
+- *Input.* Give Sisu and Tarmo the orders under "Breakers are kept out too", and Ymer its own. Play on to 14:00, pause, and recall Tarmo.
+- *Right answer.* Tarmo reads "Waiting", since it lies in Birka with no lane left.
+- *What it did.* It read "Birka at 11:06", which looks like tomorrow morning. That lasts only until the clock next moves.
+
+### For the owner to decide
+
+- **A double click on "Put Dalvik first" changes a cargo and hides that it did.** The first click has Walrus give up Alnes's crates. The second lands on "Clear the mark", which ends the advice about the change, so only her flag shows it. Holding `M` until it repeats also marks and clears. Should the advice outlast the mark?
+- **A captain can keep a late landing while an earlier one is open, until any order wakes her.** In a random game of winter 17, Dalvik was dark and Walrus was due there at 19:00. A lane to Holm that she had no use for brought that forward to 10:25, and read "No ship can use this lane yet. Dalvik would be relit." Such a pair of sentences came up in 6 of 40 random winters. README.md says that she needn't take the best passage.
+- **On an upright phone that shows the whole gulf, a tap on some ports sends nobody.** At 390 by 800, a tap in the middle of Isvik's or Lysvik's pool counts as one on its hours, and hails it. At 360 by 640, the hours of Dalvik, Fugley and Grimsa cover their pools as well. Is the larger target worth that?
+
+### What I tried
+
+- **Lanes.** Lanes that wait partway, and recalls of them. What a lane's advice says against what it changes, in 40 random winters and 1,200 short openings of winter 1.
+- **The pointer.** What lies over each pool, name and waiting breaker in ten sizes of window, vessels that lie side by side, pinches, the wheel, and a finger that's down as the winter ends.
+- **Dialogs and bests.** Scrolling the help by keys, 150 bests on a small phone, and a better and then a worse winter with storage refused outright.
+- **Watching.** Three piloted winters in a row, which rolled on, saved no best and kept the script's heap under 6 MB.
+
+Touch was emulated, and the GPU was drawn in software, mostly with drawing turned off.
