@@ -1,3 +1,4 @@
+import shading { vec2 }
 import ../rules/passage { Hull }
 import ../rules/weather { hour }
 
@@ -322,3 +323,34 @@ test "the mark ends at once if she takes the last crates, and her old port can b
 }
 
 pub fn set_stores(edit game: Game, port: Port, minutes: Int) { game.stores[port] = Store(minutes) }
+
+// The Outer Quay's name sends a breaker home.
+fn send_to_lysvik_and_back(edit game: Game, breaker: Int) {
+  for to in [chart.harbors[lysvik].cell, fleet.home(breaker)] { send(edit game, breaker, to) }
+}
+
+test "Walrus lands at Dalvik at 17:12, though Sisu waits there overnight to go on with its lane" {
+  var game = opening()
+  send(edit game, 0, chart.harbors[dalvik].cell)
+  for _ in 0..2 { send_to_lysvik_and_back(edit game, 2) }
+  if each(false, true) {
+    send(edit game, 0, grid.cell_under(vec2(18, 22.5)))
+    expect game.traffic.vessels[0].passage.any(
+      leg => leg.from == chart.harbors[dalvik].cell and leg.depart > 24 * hour
+    )
+  }
+
+  expect game.put_first(dalvik)
+  planned = Landing { ship: walrus, harbor: dalvik, crates: 6, time: 8 * hour + 12 }
+  expect outlook.next_landing(game, dalvik) == planned
+  run_for(edit game, 36 * hour + 10)
+  expect game.landings.has(planned) and game.stores[dalvik].dark == 0
+}
+
+test "Ymer is due at Birka at 12:59, though Tarmo waits there until evening to go on" {
+  var game = opening()
+  send_to_lysvik_and_back(edit game, 0)
+  if each(false, true) { send(edit game, 2, grid.cell_under(vec2(17, 20))) }
+  send(edit game, 1, chart.harbors[1].cell)
+  expect game.traffic.vessels[1].passage.last()?.arrive == 3 * hour + 59
+}
