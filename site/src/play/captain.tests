@@ -180,3 +180,32 @@ test "a captain goes around a breaker that has stopped, or waits in shelter unti
   expect set_sail(edit traffic, id, 6, 100)
   expect traffic.vessels[id].passage.map(leg => leg.to) == roundabout[1..]
 }
+
+// Breaker 0 goes to `pool`, and has a lane on from there two days later if `onward` is given. A
+// second breaker then goes by way of the pool to `to`, and a freighter looks for her own way there.
+fn passages_past(pool: Cell, onward: Cell?, to: Cell, hull: Hull) -> List<List<Leg>> {
+  var traffic = breaker_and(hull)
+  cut(edit traffic, pool, 0)
+  if onward is some(cell) {
+    expect traffic.extend_lane(0, timetable.along([pool, cell], traffic, 0, 48 * hour) else [])
+  }
+
+  second = traffic.launch(:breaker, chart.breaker_berths[1])
+  there = route.quickest(traffic.ice, 0, chart.breaker_berths[1], pool) else []
+  beyond = route.quickest(traffic.ice, 0, pool, to) else []
+  lane = timetable.along(there + beyond[1..], traffic, second, 12 * hour) else []
+  expect traffic.extend_lane(second, lane) and set_sail(edit traffic, ship, to, 12 * hour)
+  traffic.vessels[1..].map(vessel => vessel.passage)
+}
+
+test "a breaker in any pool or in open sea keeps nobody out, whichever way it's to go on" {
+  set_time_limit(120s)
+  (port, hull) = (chart.harbors[each(0..port_count)].cell, each(Hull.light, Hull.strong))
+  for (pool, to) in [(port, port), (port, calf_isle), (chart.breaker_berths[0] - 1, port)] {
+    with_no_more_lane = passages_past(pool, none, to, hull)
+    for onward in grid.neighbors(pool) {
+      if Winter { number: 1 }.ice().pack[onward] > Hull.breaker.limit { continue }
+      expect passages_past(pool, onward, to, hull) == with_no_more_lane
+    }
+  }
+}

@@ -76,7 +76,8 @@ fn is_joined(traffic: Traffic, id: Int, ends: [Cell]) -> Bool {
 }
 
 // A vessel holds a cell from when it starts toward it until it reaches the next. So a breaker that
-// lies in the ice with no lane to leave by holds its cell for good.
+// lies in the ice with no lane to leave by holds its cell for good. One that lies in a pool or in
+// open sea holds nothing.
 data Hold { from: Minute, until: Minute }
 
 fn holds(traffic: Traffic) -> List<List<Hold>> {
@@ -84,7 +85,9 @@ fn holds(traffic: Traffic) -> List<List<Hold>> {
   for vessel in traffic.vessels {
     for k, leg in vessel.passage {
       next = vessel.passage.get(k + 1) else leg
-      held[leg.to].push(Hold { from: leg.depart, until: next.arrive })
+      lies_in_open_water = traffic.ice.pack[leg.to] == 0 and next.depart > leg.arrive
+      until = if lies_in_open_water { leg.arrive } else { next.arrive }
+      held[leg.to].push(Hold { from: leg.depart, until })
     }
 
     if vessel.passage.first() is some(first) and traffic.ice.pack[vessel.berth] > 0 {
