@@ -11,7 +11,7 @@ A quiet winter game, drawn in the browser by WebGPU. Fourteen freighters wait at
 - **Drag from an icebreaker** to draw its lane, or from the ring at a lane's end to draw on. The clock waits while you draw, and a ship is ringed if she needs the lane's cuts, or needs the breaker to move off. If other vessels oblige a breaker to keep some of its lane, a drag from its hull goes on from there by the quickest way to the pointer, whatever that has crossed.
 - **Click** on a port or on the ice to send the chosen breaker there, even if a ring lies over it. A click on a breaker chooses it, and one on a freighter hails her.
 - **Captains decide for themselves.** Each flies the first letter of her port, and may stop in another that's on the way. Point at a ship to hear her plan, or step through them with `N` and `B`, until Escape. A time that's 23 hours off or more names its day, and a day runs from 09:00 to 09:00.
-- **A breaker that stops in the ice holds its cell** until it leaves, and reads "Blocking its channel" once it has no lane. Captains wait in shelter or go another way, and other breakers' lanes go around, a cell clear of it where there's room. Open sea and the ports' pools aren't held.
+- **A breaker that stops in the ice holds its cell** until it leaves, and reads "Blocking its channel" once it has no lane. Captains wait in shelter or go another way, and other breakers' lanes go around, a cell clear of it where there's room. One that's lying in open sea or a port's pool keeps nobody out, whether or not it has more lane to come.
 - **A lane that ends in the ice** gets there after every vessel that's due has gone by. It can't end where another breaker will be lying, so a click there does nothing.
 - **Recall** a breaker to leave it the shortest lane that keeps every needed cut and stops in nobody's way.
 - **Or just watch.** A breaker's wheel hands it to a pilot. If you've given no order and touched no wheel by 17:00 on a winter's first day, the pilots take all three, and go on from winter to winter.
@@ -92,6 +92,7 @@ The proofs would also hold if no vessel ever sailed. So these are tested too, al
 - **She needn't find every passage.** She tries up to eight routes to each shelter, and then the first with one more cell. She won't sail a loop to kill time, may miss a long way around, and needn't take the best. She misses none in the games that the tests play, by a second opinion that tries three steady speeds and a departure every seven minutes. That leaves out loops, and passages that are over twice as long as the direct way. In other random games, it finds a miss in about one of 500.
 - After a lane or a recall, a ship keeps her passage unless she takes one that ends nearer her goal, or as near and sooner. A marking takes away no passage but that of the ship that changes her cargo.
 - Crates that are put back regain their place in the order of loading, and the advice tells of the change, by mouse, touch or keyboard.
+- A breaker that's lying in a pool or in open sea delays nobody, whichever way it's to go on.
 - A ship unloads and loads when she moors, and stays forty minutes if she has landed crates.
 - No vessel goes faster than its hull can.
 - A lane can be drawn to anywhere on the sea but ice where another breaker will lie, and letting go of it gives the order. A lane that's dropped gives none, and nor does a double click that closes a dialog.

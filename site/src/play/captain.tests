@@ -194,7 +194,9 @@ fn passages_past(pool: Cell, onward: Cell?, to: Cell, hull: Hull) -> List<List<L
   there = route.quickest(traffic.ice, 0, chart.breaker_berths[1], pool) else []
   beyond = route.quickest(traffic.ice, 0, pool, to) else []
   lane = timetable.along(there + beyond[1..], traffic, second, 12 * hour) else []
-  expect traffic.extend_lane(second, lane) and set_sail(edit traffic, ship, to, 12 * hour)
+  expect traffic.extend_lane(second, lane)
+  expect set_sail(edit traffic, ship, to, 12 * hour)
+    or open_passage(traffic, ship, to, 12 * hour) is none
   traffic.vessels[1..].map(vessel => vessel.passage)
 }
 

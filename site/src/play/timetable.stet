@@ -111,9 +111,11 @@ fn visits_by_others(route: [Cell], traffic: Traffic, id: Int) -> Map<Cell, List<
     for k in 0..=vessel.passage.size {
       stop = vessel.stop_after(k, traffic.now)
       edit here = visits.get(stop.cell) else continue
-      (last, next, is_stopped) =
-        (vessel.passage.get(k - 1), vessel.passage.get(k), stop.is_held(traffic.ice))
+      (last, is_stopped) = (vessel.passage.get(k - 1), stop.is_held(traffic.ice))
       if last is none and not is_stopped { continue }
+
+      // A breaker that waits in open water is out of the way, just as if its lane ended there.
+      next = if is_stopped or stop.from == stop.until { vessel.passage.get(k) } else { none }
       here.push(Visit {
         before: last?.from else stop.cell,
         cell: stop.cell,
