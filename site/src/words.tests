@@ -1,4 +1,5 @@
 import random
+import shading { Vec2 }
 import ./play/game { opening, opening_with, run_for, send }
 import ./play/pilot
 import ./rules/grid
@@ -181,4 +182,24 @@ test "a draft says what it would do for a town that's in danger" {
   var lane = Draft(game, 0, true)
   lane.reach(grid.center(chart.harbors[0].cell))
   expect of_draft(game, lane).ends_with(ending)
+}
+
+const tern = 3
+const holm = grid.center(chart.harbors[7].cell)
+
+fn dragged(game: Game, point: Vec2) -> Draft {
+  var lane = Draft(game, 0, true)
+  lane.reach(point)
+  lane
+}
+
+test "an hour before the end, a lane to Holm promises nothing, and can still be given" {
+  var game = opening()
+  run_for(edit game, winter.length - hour)
+  lane = dragged(game, holm)
+  expect of_draft(game, lane)
+    == "Sisu wouldn't arrive, as the winter ends first. Any ship that followed would be too late to moor this winter."
+  expect lane.is_an_order() and of_breaker(lane.outcome, 0) == "The winter ends first"
+  expect of_freighter(lane.outcome, tern)
+    == "Tern, light hull, 3 crates for Holm. Under way for Holm, but the winter ends first."
 }
