@@ -18,8 +18,10 @@ pub fn clock(time: Minute) -> Text {
 // A day runs from morning to morning, and the winter's last minute belongs to its last day.
 pub fn day_number(time: Minute) -> Int { min(time / day + 1, winter.days) }
 
-// A time that's still to come. It names the day if the clock alone could mislead.
+// A time that's still to come in this winter. It names the day if the clock alone could mislead.
 fn due(game: Game, time: Minute) -> Text {
+  proved require time <= winter.length
+
   if time < game.traffic.now + 23 * hour { return clock(time) }
   dated(time)
 }

@@ -203,3 +203,41 @@ test "an hour before the end, a lane to Holm promises nothing, and can still be 
   expect of_freighter(lane.outcome, tern)
     == "Tern, light hull, 3 crates for Holm. Under way for Holm, but the winter ends first."
 }
+
+// Plays on to the reckoning, and says which vessels got to the end of the passages that they had.
+fn who_moors(plans: Game) -> List<Bool> {
+  var game = copy plans, has_moored = List.filled(roster.size, false)
+  while not game.is_over() {
+    game.tick()
+    for id, vessel in plans.traffic.vessels {
+      if game.traffic.vessels[id].berth == vessel.end() { has_moored[id] = true }
+    }
+  }
+
+  has_moored
+}
+
+test "in the last hours, just those who really moor are promised, down to the last minute" {
+  set_time_limit(120s)
+  var game = opening(), close_calls = Set<(Bool, Int)>()
+  run_for(edit game, winter.length - 5 * hour)
+  while not game.is_over() {
+    lane = dragged(game, grid.center(chart.harbors[2].cell))
+    (said, moors) = (of_draft(game, lane), who_moors(lane.outcome))
+    expect said.starts_with("Sisu would arrive at") == moors[0]
+    expect said.contains("too late") == lane.followers().all(id => not moors[id])
+    for id, vessel in lane.outcome.traffic.vessels {
+      last = vessel.passage.last() else continue
+      if last.arrive - winter.length is 0 | 1 { close_calls.add((id == 0, last.arrive)) }
+      own = if id == 0 { of_breaker(lane.outcome, id) } else { of_freighter(lane.outcome, id) }
+      expect own.contains("winter ends first") == not moors[id]
+      expect times_in(own, game.traffic.now).all(time => time <= winter.length)
+      expect id == 0 or said.contains(roster[id].name) == moors[id]
+    }
+
+    game.tick()
+  }
+
+  // Both the breaker and a freighter were due in the last minute, and in the one after it.
+  expect close_calls.size == 4
+}
