@@ -48,6 +48,7 @@ pub fn of_breaker(game: Game, id: Int) -> Text {
       "Waiting"
     }
 
+  if last.arrive > winter.length { return "The winter ends first" }
   "{place_name(game, last.to)} at {due(game, last.arrive)}"
 }
 
@@ -63,9 +64,17 @@ fn plan_of(game: Game, id: Int) -> Text {
   vessel = game.traffic.vessels[id]
   last = vessel.passage.last()
     else return "Waiting for a passage that stays within {vessel.hull.limit / centimeter} cm."
-  arrival = "{place_name(game, last.to)} at {due(game, last.arrive)}"
-  if vessel.is_under_way(game.traffic.now) { return "Will reach {arrival}." }
-  "Sails at {due(game, vessel.passage[0].depart)}, and will reach {arrival}."
+  (place, depart) = (place_name(game, last.to), vessel.passage[0].depart)
+  has_left = vessel.is_under_way(game.traffic.now)
+  if depart > winter.length { return "Would sail for {place}, but the winter ends first." }
+  if last.arrive > winter.length {
+    if has_left { return "Under way for {place}, but the winter ends first." }
+    return "Sails for {place} at {due(game, depart)}, but the winter ends first."
+  }
+
+  arrival = "{place} at {due(game, last.arrive)}"
+  if has_left { return "Will reach {arrival}." }
+  "Sails at {due(game, depart)}, and will reach {arrival}."
 }
 
 // What a port's name shows of its stores.
@@ -109,18 +118,24 @@ fn supplies_for(game: Game, port: Port) -> Text {
 
 // What would come of a lane that's being drawn in `game`.
 pub fn of_draft(game: Game, draft: Draft) -> Text {
-  if draft.cells.size < 2 {
-    return "Draw {roster[draft.breaker].name}'s lane. The clock waits for you."
+  name = roster[draft.breaker].name
+  if draft.cells.size < 2 { return "Draw {name}'s lane. The clock waits for you." }
+  last = draft.outcome.traffic.vessels[draft.breaker].passage.last() else panic("it has a lane")
+  arrival = if last.arrive > winter.length {
+    "{name} wouldn't arrive, as the winter ends first."
+  } else {
+    "{name} would arrive at {due(game, last.arrive)}."
   }
 
-  last = draft.outcome.traffic.vessels[draft.breaker].passage.last() else panic("it has a lane")
-  arrival = "{roster[draft.breaker].name} would arrive at {due(game, last.arrive)}."
   ([arrival] + followers_of(draft) + reliefs(game, draft.outcome)).join(" ")
 }
 
 fn followers_of(draft: Draft) -> List<Text> {
+  followers = draft.followers()
+  if followers.is_empty() { return ["No ship can use this lane yet."] }
   var reaching = List<Text>(), stopping = List<Text>(), said = List<Text>()
-  for id in draft.followers() {
+  for id in followers {
+    if not draft.outcome.moors_in_time(id) { continue }
     goes_all_the_way = draft.outcome.goal(id) == draft.outcome.traffic.vessels[id].end()
     if goes_all_the_way { reaching.push(roster[id].name) } else { stopping.push(roster[id].name) }
   }
@@ -128,7 +143,11 @@ fn followers_of(draft: Draft) -> List<Text> {
   if reaching.size == 1 { said.push("{reaching[0]} would reach her port.") }
   if reaching.size > 1 { said.push("{listed(reaching)} would reach their ports.") }
   if not stopping.is_empty() { said.push("{listed(stopping)} would go part way.") }
-  if said.is_empty() { ["No ship can use this lane yet."] } else { said }
+  if said.is_empty() {
+    said.push("Any ship that followed would be too late to moor this winter.")
+  }
+
+  said
 }
 
 table told(relief: Relief) -> Str {

@@ -72,7 +72,8 @@ test "every time that a breaker or a captain gives can only be read as the right
       }
 
       said = if id == 0 { of_breaker(game, id) } else { of_freighter(game, id) }
-      expect times_in(said, game.traffic.now) == due
+      expect times_in(said, game.traffic.now) == due.filter(time => time <= winter.length)
+      expect said.contains("winter ends first") == (last.arrive > winter.length)
     }
   }
 }

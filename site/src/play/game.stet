@@ -162,6 +162,11 @@ pub fn Game.planned_landing(self, id: Int) -> Landing? {
   Landing { ship: id, harbor, crates: @cargo.count_for(harbor, :aboard(id)), time: last.arrive }
 }
 
+// Whether a vessel has a passage, and will moor at the end of it by the winter's last minute.
+pub fn Game.moors_in_time(self, id: Int) -> Bool {
+  @traffic.vessels[id].passage.last() is some(last) and last.arrive <= winter.length
+}
+
 // Whether a freighter has somewhere to go, and no way to get there.
 pub fn Game.is_waiting(self, id: Int) -> Bool {
   @traffic.vessels[id].passage.is_empty() and @bound_for(id) is not none
