@@ -20,6 +20,19 @@ pub fn open_gulf(is_drawn: Bool = true, is_paused: Bool = false) -> BrowserTab {
 // A fresh page, with the clock stopped before its first minute.
 pub fn open_paused() -> BrowserTab { open_gulf(is_drawn: false, is_paused: true) }
 
+pub fn open_phone(width: Int, height: Int) -> BrowserTab {
+  tab = open_blank_tab()
+  tab.add_gpu()
+  tab.add_touch_screen()
+  tab.resize(width, height)
+  tab.visit("/")
+  tab.set_gpu_drawing(false)
+  tab.tap("Pause")
+  tab.set_frame_rate(5)
+  wait(400ms)
+  tab
+}
+
 // The GPU is drawn in software, so this draws only the last frames.
 pub fn let_pass(tab: BrowserTab, time: Duration) {
   tab.set_gpu_drawing(false)
@@ -55,6 +68,21 @@ pub fn click_at(tab: BrowserTab, at: Vec2) {
   tab.pointer_down()
   tab.pointer_up()
 }
+
+// This takes pixels, and not a point of the sea.
+pub fn tap_at(tab: BrowserTab, x: F64, y: F64) {
+  tab.finger_down(css("canvas"), x, y)
+  tab.finger_up()
+  wait(600ms)
+}
+
+// Where each breaker is going.
+pub fn orders(tab: BrowserTab) -> List<Text> {
+  wait(400ms)
+  tab.texts(css(".choose small"))
+}
+
+pub const first_orders: List<Text> = ["Waiting", "Waiting", "Birka at 11:06"]
 
 pub fn advised(tab: BrowserTab) -> Text { tab.texts(css(".advice")).join("") }
 

@@ -1,6 +1,8 @@
 import shading { Vec2, vec2 }
 import test_tabs { BoundingBox, BrowserTab, css, wait }
-import ./gulf { advised, click_at, open_gulf, open_paused, play_to_the_end, point_at, sisu }
+import ./gulf {
+  advised, click_at, first_orders, open_gulf, open_paused, orders, play_to_the_end, point_at, sisu,
+}
 import ./play/chart
 import ./play/draft { clicked }
 import ./play/fleet { roster }
@@ -8,14 +10,6 @@ import ./play/game { Game }
 import ./words
 
 with test_tabs
-
-// Where each breaker is going.
-fn orders(tab: BrowserTab) -> List<Text> {
-  wait(400ms)
-  tab.texts(css(".choose small"))
-}
-
-const first_orders: List<Text> = ["Waiting", "Waiting", "Birka at 11:06"]
 
 test "a breaker that's pressed, dropped with Escape and let go gets no order" {
   set_time_limit(20m)

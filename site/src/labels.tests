@@ -1,6 +1,6 @@
 import shading { vec2 }
-import test_tabs { BrowserTab, css, open_blank_tab, wait }
-import ./gulf { advised, is_in_plain_view, open_gulf, open_paused, point_at, sisu }
+import test_tabs { BrowserTab, css, wait }
+import ./gulf { advised, is_in_plain_view, open_gulf, open_paused, open_phone, point_at, sisu }
 import ./play/chart
 import ./rules/grid
 
@@ -128,19 +128,6 @@ test "a mark that's made while a lane is being drawn isn't lost when that's let 
   for key in ["tab", "m"] { tab.press(key) }
   tab.pointer_up()
   expect marked(tab) == ["1st Birka"]
-}
-
-fn open_phone(width: Int, height: Int) -> BrowserTab {
-  tab = open_blank_tab()
-  tab.add_gpu()
-  tab.add_touch_screen()
-  tab.resize(width, height)
-  tab.visit("/")
-  tab.set_gpu_drawing(false)
-  tab.tap("Pause")
-  tab.set_frame_rate(5)
-  wait(400ms)
-  tab
 }
 
 test "on a phone, a finger reads a port, puts another first and clears that, and sends nobody" {
