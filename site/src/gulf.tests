@@ -3,6 +3,7 @@ import shading { Vec2, vec2 }
 import test_tabs { BoundingBox, BrowserTab, TestColor, css, open_blank_tab, wait }
 import ./play/chart
 import ./rules/grid
+import ./viewport { Viewport }
 
 // In a window of this size, a cell is ten pixels across.
 pub fn open_gulf(is_drawn: Bool = true, is_paused: Bool = false) -> BrowserTab {
@@ -67,6 +68,13 @@ pub fn click_at(tab: BrowserTab, at: Vec2) {
   point_at(tab, at)
   tab.pointer_down()
   tab.pointer_up()
+}
+
+// The pixel that shows a point of the sea, as the page opens in a window of 390 by 800.
+pub fn on_a_phone(point: Vec2) -> (F64, F64) {
+  var phone = Viewport {}
+  phone.resize(390.0, 800.0)
+  phone.pixel_of(point)
 }
 
 // This takes pixels, and not a point of the sea.

@@ -1,5 +1,11 @@
-import test_tabs { css, wait }
-import ./gulf { advised, first_orders, open_phone, orders, tap_at }
+import shading { Vec2, vec2 }
+import test_tabs { BrowserTab, css, wait }
+import ./gulf {
+  advised, click_at, first_best, first_orders, on_a_phone, open_paused, open_phone, orders,
+  point_at, sisu, tap_at,
+}
+import ./play/chart
+import ./rules/grid
 
 with test_tabs
 
@@ -29,4 +35,111 @@ test "after Tern is tapped, a tap on the ice only ends her hail, and a second se
   expect advised(tab) == hint and orders(tab) == first_orders
   tap_at(tab, 230.0, 350.0)
   expect orders(tab)[0] == "Lane's end at 10:23"
+}
+
+type Hailing = tapping_tern | tapping_a_port | by_key
+
+type Deed =
+  | tap_the_ice
+  | tap_tern
+  | tap_dunlin
+  | tap_ymer
+  | tap_a_name
+  | drag_from_sisu
+  | pan
+  | begin_a_winter
+
+// Whose words the advice then begins with, if anyone's.
+table answer_after(hailing: Hailing, deed: Deed) -> Str {
+  :tapping_tern or :by_key | :tap_dunlin => "Dunlin"
+  :tapping_tern            | :pan        => "Tern"
+  :by_key                  | :tap_tern or :tap_a_name or :drag_from_sisu => "Tern"
+  :by_key                  | :pan        => "Tern"
+  _                        | _           => ""
+}
+
+table sends_sisu(hailing: Hailing, deed: Deed) -> Bool {
+  _       | :tap_a_name or :drag_from_sisu => true
+  :by_key | :tap_the_ice                   => true
+  _       | _                              => false
+}
+
+fn hail_by(tab: BrowserTab, hailing: Hailing) {
+  match hailing {
+    :tapping_tern => tap_at(tab, 65.0, 311.0)
+    :tapping_a_port => tab.tap("Calf Isle: 32 h")
+    :by_key => tab.press("n")
+  }
+}
+
+fn who_answers(tab: BrowserTab) -> Text {
+  ["Tern", "Dunlin", "Calf Isle"].first_where(name => advised(tab).starts_with(name)) else ""
+}
+
+fn carry_out(tab: BrowserTab, deed: Deed) {
+  match deed {
+    :tap_the_ice => tap_on(tab, vec2(19, 17))
+    :tap_tern => tap_on(tab, grid.center(chart.anchorages[0]))
+    :tap_dunlin => tap_on(tab, grid.center(chart.anchorages[1]))
+    :tap_ymer => tap_on(tab, grid.center(chart.breaker_berths[1]))
+    :tap_a_name => tab.tap("Send Sisu to Alnes")
+    :drag_from_sisu => drag(tab, sisu, sisu + vec2(6, 0))
+    :pan => drag(tab, vec2(19, 17), vec2(19, 20))
+    :begin_a_winter => start_over(tab)
+  }
+}
+
+fn tap_on(tab: BrowserTab, point: Vec2) {
+  (x, y) = on_a_phone(point)
+  tap_at(tab, x, y)
+}
+
+fn drag(tab: BrowserTab, from: Vec2, to: Vec2) {
+  tab.finger_down(css("canvas"), on_a_phone(from).0, on_a_phone(from).1)
+  tab.finger_move(css("canvas"), on_a_phone(to).0, on_a_phone(to).1)
+  tab.finger_up()
+}
+
+fn start_over(tab: BrowserTab) {
+  for button in ["How to play", "Start winter 1"] { tab.tap(button) }
+}
+
+test "whatever follows a hail on a phone ends it or keeps it, and sends Sisu, just when it should" {
+  set_time_limit(20m)
+  tab = open_phone(390, 800)
+  tab.store(:local, "bests", first_best)
+  for hailing in Hailing.all {
+    for deed in Deed.all {
+      hail_by(tab, hailing)
+      expect who_answers(tab) == (if hailing == :tapping_a_port { "Calf Isle" } else { "Tern" })
+      wait(600ms)
+      carry_out(tab, deed)
+      expect (hailing, deed, who_answers(tab), orders(tab) != first_orders)
+        == (hailing, deed, answer_after(hailing, deed), sends_sisu(hailing, deed))
+      for key in ["escape", "1"] { tab.press(key) }
+      start_over(tab)
+    }
+  }
+}
+
+test "the news of a dark town follows whoever is hailed, by mouse, by finger or by key" {
+  set_time_limit(20m)
+  tab = open_paused()
+  for key in ["a", "a", "f"] { tab.press(key) }
+  wait(20800ms)
+  tab.press("p")
+  tern = grid.center(chart.anchorages[0])
+  for way in ["point", "click", "tap", "key", "name"] {
+    match way {
+      "point" => point_at(tab, tern)
+      "click" => click_at(tab, tern)
+      "tap" => tap_at(tab, F64(tern.x + 2) * 10.0, F64(tern.y + 1.5) * 10.0)
+      "key" => tab.press("n")
+      else => tab.hover("Send Sisu to Calf Isle")
+    }
+
+    expect who_answers(tab) == (if way == "name" { "Calf Isle" } else { "Tern" })
+    expect advised(tab).ends_with(". Alnes went dark at 09:00.")
+    tab.press("escape")
+  }
 }
