@@ -11,6 +11,7 @@ A quiet winter game, drawn in the browser by WebGPU. Fourteen freighters wait at
 - **Drag from an icebreaker** to draw its lane, or from the ring at a lane's end to draw on. The clock waits while you draw, and a ship is ringed if she needs the lane's cuts, or needs the breaker to move off. If other vessels oblige a breaker to keep some of its lane, a drag from its hull goes on from there by the quickest way to the pointer, whatever that has crossed.
 - **Click** on a port or on the ice to send the chosen breaker there, even if a ring lies over it. A click on a breaker chooses it, and one on a freighter hails her.
 - **Captains decide for themselves.** Each flies the first letter of her port, and may stop in another that's on the way. Point at a ship to hear her plan, or step through them with `N` and `B`, until Escape. A time that's 23 hours off or more names its day, and a day runs from 09:00 to 09:00.
+- **After a freighter is tapped,** the next tap on the chart ends her hail and sends nobody, though one on another freighter hails that one. Giving a lane also ends a tapped hail, a freighter's or a port's, and a new winter ends any hail.
 - **A breaker that stops in the ice holds its cell** until it leaves, and reads "Blocking its channel" once it has no lane. Captains wait in shelter or go another way, and other breakers' lanes go around, a cell clear of it where there's room. One that's lying in open sea or a port's pool keeps nobody out, whether or not it has more lane to come.
 - **A lane that ends in the ice** gets there after every vessel that's due has gone by. It can't end where another breaker will be lying, so a click there does nothing.
 - **Recall** a breaker to leave it the shortest lane that keeps every needed cut and stops in nobody's way.
@@ -23,7 +24,7 @@ A winter takes up to ten minutes, and each has its own ridges, weather, order of
 ### The towns
 
 - **Stores burn with the clock.** In winter 1, Alnes starts with 24 hours, Birka with 28, and so on by fours to Lysvik with 68. Each later winter deals those amounts in its own order, two hours lower than the one before, until they settle in winter 7. The Outer Quay needs none.
-- **Each crate that's landed adds 12 hours.** A town with none left is dark, with no windows lit or smoke, until crates land. Dark time is counted to the minute, and isn't taken from later crates. The news says when a town goes dark, even to someone who's only watching, or is pointing at a port.
+- **Each crate that's landed adds 12 hours.** A town with none left is dark, with no windows lit or smoke, until crates land. Dark time is counted to the minute, and isn't taken from later crates. The news says when a town goes dark, even to someone who's only watching, and it follows the words of any captain or port that's hailed.
 - **A port's name shows its hours,** rounded up, or "Dark", or "Stocked" if they'll last the winter. A town is *in danger*, and has a warning sign, when it has 12 hours or less, isn't stocked, and no planned passage lands its crates in time. The minute that its stores run out is in time.
 - **Point at a name,** reach it by Tab or tap its hours, to hear when its stores run out, how many crates are still to come, and its next planned landing. One that's due after the winter's end isn't shown. After a tap, the next tap on the chart only ends that, and sends nobody.
 - **A lane that's being drawn** gives the breaker's arrival, the ships that would reach their ports or go part way, and the towns that it would relight or take out of danger. It also says if it would reach a town that's in danger too late.

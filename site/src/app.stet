@@ -6,6 +6,7 @@ import extra/gestures
 import extra/zoomable/buttons
 import widgets/tooltips
 import ./dialogs
+import ./hail
 import ./helm
 import ./keys
 import ./labels
@@ -66,7 +67,7 @@ fn rings(sky: Sky) -> List<Ring> {
   }
 
   lanes = marks.of_lanes(session.game, session.poses, session.chosen, sky)
-  id = helm.hailed else return lanes
+  id = hail.freighter else return lanes
   lanes + marks.of_freighter(session.game, id, session.poses[id], sky)
 }
 

@@ -77,6 +77,14 @@ pub fn on_a_phone(point: Vec2) -> (F64, F64) {
   phone.pixel_of(point)
 }
 
+// A phone that's turned on its side and back shows what it did at first.
+pub fn restore_the_view(tab: BrowserTab) {
+  for (width, height) in [(800, 390), (390, 800)] {
+    tab.resize(width, height)
+    wait(400ms)
+  }
+}
+
 // This takes pixels, and not a point of the sea.
 pub fn tap_at(tab: BrowserTab, x: F64, y: F64) {
   tab.finger_down(css("canvas"), x, y)

@@ -2,7 +2,7 @@ import shading { Vec2, vec2 }
 import test_tabs { BrowserTab, css, wait }
 import ./gulf {
   advised, click_at, first_best, first_orders, on_a_phone, open_paused, open_phone, orders,
-  point_at, sisu, tap_at,
+  point_at, restore_the_view, sisu, tap_at,
 }
 import ./play/chart
 import ./rules/grid
@@ -68,7 +68,10 @@ fn hail_by(tab: BrowserTab, hailing: Hailing) {
   match hailing {
     :tapping_tern => tap_at(tab, 65.0, 311.0)
     :tapping_a_port => tab.tap("Calf Isle: 32 h")
-    :by_key => tab.press("n")
+    :by_key => {
+      tab.press("n")
+      restore_the_view(tab)
+    }
   }
 }
 
@@ -84,7 +87,10 @@ fn carry_out(tab: BrowserTab, deed: Deed) {
     :tap_ymer => tap_on(tab, grid.center(chart.breaker_berths[1]))
     :tap_a_name => tab.tap("Send Sisu to Alnes")
     :drag_from_sisu => drag(tab, sisu, sisu + vec2(6, 0))
-    :pan => drag(tab, vec2(19, 17), vec2(19, 20))
+    :pan => {
+      drag(tab, vec2(19, 17), vec2(16, 17))
+      restore_the_view(tab)
+    }
     :begin_a_winter => start_over(tab)
   }
 }

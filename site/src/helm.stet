@@ -2,26 +2,23 @@
 // view.
 import shading { Vec2 }
 import extra/gestures { Motion, Pointers }
+import ./hail { can_hover }
 import ./play/fleet { breaker_count, roster }
-import ./rules/cargo { Harbor }
 import ./rules/grid
 import ./session
 import ./viewport { Viewport }
 
 pub var viewport = Viewport {}
-
-// The freighter that's under the pointer, or that was last tapped or stepped to by a key.
-pub var hailed: Int? = none
-
-// The harbor whose name is under the pointer or was reached by Tab, or whose hours were tapped.
-pub var hailed_harbor: Harbor? = none
 pub var can_grab = false
 
 var pointers = Pointers()
 
-// What the latest press was on, if that's no hull and it hasn't turned out to be a drag.
-type Tap = sea | ring
+// What the latest press was on, if it hasn't turned out to be a drag.
+type Tap = sea | ring | hull
 var tap: Tap? = none
+
+// Whether that press was by a finger or a pen.
+var is_touching = false
 
 pub fn resize(width: F64, height: F64) {
   if (@viewport.width, @viewport.height) != (width, height) { @viewport.resize(width, height) }
@@ -37,33 +34,19 @@ pub fn bring_into_view(point: Vec2) { @viewport.bring_into_view(point) }
 
 // Steps forward or back through the freighters, and around from the last to the first.
 pub fn hail_another(step: Int) {
-  from = @hailed else (if step > 0 { roster.size - 1 } else { breaker_count })
+  from = hail.freighter else (if step > 0 { roster.size - 1 } else { breaker_count })
   id = breaker_count + (from - breaker_count + step).floor_mod(roster.size - breaker_count)
-  @hailed = id
-  @hailed_harbor = none
+  hail.call_freighter(id)
   bring_into_view(session.poses[id].at)
-}
-
-pub fn hail_harbor(harbor: Harbor) {
-  @hailed = none
-  @hailed_harbor = harbor
-}
-
-pub fn leave_harbor(harbor: Harbor) {
-  if @hailed_harbor == harbor { @hailed_harbor = none }
-}
-
-pub fn end_hail() {
-  @hailed = none
-  @hailed_harbor = none
 }
 
 pub fn press(event: PointerEvent) {
   if event.button != 0 { return }
   @pointers.press(event)
+  @is_touching = not can_hover(event)
 
   // A finger that only ends a harbor's hail shouldn't send a breaker too.
-  ends_a_hail = @hailed_harbor.take() is not none and event.touch
+  ends_a_hail = hail.leave_any_harbor() and event.touch
 
   // A second finger means a pinch.
   if @pointers.count() > 1 {
@@ -71,7 +54,7 @@ pub fn press(event: PointerEvent) {
     @tap = none
   } else if grip_at(point_of(event)) is some(grip) {
     session.begin_lane(grip.breaker, grip.is_hull)
-    @tap = if grip.is_hull { none } else { :ring }
+    @tap = if grip.is_hull { :hull } else { :ring }
   } else {
     @tap = :sea
   }
@@ -83,7 +66,7 @@ pub fn move(event: PointerEvent) {
   point = point_of(event)
   if @pointers.count() == 0 {
     @can_grab = grip_at(point) is not none
-    @hailed = if @can_grab { none } else { freighter_at(point) }
+    hail.hover_over(if @can_grab { none } else { freighter_at(point) })
   }
 
   motion = @pointers.move(event) else return
@@ -91,7 +74,7 @@ pub fn move(event: PointerEvent) {
 }
 
 pub fn lift(event: PointerEvent) {
-  was_dropped = @tap == :ring and session.draft is none
+  was_dropped = @tap != :sea and session.draft is none
   if not @pointers.lift(event) or was_dropped { @tap = none }
   session.finish_lane()
 }
@@ -99,12 +82,14 @@ pub fn lift(event: PointerEvent) {
 // A tap is heard here and not in `lift`, because Stet drops the second click of two if the first
 // was on something else, such as a dialog's button.
 pub fn click(event: PointerEvent) {
-  if @tap.take() is none { return }
-  @hailed = none
+  pressed = @tap.take() else return
+  tapped = if hail.is_tapped { hail.freighter } else { none }
+  hail.end()
+  if pressed == :hull { return }
   match nearest(session.poses.map(pose => pose.at), point_of(event), 1) {
     some(id) if id < breaker_count => session.choose(id)
-    some(id) => @hailed = id
-    none => session.send_to(point_of(event))
+    some(id) => if id != tapped { hail.call_freighter(id, by_tap: @is_touching) }
+    none => if tapped is none { session.send_to(point_of(event)) }
   }
 }
 

@@ -1,6 +1,7 @@
 // The keyboard's shortcuts.
 import extra/gestures
 import widgets/shortcuts { Command, Listener }
+import ./hail
 import ./helm
 import ./rules/cargo { Port }
 import ./session { Speed }
@@ -52,15 +53,15 @@ fn perform(wanted: Action) {
     :hail_next => helm.hail_another(1)
     :hail_previous => helm.hail_another(-1)
     :put_first => {
-      if helm.hailed_harbor is some(harbor) and Port.of(harbor) is some(port) {
+      if hail.harbor is some(harbor) and Port.of(harbor) is some(port) {
         // A freighter under the pointer would otherwise keep the advice from telling of a change.
-        helm.hail_harbor(harbor)
+        hail.call_harbor(harbor)
         session.toggle_first(port)
       }
     }
     :escape => {
       session.drop_lane()
-      helm.end_hail()
+      hail.end()
     }
     :help => session.set_reading(true)
   }

@@ -1,6 +1,7 @@
 // The ports' names and the freighters' flags, which lie over the picture.
 import icons { Icon }
 import shading { Vec2, vec2 }
+import ./hail { can_hover }
 import ./helm
 import ./play/chart
 import ./play/fleet { breaker_count, roster }
@@ -37,10 +38,10 @@ view Nameboard(harbor: Harbor) {
   live place = helm.viewport.pixel_of(board_place(harbor))
   live name = chart.harbors[harbor].name
   live is_awaited = session.game.is_awaited(harbor)
-  live is_hailed = helm.hailed_harbor == harbor
+  live is_hailed = hail.harbor == harbor
 
   fn tab_to() {
-    helm.hail_harbor(harbor)
+    hail.call_harbor(harbor)
     helm.bring_into_view(board_place(harbor))
   }
 
@@ -51,8 +52,8 @@ view Nameboard(harbor: Harbor) {
     class.south={is_on_the_south_shore(harbor)}
     style.left="{@place.0}px"
     style.top="{@place.1}px"
-    on.pointermove={if can_hover(event) { helm.hail_harbor(harbor) }}
-    on.pointerleave={if can_hover(event) { helm.leave_harbor(harbor) }}
+    on.pointermove={if can_hover(event) { hail.call_harbor(harbor) }}
+    on.pointerleave={if can_hover(event) { hail.leave_harbor(harbor) }}
   >
     <button
       class="name"
@@ -60,7 +61,7 @@ view Nameboard(harbor: Harbor) {
       aria-label="Send {roster[session.chosen].name} to {@name}"
       on.click={session.send_to(landing_place(harbor))}
       on.keyup={if event.key == "Tab" { tab_to() }}
-      on.blur={helm.leave_harbor(harbor)}
+      on.blur={hail.leave_harbor(harbor)}
     >
       if session.game.first == harbor { <span class="first"><Icon name={icons.flag}/>"1st"</span> }
       {@name}
@@ -75,8 +76,6 @@ view Nameboard(harbor: Harbor) {
   </div>
 }
 
-fn can_hover(event: PointerEvent) -> Bool { not (event.touch or event.pen) }
-
 // A finger can't point at a name without sending a breaker, so it taps the hours instead.
 view Hours(port: Port) {
   live state = outlook.of_town(session.game, port)
@@ -86,7 +85,7 @@ view Hours(port: Port) {
     class="hours {@state.name}"
     tabindex="-1"
     aria-label="{chart.harbors[port].name}: {@left}{if @state == :in_danger { ", in danger" } else { "" }}"
-    on.click={helm.hail_harbor(port)}
+    on.click={hail.call_harbor(port, by_tap: true)}
   >
     match @state {
       :in_danger => <Icon name={icons.triangle_alert}/>

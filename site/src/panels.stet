@@ -1,6 +1,6 @@
 // The panels around the chart: the harbor log, the breakers, and a line of advice.
 import icons { Icon }
-import ./helm
+import ./hail
 import ./play/fleet { breaker_count, roster }
 import ./play/winter
 import ./rules/passage { Hull }
@@ -112,11 +112,9 @@ pub view Advice() {
 
 fn advice() -> Text {
   if session.draft is some(draft) { return words.of_draft(session.game, draft) }
-  if helm.hailed is some(id) { return words.of_freighter(session.game, id) }
 
-  // A harbor stays hailed for as long as its name has the focus, so that can't hide a dark town.
-  if helm.hailed_harbor is some(harbor) {
-    said = words.of_harbor(session.game, harbor)
+  // A hail can last all winter, so it mustn't hide a dark town.
+  if answer() is some(said) {
     return words.gone_dark(session.game).map(news => "{said} {news}") else said
   }
 
@@ -127,4 +125,10 @@ fn advice() -> Text {
   }
 
   "Drag from the red icebreaker to a port, and see who follows."
+}
+
+// The words of whoever is hailed.
+fn answer() -> Text? {
+  if hail.freighter is some(id) { return words.of_freighter(session.game, id) }
+  words.of_harbor(session.game, try hail.harbor)
 }

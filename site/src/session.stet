@@ -1,6 +1,7 @@
 // The game that's being played, its clock, and the player's orders.
 import shading { Vec2 }
 import storage
+import ./hail
 import ./play/chart
 import ./play/draft { Draft }
 import ./play/game { Game }
@@ -81,6 +82,7 @@ fn reset_to(winter: Int) {
   @minutes = 0.0
   @poses = at_rest(@game.traffic.vessels)
   @draft = none
+  hail.end()
 }
 
 // Someone who's only watching shouldn't have to press anything.
@@ -145,6 +147,7 @@ pub fn finish_lane() {
   if not lane.is_an_order() { return }
   take_over(lane.breaker)
   @game = lane.outcome
+  if hail.is_tapped { hail.end() }
 }
 
 // Sends the chosen breaker on from the end of its lane, by the quickest way.
