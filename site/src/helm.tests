@@ -165,3 +165,32 @@ test "the page shows the whole gulf again after its window has been narrow" {
 
   expect boards[2] == boards[0]
 }
+
+fn chosen(tab: BrowserTab) -> Text { tab.texts(css(".choose[aria-pressed=true] b")).join("") }
+
+// Narwhal is then berthed beside Tarmo, in Birka.
+fn open_at_ten_past_noon() -> BrowserTab {
+  tab = open_paused()
+  tab.press("p")
+  wait(9600ms)
+  tab.press("p")
+  expect tab.is_visible("12:10")
+  tab
+}
+
+test "pointing at Narwhal or clicking her hails her, though she lies beside Tarmo" {
+  set_time_limit(20m)
+  tab = open_at_ten_past_noon()
+  tab.resize(1360, 890)
+  wait(400ms)
+  tab.point_at(css("canvas"), 479.0, 728.0)
+  expect advised(tab).starts_with("Narwhal, strong hull")
+  tab.pointer_down()
+  tab.pointer_up()
+  expect advised(tab).starts_with("Narwhal, strong hull") and chosen(tab) == "Sisu"
+
+  tab.resize(680, 445)
+  wait(400ms)
+  click_at(tab, middle_of(7))
+  expect orders(tab)[0].starts_with("Holm at") and orders(tab)[2] == "Waiting"
+}
