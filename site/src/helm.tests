@@ -1,12 +1,14 @@
-import shading { Vec2, vec2 }
+import shading { Vec2, direction, vec2 }
 import test_tabs { BoundingBox, BrowserTab, css, wait }
 import ./gulf {
   advised, click_at, first_orders, open_gulf, open_paused, orders, play_to_the_end, point_at, sisu,
+  tap_at,
 }
 import ./play/chart
 import ./play/draft { clicked }
 import ./play/fleet { roster }
-import ./play/game { Game }
+import ./play/game { Game, run_for }
+import ./scene/poses { at_rest, follow }
 import ./words
 
 with test_tabs
@@ -193,4 +195,53 @@ test "pointing at Narwhal or clicking her hails her, though she lies beside Tarm
   wait(400ms)
   click_at(tab, middle_of(7))
   expect orders(tab)[0].starts_with("Holm at") and orders(tab)[2] == "Waiting"
+}
+
+// The vessel that's nearest a point, if that's clear however the frames happened to fall.
+fn plainly_nearest(point: Vec2, places: [Vec2]) -> Int? {
+  by_distance =
+    List.filled_by(places.size, id => (id, (places[id] - point).length())).sorted_by(it => it.1)
+  if by_distance[0].1 + 0.15 < by_distance[1].1 { by_distance[0].0 } else { none }
+}
+
+test "all around a breaker, pointing, a click and a tap each go to the nearest vessel" {
+  set_time_limit(20m)
+  tab = open_at_ten_past_noon()
+  var game = clicked(Game(1), 2, middle_of(1)), poses = at_rest(game.traffic.vessels)
+  while game.traffic.now < 192 {
+    run_for(edit game, 4)
+    follow(edit poses, game.traffic.vessels, game.traffic.ice, F32(game.traffic.now), 4)
+  }
+
+  var answered = Set<Int>()
+  for (breaker, distance) in [(2, F32(0.6)), (2, 1.4), (1, 1.8)] {
+    for turn in 0..6 {
+      point = poses[breaker].at + direction(F32(turn) * 1.047) * distance
+      id = plainly_nearest(point, poses.map(pose => pose.at)) else continue
+      (hailed, picked) = if id < 3 { ("", roster[id].name) } else { (roster[id].name, "Sisu") }
+      answered.add(id)
+      for way in ["point", "click", "tap"] {
+        match way {
+          "point" => point_at(tab, point)
+          "click" => click_at(tab, point)
+          else => tap_at(tab, F64(point.x + 2) * 10.0, F64(point.y + 1.5) * 10.0)
+        }
+
+        said = advised(tab)
+        expect (roster.first_where(ship => said.starts_with("{ship.name},"))?.name else "")
+          == hailed
+        expect chosen(tab) == (if way == "point" { "Sisu" } else { picked })
+        for key in ["escape", "1"] { tab.press(key) }
+      }
+    }
+  }
+
+  expect orders(tab) == ["Waiting", "Waiting", "Waiting"] and answered.size >= 4
+
+  // A drag draws a breaker's lane, even if it begins a little nearer to her neighbor.
+  point_at(tab, poses[2].at.mix(poses[15].at, 0.7))
+  tab.pointer_down()
+  point_at(tab, middle_of(4))
+  tab.pointer_up()
+  expect chosen(tab) == "Tarmo" and orders(tab)[2].starts_with("Eidsund at")
 }
