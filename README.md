@@ -9,7 +9,7 @@ A quiet winter game, drawn in the browser by WebGPU. Fourteen freighters wait at
 ## Playing
 
 - **Drag from an icebreaker** to draw its lane, or from the ring at a lane's end to draw on. The clock waits while you draw, and a ship is ringed if she needs the lane's cuts, or needs the breaker to move off. If other vessels oblige a breaker to keep some of its lane, a drag from its hull goes on from there by the quickest way to the pointer, whatever that has crossed.
-- **Click** on a port or on the ice to send the chosen breaker there, even if a ring lies over it. A click on a breaker chooses it, and one on a freighter hails her.
+- **Click** on a port or on the ice to send the chosen breaker there, even if a ring lies over it. A click on a breaker chooses it, and one on a freighter hails her. Where vessels lie close, pointing, a click or a tap goes to the nearest, and a drag still draws the breaker's lane.
 - **Captains decide for themselves.** Each flies the first letter of her port, and may stop in another that's on the way. Point at a ship to hear her plan, or step through them with `N` and `B`, until Escape. A time that's 23 hours off or more names its day, and a day runs from 09:00 to 09:00.
 - **After a freighter is tapped,** the next tap on the chart ends her hail and sends nobody, though one on another freighter hails that one. Giving a lane also ends a tapped hail, a freighter's or a port's, and a new winter ends any hail.
 - **A breaker that stops in the ice holds its cell** until it leaves, and reads "Blocking its channel" once it has no lane. Captains wait in shelter or go another way, and other breakers' lanes go around, a cell clear of it where there's room. One that's lying in open sea or a port's pool keeps nobody out, whether or not it has more lane to come.

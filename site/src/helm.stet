@@ -13,12 +13,10 @@ pub var can_grab = false
 
 var pointers = Pointers()
 
-// What the latest press was on, if it hasn't turned out to be a drag.
-type Tap = sea | ring | hull
+// What the latest press was on, if it hasn't turned out to be a drag. One on a grip begins a lane
+// too, in case it does.
+data Tap { vessel: Int?, is_on_a_grip: Bool, is_by_touch: Bool }
 var tap: Tap? = none
-
-// Whether that press was by a finger or a pen.
-var is_touching = false
 
 pub fn resize(width: F64, height: F64) {
   if (@viewport.width, @viewport.height) != (width, height) { @viewport.resize(width, height) }
@@ -43,7 +41,7 @@ pub fn hail_another(step: Int) {
 pub fn press(event: PointerEvent) {
   if event.button != 0 { return }
   @pointers.press(event)
-  @is_touching = not can_hover(event)
+  @tap = none
 
   // A finger that only ends a harbor's hail shouldn't send a breaker too.
   ends_a_hail = hail.leave_any_harbor() and event.touch
@@ -51,22 +49,24 @@ pub fn press(event: PointerEvent) {
   // A second finger means a pinch.
   if @pointers.count() > 1 {
     session.drop_lane()
-    @tap = none
-  } else if grip_at(point_of(event)) is some(grip) {
-    session.begin_lane(grip.breaker, grip.is_hull)
-    @tap = if grip.is_hull { :hull } else { :ring }
-  } else {
-    @tap = :sea
+    return
   }
 
-  if ends_a_hail { @tap = none }
+  (grip, vessel) = (grip_at(point_of(event)), vessel_at(point_of(event)))
+  if grip is some(Grip { breaker, is_hull }) {
+    session.begin_lane(breaker, is_hull)
+    if is_hull and vessel == breaker { session.choose(breaker) }
+  }
+
+  if ends_a_hail { return }
+  @tap = Tap { vessel, is_on_a_grip: grip is not none, is_by_touch: not can_hover(event) }
 }
 
 pub fn move(event: PointerEvent) {
   point = point_of(event)
   if @pointers.count() == 0 {
     @can_grab = grip_at(point) is not none
-    hail.hover_over(if @can_grab { none } else { freighter_at(point) })
+    hail.hover_over(if vessel_at(point) is some(id) and id >= breaker_count { id } else { none })
   }
 
   motion = @pointers.move(event) else return
@@ -74,7 +74,7 @@ pub fn move(event: PointerEvent) {
 }
 
 pub fn lift(event: PointerEvent) {
-  was_dropped = @tap != :sea and session.draft is none
+  was_dropped = @tap?.is_on_a_grip == true and session.draft is none
   if not @pointers.lift(event) or was_dropped { @tap = none }
   session.finish_lane()
 }
@@ -85,10 +85,9 @@ pub fn click(event: PointerEvent) {
   pressed = @tap.take() else return
   tapped = if hail.is_tapped { hail.freighter } else { none }
   hail.end()
-  if pressed == :hull { return }
-  match nearest(session.poses.map(pose => pose.at), point_of(event), 1) {
+  match pressed.vessel {
     some(id) if id < breaker_count => session.choose(id)
-    some(id) => if id != tapped { hail.call_freighter(id, by_tap: @is_touching) }
+    some(id) => if id != tapped { hail.call_freighter(id, by_tap: pressed.is_by_touch) }
     none => if tapped is none { session.send_to(point_of(event)) }
   }
 }
@@ -109,12 +108,16 @@ fn grip_at(point: Vec2) -> Grip? {
     session.game.traffic.vessels[id].passage.last().map(leg => grid.center(leg.to)) else hulls[id]
   })
 
-  found = try nearest(hulls + ends, point, max(1.25, @viewport.pixels(20)))
+  found = try nearest(hulls + ends, point, grip_radius())
   Grip { breaker: found % breaker_count, is_hull: found < breaker_count }
 }
 
-fn freighter_at(point: Vec2) -> Int? {
-  breaker_count + try nearest(session.poses[breaker_count..].map(pose => pose.at), point, 1)
+fn grip_radius() -> F32 { max(1.25, @viewport.pixels(20)) }
+
+// A breaker can be hit from further off than a freighter, but never past one that's nearer.
+fn vessel_at(point: Vec2) -> Int? {
+  within = if grip_at(point)?.is_hull == true { grip_radius() } else { 1 }
+  nearest(session.poses.map(pose => pose.at), point, within)
 }
 
 fn nearest(places: [Vec2], point: Vec2, within: F32) -> Int? {

@@ -128,11 +128,8 @@ pub fn toggle_first(port: Port) {
   @has_played = true
 }
 
-// A press on a lane's ring may only be a click on the sea, so it doesn't choose the breaker yet.
-pub fn begin_lane(breaker: Int, replaces: Bool) {
-  if replaces { @chosen = breaker }
-  @draft = Draft(@game, breaker, replaces)
-}
+// A press on a ring or beside a hull may only be a click, so this doesn't choose the breaker yet.
+pub fn begin_lane(breaker: Int, replaces: Bool) { @draft = Draft(@game, breaker, replaces) }
 
 pub fn draw_lane_to(point: Vec2) {
   edit lane = @draft else return
