@@ -1,6 +1,9 @@
-import shading { vec2 }
+import shading { Vec2, vec2 }
 import test_tabs { BrowserTab, css, wait }
-import ./gulf { advised, is_in_plain_view, open_gulf, open_paused, open_phone, point_at, sisu }
+import ./gulf {
+  advised, first_orders, is_in_plain_view, on_a_phone, open_gulf, open_paused, open_phone, orders,
+  point_at, restore_the_view, sisu,
+}
 import ./play/chart
 import ./rules/grid
 
@@ -176,4 +179,65 @@ test "a small window shows the key to the hulls, each breaker's status and every
   if height > width { tab.tap("Show all") }
   hours = tab.bounding_boxes(css(".hours"))
   expect hours.size == 12 and hours.all(box => is_in_plain_view(tab, box))
+}
+
+// How wide a cell is drawn, in pixels.
+fn scale(tab: BrowserTab) -> F64 {
+  wait(400ms)
+  style = tab.attribute(css(".labels"), "style") else ""
+  style.cut(':').1?.cut('p').0.trim().to_float() else panic("no size in {style}")
+}
+
+// A place to put a finger: what's there, and its pixel in the window.
+data Spot { target: Text, x: F64, y: F64 }
+
+fn middle_of(tab: BrowserTab, target: Str) -> Spot {
+  box = tab.bounding_box(target)
+  Spot { target, x: box.x + box.width / 2.0, y: box.y + box.height / 2.0 }
+}
+
+fn on_the_chart(point: Vec2) -> Spot {
+  (x, y) = on_a_phone(point)
+  Spot { target: css("canvas"), x, y }
+}
+
+// Puts a finger on each spot in turn, draws them closer by so many pixels, and lifts them.
+fn pinch(tab: BrowserTab, spots: [Spot; 2], pixels: F64, lifting: [Int; 2] = [1, 2]) {
+  for k, spot in spots {
+    box = tab.bounding_box(spot.target)
+    tab.finger_down(spot.target, spot.x - box.x, spot.y - box.y, finger: k + 1)
+  }
+
+  for k, spot in spots {
+    (dx, dy) = (spots[1 - k].x - spot.x, spots[1 - k].y - spot.y)
+    part = pixels / 2.0 / (dx * dx + dy * dy).sqrt()
+    tab.finger_move(css("canvas"), spot.x + dx * part, spot.y + dy * part, finger: k + 1)
+  }
+
+  for finger in lifting { tab.finger_up(finger: finger) }
+}
+
+test "a pinch with one finger on Calf Isle's name and one on Sisu zooms out, and sends nobody" {
+  set_time_limit(20m)
+  tab = open_phone(390, 800)
+  at_first = scale(tab)
+  (name, hull) = (middle_of(tab, "Send Sisu to Calf Isle"), on_the_chart(sisu))
+  for spots in [[name, hull], [hull, name]] {
+    pinch(tab, spots, 60.0)
+    expect scale(tab) < at_first and orders(tab) == first_orders
+    restore_the_view(tab)
+  }
+}
+
+test "the wheel zooms over a name or its hours just as over the ice" {
+  set_time_limit(20m)
+  tab = open_paused()
+  at_first = scale(tab)
+  scales = [css("canvas"), "Send Sisu to Dalvik", "Dalvik: 36 h"].map(target => {
+    tab.press("0")
+    tab.scroll_by(target, 0.0, -200.0)
+    scale(tab)
+  })
+
+  expect scales[0] > at_first and scales == List.filled(3, scales[0])
 }
