@@ -2,7 +2,7 @@ import shading { Vec2, vec2 }
 import test_tabs { BrowserTab, css, wait }
 import ./gulf {
   advised, first_orders, is_in_plain_view, on_a_phone, open_gulf, open_paused, open_phone, orders,
-  point_at, restore_the_view, sisu,
+  point_at, restore_the_view, sisu, tap_at,
 }
 import ./play/chart
 import ./rules/grid
@@ -240,4 +240,42 @@ test "the wheel zooms over a name or its hours just as over the ice" {
   })
 
   expect scales[0] > at_first and scales == List.filled(3, scales[0])
+}
+
+test "wherever its fingers land, a pinch zooms by as much as they move, and does nothing else" {
+  set_time_limit(40m)
+  tab = open_phone(390, 800)
+  at_first = scale(tab)
+  (mark, hours) = ("Put Calf Isle first", "Calf Isle: 32 h")
+  others = [on_the_chart(sisu), on_the_chart(vec2(16, 17)), middle_of(tab, "Send Sisu to Alnes")]
+  for button in ["Send Sisu to Calf Isle", hours, mark, "Recall Tarmo", "Zoom in"] {
+    for other in others {
+      // The mark's button goes as soon as a finger is on the chart, so it has to be touched first.
+      for is_first in [true, button == mark] {
+        for pixels in [0.0, 40.0] {
+          if button == mark { tab.tap(hours) }
+          spot = middle_of(tab, button)
+          spots = if is_first { [spot, other] } else { [other, spot] }
+          pinch(
+            tab,
+            spots,
+            pixels,
+            lifting: if is_first == (pixels > 0.0) { [1, 2] } else { [2, 1] },
+          )
+          apart = ((spot.x - other.x).powi(2) + (spot.y - other.y).powi(2)).sqrt()
+          expect (scale(tab) / at_first - (apart - pixels) / apart).abs() < 0.01
+          expect orders(tab) == first_orders and marked(tab) == []
+          if pixels > 0.0 { restore_the_view(tab) }
+        }
+      }
+    }
+  }
+
+  // No finger is still counted as down, even one that was lifted under the help.
+  tab.finger_down("Send Sisu to Alnes", 5.0, 5.0)
+  tab.press("?")
+  tab.finger_up()
+  for key in ["escape", "escape"] { tab.press(key) }
+  tap_at(tab, 230.0, 350.0)
+  expect orders(tab)[0] == "Lane's end at 10:23"
 }
