@@ -16,7 +16,7 @@ A quiet winter game, drawn in the browser by WebGPU. Fourteen freighters wait at
 - **A lane that ends in the ice** gets there after every vessel that's due has gone by. It can't end where another breaker will be lying, so a click there does nothing.
 - **Recall** a breaker to leave it the shortest lane that keeps every needed cut and stops in nobody's way.
 - **Or just watch.** A breaker's wheel hands it to a pilot. If you've given no order and touched no wheel by 17:00 on a winter's first day, the pilots take all three, and go on from winter to winter.
-- Drag the ice to pan, scroll or pinch to zoom, and press `?` for the keys. When the view is zoomed in, a ship that a key hails, or a port that Tab reaches, comes into view. A keyboard can't draw freehand, which is why `stet check` warns of the canvas's click.
+- Drag the ice to pan, scroll or pinch to zoom, even over the ports' names, and press `?` for the keys. A pinch gives no order and moves no mark, wherever its fingers land. When the view is zoomed in, a ship that a key hails, or a port that Tab reaches, comes into view. A keyboard can't draw freehand, which is why `stet check` warns of the canvas's click.
 - An upright window starts close in on the ice edge. When it's wide again, it goes back to the whole gulf, or to wherever you last moved the view. A small window has all that a large one has but the title and the cargo's meter.
 
 A winter takes up to ten minutes, and each has its own ridges, weather, order of cargo and stores.

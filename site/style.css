@@ -13,6 +13,7 @@ html, body { margin: 0; height: 100%; overflow: hidden; color: var(--ink); backg
 main { position: fixed; inset: 0; user-select: none; }
 canvas { position: absolute; inset: 0; width: 100%; height: 100%; touch-action: none; }
 canvas.can-grab { cursor: crosshair; }
+.controls { touch-action: none; }
 
 /* scene/palette.stet has the same colors, for the ships themselves. */
 .breaker-0 { --tint: #e5392d; }

@@ -2,7 +2,6 @@
 import browser
 import gpu
 import graphics
-import extra/gestures
 import extra/zoomable/buttons
 import widgets/tooltips
 import ./dialogs
@@ -72,7 +71,12 @@ fn rings(sky: Sky) -> List<Ring> {
 }
 
 view Page() {
-  <main class="dark" on.keydown={keys.press(event)}>
+  <main
+    class="dark"
+    on.keydown={keys.press(event)}
+    on.pointerup={helm.lift(event)}
+    on.pointercancel={helm.cancel(event)}
+  >
     <canvas
       role="img"
       aria-label="A frozen gulf with twelve ports. Drag from an icebreaker to draw its lane."
@@ -80,19 +84,23 @@ view Page() {
       on.mount={@screen = element}
       on.pointerdown={helm.press(event)}
       on.pointermove={helm.move(event)}
-      on.pointerup={helm.lift(event)}
       on.click={helm.click(event)}
-      on.pointercancel={helm.cancel(event)}
-      on.wheel.prevent={helm.move_view(gestures.wheel(event, always_zooms: true))}
+      on.wheel.prevent={helm.turn_wheel(event)}
     ></canvas>
-    <labels.Labels/>
-    <panels.Log/>
-    <panels.Bridge/>
-    <buttons.Buttons
-      can_zoom_in={helm.viewport.zoom.scale < most_zoom}
-      can_zoom_out={helm.viewport.zoom.scale > 1.0}
-      on.zoom={helm.zoom_by(value)}
-    />
+    <div
+      class="controls"
+      on.pointerdown={helm.press_a_control(event)}
+      on.pointermove={helm.move_on_a_control(event)}
+    >
+      <labels.Labels/>
+      <panels.Log/>
+      <panels.Bridge/>
+      <buttons.Buttons
+        can_zoom_in={helm.viewport.zoom.scale < most_zoom}
+        can_zoom_out={helm.viewport.zoom.scale > 1.0}
+        on.zoom={helm.zoom_by(value)}
+      />
+    </div>
     if @has_gpu == false {
       <p class="advice">"This page needs WebGPU."</p>
     } else {

@@ -24,6 +24,8 @@ pub fn resize(width: F64, height: F64) {
 
 pub fn move_view(motion: Motion) { @viewport.follow(motion) }
 
+pub fn turn_wheel(event: PointerEvent) { move_view(gestures.wheel(event, always_zooms: true)) }
+
 pub fn zoom_by(scale: F64) {
   move_view(Motion { x: @viewport.width / 2.0, y: @viewport.height / 2.0, scale })
 }
@@ -40,17 +42,11 @@ pub fn hail_another(step: Int) {
 
 pub fn press(event: PointerEvent) {
   if event.button != 0 { return }
-  @pointers.press(event)
-  @tap = none
+  add_pointer(event)
 
   // A finger that only ends a harbor's hail shouldn't send a breaker too.
   ends_a_hail = hail.leave_any_harbor() and event.touch
-
-  // A second finger means a pinch.
-  if @pointers.count() > 1 {
-    session.drop_lane()
-    return
-  }
+  if @pointers.count() > 1 { return }
 
   (grip, vessel) = (grip_at(point_of(event)), vessel_at(point_of(event)))
   if grip is some(Grip { breaker, is_hull }) {
@@ -60,6 +56,22 @@ pub fn press(event: PointerEvent) {
 
   if ends_a_hail { return }
   @tap = Tap { vessel, is_on_a_grip: grip is not none, is_by_touch: not can_hover(event) }
+}
+
+// A finger on a name or a panel has that button to itself, unless it's half of a pinch.
+pub fn press_a_control(event: PointerEvent) {
+  if not can_hover(event) { add_pointer(event) }
+}
+
+pub fn move_on_a_control(event: PointerEvent) {
+  if @pointers.move(event) is some(motion) and motion.pointer_count > 1 { move_view(motion) }
+}
+
+// A second finger means a pinch.
+fn add_pointer(event: PointerEvent) {
+  @pointers.press(event)
+  @tap = none
+  if @pointers.count() > 1 { session.drop_lane() }
 }
 
 pub fn move(event: PointerEvent) {

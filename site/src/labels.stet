@@ -15,7 +15,12 @@ import ./words
 pub view Labels() {
   live cell = 1 / helm.viewport.pixels(1)
 
-  <div class="labels" class.distant={@cell < 7} style.--cell="{@cell}px">
+  <div
+    class="labels"
+    class.distant={@cell < 7}
+    style.--cell="{@cell}px"
+    on.wheel.prevent={helm.turn_wheel(event)}
+  >
     for harbor in 0..=ice_edge { <Nameboard harbor={harbor}/> }
     for id in breaker_count..roster.size {
       if session.poses[id].mooring is none {
