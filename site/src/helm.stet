@@ -45,7 +45,7 @@ pub fn press(event: PointerEvent) {
   add_pointer(event)
 
   // A finger that only ends a harbor's hail shouldn't send a breaker too.
-  ends_a_hail = hail.leave_any_harbor() and event.touch
+  ends_a_hail = hail.leave_any_harbor() and not can_hover(event)
   if @pointers.count() > 1 { return }
 
   (grip, vessel) = (grip_at(point_of(event)), vessel_at(point_of(event)))
@@ -76,7 +76,9 @@ fn add_pointer(event: PointerEvent) {
 
 pub fn move(event: PointerEvent) {
   point = point_of(event)
-  if @pointers.count() == 0 {
+
+  // A pen passes over the chart on its way to the next tap, which is what should end a tapped hail.
+  if @pointers.count() == 0 and (can_hover(event) or not hail.is_tapped) {
     @can_grab = grip_at(point) is not none
     hail.hover_over(if vessel_at(point) is some(id) and id >= breaker_count { id } else { none })
   }
