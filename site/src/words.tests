@@ -1,5 +1,5 @@
 import random
-import shading { Vec2 }
+import shading { Vec2, vec2 }
 import ./play/game { opening, opening_with, run_for, send }
 import ./play/pilot
 import ./rules/grid
@@ -241,4 +241,17 @@ test "in the last hours, just those who really moor are promised, down to the la
 
   // Both the breaker and a freighter were due in the last minute, and in the one after it.
   expect close_calls.size == 4
+}
+
+test "a lane to Eidsund says that Wren and Linnet will decide at Birka, and they then use it" {
+  lane = dragged(opening(), vec2(33.45, 35.5))
+  expect of_draft(opening(), lane)
+    == "Sisu would arrive at 14:38. Wren and Linnet will decide at Birka."
+  var game = copy lane.outcome
+  run_for(edit game, 7 * hour)
+  expect game.landings.filter(it => it.harbor == 4).map(it => roster[it.ship].name).sorted()
+    == ["Linnet", "Wren"]
+
+  expect of_draft(opening(), dragged(opening(), vec2(17, 20)))
+    .ends_with(". No ship can use this lane yet.")
 }
