@@ -1,6 +1,7 @@
 import random
 import shading { Vec2, vec2 }
 import ./play/game { opening, opening_with, run_for, send }
+import ./play/draft { clicked }
 import ./play/pilot
 import ./rules/grid
 
@@ -254,4 +255,50 @@ test "a lane to Eidsund says that Wren and Linnet will decide at Birka, and they
 
   expect of_draft(opening(), dragged(opening(), vec2(17, 20)))
     .ends_with(". No ship can use this lane yet.")
+}
+
+// The port at which these words say that a ship will decide, if they do.
+fn decides_at(said: Str, ship: Str) -> Text? {
+  sentence = try said.split('.').list().first_where(it => it.contains(ship))
+  try sentence.cut_text(" will decide at ").1
+}
+
+test "a lane that nobody follows names just those who'll moor short of a port that it reaches" {
+  set_time_limit(120s)
+  var named = Set<Harbor>(), left_out = 0
+  for seed in 1..=12 {
+    var game = Game(seed), rng = random.new(u64(seed))
+    if seed % 2 == 0 { run_for(edit game, winter.length - 16 * hour) }
+    for _ in 0..8 {
+      breaker = rng.below(3)
+      for harbor in 0..=ice_edge {
+        var lane = Draft(game, breaker, false)
+        to = if harbor == ice_edge { fleet.home(breaker) } else { chart.harbors[harbor].cell }
+        lane.reach(grid.center(to))
+        if lane.cells.size < 2 or not lane.followers().is_empty() { continue }
+        (said, plans) = (of_draft(game, lane), lane.outcome)
+        expect said.contains("No ship can use") != said.contains("will decide")
+        for id, ship in plans.traffic.vessels {
+          goal = plans.bound_for(id) else continue
+          stop = decides_at(said, roster[id].name)
+          if ship.passage.is_empty() or plans.goal(id) == ship.end() {
+            expect stop is none
+          } else if goal == harbor {
+            moors = ship.passage.all(leg => leg.arrive <= 192 * hour)
+            expect stop == (if moors { place_name(plans, ship.end()) } else { none })
+            if moors { named.add(goal) } else { left_out += 1 }
+          } else if goal != ice_edge {
+            is_near =
+              lane.cells.any(cell => grid.steps_between(cell, chart.harbors[goal].cell) <= 2)
+            expect is_near or stop is none
+          }
+        }
+      }
+
+      game = clicked(game, breaker, grid.center(chart.harbors[rng.below(3)].cell))
+      run_for(edit game, min(rng.below(4 * hour), winter.length - game.traffic.now))
+    }
+  }
+
+  expect named.size >= 4 and named.has(ice_edge) and left_out > 0
 }
