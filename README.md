@@ -28,6 +28,7 @@ A winter takes up to ten minutes, and each has its own ridges, weather, order of
 - **A port's name shows its hours,** rounded up, or "Dark", or "Stocked" if they'll last the winter. A town is *in danger*, and has a warning sign, when it has 12 hours or less, isn't stocked, and no planned passage lands its crates in time. The minute that its stores run out is in time.
 - **Point at a name,** reach it by Tab or tap its hours, to hear when its stores run out, how many crates are still to come, and its next planned landing. One that's due after the winter's end isn't shown. After a tap, the next tap on the chart only ends that, and sends nobody.
 - **A lane that's being drawn** gives the breaker's arrival, the ships that would reach their ports or go part way, and the towns that it would relight or take out of danger. It also says if it would reach a town that's in danger too late.
+- **A lane foretells only each ship's next passage,** so one that "no ship can use yet" may still serve a later one. If it reaches the port of a freighter who'll first moor at another on the way, before the winter ends, it says instead where she'll decide. It reaches a port by coming into its pool, and the Outer Quay by coming out to open sea.
 - **Nothing is promised for after the winter's end.** A lane names only the ships that would moor by the last minute, and says so if all are too late. Where a lane, a captain or a breaker would give a later time, it says that the winter ends first. Such a lane can still be given. None of them foresees that the winter ends early once every crate is delivered.
 - **Put one port first,** or clear its mark, by the button that then shows at its name, or by `M`. Empty freighters at the Outer Quay load its crates before any others. The mark ends when the Outer Quay has no more for that port, even if that's at once, and such a port can't be marked. Marking counts as an order, but relieves no pilot, and drops a lane that's being drawn.
 - **One freighter changes her cargo** if you put a port first while none of its crates are aboard any ship. She puts all of hers back on the Outer Quay, where they regain their place in the order of loading, and loads as many of that port's as she can. It takes no time, and her captain looks for a passage at once. Otherwise, crates that are aboard stay there, and clearing the mark changes nothing back.

@@ -132,7 +132,7 @@ pub fn of_draft(game: Game, draft: Draft) -> Text {
 
 fn followers_of(draft: Draft) -> List<Text> {
   followers = draft.followers()
-  if followers.is_empty() { return ["No ship can use this lane yet."] }
+  if followers.is_empty() { return deciders_of(draft) }
   var reaching = List<Text>(), stopping = List<Text>(), said = List<Text>()
   for id in followers {
     if not draft.outcome.moors_in_time(id) { continue }
@@ -148,6 +148,17 @@ fn followers_of(draft: Draft) -> List<Text> {
   }
 
   said
+}
+
+// A lane foretells only each ship's next passage, and one who's going part way may use it later.
+fn deciders_of(draft: Draft) -> List<Text> {
+  var names_at = Map<Cell, List<Text>>()
+  for id in draft.undecided() {
+    names_at.get_or_insert(draft.outcome.traffic.vessels[id].end(), []).push(roster[id].name)
+  }
+
+  if names_at.size == 0 { return ["No ship can use this lane yet."] }
+  names_at.map((cell, names) => "{listed(names)} will decide at {place_name(draft.outcome, cell)}.")
 }
 
 table told(relief: Relief) -> Str {

@@ -268,7 +268,7 @@ test "a lane that nobody follows names just those who'll moor short of a port th
   var named = Set<Harbor>(), left_out = 0
   for seed in 1..=12 {
     var game = Game(seed), rng = random.new(u64(seed))
-    if seed % 2 == 0 { run_for(edit game, winter.length - 16 * hour) }
+    if seed % 2 == 0 { run_for(edit game, winter.length - seed * hour) }
     for _ in 0..8 {
       breaker = rng.below(3)
       for harbor in 0..=ice_edge {
@@ -295,7 +295,7 @@ test "a lane that nobody follows names just those who'll moor short of a port th
         }
       }
 
-      game = clicked(game, breaker, grid.center(chart.harbors[rng.below(3)].cell))
+      game = clicked(game, breaker, grid.center(chart.harbors[rng.below(3 + seed % 3 * 4)].cell))
       run_for(edit game, min(rng.below(4 * hour), winter.length - game.traffic.now))
     }
   }

@@ -38,6 +38,12 @@ fn site(name: Str, offing: Vec2, shoreward: Vec2) -> Site {
 // The open water in a port reaches this far from its cell.
 pub const pool_radius: F32 = 1.85
 
+// The port whose pool a cell is in.
+pub fn pool_at(cell: Cell) -> Int? {
+  at = grid.center(cell)
+  harbors[..port_count].find_where(port => (grid.center(port.cell) - at).length() < pool_radius)
+}
+
 pub const anchorage_count = 14
 
 // Each freighter has its own anchorage, in one of two ranks off the Outer Quay.

@@ -1,6 +1,6 @@
 // A lane that the player is drawing, and what would come of it.
 import shading { Vec2 }
-import ../rules/cargo { port_count }
+import ../rules/cargo { Harbor, ice_edge, port_count }
 import ../rules/grid { Cell }
 import ./chart
 import ./fleet { breaker_count, roster }
@@ -88,4 +88,26 @@ pub fn Draft.followers(self) -> List<Int> {
   }
 
   ids
+}
+
+// The freighters whose port this lane reaches, but who will first moor at another on the way. Only
+// there will their captains look at it.
+pub fn Draft.undecided(self) -> List<Int> {
+  var ids = List<Int>()
+  for id in breaker_count..roster.size {
+    harbor = @outcome.bound_for(id) else continue
+    goes_part_way = @outcome.goal(id) != @outcome.traffic.vessels[id].end()
+    if goes_part_way and @outcome.moors_in_time(id) and @comes_to(harbor) { ids.push(id) }
+  }
+
+  ids
+}
+
+// Whether the lane comes into a port's pool, or for the Outer Quay, out of the ice to open sea.
+fn Draft.comes_to(self, harbor: Harbor) -> Bool {
+  is_there = @cells.map(cell => {
+    @before.traffic.ice.pack[cell] == 0 and (chart.pool_at(cell) else ice_edge) == harbor
+  })
+
+  any k in 1..is_there.size { is_there[k] and not is_there[k - 1] }
 }

@@ -2,7 +2,6 @@
 // berth.
 import shading { Vec2, direction, exp, mix, saturate, smoothstep, vec2 }
 import ../play/chart
-import ../rules/cargo { port_count }
 import ../rules/grid { Cell }
 import ../rules/ice { Ice }
 import ../rules/passage { Vessel }
@@ -75,12 +74,7 @@ fn waiting_cell(vessel: Vessel, ice: Ice, minutes: F32) -> Cell? {
 }
 
 // The port in whose pool a vessel is lying.
-fn port_of(vessel: Vessel, minutes: F32) -> Int? {
-  at = grid.center(try lying_in(vessel, minutes))
-  chart.harbors[..port_count].find_where(
-    site => (grid.center(site.cell) - at).length() < chart.pool_radius
-  )
-}
+fn port_of(vessel: Vessel, minutes: F32) -> Int? { chart.pool_at(try lying_in(vessel, minutes)) }
 
 // A freighter takes the first berth that's free. A breaker has ships coming in behind it, so it
 // takes the one that's furthest from their way and from its own, and by the quay if it can.

@@ -1,7 +1,7 @@
 import ../play/fleet { breaker_count }
 import ../play/game { Game, opening, send }
 import ../play/pilot
-import ../rules/cargo
+import ../rules/cargo { port_count }
 import ../rules/passage { Leg }
 
 fn settled(vessels: [Vessel], minutes: Int) -> List<Pose> {
