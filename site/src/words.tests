@@ -302,3 +302,18 @@ test "a lane that nobody follows names just those who'll moor short of a port th
 
   expect named.size >= 4 and named.has(ice_edge) and left_out > 0
 }
+
+test "a breaker that's recalled at any minute of a wait in port gives no time that has passed" {
+  var game = opening()
+  for to in [chart.harbors[11].cell, fleet.home(0)] { send(edit game, 0, to) }
+  send(edit game, 2, grid.cell_under(vec2(17, 20)))
+
+  // Tarmo lies in Birka from 11:06 until 19:19.
+  run_for(edit game, 2 * hour + 6)
+  while game.traffic.now <= 10 * hour + 19 {
+    var recalled = copy game
+    recalled.recall(2)
+    expect of_breaker(recalled, 2) == "Waiting"
+    game.tick()
+  }
+}
