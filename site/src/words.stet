@@ -41,8 +41,10 @@ pub fn stays_open(weather: Weather, now: Minute, hull: Hull) -> Text {
 
 pub fn of_breaker(game: Game, id: Int) -> Text {
   breaker = game.traffic.vessels[id]
-  last = breaker.passage.last()
-    else return if game.traffic.ice.pack[breaker.berth] > 0 {
+
+  // A recall can leave it a lane that it has already sailed.
+  last = breaker.passage.last_where(leg => leg.arrive > game.traffic.now)
+    else return if game.traffic.ice.pack[breaker.end()] > 0 {
       "Blocking its channel"
     } else {
       "Waiting"
