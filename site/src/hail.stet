@@ -8,22 +8,23 @@ pub var freighter: Int? = none
 pub var harbor: Harbor? = none
 
 // A finger can't point elsewhere or press Escape, so a hail that's tapped needs other ways to end.
-pub var is_tapped = false
+pub live is_tapped = @began_with_a_tap and (@freighter is not none or @harbor is not none)
+var began_with_a_tap = false
 
 pub fn can_hover(event: PointerEvent) -> Bool { not (event.touch or event.pen) }
 
 // This leaves a harbor hailed, since its name may have the focus.
 pub fn hover_over(id: Int?) {
   @freighter = id
-  @is_tapped = false
+  @began_with_a_tap = false
 }
 
 pub fn call_freighter(id: Int, by_tap: Bool = false) {
-  (@freighter, @harbor, @is_tapped) = (id, none, by_tap)
+  (@freighter, @harbor, @began_with_a_tap) = (id, none, by_tap)
 }
 
 pub fn call_harbor(called: Harbor, by_tap: Bool = false) {
-  (@freighter, @harbor, @is_tapped) = (none, called, by_tap)
+  (@freighter, @harbor, @began_with_a_tap) = (none, called, by_tap)
 }
 
 pub fn leave_harbor(left: Harbor) {
@@ -33,4 +34,4 @@ pub fn leave_harbor(left: Harbor) {
 // Returns false if none was hailed.
 pub fn leave_any_harbor() -> Bool { @harbor.take() is not none }
 
-pub fn end() { (@freighter, @harbor, @is_tapped) = (none, none, false) }
+pub fn end() { (@freighter, @harbor) = (none, none) }
