@@ -10,12 +10,12 @@ A quiet winter game, drawn in the browser by WebGPU. Fourteen freighters wait at
 
 - **Drag from an icebreaker** to draw its lane, or from the ring at a lane's end to draw on. The clock waits while you draw, and a ship is ringed if she needs the lane's cuts, or needs the breaker to move off. If other vessels oblige a breaker to keep some of its lane, a drag from its hull goes on from there by the quickest way to the pointer, whatever that has crossed.
 - **Click** on a port or on the ice to send the chosen breaker there, even if a ring lies over it. A click on a breaker chooses it, and one on a freighter hails her. Where vessels lie close, pointing, a click or a tap goes to the nearest, and a drag still draws the breaker's lane.
-- **Captains decide for themselves.** Each flies the first letter of her port, and may stop in another that's on the way. Point at a ship to hear her plan, or step through them with `N` and `B`, until Escape. A time that's 23 hours off or more names its day, and a day runs from 09:00 to 09:00.
+- **Captains decide for themselves.** Each flies the first letter of her port, and may stop in another that's on the way. One who has a passage looks for a better only when a lane is given, so she may keep a late one until the next order. Point at a ship to hear her plan, or step through them with `N` and `B`, until Escape. A time that's 23 hours off or more names its day, and a day runs from 09:00 to 09:00.
 - **After a freighter is tapped,** the next tap on the chart ends her hail and sends nobody, though one on another freighter hails that one. Giving a lane also ends a tapped hail, a freighter's or a port's, and a new winter ends any hail.
 - **A breaker that stops in the ice holds its cell** until it leaves, and reads "Blocking its channel" once it has no lane. Captains wait in shelter or go another way, and other breakers' lanes go around, a cell clear of it where there's room. One that's lying in open sea or a port's pool keeps nobody out, whether or not it has more lane to come.
 - **A lane that ends in the ice** gets there after every vessel that's due has gone by. It can't end where another breaker will be lying, so a click there does nothing.
 - **Recall** a breaker to leave it the shortest lane that keeps every needed cut and stops in nobody's way.
-- **Or just watch.** A breaker's wheel hands it to a pilot. If you've given no order and touched no wheel by 17:00 on a winter's first day, the pilots take all three, and go on from winter to winter.
+- **Or just watch.** A breaker's wheel hands it to a pilot. At 17:00 on a winter's first day, the pilots take all three if you've given no order and touched no wheel since the page was loaded, and go on from winter to winter. So once you've played they stay out of later winters, but on a fresh page they take over even one that you started from the help.
 - Drag the ice to pan, scroll or pinch to zoom, even over the ports' names, and press `?` for the keys. A pinch gives no order and moves no mark, wherever its fingers land. When the view is zoomed in, a ship that a key hails, or a port that Tab reaches, comes into view. A keyboard can't draw freehand, which is why `stet check` warns of the canvas's click.
 - An upright window starts close in on the ice edge. When it's wide again, it goes back to the whole gulf, or to wherever you last moved the view. A small window has all that a large one has but the title and the cargo's meter.
 
@@ -40,7 +40,7 @@ A winter takes up to ten minutes, and each has its own ridges, weather, order of
 
 - It lists each town's dark time, the total, the crates delivered and that winter's best. Less dark time is better, then more crates, then an earlier finish.
 - It offers this winter again, or the next. A winter always starts the same way: one that you start has no pilot at any wheel, and winter 1 has Tarmo on its way to Birka.
-- The browser keeps each winter's best, unless a pilot gave a lane in it. The page opens at the first winter that has no best, and the help lists those that have one, to start again. If storage is refused or unreadable, the game plays from winter 1, and the next best that's saved starts a new list.
+- The browser keeps each winter's best, unless a pilot gave a lane in it. The page opens at the first winter that has no best, and the help lists those that have one, to start again. If storage is refused or unreadable, the game plays from winter 1, and the next best that's saved starts a new list. One unreadable best hides them all.
 
 ## The rules
 
@@ -48,7 +48,7 @@ The sea is a honeycomb of cells, and a *stretch* leads from one cell to the next
 
 ### Proved
 
-These rules are proved of each order and each minute of the game. The claims are in site/src/rules, and on `Game`, `Draft` and `next_landing` in site/src/play. The proofs don't reach the page, so it's only tested that it shows the game truly, and that letting go of a lane gives the order that was drawn and changes nothing else.
+These rules are proved of each order and each minute of the game. The claims are in site/src/rules, on `Game`, `Draft` and `next_landing` in site/src/play, and on `due` in site/src/words.stet. The proofs don't reach the page's views, so it's only tested that it shows the game truly, and that letting go of a lane gives the order that was drawn and changes nothing else.
 
 **Ice and ships**
 
@@ -81,6 +81,7 @@ These rules are proved of each order and each minute of the game. The claims are
 - **A town's stores are what it began with, plus 12 hours for each crate that was delivered there, less the time that it's been lit.** They never go below nothing. Each minute counts once, as dark if they were empty when it began, and otherwise as lit.
 - **A planned landing is never put off or lost.** After any lane, recall or mark, the same ship is due with the same crates, and no later. It stays planned until its minute comes. That she then lands them is only tested.
 - **A port's next landing is the earliest that's planned there.**
+- **No time that's given as still to come is after the winter's end,** whether a lane, a captain, a breaker or a port gives it. That it's the right time, and that a lane names only ships that would moor by then, are only tested.
 - **A best is only ever replaced by a better one,** and a better score that's recorded always replaces it. Working out a winter's score, leaving out piloted winters and keeping the list in the browser are only tested.
 
 Several of these rules go by which landings are planned, and which towns are dark or in danger. Working those out is only tested.
@@ -105,8 +106,9 @@ The proofs would also hold if no vessel ever sailed. So these are tested too, al
 - A breaker that's waiting at the ice edge pulls over, so that no vessel is drawn across it.
 - The pilots deliver everything within the winter, whether or not a port is first or cargoes are changed, and favor a town that's dark or in danger.
 - What each winter's towns start with, which are in danger or stocked, and which a lane would relieve.
+- Which ships a lane says will decide on the way, and that it says when the winter ends first.
 - The reckoning, and a best that outlasts a reload or that another tab has saved.
-- Clicks, keys and the view do as "Playing" says.
+- Clicks, taps, pinches, keys and the view do as "Playing" says.
 - **Old channels remain as pale seams.** One from the first morning is as plain on the last as on the second.
 - The picture and the text match the game. Page tests look for the sea, the ice, channels, lanes, ships, crates, houses, trees and lamplight.
 
@@ -116,7 +118,7 @@ Some tests play whole winters, and others give random orders. Meanwhile a lookou
 
 The game panics if a winter starts with cut ice, if a breaker starts in the ice or a freighter outside a shelter, or if she moors outside a harbor. It isn't proved never to panic, or that its searches end.
 
-No test looks in the picture for smoke, snow, searchlights or the northern lights, or at the zoom buttons' colors. Ships are drawn on a smoothed track, and may overlap for a moment in a pool or a channel, or as one passes through the cell beside a stopped breaker.
+A pen is meant to tap as a finger does, but the tests have none. No test looks in the picture for smoke, snow, searchlights or the northern lights, or at the zoom buttons' colors. Ships are drawn on a smoothed track, and may overlap for a moment in a pool or a channel, or as one passes through the cell beside a stopped breaker.
 
 ## The code
 
