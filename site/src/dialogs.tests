@@ -1,6 +1,7 @@
 import test_tabs { becomes_true, css, wait }
 import ./gulf {
-  first_best, first_best_in_words, in_the_lane, open_gulf, play_to_the_end, point_at, sisu,
+  first_best, first_best_in_words, in_the_lane, open_gulf, open_large, orders, play_to_the_end,
+  point_at, sisu,
 }
 
 with test_tabs
@@ -45,4 +46,14 @@ test "left alone, the pilots finish the winter, its best stays, and the next one
   expect tab.is_visible("Winter 2") and tab.stored(:local, "bests") == first_best
   expect tab.attribute("Pilot for Sisu", "aria-pressed") == "true"
   expect tab.texts(css(".crates dd"))[0] == "0"
+}
+
+test "Escape at the reckoning begins the next winter, with every breaker waiting" {
+  set_time_limit(60m)
+  tab = open_large()
+  for key in ["a", "a", "f"] { tab.press(key) }
+  play_to_the_end(tab)
+  expect tab.is_visible("Winter 1 is over")
+  tab.press("escape")
+  expect tab.is_visible("Winter 2") and orders(tab) == ["Waiting", "Waiting", "Waiting"]
 }

@@ -21,6 +21,14 @@ pub fn open_gulf(is_drawn: Bool = true, is_paused: Bool = false) -> BrowserTab {
 // A fresh page, with the clock stopped before its first minute.
 pub fn open_paused() -> BrowserTab { open_gulf(is_drawn: false, is_paused: true) }
 
+// The same, in a window that's twice as large.
+pub fn open_large() -> BrowserTab {
+  tab = open_paused()
+  tab.resize(1360, 890)
+  wait(400ms)
+  tab
+}
+
 pub fn open_phone(width: Int, height: Int) -> BrowserTab {
   tab = open_blank_tab()
   tab.add_gpu()

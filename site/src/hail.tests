@@ -1,8 +1,8 @@
 import shading { Vec2, vec2 }
 import test_tabs { BrowserTab, css, wait }
 import ./gulf {
-  advised, click_at, first_best, first_orders, on_a_phone, open_paused, open_phone, orders,
-  point_at, restore_the_view, sisu, tap_at,
+  advised, click_at, first_best, first_orders, on_a_phone, open_large, open_paused, open_phone,
+  orders, point_at, restore_the_view, sisu, tap_at,
 }
 import ./play/chart
 import ./rules/grid
@@ -148,4 +148,29 @@ test "the news of a dark town follows whoever is hailed, by mouse, by finger or 
     expect advised(tab).ends_with(". Alnes went dark at 09:00.")
     tab.press("escape")
   }
+}
+
+test "Dalvik answers again once the mouse leaves Tern, and one click ends that and sends Sisu" {
+  set_time_limit(20m)
+  tab = open_large()
+  stores = "Dalvik's stores run out at 21:00 on day 2."
+  tab.focus("Send Sisu to Calf Isle")
+  tab.press("tab")
+  expect advised(tab).starts_with(stores)
+  tab.point_at(css("canvas"), 180.0, 307.0)
+  expect advised(tab).starts_with("Tern, light hull")
+  tab.point_at(css("canvas"), 700.0, 500.0)
+  expect advised(tab).starts_with(stores)
+  tab.pointer_down()
+  tab.pointer_up()
+  expect advised(tab) == "" and orders(tab)[0] == "Lane's end at 13:30"
+}
+
+test "a freighter's hail that a key began ends when the mouse moves over the ice" {
+  set_time_limit(20m)
+  tab = open_large()
+  tab.press("n")
+  expect advised(tab).starts_with("Tern, light hull")
+  tab.point_at(css("canvas"), 700.0, 500.0)
+  expect advised(tab) == "Drag from the red icebreaker to a port, and see who follows."
 }

@@ -1,8 +1,8 @@
 import shading { Vec2, direction, vec2 }
 import test_tabs { BoundingBox, BrowserTab, css, wait }
 import ./gulf {
-  advised, click_at, first_orders, open_gulf, open_paused, orders, play_to_the_end, point_at, sisu,
-  tap_at,
+  advised, click_at, first_orders, open_gulf, open_large, open_paused, orders, play_to_the_end,
+  point_at, sisu, tap_at,
 }
 import ./play/chart
 import ./play/draft { clicked }
@@ -12,6 +12,16 @@ import ./scene/poses { at_rest, follow }
 import ./words
 
 with test_tabs
+
+test "a press on Sisu that doesn't move asks for its lane, and gives no order" {
+  set_time_limit(20m)
+  tab = open_large()
+  tab.point_at(css("canvas"), 309.0, 437.0)
+  tab.pointer_down()
+  expect advised(tab) == "Draw Sisu's lane. The clock waits for you."
+  tab.pointer_up()
+  expect orders(tab) == first_orders
+}
 
 test "a breaker that's pressed, dropped with Escape and let go gets no order" {
   set_time_limit(20m)

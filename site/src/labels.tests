@@ -1,8 +1,8 @@
 import shading { Vec2, vec2 }
 import test_tabs { BrowserTab, css, wait }
 import ./gulf {
-  advised, first_orders, is_in_plain_view, on_a_phone, open_gulf, open_paused, open_phone, orders,
-  point_at, restore_the_view, sisu, tap_at,
+  advised, first_orders, is_in_plain_view, on_a_phone, open_gulf, open_large, open_paused,
+  open_phone, orders, point_at, restore_the_view, sisu, tap_at,
 }
 import ./play/chart
 import ./rules/grid
@@ -28,6 +28,18 @@ test "a port's name sends the chosen breaker there, and then lists the ships tha
 
   // Two light ships are stopping on their way to Holm, and two have unloaded and turned for home.
   expect tab.texts(css(".board:nth-of-type(3) .hull-light.waiting")) == ["H", "H", "O", "O"]
+}
+
+test "the Outer Quay's name sends a breaker out to open water, and can't be put first" {
+  set_time_limit(20m)
+  tab = open_large()
+  tab.click("Send Sisu to Calf Isle")
+  expect tab.count(css(".mark")) == 1
+  tab.click("Send Sisu to Outer Quay")
+  expect orders(tab)[0] == "Open water at 13:29"
+  expect advised(tab) == "The Outer Quay needs no stores." and tab.count(css(".mark")) == 0
+  tab.press("m")
+  expect marked(tab) == []
 }
 
 const birka_at_first =

@@ -1,6 +1,6 @@
 import shading
 import test_tabs { BrowserTab, becomes_true, css, wait }
-import ./gulf { advised, click_at, in_the_lane, open_gulf, open_paused, point_at, sisu }
+import ./gulf { advised, click_at, in_the_lane, open_gulf, open_large, open_paused, point_at, sisu }
 import ./play/chart
 import ./rules/grid
 
@@ -132,4 +132,57 @@ test "a lane to a dark town names it as relit, and changes no port's name until 
   expect tab.is_visible("Alnes: Dark")
   tab.press("f")
   expect becomes_true(4s, () => not tab.is_visible("Alnes: Dark"))
+}
+
+// Drags from Sisu to a port's pool in the large window, and lets go.
+fn drag_sisu_to(tab: BrowserTab, port: Int) {
+  pool = (grid.center(chart.harbors[port].cell) + shading.vec2(2, 1.5)).to_f64() * 20.0
+  tab.point_at(css("canvas"), 309.0, 437.0)
+  tab.pointer_down()
+  tab.point_at(css("canvas"), pool.x, pool.y)
+  tab.pointer_up()
+}
+
+// Steps through the freighters until this one answers.
+fn words_of(tab: BrowserTab, name: Str) -> Text {
+  for _ in 0..14 {
+    tab.press("n")
+    if advised(tab).starts_with(name) { return advised(tab) }
+  }
+
+  panic("{name} never answered")
+}
+
+test "a captain who has yet to sail says when she will, and when she'll arrive" {
+  set_time_limit(20m)
+  tab = open_large()
+  drag_sisu_to(tab, 2)
+  expect words_of(tab, "Plover")
+    == "Plover, light hull, 3 crates for Calf Isle. Sails at 09:16, and will reach Calf Isle at 13:46."
+}
+
+test "once the pilots have stepped in, the advice says how to take over" {
+  set_time_limit(20m)
+  tab = open_large()
+  tab.press("p")
+  wait(24600ms)
+  expect tab.is_visible("17:10")
+  expect advised(tab) == "The pilots are steering. Drag from any icebreaker to take it over."
+}
+
+test "half an hour before the end, one captain would sail in the last minute, and one too late" {
+  set_time_limit(60m)
+  tab = open_large()
+  for key in ["a", "a", "f"] { tab.press(key) }
+  wait(164s)
+
+  // The clock shows tens of minutes, so this creeps up on the first minute that reads 08:30.
+  tab.press("f")
+  tab.set_frame_rate(40)
+  expect tab.texts(css(".clock span"))[..2] == ["Day 8 of 8", "08:20"]
+  while not tab.is_visible("08:30") { wait(25ms) }
+  tab.press("p")
+  drag_sisu_to(tab, 7)
+  expect words_of(tab, "Fulmar").ends_with("Sails for Holm at 09:00, but the winter ends first.")
+  expect words_of(tab, "Gannet").ends_with("Would sail for Calf Isle, but the winter ends first.")
 }
