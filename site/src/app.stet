@@ -10,7 +10,7 @@ import ./helm
 import ./keys
 import ./labels
 import ./panels
-import ./scene/marks { Ring }
+import ./scene/rings { Ring }
 import ./scene/scene { Scene }
 import ./scene/sky { Sky }
 import ./session
@@ -55,19 +55,19 @@ task play {
       F32(seconds),
       F32(session.minutes),
     )
-    picture.draw(canvas, session.game, session.poses, rings(sky), sky)
+    picture.draw(canvas, session.game, session.poses, rings_to_draw(sky), sky)
   }
 }
 
-fn rings(sky: Sky) -> List<Ring> {
+fn rings_to_draw(sky: Sky) -> List<Ring> {
   if session.draft is some(draft) {
-    return marks.of_lanes(draft.outcome, session.poses, session.chosen, sky)
-      + marks.of_followers(draft, session.poses)
+    return rings.of_lanes(draft.outcome, session.poses, session.chosen, sky)
+      + rings.of_followers(draft, session.poses)
   }
 
-  lanes = marks.of_lanes(session.game, session.poses, session.chosen, sky)
+  lanes = rings.of_lanes(session.game, session.poses, session.chosen, sky)
   id = hail.freighter else return lanes
-  lanes + marks.of_freighter(session.game, id, session.poses[id], sky)
+  lanes + rings.of_freighter(session.game, id, session.poses[id], sky)
 }
 
 view Page() {

@@ -6,7 +6,7 @@ import ./helm
 import ./play/chart
 import ./play/fleet { breaker_count, roster }
 import ./play/outlook
-import ./rules/cargo { Harbor, Port, ice_edge }
+import ./rules/cargo { Harbor, Port, outer_quay }
 import ./rules/grid
 import ./scene/towns
 import ./session
@@ -21,7 +21,7 @@ pub view Labels() {
     style.--cell="{@cell}px"
     on.wheel.prevent={helm.turn_wheel(event)}
   >
-    for harbor in 0..=ice_edge { <Nameboard harbor={harbor}/> }
+    for harbor in 0..=outer_quay { <Nameboard harbor={harbor}/> }
     for id in breaker_count..roster.size {
       if session.poses[id].mooring is none {
         (x, y) = helm.viewport.pixel_of(masthead(id))
@@ -73,7 +73,7 @@ view Nameboard(harbor: Harbor) {
     </button>
     if Port.of(harbor) is some(port) { <Hours port={port}/> }
     <div class="in-port">
-      if @is_hailed and Port.of(harbor) is some(port) { <Mark port={port}/> }
+      if @is_hailed and Port.of(harbor) is some(port) { <MarkButton port={port}/> }
       for id in breaker_count..roster.size {
         if session.poses[id].mooring?.port == harbor { <Flag id={id}/> }
       }
@@ -102,7 +102,7 @@ view Hours(port: Port) {
 }
 
 // It never takes the focus, since that would end the hail. A keyboard has M for it.
-view Mark(port: Port) {
+view MarkButton(port: Port) {
   live name = chart.harbors[port].name
 
   <p>
@@ -128,7 +128,7 @@ view Mark(port: Port) {
 // A board stands behind its town, unless that's at the edge of the window or under the advice.
 fn board_place(harbor: Harbor) -> Vec2 {
   (quay, shoreward) = (towns.quays[harbor], chart.harbors[harbor].shoreward)
-  if harbor == ice_edge { return quay + vec2(0, -4.6) }
+  if harbor == outer_quay { return quay + vec2(0, -4.6) }
   if is_on_the_east_shore(harbor) { return quay + vec2(4.2, -2.8) }
   if shoreward.x > 0 { return quay + vec2(2.2, -2.8) }
   quay + (if is_on_the_south_shore(harbor) { vec2(5.4, 0.8) } else { shoreward * 3 })
@@ -140,7 +140,7 @@ fn is_on_the_south_shore(harbor: Harbor) -> Bool { towns.quays[harbor].y > 33 }
 // A breaker that's sent home need only go as far as open water.
 fn landing_place(harbor: Harbor) -> Vec2 {
   grid.center(
-    if harbor == ice_edge { fleet.home(session.chosen) } else { chart.harbors[harbor].cell }
+    if harbor == outer_quay { fleet.home(session.chosen) } else { chart.harbors[harbor].cell }
   )
 }
 

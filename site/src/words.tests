@@ -113,7 +113,7 @@ test "a port gives its hours rounded up, when they run out, and what's on its wa
   run_for(edit game, 2 * day)
   expect stores_left(game, 0) == "Dark"
   expect of_harbor(game, 0).starts_with("Alnes has been dark since 09:00 on day 2. 16 crates")
-  expect of_harbor(game, ice_edge) == "The Outer Quay needs no stores."
+  expect of_harbor(game, outer_quay) == "The Outer Quay needs no stores."
 }
 
 test "a town that has had all sixteen of its crates is stocked" {
@@ -271,9 +271,9 @@ test "a lane that nobody follows names just those who'll moor short of a port th
     if seed % 2 == 0 { run_for(edit game, winter.length - seed * hour) }
     for _ in 0..8 {
       breaker = rng.below(3)
-      for harbor in 0..=ice_edge {
+      for harbor in 0..=outer_quay {
         var lane = Draft(game, breaker, false)
-        to = if harbor == ice_edge { fleet.home(breaker) } else { chart.harbors[harbor].cell }
+        to = if harbor == outer_quay { fleet.home(breaker) } else { chart.harbors[harbor].cell }
         lane.reach(grid.center(to))
         if lane.cells.size < 2 or not lane.followers().is_empty() { continue }
         (said, plans) = (of_draft(game, lane), lane.outcome)
@@ -287,7 +287,7 @@ test "a lane that nobody follows names just those who'll moor short of a port th
             moors = ship.passage.all(leg => leg.arrive <= 192 * hour)
             expect stop == (if moors { place_name(plans, ship.end()) } else { none })
             if moors { named.add(goal) } else { left_out += 1 }
-          } else if goal != ice_edge {
+          } else if goal != outer_quay {
             is_near =
               lane.cells.any(cell => grid.steps_between(cell, chart.harbors[goal].cell) <= 2)
             expect is_near or stop is none
@@ -300,7 +300,7 @@ test "a lane that nobody follows names just those who'll moor short of a port th
     }
   }
 
-  expect named.size >= 4 and named.has(ice_edge) and left_out > 0
+  expect named.size >= 4 and named.has(outer_quay) and left_out > 0
 }
 
 test "a breaker that's recalled at any minute of a wait in port gives no time that has passed" {

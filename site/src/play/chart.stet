@@ -1,6 +1,6 @@
-// The places that are the same every winter: the harbors, and the anchorages at the ice edge.
+// The places that are the same every winter: the harbors, and the anchorages off the Outer Quay.
 import shading { Vec2, vec2 }
-import ../rules/cargo { Harbor, ice_edge, port_count }
+import ../rules/cargo { Harbor, outer_quay, port_count }
 import ../rules/grid { Cell }
 import ./terrain
 
@@ -57,6 +57,6 @@ pub const breaker_berths: List<Cell> =
 pub fn shelters() -> List<Cell> { harbors[..port_count].map(port => port.cell) + anchorages }
 
 pub fn harbor_at(cell: Cell) -> Harbor? {
-  if anchorages.has(cell) { return ice_edge }
+  if anchorages.has(cell) { return outer_quay }
   Harbor.of(try harbors[..port_count].find_where(port => port.cell == cell))
 }

@@ -1,6 +1,6 @@
 // A lane that the player is drawing, and what would come of it.
 import shading { Vec2 }
-import ../rules/cargo { Harbor, ice_edge, port_count }
+import ../rules/cargo { Harbor, outer_quay, port_count }
 import ../rules/grid { Cell }
 import ./chart
 import ./fleet { breaker_count, roster }
@@ -106,7 +106,7 @@ pub fn Draft.undecided(self) -> List<Int> {
 // Whether the lane comes into a port's pool, or for the Outer Quay, out of the ice to open sea.
 fn Draft.comes_to(self, harbor: Harbor) -> Bool {
   is_there = @cells.map(cell => {
-    @before.traffic.ice.pack[cell] == 0 and (chart.pool_at(cell) else ice_edge) == harbor
+    @before.traffic.ice.pack[cell] == 0 and (chart.pool_at(cell) else outer_quay) == harbor
   })
 
   any k in 1..is_there.size { is_there[k] and not is_there[k - 1] }

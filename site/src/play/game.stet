@@ -1,6 +1,6 @@
 // One winter's play: orders for the breakers, and the freighters' comings and goings.
 import ../rules/bests { Score }
-import ../rules/cargo { Cargo, Crate, Harbor, Port, carries_the_same, ice_edge, port_count }
+import ../rules/cargo { Cargo, Crate, Harbor, Port, carries_the_same, outer_quay, port_count }
 import ../rules/grid { Cell }
 import ../rules/passage { Leg, Vessel }
 import ../rules/store { Store, has_burned_a_minute }
@@ -98,13 +98,13 @@ spec fn is_fair_move(was: Crate, crate: Crate, traffic: Traffic) -> Bool {
 
 // Each crate that has moved has gone between the Outer Quay and this ship, which lies there.
 spec fn is_fair_change(id: Int, was: Cargo, cargo: Cargo, traffic: Traffic) -> Bool {
-  lies_in(ice_edge, traffic, id)
+  lies_in(outer_quay, traffic, id)
     and cargo.crates.size == was.crates.size
     and every k in 0..cargo.crates.size {
       cargo.crates[k].bound_for == was.crates[k].bound_for
         and (cargo.crates[k].place == was.crates[k].place
-          or (was.crates[k].place == :aboard(id) and cargo.crates[k].place == :quay(ice_edge))
-          or (was.crates[k].place == :quay(ice_edge) and cargo.crates[k].place == :aboard(id)))
+          or (was.crates[k].place == :aboard(id) and cargo.crates[k].place == :quay(outer_quay))
+          or (was.crates[k].place == :quay(outer_quay) and cargo.crates[k].place == :aboard(id)))
     }
 }
 
@@ -139,19 +139,19 @@ pub fn Game.score(self) -> Score {
 }
 
 pub fn Game.is_dark(self, harbor: Harbor) -> Bool {
-  harbor != ice_edge and @stores[harbor].is_dark()
+  harbor != outer_quay and @stores[harbor].is_dark()
 }
 
 // A freighter goes where its crates are going, or home if it's empty. It's none once it's there.
 pub fn Game.bound_for(self, id: Int) -> Harbor? {
   if id < breaker_count { return none }
   if @cargo.next_stop(:aboard(id)) is some(harbor) { return harbor }
-  if @traffic.vessels[id].berth == fleet.home(id) { none } else { ice_edge }
+  if @traffic.vessels[id].berth == fleet.home(id) { none } else { outer_quay }
 }
 
 pub fn Game.goal(self, id: Int) -> Cell? {
   harbor = try @bound_for(id)
-  if harbor == ice_edge { fleet.home(id) } else { chart.harbors[harbor].cell }
+  if harbor == outer_quay { fleet.home(id) } else { chart.harbors[harbor].cell }
 }
 
 // What a freighter will land, if her passage goes all the way before the winter ends.
@@ -280,7 +280,7 @@ pub fn Game.put_first(edit self, port: Port?) -> Bool {
 // She lies loaded at the Outer Quay, with no landing planned, for no town that's dark or in danger.
 spec fn may_change(game: Game, id: Int) -> Bool {
   breaker_count <= id < roster.size
-    and chart.harbor_at(game.traffic.vessels[id].berth) == ice_edge
+    and chart.harbor_at(game.traffic.vessels[id].berth) == outer_quay
     and not game.traffic.vessels[id].is_under_way(game.traffic.now)
     and game.planned_landing(id) is none
     and game.cargo.next_stop(:aboard(id)) is some(harbor)
@@ -334,7 +334,7 @@ fn Game.can_change_cargo(self, id: Int) -> Bool {
   claim result == may_change(self, id)
 
   ship = @traffic.vessels[id]
-  chart.harbor_at(ship.berth) == ice_edge
+  chart.harbor_at(ship.berth) == outer_quay
     and not ship.is_under_way(@traffic.now)
     and @lot_aboard(id) is not none
     and @planned_landing(id) is none
@@ -352,12 +352,12 @@ fn Game.change_cargo(edit self, id: Int) {
   put_back = @lot_aboard(id) else panic("only a loaded ship changes her cargo")
   had_passage = not @traffic.vessels[id].passage.is_empty()
   if not @traffic.sail(id, []) { panic("a ship that hasn't left can stay where she is") }
-  @cargo.put_back(id, ice_edge)
-  @load(id, ice_edge)
+  @cargo.put_back(id, outer_quay)
+  @load(id, outer_quay)
   loaded = @lot_aboard(id) else panic("the Outer Quay had crates for the port that's first")
   @change = CargoChange { ship: id, put_back, loaded, time: @traffic.now }
   _ = @look_for_passage(id)
-  prove lies_in(ice_edge, @traffic, id)
+  prove lies_in(outer_quay, @traffic, id)
   if had_passage { @rouse_the_waiting() }
 }
 
@@ -457,7 +457,7 @@ fn Game.call_at_harbor(edit self, id: Int) {
   @cargo.unload(id, harbor)
   if crates > 0 {
     @landings.push(Landing { ship: id, harbor, crates, time: @traffic.now })
-    if harbor != ice_edge { @stores[harbor].take_in(crates) }
+    if harbor != outer_quay { @stores[harbor].take_in(crates) }
   }
 
   @load(id, harbor)
@@ -472,7 +472,7 @@ fn Game.load(edit self, id: Int, harbor: Harbor) {
 
 // Whose crates an empty freighter takes on in a harbor.
 fn Game.next_to_load(self, harbor: Harbor) -> Harbor? {
-  if harbor == ice_edge and @first is some(port) { return port }
+  if harbor == outer_quay and @first is some(port) { return port }
   @cargo.next_stop(:quay(harbor))
 }
 

@@ -13,7 +13,7 @@ pub fn run_for(edit game: Game, minutes: Int) {
   for _ in 0..minutes { game.tick() }
 }
 
-test "the freighters load at the ice edge, and wait there until a lane is cut" {
+test "the freighters load at the Outer Quay, and wait there until a lane is cut" {
   var game = Game(1)
   run_for(edit game, 24 * hour)
   for id in breaker_count..roster.size {
@@ -33,7 +33,7 @@ test "a lane to a port brings the ships that are bound there, and they load for 
   // Tern and Dunlin share the first lot, of six crates.
   while game.landings.count(landing => landing.harbor == port) < 2 { game.tick() }
   expect game.cargo.count_at(:delivered(port)) == 6
-  expect game.bound_for(tern) == ice_edge
+  expect game.bound_for(tern) == outer_quay
   expect game.cargo.count_at(:quay(port)) == 2
 }
 
@@ -212,7 +212,7 @@ test "back at her anchorage at 15:22, Narwhal loads for the port that's first, o
   expect game.traffic.vessels == opening().traffic.vessels
 
   run_for(edit game, 381)
-  expect game.bound_for(narwhal) == ice_edge
+  expect game.bound_for(narwhal) == outer_quay
   game.tick()
   expect game.cargo.count_for(loaded, :aboard(narwhal)) == 6 and game.first == first
 }
@@ -313,8 +313,8 @@ test "a passage that's given up for a new cargo makes room for a ship that was w
 
 test "the mark ends at once if she takes the last crates, and her old port can be first again" {
   var game = Game(1)
-  game.cargo = Cargo(List.filled(6, (ice_edge, alnes)) + List.filled(2, (ice_edge, dalvik)))
-  game.load(walrus, ice_edge)
+  game.cargo = Cargo(List.filled(6, (outer_quay, alnes)) + List.filled(2, (outer_quay, dalvik)))
+  game.load(walrus, outer_quay)
   expect not game.put_first(alnes)
   for (port, crates) in [(dalvik, 2), (alnes, 6)] {
     expect game.put_first(port) and game.first is none

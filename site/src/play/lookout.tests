@@ -1,7 +1,7 @@
 // Watches a game as a lookout would, a minute at a time. It goes by what it sees the vessels do,
 // and so takes no promise on trust.
 import random
-import ../rules/cargo { Crate, Harbor, Port, ice_edge }
+import ../rules/cargo { Crate, Harbor, Port, outer_quay }
 import ../rules/grid { Cell, cell_count }
 import ../rules/passage { Hull, Leg, Vessel }
 import ../rules/weather { Minute }
@@ -137,13 +137,13 @@ fn Lookout.watch_the_crates(edit self, game: Game, first: Port?) {
         expect @lies_in(harbor, id, game.traffic.now)
 
         // Nothing leaves the Outer Quay ahead of the crates for the port that's first.
-        if harbor == ice_edge and first is some(port) and crate.bound_for != port {
-          expect game.cargo.count_for(port, :quay(ice_edge)) == 0
+        if harbor == outer_quay and first is some(port) and crate.bound_for != port {
+          expect game.cargo.count_for(port, :quay(outer_quay)) == 0
         }
       }
       (:aboard(id), :delivered(harbor)) => {
         expect harbor == crate.bound_for and @lies_in(harbor, id, game.traffic.now)
-        if harbor != ice_edge {
+        if harbor != outer_quay {
           @lamps_out[harbor] = max(@lamps_out[harbor], game.traffic.now) + 12 * 60
         }
       }
@@ -162,16 +162,16 @@ fn Lookout.watch_the_crates(edit self, game: Game, first: Port?) {
 // Puts a port first, and works out for itself which crates that should move, and whose plans.
 pub fn Lookout.watch_a_marking(edit self, edit game: Game, port: Port) {
   before = copy game
-  is_accepted = @crates.has(Crate { place: :quay(ice_edge), bound_for: port })
+  is_accepted = @crates.has(Crate { place: :quay(outer_quay), bound_for: port })
   expect game.put_first(port) == is_accepted
   changer = if is_accepted { @due_to_change(before, port) } else { none }
   if changer is some(id) {
     for edit crate in @crates {
-      if crate.place == :aboard(id) { crate.place = :quay(ice_edge) }
+      if crate.place == :aboard(id) { crate.place = :quay(outer_quay) }
     }
 
     for _ in 0..fleet.capacity(roster[id].hull) {
-      k = @crates.find(Crate { place: :quay(ice_edge), bound_for: port }) else break
+      k = @crates.find(Crate { place: :quay(outer_quay), bound_for: port }) else break
       @crates[k].place = :aboard(id)
     }
   }
@@ -190,7 +190,7 @@ fn Lookout.due_to_change(self, game: Game, port: Port) -> Int? {
   now = game.traffic.now
   for hull in [Hull.strong, Hull.medium, Hull.light] {
     for id, ship in game.traffic.vessels {
-      has_left = not @lies_in(ice_edge, id, now) or ship.passage.any(leg => leg.depart <= now)
+      has_left = not @lies_in(outer_quay, id, now) or ship.passage.any(leg => leg.depart <= now)
       if ship.hull != hull or has_left { continue }
       town = @crates.first_where(crate => crate.place == :aboard(id))?.bound_for else continue
       is_promised =
@@ -203,7 +203,7 @@ fn Lookout.due_to_change(self, game: Game, port: Port) -> Int? {
 }
 
 fn Lookout.lies_in(self, harbor: Harbor, id: Int, now: Minute) -> Bool {
-  berth = if harbor == ice_edge { fleet.home(id) } else { chart.harbors[harbor].cell }
+  berth = if harbor == outer_quay { fleet.home(id) } else { chart.harbors[harbor].cell }
   @sightings[id].cell == berth and (@sightings[id].leg?.arrive else now) == now
 }
 

@@ -1,5 +1,5 @@
 import random
-import ../rules/cargo { ice_edge }
+import ../rules/cargo { outer_quay }
 import ./game { run_for, set_stores }
 import ./lookout { Lookout, somewhere }
 
@@ -85,7 +85,7 @@ test "the mark stays until the Outer Quay has no more for its port, and pilots s
   for port in [8, 0, 11] {
     expect game.cargo.has_more_for(port)
     lookout.watch_a_marking(edit game, port)
-    while game.cargo.count_for(port, :quay(ice_edge)) > 0 {
+    while game.cargo.count_for(port, :quay(outer_quay)) > 0 {
       expect game.first == port and not game.is_over()
       steer(edit game, _ => true)
       lookout.watch_a_minute(edit game)

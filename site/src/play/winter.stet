@@ -1,7 +1,7 @@
 // What changes from one winter to the next: the weather, the pack ice, the cargo and the stores.
 import random
 import shading { Vec2, noise, vec2 }
-import ../rules/cargo { Cargo, Harbor, ice_edge, port_count }
+import ../rules/cargo { Cargo, Harbor, outer_quay, port_count }
 import ../rules/grid { Cell }
 import ../rules/ice { Ice }
 import ../rules/store { Store }
@@ -59,10 +59,10 @@ pub fn Winter.cargo(self) -> Cargo {
     var ports = List<Harbor>()
     for port in 0..port_count { ports.push(port) }
     rng.shuffle(edit ports)
-    for port in ports { orders.grow_by(lot, (ice_edge, port)) }
+    for port in ports { orders.grow_by(lot, (outer_quay, port)) }
   }
 
-  for port in 0..port_count { orders.grow_by(8, (port, ice_edge)) }
+  for port in 0..port_count { orders.grow_by(8, (port, outer_quay)) }
   Cargo(orders)
 }
 

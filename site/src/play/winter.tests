@@ -9,14 +9,14 @@ test "every shelter is open water, whatever the winter" (number: u8) {
 test "there are a dozen ports and an anchorage for each freighter, all in different cells" {
   expect Set.of(chart.shelters()).size == 12 + 14
   expect chart.harbor_at(chart.harbors[5].cell) == 5
-  expect chart.harbor_at(chart.anchorages[5]) == ice_edge
+  expect chart.harbor_at(chart.anchorages[5]) == outer_quay
   expect chart.harbor_at(chart.breaker_berths[0]) is none
 }
 
 // Game's claims about where crates move go by `harbor_at`, as its code does.
-test "each port's cell is in that harbor, the anchorages are at the ice edge, and that's all" {
+test "each port's cell is in that harbor, the anchorages are the Outer Quay's, and that's all" {
   for port in 0..port_count { expect chart.harbor_at(chart.harbors[port].cell) == port }
-  expect chart.anchorages.all(cell => chart.harbor_at(cell) == ice_edge)
+  expect chart.anchorages.all(cell => chart.harbor_at(cell) == outer_quay)
   expect List.filled_by(grid.cell_count, cell => chart.harbor_at(cell)).count(it => it is not none)
     == 12 + 14
 }
@@ -26,7 +26,7 @@ test "each winter has its own ice, and the same amount of cargo" {
   expect first.ice().pack != second.ice().pack
   expect first.cargo().crates != second.cargo().crates
   expect [first, second].all(
-    it => it.cargo().total == 288 and it.cargo().count_at(:quay(ice_edge)) == 192
+    it => it.cargo().total == 288 and it.cargo().count_at(:quay(outer_quay)) == 192
   )
 }
 

@@ -1,9 +1,9 @@
 // The winter's crates. None is made or lost after the start, and each is in just one place.
 
-// The dozen ports come first, and then the quay at the ice edge.
+// The dozen ports come first, and then the Outer Quay.
 pub const port_count = 12
-pub const ice_edge = 12
-pub type Harbor = Int where 0 <= it <= ice_edge
+pub const outer_quay = 12
+pub type Harbor = Int where 0 <= it <= outer_quay
 pub type Port = Int where 0 <= it < port_count
 
 pub type Place = quay(Harbor) | aboard(ship: Int) | delivered(Harbor)
@@ -40,9 +40,9 @@ pub fn Cargo.count_for(self, bound_for: Harbor, place: Place) -> Int {
   @crates.count(crate => crate == Crate { place, bound_for })
 }
 
-// Whether the quay at the ice edge has any crates for a port.
+// Whether the Outer Quay has any crates for a port.
 pub fn Cargo.has_more_for(self, port: Port) -> Bool {
-  @crates.has(Crate { place: :quay(ice_edge), bound_for: port })
+  @crates.has(Crate { place: :quay(outer_quay), bound_for: port })
 }
 
 // Whether any ship has crates for a port.

@@ -1,12 +1,12 @@
 fn sample() -> Cargo {
-  Cargo([(ice_edge, 3), (ice_edge, 4), (ice_edge, 3), (ice_edge, 3), (5, 3)])
+  Cargo([(outer_quay, 3), (outer_quay, 4), (outer_quay, 3), (outer_quay, 3), (5, 3)])
 }
 
 fn tally(cargo: Cargo) -> (Int, Int, Int) { (cargo.on_quays(), cargo.aboard(), cargo.delivered()) }
 
 test "a ship loads what it has room for, and delivers it only at the right port" {
   var cargo = sample()
-  cargo.load(7, 2, ice_edge, 3)
+  cargo.load(7, 2, outer_quay, 3)
   expect tally(cargo) == (3, 2, 0)
   cargo.unload(7, 4)
   cargo.unload(8, 3)
@@ -17,19 +17,19 @@ test "a ship loads what it has room for, and delivers it only at the right port"
 
 test "a ship leaves crates that are on another quay or for another port" {
   var cargo = sample()
-  cargo.load(7, 9, ice_edge, 3)
+  cargo.load(7, 9, outer_quay, 3)
   expect cargo.count_at(:aboard(7)) == 3
   expect cargo.next_stop(:aboard(7)) == 3
-  expect cargo.next_stop(:quay(ice_edge)) == 4
+  expect cargo.next_stop(:quay(outer_quay)) == 4
   expect cargo.next_stop(:quay(3)) is none
 }
 
 test "crates that are put back are next in line again, and another ship keeps hers" {
   var cargo = sample()
-  cargo.load(7, 2, ice_edge, 3)
-  cargo.load(8, 2, ice_edge, 4)
-  cargo.put_back(7, ice_edge)
-  expect tally(cargo) == (4, 1, 0) and cargo.next_stop(:quay(ice_edge)) == 3
-  cargo.put_back(8, ice_edge)
+  cargo.load(7, 2, outer_quay, 3)
+  cargo.load(8, 2, outer_quay, 4)
+  cargo.put_back(7, outer_quay)
+  expect tally(cargo) == (4, 1, 0) and cargo.next_stop(:quay(outer_quay)) == 3
+  cargo.put_back(8, outer_quay)
   expect cargo.crates == sample().crates
 }

@@ -19,8 +19,8 @@ const healed_centimeters: F32 = 80
 const faintest_seam: F32 = 0.8
 
 // A point of a lane. `frost` is the centimeters that the winter has frozen by the time it's cut.
-pub data Mark { at: Vec2, minutes: F32, frost: F32 }
-pub data Stroke { from: Mark, to: Mark }
+pub data LanePoint { at: Vec2, minutes: F32, frost: F32 }
+pub data Stroke { from: LanePoint, to: LanePoint }
 
 pub fn frost_by(weather: Weather, minutes: F32) -> F32 {
   F32(weather.growth(0, minutes.to_int_clamped(0, 1_000_000))) / centimeter
@@ -29,17 +29,17 @@ pub fn frost_by(weather: Weather, minutes: F32) -> F32 {
 pub fn strokes_along(legs: [Leg], weather: Weather) -> List<Stroke> {
   var strokes = List<Stroke>()
   for k in 0..legs.size {
-    middle = mark(legs, k, 0.5, weather)
-    strokes.push(Stroke { from: mark(legs, k, 0, weather), to: middle })
-    strokes.push(Stroke { from: middle, to: mark(legs, k, 1, weather) })
+    middle = lane_point(legs, k, 0.5, weather)
+    strokes.push(Stroke { from: lane_point(legs, k, 0, weather), to: middle })
+    strokes.push(Stroke { from: middle, to: lane_point(legs, k, 1, weather) })
   }
 
   strokes
 }
 
-fn mark(legs: [Leg], k: Int, part: F32, weather: Weather) -> Mark {
+fn lane_point(legs: [Leg], k: Int, part: F32, weather: Weather) -> LanePoint {
   minutes = mix(F32(legs[k].depart), F32(legs[k].arrive), part)
-  Mark { at: track.point(legs, F32(k) + part), minutes, frost: frost_by(weather, minutes) }
+  LanePoint { at: track.point(legs, F32(k) + part), minutes, frost: frost_by(weather, minutes) }
 }
 
 pub fn Stroke.quad(self) -> Quad { Quad.stroke(@from.at, @to.at, reach) }

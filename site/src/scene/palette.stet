@@ -1,7 +1,7 @@
 // The colors that tell things apart. style.css has the same ones, for the flags and the panels.
 import shading { Rgb, srgb }
 import ../play/fleet { roster }
-import ../rules/cargo { Crate, ice_edge }
+import ../rules/cargo { Crate, outer_quay }
 
 const breakers: [Rgb; 3] = [srgb(0xe5392d), srgb(0xf08114), srgb(0xc23fb4)]
 
@@ -17,5 +17,5 @@ pub const timber = srgb(0xd9b07c)
 pub const shadow = srgb(0x102545)
 
 pub fn of_crate(crate: Crate) -> Rgb {
-  if crate.bound_for == ice_edge { timber } else { supplies }
+  if crate.bound_for == outer_quay { timber } else { supplies }
 }

@@ -112,7 +112,7 @@ test "a breaker that blocks its channel lies in the middle, and whoever goes aro
   }
 
   expect (poses[1].at - grid.center(halfway)).length() < 0.01
-  expect game.cargo.count_at(:delivered(cargo.ice_edge)) > 0
+  expect game.cargo.count_at(:delivered(cargo.outer_quay)) > 0
 }
 
 test "all through a piloted winter, a breaker that waits at the ice edge is drawn clear of others" {

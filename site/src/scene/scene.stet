@@ -10,7 +10,7 @@ import ./channels { Stroke }
 import ./forest { Tree }
 import ./ground
 import ./lamps { Lamp }
-import ./marks { Ring }
+import ./rings { Ring }
 import ./poses { Pose }
 import ./shapes { Figure }
 import ./ships

@@ -3,7 +3,7 @@
 import shading { Quad, Rgb, Rgba, Vec2, abs, rgb, srgb, vec2 }
 import ../play/chart { Site }
 import ../play/terrain
-import ../rules/cargo { Cargo, Harbor, ice_edge }
+import ../rules/cargo { Cargo, Harbor, outer_quay }
 import ../rules/grid
 import ./ground { snow }
 import ./palette
@@ -95,7 +95,7 @@ const crate_spacing: F32 = 0.27
 
 // How many crates fit along a quay, and across it.
 fn quay_size(harbor: Int) -> (Int, Int) {
-  if harbor == ice_edge { (24, 8) } else { (8, 3) }
+  if harbor == outer_quay { (24, 8) } else { (8, 3) }
 }
 
 fn quay_block(harbor: Int) -> Block {
