@@ -1,10 +1,9 @@
-import shading { Vec2, vec2 }
+import shading { vec2 }
 import test_tabs { TestColor, css, open_tab, wait }
 import ./gulf { color_at, in_the_lane, let_pass, open_gulf, point_at, sisu }
 import ./play/chart
 import ./play/draft { Draft }
 import ./play/game { Game }
-
 import ./rules/grid
 import ./scene/forest
 import ./scene/lamps

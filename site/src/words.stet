@@ -6,7 +6,7 @@ import ./play/game { CargoChange, Game }
 import ./play/outlook { Relief }
 import ./play/winter
 import ./rules/bests { Score }
-import ./rules/cargo { Harbor, Port, outer_quay, port_count }
+import ./rules/cargo { Harbor, Port }
 import ./rules/grid { Cell }
 import ./rules/passage { Hull }
 import ./rules/weather { Minute, Weather, centimeter, day, hour }

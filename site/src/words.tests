@@ -3,6 +3,7 @@ import shading { Vec2, vec2 }
 import ./play/game { opening, opening_with, run_for, send }
 import ./play/draft { clicked }
 import ./play/pilot
+import ./rules/cargo { outer_quay }
 import ./rules/grid
 
 expect [0, 65, 15 * hour].map(time => clock(time)) == ["09:00", "10:05", "00:00"]

@@ -1,5 +1,5 @@
 // Finds a breaker's quickest way from one cell to another.
-import ../rules/grid { Cell, cell_count }
+import ../rules/grid { Cell }
 import ../rules/ice { Ice, land }
 import ../rules/passage { Hull, Stop }
 import ../rules/weather { Minute }

@@ -2,7 +2,7 @@
 // knows nothing of the vessels that are moving, so a route still has to be given a timetable.
 import ../rules/grid { Cell, cell_count, steps_between }
 import ../rules/ice { Ice }
-import ../rules/passage { Hull, Stop }
+import ../rules/passage { Hull, Stop, for_good }
 import ../rules/weather { Minute }
 import ./chart
 import ./timetable { slowest_pace }
@@ -16,7 +16,7 @@ const much_later = 2 * slowest_pace
 // A cell is thin enough for a ship from one time until another, thanks to one cut.
 data Opening { from: Minute, until: Minute }
 
-const always_open = Opening { from: 0, until: 1_000_000_000 }
+const always_open = Opening { from: 0, until: for_good }
 
 // The ship can be in `cell` from `time` until `latest`, during one of its openings. `before` is the
 // position of the Reach that it came from. `bother` decides between ways that are as quick.

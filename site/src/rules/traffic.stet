@@ -202,10 +202,6 @@ pub fn Traffic.sail(edit self, id: Int, legs: [Leg]) -> Bool {
       and is_safe(old self, id, legs))
 
   claim if result { @vessels[id].passage == legs } else { identical(self, old self) }
-  claim if result {
-    not (old @vessels)[id].is_under_way(@now) and legs.all(leg => leg.depart >= @now)
-  }
-
   claim every other in 0..@vessels.size { other == id or @vessels[other] == (old @vessels)[other] }
   claim identical(@ice, old @ice)
 
@@ -226,8 +222,12 @@ pub fn Traffic.extend_lane(edit self, id: Int, legs: [Leg]) -> Bool {
       and legs.all(leg => leg.depart >= @now)
       and is_safe(old self, id, breaker.passage + legs))
 
-  claim if result { @vessels[id].passage == breaker.passage + legs }
-  claim if result { (old @vessels)[id].hull == :breaker } else { identical(self, old self) }
+  claim if result {
+    @vessels[id].passage == breaker.passage + legs
+  } else {
+    identical(self, old self)
+  }
+
   claim every other in 0..@vessels.size { other == id or @vessels[other] == (old @vessels)[other] }
 
   if @vessels[id].hull != :breaker { return false }

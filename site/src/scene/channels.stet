@@ -4,7 +4,6 @@ import graphics { Texture }
 import shading { Quad, Rgb, Rgba, Vec2, mix, rgb, rgba, saturate, smoothstep }
 import ../rules/passage { Leg }
 import ../rules/weather { Weather, centimeter }
-
 import ./shapes { along_line, coverage, shard_at }
 import ./sky { Sky }
 import ./track

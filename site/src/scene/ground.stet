@@ -1,10 +1,10 @@
 // The land, the pack ice and the open sea, as they are before any light falls or any lane is cut.
 // This is the costly shader, so it's drawn into textures, and again only when the view moves.
-import shading { Rgb, Vec2, abs, floor, mix, noise, rgb, saturate, smoothstep, vec2 }
+import shading { Rgb, Vec2, abs, mix, noise, rgb, saturate, smoothstep, vec2 }
 import ../play/chart
 import ../play/terrain { lumps }
 import ../rules/grid
-import ./shapes { coverage, scatter, shard_at }
+import ./shapes { coverage, shard_at }
 
 // `water` is how much of the pixel is open water, which `color` leaves out.
 pub data Ground { color: Rgb, height: F32, water: F32 = 0, land: F32 = 0 }

@@ -16,7 +16,7 @@ import ./shapes { Figure }
 import ./ships
 import ./sky { Sky }
 import ./surface
-import ./towns { House }
+import ./towns
 
 // The ground as one camera sees it. `colors` has the open water in its alpha, and `relief` has the
 // height in red and the land in green.
