@@ -99,7 +99,7 @@ view Help() {
     </p>
     <p>
       <b>"Put a port first"</b>
-      " by the button that then shows under its name. Empty freighters at the Outer Quay load its crates before any others, until there are no more."
+      " by the button that then shows at its name. Empty freighters at the Outer Quay load its crates before any others, until there are no more."
     </p>
     <p>
       <b>"One freighter changes her cargo"</b>

@@ -12,6 +12,7 @@ test "the clock waits while the help is open" {
   tab.click("How to play")
   expect tab.is_visible("Keep the towns' lamps burning for eight days")
   expect tab.is_visible("One freighter changes her cargo")
+  expect tab.has_text(css("dialog"), "by the button that then shows at its name.")
   wait(3s)
   tab.click("Back to the ice")
   expect tab.is_visible("09:00")
