@@ -1,7 +1,11 @@
 import random
 import shading { Vec2, vec2 }
-import ./play/game { opening, opening_with, run_for, send }
+import ./helpers/names {
+  alnes, birka, calf_isle, cell_of, dalvik, eidsund, holm, isvik, lysvik, pool_of, sisu, tarmo,
+  tern,
+}
 import ./play/draft { clicked }
+import ./play/game { opening, opening_with, run_for, send }
 import ./play/pilot
 import ./rules/cargo { outer_quay }
 import ./rules/grid
@@ -21,26 +25,26 @@ test "at 6 cm an hour, a channel takes a light hull for two hours and a strong o
 }
 
 test "a captain says why the ship waits, when it will arrive, and what it landed" {
-  var lane = Draft(Game(1), 0, true)
-  port = lane.outcome.bound_for(3) else panic("Tern has cargo")
+  var lane = Draft(Game(1), sisu, true)
+  port = lane.outcome.bound_for(tern) else panic("Tern has cargo")
   name = chart.harbors[port].name
   hail = "Tern, light hull, 3 crates for {name}."
-  expect of_freighter(lane.outcome, 3) == "{hail} Waiting for a passage that stays within 12 cm."
+  expect of_freighter(lane.outcome, tern) == "{hail} Waiting for a passage that stays within 12 cm."
 
-  lane.reach(grid.center(chart.harbors[port].cell))
+  lane.reach(pool_of(port))
   var game = copy lane.outcome
-  legs = copy game.traffic.vessels[3].passage
+  legs = copy game.traffic.vessels[tern].passage
   (depart, arrive) = (legs[0].depart, legs[legs.size - 1].arrive)
   for _ in 0..depart { game.tick() }
-  expect of_freighter(game, 3) == "{hail} Will reach {name} at {clock(arrive)}."
+  expect of_freighter(game, tern) == "{hail} Will reach {name} at {clock(arrive)}."
   for _ in depart..arrive { game.tick() }
   expect news(game) == "Tern landed 3 crates at {name}."
 }
 
 test "a breaker that's due in two days doesn't seem to be due in an hour" {
-  var lane = Draft(Game(1), 0, true)
-  for port in [8, 0, 11, 1, 7] { lane.reach(grid.center(chart.harbors[port].cell)) }
-  expect of_breaker(lane.outcome, 0) == "Holm at 10:08 on day 3"
+  var lane = Draft(Game(1), sisu, true)
+  for port in [isvik, alnes, lysvik, birka, holm] { lane.reach(pool_of(port)) }
+  expect of_breaker(lane.outcome, sisu) == "Holm at 10:08 on day 3"
 }
 
 // The minutes that a player would take the times in these words to mean. One with no day means the
@@ -62,18 +66,18 @@ test "every time that a breaker or a captain gives can only be read as the right
   seed = each(1..=4)
   var game = Game(seed), rng = random.new(u64(seed))
   for _ in 0..40 {
-    var lane = Draft(game, 0, false)
-    lane.reach(grid.center(chart.harbors[rng.below(13)].cell))
+    var lane = Draft(game, sisu, false)
+    lane.reach(pool_of(rng.below(13)))
     game = lane.outcome
     for _ in 0..rng.below(60) { game.tick() }
     for id, vessel in game.traffic.vessels {
       last = vessel.passage.last() else continue
       var due: List<Int> = [last.arrive]
-      if id > 0 and vessel.passage[0].depart > game.traffic.now {
+      if id != sisu and vessel.passage[0].depart > game.traffic.now {
         due.insert(0, vessel.passage[0].depart)
       }
 
-      said = if id == 0 { of_breaker(game, id) } else { of_freighter(game, id) }
+      said = if id == sisu { of_breaker(game, id) } else { of_freighter(game, id) }
       expect times_in(said, game.traffic.now) == due.filter(time => time <= winter.length)
       expect said.contains("winter ends first") == (last.arrive > winter.length)
     }
@@ -82,38 +86,38 @@ test "every time that a breaker or a captain gives can only be read as the right
 
 test "a breaker with no lane is blocking its channel in the ice, and just waiting in open water" {
   (point, words) = each(
-    (grid.center(chart.breaker_berths[0] + 7), "Blocking its channel"),
-    (grid.center(chart.breaker_berths[0] - 1), "Waiting"),
-    (grid.center(chart.harbors[2].cell), "Waiting"),
+    (grid.center(fleet.home(sisu) + 7), "Blocking its channel"),
+    (grid.center(fleet.home(sisu) - 1), "Waiting"),
+    (pool_of(calf_isle), "Waiting"),
   )
-  var lane = Draft(Game(1), 0, true)
+  var lane = Draft(Game(1), sisu, true)
   lane.reach(point)
   var game = copy lane.outcome
-  while not game.traffic.vessels[0].passage.is_empty() {
-    expect of_breaker(game, 0).contains(" at ")
+  while not game.traffic.vessels[sisu].passage.is_empty() {
+    expect of_breaker(game, sisu).contains(" at ")
     game.tick()
   }
 
-  expect of_breaker(game, 0) == words
+  expect of_breaker(game, sisu) == words
 }
 
 test "a port gives its hours rounded up, when they run out, and what's on its way" {
   var game = opening()
-  expect stores_left(game, 1) == "28 h"
-  expect of_harbor(game, 1)
+  expect stores_left(game, birka) == "28 h"
+  expect of_harbor(game, birka)
     == "Birka's stores run out at 13:00 on day 2. 16 crates are to come, and Narwhal lands 6 at 11:51."
   run_for(edit game, 171)
-  expect stores_left(game, 1) == "98 h"
-  expect of_harbor(game, 1)
+  expect stores_left(game, birka) == "98 h"
+  expect of_harbor(game, birka)
     == "Birka's stores run out at 13:00 on day 5. 10 crates are to come, and no landing is planned."
 
   run_for(edit game, day - 172)
-  expect stores_left(game, 0) == "1 h"
-  expect of_harbor(game, 0)
+  expect stores_left(game, alnes) == "1 h"
+  expect of_harbor(game, alnes)
     .starts_with("Alnes is in danger. Its stores run out at 09:00. 16 crates")
   run_for(edit game, 2 * day)
-  expect stores_left(game, 0) == "Dark"
-  expect of_harbor(game, 0).starts_with("Alnes has been dark since 09:00 on day 2. 16 crates")
+  expect stores_left(game, alnes) == "Dark"
+  expect of_harbor(game, alnes).starts_with("Alnes has been dark since 09:00 on day 2. 16 crates")
   expect of_harbor(game, outer_quay) == "The Outer Quay needs no stores."
 }
 
@@ -136,7 +140,7 @@ test "a town that has had all sixteen of its crates is stocked" {
 test "the news says for two hours that a town has gone dark, even if a ship comes in meanwhile" {
   var game = opening()
   run_for(edit game, day - 3 * hour)
-  send(edit game, 0, chart.harbors[2].cell)
+  send(edit game, sisu, cell_of(calf_isle))
   run_for(edit game, 3 * hour - 1)
   expect news(game) == ""
   game.tick()
@@ -157,21 +161,21 @@ test "there's no news of darkness if crates land in the minute that the stores r
 
 test "the news and the port that was put first tell of a changed cargo for two hours" {
   var game = opening()
-  for port in [3, 0] { send(edit game, 0, chart.harbors[port].cell) }
-  expect game.put_first(8)
+  for port in [dalvik, alnes] { send(edit game, sisu, cell_of(port)) }
+  expect game.put_first(isvik)
   said = "Eider put back 4 crates for Lysvik and loaded 4 for Isvik."
   run_for(edit game, 2 * hour)
-  expect news(game) == said and of_harbor(game, 8).starts_with("{said} Isvik's stores")
-  expect of_harbor(game, 11).starts_with("Lysvik's stores")
+  expect news(game) == said and of_harbor(game, isvik).starts_with("{said} Isvik's stores")
+  expect of_harbor(game, lysvik).starts_with("Lysvik's stores")
   game.tick()
-  expect news(game) == "" and of_harbor(game, 8).starts_with("Isvik's stores")
+  expect news(game) == "" and of_harbor(game, isvik).starts_with("Isvik's stores")
 }
 
 test "a marking that changes no cargo doesn't take the credit for an earlier one" {
   var game = opening()
-  expect game.put_first(3) and news(game).starts_with("Walrus put back")
-  expect game.put_first(each(none, some(11))) and news(game) == ""
-  expect game.put_first(3) and of_harbor(game, 3).starts_with("Dalvik's stores")
+  expect game.put_first(dalvik) and news(game).starts_with("Walrus put back")
+  expect game.put_first(each(none, some(lysvik))) and news(game) == ""
+  expect game.put_first(dalvik) and of_harbor(game, dalvik).starts_with("Dalvik's stores")
 }
 
 test "a draft says what it would do for a town that's in danger" {
@@ -182,16 +186,13 @@ test "a draft says what it would do for a town that's in danger" {
   )
   var game = opening()
   run_for(edit game, hours * hour)
-  var lane = Draft(game, 0, true)
-  lane.reach(grid.center(chart.harbors[0].cell))
+  var lane = Draft(game, sisu, true)
+  lane.reach(pool_of(alnes))
   expect of_draft(game, lane).ends_with(ending)
 }
 
-const tern = 3
-const holm = grid.center(chart.harbors[7].cell)
-
 fn dragged(game: Game, point: Vec2) -> Draft {
-  var lane = Draft(game, 0, true)
+  var lane = Draft(game, sisu, true)
   lane.reach(point)
   lane
 }
@@ -199,10 +200,10 @@ fn dragged(game: Game, point: Vec2) -> Draft {
 test "an hour before the end, a lane to Holm promises nothing, and can still be given" {
   var game = opening()
   run_for(edit game, winter.length - hour)
-  lane = dragged(game, holm)
+  lane = dragged(game, pool_of(holm))
   expect of_draft(game, lane)
     == "Sisu wouldn't arrive, as the winter ends first. Any ship that followed would be too late to moor this winter."
-  expect lane.is_an_order() and of_breaker(lane.outcome, 0) == "The winter ends first"
+  expect lane.is_an_order() and of_breaker(lane.outcome, sisu) == "The winter ends first"
   expect of_freighter(lane.outcome, tern)
     == "Tern, light hull, 3 crates for Holm. Under way for Holm, but the winter ends first."
 }
@@ -225,17 +226,17 @@ test "in the last hours, just those who really moor are promised, down to the la
   var game = opening(), close_calls = Set<(Bool, Int)>()
   run_for(edit game, winter.length - 5 * hour)
   while not game.is_over() {
-    lane = dragged(game, grid.center(chart.harbors[2].cell))
+    lane = dragged(game, pool_of(calf_isle))
     (said, moors) = (of_draft(game, lane), who_moors(lane.outcome))
-    expect said.starts_with("Sisu would arrive at") == moors[0]
+    expect said.starts_with("Sisu would arrive at") == moors[sisu]
     expect said.contains("too late") == lane.followers().all(id => not moors[id])
     for id, vessel in lane.outcome.traffic.vessels {
       last = vessel.passage.last() else continue
-      if last.arrive - winter.length is 0 | 1 { close_calls.add((id == 0, last.arrive)) }
-      own = if id == 0 { of_breaker(lane.outcome, id) } else { of_freighter(lane.outcome, id) }
+      if last.arrive - winter.length is 0 | 1 { close_calls.add((id == sisu, last.arrive)) }
+      own = if id == sisu { of_breaker(lane.outcome, id) } else { of_freighter(lane.outcome, id) }
       expect own.contains("winter ends first") == not moors[id]
       expect times_in(own, game.traffic.now).all(time => time <= winter.length)
-      expect id == 0 or said.contains(roster[id].name) == moors[id]
+      expect id == sisu or said.contains(roster[id].name) == moors[id]
     }
 
     game.tick()
@@ -251,7 +252,7 @@ test "a lane to Eidsund says that Wren and Linnet will decide at Birka, and they
     == "Sisu would arrive at 14:38. Wren and Linnet will decide at Birka."
   var game = copy lane.outcome
   run_for(edit game, 7 * hour)
-  expect game.landings.filter(it => it.harbor == 4).map(it => roster[it.ship].name).sorted()
+  expect game.landings.filter(it => it.harbor == eidsund).map(it => roster[it.ship].name).sorted()
     == ["Linnet", "Wren"]
 
   expect of_draft(opening(), dragged(opening(), vec2(17, 20)))
@@ -274,7 +275,7 @@ test "a lane that nobody follows names just those who'll moor short of a port th
       breaker = rng.below(3)
       for harbor in 0..=outer_quay {
         var lane = Draft(game, breaker, false)
-        to = if harbor == outer_quay { fleet.home(breaker) } else { chart.harbors[harbor].cell }
+        to = if harbor == outer_quay { fleet.home(breaker) } else { cell_of(harbor) }
         lane.reach(grid.center(to))
         if lane.cells.size < 2 or not lane.followers().is_empty() { continue }
         (said, plans) = (of_draft(game, lane), lane.outcome)
@@ -289,14 +290,13 @@ test "a lane that nobody follows names just those who'll moor short of a port th
             expect stop == (if moors { place_name(plans, ship.end()) } else { none })
             if moors { named.add(goal) } else { left_out += 1 }
           } else if goal != outer_quay {
-            is_near =
-              lane.cells.any(cell => grid.steps_between(cell, chart.harbors[goal].cell) <= 2)
+            is_near = lane.cells.any(cell => grid.steps_between(cell, cell_of(goal)) <= 2)
             expect is_near or stop is none
           }
         }
       }
 
-      game = clicked(game, breaker, grid.center(chart.harbors[rng.below(3 + seed % 3 * 4)].cell))
+      game = clicked(game, breaker, pool_of(rng.below(3 + seed % 3 * 4)))
       run_for(edit game, min(rng.below(4 * hour), winter.length - game.traffic.now))
     }
   }
@@ -306,15 +306,15 @@ test "a lane that nobody follows names just those who'll moor short of a port th
 
 test "a breaker that's recalled at any minute of a wait in port gives no time that has passed" {
   var game = opening()
-  for to in [chart.harbors[11].cell, fleet.home(0)] { send(edit game, 0, to) }
-  send(edit game, 2, grid.cell_under(vec2(17, 20)))
+  for to in [cell_of(lysvik), fleet.home(sisu)] { send(edit game, sisu, to) }
+  send(edit game, tarmo, grid.cell_under(vec2(17, 20)))
 
   // Tarmo lies in Birka from 11:06 until 19:19.
   run_for(edit game, 2 * hour + 6)
   while game.traffic.now <= 10 * hour + 19 {
     var recalled = copy game
-    recalled.recall(2)
-    expect of_breaker(recalled, 2) == "Waiting"
+    recalled.recall(tarmo)
+    expect of_breaker(recalled, tarmo) == "Waiting"
     game.tick()
   }
 }

@@ -1,3 +1,4 @@
+import ../helpers/names { alnes, birka, calf_isle, cell_of, holm, kvalnes }
 import ../rules/ice { Ice }
 import ../rules/passage { Hull }
 import ../rules/weather { Weather, centimeter, hour }
@@ -6,9 +7,6 @@ import ./second_opinion { open_passage }
 import ./winter { Winter }
 
 const ship = 1
-const alnes = chart.harbors[0].cell
-const calf_isle = chart.harbors[2].cell
-const kvalnes = chart.harbors[10].cell
 
 fn breaker_and(hull: Hull) -> Traffic {
   var traffic = Traffic(Winter { number: 1 }.ice(), chart.shelters())
@@ -32,25 +30,25 @@ test "hours after the breaker has gone, only stronger hulls will follow" {
     (Hull.strong, 20, false),
   ] {
     var traffic = breaker_and(hull)
-    cut(edit traffic, calf_isle, 0)
-    expect (open_passage(traffic, ship, calf_isle, hours * hour) is not none) == follows
-    expect set_sail(edit traffic, ship, calf_isle, hours * hour) == follows
+    cut(edit traffic, cell_of(calf_isle), 0)
+    expect (open_passage(traffic, ship, cell_of(calf_isle), hours * hour) is not none) == follows
+    expect set_sail(edit traffic, ship, cell_of(calf_isle), hours * hour) == follows
   }
 }
 
 test "a captain moves up to a port that's on the way, but not to one that isn't" {
   var toward = breaker_and(:medium), aside = breaker_and(:medium)
-  cut(edit toward, calf_isle, 0)
-  cut(edit aside, alnes, 0)
-  expect set_sail(edit toward, ship, kvalnes, 0)
-  expect toward.vessels[ship].end() == calf_isle
-  expect not set_sail(edit aside, ship, kvalnes, 0)
+  cut(edit toward, cell_of(calf_isle), 0)
+  cut(edit aside, cell_of(alnes), 0)
+  expect set_sail(edit toward, ship, cell_of(kvalnes), 0)
+  expect toward.vessels[ship].end() == cell_of(calf_isle)
+  expect not set_sail(edit aside, ship, cell_of(kvalnes), 0)
 }
 
 test "a captain waits in shelter for a lane that's promised for tomorrow" {
   var traffic = breaker_and(:light)
-  cut(edit traffic, calf_isle, 24 * hour)
-  expect set_sail(edit traffic, ship, calf_isle, 0)
+  cut(edit traffic, cell_of(calf_isle), 24 * hour)
+  expect set_sail(edit traffic, ship, cell_of(calf_isle), 0)
   expect traffic.vessels[ship].passage[0].depart > 21 * hour
 }
 
@@ -58,20 +56,20 @@ test "a dead end doesn't hide the lane that will reopen it" {
   var traffic = breaker_and(:light)
   cut(edit traffic, grid.cell_at(21, 22) else 0, 0)
   cut(edit traffic, chart.breaker_berths[0], 3 * hour)
-  cut(edit traffic, calf_isle, 12 * hour)
-  expect set_sail(edit traffic, ship, calf_isle, 0)
+  cut(edit traffic, cell_of(calf_isle), 12 * hour)
+  expect set_sail(edit traffic, ship, cell_of(calf_isle), 0)
 }
 
 test "a captain who hasn't left will change to a lane that comes sooner" {
   var traffic = breaker_and(:medium)
-  cut(edit traffic, calf_isle, 24 * hour)
-  expect set_sail(edit traffic, ship, calf_isle, 0)
-  expect not set_sail(edit traffic, ship, calf_isle, 0)
+  cut(edit traffic, cell_of(calf_isle), 24 * hour)
+  expect set_sail(edit traffic, ship, cell_of(calf_isle), 0)
+  expect not set_sail(edit traffic, ship, cell_of(calf_isle), 0)
 
   second = traffic.launch(:breaker, chart.breaker_berths[1])
-  cells = route.quickest(traffic.ice, 0, chart.breaker_berths[1], calf_isle) else []
+  cells = route.quickest(traffic.ice, 0, chart.breaker_berths[1], cell_of(calf_isle)) else []
   expect traffic.extend_lane(second, timetable.along(cells, traffic, second, 0) else [])
-  expect set_sail(edit traffic, ship, calf_isle, 0)
+  expect set_sail(edit traffic, ship, cell_of(calf_isle), 0)
   expect traffic.vessels[ship].passage[0].depart < 3 * hour
 }
 
@@ -109,22 +107,22 @@ fn two_lanes(via: Cell, goal: Cell, stop: Cell) -> Traffic {
 }
 
 test "a captain who's crowded out of today's convoy takes tomorrow's to a port on the way" {
-  (birka, holm) = (chart.harbors[1].cell, chart.harbors[7].cell)
-  var traffic = two_lanes(birka, holm, calf_isle)
+  var traffic = two_lanes(cell_of(birka), cell_of(holm), cell_of(calf_isle))
   for anchorage in chart.anchorages[..8] {
     id = traffic.launch(:light, anchorage)
-    expect set_sail(edit traffic, id, holm, 0)
+    expect set_sail(edit traffic, id, cell_of(holm), 0)
   }
 
-  expect Set.of(traffic.vessels[2..].map(vessel => vessel.end())) == Set.of([holm, calf_isle])
+  expect Set.of(traffic.vessels[2..].map(vessel => vessel.end()))
+    == Set.of([cell_of(holm), cell_of(calf_isle)])
 }
 
 test "whatever her goal and however she's crowded out, a captain misses no port on the way" {
   set_time_limit(120s)
-  goal = chart.harbors[each(0..port_count)].cell
+  goal = cell_of(each(0..port_count))
   for stop in ports_on_the_way(chart.anchorages[7], goal) {
-    for via in chart.harbors[..3] {
-      var traffic = two_lanes(via.cell, goal, stop)
+    for via in [alnes, birka, calf_isle] {
+      var traffic = two_lanes(cell_of(via), goal, stop)
       for anchorage in chart.anchorages {
         id = traffic.launch(:light, anchorage)
         expect set_sail(edit traffic, id, goal, 0) or open_passage(traffic, id, goal, 0) is none
@@ -202,8 +200,12 @@ fn passages_past(pool: Cell, onward: Cell?, to: Cell, hull: Hull) -> List<List<L
 
 test "a breaker in any pool or in open sea keeps nobody out, whichever way it's to go on" {
   set_time_limit(120s)
-  (port, hull) = (chart.harbors[each(0..port_count)].cell, each(Hull.light, Hull.strong))
-  for (pool, to) in [(port, port), (port, calf_isle), (chart.breaker_berths[0] - 1, port)] {
+  (port, hull) = (cell_of(each(0..port_count)), each(Hull.light, Hull.strong))
+  for (pool, to) in [
+    (port, port),
+    (port, cell_of(calf_isle)),
+    (chart.breaker_berths[0] - 1, port),
+  ] {
     with_no_more_lane = passages_past(pool, none, to, hull)
     for onward in grid.neighbors(pool) {
       if Winter { number: 1 }.ice().pack[onward] > Hull.breaker.limit { continue }

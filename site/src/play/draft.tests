@@ -1,51 +1,53 @@
 import random
 import shading { vec2 }
+import ../helpers/names {
+  berth_of, birka, calf_isle, cell_of, dalvik, eidsund, holm, lysvik, pool_of, sisu, tarmo, ymer,
+}
 import ../rules/ice { land }
 import ./lookout { somewhere }
 
-const start = fleet.home(0)
-const calf_isle = chart.harbors[2].cell
+const start = fleet.home(sisu)
 
 test "a lane follows the pointer, and going back rubs it out" {
-  var lane = Draft(Game(1), 0, true)
+  var lane = Draft(Game(1), sisu, true)
   for step in [1, 2, 3, 4, 3, 2] { lane.reach(grid.center(start + step)) }
   expect lane.cells == [start, start + 1, start + 2]
-  expect lane.outcome.traffic.vessels[0].end() == start + 2
+  expect lane.outcome.traffic.vessels[sisu].end() == start + 2
 }
 
 test "a lane can't be drawn onto land, but a town counts as its port" {
-  var lane = Draft(Game(1), 0, true)
+  var lane = Draft(Game(1), sisu, true)
   lane.reach(vec2(28, 1))
   expect lane.cells == [start]
-  lane.reach(grid.center(calf_isle) + vec2(0, 3))
-  expect lane.cells.last() == calf_isle
+  lane.reach(pool_of(calf_isle) + vec2(0, 3))
+  expect lane.cells.last() == cell_of(calf_isle)
 }
 
 test "a lane can leave a port by the way that it came" {
-  var lane = Draft(Game(1), 0, true)
-  lane.reach(grid.center(calf_isle))
+  var lane = Draft(Game(1), sisu, true)
+  lane.reach(pool_of(calf_isle))
   lane.reach(grid.center(lane.cells[lane.cells.size - 5]))
-  expect lane.cells.has(calf_isle) and lane.cells.last() != calf_isle
+  expect lane.cells.has(cell_of(calf_isle)) and lane.cells.last() != cell_of(calf_isle)
 }
 
 test "nobody will follow until the lane reaches a port" {
-  var lane = Draft(Game(1), 0, true)
+  var lane = Draft(Game(1), sisu, true)
   lane.reach(vec2(20, 20))
   expect lane.followers().is_empty()
-  lane.reach(grid.center(calf_isle))
+  lane.reach(pool_of(calf_isle))
   expect lane.followers().size > 3
-  expect lane.followers().all(id => lane.outcome.traffic.vessels[id].end() == calf_isle)
+  expect lane.followers().all(id => lane.outcome.traffic.vessels[id].end() == cell_of(calf_isle))
 }
 
 test "a draft replaces a lane that nobody needs, or else goes on from its end" {
   var game = Game(1)
-  expect game.order(0, [start, start + 1, start + 2])
-  expect Draft(game, 0, true).cells == [start]
-  expect Draft(game, 0, false).cells == [start + 2]
+  expect game.order(sisu, [start, start + 1, start + 2])
+  expect Draft(game, sisu, true).cells == [start]
+  expect Draft(game, sisu, false).cells == [start + 2]
 }
 
 test "a lane that's rubbed out to its start leaves the game as it was" {
-  var lane = Draft(Game(1), 0, true)
+  var lane = Draft(Game(1), sisu, true)
   for step in [2, 0] { lane.reach(grid.center(start + step)) }
   expect lane.cells == [start]
   expect lane.outcome.traffic.vessels == Game(1).traffic.vessels
@@ -56,11 +58,11 @@ test "a lane that's refused isn't drawn" {
   lane.reach(grid.center(start))
   expect lane.cells == [fleet.home(breaker_count)]
 
-  var first = Draft(Game(1), 0, true)
+  var first = Draft(Game(1), sisu, true)
   first.reach(grid.center(start + 8))
-  var second = Draft(first.outcome, 1, true)
+  var second = Draft(first.outcome, ymer, true)
   second.reach(grid.center(start + 8))
-  expect second.cells == [fleet.home(1)]
+  expect second.cells == [fleet.home(ymer)]
 }
 
 test "wherever on the sea a lane is dragged, the breaker is sent there, unless another will lie there" {
@@ -89,13 +91,13 @@ test "wherever on the sea a lane is dragged, the breaker is sent there, unless a
 
 test "a ship that only changes her plan for another channel isn't said to follow" {
   var game = Game(1)
-  for (breaker, port) in [(0, 3), (1, 4)] {
+  for (breaker, port) in [(sisu, dalvik), (ymer, eidsund)] {
     var lane = Draft(game, breaker, false)
-    lane.reach(grid.center(chart.harbors[port].cell))
+    lane.reach(pool_of(port))
     game = lane.outcome
   }
 
-  var out_to_sea = Draft(game, 2, false)
+  var out_to_sea = Draft(game, tarmo, false)
   out_to_sea.reach(vec2(9, 31))
   expect out_to_sea.followers() == []
 }
@@ -144,23 +146,20 @@ test "a ringed ship comes behind the breaker, and a lane with none can be taken 
 test "a ship that only needs a breaker to move off is ringed" {
   // Ymer stops in the channel before Sisu has cut the rest of it.
   var game = Game(1)
-  channel = game.quickest_way(0, start, calf_isle) else panic("no route")
+  channel = game.quickest_way(sisu, start, cell_of(calf_isle)) else panic("no route")
   (near, far) = (channel[..8], channel[7..])
-  expect game.order(0, near + far[1..3])
-  expect game.order(1, (game.quickest_way(1, fleet.home(1), start) else []) + near[1..])
-  expect game.order(0, far[2..])
+  expect game.order(sisu, near + far[1..3])
+  expect game.order(ymer, (game.quickest_way(ymer, fleet.home(ymer), start) else []) + near[1..])
+  expect game.order(sisu, far[2..])
   expect game.traffic.vessels[breaker_count..].all(ship => ship.passage.is_empty())
 
-  var lane = Draft(game, 1, false)
+  var lane = Draft(game, ymer, false)
   lane.reach(grid.center(near[7] + grid.columns * 3))
   sailing =
     lane.outcome.traffic.vessels[breaker_count..].filter(ship => not ship.passage.is_empty())
   expect sailing.any(ship => ship.passage.all(leg => leg.is_open(game.traffic.ice, ship.hull)))
   expect lane.followers().size == sailing.size
 }
-
-const holm = grid.center(chart.harbors[7].cell)
-const lysvik = grid.center(chart.harbors[11].cell)
 
 pub fn clicked(game: Game, breaker: Int, point: Vec2) -> Game {
   var lane = Draft(game, breaker, false)
@@ -169,20 +168,20 @@ pub fn clicked(game: Game, breaker: Int, point: Vec2) -> Game {
 }
 
 test "a drag from the hull of a breaker that's leading a convoy doesn't double back" {
-  game = clicked(clicked(Game(1), 2, grid.center(chart.harbors[1].cell)), 0, holm)
+  game = clicked(clicked(Game(1), tarmo, pool_of(birka)), sisu, pool_of(holm))
   var recalled = copy game
-  recalled.recall(0)
+  recalled.recall(sisu)
 
-  (hull, dalvik) = (grid.center(start), grid.center(chart.harbors[3].cell))
-  via = each(hull.mix(lysvik, 0.5), dalvik)
-  var lane = Draft(game, 0, true)
-  for (from, to) in [(hull, via), (via, lysvik)] {
+  hull = berth_of(sisu)
+  via = each(hull.mix(pool_of(lysvik), 0.5), pool_of(dalvik))
+  var lane = Draft(game, sisu, true)
+  for (from, to) in [(hull, via), (via, pool_of(lysvik))] {
     for step in 1..=15 { lane.reach(from.mix(to, F32(step) / 15)) }
   }
 
   // That's 19:50.
-  expect lane.outcome.traffic.vessels[0].passage.last()?.arrive == 650
-  expect lane.outcome.traffic.vessels == clicked(recalled, 0, lysvik).traffic.vessels
+  expect lane.outcome.traffic.vessels[sisu].passage.last()?.arrive == 650
+  expect lane.outcome.traffic.vessels == clicked(recalled, sisu, pool_of(lysvik)).traffic.vessels
 }
 
 test "a drag from a hull goes straight on if others hold it to its lane, and else as it's drawn" {
@@ -198,7 +197,7 @@ test "a drag from a hull goes straight on if others hold it to its lane, and els
 
     var dragged = Draft(game, breaker, true), drawn_on = Draft(recalled, breaker, false)
     for _ in 0..3 {
-      point = grid.center(chart.harbors[rng.below(port_count)].cell)
+      point = pool_of(rng.below(port_count))
       dragged.reach(point)
       drawn_on.reach(point)
       expected = if is_held_to_it { clicked(recalled, breaker, point) } else { drawn_on.outcome }
@@ -212,12 +211,14 @@ test "a drag from a hull goes straight on if others hold it to its lane, and els
 
 test "a drag to the very end of the lane that's kept orders the recall, and a mere press doesn't" {
   // Sisu has to lead the ships in Holm out to sea, but not to go on from there.
-  var game = clicked(Game(1), 0, holm)
+  var game = clicked(Game(1), sisu, pool_of(holm))
   for _ in 0..12 * 60 { game.tick() }
-  game = clicked(game, 0, vec2(3, 30))
-  var lane = Draft(game, 0, true)
+  game = clicked(game, sisu, vec2(3, 30))
+  var lane = Draft(game, sisu, true)
   expect not lane.is_an_order()
   lane.reach(grid.center(lane.cells[0]))
   expect lane.is_an_order() and lane.cells.size == 1
-  expect 0 < lane.outcome.traffic.vessels[0].passage.size < game.traffic.vessels[0].passage.size
+  expect 0
+    < lane.outcome.traffic.vessels[sisu].passage.size
+    < game.traffic.vessels[sisu].passage.size
 }

@@ -1,8 +1,10 @@
 import shading { vec2 }
+import ../helpers/names {
+  alnes, birka, calf_isle, cell_of, dalvik, eider, fugley, holm, isvik, kvalnes, lysvik, narwhal,
+  plover, puffin, sisu, tarmo, tern, walrus, wren, ymer,
+}
 import ../rules/passage { Hull }
 import ../rules/weather { hour }
-
-const tern = 3
 
 pub fn send(edit game: Game, breaker: Int, to: Cell) {
   from = game.traffic.vessels[breaker].end()
@@ -27,8 +29,8 @@ test "the freighters load at the Outer Quay, and wait there until a lane is cut"
 test "a lane to a port brings the ships that are bound there, and they load for home" {
   var game = Game(1)
   port = game.bound_for(tern) else panic("Tern has cargo")
-  send(edit game, 1, chart.harbors[port].cell)
-  expect game.traffic.vessels[tern].end() == chart.harbors[port].cell
+  send(edit game, ymer, cell_of(port))
+  expect game.traffic.vessels[tern].end() == cell_of(port)
 
   // Tern and Dunlin share the first lot, of six crates.
   while game.landings.count(landing => landing.harbor == port) < 2 { game.tick() }
@@ -39,7 +41,7 @@ test "a lane to a port brings the ships that are bound there, and they load for 
 
 test "a ship that has landed crates stays forty minutes, even if her way home is open" {
   var game = Game(1)
-  send(edit game, 2, chart.harbors[1].cell)
+  send(edit game, tarmo, cell_of(birka))
   while game.landings.is_empty() { game.tick() }
   landing = game.landings[0]
   expect game.traffic.vessels[landing.ship].passage.first()?.depart == landing.time + 40
@@ -47,15 +49,15 @@ test "a ship that has landed crates stays forty minutes, even if her way home is
 
 test "a lane that stops short of every port brings nobody" {
   var game = Game(1)
-  send(edit game, 0, grid.cell_at(22, 23) else 0)
+  send(edit game, sisu, grid.cell_at(22, 23) else 0)
   for id in breaker_count..roster.size { expect game.is_waiting(id) }
 }
 
 test "a lane has to begin where the breaker's last one ends" {
   var game = Game(1)
-  expect not game.order(0, [fleet.home(1), fleet.home(1) + 1])
-  expect not game.order(0, [fleet.home(0)])
-  expect not game.order(0, [])
+  expect not game.order(sisu, [fleet.home(ymer), fleet.home(ymer) + 1])
+  expect not game.order(sisu, [fleet.home(sisu)])
+  expect not game.order(sisu, [])
 }
 
 test "the winter ends after eight days" {
@@ -68,17 +70,17 @@ test "the winter ends after eight days" {
 
 test "a breaker that's recalled while it gives way can be sent on at once" {
   var game = Game(1)
-  start = fleet.home(0)
-  send(edit game, 1, start + 1)
+  start = fleet.home(sisu)
+  send(edit game, ymer, start + 1)
   run_for(edit game, 2 * hour)
-  expect game.order(1, [start + 1, start + 2, start + 3])
-  expect game.order(0, [start, start + 1]) and game.order(0, [start + 1, start + 2])
+  expect game.order(ymer, [start + 1, start + 2, start + 3])
+  expect game.order(sisu, [start, start + 1]) and game.order(sisu, [start + 1, start + 2])
   run_for(edit game, 12)
-  lane = copy game.traffic.vessels[0].passage
+  lane = copy game.traffic.vessels[sisu].passage
   expect lane[0].arrive < game.traffic.now < lane[1].depart
 
-  game.recall(0)
-  expect game.order(0, [start + 1, start])
+  game.recall(sisu)
+  expect game.order(sisu, [start + 1, start])
 }
 
 test "if a winter's ice is thin enough for a strong hull, she sails without any lane" {
@@ -89,40 +91,40 @@ test "if a winter's ice is thin enough for a strong hull, she sails without any 
 
 test "when a breaker that's blocking a port is recalled, the ships that it kept out set sail" {
   var game = Game(1)
-  port = chart.harbors[2].cell
-  var cells = route.quickest(game.traffic.ice, 0, fleet.home(0), port) else []
+  port = cell_of(calf_isle)
+  var cells = route.quickest(game.traffic.ice, 0, fleet.home(sisu), port) else []
   for _ in 0..24 { cells.extend([port + 1, port]) }
-  expect game.order(0, cells)
+  expect game.order(sisu, cells)
   expect game.is_waiting(tern)
-  game.recall(0)
+  game.recall(sisu)
   expect game.traffic.vessels[tern].end() == port
 }
 
 test "a lane that ends in another breaker's channel can be recalled, if no ship needs it" {
   var game = Game(1)
-  send(edit game, 2, chart.harbors[10].cell)
+  send(edit game, tarmo, cell_of(kvalnes))
   plans = copy game.traffic.vessels
-  send(edit game, 1, plans[2].passage[22].to)
+  send(edit game, ymer, plans[tarmo].passage[22].to)
   expect game.traffic.vessels[breaker_count..] == plans[breaker_count..]
 
-  game.recall(1)
-  expect game.traffic.vessels[1].passage.size == 0
+  game.recall(ymer)
+  expect game.traffic.vessels[ymer].passage.size == 0
 }
 
 // The page opens with Tarmo on its way to Birka.
 pub fn opening() -> Game {
   var game = Game(1)
-  send(edit game, 2, chart.harbors[1].cell)
+  send(edit game, tarmo, cell_of(birka))
   game
 }
 
 test "a breaker that's recalled ahead of its convoy goes on into the port's pool" {
   var game = opening()
-  port = chart.harbors[2].cell
-  send(edit game, 0, port)
+  port = cell_of(calf_isle)
+  send(edit game, sisu, port)
   plans = copy game.traffic.vessels
-  game.recall(0)
-  stop = game.traffic.vessels[0].end()
+  game.recall(sisu)
+  stop = game.traffic.vessels[sisu].end()
   expect game.traffic.ice.pack[stop] == 0 and grid.steps_between(stop, port) == 2
   expect plans[breaker_count..].count(ship => ship.end() == port) == 8
   expect game.traffic.vessels[breaker_count..] == plans[breaker_count..]
@@ -131,12 +133,12 @@ test "a breaker that's recalled ahead of its convoy goes on into the port's pool
 // Sisu leads a convoy to Calf Isle, and Ymer is sent to the middle of that channel.
 fn ymer_in_the_channel() -> (Game, Cell) {
   var game = opening()
-  send(edit game, 0, chart.harbors[2].cell)
+  send(edit game, sisu, cell_of(calf_isle))
   plans = copy game.traffic.vessels
-  halfway = plans[0].passage[plans[0].passage.size / 2].to
-  send(edit game, 1, halfway)
+  halfway = plans[sisu].passage[plans[sisu].passage.size / 2].to
+  send(edit game, ymer, halfway)
   for id, vessel in plans {
-    expect id == 1 or vessel.passage.is_empty() or game.traffic.vessels[id] == vessel
+    expect id == ymer or vessel.passage.is_empty() or game.traffic.vessels[id] == vessel
   }
 
   (game, halfway)
@@ -144,7 +146,7 @@ fn ymer_in_the_channel() -> (Game, Cell) {
 
 test "a lane that ends in a convoy's channel gets there after they've all gone by" {
   (game, halfway) = ymer_in_the_channel()
-  arrival = game.traffic.vessels[1].passage.last()?.arrive else panic("Ymer has a lane")
+  arrival = game.traffic.vessels[ymer].passage.last()?.arrive else panic("Ymer has a lane")
   leaving = game.traffic.vessels.flat_map(it => it.passage).filter(leg => leg.from == halfway)
   expect leaving.size == 9 and leaving.all(leg => leg.arrive < arrival)
 }
@@ -152,23 +154,24 @@ test "a lane that ends in a convoy's channel gets there after they've all gone b
 test "nobody enters the cell where a breaker lies for a day, and another's lane goes around it" {
   (blocked, halfway) = ymer_in_the_channel()
   var game = copy blocked
-  while not game.traffic.vessels[1].passage.is_empty() { game.tick() }
+  while not game.traffic.vessels[ymer].passage.is_empty() { game.tick() }
   sent_home = each(0, 2 * hour, 20 * hour)
   for minute in 0..24 * hour {
-    if minute == sent_home { send(edit game, 0, fleet.home(0)) }
+    if minute == sent_home { send(edit game, sisu, fleet.home(sisu)) }
     expect game.traffic.vessels.all(
       vessel => vessel.passage.all(leg => leg.to != halfway or leg.arrive < game.traffic.now)
     )
     game.tick()
   }
 
-  expect game.traffic.vessels[0].berth == fleet.home(0) and game.traffic.vessels[1].berth == halfway
+  expect game.traffic.vessels[sisu].berth == fleet.home(sisu)
+    and game.traffic.vessels[ymer].berth == halfway
 }
 
 test "with no orders, Birka gets six crates, and the towns are dark for 1,680 hours in all" {
   var game = opening()
   run_for(edit game, 171)
-  expect game.stores[1].left == 97 * hour + 9
+  expect game.stores[birka].left == 97 * hour + 9
   while not game.is_over() { game.tick() }
   expect game.stores.map(store => store.dark)
     == [168, 92, 160, 156, 152, 148, 144, 140, 136, 132, 128, 124].map(hours => hours * hour)
@@ -178,7 +181,7 @@ test "with no orders, Birka gets six crates, and the towns are dark for 1,680 ho
 // Narwhal lands at Birka in minute 171.
 pub fn opening_with(minutes_at_birka: Int) -> Game {
   var game = opening()
-  game.stores[1] = Store(minutes_at_birka)
+  game.stores[birka] = Store(minutes_at_birka)
   game
 }
 
@@ -187,25 +190,14 @@ test "a town whose crates land in the very minute that its stores run out has no
   var game = opening_with(minutes)
   for _ in 0..200 {
     game.tick()
-    expect game.is_dark(1) == (minutes <= game.traffic.now < 171)
+    expect game.is_dark(birka) == (minutes <= game.traffic.now < 171)
   }
 
-  expect game.stores[1].dark == dark
+  expect game.stores[birka].dark == dark
 }
 
-const eider = 9
-const puffin = 13
-const walrus = 14
-const narwhal = 15
-const alnes = 0
-const dalvik = 3
-const fugley = 5
-const isvik = 8
-const kvalnes = 10
-const lysvik = 11
-
 test "back at her anchorage at 15:22, Narwhal loads for the port that's first, or else Dalvik" {
-  (first, loaded) = each((some(isvik), isvik), (none, dalvik))
+  (first, loaded) = each<(Port?, Port)>((isvik, isvik), (none, dalvik))
   var game = opening()
   expect game.put_first(lysvik) and game.cargo.crates == opening().cargo.crates
   expect game.put_first(first) and game.first == first
@@ -243,7 +235,7 @@ test "Walrus changes Alnes's crates for Dalvik's, and Alnes's are then the next 
 
 test "a captain who has changed her cargo takes a lane that's already there" {
   var game = opening()
-  send(edit game, 0, chart.harbors[dalvik].cell)
+  send(edit game, sisu, cell_of(dalvik))
   expect outlook.next_landing(game, dalvik) is none
   expect game.put_first(dalvik)
   planned = Landing { ship: walrus, harbor: dalvik, crates: 6, time: 532 }
@@ -288,7 +280,7 @@ test "Walrus changes for Kvalnes and again for Isvik, and the winter goes no dif
 
 test "a ship keeps a landing that's planned, but gives up a passage that only goes part way" {
   var game = opening()
-  for port in [dalvik, alnes] { send(edit game, 0, chart.harbors[port].cell) }
+  for port in [dalvik, alnes] { send(edit game, sisu, cell_of(port)) }
   before = copy game
   for id in [walrus, eider] {
     expect game.traffic.vessels[id].passage[0].depart > game.traffic.now
@@ -298,14 +290,13 @@ test "a ship keeps a landing that's planned, but gives up a passage that only go
   expect game.put_first(dalvik)
   expect game.planned_landing(walrus) == before.planned_landing(walrus)
   expect hold_of(game, eider) == (dalvik, 4)
-  expect game.traffic.vessels[eider].end() == chart.harbors[dalvik].cell
+  expect game.traffic.vessels[eider].end() == cell_of(dalvik)
 }
 
 test "a passage that's given up for a new cargo makes room for a ship that was waiting" {
-  (plover, wren) = (5, 7)
   var game = Game(6)
   run_for(edit game, 10 * hour)
-  for (breaker, port) in [(0, alnes), (1, 7)] { send(edit game, breaker, chart.harbors[port].cell) }
+  for (breaker, port) in [(sisu, alnes), (ymer, holm)] { send(edit game, breaker, cell_of(port)) }
   expect game.is_waiting(wren) and not game.is_waiting(plover)
   expect game.put_first(isvik) and game.change?.ship == plover
   expect not game.is_waiting(wren)
@@ -326,17 +317,17 @@ pub fn set_stores(edit game: Game, port: Port, minutes: Int) { game.stores[port]
 
 // The Outer Quay's name sends a breaker home.
 fn send_to_lysvik_and_back(edit game: Game, breaker: Int) {
-  for to in [chart.harbors[lysvik].cell, fleet.home(breaker)] { send(edit game, breaker, to) }
+  for to in [cell_of(lysvik), fleet.home(breaker)] { send(edit game, breaker, to) }
 }
 
 test "Walrus lands at Dalvik at 17:12, though Sisu waits there overnight to go on with its lane" {
   var game = opening()
-  send(edit game, 0, chart.harbors[dalvik].cell)
-  for _ in 0..2 { send_to_lysvik_and_back(edit game, 2) }
+  send(edit game, sisu, cell_of(dalvik))
+  for _ in 0..2 { send_to_lysvik_and_back(edit game, tarmo) }
   if each(false, true) {
-    send(edit game, 0, grid.cell_under(vec2(18, 22.5)))
-    expect game.traffic.vessels[0].passage.any(
-      leg => leg.from == chart.harbors[dalvik].cell and leg.depart > 24 * hour
+    send(edit game, sisu, grid.cell_under(vec2(18, 22.5)))
+    expect game.traffic.vessels[sisu].passage.any(
+      leg => leg.from == cell_of(dalvik) and leg.depart > 24 * hour
     )
   }
 
@@ -349,8 +340,8 @@ test "Walrus lands at Dalvik at 17:12, though Sisu waits there overnight to go o
 
 test "Ymer is due at Birka at 12:59, though Tarmo waits there until evening to go on" {
   var game = opening()
-  send_to_lysvik_and_back(edit game, 0)
-  if each(false, true) { send(edit game, 2, grid.cell_under(vec2(17, 20))) }
-  send(edit game, 1, chart.harbors[1].cell)
-  expect game.traffic.vessels[1].passage.last()?.arrive == 3 * hour + 59
+  send_to_lysvik_and_back(edit game, sisu)
+  if each(false, true) { send(edit game, tarmo, grid.cell_under(vec2(17, 20))) }
+  send(edit game, ymer, cell_of(birka))
+  expect game.traffic.vessels[ymer].passage.last()?.arrive == 3 * hour + 59
 }

@@ -1,20 +1,14 @@
-import ../rules/grid
+import ../helpers/names {
+  alnes, berth_of, birka, calf_isle, cell_of, eider, holm, lysvik, narwhal, pipit, pool_of, sisu,
+  tarmo, ymer,
+}
 import ./draft { clicked }
 import ./game { opening, opening_with, run_for, send }
-
-const alnes = 0
-const birka = 1
-const calf_isle = 2
-const lysvik = 11
-
-fn ship(name: Str) -> Int {
-  roster.find_where(it => it.name == name) else panic("no such ship")
-}
 
 test "at the opening nobody is in danger, and Narwhal is to land 6 crates at Birka at 11:51" {
   var game = opening()
   for port in 0..port_count { expect of_town(game, port) == :lit }
-  planned = Landing { ship: ship("Narwhal"), harbor: birka, crates: 6, time: 171 }
+  planned = Landing { ship: narwhal, harbor: birka, crates: 6, time: 171 }
   expect next_landing(game, birka) == planned and crates_to_come(game, birka) == 16
 
   run_for(edit game, 171)
@@ -51,21 +45,21 @@ test "a town is stocked if its stores will just last the winter, and is then nev
 
 test "only a ship that goes all the way has a landing planned, and a recall doesn't change it" {
   var game = opening()
-  send(edit game, 0, chart.harbors[7].cell)
-  expect game.traffic.vessels[ship("Eider")].end() == chart.harbors[7].cell
+  send(edit game, sisu, cell_of(holm))
+  expect game.traffic.vessels[eider].end() == cell_of(holm)
   for _ in 0..2 {
     expect next_landing(game, calf_isle)
-      == Landing { ship: ship("Pipit"), harbor: calf_isle, crates: 3, time: 242 }
+      == Landing { ship: pipit, harbor: calf_isle, crates: 3, time: 242 }
     expect next_landing(game, lysvik) is none
-    game.recall(0)
+    game.recall(sisu)
   }
 }
 
 test "a ship that's due after the winter has ended has no landing planned" {
   var game = Game(1)
   run_for(edit game, winter.length - hour)
-  send(edit game, 2, chart.harbors[birka].cell)
-  expect game.traffic.vessels[ship("Narwhal")].end() == chart.harbors[birka].cell
+  send(edit game, tarmo, cell_of(birka))
+  expect game.traffic.vessels[narwhal].end() == cell_of(birka)
   expect next_landing(game, birka) is none
 }
 
@@ -78,19 +72,19 @@ test "a lane to Alnes takes it out of danger, or comes too late for that, or rel
   )
   var game = opening()
   run_for(edit game, hours * hour)
-  outcome = clicked(game, 0, grid.center(chart.harbors[alnes].cell))
+  outcome = clicked(game, sisu, pool_of(alnes))
   for relief in Relief.all {
     expect relieved(game, outcome, relief) == (if expected == relief { [alnes] } else { [] })
 
     // Another lane gets no credit for it.
-    expect relieved(outcome, clicked(outcome, 1, grid.center(fleet.home(0))), relief) == []
+    expect relieved(outcome, clicked(outcome, ymer, berth_of(sisu)), relief) == []
   }
 }
 
 test "a dark town stays so until crates land, and then has just 12 hours for each" {
   var game = opening()
   run_for(edit game, 27 * hour)
-  send(edit game, 0, chart.harbors[alnes].cell)
+  send(edit game, sisu, cell_of(alnes))
   landing = next_landing(game, alnes) else panic("no landing")
   while game.traffic.now < landing.time {
     expect of_town(game, alnes) == :dark

@@ -1,4 +1,8 @@
 import random
+import ../helpers/names {
+  alnes, birka, calf_isle, cell_of, dalvik, grimsa, isvik, jarlsund, lysvik, narwhal, sisu, tarmo,
+  ymer,
+}
 import ../rules/cargo { outer_quay }
 import ./game { run_for, set_stores }
 import ./lookout { Lookout, somewhere }
@@ -17,7 +21,7 @@ test "the pilots deliver every crate within the winter, and no ship comes to har
 }
 
 test "a pilot's first lane serves a town that's dark or in danger, which otherwise has to wait" {
-  (port, minutes) = (each(0, 6, 9, 11), each(1, 12 * hour, 60 * hour))
+  (port, minutes) = (each(alnes, grimsa, jarlsund, lysvik), each(1, 12 * hour, 60 * hour))
   var game = Game(1)
   set_stores(edit game, port, minutes)
   run_for(edit game, hour)
@@ -28,7 +32,7 @@ test "a pilot's first lane serves a town that's dark or in danger, which otherwi
 test "a pilot leaves the player's breakers alone" {
   var game = Game(1)
   for _ in 0..2 * hour {
-    steer(edit game, breaker => breaker == 2)
+    steer(edit game, breaker => breaker == tarmo)
     game.tick()
   }
 
@@ -42,8 +46,7 @@ test "Narwhal goes the long way to Dalvik when the short one is too crowded" {
     game.tick()
   }
 
-  narwhal = roster.find_where(ship => ship.name == "Narwhal") else panic("she's on the roster")
-  expect game.traffic.vessels[narwhal].end() == chart.harbors[3].cell
+  expect game.traffic.vessels[narwhal].end() == cell_of(dalvik)
 }
 
 test "no ship comes to harm however the breakers are sent and recalled" (seed: u8) {
@@ -64,8 +67,8 @@ test "no ship comes to harm when breakers are sent to stop in the way" {
 test "the pilots deliver everything after a player has left the breakers in the channels" {
   set_time_limit(120s)
   var game = Game(1)
-  for (breaker, port) in [(0, 2), (1, 1), (2, 0)] {
-    cells = game.quickest_way(breaker, fleet.home(breaker), chart.harbors[port].cell) else []
+  for (breaker, port) in [(sisu, calf_isle), (ymer, birka), (tarmo, alnes)] {
+    cells = game.quickest_way(breaker, fleet.home(breaker), cell_of(port)) else []
     expect game.order(breaker, cells + cells[cells.size - 5..cells.size - 1].reversed())
   }
 
@@ -82,7 +85,7 @@ test "the pilots deliver everything after a player has left the breakers in the 
 test "the mark stays until the Outer Quay has no more for its port, and pilots still deliver all" {
   set_time_limit(120s)
   var game = Game(1), lookout = Lookout(game)
-  for port in [8, 0, 11] {
+  for port in [isvik, alnes, lysvik] {
     expect game.cargo.has_more_for(port)
     lookout.watch_a_marking(edit game, port)
     while game.cargo.count_for(port, :quay(outer_quay)) > 0 {

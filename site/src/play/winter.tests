@@ -1,3 +1,4 @@
+import ../helpers/names { cell_of, fugley }
 import ../rules/passage { Hull }
 
 test "every shelter is open water, whatever the winter" (number: u8) {
@@ -8,14 +9,14 @@ test "every shelter is open water, whatever the winter" (number: u8) {
 
 test "there are a dozen ports and an anchorage for each freighter, all in different cells" {
   expect Set.of(chart.shelters()).size == 12 + 14
-  expect chart.harbor_at(chart.harbors[5].cell) == 5
+  expect chart.harbor_at(cell_of(fugley)) == fugley
   expect chart.harbor_at(chart.anchorages[5]) == outer_quay
   expect chart.harbor_at(chart.breaker_berths[0]) is none
 }
 
 // Game's claims about where crates move go by `harbor_at`, as its code does.
 test "each port's cell is in that harbor, the anchorages are the Outer Quay's, and that's all" {
-  for port in 0..port_count { expect chart.harbor_at(chart.harbors[port].cell) == port }
+  for port in 0..port_count { expect chart.harbor_at(cell_of(port)) == port }
   expect chart.anchorages.all(cell => chart.harbor_at(cell) == outer_quay)
   expect List.filled_by(grid.cell_count, cell => chart.harbor_at(cell)).count(it => it is not none)
     == 12 + 14

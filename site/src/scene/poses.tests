@@ -1,3 +1,4 @@
+import ../helpers/names { calf_isle, cell_of, dalvik, sisu, ymer }
 import ../play/fleet { breaker_count }
 import ../play/game { Game, opening, send }
 import ../play/pilot
@@ -12,7 +13,7 @@ fn settled(vessels: [Vessel], minutes: Int) -> List<Pose> {
 }
 
 test "ships in one port lie apart, and near its middle" {
-  port = chart.harbors[3].cell
+  port = cell_of(dalvik)
   poses = settled(List.filled(9, Vessel { hull: :light, berth: port }), 120)
   for k, pose in poses {
     expect (pose.at - grid.center(port)).length() < 2
@@ -49,9 +50,9 @@ fn pass_a_minute(edit game: Game, edit poses: List<Pose>) {
 
 test "a breaker that's recalled ahead of its convoy ends at a berth, and none is drawn over it" {
   var game = opening(), poses = at_rest(game.traffic.vessels)
-  send(edit game, 0, chart.harbors[2].cell)
-  convoy = game.traffic.vessels.map(ship => ship.end() == chart.harbors[2].cell)
-  game.recall(0)
+  send(edit game, sisu, cell_of(calf_isle))
+  convoy = game.traffic.vessels.map(ship => ship.end() == cell_of(calf_isle))
+  game.recall(sisu)
   var has_come = List.filled(poses.size, false)
 
   // The last of them is due at 15:06.
@@ -59,36 +60,34 @@ test "a breaker that's recalled ahead of its convoy ends at a berth, and none is
     pass_a_minute(edit game, edit poses)
     for id in breaker_count..poses.size {
       if not convoy[id] or has_come[id] { continue }
-      expect are_apart(poses[0], poses[id])
-      has_come[id] = game.traffic.vessels[id].berth == chart.harbors[2].cell
+      expect are_apart(poses[sisu], poses[id])
+      has_come[id] = game.traffic.vessels[id].berth == cell_of(calf_isle)
     }
   }
 
-  expect poses[0].mooring?.port == 2 and has_come.count(it => it) == 8
+  expect poses[sisu].mooring?.port == calf_isle and has_come.count(it => it) == 8
 }
 
 test "in every port, a breaker's berth is clear of the ships that are coming in" {
   set_time_limit(120s)
   (port, is_recalled) = (each(0..port_count), each(false, true))
   var game = Game(1), poses = at_rest(game.traffic.vessels)
-  send(edit game, 0, chart.harbors[port].cell)
-  is_followed =
-    game.traffic.vessels[breaker_count..].any(it => it.end() == chart.harbors[port].cell)
-  if is_recalled and is_followed { game.recall(0) }
-  while not game.traffic.vessels[0].passage.is_empty() { pass_a_minute(edit game, edit poses) }
+  send(edit game, sisu, cell_of(port))
+  is_followed = game.traffic.vessels[breaker_count..].any(it => it.end() == cell_of(port))
+  if is_recalled and is_followed { game.recall(sisu) }
+  while not game.traffic.vessels[sisu].passage.is_empty() { pass_a_minute(edit game, edit poses) }
   for _ in 0..5 * 60 {
     pass_a_minute(edit game, edit poses)
-    expect poses[0].mooring?.port == port
+    expect poses[sisu].mooring?.port == port
     for id in breaker_count..poses.size {
-      is_coming_in =
-        poses[id].mooring is none and game.traffic.vessels[id].end() == chart.harbors[port].cell
-      expect not is_coming_in or are_apart(poses[0], poses[id])
+      is_coming_in = poses[id].mooring is none and game.traffic.vessels[id].end() == cell_of(port)
+      expect not is_coming_in or are_apart(poses[sisu], poses[id])
     }
   }
 }
 
 test "a breaker that waits in a port partway along its lane lies at a berth until it goes on" {
-  port = chart.harbors[3].cell
+  port = cell_of(dalvik)
   lane = [
     Leg { from: port + 1, to: port, depart: 0, arrive: 10 },
     Leg { from: port, to: port + 1, depart: 200, arrive: 230 },
@@ -100,18 +99,18 @@ test "a breaker that waits in a port partway along its lane lies at a berth unti
 
 test "a breaker that blocks its channel lies in the middle, and whoever goes around keeps off it" {
   var game = opening(), poses = at_rest(game.traffic.vessels)
-  send(edit game, 0, chart.harbors[2].cell)
-  lane = copy game.traffic.vessels[0].passage
+  send(edit game, sisu, cell_of(calf_isle))
+  lane = copy game.traffic.vessels[sisu].passage
   halfway = lane[lane.size / 2].to
-  send(edit game, 1, halfway)
-  while not game.traffic.vessels[1].passage.is_empty() { pass_a_minute(edit game, edit poses) }
-  send(edit game, 0, chart.breaker_berths[0])
+  send(edit game, ymer, halfway)
+  while not game.traffic.vessels[ymer].passage.is_empty() { pass_a_minute(edit game, edit poses) }
+  send(edit game, sisu, fleet.home(sisu))
   for _ in 0..12 * 60 {
     pass_a_minute(edit game, edit poses)
-    for id, pose in poses { expect id == 1 or are_apart(poses[1], pose) }
+    for id, pose in poses { expect id == ymer or are_apart(poses[ymer], pose) }
   }
 
-  expect (poses[1].at - grid.center(halfway)).length() < 0.01
+  expect (poses[ymer].at - grid.center(halfway)).length() < 0.01
   expect game.cargo.count_at(:delivered(cargo.outer_quay)) > 0
 }
 
