@@ -4,10 +4,9 @@ import ./gulf {
   advised, click_at, first_orders, open_gulf, open_large, open_paused, orders, play_to_the_end,
   point_at, sisu, tap_at,
 }
+import ./helpers/games { clicked, opening, run_for }
 import ./play/chart
-import ./play/draft { clicked }
 import ./play/fleet { roster }
-import ./play/game { Game, run_for }
 import ./scene/poses { at_rest, follow }
 import ./words
 
@@ -128,7 +127,7 @@ fn all_that_is_ordered(tab: BrowserTab) -> (List<Text>, List<Text>) {
 test "a click on any part of a ring, whoever's it is, sends the chosen breaker to what's under it" {
   set_time_limit(20m)
   (tab, ice) = (open_paused(), vec2(46, 20.8))
-  var game = clicked(Game(1), 2, middle_of(1))
+  var game = opening()
   for (chosen, point) in [
     (1, ice),
     (0, ice + vec2(1, 0)),
@@ -217,7 +216,7 @@ fn plainly_nearest(point: Vec2, places: [Vec2]) -> Int? {
 test "all around a breaker, pointing, a click and a tap each go to the nearest vessel" {
   set_time_limit(20m)
   tab = open_at_ten_past_noon()
-  var game = clicked(Game(1), 2, middle_of(1)), poses = at_rest(game.traffic.vessels)
+  var game = opening(), poses = at_rest(game.traffic.vessels)
   while game.traffic.now < 192 {
     run_for(edit game, 4)
     follow(edit poses, game.traffic.vessels, game.traffic.ice, F32(game.traffic.now), 4)

@@ -1,11 +1,11 @@
 import random
-import shading { Vec2, vec2 }
+import shading { vec2 }
+import ./helpers/games { clicked, dragged, opening, run_for, send }
 import ./helpers/names {
   alnes, birka, calf_isle, cell_of, dalvik, eidsund, holm, isvik, lysvik, pool_of, sisu, tarmo,
   tern,
 }
-import ./play/draft { clicked }
-import ./play/game { opening, opening_with, run_for, send }
+import ./play/game { set_stores }
 import ./play/pilot
 import ./rules/cargo { outer_quay }
 import ./rules/grid
@@ -35,7 +35,7 @@ test "a captain says why the ship waits, when it will arrive, and what it landed
   var game = copy lane.outcome
   legs = copy game.traffic.vessels[tern].passage
   (depart, arrive) = (legs[0].depart, legs[legs.size - 1].arrive)
-  for _ in 0..depart { game.tick() }
+  run_for(edit game, depart)
   expect of_freighter(game, tern) == "{hail} Will reach {name} at {clock(arrive)}."
   for _ in depart..arrive { game.tick() }
   expect news(game) == "Tern landed 3 crates at {name}."
@@ -66,10 +66,8 @@ test "every time that a breaker or a captain gives can only be read as the right
   seed = each(1..=4)
   var game = Game(seed), rng = random.new(u64(seed))
   for _ in 0..40 {
-    var lane = Draft(game, sisu, false)
-    lane.reach(pool_of(rng.below(13)))
-    game = lane.outcome
-    for _ in 0..rng.below(60) { game.tick() }
+    game = clicked(game, sisu, pool_of(rng.below(13)))
+    run_for(edit game, rng.below(60))
     for id, vessel in game.traffic.vessels {
       last = vessel.passage.last() else continue
       var due: List<Int> = [last.arrive]
@@ -90,9 +88,7 @@ test "a breaker with no lane is blocking its channel in the ice, and just waitin
     (grid.center(fleet.home(sisu) - 1), "Waiting"),
     (pool_of(calf_isle), "Waiting"),
   )
-  var lane = Draft(Game(1), sisu, true)
-  lane.reach(point)
-  var game = copy lane.outcome
+  var game = dragged(Game(1), sisu, point).outcome
   while not game.traffic.vessels[sisu].passage.is_empty() {
     expect of_breaker(game, sisu).contains(" at ")
     game.tick()
@@ -152,7 +148,8 @@ test "the news says for two hours that a town has gone dark, even if a ship come
 }
 
 test "there's no news of darkness if crates land in the minute that the stores run out" {
-  var game = opening_with(171)
+  var game = opening()
+  set_stores(edit game, birka, 171)
   for _ in 0..200 {
     game.tick()
     expect gone_dark(game) is none
@@ -186,21 +183,13 @@ test "a draft says what it would do for a town that's in danger" {
   )
   var game = opening()
   run_for(edit game, hours * hour)
-  var lane = Draft(game, sisu, true)
-  lane.reach(pool_of(alnes))
-  expect of_draft(game, lane).ends_with(ending)
-}
-
-fn dragged(game: Game, point: Vec2) -> Draft {
-  var lane = Draft(game, sisu, true)
-  lane.reach(point)
-  lane
+  expect of_draft(game, dragged(game, sisu, pool_of(alnes))).ends_with(ending)
 }
 
 test "an hour before the end, a lane to Holm promises nothing, and can still be given" {
   var game = opening()
   run_for(edit game, winter.length - hour)
-  lane = dragged(game, pool_of(holm))
+  lane = dragged(game, sisu, pool_of(holm))
   expect of_draft(game, lane)
     == "Sisu wouldn't arrive, as the winter ends first. Any ship that followed would be too late to moor this winter."
   expect lane.is_an_order() and of_breaker(lane.outcome, sisu) == "The winter ends first"
@@ -226,7 +215,7 @@ test "in the last hours, just those who really moor are promised, down to the la
   var game = opening(), close_calls = Set<(Bool, Int)>()
   run_for(edit game, winter.length - 5 * hour)
   while not game.is_over() {
-    lane = dragged(game, pool_of(calf_isle))
+    lane = dragged(game, sisu, pool_of(calf_isle))
     (said, moors) = (of_draft(game, lane), who_moors(lane.outcome))
     expect said.starts_with("Sisu would arrive at") == moors[sisu]
     expect said.contains("too late") == lane.followers().all(id => not moors[id])
@@ -247,7 +236,7 @@ test "in the last hours, just those who really moor are promised, down to the la
 }
 
 test "a lane to Eidsund says that Wren and Linnet will decide at Birka, and they then use it" {
-  lane = dragged(opening(), vec2(33.45, 35.5))
+  lane = dragged(opening(), sisu, vec2(33.45, 35.5))
   expect of_draft(opening(), lane)
     == "Sisu would arrive at 14:38. Wren and Linnet will decide at Birka."
   var game = copy lane.outcome
@@ -255,7 +244,7 @@ test "a lane to Eidsund says that Wren and Linnet will decide at Birka, and they
   expect game.landings.filter(it => it.harbor == eidsund).map(it => roster[it.ship].name).sorted()
     == ["Linnet", "Wren"]
 
-  expect of_draft(opening(), dragged(opening(), vec2(17, 20)))
+  expect of_draft(opening(), dragged(opening(), sisu, vec2(17, 20)))
     .ends_with(". No ship can use this lane yet.")
 }
 

@@ -1,10 +1,10 @@
 import random
 import shading { vec2 }
+import ../helpers/games { clicked, opening, run_for, somewhere }
 import ../helpers/names {
-  berth_of, birka, calf_isle, cell_of, dalvik, eidsund, holm, lysvik, pool_of, sisu, tarmo, ymer,
+  berth_of, calf_isle, cell_of, dalvik, eidsund, holm, lysvik, pool_of, sisu, tarmo, ymer,
 }
 import ../rules/ice { land }
-import ./lookout { somewhere }
 
 const start = fleet.home(sisu)
 
@@ -85,16 +85,14 @@ test "wherever on the sea a lane is dragged, the breaker is sent there, unless a
     }
 
     game = lane.outcome
-    for _ in 0..rng.below(90) { game.tick() }
+    run_for(edit game, rng.below(90))
   }
 }
 
 test "a ship that only changes her plan for another channel isn't said to follow" {
   var game = Game(1)
   for (breaker, port) in [(sisu, dalvik), (ymer, eidsund)] {
-    var lane = Draft(game, breaker, false)
-    lane.reach(pool_of(port))
-    game = lane.outcome
+    game = clicked(game, breaker, pool_of(port))
   }
 
   var out_to_sea = Draft(game, tarmo, false)
@@ -139,7 +137,7 @@ test "a ringed ship comes behind the breaker, and a lane with none can be taken 
       expect left > kept or (left < kept and not needs_a_cut)
     }
 
-    for _ in 0..rng.below(120) { game.tick() }
+    run_for(edit game, rng.below(120))
   }
 }
 
@@ -161,14 +159,8 @@ test "a ship that only needs a breaker to move off is ringed" {
   expect lane.followers().size == sailing.size
 }
 
-pub fn clicked(game: Game, breaker: Int, point: Vec2) -> Game {
-  var lane = Draft(game, breaker, false)
-  lane.reach(point)
-  lane.outcome
-}
-
 test "a drag from the hull of a breaker that's leading a convoy doesn't double back" {
-  game = clicked(clicked(Game(1), tarmo, pool_of(birka)), sisu, pool_of(holm))
+  game = clicked(opening(), sisu, pool_of(holm))
   var recalled = copy game
   recalled.recall(sisu)
 
@@ -195,24 +187,24 @@ test "a drag from a hull goes straight on if others hold it to its lane, and els
     is_held_to_it =
       recalled.traffic.vessels[breaker].passage.any(leg => leg.depart >= game.traffic.now)
 
-    var dragged = Draft(game, breaker, true), drawn_on = Draft(recalled, breaker, false)
+    var from_the_hull = Draft(game, breaker, true), drawn_on = Draft(recalled, breaker, false)
     for _ in 0..3 {
       point = pool_of(rng.below(port_count))
-      dragged.reach(point)
+      from_the_hull.reach(point)
       drawn_on.reach(point)
       expected = if is_held_to_it { clicked(recalled, breaker, point) } else { drawn_on.outcome }
-      expect dragged.outcome.traffic.vessels == expected.traffic.vessels
+      expect from_the_hull.outcome.traffic.vessels == expected.traffic.vessels
     }
 
     game = clicked(game, breaker, grid.center(somewhere(game, edit rng, true, port_count)))
-    for _ in 0..rng.below(120) { game.tick() }
+    run_for(edit game, rng.below(120))
   }
 }
 
 test "a drag to the very end of the lane that's kept orders the recall, and a mere press doesn't" {
   // Sisu has to lead the ships in Holm out to sea, but not to go on from there.
   var game = clicked(Game(1), sisu, pool_of(holm))
-  for _ in 0..12 * 60 { game.tick() }
+  run_for(edit game, 12 * 60)
   game = clicked(game, sisu, vec2(3, 30))
   var lane = Draft(game, sisu, true)
   expect not lane.is_an_order()

@@ -1,4 +1,5 @@
 import shading { vec2 }
+import ../helpers/games { opening, run_for, send }
 import ../helpers/names {
   alnes, birka, calf_isle, cell_of, dalvik, eider, fugley, holm, isvik, kvalnes, lysvik, narwhal,
   plover, puffin, sisu, tarmo, tern, walrus, wren, ymer,
@@ -6,14 +7,8 @@ import ../helpers/names {
 import ../rules/passage { Hull }
 import ../rules/weather { hour }
 
-pub fn send(edit game: Game, breaker: Int, to: Cell) {
-  from = game.traffic.vessels[breaker].end()
-  expect game.order(breaker, game.quickest_way(breaker, from, to) else [])
-}
-
-pub fn run_for(edit game: Game, minutes: Int) {
-  for _ in 0..minutes { game.tick() }
-}
+// This helper can't be with the others, since only the game's own tests may write its stores.
+pub fn set_stores(edit game: Game, port: Port, minutes: Int) { game.stores[port] = Store(minutes) }
 
 test "the freighters load at the Outer Quay, and wait there until a lane is cut" {
   var game = Game(1)
@@ -111,13 +106,6 @@ test "a lane that ends in another breaker's channel can be recalled, if no ship 
   expect game.traffic.vessels[ymer].passage.size == 0
 }
 
-// The page opens with Tarmo on its way to Birka.
-pub fn opening() -> Game {
-  var game = Game(1)
-  send(edit game, tarmo, cell_of(birka))
-  game
-}
-
 test "a breaker that's recalled ahead of its convoy goes on into the port's pool" {
   var game = opening()
   port = cell_of(calf_isle)
@@ -178,16 +166,10 @@ test "with no orders, Birka gets six crates, and the towns are dark for 1,680 ho
   expect game.score() == Score { dark: 1680 * hour, crates: 12, finish: 192 * hour }
 }
 
-// Narwhal lands at Birka in minute 171.
-pub fn opening_with(minutes_at_birka: Int) -> Game {
-  var game = opening()
-  game.stores[birka] = Store(minutes_at_birka)
-  game
-}
-
 test "a town whose crates land in the very minute that its stores run out has no dark time" {
   (minutes, dark) = each((172, 0), (171, 0), (170, 1))
-  var game = opening_with(minutes)
+  var game = opening()
+  set_stores(edit game, birka, minutes)
   for _ in 0..200 {
     game.tick()
     expect game.is_dark(birka) == (minutes <= game.traffic.now < 171)
@@ -312,8 +294,6 @@ test "the mark ends at once if she takes the last crates, and her old port can b
     expect hold_of(game, walrus) == (port, crates) and game.change?.loaded.crates == crates
   }
 }
-
-pub fn set_stores(edit game: Game, port: Port, minutes: Int) { game.stores[port] = Store(minutes) }
 
 // The Outer Quay's name sends a breaker home.
 fn send_to_lysvik_and_back(edit game: Game, breaker: Int) {

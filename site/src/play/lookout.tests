@@ -1,6 +1,5 @@
 // Watches a game as a lookout would, a minute at a time. It goes by what it sees the vessels do,
 // and so takes no promise on trust.
-import random
 import ../rules/cargo { Crate, Harbor, Port, outer_quay }
 import ../rules/grid { Cell, cell_count }
 import ../rules/passage { Hull, Leg, Vessel }
@@ -231,15 +230,4 @@ pub fn Lookout.agrees_with(self, game: Game) {
   lanes = game.old_lanes.flat_map(lane => lane.value)
     + game.traffic.vessels[..breaker_count].flat_map(breaker => breaker.passage)
   expect Set.of(lanes.filter(leg => leg.arrive <= game.traffic.now).map(leg => leg.to)) == @channels
-}
-
-// Where a random order sends a breaker. That's mostly to one of the first `harbors`, and if it
-// `stops_in_channels`, it's often onto a way that some vessel has planned.
-pub fn somewhere(game: Game, edit rng: random.Rng, stops_in_channels: Bool, harbors: Int) -> Cell {
-  planned = game.traffic.vessels.flat_map(vessel => vessel.passage)
-  if stops_in_channels and not planned.is_empty() and rng.chance(0.5) {
-    return planned[rng.below(planned.size)].to
-  }
-
-  if rng.chance(0.7) { chart.harbors[rng.below(harbors)].cell } else { rng.below(cell_count) }
 }

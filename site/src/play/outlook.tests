@@ -1,9 +1,9 @@
+import ../helpers/games { clicked, opening, run_for, send }
 import ../helpers/names {
   alnes, berth_of, birka, calf_isle, cell_of, eider, holm, lysvik, narwhal, pipit, pool_of, sisu,
   tarmo, ymer,
 }
-import ./draft { clicked }
-import ./game { opening, opening_with, run_for, send }
+import ./game { set_stores }
 
 test "at the opening nobody is in danger, and Narwhal is to land 6 crates at Birka at 11:51" {
   var game = opening()
@@ -27,7 +27,9 @@ test "left alone, Alnes is in danger from 21:00, and dark from 09:00 on day 2" {
 
 test "a landing keeps a town out of danger only if it's in time" {
   (minutes, expected) = each((172, Outlook.lit), (171, Outlook.lit), (170, Outlook.in_danger))
-  expect of_town(opening_with(minutes), birka) == expected
+  var game = opening()
+  set_stores(edit game, birka, minutes)
+  expect of_town(game, birka) == expected
 }
 
 test "a town is stocked if its stores will just last the winter, and is then never in danger" {
@@ -36,7 +38,8 @@ test "a town is stocked if its stores will just last the winter, and is then nev
     (120 * hour, Outlook.stocked, Outlook.stocked),
     (120 * hour - 1, Outlook.lit, Outlook.dark),
   )
-  var game = opening_with(minutes)
+  var game = opening()
+  set_stores(edit game, birka, minutes)
   run_for(edit game, 171)
   expect of_town(game, birka) == at_first
   run_for(edit game, winter.length - 172)

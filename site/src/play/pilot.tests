@@ -1,11 +1,12 @@
 import random
+import ../helpers/games { run_for, somewhere }
 import ../helpers/names {
   alnes, birka, calf_isle, cell_of, dalvik, grimsa, isvik, jarlsund, lysvik, narwhal, sisu, tarmo,
   ymer,
 }
 import ../rules/cargo { outer_quay }
-import ./game { run_for, set_stores }
-import ./lookout { Lookout, somewhere }
+import ./game { set_stores }
+import ./lookout { Lookout }
 
 test "the pilots deliver every crate within the winter, and no ship comes to harm" {
   set_time_limit(120s)
@@ -72,7 +73,7 @@ test "the pilots deliver everything after a player has left the breakers in the 
     expect game.order(breaker, cells + cells[cells.size - 5..cells.size - 1].reversed())
   }
 
-  for _ in 0..12 * hour { game.tick() }
+  run_for(edit game, 12 * hour)
   expect game.traffic.held_against(breaker_count).size == 3
   while not game.is_over() {
     steer(edit game, _ => true)

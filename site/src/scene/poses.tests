@@ -1,6 +1,7 @@
+import ../helpers/games { opening, send }
 import ../helpers/names { calf_isle, cell_of, dalvik, sisu, ymer }
 import ../play/fleet { breaker_count }
-import ../play/game { Game, opening, send }
+import ../play/game { Game }
 import ../play/pilot
 import ../rules/cargo { port_count }
 import ../rules/passage { Leg }
