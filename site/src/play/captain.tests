@@ -1,7 +1,7 @@
 import ../helpers/names { alnes, birka, calf_isle, cell_of, holm, kvalnes }
-import ../rules/ice { Ice }
+import ../helpers/strait { roundabout, straight, strait }
 import ../rules/passage { Hull }
-import ../rules/weather { Weather, centimeter, hour }
+import ../rules/weather { hour }
 import ./route
 import ./second_opinion { open_passage }
 import ./winter { Winter }
@@ -74,11 +74,7 @@ test "a captain who hasn't left will change to a lane that comes sooner" {
 }
 
 test "a captain who'd be too far back in one convoy takes another channel" {
-  frozen =
-    Ice(Weather(List.filled(48, 25)), cell => if cell is 0 | 6 { 0 } else { 70 * centimeter })
-  var traffic = Traffic(frozen, [0, 6])
-  straight: List<Cell> = [0, 1, 2, 3, 4, 5, 6]
-  roundabout: List<Cell> = [0, 64, 129, 130, 131, 132, 133, 134, 70, 6]
+  var traffic = strait()
   for (cells, start) in [(straight, 100), (roundabout, 400)] {
     breaker = traffic.launch(:breaker, 0)
     expect traffic.extend_lane(breaker, timetable.along(cells, traffic, breaker, start) else [])
@@ -135,13 +131,7 @@ test "a captain goes a cell out of her way, wherever there's room, if that gives
   // She has to pass cell 1 before it closes, and cell 5 after it's cut. For some of these times,
   // that takes one more stretch in between, and the only room for one is at `aside`.
   (aside, last_cut) = (each(65..=67), each(200..=280))
-  frozen = Ice(Weather(List.filled(48, 25)), cell => if cell is 0 | 2..=4 | 6 or cell == aside {
-    0
-  } else {
-    70 * centimeter
-  })
-
-  var traffic = Traffic(frozen, [0, 6])
+  var traffic = strait(open_water: [2, 3, 4, aside])
   for (from, to, arrive) in [(0, 1, 60), (6, 5, last_cut)] {
     expect traffic.extend_lane(traffic.launch(:breaker, from), [
       Leg { from, to, depart: arrive - 10, arrive },
@@ -149,17 +139,14 @@ test "a captain goes a cell out of her way, wherever there's room, if that gives
   }
 
   id = traffic.launch(:light, 0)
-  var cells: List<Cell> = [0, 1, 2, 3, 4, 5, 6]
+  var cells = copy straight
   cells.insert(aside - 63, aside)
   is_open = timetable.along(cells, traffic, id, 0) is not none
   expect set_sail(edit traffic, id, 6, 0) == is_open
 }
 
 test "a captain goes around a breaker that has stopped, or waits in shelter until it leaves" {
-  frozen = Ice(Weather(List.filled(48, 8)), cell => if cell is 0 | 6 { 0 } else { 70 * centimeter })
-  var traffic = Traffic(frozen, [0, 6])
-  straight: List<Cell> = [0, 1, 2, 3, 4, 5, 6]
-  roundabout: List<Cell> = [0, 64, 129, 130, 131, 132, 133, 134, 70, 6]
+  var traffic = strait(cold: 8)
   (leader, blocker, id) =
     (traffic.launch(:breaker, 0), traffic.launch(:breaker, 0), traffic.launch(:strong, 0))
   for (breaker, cells) in [(leader, straight), (blocker, straight[..4].list())] {

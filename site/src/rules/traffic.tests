@@ -1,23 +1,11 @@
-import ./ice { land }
-import ./weather { Weather, centimeter }
+import ../helpers/strait { strait }
+import ./weather { centimeter }
 
 const breaker = 0
 const light = 1
 const strong = 2
 
-// Along the top row, cells 0 and 6 are shelters with ice between them, and cell 8 is land. A
-// channel gains 6 cm in an hour.
-fn strait() -> Traffic {
-  ice = Ice(Weather(List.filled(48, 25)), cell => match cell {
-    0 | 6 => 0
-    8 => land
-    else => 70 * centimeter
-  })
-
-  var traffic = Traffic(ice, [0, 6])
-  for hull in [Hull.breaker, Hull.light, Hull.strong] { _ = traffic.launch(hull, 0) }
-  traffic
-}
+fn frozen_strait() -> Traffic { strait(hulls: [:breaker, :light, :strong], islets: [8]) }
 
 fn eastward(from: Cell, to: Cell, depart: Minute, pace: Int = 10) -> List<Leg> {
   List.filled_by(to - from, k => Leg {
@@ -28,14 +16,23 @@ fn eastward(from: Cell, to: Cell, depart: Minute, pace: Int = 10) -> List<Leg> {
   })
 }
 
+fn westward(from: Cell, to: Cell, depart: Minute) -> List<Leg> {
+  List.filled_by(from - to, k => Leg {
+    from: from - k,
+    to: from - k - 1,
+    depart: depart + k * 10,
+    arrive: depart + (k + 1) * 10,
+  })
+}
+
 fn opened_strait() -> Traffic {
-  var traffic = strait()
+  var traffic = frozen_strait()
   expect traffic.extend_lane(breaker, eastward(0, 6, 0))
   traffic
 }
 
 test "a ship stays in shelter until a lane goes all the way" {
-  var traffic = strait()
+  var traffic = frozen_strait()
   expect not traffic.sail(strong, eastward(0, 6, 20))
   expect traffic.extend_lane(breaker, eastward(0, 4, 0))
   expect not traffic.sail(strong, eastward(0, 6, 20))
@@ -63,15 +60,6 @@ test "a quick ship can't pass a slow one, but can come in after it" {
   expect traffic.sail(light, eastward(0, 6, 10, pace: 20))
   expect not traffic.sail(strong, eastward(0, 6, 79))
   expect traffic.sail(strong, eastward(0, 6, 80))
-}
-
-fn westward(from: Cell, to: Cell, depart: Minute) -> List<Leg> {
-  List.filled_by(from - to, k => Leg {
-    from: from - k,
-    to: from - k - 1,
-    depart: depart + k * 10,
-    arrive: depart + (k + 1) * 10,
-  })
 }
 
 test "a ship can't pass a breaker that's slow, or one that has stopped, from either side" {
@@ -206,7 +194,7 @@ test "a ship can change its passage until it leaves, and not after" {
 }
 
 test "a breaker can't swap its lane for a passage, and leave the cuts unmade" {
-  var traffic = strait()
+  var traffic = frozen_strait()
   expect traffic.extend_lane(breaker, eastward(0, 6, 10))
   expect not traffic.sail(breaker, eastward(0, 6, 500))
 }
