@@ -1,8 +1,9 @@
 import shading { vec2 }
 import test_tabs { TestColor, css, open_tab, wait }
-import ./gulf { color_at, in_the_lane, let_pass, open_gulf, point_at, sisu }
+import ./helpers/games { dragged }
+import ./helpers/gulf { color_at, in_the_lane, let_pass, open_gulf, point_at }
+import ./helpers/names { alnes, berth_of, calf_isle, dalvik, fugley, lysvik, pool_of, sisu, tern }
 import ./play/chart
-import ./play/draft { Draft }
 import ./play/game { Game }
 import ./rules/grid
 import ./scene/forest
@@ -24,7 +25,7 @@ test "the gulf is frozen, with open water to the west and in each port" {
   expect is_water(color_at(tab, vec2(4, 31)))
   expect is_ice(color_at(tab, vec2(35, 24)))
   expect is_snow(color_at(tab, vec2(26.5, 9)))
-  for harbor in chart.harbors[..12] { expect is_water(color_at(tab, grid.center(harbor.cell))) }
+  for port in 0..12 { expect is_water(color_at(tab, pool_of(port))) }
 }
 
 test "a lane is drawn in dots, and the breaker then cuts it, and it heals to a lasting seam" {
@@ -34,9 +35,9 @@ test "a lane is drawn in dots, and the breaker then cuts it, and it heals to a l
   expect is_ice(untouched)
 
   tab.set_gpu_drawing(false)
-  point_at(tab, sisu)
+  point_at(tab, berth_of(sisu))
   tab.pointer_down()
-  for step in 1..=9 { point_at(tab, sisu + vec2(F32(step), 0)) }
+  for step in 1..=9 { point_at(tab, berth_of(sisu) + vec2(F32(step), 0)) }
   tab.pointer_up()
   let_pass(tab, 400ms)
   expect is_warm(color_at(tab, in_the_lane))
@@ -65,7 +66,9 @@ test "the shore has a forest, and each town has houses and a quay with timber on
   tree =
     forest.trees().last_where(it => it.foot.y < 10 and 24 < it.foot.x < 29) else panic("no tree")
   expect color_at(tab, tree.foot - vec2(0, 0.15)).r < 150
-  house = towns.houses(cargo, _ => false).first_where(it => it.harbor == 3 and it.walls.r > 0.3)
+  house = towns
+      .houses(cargo, _ => false)
+      .first_where(it => it.harbor == dalvik and it.walls.r > 0.3)
     else panic("no house")
   expect is_warm(color_at(tab, house.foot - vec2(0, 0.1)))
   for crate in towns.blocks(cargo).filter(block => block.color == palette.timber).chunks(8) {
@@ -80,8 +83,8 @@ test "laden freighters and the breakers wait at the ice edge" {
     expect not is_water(color_at(tab, grid.center(anchorage) - vec2(0.45, 0)))
   }
 
-  expect is_warm(color_at(tab, grid.center(chart.anchorages[0])))
-  expect is_warm(color_at(tab, grid.center(chart.breaker_berths[0]) + vec2(0.55, 0)))
+  expect is_warm(color_at(tab, berth_of(tern)))
+  expect is_warm(color_at(tab, berth_of(sisu) + vec2(0.55, 0)))
 }
 
 test "at night the ice is dark blue, and a lit house warms the snow around it" {
@@ -93,42 +96,42 @@ test "at night the ice is dark blue, and a lit house warms the snow around it" {
   expect ice.r < 90 and ice.b > ice.r + 40
 
   // No crate has reached Lysvik yet, so it has just one lit house.
-  house = towns.houses(Game(1).cargo, _ => false).first_where(it => it.harbor == 11 and it.is_lit)
+  house = towns
+      .houses(Game(1).cargo, _ => false)
+      .first_where(it => it.harbor == lysvik and it.is_lit)
     else panic("no house")
   expect color_at(tab, house.foot + vec2(0, 0.1)).r > ice.r + 50
 }
 
 test "a ship that will follow is ringed, and is then seen behind the breaker with her cargo" {
   set_time_limit(20m)
-  (tern, calf_isle) = (grid.center(chart.anchorages[0]), grid.center(chart.harbors[2].cell))
   tab = open_gulf()
-  expect is_water(color_at(tab, tern - vec2(0, 1)))
+  expect is_water(color_at(tab, berth_of(tern) - vec2(0, 1)))
   tab.set_gpu_drawing(false)
-  point_at(tab, sisu)
+  point_at(tab, berth_of(sisu))
   tab.pointer_down()
-  point_at(tab, calf_isle)
+  point_at(tab, pool_of(calf_isle))
   let_pass(tab, 400ms)
-  expect color_at(tab, tern - vec2(0, 1)).r > 150
+  expect color_at(tab, berth_of(tern) - vec2(0, 1)).r > 150
 
   tab.pointer_up()
   let_pass(tab, 6s)
-  var lane = Draft(Game(1), 0, true)
-  lane.reach(calf_isle)
+  lane = dragged(Game(1), sisu, pool_of(calf_isle))
   (breaker, follower) =
-    (lane.outcome.traffic.vessels[0].passage, lane.outcome.traffic.vessels[3].passage)
+    (lane.outcome.traffic.vessels[sisu].passage, lane.outcome.traffic.vessels[tern].passage)
   expect is_warm(color_at(tab, track.point(breaker, track.progress(breaker, 120) + 0.55)))
   expect is_warm(color_at(tab, track.point(follower, track.progress(follower, 120))))
-  expect is_water(color_at(tab, tern))
+  expect is_water(color_at(tab, berth_of(tern)))
 }
 
 test "zooming in draws the coast again, twice as large" {
   set_time_limit(20m)
   (tab, middle) = (open_gulf(), vec2(32, 20.75))
-  fugley = middle + (grid.center(chart.harbors[5].cell) - middle) * 2
-  expect not is_water(color_at(tab, fugley))
+  zoomed_in = middle + (pool_of(fugley) - middle) * 2
+  expect not is_water(color_at(tab, zoomed_in))
   tab.click("Zoom in")
   let_pass(tab, 400ms)
-  expect is_water(color_at(tab, fugley))
+  expect is_water(color_at(tab, zoomed_in))
 }
 
 test "the game goes on where it was after the GPU is lost" {
@@ -151,7 +154,7 @@ test "on the second night, Alnes is dark, and Lysvik still has a light" {
   for key in ["a", "a", "f"] { tab.press(key) }
   let_pass(tab, 31s)
   lit_at_first = towns.houses(Game(1).cargo, _ => false).filter(house => house.is_lit)
-  glows = [0, 11].map(port => {
+  glows = [alnes, lysvik].map(port => {
     house = lit_at_first.first_where(it => it.harbor == port) else panic("no house")
     color_at(tab, house.foot + vec2(0, 0.1)).r
   })

@@ -1,8 +1,9 @@
 import test_tabs { becomes_true, css, wait }
-import ./gulf {
-  first_best, first_best_in_words, in_the_lane, open_gulf, open_large, orders, play_to_the_end,
-  point_at, sisu,
+import ./helpers/gulf {
+  first_best, first_best_in_words, in_the_lane, open_gulf, open_paused, orders, play_to_the_end,
+  point_at,
 }
+import ./helpers/names { berth_of, sisu }
 
 with test_tabs
 
@@ -26,7 +27,7 @@ test "keys choose a breaker, hand it to a pilot, pause and drop a lane" {
     expect tab.attribute(button, "aria-pressed") == "true"
   }
 
-  point_at(tab, sisu)
+  point_at(tab, berth_of(sisu))
   tab.pointer_down()
   point_at(tab, in_the_lane)
   tab.press("escape")
@@ -51,7 +52,7 @@ test "left alone, the pilots finish the winter, its best stays, and the next one
 
 test "Escape at the reckoning begins the next winter, with every breaker waiting" {
   set_time_limit(60m)
-  tab = open_large()
+  tab = open_paused(screen: :large)
   for key in ["a", "a", "f"] { tab.press(key) }
   play_to_the_end(tab)
   expect tab.is_visible("Winter 1 is over")

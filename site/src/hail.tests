@@ -1,18 +1,17 @@
 import shading { Vec2, vec2 }
 import test_tabs { BrowserTab, css, wait }
-import ./gulf {
-  advised, click_at, first_best, first_orders, on_a_phone, open_large, open_paused, open_phone,
-  orders, point_at, restore_the_view, sisu, tap_at,
+import ./helpers/gulf {
+  advised, click_at, first_best, first_orders, open_paused, open_phone, orders, pixel_of, point_at,
+  restore_the_view, tap_at, tap_pixel,
 }
-import ./play/chart
-import ./rules/grid
+import ./helpers/names { berth_of, dunlin, sisu, tern, ymer }
 
 with test_tabs
 
 test "on a phone, the news of a dark town follows Tern's words, and a lane ends her hail" {
   set_time_limit(20m)
-  tab = open_phone(390, 800)
-  tap_at(tab, 65.0, 311.0)
+  tab = open_phone()
+  tap_pixel(tab, 65.0, 311.0)
 
   // The pilots would otherwise step in, and keep Alnes lit.
   for button in ["Pilot for Sisu", "Pilot for Sisu", "Fast forward"] { tab.tap(button) }
@@ -27,14 +26,14 @@ test "on a phone, the news of a dark town follows Tern's words, and a lane ends 
 
 test "after Tern is tapped, a tap on the ice only ends her hail, and a second sends Sisu" {
   set_time_limit(20m)
-  tab = open_phone(390, 800)
+  tab = open_phone()
   hint = advised(tab)
-  tap_at(tab, 65.0, 311.0)
+  tap_pixel(tab, 65.0, 311.0)
   expect advised(tab).starts_with("Tern, light hull")
-  tap_at(tab, 230.0, 350.0)
+  tap_pixel(tab, 230.0, 350.0)
   expect advised(tab) == hint and orders(tab) == first_orders
-  tap_at(tab, 230.0, 350.0)
-  expect orders(tab)[0] == "Lane's end at 10:23"
+  tap_pixel(tab, 230.0, 350.0)
+  expect orders(tab)[sisu] == "Lane's end at 10:23"
 }
 
 type Hailing = tapping_tern | tapping_a_port | by_key
@@ -66,7 +65,7 @@ table sends_sisu(hailing: Hailing, deed: Deed) -> Bool {
 
 fn hail_by(tab: BrowserTab, hailing: Hailing) {
   match hailing {
-    :tapping_tern => tap_at(tab, 65.0, 311.0)
+    :tapping_tern => tap_pixel(tab, 65.0, 311.0)
     :tapping_a_port => tab.tap("Calf Isle: 32 h")
     :by_key => {
       tab.press("n")
@@ -81,12 +80,12 @@ fn who_answers(tab: BrowserTab) -> Text {
 
 fn carry_out(tab: BrowserTab, deed: Deed) {
   match deed {
-    :tap_the_ice => tap_on(tab, vec2(19, 17))
-    :tap_tern => tap_on(tab, grid.center(chart.anchorages[0]))
-    :tap_dunlin => tap_on(tab, grid.center(chart.anchorages[1]))
-    :tap_ymer => tap_on(tab, grid.center(chart.breaker_berths[1]))
+    :tap_the_ice => tap_at(tab, vec2(19, 17), on: :phone)
+    :tap_tern => tap_at(tab, berth_of(tern), on: :phone)
+    :tap_dunlin => tap_at(tab, berth_of(dunlin), on: :phone)
+    :tap_ymer => tap_at(tab, berth_of(ymer), on: :phone)
     :tap_a_name => tab.tap("Send Sisu to Alnes")
-    :drag_from_sisu => drag(tab, sisu, sisu + vec2(6, 0))
+    :drag_from_sisu => drag(tab, berth_of(sisu), berth_of(sisu) + vec2(6, 0))
     :pan => {
       drag(tab, vec2(19, 17), vec2(16, 17))
       restore_the_view(tab)
@@ -95,14 +94,10 @@ fn carry_out(tab: BrowserTab, deed: Deed) {
   }
 }
 
-fn tap_on(tab: BrowserTab, point: Vec2) {
-  (x, y) = on_a_phone(point)
-  tap_at(tab, x, y)
-}
-
 fn drag(tab: BrowserTab, from: Vec2, to: Vec2) {
-  tab.finger_down(css("canvas"), on_a_phone(from).0, on_a_phone(from).1)
-  tab.finger_move(css("canvas"), on_a_phone(to).0, on_a_phone(to).1)
+  (start, end) = (pixel_of(from, on: :phone), pixel_of(to, on: :phone))
+  tab.finger_down(css("canvas"), start.0, start.1)
+  tab.finger_move(css("canvas"), end.0, end.1)
   tab.finger_up()
 }
 
@@ -112,7 +107,7 @@ fn start_over(tab: BrowserTab) {
 
 test "whatever follows a hail on a phone ends it or keeps it, and sends Sisu, just when it should" {
   set_time_limit(20m)
-  tab = open_phone(390, 800)
+  tab = open_phone()
   tab.store(:local, "bests", first_best)
   for hailing in Hailing.all {
     for deed in Deed.all {
@@ -134,12 +129,11 @@ test "the news of a dark town follows whoever is hailed, by mouse, by finger or 
   for key in ["a", "a", "f"] { tab.press(key) }
   wait(20800ms)
   tab.press("p")
-  tern = grid.center(chart.anchorages[0])
   for way in ["point", "click", "tap", "key", "name"] {
     match way {
-      "point" => point_at(tab, tern)
-      "click" => click_at(tab, tern)
-      "tap" => tap_at(tab, F64(tern.x + 2) * 10.0, F64(tern.y + 1.5) * 10.0)
+      "point" => point_at(tab, berth_of(tern))
+      "click" => click_at(tab, berth_of(tern))
+      "tap" => tap_at(tab, berth_of(tern))
       "key" => tab.press("n")
       else => tab.hover("Send Sisu to Calf Isle")
     }
@@ -152,7 +146,7 @@ test "the news of a dark town follows whoever is hailed, by mouse, by finger or 
 
 test "Dalvik answers again once the mouse leaves Tern, and one click ends that and sends Sisu" {
   set_time_limit(20m)
-  tab = open_large()
+  tab = open_paused(screen: :large)
   stores = "Dalvik's stores run out at 21:00 on day 2."
   tab.focus("Send Sisu to Calf Isle")
   tab.press("tab")
@@ -163,12 +157,12 @@ test "Dalvik answers again once the mouse leaves Tern, and one click ends that a
   expect advised(tab).starts_with(stores)
   tab.pointer_down()
   tab.pointer_up()
-  expect advised(tab) == "" and orders(tab)[0] == "Lane's end at 13:30"
+  expect advised(tab) == "" and orders(tab)[sisu] == "Lane's end at 13:30"
 }
 
 test "a freighter's hail that a key began ends when the mouse moves over the ice" {
   set_time_limit(20m)
-  tab = open_large()
+  tab = open_paused(screen: :large)
   tab.press("n")
   expect advised(tab).starts_with("Tern, light hull")
   tab.point_at(css("canvas"), 700.0, 500.0)

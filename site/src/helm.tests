@@ -1,20 +1,24 @@
 import shading { Vec2, direction, vec2 }
 import test_tabs { BoundingBox, BrowserTab, css, wait }
-import ./gulf {
-  advised, click_at, first_orders, open_gulf, open_large, open_paused, orders, play_to_the_end,
-  point_at, sisu, tap_at,
-}
 import ./helpers/games { clicked, opening, run_for }
-import ./play/chart
+import ./helpers/gulf {
+  advised, click_at, first_orders, open_gulf, open_paused, orders, play_to_the_end, point_at,
+  tap_at,
+}
+import ./helpers/names {
+  berth_of, birka, dalvik, eidsund, holm, lysvik, narwhal, pool_of, sisu, tarmo, tern, ymer,
+}
 import ./play/fleet { roster }
 import ./scene/poses { at_rest, follow }
 import ./words
 
 with test_tabs
 
+fn chosen(tab: BrowserTab) -> Text { tab.texts(css(".choose[aria-pressed=true] b")).join("") }
+
 test "a press on Sisu that doesn't move asks for its lane, and gives no order" {
   set_time_limit(20m)
-  tab = open_large()
+  tab = open_paused(screen: :large)
   tab.point_at(css("canvas"), 309.0, 437.0)
   tab.pointer_down()
   expect advised(tab) == "Draw Sisu's lane. The clock waits for you."
@@ -25,7 +29,7 @@ test "a press on Sisu that doesn't move asks for its lane, and gives no order" {
 test "a breaker that's pressed, dropped with Escape and let go gets no order" {
   set_time_limit(20m)
   tab = open_gulf(is_drawn: false)
-  point_at(tab, grid.center(chart.breaker_berths[2]))
+  point_at(tab, berth_of(tarmo))
   tab.pointer_down()
   tab.press("escape")
   tab.pointer_up()
@@ -49,8 +53,8 @@ test "of all that a pointer can do, only a lane that's let go or a click on the 
   set_time_limit(20m)
   tab = open_gulf(is_drawn: false)
   tab.press("p")
-  (ice, ring) = (vec2(45, 22), grid.center(chart.harbors[1].cell))
-  for start in [sisu, grid.center(chart.breaker_berths[2]), ring, ice] {
+  (ice, ring) = (vec2(45, 22), pool_of(birka))
+  for start in [berth_of(sisu), berth_of(tarmo), ring, ice] {
     for is_dragged in [false, true] {
       for keys in ["", "escape", "? escape"] {
         is_an_order = if start == ice {
@@ -82,84 +86,80 @@ test "of all that a pointer can do, only a lane that's let go or a click on the 
   expect orders(tab) == first_orders
 
   tab.tap(css("canvas"))
-  expect orders(tab)[2].starts_with("Lane's end")
+  expect orders(tab)[tarmo].starts_with("Lane's end")
 }
-
-fn middle_of(port: Int) -> Vec2 { grid.center(chart.harbors[port].cell) }
 
 test "a drag from the hull of a convoy's breaker takes it on by the quickest way" {
   set_time_limit(20m)
   tab = open_paused()
   tab.click("Send Sisu to Holm")
-  point_at(tab, sisu)
+  point_at(tab, berth_of(sisu))
   tab.pointer_down()
-  for step in 1..=30 { point_at(tab, sisu.mix(middle_of(11), F32(step) / 30)) }
+  for step in 1..=30 {
+    point_at(tab, berth_of(sisu).mix(pool_of(lysvik), F32(step) / 30))
+  }
+
   tab.pointer_up()
-  expect orders(tab)[0] == "Lysvik at 19:50"
+  expect orders(tab)[sisu] == "Lysvik at 19:50"
 }
 
 test "a click on Tarmo's ring at Birka sends the chosen breaker to Birka" {
   set_time_limit(20m)
   (tab, by_name) = (open_paused(), open_paused())
-  click_at(tab, middle_of(1))
+  click_at(tab, pool_of(birka))
   by_name.click("Send Sisu to Birka")
   expect tab.attribute("Sisu", "aria-pressed") == "true"
   expect orders(tab) == orders(by_name)
-  expect orders(tab)[0].starts_with("Birka at") and orders(tab)[2] == "Birka at 11:06"
+  expect orders(tab)[sisu].starts_with("Birka at") and orders(tab)[tarmo] == "Birka at 11:06"
 }
 
 test "a drag from Tarmo's ring at Birka lengthens Tarmo's lane" {
   set_time_limit(20m)
   (tab, by_name) = (open_paused(), open_paused())
-  point_at(tab, middle_of(1))
+  point_at(tab, pool_of(birka))
   tab.pointer_down()
-  point_at(tab, middle_of(4))
+  point_at(tab, pool_of(eidsund))
   tab.pointer_up()
   for button in ["Tarmo", "Send Tarmo to Eidsund"] { by_name.click(button) }
   expect tab.attribute("Tarmo", "aria-pressed") == "true"
-  expect orders(tab) == orders(by_name) and orders(tab)[2].starts_with("Eidsund at")
-}
-
-fn all_that_is_ordered(tab: BrowserTab) -> (List<Text>, List<Text>) {
-  (orders(tab), tab.texts(css(".choose[aria-pressed=true] b")))
+  expect orders(tab) == orders(by_name) and orders(tab)[tarmo].starts_with("Eidsund at")
 }
 
 test "a click on any part of a ring, whoever's it is, sends the chosen breaker to what's under it" {
   set_time_limit(20m)
   (tab, ice) = (open_paused(), vec2(46, 20.8))
   var game = opening()
-  for (chosen, point) in [
-    (1, ice),
-    (0, ice + vec2(1, 0)),
-    (2, ice + vec2(-0.8, 0)),
-    (1, middle_of(3)),
-    (0, middle_of(3) + vec2(0.5, 0)),
-    (0, vec2(8, 30)),
-    (1, vec2(8, 30)),
-    (1, vec2(9, 30)),
+  for (breaker, point) in [
+    (ymer, ice),
+    (sisu, ice + vec2(1, 0)),
+    (tarmo, ice + vec2(-0.8, 0)),
+    (ymer, pool_of(dalvik)),
+    (sisu, pool_of(dalvik) + vec2(0.5, 0)),
+    (sisu, vec2(8, 30)),
+    (ymer, vec2(8, 30)),
+    (ymer, vec2(9, 30)),
   ] {
-    tab.press("{chosen + 1}")
+    tab.press("{breaker + 1}")
     click_at(tab, point)
-    before = copy game.traffic.vessels[chosen]
-    game = clicked(game, chosen, point)
-    expect game.traffic.vessels[chosen] != before
-    expect all_that_is_ordered(tab)
-      == (List.filled_by(3, id => words.of_breaker(game, id)), [roster[chosen].name])
+    before = copy game.traffic.vessels[breaker]
+    game = clicked(game, breaker, point)
+    expect game.traffic.vessels[breaker] != before
+    expect orders(tab) == List.filled_by(3, id => words.of_breaker(game, id))
+    expect chosen(tab) == roster[breaker].name
   }
 }
 
 test "a click on a vessel that's in a ring chooses or hails it, and sends nobody" {
   set_time_limit(20m)
   tab = open_paused()
-  (tern, ymer) = (grid.center(chart.anchorages[0]), grid.center(chart.breaker_berths[1]))
 
   // Sisu's lane ends right ahead of each, and the click is on her bow.
-  for (vessel, chosen, advice) in [(tern, "Sisu", "Tern, light hull"), (ymer, "Ymer", "")] {
-    click_at(tab, vessel + vec2(1.45, 0))
-    (before, _) = all_that_is_ordered(tab)
-    click_at(tab, vessel + vec2(0.6, 0))
+  for (id, name, advice) in [(tern, "Sisu", "Tern, light hull"), (ymer, "Ymer", "")] {
+    click_at(tab, berth_of(id) + vec2(1.45, 0))
+    before = orders(tab)
+    click_at(tab, berth_of(id) + vec2(0.6, 0))
     expect advised(tab).starts_with(advice)
-    expect all_that_is_ordered(tab) == (before, [chosen])
+    expect orders(tab) == before and chosen(tab) == name
   }
 }
 
@@ -176,8 +176,6 @@ test "the page shows the whole gulf again after its window has been narrow" {
 
   expect boards[2] == boards[0]
 }
-
-fn chosen(tab: BrowserTab) -> Text { tab.texts(css(".choose[aria-pressed=true] b")).join("") }
 
 // Narwhal is then berthed beside Tarmo, in Birka.
 fn open_at_ten_past_noon() -> BrowserTab {
@@ -202,8 +200,8 @@ test "pointing at Narwhal or clicking her hails her, though she lies beside Tarm
 
   tab.resize(680, 445)
   wait(400ms)
-  click_at(tab, middle_of(7))
-  expect orders(tab)[0].starts_with("Holm at") and orders(tab)[2] == "Waiting"
+  click_at(tab, pool_of(holm))
+  expect orders(tab)[sisu].starts_with("Holm at") and orders(tab)[tarmo] == "Waiting"
 }
 
 // The vessel that's nearest a point, if that's clear however the frames happened to fall.
@@ -223,7 +221,7 @@ test "all around a breaker, pointing, a click and a tap each go to the nearest v
   }
 
   var answered = Set<Int>()
-  for (breaker, distance) in [(2, F32(0.6)), (2, 1.4), (1, 1.8)] {
+  for (breaker, distance) in [(tarmo, F32(0.6)), (tarmo, F32(1.4)), (ymer, F32(1.8))] {
     for turn in 0..6 {
       point = poses[breaker].at + direction(F32(turn) * 1.047) * distance
       id = plainly_nearest(point, poses.map(pose => pose.at)) else continue
@@ -233,7 +231,7 @@ test "all around a breaker, pointing, a click and a tap each go to the nearest v
         match way {
           "point" => point_at(tab, point)
           "click" => click_at(tab, point)
-          else => tap_at(tab, F64(point.x + 2) * 10.0, F64(point.y + 1.5) * 10.0)
+          else => tap_at(tab, point)
         }
 
         said = advised(tab)
@@ -248,9 +246,9 @@ test "all around a breaker, pointing, a click and a tap each go to the nearest v
   expect orders(tab) == ["Waiting", "Waiting", "Waiting"] and answered.size >= 4
 
   // A drag draws a breaker's lane, even if it begins a little nearer to her neighbor.
-  point_at(tab, poses[2].at.mix(poses[15].at, 0.7))
+  point_at(tab, poses[tarmo].at.mix(poses[narwhal].at, 0.7))
   tab.pointer_down()
-  point_at(tab, middle_of(4))
+  point_at(tab, pool_of(eidsund))
   tab.pointer_up()
-  expect chosen(tab) == "Tarmo" and orders(tab)[2].starts_with("Eidsund at")
+  expect chosen(tab) == "Tarmo" and orders(tab)[tarmo].starts_with("Eidsund at")
 }

@@ -1,5 +1,6 @@
 import test_tabs { BrowserTab, css, wait }
-import ./gulf { advised, is_in_plain_view, open_gulf, open_paused, point_at }
+import ./helpers/gulf { advised, is_in_plain_view, open_gulf, open_paused, point_at }
+import ./helpers/names { sisu }
 import ./play/chart
 import ./rules/grid
 
@@ -20,7 +21,8 @@ test "the keys that move the view still work after a button has been pressed" {
   expect tab.is_disabled("Zoom out")
 }
 
-fn all_that_shows(tab: BrowserTab) -> (Text, F64, F64) {
+// All of the page's text, and where a name is drawn, which moves with the view.
+fn text_and_view(tab: BrowserTab) -> (Text, F64, F64) {
   board = tab.bounding_boxes(css(".board"))[0]
   (tab.screen(), board.x, board.y)
 }
@@ -44,7 +46,7 @@ test "each key does just what its button does, wherever the focus is" {
     typed.focus(["Sisu", "Ymer", "Tarmo"][k % 3])
     typed.press(key)
     if not clicked.is_disabled(button) { clicked.click(button) }
-    expect all_that_shows(typed) == all_that_shows(clicked)
+    expect text_and_view(typed) == text_and_view(clicked)
   }
 }
 
@@ -57,7 +59,7 @@ test "keys step through the freighters, who answer as they do to the pointer, an
   })
 
   expect Set.of(answers).size == 14 and answers[0].starts_with("Tern, light hull")
-  at_first = all_that_shows(typed)
+  at_first = text_and_view(typed)
   for (key, in_turn) in [("n", answers), ("b", answers.reversed())] {
     for answer in in_turn + [in_turn[0]] {
       typed.press(key)
@@ -65,7 +67,7 @@ test "keys step through the freighters, who answer as they do to the pointer, an
     }
 
     typed.press("escape")
-    expect all_that_shows(typed) == at_first
+    expect text_and_view(typed) == at_first
   }
 
   typed.press("?")
@@ -104,7 +106,7 @@ test "where the chart's edge leaves a port level with a panel, Tab brings its na
   expect tab.bounding_box("Send Sisu to Eidsund").overlaps(tab.bounding_box(css(".bridge")))
   tab.click("Send Sisu to Eidsund")
   tab.resize(1020, 668)
-  expect tab.texts(css(".choose small"))[0].starts_with("Eidsund at")
+  expect tab.texts(css(".choose small"))[sisu].starts_with("Eidsund at")
 }
 
 test "a freighter that a key hails comes into plain view" {

@@ -1,11 +1,11 @@
 import shading { Vec2, vec2 }
 import test_tabs { BrowserTab, css, wait }
-import ./gulf {
-  advised, first_orders, is_in_plain_view, on_a_phone, open_gulf, open_large, open_paused,
-  open_phone, orders, point_at, restore_the_view, sisu, tap_at,
+import ./helpers/gulf {
+  Screen, advised, first_orders, is_in_plain_view, marked, open_gulf, open_paused, open_phone,
+  orders, pixel_of, point_at, restore_the_view, tap_pixel,
 }
-import ./play/chart
-import ./rules/grid
+import ./helpers/names { berth_of, sisu, tern, walrus }
+import ./play/fleet { breaker_count }
 
 with test_tabs
 
@@ -14,8 +14,8 @@ test "each freighter flies the letter of her port, just astern of her" {
   tab = open_gulf(is_drawn: false)
   expect tab.texts(css(".flag.hull-light")) == ["H", "H", "C", "C", "E", "E"]
   flag = tab.bounding_boxes(css(".flag"))[0]
-  stern = (grid.center(chart.anchorages[0]) + vec2(2 - 1.35, 1.5)).to_f64() * 10.0
-  expect flag.x < stern.x < flag.x + flag.width and flag.y < stern.y < flag.y + flag.height
+  (x, y) = pixel_of(berth_of(tern) - vec2(1.35, 0))
+  expect flag.x < x < flag.x + flag.width and flag.y < y < flag.y + flag.height
   expect tab.texts(css(".awaited")) == ["Alnes", "Calf Isle", "Grimsa", "Holm", "Lysvik"]
 }
 
@@ -32,11 +32,11 @@ test "a port's name sends the chosen breaker there, and then lists the ships tha
 
 test "the Outer Quay's name sends a breaker out to open water, and can't be put first" {
   set_time_limit(20m)
-  tab = open_large()
+  tab = open_paused(screen: :large)
   tab.click("Send Sisu to Calf Isle")
   expect tab.count(css(".mark")) == 1
   tab.click("Send Sisu to Outer Quay")
-  expect orders(tab)[0] == "Open water at 13:29"
+  expect orders(tab)[sisu] == "Open water at 13:29"
   expect advised(tab) == "The Outer Quay needs no stores." and tab.count(css(".mark")) == 0
   tab.press("m")
   expect marked(tab) == []
@@ -66,11 +66,6 @@ test "each town's name shows its hours, and says more to the pointer or to Tab" 
   expect advised(tab) == hint
 }
 
-// Her place among the flags, while no ship is in a port.
-const walrus = 11
-
-fn marked(tab: BrowserTab) -> List<Text> { tab.texts(css(".name:has(.first)")) }
-
 test "the mark moves from Kvalnes to Isvik, sends nobody, and decides Narwhal's next cargo" {
   set_time_limit(20m)
   tab = open_paused()
@@ -79,7 +74,9 @@ test "the mark moves from Kvalnes to Isvik, sends nobody, and decides Narwhal's 
     tab.hover("Send Sisu to {name}")
     tab.click("Put {name} first")
     expect marked(tab) == ["1st {name}"] and advised(tab).ends_with("Its crates are loaded first.")
-    flags[walrus] = name.first_bytes(1)
+
+    // While no ship is in a port, the flags are in the order of the freighters.
+    flags[walrus - breaker_count] = name.first_bytes(1)
     expect tab.texts(css(".flag")) == flags
   }
 
@@ -104,7 +101,7 @@ test "by mouse or by key, Walrus changes her cargo for Dalvik, and the advice sa
   } else {
     tab.focus("Send Sisu to Calf Isle")
     tab.press("tab")
-    point_at(tab, grid.center(chart.anchorages[0]))
+    point_at(tab, berth_of(tern))
     tab.press("m")
   }
 
@@ -136,7 +133,7 @@ test "M marks the port that Tab has reached, or clears it, and relieves no pilot
 test "a mark that's made while a lane is being drawn isn't lost when that's let go" {
   set_time_limit(20m)
   tab = open_paused()
-  point_at(tab, sisu)
+  point_at(tab, berth_of(sisu))
   tab.pointer_down()
   point_at(tab, vec2(20, 20))
   tab.focus("Send Sisu to Alnes")
@@ -147,7 +144,7 @@ test "a mark that's made while a lane is being drawn isn't lost when that's let 
 
 test "on a phone, a finger reads a port, puts another first and clears that, and sends nobody" {
   set_time_limit(20m)
-  tab = open_phone(390, 800)
+  tab = open_phone()
   tab.tap("Calf Isle: 32 h")
   expect advised(tab)
     == "Calf Isle's stores run out at 17:00 on day 2. 16 crates are to come, and no landing is planned."
@@ -176,8 +173,9 @@ test "on a phone, a finger reads a port, puts another first and clears that, and
 
 test "a small window shows the key to the hulls, each breaker's status and every town's hours" {
   set_time_limit(20m)
-  (width, height) = each((390, 800), (844, 390), (680, 445))
-  tab = open_phone(width, height)
+  screen = each(Screen.phone, Screen.phone_on_its_side, Screen.small)
+  (width, height) = (screen.width, screen.height)
+  tab = open_paused(screen: screen, has_touch: true)
   expect tab.texts(css(".choose small")) == ["Waiting", "Waiting", "Birka at 11:06"]
   expect tab.texts(css(".hulls small")) == ["12 cm", "25 cm", "50 cm"]
   expect tab.texts(css(".hulls b")) == ["4 h 00", "9 h 00", "16 h 30"]
@@ -203,13 +201,13 @@ fn scale(tab: BrowserTab) -> F64 {
 // A place to put a finger: what's there, and its pixel in the window.
 data Spot { target: Text, x: F64, y: F64 }
 
-fn middle_of(tab: BrowserTab, target: Str) -> Spot {
+fn on_a_button(tab: BrowserTab, target: Str) -> Spot {
   box = tab.bounding_box(target)
   Spot { target, x: box.x + box.width / 2.0, y: box.y + box.height / 2.0 }
 }
 
 fn on_the_chart(point: Vec2) -> Spot {
-  (x, y) = on_a_phone(point)
+  (x, y) = pixel_of(point, on: :phone)
   Spot { target: css("canvas"), x, y }
 }
 
@@ -231,9 +229,9 @@ fn pinch(tab: BrowserTab, spots: [Spot; 2], pixels: F64, lifting: [Int; 2] = [1,
 
 test "a pinch with one finger on Calf Isle's name and one on Sisu zooms out, and sends nobody" {
   set_time_limit(20m)
-  tab = open_phone(390, 800)
+  tab = open_phone()
   at_first = scale(tab)
-  (name, hull) = (middle_of(tab, "Send Sisu to Calf Isle"), on_the_chart(sisu))
+  (name, hull) = (on_a_button(tab, "Send Sisu to Calf Isle"), on_the_chart(berth_of(sisu)))
   for spots in [[name, hull], [hull, name]] {
     pinch(tab, spots, 60.0)
     expect scale(tab) < at_first and orders(tab) == first_orders
@@ -256,17 +254,21 @@ test "the wheel zooms over a name or its hours just as over the ice" {
 
 test "wherever its fingers land, a pinch zooms by as much as they move, and does nothing else" {
   set_time_limit(40m)
-  tab = open_phone(390, 800)
+  tab = open_phone()
   at_first = scale(tab)
   (mark, hours) = ("Put Calf Isle first", "Calf Isle: 32 h")
-  others = [on_the_chart(sisu), on_the_chart(vec2(16, 17)), middle_of(tab, "Send Sisu to Alnes")]
+  others = [
+    on_the_chart(berth_of(sisu)),
+    on_the_chart(vec2(16, 17)),
+    on_a_button(tab, "Send Sisu to Alnes"),
+  ]
   for button in ["Send Sisu to Calf Isle", hours, mark, "Recall Tarmo", "Zoom in"] {
     for other in others {
       // The mark's button goes as soon as a finger is on the chart, so it has to be touched first.
       for is_first in [true, button == mark] {
         for pixels in [0.0, 40.0] {
           if button == mark { tab.tap(hours) }
-          spot = middle_of(tab, button)
+          spot = on_a_button(tab, button)
           spots = if is_first { [spot, other] } else { [other, spot] }
           pinch(
             tab,
@@ -288,6 +290,6 @@ test "wherever its fingers land, a pinch zooms by as much as they move, and does
   tab.press("?")
   tab.finger_up()
   for key in ["escape", "escape"] { tab.press(key) }
-  tap_at(tab, 230.0, 350.0)
-  expect orders(tab)[0] == "Lane's end at 10:23"
+  tap_pixel(tab, 230.0, 350.0)
+  expect orders(tab)[sisu] == "Lane's end at 10:23"
 }

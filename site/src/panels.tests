@@ -1,10 +1,27 @@
-import shading
+import shading { vec2 }
 import test_tabs { BrowserTab, becomes_true, css, wait }
-import ./gulf { advised, click_at, in_the_lane, open_gulf, open_large, open_paused, point_at, sisu }
-import ./play/chart
-import ./rules/grid
+import ./helpers/gulf { advised, click_at, in_the_lane, open_gulf, open_paused, point_at }
+import ./helpers/names { alnes, berth_of, calf_isle, holm, pool_of, sisu, tern, ymer }
 
 with test_tabs
+
+// Drags from Sisu to a port's pool on the large screen, and lets go.
+fn drag_sisu_to(tab: BrowserTab, port: Int) {
+  point_at(tab, berth_of(sisu), on: :large)
+  tab.pointer_down()
+  point_at(tab, pool_of(port), on: :large)
+  tab.pointer_up()
+}
+
+// Steps through the freighters until this one answers.
+fn words_of(tab: BrowserTab, name: Str) -> Text {
+  for _ in 0..14 {
+    tab.press("n")
+    if advised(tab).starts_with(name) { return advised(tab) }
+  }
+
+  panic("{name} never answered")
+}
 
 test "the log tells the time, counts the crates and forecasts the channels" {
   set_time_limit(20m)
@@ -37,13 +54,13 @@ test "while a lane is drawn, the clock waits and the captains say who will follo
   set_time_limit(20m)
   tab = open_gulf(is_drawn: false)
   expect advised(tab) == "Drag from the red icebreaker to a port, and see who follows."
-  point_at(tab, sisu)
+  point_at(tab, berth_of(sisu))
   tab.pointer_down()
   point_at(tab, in_the_lane)
   wait(3s)
   expect tab.is_visible("09:00")
   expect advised(tab).ends_with(". No ship can use this lane yet.")
-  point_at(tab, grid.center(chart.harbors[2].cell))
+  point_at(tab, pool_of(calf_isle))
   expect advised(tab).contains("Plover and Pipit would reach their ports. Tern, Dunlin")
   tab.pointer_up()
   wait(3s)
@@ -64,7 +81,7 @@ test "a click on the ice sends the chosen breaker there, and it can be recalled"
 test "a freighter under the pointer says what it's waiting for" {
   set_time_limit(20m)
   tab = open_gulf(is_drawn: false)
-  point_at(tab, grid.center(chart.anchorages[0]))
+  point_at(tab, berth_of(tern))
   expect advised(tab).starts_with("Tern, light hull, 3 crates for")
 }
 
@@ -75,18 +92,18 @@ test "the pilots step in if nobody plays, and an order relieves one" {
   expect tab.attribute("Pilot for Sisu", "aria-pressed") == "false"
   wait(2s)
   expect tab.attribute("Pilot for Sisu", "aria-pressed") == "true"
-  click_at(tab, shading.vec2(46, 20))
+  click_at(tab, vec2(46, 20))
   expect tab.attribute("Pilot for Sisu", "aria-pressed") == "false"
   expect tab.attribute("Pilot for Ymer", "aria-pressed") == "true"
 }
 
 test "a breaker that's sent into a convoy's channel is then said to be blocking it" {
   set_time_limit(20m)
-  tab = open_gulf(is_drawn: false, is_paused: true)
+  tab = open_paused()
   for button in ["Send Sisu to Calf Isle", "Ymer"] { tab.click(button) }
-  click_at(tab, shading.vec2(20, 19.9))
+  click_at(tab, vec2(20, 19.9))
   tab.resize(1360, 890)
-  expect tab.texts(css(".choose small"))[1].starts_with("Lane's end at")
+  expect tab.texts(css(".choose small"))[ymer].starts_with("Lane's end at")
   tab.click("Fast forward")
   wait(6s)
   expect tab.texts(css(".choose small")) == ["Waiting", "Blocking its channel", "Waiting"]
@@ -95,9 +112,9 @@ test "a breaker that's sent into a convoy's channel is then said to be blocking 
 test "a lane to Holm tells who would reach port, and Calf Isle's landing then outlasts a recall" {
   set_time_limit(20m)
   tab = open_paused()
-  point_at(tab, sisu)
+  point_at(tab, berth_of(sisu))
   tab.pointer_down()
-  point_at(tab, grid.center(chart.harbors[7].cell))
+  point_at(tab, pool_of(holm))
   expect advised(tab)
     == "Sisu would arrive at 15:18. Tern, Dunlin, Plover and Pipit would reach their ports. Eider, Fulmar, Skua and Gannet would go part way."
   tab.pointer_up()
@@ -117,12 +134,12 @@ test "a lane to a dark town names it as relit, and changes no port's name until 
   for key in ["m", "f"] { tab.press(key) }
   wait(23200ms)
   tab.press("p")
-  point_at(tab, sisu)
+  point_at(tab, berth_of(sisu))
   boards = tab.texts(css(".board"))
   for is_dropped in [true, false] {
-    point_at(tab, sisu)
+    point_at(tab, berth_of(sisu))
     tab.pointer_down()
-    point_at(tab, grid.center(chart.harbors[0].cell))
+    point_at(tab, pool_of(alnes))
     expect advised(tab).ends_with(" Alnes would be relit.")
     if is_dropped { tab.press("escape") }
     tab.pointer_up()
@@ -134,36 +151,17 @@ test "a lane to a dark town names it as relit, and changes no port's name until 
   expect becomes_true(4s, () => not tab.is_visible("Alnes: Dark"))
 }
 
-// Drags from Sisu to a port's pool in the large window, and lets go.
-fn drag_sisu_to(tab: BrowserTab, port: Int) {
-  pool = (grid.center(chart.harbors[port].cell) + shading.vec2(2, 1.5)).to_f64() * 20.0
-  tab.point_at(css("canvas"), 309.0, 437.0)
-  tab.pointer_down()
-  tab.point_at(css("canvas"), pool.x, pool.y)
-  tab.pointer_up()
-}
-
-// Steps through the freighters until this one answers.
-fn words_of(tab: BrowserTab, name: Str) -> Text {
-  for _ in 0..14 {
-    tab.press("n")
-    if advised(tab).starts_with(name) { return advised(tab) }
-  }
-
-  panic("{name} never answered")
-}
-
 test "a captain who has yet to sail says when she will, and when she'll arrive" {
   set_time_limit(20m)
-  tab = open_large()
-  drag_sisu_to(tab, 2)
+  tab = open_paused(screen: :large)
+  drag_sisu_to(tab, calf_isle)
   expect words_of(tab, "Plover")
     == "Plover, light hull, 3 crates for Calf Isle. Sails at 09:16, and will reach Calf Isle at 13:46."
 }
 
 test "once the pilots have stepped in, the advice says how to take over" {
   set_time_limit(20m)
-  tab = open_large()
+  tab = open_paused(screen: :large)
   tab.press("p")
   wait(24600ms)
   expect tab.is_visible("17:10")
@@ -172,7 +170,7 @@ test "once the pilots have stepped in, the advice says how to take over" {
 
 test "half an hour before the end, one captain would sail in the last minute, and one too late" {
   set_time_limit(60m)
-  tab = open_large()
+  tab = open_paused(screen: :large)
   for key in ["a", "a", "f"] { tab.press(key) }
   wait(164s)
 
@@ -182,7 +180,7 @@ test "half an hour before the end, one captain would sail in the last minute, an
   expect tab.texts(css(".clock span"))[..2] == ["Day 8 of 8", "08:20"]
   while not tab.is_visible("08:30") { wait(25ms) }
   tab.press("p")
-  drag_sisu_to(tab, 7)
+  drag_sisu_to(tab, holm)
   expect words_of(tab, "Fulmar").ends_with("Sails for Holm at 09:00, but the winter ends first.")
   expect words_of(tab, "Gannet").ends_with("Would sail for Calf Isle, but the winter ends first.")
 }

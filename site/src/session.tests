@@ -1,5 +1,6 @@
 import test_tabs { BrowserTab, css, wait }
-import ./gulf { advised, first_best, first_best_in_words, open_paused, play_to_the_end }
+import ./helpers/gulf { advised, first_best, first_best_in_words, open_paused, play_to_the_end }
+import ./helpers/names { birka }
 
 with test_tabs
 
@@ -32,21 +33,22 @@ test "the page opens at the first winter with no best, or at winter 1 if they ca
   expect tab.is_visible("10:00")
 }
 
-fn all_that_shows(tab: BrowserTab) -> List<Text> {
+// What the names and the panels say, and which buttons are down.
+fn state_of_play(tab: BrowserTab) -> List<Text> {
   tab.texts(css(".labels, .log, .bridge")) + tab.texts(css("[aria-pressed=true]"))
 }
 
 test "a winter with no lanes is 1,680 hours dark, which is kept, and the page then opens at the next" {
   set_time_limit(60m)
   tab = open_paused()
-  at_first = all_that_shows(tab)
+  at_first = state_of_play(tab)
   tab.hover("Send Sisu to Isvik")
   for key in ["m", "f"] { tab.press(key) }
 
   // Danger and darkness each have a sign, and the news tells of the darkness.
   wait(10600ms)
   expect tab.is_visible("Alnes: 12 h, in danger") and tab.count(css(".hours svg")) == 1
-  expect tab.texts(css(".hours"))[1] == "88 h"
+  expect tab.texts(css(".hours"))[birka] == "88 h"
   wait(10400ms)
   expect tab.texts(css(".hours:has(svg)")) == ["Dark", "8 h", "12 h"]
   expect advised(tab).starts_with("Isvik") and advised(tab).ends_with(" Alnes went dark at 09:00.")
@@ -69,7 +71,7 @@ test "a winter with no lanes is 1,680 hours dark, which is kept, and the page th
   tab.click("Play this winter again")
   tab.press("p")
   tab.hover("Sisu")
-  expect all_that_shows(tab) == at_first
+  expect state_of_play(tab) == at_first
 
   expect winter_after_a_reload(tab) == "Winter 2"
   expect tab.texts(css(".hours")).sorted() == List.filled_by(12, k => "{22 + 4 * k} h")
@@ -81,5 +83,5 @@ test "a winter with no lanes is 1,680 hours dark, which is kept, and the page th
   ]
   tab.click("Start winter 1")
   tab.hover("Sisu")
-  expect all_that_shows(tab) == at_first
+  expect state_of_play(tab) == at_first
 }
