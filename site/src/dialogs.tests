@@ -1,9 +1,7 @@
 import test_tabs { becomes_true, css, wait }
 import ./helpers/gulf {
-  first_best, first_best_in_words, in_the_lane, open_gulf, open_paused, orders, play_to_the_end,
-  point_at,
+  first_best, first_best_in_words, open_gulf, open_paused, orders, play_to_the_end,
 }
-import ./helpers/names { berth_of, sisu }
 
 with test_tabs
 
@@ -17,22 +15,6 @@ test "the clock waits while the help is open" {
   wait(3s)
   tab.click("Back to the ice")
   expect tab.is_visible("09:00")
-}
-
-test "keys choose a breaker, hand it to a pilot, pause and drop a lane" {
-  set_time_limit(20m)
-  tab = open_gulf(is_drawn: false)
-  for key in ["p", "2", "a"] { tab.press(key) }
-  for button in ["Pause", "Ymer", "Pilot for Ymer"] {
-    expect tab.attribute(button, "aria-pressed") == "true"
-  }
-
-  point_at(tab, berth_of(sisu))
-  tab.pointer_down()
-  point_at(tab, in_the_lane)
-  tab.press("escape")
-  tab.pointer_up()
-  expect tab.is_disabled("Recall Sisu")
 }
 
 test "left alone, the pilots finish the winter, its best stays, and the next one begins" {

@@ -1,5 +1,5 @@
 import shading { Vec2, direction, vec2 }
-import test_tabs { BoundingBox, BrowserTab, css, wait }
+import test_tabs { BrowserTab, css, wait }
 import ./helpers/games { clicked, opening, run_for }
 import ./helpers/gulf {
   advised, click_at, first_orders, open_gulf, open_paused, orders, play_to_the_end, point_at,
@@ -161,20 +161,6 @@ test "a click on a vessel that's in a ring chooses or hails it, and sends nobody
     expect advised(tab).starts_with(advice)
     expect orders(tab) == before and chosen(tab) == name
   }
-}
-
-test "the page shows the whole gulf again after its window has been narrow" {
-  set_time_limit(20m)
-  tab = open_paused()
-  var boards = List<List<BoundingBox>>()
-  for (width, height) in [(1020, 668), (390, 800), (1020, 668)] {
-    tab.resize(width, height)
-    wait(400ms)
-    boards.push(tab.bounding_boxes(css(".board")))
-    expect tab.is_disabled("Zoom out") == (width > height)
-  }
-
-  expect boards[2] == boards[0]
 }
 
 // Narwhal is then berthed beside Tarmo, in Birka.

@@ -1,10 +1,26 @@
 import test_tabs { BrowserTab, css, wait }
-import ./helpers/gulf { advised, is_in_plain_view, open_gulf, open_paused, point_at }
-import ./helpers/names { sisu }
+import ./helpers/gulf { advised, in_the_lane, is_in_plain_view, open_gulf, open_paused, point_at }
+import ./helpers/names { berth_of, sisu }
 import ./play/chart
 import ./rules/grid
 
 with test_tabs
+
+test "keys choose a breaker, hand it to a pilot, pause and drop a lane" {
+  set_time_limit(20m)
+  tab = open_gulf(is_drawn: false)
+  for key in ["p", "2", "a"] { tab.press(key) }
+  for button in ["Pause", "Ymer", "Pilot for Ymer"] {
+    expect tab.attribute(button, "aria-pressed") == "true"
+  }
+
+  point_at(tab, berth_of(sisu))
+  tab.pointer_down()
+  point_at(tab, in_the_lane)
+  tab.press("escape")
+  tab.pointer_up()
+  expect tab.is_disabled("Recall Sisu")
+}
 
 test "the key for a recall leaves a pilot in charge if there's nothing to recall" {
   set_time_limit(20m)
