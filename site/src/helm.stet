@@ -2,8 +2,8 @@
 // view.
 import shading { Vec2 }
 import extra/gestures { Motion, Pointers }
-import ./hail { can_hover }
-import ./play/fleet { breaker_count, roster }
+import ./hail { is_touch }
+import ./play/fleet { breaker_count }
 import ./rules/grid
 import ./session
 import ./viewport { Viewport }
@@ -15,8 +15,8 @@ var pointers = Pointers()
 
 // What the latest press was on, if it hasn't turned out to be a drag. One on a grip begins a lane
 // too, in case it does.
-data Tap { vessel: Int?, is_on_a_grip: Bool, is_by_touch: Bool }
-var tap: Tap? = none
+data Press { vessel: Int?, is_on_a_grip: Bool }
+var pressed: Press? = none
 
 pub fn resize(width: F64, height: F64) {
   if (@viewport.width, @viewport.height) != (width, height) { @viewport.resize(width, height) }
@@ -32,20 +32,10 @@ pub fn zoom_by(scale: F64) {
 
 pub fn bring_into_view(point: Vec2) { @viewport.bring_into_view(point) }
 
-// Steps forward or back through the freighters, and around from the last to the first.
-pub fn hail_another(step: Int) {
-  from = hail.freighter else (if step > 0 { roster.size - 1 } else { breaker_count })
-  id = breaker_count + (from - breaker_count + step).floor_mod(roster.size - breaker_count)
-  hail.call_freighter(id)
-  bring_into_view(session.poses[id].at)
-}
-
 pub fn press(event: PointerEvent) {
   if event.button != 0 { return }
   add_pointer(event)
-
-  // A finger that only ends a harbor's hail shouldn't send a breaker too.
-  ends_a_hail = hail.leave_any_harbor() and not can_hover(event)
+  hail.press_chart(event)
   if @pointers.count() > 1 { return }
 
   (grip, vessel) = (grip_at(point_of(event)), vessel_at(point_of(event)))
@@ -54,13 +44,12 @@ pub fn press(event: PointerEvent) {
     if is_hull and vessel == breaker { session.choose(breaker) }
   }
 
-  if ends_a_hail { return }
-  @tap = Tap { vessel, is_on_a_grip: grip is not none, is_by_touch: not can_hover(event) }
+  @pressed = Press { vessel, is_on_a_grip: grip is not none }
 }
 
 // A finger on a name or a panel has that button to itself, unless it's half of a pinch.
 pub fn press_a_control(event: PointerEvent) {
-  if not can_hover(event) { add_pointer(event) }
+  if is_touch(event) { add_pointer(event) }
 }
 
 pub fn move_on_a_control(event: PointerEvent) {
@@ -70,17 +59,14 @@ pub fn move_on_a_control(event: PointerEvent) {
 // A second finger means a pinch.
 fn add_pointer(event: PointerEvent) {
   @pointers.press(event)
-  @tap = none
+  @pressed = none
   if @pointers.count() > 1 { session.drop_lane() }
 }
 
 pub fn move(event: PointerEvent) {
   point = point_of(event)
-
-  // A pen passes over the chart on its way to the next tap, which is what should end a tapped hail.
-  if @pointers.count() == 0 and (can_hover(event) or not hail.is_tapped) {
+  if @pointers.count() == 0 and hail.point_at_chart(vessel_at(point), event) {
     @can_grab = grip_at(point) is not none
-    hail.hover_over(if vessel_at(point) is some(id) and id >= breaker_count { id } else { none })
   }
 
   motion = @pointers.move(event) else return
@@ -88,22 +74,17 @@ pub fn move(event: PointerEvent) {
 }
 
 pub fn lift(event: PointerEvent) {
-  was_dropped = @tap?.is_on_a_grip == true and session.draft is none
-  if not @pointers.lift(event) or was_dropped { @tap = none }
+  was_dropped = @pressed?.is_on_a_grip == true and session.draft is none
+  if not @pointers.lift(event) or was_dropped { @pressed = none }
   session.finish_lane()
 }
 
-// A tap is heard here and not in `lift`, because Stet drops the second click of two if the first
-// was on something else, such as a dialog's button.
+// A click or a tap is heard here and not in `lift`, because Stet drops the second click of two if
+// the first was on something else, such as a dialog's button.
 pub fn click(event: PointerEvent) {
-  pressed = @tap.take() else return
-  tapped = if hail.is_tapped { hail.freighter } else { none }
-  hail.end()
-  match pressed.vessel {
-    some(id) if id < breaker_count => session.choose(id)
-    some(id) => if id != tapped { hail.call_freighter(id, by_tap: pressed.is_by_touch) }
-    none => if tapped is none { session.send_to(point_of(event)) }
-  }
+  Press { vessel, .. } = @pressed.take() else return
+  if hail.click_chart(vessel) { return }
+  if vessel is some(breaker) { session.choose(breaker) } else { session.send_to(point_of(event)) }
 }
 
 pub fn cancel(event: PointerEvent) {

@@ -3,7 +3,6 @@ import extra/gestures
 import widgets/shortcuts { Command, Listener }
 import ./hail
 import ./helm
-import ./rules/cargo { Port }
 import ./session { Speed }
 
 pub type Action =
@@ -50,19 +49,18 @@ fn perform(wanted: Action) {
     :recall => session.recall(session.chosen)
     :pilot => session.toggle_pilot(session.chosen)
     :toggle(speed) => session.set_speed(if session.speed == speed { :steady } else { speed })
-    :hail_next => helm.hail_another(1)
-    :hail_previous => helm.hail_another(-1)
-    :put_first => {
-      if hail.harbor is some(harbor) and Port.of(harbor) is some(port) {
-        // A freighter under the pointer would otherwise keep the advice from telling of a change.
-        hail.call_harbor(harbor)
-        session.toggle_first(port)
-      }
-    }
+    :hail_next => hail_another(1)
+    :hail_previous => hail_another(-1)
+    :put_first => if hail.turn_to_port() is some(port) { session.toggle_first(port) }
     :escape => {
       session.drop_lane()
       hail.end()
     }
     :help => session.set_reading(true)
   }
+}
+
+fn hail_another(places: Int) {
+  id = hail.step(places)
+  helm.bring_into_view(session.poses[id].at)
 }

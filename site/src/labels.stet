@@ -1,7 +1,7 @@
 // The ports' names and the freighters' flags, which lie over the picture.
 import icons { Icon }
 import shading { Vec2, vec2 }
-import ./hail { can_hover }
+import ./hail
 import ./helm
 import ./play/chart
 import ./play/fleet { breaker_count, roster }
@@ -46,7 +46,7 @@ view Nameboard(harbor: Harbor) {
   live is_hailed = hail.harbor == harbor
 
   fn tab_to() {
-    hail.call_harbor(harbor)
+    hail.tab_to_name(harbor)
     helm.bring_into_view(board_place(harbor))
   }
 
@@ -57,8 +57,8 @@ view Nameboard(harbor: Harbor) {
     class.south={is_on_the_south_shore(harbor)}
     style.left="{@place.0}px"
     style.top="{@place.1}px"
-    on.pointermove={if can_hover(event) { hail.call_harbor(harbor) }}
-    on.pointerleave={if can_hover(event) { hail.leave_harbor(harbor) }}
+    on.pointermove={hail.point_at_name(harbor, event)}
+    on.pointerleave={hail.point_away_from_name(harbor, event)}
   >
     <button
       class="name"
@@ -66,7 +66,7 @@ view Nameboard(harbor: Harbor) {
       aria-label="Send {roster[session.chosen].name} to {@name}"
       on.click={session.send_to(landing_place(harbor))}
       on.keyup={if event.key == "Tab" { tab_to() }}
-      on.blur={hail.leave_harbor(harbor)}
+      on.blur={hail.leave_name(harbor)}
     >
       if session.game.first == harbor { <span class="first"><Icon name={icons.flag}/>"1st"</span> }
       {@name}
@@ -81,7 +81,6 @@ view Nameboard(harbor: Harbor) {
   </div>
 }
 
-// A finger can't point at a name without sending a breaker, so it taps the hours instead.
 view Hours(port: Port) {
   live state = outlook.of_town(session.game, port)
   live left = words.stores_left(session.game, port)
@@ -90,7 +89,7 @@ view Hours(port: Port) {
     class="hours {@state.name}"
     tabindex="-1"
     aria-label="{chart.harbors[port].name}: {@left}{if @state == :in_danger { ", in danger" } else { "" }}"
-    on.click={hail.call_harbor(port, by_tap: true)}
+    on.click={hail.tap_hours(port)}
   >
     match @state {
       :in_danger => <Icon name={icons.triangle_alert}/>

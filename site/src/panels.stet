@@ -129,6 +129,8 @@ fn advice() -> Text {
 
 // The words of whoever is hailed.
 fn answer() -> Text? {
-  if hail.freighter is some(id) { return words.of_freighter(session.game, id) }
-  words.of_harbor(session.game, try hail.harbor)
+  match try hail.speaker() {
+    :freighter(id) => words.of_freighter(session.game, id)
+    :harbor(harbor) => words.of_harbor(session.game, harbor)
+  }
 }

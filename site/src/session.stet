@@ -144,7 +144,7 @@ pub fn finish_lane() {
   if not lane.is_an_order() { return }
   take_over(lane.breaker)
   @game = lane.outcome
-  if hail.is_tapped { hail.end() }
+  hail.give_a_lane()
 }
 
 // Sends the chosen breaker on from the end of its lane, by the quickest way.
