@@ -1,4 +1,4 @@
-// What the page says about the game.
+// What the page says about the game. The facts are worked out in play/, and only worded here.
 import ./play/chart
 import ./play/draft { Draft }
 import ./play/fleet { roster }
@@ -34,23 +34,13 @@ pub fn span(minutes: Int) -> Text {
 
 // How long a channel that's cut now will stay thin enough for a hull, to the ten minutes below.
 pub fn stays_open(weather: Weather, now: Minute, hull: Hull) -> Text {
-  var minutes = 0
-  while weather.growth(now, now + minutes + 10) <= hull.limit { minutes += 10 }
-  span(minutes)
+  span((weather.last_minute_within(hull.limit, now) - now) / 10 * 10)
 }
 
 pub fn of_breaker(game: Game, id: Int) -> Text {
-  breaker = game.traffic.vessels[id]
-
-  // A recall can leave it a lane that it has already sailed.
-  last = breaker.passage.last_where(leg => leg.arrive > game.traffic.now)
-    else return if game.traffic.ice.pack[breaker.end()] > 0 {
-      "Blocking its channel"
-    } else {
-      "Waiting"
-    }
-
-  if last.arrive > winter.length { return "The winter ends first" }
+  last = game.last_leg_to_sail(id)
+    else return if game.stops_in_the_ice(id) { "Blocking its channel" } else { "Waiting" }
+  if not game.moors_in_time(id) { return "The winter ends first" }
   "{place_name(game, last.to)} at {due(game, last.arrive)}"
 }
 
@@ -68,8 +58,8 @@ fn plan_of(game: Game, id: Int) -> Text {
     else return "Waiting for a passage that stays within {vessel.hull.limit / centimeter} cm."
   (place, depart) = (place_name(game, last.to), vessel.passage[0].depart)
   has_left = vessel.is_under_way(game.traffic.now)
-  if depart > winter.length { return "Would sail for {place}, but the winter ends first." }
-  if last.arrive > winter.length {
+  if not game.sails_in_time(id) { return "Would sail for {place}, but the winter ends first." }
+  if not game.moors_in_time(id) {
     if has_left { return "Under way for {place}, but the winter ends first." }
     return "Sails for {place} at {due(game, depart)}, but the winter ends first."
   }
@@ -123,45 +113,33 @@ pub fn of_draft(game: Game, draft: Draft) -> Text {
   name = roster[draft.breaker].name
   if draft.cells.size < 2 { return "Draw {name}'s lane. The clock waits for you." }
   last = draft.outcome.traffic.vessels[draft.breaker].passage.last() else panic("it has a lane")
-  arrival = if last.arrive > winter.length {
-    "{name} wouldn't arrive, as the winter ends first."
-  } else {
+  arrival = if draft.outcome.moors_in_time(draft.breaker) {
     "{name} would arrive at {due(game, last.arrive)}."
+  } else {
+    "{name} wouldn't arrive, as the winter ends first."
   }
 
-  ([arrival] + followers_of(draft) + reliefs(game, draft.outcome)).join(" ")
+  ([arrival] + uptake_of(draft) + reliefs(game, draft.outcome)).join(" ")
 }
 
-fn followers_of(draft: Draft) -> List<Text> {
-  followers = draft.followers()
-  if followers.is_empty() { return deciders_of(draft) }
-  var reaching = List<Text>(), stopping = List<Text>(), said = List<Text>()
-  for id in followers {
-    if not draft.outcome.moors_in_time(id) { continue }
-    goes_all_the_way = draft.outcome.goal(id) == draft.outcome.traffic.vessels[id].end()
-    if goes_all_the_way { reaching.push(roster[id].name) } else { stopping.push(roster[id].name) }
+fn uptake_of(draft: Draft) -> List<Text> {
+  match draft.uptake() {
+    :followed(reaching, stopping) => {
+      var said = List<Text>()
+      if reaching.size == 1 { said.push("{ships(reaching)} would reach her port.") }
+      if reaching.size > 1 { said.push("{ships(reaching)} would reach their ports.") }
+      if not stopping.is_empty() { said.push("{ships(stopping)} would go part way.") }
+      said
+    }
+    :too_late => ["Any ship that followed would be too late to moor this winter."]
+    :undecided(at) => {
+      at.map((shelter, ids) => "{ships(ids)} will decide at {place_name(draft.outcome, shelter)}.")
+    }
+    :unused => ["No ship can use this lane yet."]
   }
-
-  if reaching.size == 1 { said.push("{reaching[0]} would reach her port.") }
-  if reaching.size > 1 { said.push("{listed(reaching)} would reach their ports.") }
-  if not stopping.is_empty() { said.push("{listed(stopping)} would go part way.") }
-  if said.is_empty() {
-    said.push("Any ship that followed would be too late to moor this winter.")
-  }
-
-  said
 }
 
-// A lane foretells only each ship's next passage, and one who's going part way may use it later.
-fn deciders_of(draft: Draft) -> List<Text> {
-  var names_at = Map<Cell, List<Text>>()
-  for id in draft.undecided() {
-    names_at.get_or_insert(draft.outcome.traffic.vessels[id].end(), []).push(roster[id].name)
-  }
-
-  if names_at.size == 0 { return ["No ship can use this lane yet."] }
-  names_at.map((cell, names) => "{listed(names)} will decide at {place_name(draft.outcome, cell)}.")
-}
+fn ships(ids: [Int]) -> Text { listed(ids.map(id => roster[id].name)) }
 
 table told(relief: Relief) -> Str {
   :relit         => "would be relit"

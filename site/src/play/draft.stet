@@ -74,6 +74,30 @@ fn cell_meant(point: Vec2) -> Cell {
   )?.cell else grid.cell_under(point)
 }
 
+// What use the freighters would make of a lane.
+pub type Uptake =
+  // Some would follow it and moor this winter, either at their own ports or part way.
+  | followed(reaching: List<Int>, stopping: List<Int>)
+  // Some would follow it, but the winter would end before any of them moored.
+  | too_late
+  // None would follow it yet, but these will look at it from the shelters that they're going to.
+  | undecided(at: Map<Cell, List<Int>>)
+  | unused
+
+pub fn Draft.uptake(self) -> Uptake {
+  followers = @followers()
+  if followers.is_empty() {
+    undecided = @undecided()
+    return if undecided.is_empty() { :unused } else { :undecided(undecided) }
+  }
+
+  in_time = followers.filter(id => @outcome.moors_in_time(id))
+  if in_time.is_empty() { return :too_late }
+  reaching = in_time.filter(id => @outcome.goes_all_the_way(id))
+  stopping = in_time.filter(id => not reaching.has(id))
+  :followed(reaching, stopping)
+}
+
 // The freighters that would take a passage which only this lane opens, by its cuts or by moving the
 // breaker out of their way.
 pub fn Draft.followers(self) -> List<Int> {
@@ -90,17 +114,18 @@ pub fn Draft.followers(self) -> List<Int> {
   ids
 }
 
-// The freighters whose port this lane reaches, but who will first moor at another on the way. Only
-// there will their captains look at it.
-pub fn Draft.undecided(self) -> List<Int> {
-  var ids = List<Int>()
+// The freighters whose port this lane reaches, by the shelter where each will first moor on the
+// way. A lane foretells only each ship's next passage, so only there will her captain look at it.
+fn Draft.undecided(self) -> Map<Cell, List<Int>> {
+  var ids_at = Map<Cell, List<Int>>()
   for id in breaker_count..roster.size {
     harbor = @outcome.bound_for(id) else continue
-    goes_part_way = @outcome.goal(id) != @outcome.traffic.vessels[id].end()
-    if goes_part_way and @outcome.moors_in_time(id) and @comes_to(harbor) { ids.push(id) }
+    if @outcome.moors_in_time(id) and not @outcome.goes_all_the_way(id) and @comes_to(harbor) {
+      ids_at.get_or_insert(@outcome.traffic.vessels[id].end(), []).push(id)
+    }
   }
 
-  ids
+  ids_at
 }
 
 // Whether the lane comes into a port's pool, or for the Outer Quay, out of the ice to open sea.

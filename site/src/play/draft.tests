@@ -1,8 +1,9 @@
 import random
 import shading { vec2 }
-import ../helpers/games { clicked, opening, run_for, somewhere }
+import ../helpers/games { clicked, dragged, opening, run_for, somewhere }
 import ../helpers/names {
-  berth_of, calf_isle, cell_of, dalvik, eidsund, holm, lysvik, pool_of, sisu, tarmo, ymer,
+  berth_of, birka, calf_isle, cell_of, dalvik, dunlin, eider, eidsund, fulmar, gannet, holm, linnet,
+  lysvik, pipit, plover, pool_of, sisu, skua, tarmo, tern, wren, ymer,
 }
 import ../rules/ice { land }
 
@@ -37,6 +38,19 @@ test "nobody will follow until the lane reaches a port" {
   lane.reach(pool_of(calf_isle))
   expect lane.followers().size > 3
   expect lane.followers().all(id => lane.outcome.traffic.vessels[id].end() == cell_of(calf_isle))
+}
+
+test "a lane is followed, or comes too late, or is left for later, or is of no use" {
+  expect dragged(opening(), sisu, pool_of(holm)).uptake()
+    == :followed([tern, dunlin, plover, pipit], [eider, fulmar, skua, gannet])
+  expect dragged(opening(), sisu, vec2(17, 20)).uptake() == :unused
+  expect dragged(opening(), sisu, pool_of(eidsund)).uptake() is :undecided(at)
+    and at.size == 1
+    and at.get(cell_of(birka)) == some([wren, linnet])
+
+  var game = opening()
+  run_for(edit game, 191 * 60)
+  expect dragged(game, sisu, pool_of(holm)).uptake() == :too_late
 }
 
 test "a draft replaces a lane that nobody needs, or else goes on from its end" {

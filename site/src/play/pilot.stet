@@ -92,7 +92,11 @@ fn worth_of(game: Game, breaker: Int, cells: [Cell]) -> Int {
     goal = game.goal(id) else continue
     end = trial.traffic.vessels[id].end()
     nearer = steps_between(vessel.end(), goal) - steps_between(end, goal)
-    steps += if end == goal and is_needed(game, id) { nearer * urgency } else { nearer }
+    steps += if trial.goes_all_the_way(id) and is_needed(game, id) {
+      nearer * urgency
+    } else {
+      nearer
+    }
   }
 
   steps * 1000 / cells.size

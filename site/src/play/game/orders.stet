@@ -45,3 +45,15 @@ pub fn Game.recall(edit self, breaker: Int) {
   @traffic.recall(breaker)
   @rouse_the_waiting()
 }
+
+// The last leg of a breaker's lane, if it has any left to sail. A recall can leave it a lane that
+// it has already sailed.
+pub fn Game.last_leg_to_sail(self, breaker: Int) -> Leg? {
+  last = try @traffic.vessels[breaker].passage.last()
+  if last.arrive > @traffic.now { last } else { none }
+}
+
+// Whether a breaker will block its channel once it has no lane left.
+pub fn Game.stops_in_the_ice(self, breaker: Int) -> Bool {
+  @traffic.ice.pack[@traffic.vessels[breaker].end()] > 0
+}

@@ -18,17 +18,25 @@ pub fn Game.goal(self, id: Int) -> Cell? {
   if harbor == outer_quay { fleet.home(id) } else { chart.harbors[harbor].cell }
 }
 
-// What a freighter will land, if her passage goes all the way before the winter ends.
-pub fn Game.planned_landing(self, id: Int) -> Landing? {
-  last = try @traffic.vessels[id].passage.last()
-  harbor = try @cargo.next_stop(:aboard(id))
-  if @goal(id) != last.to or last.arrive > winter.length { return none }
-  Landing { ship: id, harbor, crates: @cargo.count_for(harbor, :aboard(id)), time: last.arrive }
+// Whether a freighter's passage ends at her goal, and not at a port on the way.
+pub fn Game.goes_all_the_way(self, id: Int) -> Bool { @goal(id) == @traffic.vessels[id].end() }
+
+// Whether a vessel has a passage, and will begin it by the winter's last minute.
+pub fn Game.sails_in_time(self, id: Int) -> Bool {
+  @traffic.vessels[id].passage.first() is some(first) and first.depart <= winter.length
 }
 
 // Whether a vessel has a passage, and will moor at the end of it by the winter's last minute.
 pub fn Game.moors_in_time(self, id: Int) -> Bool {
   @traffic.vessels[id].passage.last() is some(last) and last.arrive <= winter.length
+}
+
+// What a freighter will land, if her passage goes all the way before the winter ends.
+pub fn Game.planned_landing(self, id: Int) -> Landing? {
+  last = try @traffic.vessels[id].passage.last()
+  harbor = try @cargo.next_stop(:aboard(id))
+  if not (@goes_all_the_way(id) and @moors_in_time(id)) { return none }
+  Landing { ship: id, harbor, crates: @cargo.count_for(harbor, :aboard(id)), time: last.arrive }
 }
 
 // Whether a freighter has somewhere to go, and no way to get there.
