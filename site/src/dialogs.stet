@@ -16,11 +16,16 @@ pub view Dialogs() {
 
 view Reckoning() {
   live number = session.game.winter.number
+  live best = words.of_best(
+    session.bests.by_winter.get(@number),
+    was_piloted: session.was_piloted,
+    has_failed_to_save: session.has_failed_to_save,
+  )
 
   <AlertDialog aria-label="The winter is over" on.close={session.begin_winter(@number + 1)}>
     <h2>"Winter {@number} is over"</h2>
     <p class="reckoning">{words.reckoning(session.game)}</p>
-    <p class="best">{best()}</p>
+    <p class="best">{@best}</p>
     <footer>
       <button on.click={session.begin_winter(@number)}>"Play this winter again"</button>
       <button class="primary" autofocus on.click={session.begin_winter(@number + 1)}>
@@ -29,15 +34,6 @@ view Reckoning() {
     </footer>
     <DarkTimes/>
   </AlertDialog>
-}
-
-fn best() -> Text {
-  said = words.of_best(session.bests.by_winter.get(session.game.winter.number))
-  if session.was_piloted {
-    return "{said} A pilot gave a lane, so this one doesn't count."
-  }
-
-  if session.has_failed_to_save { "{said} This browser wouldn't save it." } else { said }
 }
 
 data DarkTime { town: Text, minutes: Int }

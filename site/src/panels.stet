@@ -112,25 +112,10 @@ pub view Advice() {
 
 fn advice() -> Text {
   if session.draft is some(draft) { return words.of_draft(session.game, draft) }
-
-  // A hail can last all winter, so it mustn't hide a dark town.
-  if answer() is some(said) {
-    return words.gone_dark(session.game).map(news => "{said} {news}") else said
-  }
-
-  if session.has_played { return words.news(session.game) }
-  if words.gone_dark(session.game) is some(news) { return news }
-  if session.is_piloted[0] {
-    return "The pilots are steering. Drag from any icebreaker to take it over."
-  }
-
-  "Drag from the red icebreaker to a port, and see who follows."
-}
-
-// The words of whoever is hailed.
-fn answer() -> Text? {
-  match try hail.speaker() {
-    :freighter(id) => words.of_freighter(session.game, id)
-    :harbor(harbor) => words.of_harbor(session.game, harbor)
+  match hail.speaker() {
+    some(:freighter(id)) => words.with_news(session.game, words.of_freighter(session.game, id))
+    some(:harbor(harbor)) => words.with_news(session.game, words.of_harbor(session.game, harbor))
+    none if session.has_played => words.news(session.game)
+    none => words.to_a_watcher(session.game, session.is_piloted[0])
   }
 }

@@ -166,6 +166,21 @@ pub fn news(game: Game) -> Text {
   [cargo_change(game), gone_dark(game), last_landing(game)].filter_map(it => it).join(" ")
 }
 
+// A hail can last all winter, so its answer mustn't hide a dark town.
+pub fn with_news(game: Game, answer: Str) -> Text {
+  gone_dark(game).map(dark => "{answer} {dark}") else answer
+}
+
+// What someone who hasn't played yet is told, in place of the news.
+pub fn to_a_watcher(game: Game, are_pilots_steering: Bool) -> Text {
+  if gone_dark(game) is some(dark) { return dark }
+  if are_pilots_steering {
+    return "The pilots are steering. Drag from any icebreaker to take it over."
+  }
+
+  "Drag from the red icebreaker to a port, and see who follows."
+}
+
 fn cargo_change(game: Game) -> Text? {
   CargoChange { ship, put_back, loaded, time } = try game.change
   if game.traffic.now > time + news_lasts { return none }
@@ -173,7 +188,7 @@ fn cargo_change(game: Game) -> Text? {
 }
 
 // The towns that have lately gone dark, and still are.
-pub fn gone_dark(game: Game) -> Text? {
+fn gone_dark(game: Game) -> Text? {
   var said = List<Text>()
   for port, store in game.stores {
     if store.is_dark() and game.traffic.now <= store.went_dark + news_lasts {
@@ -205,7 +220,17 @@ pub fn reckoning(game: Game) -> Text {
   "All {total} crates got through, in {(score.finish / day).with_noun("day", "days")} and {(score.finish % day / hour).with_noun("hour", "hours")}. {lamps}"
 }
 
-pub fn of_best(best: Score?) -> Text {
+// The winter's best, and why the score that was just made isn't kept, if it isn't.
+pub fn of_best(best: Score?, was_piloted: Bool = false, has_failed_to_save: Bool = false) -> Text {
+  said = best_so_far(best)
+  if was_piloted {
+    return "{said} A pilot gave a lane, so this one doesn't count."
+  }
+
+  if has_failed_to_save { "{said} This browser wouldn't save it." } else { said }
+}
+
+fn best_so_far(best: Score?) -> Text {
   score = best else return "This winter has no best yet."
   "This winter's best is {hours_of(score.dark)} dark, with {score.crates.with_noun("crate", "crates")} in {hours_of(score.finish)}."
 }

@@ -16,6 +16,11 @@ expect [0, 61, 1680 * hour].map(time => hours_of(time))
   == ["0 hours", "1 hour 1 minute", "1,680 hours"]
 
 expect of_best(none) == "This winter has no best yet."
+expect of_best(none, has_failed_to_save: true).ends_with("yet. This browser wouldn't save it.")
+
+expect of_best(none, was_piloted: true, has_failed_to_save: true)
+  .ends_with("yet. A pilot gave a lane, so this one doesn't count.")
+
 expect [0, day - 1, day, 8 * day].map(time => day_number(time)) == [1, 1, 2, 8]
 
 test "at 6 cm an hour, a channel takes a light hull for two hours and a strong one for eight" {
@@ -145,6 +150,16 @@ test "the news says for two hours that a town has gone dark, even if a ship come
   expect news(game).starts_with("Alnes went dark at 09:00. ") and news(game).ends_with("Calf Isle.")
   game.tick()
   expect not news(game).contains("Alnes")
+}
+
+test "a town that has gone dark is told of after a hail's answer, and before any hint" {
+  var game = opening()
+  expect with_news(game, "Ahoy.") == "Ahoy."
+  expect to_a_watcher(game, false).starts_with("Drag from the red icebreaker")
+  expect to_a_watcher(game, true).starts_with("The pilots are steering.")
+  run_for(edit game, day)
+  expect with_news(game, "Ahoy.") == "Ahoy. Alnes went dark at 09:00."
+  expect to_a_watcher(game, each(false, true)) == "Alnes went dark at 09:00."
 }
 
 test "there's no news of darkness if crates land in the minute that the stores run out" {
