@@ -2,7 +2,7 @@
 // decides.
 import ../rules/grid { Cell }
 import ../rules/ice { Ice }
-import ../rules/passage { Hull, Leg, for_good }
+import ../rules/passage { Hull, Leg, Stop, for_good }
 import ../rules/traffic { Traffic }
 import ../rules/weather { Minute, centimeter }
 
@@ -31,13 +31,12 @@ pub fn attempt(route: [Cell], traffic: Traffic, id: Int, earliest: Minute) -> Li
 
   hull = traffic.vessels[id].hull
   visits = visits_by_others(route, traffic, id)
-  ends_in_the_ice = route.last() is some(end) and traffic.ice.pack[end] > 0
   var times = List.filled(route.size, earliest), k = 0, snags = Snags {}
   while k + 1 < route.size {
     soonest = times[k] + pace_into(route[k + 1], traffic.ice, hull, times[k])
     if soonest > times[k + 1] {
       times[k + 1] = soonest
-      k = max(k - 1, 0)
+      k = first_affected_by(k + 1)
       continue
     }
 
@@ -47,13 +46,13 @@ pub fn attempt(route: [Cell], traffic: Traffic, id: Int, earliest: Minute) -> Li
       fail snags
     }
 
-    clear = when_clear(visits, visit_of(route, times, k, ends_in_the_ice))
+    clear = when_clear(visits, our_visit(route, times, k, traffic.ice))
     if clear > leg.depart { snags.cells.add(leg.to) }
     if clear == for_good { fail snags }
     depart = max(max(opens, clear), leg.arrive - slowest_pace)
     if depart > leg.depart {
       times[k] = depart
-      k = max(k - 2, 0)
+      k = first_affected_by(k)
     } else {
       k += 1
     }
@@ -61,6 +60,10 @@ pub fn attempt(route: [Cell], traffic: Traffic, id: Int, earliest: Minute) -> Li
 
   List.filled_by(max(route.size - 1, 0), at => leg_of(route, times, at))
 }
+
+// The first stretch to look at again when `times[changed]` is put off. That's not the one that ends
+// then, but the one before it, since the visit that each stretch begins lasts through the next.
+fn first_affected_by(changed: Int) -> Int { max(changed - 2, 0) }
 
 fn pace_into(cell: Cell, ice: Ice, hull: Hull, time: Minute) -> Int {
   if hull == :breaker {
@@ -85,25 +88,40 @@ fn next_opening(ice: Ice, hull: Hull, leg: Leg) -> Minute? {
   leg.depart
 }
 
-// A vessel is longer than a cell, so it holds one from when it starts toward it until it reaches
-// the next. That spaces out a convoy, and makes ships give way where channels join or cross.
-// Vessels that meet can share a cell, unless one `is_stopped` there in the ice.
+// A vessel takes up `cell` from one time until another, on its way from `before` to `after`. Either
+// of those is the cell itself if the visit begins or ends there. It `is_stopped` if it lies there
+// in the ice.
 data Visit { before: Cell, cell: Cell, after: Cell, from: Minute, until: Minute, is_stopped: Bool }
 
-fn visit_of(route: [Cell], times: [Minute], k: Int, ends_in_the_ice: Bool) -> Visit {
-  next = min(k + 2, route.size - 1)
-  is_stopped = ends_in_the_ice and next == k + 1
-  until = if is_stopped { for_good } else { max(times[next], times[k + 1] + Hull.breaker.pace) }
-  Visit {
-    before: route[k],
-    cell: route[k + 1],
-    after: route[next],
-    from: times[k],
-    until,
-    is_stopped,
+// A vessel is longer than a cell, so it takes one up from when it starts toward it until it reaches
+// the next. That spaces out a convoy, and makes ships give way where channels join or cross. But
+// open water has room to pull over, so if it stops there, its visit ends as it arrives. That goes
+// for a ship that moors, and also for a breaker that's waiting to go on with its lane.
+fn Visit.new(way_in: Leg?, stop: Stop, way_out: Leg?, ice: Ice) -> Visit {
+  (cell, is_stopped) = (stop.cell, stop.is_held(ice))
+  pulls_over = stop.from < stop.until and not is_stopped
+  (before, from) = if way_in is some(leg) { (leg.from, leg.depart) } else { (cell, stop.from) }
+  (after, until) = match way_out {
+    _ if pulls_over => (cell, stop.from)
+    some(leg) => (leg.to, leg.arrive)
+    none => (cell, for_good)
   }
+
+  Visit { before, cell, after, from, until, is_stopped }
 }
 
+// The visit that stretch `k` begins. The next stretch may not have been timed yet, so this allows
+// it a breaker's pace. No hull is quicker, so that guess never delays a vessel more than the real
+// time would. At the end of the route, the same few minutes give it time to pull over.
+fn our_visit(route: [Cell], times: [Minute], k: Int, ice: Ice) -> Visit {
+  way_in = leg_of(route, times, k)
+  way_out = if k + 2 < route.size { leg_of(route, times, k + 1) } else { none }
+  stop = Stop { cell: way_in.to, from: way_in.arrive, until: way_out?.depart else for_good }
+  visit = Visit(way_in, stop, way_out, ice)
+  Visit { ..visit, until: max(visit.until, way_in.arrive + Hull.breaker.pace) }
+}
+
+// The other vessels' visits to each cell of a route.
 fn visits_by_others(route: [Cell], traffic: Traffic, id: Int) -> Map<Cell, List<Visit>> {
   var visits = Map.of(route, cell => (cell, List<Visit>()))
   for other, vessel in traffic.vessels {
@@ -111,25 +129,18 @@ fn visits_by_others(route: [Cell], traffic: Traffic, id: Int) -> Map<Cell, List<
     for k in 0..=vessel.passage.size {
       stop = vessel.stop_after(k, traffic.now)
       edit here = visits.get(stop.cell) else continue
-      (last, is_stopped) = (vessel.passage.get(k - 1), stop.is_held(traffic.ice))
-      if last is none and not is_stopped { continue }
 
-      // A breaker that waits in open water is out of the way, just as if its lane ended there.
-      next = if is_stopped or stop.from == stop.until { vessel.passage.get(k) } else { none }
-      here.push(Visit {
-        before: last?.from else stop.cell,
-        cell: stop.cell,
-        after: next?.to else stop.cell,
-        from: last?.depart else stop.from,
-        until: next?.arrive else (if is_stopped { for_good } else { stop.from }),
-        is_stopped,
-      })
+      // The berth that a vessel starts from is in nobody's way, unless it's lying there in the ice.
+      if k == 0 and not stop.is_held(traffic.ice) { continue }
+      here.push(Visit(vessel.passage.get(k - 1), stop, vessel.passage.get(k), traffic.ice))
     }
   }
 
   visits
 }
 
+// When our visit can begin, if it's to come after each one that would be in its way. Vessels that
+// meet can share a cell, unless one of them is stopped there.
 fn when_clear(visits: Map<Cell, List<Visit>>, ours: Visit) -> Minute {
   var clear = ours.from
   others = visits.get(ours.cell) else return clear

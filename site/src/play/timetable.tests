@@ -29,3 +29,7 @@ test "light ships queue two cells apart, until the channel would close on the ne
   // Cell 1 is cut at minute 115 and is too thick after 235, when the fifth would still be in it.
   expect along(straight, traffic, 5, 0) is none
 }
+
+test "no hull is quicker than a breaker, as the guess for a stretch that isn't timed assumes" {
+  expect Hull.all.all(hull => hull.pace >= Hull.breaker.pace)
+}
