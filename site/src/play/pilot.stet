@@ -14,6 +14,15 @@ const minutes_between_turns = 20
 // A passage that lands crates at a town that's dark or in danger is worth this many of any other.
 const urgency = 20
 
+// Ships at anchor are met this far east, which is just short of where the pack can begin in any
+// winter. So a breaker that stops there is in open water, and blocks nothing.
+const meeting_line: F32 = 13.3
+
+// A ship counts as a breaker's convoy if she's soon to moor within this many cells of it. The far
+// rank of anchorages is six cells from the meeting line, and this takes in the neighbors too.
+const convoy_reach = 8
+const longest_wait_for_a_convoy = 2 * hour
+
 // Call this each minute. The breakers take turns, which spreads the thinking over several frames.
 // Returns true if a pilot gave a lane.
 pub fn steer(edit game: Game, is_piloted: fn(Int) -> Bool) -> ignorable Bool {
@@ -29,8 +38,8 @@ fn is_free(game: Game, breaker: Int) -> Bool {
   ours = game.traffic.vessels[breaker]
   ours.passage.is_empty() and not game.traffic.vessels[breaker_count..].any(freighter => {
     freighter.passage.last() is some(last)
-      and steps_between(last.to, ours.berth) <= 8
-      and last.arrive <= game.traffic.now + 2 * hour
+      and steps_between(last.to, ours.berth) <= convoy_reach
+      and last.arrive <= game.traffic.now + longest_wait_for_a_convoy
   })
 }
 
@@ -74,10 +83,10 @@ fn errands_waiting(game: Game) -> List<Errand> {
   errands
 }
 
-// A ship at anchor is met where the ice begins.
+// A ship at anchor is met due east of her, at the ice edge, and one in a port is met there.
 fn meeting_place(shelter: Cell) -> Cell {
   if chart.anchorages.has(shelter) {
-    grid.cell_under(vec2(13.3, grid.center(shelter).y))
+    grid.cell_under(vec2(meeting_line, grid.center(shelter).y))
   } else {
     shelter
   }

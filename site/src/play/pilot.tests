@@ -7,6 +7,7 @@ import ../helpers/names {
 import ../rules/cargo { outer_quay }
 import ./game { set_stores }
 import ./lookout { Lookout }
+import ./winter { Winter }
 
 test "the pilots deliver every crate within the winter, and no ship comes to harm" {
   set_time_limit(120s)
@@ -106,4 +107,12 @@ test "the pilots deliver everything, though the mark keeps moving and cargoes ke
   }
 
   expect game.cargo.delivered() == 288 and changes >= 10
+}
+
+test "a ship at anchor is met in open water, near enough to count as the convoy" (number: u8) {
+  frozen = Winter { number }.ice()
+  for anchorage in chart.anchorages {
+    expect frozen.pack[meeting_place(anchorage)] == 0
+    expect steps_between(anchorage, meeting_place(anchorage)) <= convoy_reach
+  }
 }
